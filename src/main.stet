@@ -2,10 +2,12 @@
 import cli
 import io
 import ./logs
+import ./sample
 
 // Searches a star's brightness log for the repeating dips of a transiting planet.
 type Command =
-  | search(Search)  // list the best candidates in a log
+  | search(Search)       // list the best candidates in a log
+  | sample(sample.Plan)  // print a made-up log with a planet in it
 
 data Search {
   log: cli.FileOrDash?,  // lines of TIME BRIGHTNESS [UNCERTAINTY] (default: standard input)
@@ -28,9 +30,21 @@ fn run_search(options: Search) -> u8 {
   0
 }
 
+fn run_sample(plan: sample.Plan) -> u8 {
+  io.with_stdout(add => {
+    add(plan.heading())
+    for reading in plan.observe() { add(sample.line(reading)) }
+  }) catch e {
+    return io.report(2, "transits: {e}")
+  }
+
+  0
+}
+
 fn main() -> u8 {
   command = cli.read<Command>("transits") catch e { return cli.report(e) }
   match command {
     :search(options) => run_search(options)
+    :sample(plan) => run_sample(plan)
   }
 }

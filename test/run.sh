@@ -2,4 +2,4 @@
 # Runs the built program, $PROGRAM, in an empty folder.
 set -eu
 
-printf '1 1\n2 1\n' | "$PROGRAM" search | grep -q '2 readings'
+"$PROGRAM" sample | "$PROGRAM" search | grep -q '20,000 readings'
