@@ -1,0 +1,76 @@
+// Chooses the periods to try, and the bins and boxes for each.
+import ./boxes { Width }
+
+pub type Days = F64 where 0.001 <= it <= 1e8, "has to be from 0.001 to 1e8"
+pub type Hours = F64 where 0.001 <= it <= 1e8, "has to be from 0.001 to 1e8"
+pub type Count = Int where it >= 1, "has to be at least 1"
+
+// A fold has a power of two bins, so that a reading's bin is the top bits of its phase.
+const min_bin_bits = 6
+const max_bin_bits = 16
+pub type BinBits = Int where min_bin_bits <= it <= max_bin_bits
+
+const bins_in_shortest_box = 4.0
+
+// Each box lasts at most this many times as long as the one before, until it's rounded to bins.
+const max_duration_ratio = 1.25
+
+pub data Grid {
+  min_period: Days,
+  max_period: Days,
+  count: Count,
+  min_duration: Hours,
+  max_duration: Hours,
+} where min_period <= max_period, min_duration <= max_duration
+
+pub data Trial { period: Days, bin_bits: BinBits, widths: List<Width> }
+
+pub fn Trial.bin_count(self) -> Size { 1 << @bin_bits }
+
+// Periods rise by a constant ratio. A period that's off by a given fraction smears the transits by
+// that fraction of the log's length, so this spacing treats short and long periods alike.
+pub fn Grid.period(self, index: Int) -> Days {
+  require 0 <= index < @count
+
+  claim @min_period <= result <= @max_period
+
+  period = geometric(@min_period, @max_period, index, @count - 1)
+
+  // Rounding can take the last one just past the end.
+  if period >= @max_period {
+    @max_period
+  } else if period > @min_period {
+    period
+  } else {
+    @min_period
+  }
+}
+
+pub fn Grid.trial(self, index: Int) -> Trial {
+  period = @period(index)
+  period_hours = 24.0 * period
+
+  var bin_bits: BinBits = min_bin_bits
+  bins_wanted = bins_in_shortest_box * period_hours / @min_duration
+  while bin_bits < max_bin_bits and F64(1 << bin_bits) < bins_wanted { bin_bits += 1 }
+  bin_count = 1 << bin_bits
+
+  // No planet spends over a quarter of its orbit in front of its star.
+  var widths = @durations().map(hours => {
+    Width((hours / period_hours * F64(bin_count)).round().to_int_clamped(1, bin_count / 4))
+  })
+
+  widths.dedup()
+  Trial { period, bin_bits, widths }
+}
+
+fn Grid.durations(self) -> List<F64> {
+  steps = ((@max_duration / @min_duration).ln() / max_duration_ratio.ln()).ceil().to_int()
+    else panic("both durations are positive and finite")
+  List.filled_by(steps + 1, step => geometric(@min_duration, @max_duration, step, steps))
+}
+
+// Returns where you are after `step` of the `steps` equal ratios that lead from `low` to `high`.
+fn geometric(low: F64, high: F64, step: Int, steps: Int) -> F64 {
+  if step == 0 { low } else { low * (high / low).pow(F64(step) / F64(steps)) }
+}
