@@ -5,8 +5,7 @@ import ./logs { Reading }
 // `start` and `length` are in days, and the box comes round again every `period`.
 pub data Window { start: F64, length: F64, period: F64 }
 
-// `depth` is how much lower the flux is inside the box, and `score` is that over its standard
-// error.
+// `depth` is the fraction of the light that's missing inside the box.
 pub data Fit { depth: F64, score: F64 }
 
 // Returns none if no reading is inside the window, or none is outside.
@@ -27,6 +26,7 @@ pub fn fit(readings: [Reading], window: Window) -> Fit? {
   var squares = 0.0
   for reading in readings { squares += reading.weight * (reading.flux - mean).powi(2) }
   variance = squares / F64(readings.size)
-  depth = flux_out / weight_out - flux_in / weight_in
-  Fit { depth, score: depth / (variance / weight_in + variance / weight_out).sqrt() }
+  drop = flux_out / weight_out - flux_in / weight_in
+  standard_error = (variance / weight_in + variance / weight_out).sqrt()
+  Fit { depth: drop / (flux_out / weight_out), score: drop / standard_error }
 }

@@ -1,8 +1,9 @@
 // The readings in the whole-number form that's quick to fold, and the way back to real units.
 import math
+import ./boxes { Dip }
 import ./logs { Reading }
 import ./tallies { Tally }
-import ./trials { Days, Trial }
+import ./trials { BinBits, Days, Trial }
 
 // A tick is about 5 ms.
 const ticks_per_day = F64(1 << 24)
@@ -12,9 +13,21 @@ const ticks_per_day = F64(1 << 24)
 const tally_budget = 1 << 30
 
 // `tick` counts from the first reading, which is at phase 0 of every fold.
-pub data Point { tick: u64, tally: Tally }
+data Point { tick: u64, tally: Tally }
 
-pub type Series { pub readonly points: List<Point>, score_per_root_power: F64 }
+// One passage through a box that has readings in it. `cycle` counts periods from the first reading.
+pub data Transit { cycle: Int, tally: Tally }
+
+pub type Score = F64 where it >= 0.0
+
+pub type Series {
+  points: List<Point>,
+  first_time: F64,
+  pub readonly total_weight: i32,
+  mean_flux: F64,
+  dimming_scale: F64,
+  score_per_root_power: F64,
+}
 
 // Returns none if the brightness never changes, since there's then no noise to score against.
 pub fn Series.of(readings: [Reading]) -> Series? {
@@ -50,11 +63,48 @@ pub fn Series.of(readings: [Reading]) -> Series? {
   // The noise is the readings' own scatter, so uncertainties only matter relative to each other.
   squares = math.sum_of_pairs(weights, dimmings, (weight, dimming) => weight * dimming * dimming)
   variance = squares / F64(readings.size)
-  Series { points, score_per_root_power: (total_weight / variance).sqrt() / dimming_scale }
+  Series {
+    points,
+    first_time: first.time,
+    total_weight: i32(nearest(total_weight)),
+    mean_flux: first.flux - mean_drop,
+    dimming_scale,
+    score_per_root_power: (total_weight / variance).sqrt() / dimming_scale,
+  }
 }
 
 // Returns the depth of a box that has this power, divided by the standard error of that depth.
-pub fn Series.score(self, power: F32) -> F64 { F64(power).sqrt() * @score_per_root_power }
+pub fn Series.score(self, power: F32) -> Score { F64(power).sqrt() * @score_per_root_power }
+
+// Returns the fraction of the star's light that's missing from these readings, against all others.
+pub fn Series.depth(self, inside: Tally) -> F64 {
+  missing = F64(inside.dimming()) / @dimming_scale
+  flux_inside = @mean_flux - missing / F64(inside.weight())
+  flux_outside = @mean_flux + missing / F64(@total_weight - inside.weight())
+  1.0 - flux_inside / flux_outside
+}
+
+// Returns the readings in a box, a transit at a time and in order.
+pub fn Series.transits(self, trial: Trial, dip: Dip) -> List<Transit> {
+  step = phase_per_tick(trial.period)
+  var transits = List<Transit>()
+  for point in @points {
+    if not dip.covers(bin_of(point, step, trial.bin_bits), trial.bin_count()) { continue }
+    cycle = nearest(F64(point.tick) / ticks_per_day / trial.period - middle_phase(trial, dip))
+    if edit transits.last() is some(latest) and latest.cycle == cycle {
+      latest.tally = latest.tally.plus(point.tally)
+    } else {
+      transits.push(Transit { cycle, tally: point.tally })
+    }
+  }
+
+  transits
+}
+
+// Returns the time of a transit's middle, on the log's own clock.
+pub fn Series.mid_transit(self, trial: Trial, dip: Dip, transit: Transit) -> F64 {
+  @first_time + (F64(transit.cycle) + middle_phase(trial, dip)) * trial.period
+}
 
 // Replaces `bins` with the total of the readings in each of the trial's phase bins.
 pub simd fn Series.fold(self, trial: Trial, edit bins: List<Tally>) {
@@ -62,9 +112,18 @@ pub simd fn Series.fold(self, trial: Trial, edit bins: List<Tally>) {
   bins.grow_to(trial.bin_count(), Tally.empty())
   step = phase_per_tick(trial.period)
   for point in @points {
-    edit bin = bins[Int((point.tick *% step) >> (64 - trial.bin_bits))]
+    edit bin = bins[bin_of(point, step, trial.bin_bits)]
     bin = bin.plus(point.tally)
   }
+}
+
+inline fn bin_of(point: Point, step: u64, bin_bits: BinBits) -> Int {
+  Int((point.tick *% step) >> (64 - bin_bits))
+}
+
+// This is above 1 for some boxes that wrap.
+fn middle_phase(trial: Trial, dip: Dip) -> F64 {
+  (F64(dip.start) + F64(dip.width) / 2.0) / F64(trial.bin_count())
 }
 
 // A whole cycle is 2^64, so a phase wraps around by itself.

@@ -1,0 +1,67 @@
+import ./logs { Reading }
+import ./plain
+import ./sample { Plan }
+
+const small_grid = Grid {
+  min_period: 0.5,
+  max_period: 10.0,
+  count: 1500,
+  min_duration: 1.5,
+  max_duration: 5.0,
+}
+
+fn search(readings: [Reading], grid: Grid = small_grid, limit: Size = 5) -> List<Candidate> {
+  find(Series.of(readings) else panic("the flux varies"), grid, limit)
+}
+
+test "a planted transit comes first, with its period, depth, duration and timing" {
+  plan = Plan { readings: 2000, nights: 40, period: 2.3, duration: 3.0, depth: 2.0, drift: 0.0 }
+  top = search(plan.observe())[0]
+  expect top.period.is_near(2.3, 0.005)
+  expect top.depth.is_near(0.02, 0.002)
+  expect top.hours.is_near(3.0, 0.5)
+  cycles = (top.mid_transit - plan.first_transit()) / 2.3
+  expect (cycles - cycles.round()).abs() * 2.3 * 24.0 < 0.3
+}
+
+test "each candidate's score and depth are what its own period, duration and timing give" {
+  readings = Plan { readings: 1000, nights: 30, seed: each(1..=3) }.observe()
+  found = search(readings)
+  expect found.size == 5
+  for candidate in found {
+    length = candidate.hours / 24.0
+
+    // The first reading is exactly on a bin's edge, and belongs to the bin that starts there.
+    start = candidate.mid_transit - length / 2.0 - 1e-8
+    fit = plain.fit(readings, plain.Window { start, length, period: candidate.period })
+      else panic("a candidate has readings")
+    expect candidate.score.is_near(fit.score, 1e-4)
+    expect candidate.depth.is_near(fit.depth, 1e-7)
+  }
+}
+
+// A reading every 1/64 of a day for 8 days, of which 4 in a row are dim every second day.
+fn even_log(first_dim: Int) -> List<Reading> {
+  List.filled_by(512, i => Reading {
+    time: 100.0 + (F64(i) + if i == 0 { 0.0 } else { 0.5 }) / 64.0,
+    flux: if (i - first_dim).floor_mod(128) < 4 { 45.0 } else { 50.0 },
+  })
+}
+
+test "a transit that wraps around the fold is described like any other" {
+  first_dim = each(0, 1, 60, 124, 125, 126, 127)
+  grid = Grid { ..small_grid, min_period: 2.0, max_period: 2.0, count: 1 }
+  [top] = search(even_log(first_dim), grid) else panic("one period gives one candidate")
+  expect top.score.is_near(512.0.sqrt(), 1e-4)
+  expect top.depth.is_near(0.1, 1e-6)
+  expect top.hours == 1.5
+  expect (top.mid_transit - 100.0).floor_mod(2.0) == F64((first_dim + 2) % 128) / 64.0
+
+  // One that wraps is seen in part at each end of the log.
+  expect top.transit_count == if first_dim > 124 { 5 } else { 4 }
+}
+
+test "neighboring trial periods aren't separate candidates" {
+  grid = Grid { ..small_grid, min_period: 1.995, max_period: 2.005, count: 50 }
+  expect search(even_log(60), grid).size == 1
+}
