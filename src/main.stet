@@ -3,6 +3,8 @@ import cli
 import io
 import ./logs
 import ./sample
+import ./search
+import ./trials { Count, Days, Hours }
 
 // Searches a star's brightness log for the repeating dips of a transiting planet.
 type Command =
@@ -10,9 +12,17 @@ type Command =
   | sample(sample.Plan)  // print a made-up log with a planet in it
 
 data Search {
-  log: cli.FileOrDash?,  // lines of TIME BRIGHTNESS [UNCERTAINTY] (default: standard input)
-  magnitudes: Bool,      // the brightness is a magnitude, and not a flux
+  log: cli.FileOrDash?,       // lines of TIME BRIGHTNESS [UNCERTAINTY] (default: standard input)
+  magnitudes: Bool,           // the brightness is a magnitude, and not a flux
+  min_period: Days = 0.5,     // the shortest period to try, in days
+  max_period: Days?,          // the longest (default: half of the time that the log covers)
+  periods: Count = 10_000,    // how many periods to try
+  min_duration: Hours = 1.0,  // the shortest dip to look for, in hours
+  max_duration: Hours = 8.0,  // the longest
+  top: Count = 5,             // how many candidates to list
 }
+  where min_period <= (max_period else min_period), "--min-period is above --max-period",
+    min_duration <= max_duration, "--min-duration is above --max-duration"
 
 Command is cli.Cli
 Search is cli.Cli { log as "LOG" }
@@ -26,7 +36,17 @@ fn run_search(options: Search) -> u8 {
     return io.report(1, "transits: line {e.number}: {e.problem.message}")
   }
 
-  Console.print(readings.size.with_noun("reading", "readings"))
+  request = search.Request {
+    min_period: options.min_period,
+    max_period: options.max_period,
+    period_count: options.periods,
+    min_duration: options.min_duration,
+    max_duration: options.max_duration,
+    top: options.top,
+  }
+
+  report = search.run(readings, request) catch e { return io.report(1, "transits: {e.message}") }
+  io.with_stdout(add => add(report)) catch e { return io.report(2, "transits: {e}") }
   0
 }
 

@@ -1,8 +1,25 @@
 // These tests run the real main on a simulated machine.
 import server/scenarios { CommandResult, run_command }
 
+// A reading every 90 minutes for 8 days. Every second day, two in a row are 10% fainter.
+fn even_log(normal: Str, faint: Str) -> Text {
+  List
+    .filled_by(128, i => "{100.0 + F64(i) / 16.0} {if i % 32 is 5 | 6 { faint } else { normal }}\n")
+    .join("")
+}
+
+const two_days = "--min-period 2 --max-period 2 --periods 1 --min-duration 3"
+
+const even_report = """
+  128 readings over 7.9 days, 1 period from 2 to 2 days
+
+  rank  period (d)  depth (%)  duration (h)  mid-transit  transits  score
+     1     2.00000     10.000          3.00     104.3438         4   11.3
+
+  """
+
 fn with_tool(scene: fn()) {
-  scenarios.run(main, autostart: false, files: [("short.log", "1 1\n2 1\n")], scene)
+  scenarios.run(main, autostart: false, files: [("even.log", even_log("50", "45"))], scene)
 }
 
 fn refusal(exit_code: u8, message: Str) -> CommandResult {
@@ -11,10 +28,41 @@ fn refusal(exit_code: u8, message: Str) -> CommandResult {
 
 test "a log comes from a file or from standard input" with scenarios {
   with_tool(() => {
-    from_file = run_command("search short.log")
-    expect from_file == CommandResult { stdout: "2 readings\n" }
-    expect run_command("search", input: "1 1\n2 1\n") == from_file
-    expect run_command("search -", input: "1 1\n2 1\n") == from_file
+    expected = CommandResult { stdout: even_report }
+    expect run_command("search {two_days} even.log") == expected
+    expect run_command("search {two_days}", input: even_log("50", "45")) == expected
+    expect run_command("search {two_days} -", input: even_log("50", "45")) == expected
+  })
+}
+
+test "a log in magnitudes gives the same report as one in flux" with scenarios {
+  with_tool(() => {
+    expect run_command("search --magnitudes {two_days}", input: even_log("11", "11.114394"))
+      == CommandResult { stdout: even_report }
+  })
+}
+
+test "a flat or noisy log isn't taken for a planet" with scenarios {
+  with_tool(() => {
+    expect run_command("search {two_days}", input: even_log("50", "50")).stdout
+      .ends_with("days\n\nNo repeating dip was found.\n")
+    noise = run_command("sample --readings 500 --nights 20 --depth 0 --drift 0").stdout
+    expect run_command("search --periods 200", input: noise).stdout
+      .ends_with("\nNoise alone often gives scores like these. Look for 7 or more.\n")
+  })
+}
+
+test "a search that makes no sense is refused" with scenarios {
+  with_tool(() => {
+    expect run_command("search", input: "# cloudy\n") == refusal(1, "the log has no readings")
+    expect run_command("search", input: "1 1\n1.9 2\n")
+      == refusal(1, "the log doesn't cover --min-period twice")
+    expect run_command("search --max-period 0.4")
+      == refusal(2, "--min-period is above --max-period (see --help)")
+    expect run_command("search --min-duration 9")
+      == refusal(2, "--min-duration is above --max-duration (see --help)")
+    expect run_command("search --periods 0")
+      == refusal(2, "--periods: has to be at least 1 (see --help)")
   })
 }
 

@@ -1,0 +1,43 @@
+// Words the results of a search.
+import unicode
+import ./candidates { Candidate }
+import ./trials { Grid }
+
+// Pure noise reaches about 5.5 somewhere in a search of the usual size.
+const convincing_score = 7.0
+
+pub fn text(reading_count: Size, span: F64, grid: Grid, found: [Candidate]) -> Text {
+  var report = "{reading_count.with_noun("reading", "readings")} over {span.to_fixed(1)} days, "
+    + "{grid.count.with_noun("period", "periods")} "
+    + "from {grid.min_period.round_to(4)} to {grid.max_period.round_to(4)} days\n\n"
+
+  top = found.first() else return report + "No repeating dip was found.\n"
+  report.add(candidate_table(found))
+  if top.score < convincing_score {
+    report.add(
+      "\nNoise alone often gives scores like these. Look for {convincing_score} or more.\n"
+    )
+  }
+
+  report
+}
+
+fn candidate_table(found: [Candidate]) -> Text {
+  var rows: List<List<Text>> = [
+    ["rank", "period (d)", "depth (%)", "duration (h)", "mid-transit", "transits", "score"],
+  ]
+
+  for index, candidate in found {
+    rows.push([
+      "{index + 1}",
+      candidate.period.to_fixed(5),
+      (100.0 * candidate.depth).to_fixed(3),
+      candidate.hours.to_fixed(2),
+      candidate.mid_transit.to_fixed(4),
+      "{candidate.transit_count}",
+      candidate.score.to_fixed(1),
+    ])
+  }
+
+  unicode.format_table(rows, List.filled(rows[0].size, unicode.Align.right))
+}
