@@ -19,6 +19,8 @@ data Search {
   periods: Count = 10_000,    // how many periods to try
   min_duration: Hours = 1.0,  // the shortest dip to look for, in hours
   max_duration: Hours = 8.0,  // the longest
+  drift_window: Days = 3.0,   // remove changes that are slower than this many days
+  keep_drift: Bool,           // don't, because the log is already flat
   top: Count = 5,             // how many candidates to list
 }
   where min_period <= (max_period else min_period), "--min-period is above --max-period",
@@ -42,6 +44,7 @@ fn run_search(options: Search) -> u8 {
     period_count: options.periods,
     min_duration: options.min_duration,
     max_duration: options.max_duration,
+    drift_window: if options.keep_drift { none } else { options.drift_window },
     top: options.top,
   }
 

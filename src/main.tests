@@ -87,3 +87,12 @@ test "a sample says what was planted, and depends only on its options" with scen
       == refusal(2, "--depth: has to be from 0 to 50 (see --help)")
   })
 }
+
+test "drift is removed unless it's to be kept" with scenarios {
+  with_tool(() => {
+    log = run_command("sample --readings 1000 --nights 20 --period 1.3 --depth 3 --drift 10").stdout
+    command = "search --min-period 1.3 --periods 9 --top 1"
+    expect run_command(command, input: log).stdout.contains(" 1.30000 ")
+    expect not run_command("{command} --keep-drift", input: log).stdout.contains(" 1.30000 ")
+  })
+}

@@ -1,5 +1,6 @@
 // A whole search, from the readings to the report.
 import ./candidates
+import ./drift
 import ./logs { Reading }
 import ./report
 import ./series { Series }
@@ -11,6 +12,7 @@ pub data Request {
   period_count: Count,
   min_duration: Hours,
   max_duration: Hours,
+  drift_window: Days?,  // none leaves the drift in
   top: Count,
 }
 
@@ -20,7 +22,7 @@ pub table Refusal | message: LogLine {
 }
 
 // `readings` are in order of time.
-pub fn run(readings: [Reading], request: Request) -> Text {
+pub fn run(take readings: List<Reading>, request: Request) -> Text {
   if readings.is_empty() { fail Refusal.no_readings }
   span = readings[readings.size - 1].time - readings[0].time
   grid = Grid {
@@ -31,6 +33,7 @@ pub fn run(readings: [Reading], request: Request) -> Text {
     max_duration: request.max_duration,
   }
 
+  if request.drift_window is some(window) { drift.flatten(edit readings, window) }
   found = if Series.of(readings) is some(series) {
     candidates.find(series, grid, request.top)
   } else {

@@ -10,6 +10,6 @@ expect_top_period() {
   ' report || { echo "expected a period of $1 in:"; cat report; exit 1; }
 }
 
-"$PROGRAM" sample --drift 0 | "$PROGRAM" search > report
+"$PROGRAM" sample | "$PROGRAM" search > report
 grep -q '^20,000 readings .* 10,000 periods' report
 expect_top_period 3.7

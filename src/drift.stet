@@ -1,0 +1,69 @@
+// Removes slow changes in the star's brightness, which would otherwise drown a transit.
+import math
+import sorted
+import ./logs { Reading }
+import ./trials { Days }
+
+const knots_per_window = 8.0
+
+// Where the log is sparse, a window takes in this many readings on each side of its middle one, or
+// else a lone reading in a transit would be its own median and vanish.
+const min_neighbors = 7
+
+// The star's usual flux at one time.
+data Knot { time: F64, flux: F64 }
+
+// Divides each flux by a running median, which a short dip hardly moves. `readings` are in order of
+// time.
+pub fn flatten(edit readings: [Reading], window: Days) {
+  // One pass leaves steps where the drift is steep, and a second takes those out.
+  for _ in 0..2 { divide_by_running_median(edit readings, window) }
+}
+
+fn divide_by_running_median(edit readings: [Reading], window: Days) {
+  knots = running_median(readings, window)
+  var next: Size = 0
+  for edit reading in readings {
+    while next < knots.size and knots[next].time <= reading.time { next += 1 }
+    reading.flux /= if next == 0 {
+      knots[0].flux
+    } else if next == knots.size {
+      knots[next - 1].flux
+    } else {
+      interpolate(knots[next - 1], knots[next], reading.time)
+    }
+  }
+}
+
+fn running_median(readings: [Reading], window: Days) -> List<Knot> {
+  var knots = List<Knot>(), due = -F64.infinity()
+  for i, middle in readings {
+    if middle.time < due { continue }
+    due = middle.time + window / knots_per_window
+    from = readings.partition_point(reading => reading.time < middle.time - window / 2.0)
+    to = readings.partition_point(reading => reading.time <= middle.time + window / 2.0)
+    start = min(from, max(i - min_neighbors, 0))
+    end = max(to, min(i + min_neighbors + 1, readings.size))
+    knots.push(knot_of(readings[start..end]))
+  }
+
+  knots
+}
+
+// The knot goes where the readings are, which beside a gap isn't the window's middle.
+fn knot_of(readings: [Reading]) -> Knot {
+  Knot {
+    time: math.sum_of(readings, reading => reading.time) / F64(readings.size),
+    flux: median(readings.map(reading => reading.flux)),
+  }
+}
+
+fn median(xs: [F64]) -> F64 {
+  (sorted.quantiles(xs, [0.5]) else panic("a window has readings, and none is NaN"))[0]
+}
+
+fn interpolate(before: Knot, after: Knot, time: F64) -> F64 {
+  // Working up from the fainter knot keeps rounding from ever reaching 0.
+  (faint, bright) = if before.flux < after.flux { (before, after) } else { (after, before) }
+  faint.flux + (bright.flux - faint.flux) * (time - faint.time) / (bright.time - faint.time)
+}

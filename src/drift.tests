@@ -1,0 +1,35 @@
+import ./sample { Plan }
+
+fn flattened(take readings: List<Reading>) -> List<Reading> {
+  flatten(edit readings, 3.0)
+  readings
+}
+
+test "a swing of 3% across gaps is cut to a small part of a planet's depth" {
+  plan = Plan { readings: 3000, depth: 0.0, noise: 0.0, drift: 3.0, seed: each(1..=3) }
+  readings = flattened(plan.observe())
+  expect readings.sum(reading => (reading.flux - 1.0).abs()) / 3000.0 < 0.0005
+}
+
+test "transits keep their depth, even where each is a single reading" {
+  (per_day, per_transit) = each((1, 1), (48, 5))
+  is_dim = List.filled_by(20 * per_day, i => i % (5 * per_day) < per_transit)
+  readings = List.filled_by(is_dim.size, i => Reading {
+    time: F64(i) / F64(per_day),
+    flux: if is_dim[i] { 150.0 } else { 200.0 },
+  })
+
+  expect flattened(readings).map(reading => reading.flux)
+    == is_dim.map(dim => if dim { 0.75 } else { 1.0 })
+}
+
+test "times and weights are kept, and fluxes stay positive" (rows: List<(i8, i8)>) {
+  readings = rows.sorted()
+    .map(((time, size)) => Reading { time: F64(time), flux: 10.0.powi(size % 31), weight: 2.0 })
+
+  flat = flattened(readings)
+  expect flat.map(reading => reading.time) == readings.map(reading => reading.time)
+  expect flat.all(
+    reading => reading.weight == 2.0 and reading.flux > 0.0 and reading.flux.is_finite()
+  )
+}
