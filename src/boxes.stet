@@ -18,7 +18,7 @@ pub inline fn Dip.covers(self, bin: Int, bin_count: Size) -> Bool {
 // the box's score, or negative if the box is brighter than the rest, or NaN if either is empty.
 //
 // Dimming is measured from the mean, so the dimming outside the box is just minus that inside.
-inline fn power(dimming: i32, inside: i32, outside: i32) -> F32 {
+pub inline fn power(dimming: i32, inside: i32, outside: i32) -> F32 {
   F32(dimming) * F32(dimming).abs() / (F32(inside) * F32(outside))
 }
 

@@ -1,12 +1,16 @@
 // Picks the best candidates from every period's best box, and describes them in real units.
 import ./boxes { Dip }
-import ./series { Score, Series }
+import ./series { Score, Series, Transit }
 import ./spectrum
 import ./tallies { Tally }
 import ./trials { Days, Grid, Trial }
 
 // Periods that are closer than this ratio are the same candidate.
 const min_period_ratio = 1.01
+
+// With any one of its transits left out, a candidate has to keep this share of its score. Two equal
+// transits each keep 0.71, and one cloudy hour in a sea of noise keeps almost nothing.
+const min_repeat_share = 1.0 / 3.0
 
 pub data Candidate {
   period: Days,
@@ -26,7 +30,9 @@ pub fn find(series: Series, grid: Grid, limit: Size) -> List<Candidate> {
     if found.size == limit { break }
     period = grid.period(peak.index)
     if found.any(better => are_close(better.period, period)) { continue }
-    found.push(describe(series, grid.trial(peak.index), peak))
+    trial = grid.trial(peak.index)
+    transits = series.transits(trial, peak.dip)
+    if repeats(series, peak, transits) { found.push(describe(series, trial, peak, transits)) }
   }
 
   found
@@ -46,15 +52,26 @@ fn peaks_best_first(series: Series, grid: Grid) -> List<Peak> {
 
 fn are_close(a: Days, b: Days) -> Bool { a < b * min_period_ratio and b < a * min_period_ratio }
 
-fn describe(series: Series, trial: Trial, peak: Peak) -> Candidate {
-  transits = series.transits(trial, peak.dip)
-  var inside = Tally.empty()
-  for transit in transits { inside = inside.plus(transit.tally) }
+fn repeats(series: Series, peak: Peak, transits: [Transit]) -> Bool {
+  inside = total(transits)
+  transits.size >= 2 and transits.all(transit => {
+    rest = inside.minus(transit.tally)
+    power = boxes.power(rest.dimming(), rest.weight(), series.total_weight - rest.weight())
+    power > 0.0 and series.score(power) >= min_repeat_share * peak.score
+  })
+}
 
+fn total(transits: [Transit]) -> Tally {
+  var sum = Tally.empty()
+  for transit in transits { sum = sum.plus(transit.tally) }
+  sum
+}
+
+fn describe(series: Series, trial: Trial, peak: Peak, transits: [Transit]) -> Candidate {
   Candidate {
     period: trial.period,
     score: peak.score,
-    depth: series.depth(inside),
+    depth: series.depth(total(transits)),
     hours: 24.0 * trial.period * F64(peak.dip.width) / F64(trial.bin_count()),
     // An error in the period moves the middle transit least.
     mid_transit: series.mid_transit(trial, peak.dip, transits[transits.size / 2]),

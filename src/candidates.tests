@@ -65,3 +65,32 @@ test "neighboring trial periods aren't separate candidates" {
   grid = Grid { ..small_grid, min_period: 1.995, max_period: 2.005, count: 50 }
   expect search(even_log(60), grid).size == 1
 }
+
+// Returns a quiet star's log, with its flux multiplied by `factor` for two hours from each of these
+// readings on.
+fn log_with_events(firsts: [Int], factor: F64) -> List<Reading> {
+  var readings = Plan { readings: 2000, nights: 30, depth: 0.0, drift: 0.0 }.observe()
+  starts = firsts.map(first => readings[first].time)
+  for edit reading in readings {
+    if starts.any(start => 0.0 <= reading.time - start < 2.0 / 24.0) { reading.flux *= factor }
+  }
+
+  readings
+}
+
+test "a star that dims only once gives no convincing candidate" {
+  readings = log_with_events([each(0, 700, 1980)], each(0.98, 0.5))
+  expect search(readings).all(candidate => candidate.score < 7.0)
+}
+
+test "two dips are enough" {
+  top = search(log_with_events([500, 1100], 0.9))[0]
+  expect top.score > 30.0
+  expect top.transit_count == 2
+}
+
+test "a star that brightens on a schedule gives no convincing candidate" {
+  plan = Plan { readings: 2000, nights: 40, period: 2.3, depth: 1.0, drift: 0.0 }
+  readings = plan.observe().map(reading => Reading { ..reading, flux: 2.0 - reading.flux })
+  expect search(readings).all(candidate => candidate.score < 7.0)
+}

@@ -18,6 +18,8 @@ pub fn Tally.empty() -> Tally { Tally {} }
 
 pub inline fn Tally.plus(self, other: Tally) -> Tally { Tally { word: @word +% other.word } }
 
+pub fn Tally.minus(self, part: Tally) -> Tally { Tally { word: @word -% part.word } }
+
 pub inline fn Tally.weight(self) -> i32 { i32.wrap(@word) }
 
 pub inline fn Tally.dimming(self) -> i32 { i32(@word >> 32) }
