@@ -96,3 +96,14 @@ test "drift is removed unless it's to be kept" with scenarios {
     expect not run_command("{command} --keep-drift", input: log).stdout.contains(" 1.30000 ")
   })
 }
+
+test "a cosmic ray is left out and counted, and changes nothing else" with scenarios {
+  with_tool(() => {
+    log = run_command("sample --readings 1000 --nights 20 --period 1.3 --depth 3").stdout
+    command = "search --min-period 1.3 --periods 9"
+    clean = run_command(command, input: log).stdout.lines().map(line => "{line}")
+    hit = run_command(command, input: log + "2461000.65 900\n").stdout.lines().map(line => "{line}")
+    expect hit[1] == "Left out 1 wild reading."
+    expect hit[2..] == clean[1..]
+  })
+}

@@ -6,11 +6,11 @@ import ./trials { Grid }
 // Pure noise reaches about 5.5 somewhere in a search of the usual size.
 const convincing_score = 7.0
 
-pub fn text(reading_count: Size, span: F64, grid: Grid, found: [Candidate]) -> Text {
-  var report = "{reading_count.with_noun("reading", "readings")} over {span.to_fixed(1)} days, "
-    + "{grid.count.with_noun("period", "periods")} "
-    + "from {grid.min_period.round_to(4)} to {grid.max_period.round_to(4)} days\n\n"
+// What was searched. `span` is the days from the first reading to the last.
+pub data Survey { reading_count: Size, glitch_count: Size, span: F64, grid: Grid }
 
+pub fn text(survey: Survey, found: [Candidate]) -> Text {
+  var report = heading(survey) + "\n"
   top = found.first() else return report + "No repeating dip was found.\n"
   report.add(candidate_table(found))
   if top.score < convincing_score {
@@ -20,6 +20,19 @@ pub fn text(reading_count: Size, span: F64, grid: Grid, found: [Candidate]) -> T
   }
 
   report
+}
+
+fn heading(survey: Survey) -> Text {
+  grid = survey.grid
+  var lines = "{survey.reading_count.with_noun("reading", "readings")} "
+    + "over {survey.span.to_fixed(1)} days, {grid.count.with_noun("period", "periods")} "
+    + "from {grid.min_period.round_to(4)} to {grid.max_period.round_to(4)} days\n"
+
+  if survey.glitch_count > 0 {
+    lines.add("Left out {survey.glitch_count.with_noun("wild reading", "wild readings")}.\n")
+  }
+
+  lines
 }
 
 fn candidate_table(found: [Candidate]) -> Text {

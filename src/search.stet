@@ -1,6 +1,7 @@
 // A whole search, from the readings to the report.
 import ./candidates
 import ./drift
+import ./glitches
 import ./logs { Reading }
 import ./report
 import ./series { Series }
@@ -22,7 +23,7 @@ pub table Refusal | message: LogLine {
 }
 
 // `readings` are in order of time.
-pub fn run(take readings: List<Reading>, request: Request) -> Text {
+pub fn run(readings: [Reading], request: Request) -> Text {
   if readings.is_empty() { fail Refusal.no_readings }
   span = readings[readings.size - 1].time - readings[0].time
   grid = Grid {
@@ -33,14 +34,23 @@ pub fn run(take readings: List<Reading>, request: Request) -> Text {
     max_duration: request.max_duration,
   }
 
-  if request.drift_window is some(window) { drift.flatten(edit readings, window) }
-  found = if Series.of(readings) is some(series) {
+  var kept = glitches.without_glitches(readings, request.min_duration)
+  if request.drift_window is some(window) { drift.flatten(edit kept, window) }
+  found = if Series.of(kept) is some(series) {
     candidates.find(series, grid, request.top)
   } else {
     List()
   }
 
-  report.text(readings.size, span, grid, found)
+  report.text(
+    report.Survey {
+      reading_count: readings.size,
+      glitch_count: readings.size - kept.size,
+      span,
+      grid,
+    },
+    found,
+  )
 }
 
 // This is the longest period that the log covers twice at every phase.
