@@ -13,7 +13,7 @@ pub type BinBits = Int where min_bin_bits <= it <= max_bin_bits
 const bins_in_shortest_box = 4.0
 
 // Each box lasts at most this many times as long as the one before, until it's rounded to bins.
-const max_duration_ratio = 1.25
+const max_duration_ratio = 1.1
 
 pub data Grid {
   min_period: Days,

@@ -17,7 +17,8 @@ test "periods go from the shortest to the longest by a constant ratio" {
 test "boxes last from 1 to 8 hours, in bins of at most 15 minutes" {
   trial = usual.trial(3)
   expect trial.bin_count() == 512
-  expect trial.widths == [5, 7, 8, 10, 12, 15, 19, 23, 28, 35, 43]
+  expect trial.widths
+    == [5, 6, 7, 8, 9, 10, 11, 12, 14, 15, 17, 18, 20, 22, 24, 27, 29, 32, 35, 39, 43]
 }
 
 test "a single duration gives a single box" {
