@@ -21,6 +21,15 @@ pub data Candidate {
   transit_count: Size,  // how many transits have readings in them
 }
 
+pub fn Candidate.is_in_transit(self, time: F64) -> Bool {
+  (time - @mid_transit + @hours / 48.0).floor_mod(@period) < @hours / 24.0
+}
+
+// Pure noise reaches about 5.5 somewhere in a search of the usual size.
+pub const convincing_score = 7.0
+
+pub fn Candidate.is_convincing(self) -> Bool { @score >= convincing_score }
+
 // The best box at the grid's period `index`.
 data Peak { index: Int, dip: Dip, score: Score }
 

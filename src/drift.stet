@@ -13,15 +13,24 @@ const min_neighbors = 7
 // The star's usual flux at one time.
 data Knot { time: F64, flux: F64 }
 
-// Divides each flux by a running median, which a short dip hardly moves. `readings` are in order of
-// time.
-pub fn flatten(edit readings: [Reading], window: Days) {
+// Divides each flux by a running median, which a short dip moves only a little. The readings at
+// times that are known to be in a transit don't move it at all. `readings` are in order of time.
+pub fn flattened(
+  take readings: List<Reading>,
+  window: Days,
+  is_in_transit: fn(F64) -> Bool,
+) -> List<Reading> {
   // One pass leaves steps where the drift is steep, and a second takes those out.
-  for _ in 0..2 { divide_by_running_median(edit readings, window) }
+  for _ in 0..2 {
+    knots = running_median(readings.filter(reading => not is_in_transit(reading.time)), window)
+    divide(edit readings, knots)
+  }
+
+  readings
 }
 
-fn divide_by_running_median(edit readings: [Reading], window: Days) {
-  knots = running_median(readings, window)
+fn divide(edit readings: [Reading], knots: [Knot]) {
+  if knots.is_empty() { return }
   var next: Size = 0
   for edit reading in readings {
     while next < knots.size and knots[next].time <= reading.time { next += 1 }

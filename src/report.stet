@@ -1,10 +1,7 @@
 // Words the results of a search.
 import unicode
-import ./candidates { Candidate }
+import ./candidates { Candidate, convincing_score }
 import ./trials { Grid }
-
-// Pure noise reaches about 5.5 somewhere in a search of the usual size.
-const convincing_score = 7.0
 
 // What was searched. `span` is the days from the first reading to the last.
 pub data Survey { reading_count: Size, glitch_count: Size, span: F64, grid: Grid }
@@ -13,7 +10,7 @@ pub fn text(survey: Survey, found: [Candidate]) -> Text {
   var report = heading(survey) + "\n"
   top = found.first() else return report + "No repeating dip was found.\n"
   report.add(candidate_table(found))
-  if top.score < convincing_score {
+  if not top.is_convincing() {
     report.add(
       "\nNoise alone often gives scores like these. Look for {convincing_score} or more.\n"
     )

@@ -1,5 +1,5 @@
 // A whole search, from the readings to the report.
-import ./candidates
+import ./candidates { Candidate }
 import ./drift
 import ./glitches
 import ./logs { Reading }
@@ -34,23 +34,28 @@ pub fn run(readings: [Reading], request: Request) -> Text {
     max_duration: request.max_duration,
   }
 
-  var kept = glitches.without_glitches(readings, request.min_duration)
-  if request.drift_window is some(window) { drift.flatten(edit kept, window) }
-  found = if Series.of(kept) is some(series) {
-    candidates.find(series, grid, request.top)
-  } else {
-    List()
+  kept = glitches.without_glitches(readings, request.min_duration)
+  glitch_count = readings.size - kept.size
+  survey = report.Survey { reading_count: readings.size, glitch_count, span, grid }
+  report.text(survey, best_candidates(kept, grid, request))
+}
+
+fn best_candidates(readings: [Reading], grid: Grid, request: Request) -> List<Candidate> {
+  window = request.drift_window else return candidates_in(readings, grid, request.top)
+  found = candidates_in(drift.flattened(readings, window, _ => false), grid, request.top)
+  if found.first() is some(top) and top.is_convincing() {
+    // Those transits pulled the running median down, which cost them about a tenth of their depth.
+    // So remove the drift without them, and search again.
+    flat = drift.flattened(readings, window, time => top.is_in_transit(time))
+    return candidates_in(flat, grid, request.top)
   }
 
-  report.text(
-    report.Survey {
-      reading_count: readings.size,
-      glitch_count: readings.size - kept.size,
-      span,
-      grid,
-    },
-    found,
-  )
+  found
+}
+
+fn candidates_in(readings: [Reading], grid: Grid, limit: Size) -> List<Candidate> {
+  series = Series.of(readings) else return List()
+  candidates.find(series, grid, limit)
 }
 
 // This is the longest period that the log covers twice at every phase.
