@@ -23,25 +23,39 @@ pub fn flattened(
   // One pass leaves steps where the drift is steep, and a second takes those out.
   for _ in 0..2 {
     knots = running_median(readings.filter(reading => not is_in_transit(reading.time)), window)
-    divide(edit readings, knots)
+    if knots.is_empty() { break }
+    first = extrapolate(knots, readings[0].time, window)
+    last = extrapolate(knots.reversed(), readings[readings.size - 1].time, window)
+    divide(edit readings, [first] + knots + [last])
   }
 
   readings
 }
 
+// The first knot is no later than the first reading.
 fn divide(edit readings: [Reading], knots: [Knot]) {
-  if knots.is_empty() { return }
-  var next: Size = 0
+  var at: Size = 0
   for edit reading in readings {
-    while next < knots.size and knots[next].time <= reading.time { next += 1 }
-    reading.flux /= if next == 0 {
-      knots[0].flux
-    } else if next == knots.size {
-      knots[next - 1].flux
+    while at + 1 < knots.size and knots[at + 1].time <= reading.time { at += 1 }
+    reading.flux /= if knots.get(at + 1) is some(next) {
+      interpolate(knots[at], next, reading.time)
     } else {
-      interpolate(knots[next - 1], knots[next], reading.time)
+      knots[at].flux
     }
   }
+}
+
+// Carries the drift's slope out to an end of the log, or else the outermost night would look like a
+// dip. `knots` go inward from that end.
+fn extrapolate(knots: [Knot], time: F64, window: Days) -> Knot {
+  outer = knots[0]
+  baseline = max(window / 2.0, (time - outer.time).abs())
+  inner = knots.first_where(knot => (knot.time - outer.time).abs() >= baseline)
+    else return Knot { time, flux: outer.flux }
+  flux = outer.flux + (inner.flux - outer.flux) * (time - outer.time) / (inner.time - outer.time)
+
+  // A steeper slope isn't slow drift, and could take the flux below 0.
+  Knot { time, flux: flux.clamp(outer.flux / 2.0, outer.flux * 2.0) }
 }
 
 fn running_median(readings: [Reading], window: Days) -> List<Knot> {

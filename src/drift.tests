@@ -35,3 +35,8 @@ test "a known transit doesn't pull the median down, even if it's most of the rea
   expect flattened(readings, 3.0, time => time < 0.149).map(reading => reading.flux)
     == List.filled_by(40, i => if i < 30 { 0.75 } else { 1.0 })
 }
+
+test "a steady slope is removed right to the ends of the log" {
+  readings = List.filled_by(500, i => Reading { time: F64(i) / 50.0, flux: 1.0 + F64(i) / 5000.0 })
+  expect flattened(readings, 3.0, _ => false).all(reading => reading.flux.is_near(1.0, 1e-12))
+}
