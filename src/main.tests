@@ -107,3 +107,11 @@ test "a cosmic ray is left out and counted, and changes nothing else" with scena
     expect hit[2..] == clean[1..]
   })
 }
+
+test "too few periods for the log's length are pointed out" with scenarios {
+  with_tool(() => {
+    expect run_command("search --periods 198 even.log").stdout
+      .contains("\nShort dips could be missed between these periods. Try --periods 199.\n")
+    expect not run_command("search --periods 199 even.log").stdout.contains("--periods")
+  })
+}

@@ -29,6 +29,11 @@ fn heading(survey: Survey) -> Text {
     lines.add("Left out {survey.glitch_count.with_noun("wild reading", "wild readings")}.\n")
   }
 
+  needed = grid.count_needed(survey.span)
+  if grid.count < needed {
+    lines.add("Short dips could be missed between these periods. Try --periods {needed}.\n")
+  }
+
   lines
 }
 

@@ -46,6 +46,15 @@ pub fn Grid.period(self, index: Int) -> Days {
   }
 }
 
+// Returns how many periods it takes so that, whatever the true period is, one of them keeps its
+// transits in step to within the shortest box over a log of `span` days.
+pub fn Grid.count_needed(self, span: F64) -> Int {
+  max_step = 2.0 * (@min_duration / 24.0) / span
+  steps = ((@max_period / @min_period).ln() / max_step).ceil().to_int()
+    else panic("the ranges of times, periods and durations keep this below 1e14")
+  steps + 1
+}
+
 pub fn Grid.trial(self, index: Int) -> Trial {
   period = @period(index)
   period_hours = 24.0 * period

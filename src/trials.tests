@@ -31,3 +31,16 @@ test "every trial has boxes, none repeated or over a quarter of the fold" (grid:
   expect Set.of(trial.widths).size == trial.widths.size
   expect trial.widths.all(width => 4 * width <= trial.bin_count())
 }
+
+test "with the count that's needed, a period between two trials slips by at most the shortest box" {
+  span = each(70.0, 1000.0)
+  grid = Grid { ..usual, count: usual.count_needed(span) }
+  index = each(0, grid.count - 2)
+  between = (grid.period(index) + grid.period(index + 1)) / 2.0
+  slip_hours = 24.0 * span / between * (between - grid.period(index))
+  expect 0.99 < slip_hours <= 1.0
+}
+
+test "any grid needs at least one period" (grid: Grid) {
+  expect grid.count_needed(each(0.0, 2e8)) >= 1
+}
