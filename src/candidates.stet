@@ -19,6 +19,7 @@ pub data Candidate {
   hours: F64,
   mid_transit: F64,
   transit_count: Size,  // how many transits have readings in them
+  echo_of: Int?,        // the index of a better candidate whose dips these mostly are
 }
 
 pub fn Candidate.is_in_transit(self, time: F64) -> Bool {
@@ -41,7 +42,9 @@ pub fn find(series: Series, grid: Grid, limit: Size) -> List<Candidate> {
     if found.any(better => are_close(better.period, period)) { continue }
     trial = grid.trial(peak.index)
     transits = series.transits(trial, peak.dip)
-    if repeats(series, peak, transits) { found.push(describe(series, trial, peak, transits)) }
+    if not repeats(series, peak, transits) { continue }
+    echo_of = find_echoed(series.readings_in(trial, peak.dip), found)
+    found.push(describe(series, trial, peak, transits, echo_of))
   }
 
   found
@@ -70,13 +73,34 @@ fn repeats(series: Series, peak: Peak, transits: [Transit]) -> Bool {
   })
 }
 
+// One planet also shows at multiples of its period, and at others that the gaps in a log allow.
+// Returns the first of `better` whose transits have over half of the light that's missing here.
+fn find_echoed(inside: [(F64, Tally)], better: [Candidate]) -> Int? {
+  missing = inside.sum(((_, tally)) => Int(tally.dimming()))
+  better.find_where(other => {
+    shared = inside.sum(((time, tally)) => if other.is_in_transit(time) {
+      Int(tally.dimming())
+    } else {
+      0
+    })
+
+    2 * shared > missing
+  })
+}
+
 fn total(transits: [Transit]) -> Tally {
   var sum = Tally.empty()
   for transit in transits { sum = sum.plus(transit.tally) }
   sum
 }
 
-fn describe(series: Series, trial: Trial, peak: Peak, transits: [Transit]) -> Candidate {
+fn describe(
+  series: Series,
+  trial: Trial,
+  peak: Peak,
+  transits: [Transit],
+  echo_of: Int?,
+) -> Candidate {
   Candidate {
     period: trial.period,
     score: peak.score,
@@ -85,5 +109,6 @@ fn describe(series: Series, trial: Trial, peak: Peak, transits: [Transit]) -> Ca
     // An error in the period moves the middle transit least.
     mid_transit: series.mid_transit(trial, peak.dip, transits[transits.size / 2]),
     transit_count: transits.size,
+    echo_of,
   }
 }

@@ -94,3 +94,16 @@ test "a star that brightens on a schedule gives no convincing candidate" {
   readings = plan.observe().map(reading => Reading { ..reading, flux: 2.0 - reading.flux })
   expect search(readings).all(candidate => candidate.score < 7.0)
 }
+
+test "a planet's other periods are marked as echoes, and a second planet isn't" {
+  first = Plan { readings: 3000, nights: 40, period: 2.3, depth: 2.0, drift: 0.0 }
+  second = Plan { ..first, period: 1.37, depth: 1.3, noise: 0.0 }.observe()
+  var readings = first.observe()
+  for i in 0..readings.size { readings[i].flux *= second[i].flux }
+
+  found = search(readings, limit: 8)
+  planets = found.filter(candidate => candidate.echo_of is none)
+  expect planets.map(planet => planet.period.round_to(2)).sorted() == [1.37, 2.3]
+  double = found.first_where(candidate => candidate.period.is_near(4.6, 0.01)) else panic("missing")
+  expect double.echo_of == found.find_where(candidate => candidate.period.is_near(2.3, 0.01))
+}

@@ -51,8 +51,10 @@ fn candidate_table(found: [Candidate]) -> Text {
       candidate.mid_transit.to_fixed(4),
       "{candidate.transit_count}",
       candidate.score.to_fixed(1),
+      if candidate.echo_of is some(better) { "same dips as {better + 1}" } else { "" },
     ])
   }
 
+  // The last column has no heading, and is left-aligned.
   unicode.format_table(rows, List.filled(rows[0].size, unicode.Align.right))
 }

@@ -101,6 +101,14 @@ pub fn Series.transits(self, trial: Trial, dip: Dip) -> List<Transit> {
   transits
 }
 
+// Returns the time and the tally of each reading in a box.
+pub fn Series.readings_in(self, trial: Trial, dip: Dip) -> List<(F64, Tally)> {
+  step = phase_per_tick(trial.period)
+  @points
+    .filter(point => dip.covers(bin_of(point, step, trial.bin_bits), trial.bin_count()))
+    .map(point => (@first_time + F64(point.tick) / ticks_per_day, point.tally))
+}
+
 // Returns the time of a transit's middle, on the log's own clock.
 pub fn Series.mid_transit(self, trial: Trial, dip: Dip, transit: Transit) -> F64 {
   @first_time + (F64(transit.cycle) + middle_phase(trial, dip)) * trial.period
