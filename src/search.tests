@@ -1,3 +1,4 @@
+import random
 import ./sample { Plan }
 
 const usual = Request {
@@ -26,4 +27,109 @@ test "removing the drift doesn't make a transit shallower" {
   plan = Plan { readings: 4000, nights: 30, period: 1.3, duration: 3.0, seed: each(1..=3) }
   steady = top_candidate(Plan { ..plan, drift: 0.0 }, Request { ..usual, drift_window: none })
   expect top_candidate(plan).depth.is_near(steady.depth, 0.0003)
+}
+
+// Returns the number of each transit that the log has at least an hour of.
+fn cycles_seen(plan: Plan) -> List<Int> {
+  var firsts = Map<Int, F64>(), seen = List<Int>()
+  for reading in Plan { ..plan, noise: 0.0, drift: 0.0 }.observe() {
+    if reading.flux == 1.0 { continue }
+    cycle =
+      ((reading.time - plan.first_transit()) / plan.period).round().to_int() else panic("huge")
+    if reading.time - firsts.get_or_insert(cycle, reading.time) >= 1.0 / 24.0 { seen.push(cycle) }
+  }
+
+  seen.dedup()
+  seen
+}
+
+fn is_simple_ratio(ratio: F64) -> Bool {
+  [1.0, 2.0, 3.0, 1.5, 1.0 / 2.0, 1.0 / 3.0, 2.0 / 3.0].any(
+    simple => (ratio / simple).is_near(1.0, 0.005)
+  )
+}
+
+test "a strong, repeated transit comes first, at its period or a simple ratio of it" (seed: Int) {
+  var rng = random.new(seed)
+  plan = Plan {
+    readings: 1000,
+    nights: 30,
+    period: 0.6 + 3.0 * rng.float(),
+    duration: 2.0 + 2.0 * rng.float(),
+    depth: 2.0 + 3.0 * rng.float(),
+    seed,
+  }
+
+  // Daylight and clouds hide some planets, and two or three transits fit many periods.
+  if cycles_seen(plan).size >= 4 { expect_found(plan) }
+}
+
+fn expect_found(plan: Plan) {
+  top = top_candidate(plan)
+  expect top.is_convincing()
+
+  // If only every nth transit was seen, the log can't tell apart the periods that divide n of them.
+  seen = cycles_seen(plan)
+  var stride = 0
+  for cycle in seen { stride = stride.gcd(cycle - seen[0]) }
+  parts = F64(stride) * plan.period / top.period
+  is_alias = stride > 1 and (parts / parts.round()).is_near(1.0, 0.005)
+  expect is_simple_ratio(top.period / plan.period) or is_alias
+}
+
+test "a planet that's seen at every fourth transit is found at a period that fits those" {
+  plan = Plan {
+    readings: 1000,
+    nights: 30,
+    period: 1.751243,
+    duration: 2.5886,
+    depth: 4.35,
+    seed: -1682169,
+  }
+
+  seen = cycles_seen(plan)
+  expect seen.all(cycle => (cycle - seen[0]) % 4 == 0)
+  expect_found(plan)
+}
+
+test "a drifting star with no planet gives nothing convincing" {
+  plan = Plan { readings: 3000, nights: 30, depth: 0.0, noise: each(0.1, 0.5), seed: each(1..=3) }
+  expect not top_candidate(plan).is_convincing()
+}
+
+// The ends of every range that a log's numbers may have.
+table Extreme | number: Str {
+  least       | "1e-30"
+  one         | "1"
+  next_to_one | "1.0000000000000002"
+  most        | "1e30"
+}
+
+table Instant | number: Str {
+  earliest    | "-1e8"
+  zero        | "0"
+  tiny        | "5e-324"
+  minute      | "0.0007"
+  day         | "1"
+  next_day    | "2.001"
+  latest      | "1e8"
+}
+
+test "no log that can be read makes the search panic or print NaN" (
+  rows: List<(Instant, Extreme, Extreme)>,
+  max_period: Days?,
+  drift_window: Days?,
+) {
+  log = rows.map(((time, flux, error)) => "{time.number} {flux.number} {error.number}").join("\n")
+  request = Request {
+    ..usual,
+    min_period: 0.001,
+    max_period,
+    period_count: 5,
+    max_duration: 1.0,
+    drift_window,
+  }
+
+  printed = run(logs.parse(log, :flux), request) catch _ { return }
+  expect not printed.lower_ascii().contains("nan") and not printed.contains("inf")
 }
