@@ -1,9 +1,12 @@
 // The readings in the whole-number form that's quick to fold, and the way back to real units.
+import arrays
 import math
 import ./boxes { Dip }
 import ./logs { Reading }
 import ./tallies { Tally }
 import ./trials { BinBits, Days, Trial }
+
+pub const folds_at_once = 4
 
 // A tick is about 5 ms.
 const ticks_per_day = F64(1 << 24)
@@ -114,14 +117,27 @@ pub fn Series.mid_transit(self, trial: Trial, dip: Dip, transit: Transit) -> F64
   @first_time + (F64(transit.cycle) + middle_phase(trial, dip)) * trial.period
 }
 
-// Replaces `bins` with the total of the readings in each of the trial's phase bins.
-pub simd fn Series.fold(self, trial: Trial, edit bins: List<Tally>) {
-  bins.clear()
-  bins.grow_to(trial.bin_count(), Tally.empty())
-  step = phase_per_tick(trial.period)
+// Replaces each fold with the total of the readings in each of its trial's phase bins.
+//
+// Readings in a row often fall in the same bin, where each addition waits for the one before. The
+// other folds fill that wait, and share the cost of loading the reading.
+pub simd fn Series.fold(
+  self,
+  batch: [Trial; folds_at_once],
+  edit folds: [List<Tally>; folds_at_once],
+) {
+  for k in 0..folds_at_once {
+    folds[k].clear()
+    folds[k].grow_to(batch[k].bin_count(), Tally.empty())
+  }
+
+  steps = arrays.map(batch, trial => phase_per_tick(trial.period))
+  bits = arrays.map(batch, trial => trial.bin_bits)
   for point in @points {
-    edit bin = bins[bin_of(point, step, trial.bin_bits)]
-    bin = bin.plus(point.tally)
+    for k in 0..folds_at_once {
+      edit bin = folds[k][bin_of(point, steps[k], bits[k])]
+      bin = bin.plus(point.tally)
+    }
   }
 }
 

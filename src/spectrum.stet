@@ -1,8 +1,9 @@
 // Folds the readings at every trial period, on all cores, and keeps the best box of each.
+import arrays
 import ./boxes { Dip, Totals }
-import ./series { Series }
+import ./series { Series, folds_at_once }
 import ./tallies { Tally }
-import ./trials { Grid }
+import ./trials { Grid, Trial }
 
 // Enough periods to make up for allocating the scratch space, and few enough to share out evenly.
 const periods_per_job = 64
@@ -11,11 +12,16 @@ const periods_per_job = 64
 pub fn best_dips(series: Series, grid: Grid) -> List<Dip?> {
   var dips: List<Dip?> = List.filled(grid.count, none)
   dips.parallel_chunks(periods_per_job, (first, edit job) => {
-    var bins = List<Tally>(), totals = Totals.new()
-    for i in 0..job.size {
-      trial = grid.trial(first + i)
-      series.fold(trial, edit bins)
-      job[i] = totals.best_dip(bins, trial.widths)
+    var folds = [List<Tally>(); folds_at_once], totals = Totals.new()
+    for at in 0..job.size by folds_at_once {
+      // The last batch may be short, and is filled out with repeats.
+      count = min(folds_at_once, job.size - at)
+      batch =
+        arrays.filled_by<folds_at_once, Trial>(k => grid.trial(first + at + min(k, count - 1)))
+      series.fold(batch, edit folds)
+
+      // allow(slow-guard): checking a few dozen widths is nothing beside scoring them.
+      for k in 0..count { job[at + k] = totals.best_dip(folds[k], batch[k].widths) }
     }
   })
 
