@@ -35,8 +35,16 @@ pub fn Candidate.is_convincing(self) -> Bool { @score >= convincing_score }
 data Peak { index: Int, dip: Dip, score: Score }
 
 pub fn find(series: Series, grid: Grid, limit: Size) -> List<Candidate> {
+  claim result.size <= limit
+  claim every i in 0..result.size, j in i..result.size { result[i].score >= result[j].score }
+  claim every candidate in result { grid.min_period <= candidate.period <= grid.max_period }
+  claim every candidate in result { candidate.transit_count >= 2 }
+
   var found = List<Candidate>()
-  for peak in peaks_best_first(series, grid) {
+  peaks = peaks_best_first(series, grid)
+  for at, peak in peaks {
+    invariant every better in found, i in at..peaks.size { better.score >= peaks[i].score }
+
     if found.size == limit { break }
     period = grid.period(peak.index)
     if found.any(better => are_close(better.period, period)) { continue }
@@ -51,6 +59,8 @@ pub fn find(series: Series, grid: Grid, limit: Size) -> List<Candidate> {
 }
 
 fn peaks_best_first(series: Series, grid: Grid) -> List<Peak> {
+  claim every i in 0..result.size, j in i..result.size { result[i].score >= result[j].score }
+
   var peaks = List<Peak>()
   for index, best in spectrum.best_dips(series, grid) {
     if best is some(dip) {
@@ -101,6 +111,9 @@ fn describe(
   transits: [Transit],
   echo_of: Int?,
 ) -> Candidate {
+  claim result.score == peak.score and result.period == trial.period
+  claim result.transit_count == transits.size
+
   Candidate {
     period: trial.period,
     score: peak.score,

@@ -56,6 +56,8 @@ pub fn Grid.count_needed(self, span: F64) -> Int {
 }
 
 pub fn Grid.trial(self, index: Int) -> Trial {
+  claim @min_period <= result.period <= @max_period
+
   period = @period(index)
   period_hours = 24.0 * period
 
