@@ -31,9 +31,13 @@ pub type BadLine { pub number: Int, pub problem: Problem }
 
 // Returns the log's readings in order of time.
 pub fn parse(log: [u8], scale: Scale) -> List<Reading> {
+  // Each line that has anything outside a comment becomes a reading, or the log is refused.
+  claim if succeeds {
+    result.size == lines_of(log).count(line => not columns_of(line).is_empty())
+  }
+
   var readings = List<Reading>(), column_count: Int? = none
-  body = log.strip_prefix(byte_order_mark) else log
-  for index, line in body.split('\n').list() {
+  for index, line in lines_of(log) {
     columns = columns_of(line)
     if columns.is_empty() { continue }
     number = index + 1
@@ -48,6 +52,10 @@ pub fn parse(log: [u8], scale: Scale) -> List<Reading> {
 
   readings.sort_by(reading => reading.time)
   readings
+}
+
+fn lines_of(log: [u8]) -> List<[u8]> {
+  (log.strip_prefix(byte_order_mark) else log).split('\n').list()
 }
 
 // A line is split at commas or at spaces but never both, so that a decimal comma isn't misread.
