@@ -1,7 +1,6 @@
 // Picks the best candidates from every period's best box, and describes them in real units.
 import ./boxes { Dip }
 import ./series { Score, Series, Transit }
-import ./spectrum
 import ./tallies { Tally }
 import ./trials { Days, Grid, Trial }
 
@@ -34,14 +33,15 @@ pub fn Candidate.is_convincing(self) -> Bool { @score >= convincing_score }
 // The best box at the grid's period `index`.
 data Peak { index: Int, dip: Dip, score: Score }
 
-pub fn find(series: Series, grid: Grid, limit: Size) -> List<Candidate> {
+// `dips` has the best box at each of the grid's periods.
+pub fn find(series: Series, grid: Grid, dips: [Dip?], limit: Size) -> List<Candidate> {
   claim result.size <= limit
   claim every i in 0..result.size, j in i..result.size { result[i].score >= result[j].score }
   claim every candidate in result { grid.min_period <= candidate.period <= grid.max_period }
   claim every candidate in result { candidate.transit_count >= 2 }
 
   var found = List<Candidate>()
-  peaks = peaks_best_first(series, grid)
+  peaks = peaks_best_first(series, dips)
   for at, peak in peaks {
     invariant every better in found, i in at..peaks.size { better.score >= peaks[i].score }
 
@@ -58,11 +58,21 @@ pub fn find(series: Series, grid: Grid, limit: Size) -> List<Candidate> {
   found
 }
 
-fn peaks_best_first(series: Series, grid: Grid) -> List<Peak> {
+// Returns the dip behind the best box of all, if it's convincing but happens only once, as a cloud
+// does. Such a dip takes the best box at almost every period, and so hides any planet.
+pub fn lone_dip(series: Series, grid: Grid, dips: [Dip?]) -> Transit? {
+  peaks = peaks_best_first(series, dips)
+  top = try peaks.first()
+  transits = series.transits(grid.trial(top.index), top.dip)
+  if top.score < convincing_score or repeats(series, top, transits) { return none }
+  transits.max_by(transit => transit.tally.dimming())
+}
+
+fn peaks_best_first(series: Series, dips: [Dip?]) -> List<Peak> {
   claim every i in 0..result.size, j in i..result.size { result[i].score >= result[j].score }
 
   var peaks = List<Peak>()
-  for index, best in spectrum.best_dips(series, grid) {
+  for index, best in dips {
     if best is some(dip) {
       peaks.push(Peak { index, dip, score: series.score(dip.power) })
     }

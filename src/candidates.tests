@@ -1,6 +1,7 @@
 import ./logs { Reading }
 import ./plain
 import ./sample { Plan }
+import ./spectrum
 
 const small_grid = Grid {
   min_period: 0.5,
@@ -11,7 +12,8 @@ const small_grid = Grid {
 }
 
 fn search(readings: [Reading], grid: Grid = small_grid, limit: Size = 5) -> List<Candidate> {
-  find(Series.of(readings) else panic("the flux varies"), grid, limit)
+  series = Series.of(readings) else panic("the flux varies")
+  find(series, grid, spectrum.best_dips(series, grid), limit)
 }
 
 test "a planted transit comes first, with its period, depth, duration and timing" {

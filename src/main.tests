@@ -115,3 +115,15 @@ test "too few periods for the log's length are pointed out" with scenarios {
     expect not run_command("search --periods 199 even.log").stdout.contains("--periods")
   })
 }
+
+test "a dip that happens once is reported, but not as a candidate" with scenarios {
+  with_tool(() => {
+    log = List
+      .filled_by(128, i => "{F64(i) / 16.0} {if i is 40 | 41 { 45 } else { 50 }}\n")
+      .join("")
+    expect run_command("search --min-period 6 --max-period 6 --periods 1", input: log).stdout
+      .ends_with(
+        "\nLeft out a dip that doesn't repeat, from 2.5000 to 2.5625.\n\nNo repeating dip was found.\n"
+      )
+  })
+}

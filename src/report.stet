@@ -1,13 +1,24 @@
 // Words the results of a search.
 import unicode
 import ./candidates { Candidate, convincing_score }
+import ./series { Transit }
 import ./trials { Grid }
 
 // What was searched. `span` is the days from the first reading to the last.
 pub data Survey { reading_count: Size, glitch_count: Size, span: F64, grid: Grid }
 
-pub fn text(survey: Survey, found: [Candidate]) -> Text {
-  var report = heading(survey) + "\n"
+pub data Findings { candidates: List<Candidate> = [], lone_dips: List<Transit> = [] }
+
+pub fn text(survey: Survey, findings: Findings) -> Text {
+  var report = heading(survey)
+  for dip in findings.lone_dips {
+    report.add(
+      "Left out a dip that doesn't repeat, from {dip.start.to_fixed(4)} to {dip.end.to_fixed(4)}.\n"
+    )
+  }
+
+  report.add("\n")
+  found = findings.candidates
   top = found.first() else return report + "No repeating dip was found.\n"
   report.add(candidate_table(found))
   if not top.is_convincing() {

@@ -3,8 +3,9 @@ import ./candidates { Candidate }
 import ./drift
 import ./glitches
 import ./logs { Reading }
-import ./report
+import ./report { Findings, Survey }
 import ./series { Series }
+import ./spectrum
 import ./trials { Count, Days, Grid, Hours }
 
 pub data Request {
@@ -36,26 +37,40 @@ pub fn run(readings: [Reading], request: Request) -> Text {
 
   kept = glitches.without_glitches(readings, request.min_duration)
   glitch_count = readings.size - kept.size
-  survey = report.Survey { reading_count: readings.size, glitch_count, span, grid }
-  report.text(survey, best_candidates(kept, grid, request))
+  findings = investigate(kept, grid, request)
+  report.text(Survey { reading_count: readings.size, glitch_count, span, grid }, findings)
 }
 
-fn best_candidates(readings: [Reading], grid: Grid, request: Request) -> List<Candidate> {
-  window = request.drift_window else return candidates_in(readings, grid, request.top)
-  found = candidates_in(drift.flattened(readings, window, _ => false), grid, request.top)
-  if found.first() is some(top) and top.is_convincing() {
-    // Those transits pulled the running median down, which cost them about a tenth of their depth.
-    // So remove the drift without them, and search again.
-    flat = drift.flattened(readings, window, time => top.is_in_transit(time))
-    return candidates_in(flat, grid, request.top)
+// Searches until there's nothing more to learn about the log. Each round but the last either takes
+// out some readings or settles on a planet, which happens only once.
+fn investigate(take readings: List<Reading>, grid: Grid, request: Request) -> Findings {
+  var findings = Findings {}, planet: Candidate? = none
+  loop {
+    flat = flatten(readings, request.drift_window, planet)
+    series = Series.of(flat) else return findings
+    dips = spectrum.best_dips(series, grid)
+    if candidates.lone_dip(series, grid, dips) is some(dip) {
+      readings.retain(reading => not dip.spans(reading.time))
+      findings.lone_dips.push(dip)
+      continue
+    }
+
+    found = candidates.find(series, grid, dips, request.top)
+    can_improve = planet is none and request.drift_window is not none
+    if can_improve and found.first() is some(top) and top.is_convincing() {
+      // Its transits pulled the running median down, which cost them about a tenth of their depth.
+      planet = top
+      continue
+    }
+
+    findings.candidates = found
+    return findings
   }
-
-  found
 }
 
-fn candidates_in(readings: [Reading], grid: Grid, limit: Size) -> List<Candidate> {
-  series = Series.of(readings) else return List()
-  candidates.find(series, grid, limit)
+fn flatten(readings: [Reading], drift_window: Days?, planet: Candidate?) -> List<Reading> {
+  window = drift_window else return copy readings
+  drift.flattened(readings, window, time => planet is some(known) and known.is_in_transit(time))
 }
 
 // This is the longest period that the log covers twice at every phase.

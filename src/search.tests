@@ -11,16 +11,16 @@ const usual = Request {
   top: 5,
 }
 
-fn top_candidate(plan: Plan, request: Request = usual) -> Candidate {
-  grid = Grid {
-    min_period: 0.5,
-    max_period: 15.0,
-    count: 1500,
-    min_duration: 1.5,
-    max_duration: 5.0,
-  }
+const small_grid = Grid {
+  min_period: 0.5,
+  max_period: 15.0,
+  count: 1500,
+  min_duration: 1.5,
+  max_duration: 5.0,
+}
 
-  best_candidates(plan.observe(), grid, request)[0]
+fn top_candidate(plan: Plan, request: Request = usual) -> Candidate {
+  investigate(plan.observe(), small_grid, request).candidates[0]
 }
 
 test "removing the drift doesn't make a transit shallower" {
@@ -95,6 +95,28 @@ test "a planet that's seen at every fourth transit is found at a period that fit
 test "a drifting star with no planet gives nothing convincing" {
   plan = Plan { readings: 3000, nights: 30, depth: 0.0, noise: each(0.1, 0.5), seed: each(1..=3) }
   expect not top_candidate(plan).is_convincing()
+}
+
+// Returns a month's log in which `count` readings in a row, of about 140 a night, are multiplied by
+// `factor`.
+fn log_with_event(depth: F64, factor: F64, count: Int) -> List<Reading> {
+  var readings = Plan { readings: 3000, nights: 30, period: 1.3, depth }.observe()
+  for edit reading in readings[1500..1500 + count] { reading.flux *= factor }
+  readings
+}
+
+test "a cloud is set aside, and neither hides a planet nor passes for one" {
+  depth = each(0.0, 1.0)
+  readings = log_with_event(depth, each(0.5, 0.9), each(30, 140))
+  findings = investigate(readings, small_grid, usual)
+  expect findings.lone_dips.any(dip => dip.spans(readings[1515].time))
+  expect_only_the_planet(findings, depth)
+}
+
+fn expect_only_the_planet(findings: Findings, depth: F64) {
+  top = findings.candidates[0]
+  expect top.is_convincing() == (depth > 0.0)
+  if depth > 0.0 { expect top.period.is_near(1.3, 0.002) }
 }
 
 // The ends of every range that a log's numbers may have.

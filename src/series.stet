@@ -18,8 +18,14 @@ const tally_budget = 1 << 30
 // `tick` counts from the first reading, which is at phase 0 of every fold.
 data Point { tick: u64, tally: Tally }
 
-// One passage through a box that has readings in it. `cycle` counts periods from the first reading.
-pub data Transit { cycle: Int, tally: Tally }
+// One passage through a box that has readings in it. `cycle` counts periods from the first reading,
+// and `start` and `end` are the times of its own first and last, to the nearest tick.
+pub data Transit { cycle: Int, tally: Tally, start: F64, end: F64 }
+
+pub fn Transit.spans(self, time: F64) -> Bool {
+  margin = 2.0 / ticks_per_day
+  @start - margin <= time <= @end + margin
+}
 
 pub type Score = F64 where it >= 0.0
 
@@ -94,10 +100,12 @@ pub fn Series.transits(self, trial: Trial, dip: Dip) -> List<Transit> {
   for point in @points {
     if not dip.covers(bin_of(point, step, trial.bin_bits), trial.bin_count()) { continue }
     cycle = nearest(F64(point.tick) / ticks_per_day / trial.period - middle_phase(trial, dip))
+    time = @time_of(point)
     if edit transits.last() is some(latest) and latest.cycle == cycle {
       latest.tally = latest.tally.plus(point.tally)
+      latest.end = time
     } else {
-      transits.push(Transit { cycle, tally: point.tally })
+      transits.push(Transit { cycle, tally: point.tally, start: time, end: time })
     }
   }
 
@@ -109,8 +117,10 @@ pub fn Series.readings_in(self, trial: Trial, dip: Dip) -> List<(F64, Tally)> {
   step = phase_per_tick(trial.period)
   @points
     .filter(point => dip.covers(bin_of(point, step, trial.bin_bits), trial.bin_count()))
-    .map(point => (@first_time + F64(point.tick) / ticks_per_day, point.tally))
+    .map(point => (@time_of(point), point.tally))
 }
+
+fn Series.time_of(self, point: Point) -> F64 { @first_time + F64(point.tick) / ticks_per_day }
 
 // Returns the time of a transit's middle, on the log's own clock.
 pub fn Series.mid_transit(self, trial: Trial, dip: Dip, transit: Transit) -> F64 {
