@@ -1,4 +1,4 @@
-// Drops lone wild readings, such as cosmic rays. One of them can outweigh a whole planet.
+// Finds wild readings, such as cosmic rays and flares, which can outweigh a whole planet.
 import sorted
 import ./logs { Reading }
 import ./trials { Hours }
@@ -6,6 +6,10 @@ import ./trials { Hours }
 // A glitch is this many times further from its neighbors than readings usually are from each other,
 // which is over 7 standard deviations of the noise.
 const min_jump = 8.0
+
+// A flare is this many times further above the median than the upper quartile is, which is over 6
+// standard deviations.
+const min_flare_height = 10.0
 
 // Only neighbors within half of `min_duration` count, so a reading that's alone in a transit
 // because the log is sparse is kept. `readings` are in order of time.
@@ -41,5 +45,16 @@ fn is_glitch(step_in: F64?, step_out: F64?, limit: F64) -> Bool {
     (some(a), some(b)) => min(a, b) < -limit and max(a, b) > limit
     (some(only), none) | (none, some(only)) => only.abs() > limit
     (none, none) => false
+  }
+}
+
+// Returns the flux above which a reading is too bright to be noise. Left in, such readings make the
+// rest of the log look like a dip. `readings` have no drift.
+pub fn flare_level(readings: [Reading]) -> F64 {
+  fluxes = readings.map(reading => reading.flux)
+  if sorted.quantiles(fluxes, [0.5, 0.75]) is some([median, upper]) and upper > median {
+    median + min_flare_height * (upper - median)
+  } else {
+    F64.infinity()
   }
 }

@@ -103,8 +103,10 @@ test "a cosmic ray is left out and counted, and changes nothing else" with scena
     command = "search --min-period 1.3 --periods 9"
     clean = run_command(command, input: log).stdout.lines().map(line => "{line}")
     hit = run_command(command, input: log + "2461000.65 900\n").stdout.lines().map(line => "{line}")
-    expect hit[1] == "Left out 1 wild reading."
-    expect hit[2..] == clean[1..]
+
+    // Before it come the log's size and the advice to try more periods.
+    expect hit[2] == "Left out 1 wild reading."
+    expect hit[3..] == clean[2..]
   })
 }
 

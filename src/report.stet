@@ -7,10 +7,19 @@ import ./trials { Grid }
 // What was searched. `span` is the days from the first reading to the last.
 pub data Survey { reading_count: Size, glitch_count: Size, span: F64, grid: Grid }
 
-pub data Findings { candidates: List<Candidate> = [], lone_dips: List<Transit> = [] }
+pub data Findings {
+  candidates: List<Candidate> = [],
+  lone_dips: List<Transit> = [],
+  flare_count: Size = 0,
+}
 
 pub fn text(survey: Survey, findings: Findings) -> Text {
   var report = heading(survey)
+  wild_count = survey.glitch_count + findings.flare_count
+  if wild_count > 0 {
+    report.add("Left out {wild_count.with_noun("wild reading", "wild readings")}.\n")
+  }
+
   for dip in findings.lone_dips {
     report.add(
       "Left out a dip that doesn't repeat, from {dip.start.to_fixed(4)} to {dip.end.to_fixed(4)}.\n"
@@ -35,10 +44,6 @@ fn heading(survey: Survey) -> Text {
   var lines = "{survey.reading_count.with_noun("reading", "readings")} "
     + "over {survey.span.to_fixed(1)} days, {grid.count.with_noun("period", "periods")} "
     + "from {grid.min_period.round_to(4)} to {grid.max_period.round_to(4)} days\n"
-
-  if survey.glitch_count > 0 {
-    lines.add("Left out {survey.glitch_count.with_noun("wild reading", "wild readings")}.\n")
-  }
 
   needed = grid.count_needed(survey.span)
   if grid.count < needed {

@@ -46,7 +46,8 @@ pub fn run(readings: [Reading], request: Request) -> Text {
 fn investigate(take readings: List<Reading>, grid: Grid, request: Request) -> Findings {
   var findings = Findings {}, planet: Candidate? = none
   loop {
-    flat = flatten(readings, request.drift_window, planet)
+    flat = flatten_without_flares(copy readings, request.drift_window, planet)
+    findings.flare_count = readings.size - flat.size
     series = Series.of(flat) else return findings
     dips = spectrum.best_dips(series, grid)
     if candidates.lone_dip(series, grid, dips) is some(dip) {
@@ -65,6 +66,26 @@ fn investigate(take readings: List<Reading>, grid: Grid, request: Request) -> Fi
 
     findings.candidates = found
     return findings
+  }
+}
+
+// A flare pulls the running median up, which can hide part of it, so this repeats until none is
+// left.
+fn flatten_without_flares(
+  take readings: List<Reading>,
+  drift_window: Days?,
+  planet: Candidate?,
+) -> List<Reading> {
+  loop {
+    flat = flatten(readings, drift_window, planet)
+    level = glitches.flare_level(flat)
+    var calm = List<Reading>()
+    for i, reading in readings {
+      if flat[i].flux <= level { calm.push(reading) }
+    }
+
+    if calm.size == readings.size { return flat }
+    readings = calm
   }
 }
 

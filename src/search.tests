@@ -113,6 +113,14 @@ test "a cloud is set aside, and neither hides a planet nor passes for one" {
   expect_only_the_planet(findings, depth)
 }
 
+test "a flare is left out, and neither hides a planet nor makes the rest look like one" {
+  depth = each(0.0, 1.0)
+  count = each(30, 140)
+  findings = investigate(log_with_event(depth, each(1.1, 1.5), count), small_grid, usual)
+  expect findings.flare_count == count
+  expect_only_the_planet(findings, depth)
+}
+
 fn expect_only_the_planet(findings: Findings, depth: F64) {
   top = findings.candidates[0]
   expect top.is_convincing() == (depth > 0.0)
