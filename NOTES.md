@@ -2,7 +2,11 @@
 
 ## Open questions
 - The spec doesn't define a score. Here it's a dip's depth divided by that depth's standard error.
-- The spec doesn't say how many dips make a repeat. Here two are enough.
+- The spec doesn't say how many dips make a repeat. Here two are enough, though two clouds fit some
+  period as well as two transits do.
+- If the log only catches every nth transit, any period that divides n of them may fit equally well.
+  The top candidate can then be a ratio such as 4/3 of the true period. That's taken to be "a simple
+  multiple or fraction".
 
 ## Rules that must always hold
 1. A score is what I'd get by adding up the readings inside and outside the box directly, allowing
@@ -10,6 +14,27 @@
 2. A dip that wraps around the end of the fold counts like any other.
 3. If the sample data has a strong, repeated transit, the top candidate is near its period, or a
    simple multiple or fraction of it.
-4. A star that brightens, or that dims only once, is never offered to me as a planet.
+4. One deep cloud or bright flare doesn't pass for a planet, and doesn't hide one.
 5. The best candidate comes first, and each one's period is in the range that I asked for.
 6. A line of my log is never misread or skipped in silence. If it's damaged, I'm told which it is.
+
+## Other rules
+- Times are from -1e8 to 1e8, fluxes and uncertainties from 1e-30 to 1e30, and magnitudes from -50
+  to 50, so a placeholder such as 99.999 is refused. Readings may share a time.
+- Periods, durations and the drift's window are from 0.001 to 1e8.
+- Without `--max-period`, a log that doesn't cover `--min-period` twice is refused.
+- A fold has a power of two bins, from 64 to 65,536: the fewest that put four in `--min-duration`.
+- Box lengths are at most 10% apart before they're rounded to bins. A box is at least one bin and at
+  most a quarter of the period, whatever the durations asked for.
+- Noise is measured from the log's own scatter, transits included. So uncertainties only matter
+  relative to each other, and no score is above the square root of the number of readings.
+- A candidate has to keep a third of its score with any one of its transits left out.
+- A period within 1% of a better candidate's isn't listed.
+- A candidate has the "same dips as" a better one if over half of its missing light is in that one's
+  transits.
+- A reading is wild if it's over about 7 standard deviations from its neighbors, counting those
+  within half of `--min-duration`, or if it's about that far above the drift.
+- If the best box of all scores 7 or more and doesn't repeat, its strongest dip is left out and the
+  search starts again.
+- If the top candidate scores 7 or more, the drift is measured again without its transits, and the
+  report is of a second search.

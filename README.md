@@ -1,3 +1,71 @@
 # transits
 
-Searches a star's brightness log for the small, repeating dips of a transiting planet.
+Searches a star's brightness log for the small, repeating dips of a transiting planet. It folds the
+readings at thousands of trial periods, and scores box-shaped dips of many lengths at every phase.
+
+    stet build -o tmp/transits
+    tmp/transits sample > star.log    # made-up data, with a 1% dip of 2.5 hours every 3.7 days
+    tmp/transits search star.log
+
+```
+20,000 readings over 118.3 days, 10,000 periods from 0.5 to 59.1469 days
+
+rank  period (d)  depth (%)  duration (h)   mid-transit  transits  score
+   1     3.70041      0.939          2.60  2461069.6994         9   44.8
+   2     1.85023      0.584          2.60  2461069.7003        15   35.1  same dips as 1
+   3     7.40072      0.912          2.60  2461058.5973         5   34.8  same dips as 1
+   4    11.09906      0.935          2.60  2461095.5963         4   29.8  same dips as 1
+   5    25.89844      0.891          2.58  2461069.7042         3   29.2  same dips as 1
+```
+
+- **score** is the depth divided by its standard error. Noise alone reaches 5 or 6, so look for 7 or
+  more.
+- **mid-transit** is the middle of one observed transit, on the log's own clock. Add whole periods to
+  predict others.
+- **transits** counts those that have readings in them. With only two or three, many periods fit.
+- **same dips as** marks another period that fits a better candidate's dips, and not a second planet.
+
+`search --help` and `sample --help` list the options. The exit code is 1 for a log that can't be
+used, and 2 for a wrong option or a file that can't be read.
+
+## The log
+Each line has a time in days, a brightness and perhaps its uncertainty, separated by spaces or by
+commas. Lines can be in any order, and `#` begins a comment, so put one before a heading.
+
+    # JD           flux    uncertainty
+    2461000.52264  0.9982  0.004
+    2461000.52381  1.0031  0.005
+
+The brightness is a flux in any unit. **For magnitudes, pass `--magnitudes`**, or dips will be read
+as bumps. With no file, the log comes from standard input.
+
+## The search
+By default it tries 10,000 periods, in equal ratios from half a day to half of the log's length, and
+dips of 1 to 8 hours. It tells you if the log is long enough to need more `--periods`.
+
+Slow drift is divided out by a running median over 3 days. If the star varies quickly, or by far more
+than the noise, what's left can pass for long, shallow dips: try a shorter `--drift-window`. Spikes,
+flares and deep dips that happen only once are left out, and the report says so.
+
+On four cores with AVX-512, the example above takes 0.2 s, and a million readings take 5 s. Folding
+adds whole numbers, so the running totals are exact, and boxes are scored 16 phases at a time.
+
+## What's proved, and what's tested
+Proved:
+- Reading a log can't crash, and gives one reading for each line that has anything outside a comment,
+  or else refuses the log. Splitting the lines and reading their numbers is only tested.
+- The candidates that are picked are in order of score, no more than were asked for, within the range
+  of periods, and have a count of two transits or more. That the right ones are picked, counted and
+  printed is only tested.
+- A weight and a dimming that share one word add up separately, while both sums fit in 32 bits. That
+  they do fit is only tested.
+
+Tested:
+- The vector code picks exactly the box that adding up bins one by one does, and scores agree with
+  direct sums over the readings to about one part in 100,000, for up to 20,000 readings.
+- A dip scores the same at every phase, including where it wraps around the fold.
+- Planted transits are found, with their depth, duration and timing, in spite of drift, clouds and
+  flares.
+
+Outside the log reader, indexes and arithmetic that the compiler can't prove safe are checked as the
+program runs, apart from the totals and phases that wrap by design.
