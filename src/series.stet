@@ -1,5 +1,4 @@
 // The readings in the whole-number form that's quick to fold, and the way back to real units.
-import arrays
 import math
 import ./boxes { Dip }
 import ./logs { Reading }
@@ -131,18 +130,17 @@ pub fn Series.mid_transit(self, trial: Trial, dip: Dip, transit: Transit) -> F64
 //
 // Readings in a row often fall in the same bin, where each addition waits for the one before. The
 // other folds fill that wait, and share the cost of loading the reading.
-pub simd fn Series.fold(
-  self,
-  batch: [Trial; folds_at_once],
-  edit folds: [List<Tally>; folds_at_once],
-) {
+pub simd fn Series.fold(self, batch: [Trial], edit folds: [List<Tally>; folds_at_once]) {
+  require batch.size == folds_at_once
+
+  var steps = [u64(0); folds_at_once], bits = [batch[0].bin_bits; folds_at_once]
   for k in 0..folds_at_once {
+    steps[k] = phase_per_tick(batch[k].period)
+    bits[k] = batch[k].bin_bits
     folds[k].clear()
     folds[k].grow_to(batch[k].bin_count(), Tally.empty())
   }
 
-  steps = arrays.map(batch, trial => phase_per_tick(trial.period))
-  bits = arrays.map(batch, trial => trial.bin_bits)
   for point in @points {
     for k in 0..folds_at_once {
       edit bin = folds[k][bin_of(point, steps[k], bits[k])]

@@ -1,9 +1,8 @@
 // Folds the readings at every trial period, on all cores, and keeps the best box of each.
-import arrays
 import ./boxes { Dip, Totals }
 import ./series { Series, folds_at_once }
 import ./tallies { Tally }
-import ./trials { Grid, Trial }
+import ./trials { Grid }
 
 // Enough periods to make up for allocating the scratch space, and few enough to share out evenly.
 const periods_per_job = 64
@@ -16,8 +15,7 @@ pub fn best_dips(series: Series, grid: Grid) -> List<Dip?> {
     for at in 0..job.size by folds_at_once {
       // The last batch may be short, and is filled out with repeats.
       count = min(folds_at_once, job.size - at)
-      batch =
-        arrays.filled_by<folds_at_once, Trial>(k => grid.trial(first + at + min(k, count - 1)))
+      batch = List.filled_by(folds_at_once, k => grid.trial(first + at + min(k, count - 1)))
       series.fold(batch, edit folds)
 
       // allow(slow-guard): checking a few dozen widths is nothing beside scoring them.

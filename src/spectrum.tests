@@ -2,6 +2,7 @@ import random
 import ./logs { Reading }
 import ./plain
 import ./sample
+import ./trials { Trial }
 
 // The fold's phase 0 is at the first reading.
 fn plain_score(readings: [Reading], trial: Trial, start: Int, width: Int) -> F64 {
