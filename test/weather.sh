@@ -1,0 +1,26 @@
+#!/bin/sh
+# Runs the built program, $PROGRAM, on full-size logs that have one cloud or flare in them.
+set -eu
+
+# Searches the sample with the options $1, after multiplying each flux by $2, a formula in its time t.
+search() {
+  "$PROGRAM" sample $1 | awk "!/^#/ { t = \$1; printf \"%s %.6f\\n\", t, \$2 * ($2) }" > log
+  "$PROGRAM" search log > report
+}
+
+fail() { echo "expected $1 in:"; cat report; exit 1; }
+
+expect_no_planet() { grep -q '^Noise alone' report || fail "no score of 7 or more"; }
+
+# Checks that just one dip was left out, from $1 to $2, give or take $3 days.
+expect_cloud() {
+  awk -v start="$1" -v end="$2" -v margin="$3" '
+    /^Left out a dip/ { count++; is_near = ($9 - start) ^ 2 < margin ^ 2 && ($11 - end) ^ 2 < margin ^ 2 }
+    END { exit !(count == 1 && is_near) }
+  ' report || fail "one dip, from $1 to $2,"
+}
+
+# A cloud that comes and goes gradually doesn't pass for a planet.
+search "--depth 0" "1 - 0.1 * exp(-(((t - 2461059.68) / 0.03) ^ 2))"
+expect_no_planet
+expect_cloud 2461059.615 2461059.745 0.02
