@@ -1,0 +1,111 @@
+// Searches logs that have one cloud or flare in them, and reads the report as its user would.
+import random
+import ./logs { Reading }
+import ./sample { Plan }
+import ./search { Request }
+
+const usual = Request {
+  min_period: 0.5,
+  max_period: none,
+  period_count: 1000,
+  min_duration: 1.0,
+  max_duration: 8.0,
+  drift_window: 3.0,
+  top: 5,
+}
+
+data Row { period: F64, transits: F64, score: F64 }
+
+// `dips` has the first and last time of each dip that was left out.
+data Report { wild_count: F64 = 0.0, dips: List<(F64, F64)> = [], rows: List<Row> = [] }
+
+fn number(word: Str) -> F64 {
+  word.replace(",", "").trim_suffix(".").to_float() else panic("the report has a number here")
+}
+
+fn report_on(readings: [Reading], request: Request = usual) -> Report {
+  var report = Report {}
+  printed = search.run(readings, request)
+  for line in printed.lines() {
+    match line.words().list() {
+      ["Left", "out", count, "wild", _] => report.wild_count = number(count)
+      ["Left", "out", "a", "dip", _, _, _, "from", start, "to", end] =>
+        report.dips.push((number(start), number(end)))
+      [_, period, _, _, _, transits, score, ..] if line.starts_with(" ") => report.rows.push(Row {
+        period: number(period),
+        transits: number(transits),
+        score: number(score),
+      })
+      else => {}
+    }
+  }
+
+  report
+}
+
+fn Report.has_planet(self) -> Bool { @rows.any(row => row.score >= 7.0) }
+
+type Shape = sudden | bell | peaked | fading
+
+// An event's strength at `x` half-lengths from its middle, as a share of its greatest.
+fn Shape.at(self, x: F64) -> F64 {
+  match self {
+    :sudden => if x.abs() < 1.0 { 1.0 } else { 0.0 }
+    :bell => (-x * x).exp()
+    :peaked => max(0.0, 1.0 - x.abs())
+    :fading => if x < 0.0 { 0.0 } else { (-x).exp() }
+  }
+}
+
+// A cloud or a flare. `change` is a fraction of the star's light, and is below 0 for a cloud.
+data Weather { shape: Shape, middle: F64, half_length: F64, change: F64 }
+
+fn Weather.change_at(self, time: F64) -> F64 {
+  @change * @shape.at((time - @middle) / @half_length)
+}
+
+fn Weather.over(self, readings: [Reading]) -> List<Reading> {
+  readings.map(reading => Reading {
+    ..reading,
+    flux: reading.flux * (1.0 + @change_at(reading.time)),
+  })
+}
+
+// Draws an event of any shape on any night, from 0.3% to 60% and from half an hour to a whole
+// night.
+fn draw_weather(seed: Int, readings: [Reading], sign: F64) -> Weather {
+  var rng = random.new(seed)
+  Weather {
+    shape: Shape.all[rng.below(Shape.all.size)],
+    middle: readings[rng.below(readings.size)].time,
+    half_length: 0.01 * 20.0.pow(rng.float()),
+    change: sign * 0.003 * 200.0.pow(rng.float()),
+  }
+}
+
+// A sample's nights begin at half past a whole day.
+fn night_of(time: F64) -> F64 { (time - 0.25).floor() }
+
+// Only the cloud's own night may lose readings. If the cloud is plain to see, one line names it.
+fn expect_cloud_named(report: Report, cloud: Weather, readings: [Reading]) {
+  night = night_of(cloud.middle)
+  expect report.wild_count == 0.0
+  expect report.dips.all(((start, end)) => night_of(start) == night and night_of(end) == night)
+
+  dimmed = readings.filter(reading => cloud.change_at(reading.time) < -0.02)
+  if dimmed.size < 5 { return }
+  expect report.dips.size == 1
+  (start, end) = report.dips[0]
+  expect dimmed.all(reading => start - 1e-4 < reading.time < end + 1e-4)
+}
+
+fn month(seed: Int) -> Plan { Plan { readings: 3000, nights: 30, seed } }
+
+test "a cloud of any shape, depth or length is named, and doesn't pass for a planet" {
+  seed = each(0..60)
+  readings = Plan { ..month(seed), depth: 0.0 }.observe()
+  cloud = draw_weather(seed, readings, -1.0)
+  report = report_on(cloud.over(readings))
+  expect not report.has_planet()
+  expect_cloud_named(report, cloud, readings)
+}
