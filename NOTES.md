@@ -14,9 +14,12 @@
 2. A dip that wraps around the end of the fold counts like any other.
 3. If the sample data has a strong, repeated transit, the top candidate is near its period, or a
    simple multiple or fraction of it.
-4. One deep cloud or bright flare doesn't pass for a planet, and doesn't hide one.
+4. One cloud or flare, mild or deep, sudden or gradual, neither passes for a planet nor hides one
+   that's plainly seen in several transits.
 5. The best candidate comes first, and each one's period is in the range that I asked for.
 6. A line of my log is never misread or skipped in silence. If it's damaged, I'm told which it is.
+7. A planet's own transits aren't thrown away as clouds.
+8. The report tells me of whatever is left out.
 
 ## Other rules
 - Times are from -1e8 to 1e8, fluxes and uncertainties from 1e-30 to 1e30, and magnitudes from -50

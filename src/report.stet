@@ -1,7 +1,7 @@
 // Words the results of a search.
 import unicode
 import ./candidates { Candidate, convincing_score }
-import ./series { Transit }
+import ./events { Event }
 import ./trials { Grid }
 
 // What was searched. `span` is the days from the first reading to the last.
@@ -9,7 +9,7 @@ pub data Survey { reading_count: Size, glitch_count: Size, span: F64, grid: Grid
 
 pub data Findings {
   candidates: List<Candidate> = [],
-  lone_dips: List<Transit> = [],
+  lone_dips: List<Event> = [],
   flare_count: Size = 0,
 }
 

@@ -1,6 +1,7 @@
 // A whole search, from the readings to the report.
 import ./candidates { Candidate }
 import ./drift
+import ./events
 import ./glitches
 import ./logs { Reading }
 import ./report { Findings, Survey }
@@ -46,13 +47,25 @@ pub fn run(readings: [Reading], request: Request) -> Text {
 fn investigate(take readings: List<Reading>, grid: Grid, request: Request) -> Findings {
   var findings = Findings {}, planet: Candidate? = none
   loop {
+    if events.lone(readings, request.drift_window) is some(cloud) {
+      readings.retain(reading => not cloud.spans(reading.time))
+      findings.lone_dips.push(cloud)
+      continue
+    }
+
     flat = flatten_without_flares(copy readings, request.drift_window, planet)
     findings.flare_count = readings.size - flat.size
     series = Series.of(flat) else return findings
     dips = spectrum.best_dips(series, grid)
     if candidates.lone_dip(series, grid, dips) is some(dip) {
+      inside = readings.filter(reading => dip.spans(reading.time))
       readings.retain(reading => not dip.spans(reading.time))
-      findings.lone_dips.push(dip)
+      findings.lone_dips.push(events.Event {
+        start: inside[0].time,
+        end: inside[inside.size - 1].time,
+        depth: series.depth(dip.tally),
+      })
+
       continue
     }
 

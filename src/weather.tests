@@ -1,5 +1,6 @@
 // Searches logs that have one cloud or flare in them, and reads the report as its user would.
 import random
+import ./glitches
 import ./logs { Reading }
 import ./sample { Plan }
 import ./search { Request }
@@ -89,10 +90,13 @@ fn night_of(time: F64) -> F64 { (time - 0.25).floor() }
 // Only the cloud's own night may lose readings. If the cloud is plain to see, one line names it.
 fn expect_cloud_named(report: Report, cloud: Weather, readings: [Reading]) {
   night = night_of(cloud.middle)
-  expect report.wild_count == 0.0
   expect report.dips.all(((start, end)) => night_of(start) == night and night_of(end) == night)
 
-  dimmed = readings.filter(reading => cloud.change_at(reading.time) < -0.02)
+  // The tip of a deep, sharp cloud is a spike, and is counted as wild.
+  smooth = glitches.without_glitches(cloud.over(readings), usual.min_duration)
+  expect report.wild_count == F64(readings.size - smooth.size)
+
+  dimmed = smooth.filter(reading => cloud.change_at(reading.time) < -0.02)
   if dimmed.size < 5 { return }
   expect report.dips.size == 1
   (start, end) = report.dips[0]

@@ -1,0 +1,155 @@
+// Measures stretches of a log in order of time, with no folding.
+import sorted
+import ./logs { Reading }
+
+// A longer gap than this, in days, ends a night.
+const max_gap = 4.0 / 24.0
+
+// Whatever lasts more days than this is drift.
+const max_length = 3.0
+
+// A stretch is widened while the readings beside it score this much.
+const min_edge_score = 3.0
+
+// The readings from `from` up to, but not including, `to`.
+pub data Stretch { from: Int, to: Int }
+
+// These are weighted sums. A dimming is the fraction of the median flux that's missing.
+data Sums { weight: F64 = 0.0, dimming: F64 = 0.0, squares: F64 = 0.0 }
+
+pub type Curve {
+  pub readonly times: List<F64>,
+  totals: List<Sums>,  // item i is for the first i readings
+  nights: List<Stretch>,
+}
+
+// `readings` are in order of time, and have no drift.
+pub fn Curve.of(readings: [Reading]) -> Curve {
+  require not readings.is_empty()
+
+  fluxes = readings.map(reading => reading.flux)
+  median = (sorted.quantiles(fluxes, [0.5]) else panic("no flux is NaN"))[0]
+  var total = Sums {}, totals: List<Sums> = [Sums {}], nights = List<Stretch>()
+  for i, reading in readings {
+    dimming = 1.0 - reading.flux / median
+    total.weight += reading.weight
+    total.dimming += reading.weight * dimming
+    total.squares += reading.weight * dimming * dimming
+    totals.push(total)
+    if edit nights.last() is some(night) and reading.time - readings[i - 1].time <= max_gap {
+      night.to += 1
+    } else {
+      nights.push(Stretch { from: i, to: i + 1 })
+    }
+  }
+
+  Curve { times: readings.map(reading => reading.time), totals, nights }
+}
+
+pub fn Curve.whole(self) -> Stretch { Stretch { from: 0, to: @times.size } }
+
+fn Curve.sums(self, stretch: Stretch) -> Sums {
+  (before, through) = (@totals[stretch.from], @totals[stretch.to])
+  Sums {
+    weight: through.weight - before.weight,
+    dimming: through.dimming - before.dimming,
+    squares: through.squares - before.squares,
+  }
+}
+
+pub fn Curve.length(self, stretch: Stretch) -> F64 { @times[stretch.to - 1] - @times[stretch.from] }
+
+pub fn Curve.depth(self, stretch: Stretch) -> F64 { @sums(stretch).dimming / @sums(stretch).weight }
+
+// Divided by the noise, this is a score: the depth over its standard error.
+pub fn Curve.strength(self, stretch: Stretch) -> F64 {
+  @sums(stretch).dimming / @sums(stretch).weight.sqrt()
+}
+
+pub fn Curve.squares_outside(self, stretch: Stretch) -> F64 {
+  @totals[stretch.from].squares + @sums(Stretch { from: stretch.to, to: @times.size }).squares
+}
+
+pub fn Curve.noise_outside(self, stretch: Stretch) -> F64 {
+  (@squares_outside(stretch) / F64(@times.size - (stretch.to - stretch.from))).sqrt()
+}
+
+fn Curve.stronger(self, best: Stretch, other: Stretch) -> Stretch {
+  if @strength(other) > @strength(best) and @length(other) <= max_length { other } else { best }
+}
+
+// Returns the strongest stretch in `range` that's either part of a night or some whole nights. One
+// that ran on into part of another night could join two transits into one dip.
+pub fn Curve.strongest(self, range: Stretch) -> Stretch {
+  nights = @nights
+    .map(night => Stretch { from: max(night.from, range.from), to: min(night.to, range.to) })
+    .filter(night => night.from < night.to)
+
+  var best = Stretch { from: range.from, to: range.from + 1 }
+  for i, night in nights {
+    best = @stronger(best, @strongest_in_night(night))
+    for later in nights[i + 1..] {
+      run = Stretch { from: night.from, to: later.to }
+      if @length(run) > max_length { break }
+      best = @stronger(best, run)
+    }
+  }
+
+  best
+}
+
+// Tries sizes and places in coarse steps, and then moves each end to the best reading.
+fn Curve.strongest_in_night(self, night: Stretch) -> Stretch {
+  var best = Stretch { from: night.from, to: night.from + 1 }, size = 1
+  while size <= night.to - night.from {
+    var from = night.from
+    while from + size <= night.to {
+      best = @stronger(best, Stretch { from, to: from + size })
+      from += size.ceil_div(4)
+    }
+
+    size += size.ceil_div(2)
+  }
+
+  for from in night.from..best.to { best = @stronger(best, Stretch { ..best, from }) }
+  for to in best.from + 1..=night.to { best = @stronger(best, Stretch { ..best, to }) }
+  best
+}
+
+// Adds the edges where a stretch fades in and out, as far as the ends of its night.
+pub fn Curve.widened(self, core: Stretch) -> Stretch {
+  dusk = @nights[@nights.partition_point(night => night.to <= core.from)].from
+  dawn = @nights[@nights.partition_point(night => night.to < core.to)].to
+  reach = (core.to - core.from) / 2 + 1
+  var wide = core
+  while @length(wide) <= max_length {
+    var wider = wide, best = min_edge_score * @noise_outside(wide)
+    for size in 1..=reach {
+      before = Stretch { from: wide.from - size, to: wide.from }
+      after = Stretch { from: wide.to, to: wide.to + size }
+      for edge in [before, after] {
+        if dusk <= edge.from and edge.to <= dawn and @strength(edge) > best {
+          best = @strength(edge)
+          wider = Stretch { from: min(wide.from, edge.from), to: max(wide.to, edge.to) }
+        }
+      }
+    }
+
+    if wider == wide { break }
+    wide = wider
+  }
+
+  wide
+}
+
+// Tries every stretch that `length` days can hold, including those that a gap cuts short.
+pub fn Curve.any_stretch(self, length: F64, is_wanted: fn(Stretch) -> Bool) -> Bool {
+  var from = 0, to = 0
+  for i, time in @times {
+    while time - @times[from] > length { from += 1 }
+    while to < @times.size and @times[to] - time <= length { to += 1 }
+    if is_wanted(Stretch { from, to: i + 1 }) or is_wanted(Stretch { from: i, to }) { return true }
+  }
+
+  false
+}
