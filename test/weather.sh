@@ -24,3 +24,11 @@ expect_cloud() {
 search "--depth 0" "1 - 0.1 * exp(-(((t - 2461059.68) / 0.03) ^ 2))"
 expect_no_planet
 expect_cloud 2461059.615 2461059.745 0.02
+
+# A modest flare doesn't pass for a planet, and no other night loses readings.
+search "--depth 0" "1 + 0.03 * ((x = 1 - sqrt((t - 2461061.68) ^ 2) / 0.1) > 0 ? x : 0)"
+expect_no_planet
+! grep -q '^Left out a dip' report || fail "no dip"
+in_flare=$(awk '$1 > 2461061.58 && $1 < 2461061.78' log | wc -l)
+awk -v most="$in_flare" '/wild readings/ { count = $3 } END { exit !(count > most / 2 && count <= most) }' report ||
+  fail "most of the flare's $in_flare readings to be counted as wild"
