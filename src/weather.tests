@@ -113,3 +113,21 @@ test "a cloud of any shape, depth or length is named, and doesn't pass for a pla
   expect not report.has_planet()
   expect_cloud_named(report, cloud, readings)
 }
+
+// The report counts what the flare plainly brightened, and no more than its night holds.
+fn expect_flare_counted(report: Report, flare: Weather, readings: [Reading]) {
+  brightened = readings.count(reading => flare.change_at(reading.time) > 0.02)
+  in_night = readings.count(reading => night_of(reading.time) == night_of(flare.middle))
+  expect report.dips.is_empty()
+  expect report.wild_count <= F64(in_night)
+  if brightened >= 5 { expect report.wild_count >= F64(brightened) }
+}
+
+test "a flare of any shape, height or length is counted, and doesn't pass for a planet" {
+  seed = each(100..160)
+  readings = Plan { ..month(seed), depth: 0.0 }.observe()
+  flare = draw_weather(seed, readings, 1.0)
+  report = report_on(flare.over(readings))
+  expect not report.has_planet()
+  expect_flare_counted(report, flare, readings)
+}
