@@ -11,8 +11,13 @@ const max_length = 3.0
 // A stretch is widened while the readings beside it score this much.
 const min_edge_score = 3.0
 
-// The readings from `from` up to, but not including, `to`.
-pub data Stretch { from: Int, to: Int }
+pub table Kind | sign: F64 {
+  dip          | 1.0
+  flare        | -1.0
+}
+
+// The readings from `from` up to, but not including, `to`. A flare's depth is its height.
+pub data Stretch { from: Int, to: Int, kind: Kind = :dip }
 
 // These are weighted sums. A dimming is the fraction of the median flux that's missing.
 data Sums { weight: F64 = 0.0, dimming: F64 = 0.0, squares: F64 = 0.0 }
@@ -46,13 +51,13 @@ pub fn Curve.of(readings: [Reading]) -> Curve {
   Curve { times: readings.map(reading => reading.time), totals, nights }
 }
 
-pub fn Curve.whole(self) -> Stretch { Stretch { from: 0, to: @times.size } }
+pub fn Curve.whole(self, kind: Kind) -> Stretch { Stretch { from: 0, to: @times.size, kind } }
 
 fn Curve.sums(self, stretch: Stretch) -> Sums {
   (before, through) = (@totals[stretch.from], @totals[stretch.to])
   Sums {
     weight: through.weight - before.weight,
-    dimming: through.dimming - before.dimming,
+    dimming: stretch.kind.sign * (through.dimming - before.dimming),
     squares: through.squares - before.squares,
   }
 }
@@ -82,14 +87,18 @@ fn Curve.stronger(self, best: Stretch, other: Stretch) -> Stretch {
 // that ran on into part of another night could join two transits into one dip.
 pub fn Curve.strongest(self, range: Stretch) -> Stretch {
   nights = @nights
-    .map(night => Stretch { from: max(night.from, range.from), to: min(night.to, range.to) })
+    .map(night => Stretch {
+      ..range,
+      from: max(night.from, range.from),
+      to: min(night.to, range.to),
+    })
     .filter(night => night.from < night.to)
 
-  var best = Stretch { from: range.from, to: range.from + 1 }
+  var best = Stretch { ..range, to: range.from + 1 }
   for i, night in nights {
     best = @stronger(best, @strongest_in_night(night))
     for later in nights[i + 1..] {
-      run = Stretch { from: night.from, to: later.to }
+      run = Stretch { ..night, to: later.to }
       if @length(run) > max_length { break }
       best = @stronger(best, run)
     }
@@ -100,11 +109,11 @@ pub fn Curve.strongest(self, range: Stretch) -> Stretch {
 
 // Tries sizes and places in coarse steps, and then moves each end to the best reading.
 fn Curve.strongest_in_night(self, night: Stretch) -> Stretch {
-  var best = Stretch { from: night.from, to: night.from + 1 }, size = 1
+  var best = Stretch { ..night, to: night.from + 1 }, size = 1
   while size <= night.to - night.from {
     var from = night.from
     while from + size <= night.to {
-      best = @stronger(best, Stretch { from, to: from + size })
+      best = @stronger(best, Stretch { ..night, from, to: from + size })
       from += size.ceil_div(4)
     }
 
@@ -125,12 +134,12 @@ pub fn Curve.widened(self, core: Stretch) -> Stretch {
   while @length(wide) <= max_length {
     var wider = wide, best = min_edge_score * @noise_outside(wide)
     for size in 1..=reach {
-      before = Stretch { from: wide.from - size, to: wide.from }
-      after = Stretch { from: wide.to, to: wide.to + size }
+      before = Stretch { ..wide, from: wide.from - size, to: wide.from }
+      after = Stretch { ..wide, from: wide.to, to: wide.to + size }
       for edge in [before, after] {
         if dusk <= edge.from and edge.to <= dawn and @strength(edge) > best {
           best = @strength(edge)
-          wider = Stretch { from: min(wide.from, edge.from), to: max(wide.to, edge.to) }
+          wider = Stretch { ..wide, from: min(wide.from, edge.from), to: max(wide.to, edge.to) }
         }
       }
     }
@@ -143,12 +152,14 @@ pub fn Curve.widened(self, core: Stretch) -> Stretch {
 }
 
 // Tries every stretch that `length` days can hold, including those that a gap cuts short.
-pub fn Curve.any_stretch(self, length: F64, is_wanted: fn(Stretch) -> Bool) -> Bool {
+pub fn Curve.any_stretch(self, kind: Kind, length: F64, is_wanted: fn(Stretch) -> Bool) -> Bool {
   var from = 0, to = 0
   for i, time in @times {
     while time - @times[from] > length { from += 1 }
     while to < @times.size and @times[to] - time <= length { to += 1 }
-    if is_wanted(Stretch { from, to: i + 1 }) or is_wanted(Stretch { from: i, to }) { return true }
+    if is_wanted(Stretch { from, to: i + 1, kind }) or is_wanted(Stretch { from: i, to, kind }) {
+      return true
+    }
   }
 
   false

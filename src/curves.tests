@@ -12,7 +12,7 @@ fn curve(picture: Str) -> Curve {
   Curve.of(readings)
 }
 
-fn strongest(picture: Str) -> Stretch { curve(picture).strongest(curve(picture).whole()) }
+fn strongest(picture: Str) -> Stretch { curve(picture).strongest(curve(picture).whole(:dip)) }
 
 test "a box is found to the reading, whatever its place and size" {
   (from, size) = (each(0, 1, 14), each(1, 2, 7, 23))

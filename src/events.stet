@@ -1,5 +1,5 @@
-// Finds a cloud: a stretch of the log that stands out, and that nothing else in the log is like.
-import ./curves { Curve, Stretch }
+// Finds a cloud or a flare: a stretch of the log that stands out, and that no other is like.
+import ./curves { Curve, Kind, Stretch }
 import ./drift
 import ./logs { Reading }
 import ./trials { Days }
@@ -25,7 +25,7 @@ const max_twin_length = 8.0 / 24.0
 const wide_windows = 4.0
 
 // `start` and `end` are the times of its first and last readings.
-pub data Event { start: F64, end: F64, depth: F64 }
+pub data Event { kind: Kind, start: F64, end: F64, depth: F64 }
 
 pub fn Event.spans(self, time: F64) -> Bool { @start <= time <= @end }
 
@@ -39,8 +39,8 @@ pub fn lone(readings: [Reading], drift_window: Days?) -> Event? {
   // readings look odd instead. A wider window sees through that, but not through steep drift.
   wide =
     curve_of(readings, drift_window.map(days => Days(min(days * wide_windows, 1e8))), _ => false)
-  sighting = try (inspect(readings, drift_window, usual, wide.widened(wide.strongest(wide.whole())))
-    else inspect(readings, drift_window, usual, usual.widened(usual.strongest(usual.whole()))))
+  sighting = try (inspect(readings, drift_window, usual, suspect_in(wide))
+    else inspect(readings, drift_window, usual, suspect_in(usual)))
   if sighting.has_twin_in(sighting.curve) or sighting.has_twin_in(wide) { return none }
   sighting.event()
 }
@@ -48,6 +48,11 @@ pub fn lone(readings: [Reading], drift_window: Days?) -> Event? {
 fn curve_of(readings: [Reading], drift_window: Days?, is_masked: fn(F64) -> Bool) -> Curve {
   window = drift_window else return Curve.of(readings)
   Curve.of(drift.flattened(readings, window, is_masked))
+}
+
+fn suspect_in(curve: Curve) -> Stretch {
+  (dip, flare) = (curve.strongest(curve.whole(:dip)), curve.strongest(curve.whole(:flare)))
+  curve.widened(if curve.strength(flare) > curve.strength(dip) { flare } else { dip })
 }
 
 // `core` is the box that fits an event best, and `extent` also has its fading edges.
@@ -74,6 +79,7 @@ fn inspect(readings: [Reading], drift_window: Days?, usual: Curve, suspect: Stre
 
 fn Sighting.event(self) -> Event {
   Event {
+    kind: @core.kind,
     start: @curve.times[@extent.from],
     end: @curve.times[@extent.to - 1],
     depth: @curve.depth(@core),
@@ -86,7 +92,7 @@ fn Sighting.has_twin_in(self, curve: Curve) -> Bool {
   min_depth = like_share * @curve.depth(@core)
   min_strength =
     min(like_share * @curve.strength(@core), sure_score * @curve.noise_outside(@extent))
-  curve.any_stretch(min(@curve.length(@core), max_twin_length), other => {
+  curve.any_stretch(@core.kind, min(@curve.length(@core), max_twin_length), other => {
     is_apart = other.to <= @extent.from or other.from >= @extent.to
     is_apart and curve.depth(other) >= min_depth and curve.strength(other) >= min_strength
   })

@@ -45,22 +45,27 @@ pub fn run(readings: [Reading], request: Request) -> Text {
 // Searches until there's nothing more to learn about the log. Each round but the last either takes
 // out some readings or settles on a planet, which happens only once.
 fn investigate(take readings: List<Reading>, grid: Grid, request: Request) -> Findings {
-  var findings = Findings {}, planet: Candidate? = none
+  var findings = Findings {}, planet: Candidate? = none, in_flares = 0
   loop {
-    if events.lone(readings, request.drift_window) is some(cloud) {
-      readings.retain(reading => not cloud.spans(reading.time))
-      findings.lone_dips.push(cloud)
+    if events.lone(readings, request.drift_window) is some(event) {
+      match event.kind {
+        :dip => findings.lone_dips.push(event)
+        :flare => in_flares += readings.count(reading => event.spans(reading.time))
+      }
+
+      readings.retain(reading => not event.spans(reading.time))
       continue
     }
 
     flat = flatten_without_flares(copy readings, request.drift_window, planet)
-    findings.flare_count = readings.size - flat.size
+    findings.flare_count = in_flares + readings.size - flat.size
     series = Series.of(flat) else return findings
     dips = spectrum.best_dips(series, grid)
     if candidates.lone_dip(series, grid, dips) is some(dip) {
       inside = readings.filter(reading => dip.spans(reading.time))
       readings.retain(reading => not dip.spans(reading.time))
       findings.lone_dips.push(events.Event {
+        kind: :dip,
         start: inside[0].time,
         end: inside[inside.size - 1].time,
         depth: series.depth(dip.tally),
