@@ -5,8 +5,8 @@ import ./logs { Reading }
 // A longer gap than this, in days, ends a night.
 const max_gap = 4.0 / 24.0
 
-// Whatever lasts more days than this is drift.
-const max_length = 3.0
+// In a log without gaps, whatever lasts more days than this is taken for drift.
+const max_length = 1.0
 
 // A stretch is widened while the readings beside it score this much.
 const min_edge_score = 3.0
@@ -83,25 +83,13 @@ fn Curve.stronger(self, best: Stretch, other: Stretch) -> Stretch {
   if @strength(other) > @strength(best) and @length(other) <= max_length { other } else { best }
 }
 
-// Returns the strongest stretch in `range` that's either part of a night or some whole nights. One
-// that ran on into part of another night could join two transits into one dip.
+// Returns the strongest stretch in `range` that's within one night. One that ran on into the next
+// could join two transits into one dip.
 pub fn Curve.strongest(self, range: Stretch) -> Stretch {
-  nights = @nights
-    .map(night => Stretch {
-      ..range,
-      from: max(night.from, range.from),
-      to: min(night.to, range.to),
-    })
-    .filter(night => night.from < night.to)
-
   var best = Stretch { ..range, to: range.from + 1 }
-  for i, night in nights {
-    best = @stronger(best, @strongest_in_night(night))
-    for later in nights[i + 1..] {
-      run = Stretch { ..night, to: later.to }
-      if @length(run) > max_length { break }
-      best = @stronger(best, run)
-    }
+  for night in @nights {
+    part = Stretch { ..range, from: max(night.from, range.from), to: min(night.to, range.to) }
+    if part.from < part.to { best = @stronger(best, @strongest_in_night(part)) }
   }
 
   best

@@ -20,8 +20,8 @@ test "a box is found to the reading, whatever its place and size" {
     == Stretch { from, to: from + size }
 }
 
-test "a stretch takes in whole nights, but not part of a second one" {
-  expect strongest("0000 5555 5555 0000") == Stretch { from: 4, to: 12 }
+test "a stretch stays within one night" {
+  expect strongest("0000 5555 555 0000") == Stretch { from: 4, to: 8 }
   expect strongest("00000555 55000000") == Stretch { from: 5, to: 8 }
 }
 

@@ -9,17 +9,19 @@ const min_other_readings = 30
 
 // Noise alone gives some stretch a score of about 4.5. A dip that scores less than this can't reach
 // a convincing score by pairing up with noise.
-const min_score = 5.5
+const min_score = 6.0
 
-// A dip is like another if it's at least this share of that one's depth.
+// Two dips are alike if the shallower has at least this share of the other's depth.
 const like_share = 0.6
 
-// Noise alone hardly ever scores this much in a stretch of a given length.
-const sure_score = 4.5
+// A stretch within this many days of an event may just be more of it.
+const min_twin_gap = 0.25
 
-// A twin needn't last more days than this. Drift that's left in would otherwise go a trough at a
-// time.
-const max_twin_length = 8.0 / 24.0
+// Noise alone hardly ever scores this much in a stretch of a given length.
+const sure_score = 5.0
+
+// The drift that's left by the wide window can score more.
+const sure_wide_score = 9.0
 
 // The log is first looked over with a drift window that's this many times as long.
 const wide_windows = 4.0
@@ -39,10 +41,12 @@ pub fn lone(readings: [Reading], drift_window: Days?) -> Event? {
   // readings look odd instead. A wider window sees through that, but not through steep drift.
   wide =
     curve_of(readings, drift_window.map(days => Days(min(days * wide_windows, 1e8))), _ => false)
-  sighting = try (inspect(readings, drift_window, usual, suspect_in(wide))
-    else inspect(readings, drift_window, usual, suspect_in(usual)))
-  if sighting.has_twin_in(sighting.curve) or sighting.has_twin_in(wide) { return none }
-  sighting.event()
+  for suspect in suspects_in(wide) + suspects_in(usual) {
+    sighting = inspect(readings, drift_window, usual, suspect) else continue
+    return if sighting.has_twin(wide) { none } else { sighting.event() }
+  }
+
+  none
 }
 
 fn curve_of(readings: [Reading], drift_window: Days?, is_masked: fn(F64) -> Bool) -> Curve {
@@ -50,9 +54,13 @@ fn curve_of(readings: [Reading], drift_window: Days?, is_masked: fn(F64) -> Bool
   Curve.of(drift.flattened(readings, window, is_masked))
 }
 
-fn suspect_in(curve: Curve) -> Stretch {
-  (dip, flare) = (curve.strongest(curve.whole(:dip)), curve.strongest(curve.whole(:flare)))
-  curve.widened(if curve.strength(flare) > curve.strength(dip) { flare } else { dip })
+// Returns the strongest dip and the strongest flare, with the stronger first.
+fn suspects_in(curve: Curve) -> List<Stretch> {
+  Kind.all
+    .map(kind => curve.strongest(curve.whole(kind)))
+    .filter(core => curve.strength(core) > sure_score * curve.noise_outside(core))
+    .sorted_by(core => -curve.strength(core))
+    .map(core => curve.widened(core))
 }
 
 // `core` is the box that fits an event best, and `extent` also has its fading edges.
@@ -87,13 +95,21 @@ fn Sighting.event(self) -> Event {
 }
 
 // A twin is another stretch, as long as the core or cut short by a gap, that's about as deep and
-// isn't just noise.
-fn Sighting.has_twin_in(self, curve: Curve) -> Bool {
-  min_depth = like_share * @curve.depth(@core)
-  min_strength =
-    min(like_share * @curve.strength(@core), sure_score * @curve.noise_outside(@extent))
-  curve.any_stretch(@core.kind, min(@curve.length(@core), max_twin_length), other => {
-    is_apart = other.to <= @extent.from or other.from >= @extent.to
-    is_apart and curve.depth(other) >= min_depth and curve.strength(other) >= min_strength
+// isn't just noise. One that the running median followed shows only in `wide`.
+fn Sighting.has_twin(self, wide: Curve) -> Bool {
+  noise = @curve.noise_outside(@extent)
+  @has_twin_in(@curve, min(like_share * @curve.strength(@core), sure_score * noise))
+    or @has_twin_in(wide, sure_wide_score * noise)
+}
+
+fn Sighting.has_twin_in(self, curve: Curve, min_strength: F64) -> Bool {
+  event = @event()
+  curve.any_stretch(@core.kind, @curve.length(@core), other => {
+    gap = max(event.start - curve.times[other.to - 1], curve.times[other.from] - event.end)
+    curve.strength(other) >= min_strength
+      and gap > min_twin_gap
+      and are_alike(curve.depth(other), event.depth)
   })
 }
+
+fn are_alike(depth: F64, other: F64) -> Bool { min(depth, other) >= like_share * max(depth, other) }
