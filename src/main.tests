@@ -129,3 +129,61 @@ test "a dip that happens once is reported, but not as a candidate" with scenario
       )
   })
 }
+
+const six_transits: [u8] = embed "../test/logs/six_transits.txt"
+const cloud_in_magnitudes: [u8] = embed "../test/logs/cloud_in_magnitudes.txt"
+const cloud_after_a_transit: [u8] = embed "../test/logs/cloud_after_a_transit.txt"
+const two_transits: [u8] = embed "../test/logs/two_transits.txt"
+
+const best_short_dip =
+  "search --keep-drift --min-period 1 --max-period 11 --periods 1000 " + "--max-duration 3 --top 1"
+
+fn short_report(survey: Str, cloud: Str?, row: Str) -> CommandResult {
+  var stdout = "{survey}, 1,000 periods from 1 to 11 days\n"
+  if cloud is some(times) {
+    stdout.add("Left out a dip that doesn't repeat, from {times}.\n")
+  }
+
+  stdout.add("\nrank  period (d)  depth (%)  duration (h)  mid-transit  transits  score\n{row}\n")
+  CommandResult { stdout }
+}
+
+test "a thin or thick cloud is named, and the planet is just as it is without one" with scenarios {
+  fluxes = each(
+    [0.97916, 0.98132, 0.98029, 0.97985, 0.97901, 0.97841, 0.98094, 0.97905],
+    [0.78333, 0.78506, 0.78423, 0.78388, 0.78321, 0.78273, 0.78475, 0.78324],
+  )
+
+  cloud = List.filled_by(8, i => "{(117.66 + 0.008 * F64(i)).to_fixed(4)} {fluxes[i]}\n").join("")
+  planet = "   1     1.81788      1.031          2.56     111.1205         6   11.0"
+  with_tool(() => {
+    expect run_command(best_short_dip, input: six_transits)
+      == short_report("288 readings over 23.3 days", none, planet)
+    expect run_command(best_short_dip, input: concat([six_transits, cloud]))
+      == short_report("296 readings over 23.3 days", "117.6600 to 117.7160", planet)
+  })
+}
+
+test "a thin cloud doesn't hide a planet in a log of magnitudes" with scenarios {
+  planet = "   1     1.32106      0.977          2.48     112.0805         7   11.5"
+  with_tool(() => {
+    expect run_command("{best_short_dip} --magnitudes", input: cloud_in_magnitudes)
+      == short_report("296 readings over 23.3 days", "112.6600 to 112.7160", planet)
+  })
+}
+
+test "a thin cloud soon after a transit doesn't take the transit with it" with scenarios {
+  planet = "   1     1.77903      0.921          2.33     109.1009         6   10.6"
+  with_tool(() => {
+    expect run_command(best_short_dip, input: cloud_after_a_transit)
+      == short_report("296 readings over 23.3 days", "116.6600 to 116.7160", planet)
+  })
+}
+
+test "a planet that's seen in just two transits is listed" with scenarios {
+  planet = "   1     3.34461      1.461          2.04     113.2480         2   10.4"
+  with_tool(() => {
+    expect run_command(best_short_dip, input: two_transits)
+      == short_report("276 readings over 22.3 days", none, planet)
+  })
+}

@@ -32,3 +32,10 @@ expect_no_planet
 in_flare=$(awk '$1 > 2461061.58 && $1 < 2461061.78' log | wc -l)
 awk -v most="$in_flare" '/wild readings/ { count = $3 } END { exit !(count > most / 2 && count <= most) }' report ||
   fail "most of the flare's $in_flare readings to be counted as wild"
+
+# A thin cloud doesn't hide a planet, even if it's no deeper than the planet's transits.
+for factor in 0.98 0.99; do
+  search "--period 3.3 --seed 2" "t >= 2461081.6 && t <= 2461081.7 ? $factor : 1"
+  grep -Eq '^ +1 +3.29996 .* 10 +3[78][.].$' report || fail "the planet first, with all 10 transits,"
+  expect_cloud 2461081.6 2461081.7 0.005
+done
