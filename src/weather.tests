@@ -131,3 +131,44 @@ test "a flare of any shape, height or length is counted, and doesn't pass for a 
   expect not report.has_planet()
   expect_flare_counted(report, flare, readings)
 }
+
+// Returns the times of the readings in each transit that the log has an hour or so of.
+fn transits_seen(plan: Plan) -> List<List<F64>> {
+  Plan { ..plan, noise: 0.0, drift: 0.0 }.observe()
+    .chunks_by(reading => (reading.flux, night_of(reading.time)))
+    .filter(run => run[0].flux < 1.0 and run.size >= 20)
+    .map(run => run.map(reading => reading.time))
+}
+
+test "no cloud or flare hides a planet that's seen in several transits, or takes one of them" {
+  seed = each(200..300)
+  plan = Plan { ..month(seed), period: 0.7 + 2.0 * random.stream(seed, 9).float() }
+  readings = plan.observe()
+  var weather = draw_weather(seed, readings, if seed % 4 == 0 { 1.0 } else { -1.0 })
+
+  // A cloud that's about as deep as the transits is the hardest to tell from them.
+  if seed % 2 == 1 {
+    weather.change = -0.008 - 0.015 * random.stream(seed, 8).float()
+  }
+
+  clear =
+    transits_seen(plan).filter(times => times.all(time => weather.change_at(time).abs() < 1e-4))
+  if clear.size < 4 { return }
+
+  report = report_on(weather.over(readings))
+  expect report.has_planet()
+  expect (report.rows[0].period / report_on(readings).rows[0].period).is_near(1.0, 0.005)
+  for (start, end) in report.dips {
+    expect night_of(start) == night_of(weather.middle) and night_of(end) == night_of(start)
+    expect not clear.any(times => start <= times[times.size / 2] <= end)
+  }
+
+  // On a night with no transit, a sudden cloud is named even if it looks just like one.
+  is_apart = Plan { ..plan, noise: 0.0, drift: 0.0 }.observe()
+    .all(reading => reading.flux == 1.0 or night_of(reading.time) != night_of(weather.middle))
+  if is_apart
+      and weather.shape is :sudden
+      and readings.count(reading => weather.change_at(reading.time) < -0.008) >= 30 {
+    expect report.dips.size == 1
+  }
+}
