@@ -11,18 +11,54 @@ const min_period_ratio = 1.01
 // transits each keep 0.71, and one cloudy hour in a sea of noise keeps almost nothing.
 const min_repeat_share = 1.0 / 3.0
 
+// What a candidate has to score without its two strongest transits, for the rest not to be noise.
+const min_third_score = 4.0
+
 pub data Candidate {
   period: Days,
   score: Score,
   depth: F64,  // a fraction of the star's light
   hours: F64,
   mid_transit: F64,
-  transit_count: Size,  // how many transits have readings in them
-  echo_of: Int?,        // the index of a better candidate whose dips these mostly are
+  transits: List<Transit>,  // those that have readings in them
+  echo_of: Int?,            // the index of a better candidate whose dips these mostly are
 }
 
 pub fn Candidate.is_in_transit(self, time: F64) -> Bool {
   (time - @mid_transit + @hours / 48.0).floor_mod(@period) < @hours / 24.0
+}
+
+// This allows half of the duration on each side, since a trial period is never quite the true one.
+pub fn Candidate.is_near_transit(self, time: F64) -> Bool {
+  (time - @mid_transit + @hours / 24.0).floor_mod(@period) < @hours / 12.0
+}
+
+// Returns its strongest transit, if that has over a third of the missing light.
+pub fn Candidate.mainstay(self) -> Transit? {
+  strongest = try @transits.max_by(transit => transit.tally.dimming())
+  if 3 * Int(strongest.tally.dimming()) > total(@transits).dimming() { strongest } else { none }
+}
+
+pub fn Candidate.depth_of(self, transit: Transit) -> F64 {
+  @depth * mean_dimming(transit.tally) / mean_dimming(total(@transits))
+}
+
+fn mean_dimming(tally: Tally) -> F64 { F64(tally.dimming()) / F64(tally.weight()) }
+
+// Any two dips fit some period, so it takes a third to show a schedule.
+pub fn Candidate.is_seen_thrice(self) -> Bool {
+  rest = total(@transits.sorted_by(transit => transit.tally.dimming())[..@transits.size - 2])
+  @score * strength(rest) / strength(total(@transits)) >= min_third_score
+}
+
+// This is NaN for no readings.
+fn strength(tally: Tally) -> F64 { F64(tally.dimming()) / F64(tally.weight()).sqrt() }
+
+// Says whether over a quarter of its missing light is in transits that `other` doesn't have.
+pub fn Candidate.adds_to(self, other: Candidate) -> Bool {
+  added =
+    @transits.filter(transit => not other.is_near_transit((transit.start + transit.end) / 2.0))
+  4 * Int(total(added).dimming()) > total(@transits).dimming()
 }
 
 // Pure noise reaches about 5.5 somewhere in a search of the usual size.
@@ -38,7 +74,7 @@ pub fn find(series: Series, grid: Grid, dips: [Dip?], limit: Size) -> List<Candi
   claim result.size <= limit
   claim every i in 0..result.size, j in i..result.size { result[i].score >= result[j].score }
   claim every candidate in result { grid.min_period <= candidate.period <= grid.max_period }
-  claim every candidate in result { candidate.transit_count >= 2 }
+  claim every candidate in result { candidate.transits.size >= 2 }
 
   var found = List<Candidate>()
   peaks = peaks_best_first(series, dips)
@@ -122,7 +158,7 @@ fn describe(
   echo_of: Int?,
 ) -> Candidate {
   claim result.score == peak.score and result.period == trial.period
-  claim result.transit_count == transits.size
+  claim result.transits.size == transits.size
 
   Candidate {
     period: trial.period,
@@ -131,7 +167,7 @@ fn describe(
     hours: 24.0 * trial.period * F64(peak.dip.width) / F64(trial.bin_count()),
     // An error in the period moves the middle transit least.
     mid_transit: series.mid_transit(trial, peak.dip, transits[transits.size / 2]),
-    transit_count: transits.size,
+    transits,
     echo_of,
   }
 }

@@ -60,7 +60,7 @@ test "a transit that wraps around the fold is described like any other" {
   expect (top.mid_transit - 100.0).floor_mod(2.0) == F64((first_dim + 2) % 128) / 64.0
 
   // One that wraps is seen in part at each end of the log.
-  expect top.transit_count == if first_dim > 124 { 5 } else { 4 }
+  expect top.transits.size == if first_dim > 124 { 5 } else { 4 }
 }
 
 test "neighboring trial periods aren't separate candidates" {
@@ -88,7 +88,7 @@ test "a star that dims only once gives no convincing candidate" {
 test "two dips are enough" {
   top = search(log_with_events([500, 1100], 0.9))[0]
   expect top.score > 30.0
-  expect top.transit_count == 2
+  expect top.transits.size == 2
 }
 
 test "a star that brightens on a schedule gives no convincing candidate" {

@@ -31,6 +31,10 @@ pub data Event { kind: Kind, start: F64, end: F64, depth: F64 }
 
 pub fn Event.spans(self, time: F64) -> Bool { @start <= time <= @end }
 
+pub fn without(readings: [Reading], events: [Event]) -> List<Reading> {
+  readings.filter(reading => not events.any(event => event.spans(reading.time)))
+}
+
 // Returns the log's strongest event, unless it's too weak to matter or has a twin. `readings` are
 // in order of time.
 pub fn lone(readings: [Reading], drift_window: Days?) -> Event? {
@@ -43,10 +47,30 @@ pub fn lone(readings: [Reading], drift_window: Days?) -> Event? {
     curve_of(readings, drift_window.map(days => Days(min(days * wide_windows, 1e8))), _ => false)
   for suspect in suspects_in(wide) + suspects_in(usual) {
     sighting = inspect(readings, drift_window, usual, suspect) else continue
-    return if sighting.has_twin(wide) { none } else { sighting.event() }
+    return if sighting.has_twin(wide, _ => false) { none } else { sighting.event() }
   }
 
   none
+}
+
+// Returns an event as these readings show it, or none if it isn't a lone one in them. Twins
+// at doubtful times don't count.
+pub fn Event.measured_in(
+  self,
+  readings: [Reading],
+  drift_window: Days?,
+  is_doubtful: fn(F64) -> Bool,
+) -> Event? {
+  suspect = Stretch {
+    from: readings.partition_point(reading => reading.time < @start),
+    to: readings.partition_point(reading => reading.time <= @end),
+    kind: @kind,
+  }
+
+  if suspect.from == suspect.to { return none }
+  usual = curve_of(readings, drift_window, _ => false)
+  sighting = try inspect(readings, drift_window, usual, suspect)
+  if sighting.has_twin(usual, is_doubtful) { none } else { sighting.event() }
 }
 
 fn curve_of(readings: [Reading], drift_window: Days?, is_masked: fn(F64) -> Bool) -> Curve {
@@ -96,20 +120,29 @@ fn Sighting.event(self) -> Event {
 
 // A twin is another stretch, as long as the core or cut short by a gap, that's about as deep and
 // isn't just noise. One that the running median followed shows only in `wide`.
-fn Sighting.has_twin(self, wide: Curve) -> Bool {
+fn Sighting.has_twin(self, wide: Curve, is_doubtful: fn(F64) -> Bool) -> Bool {
   noise = @curve.noise_outside(@extent)
-  @has_twin_in(@curve, min(like_share * @curve.strength(@core), sure_score * noise))
-    or @has_twin_in(wide, sure_wide_score * noise)
+  @has_twin_in(@curve, min(like_share * @curve.strength(@core), sure_score * noise), is_doubtful)
+    or @has_twin_in(wide, sure_wide_score * noise, is_doubtful)
 }
 
-fn Sighting.has_twin_in(self, curve: Curve, min_strength: F64) -> Bool {
+fn Sighting.has_twin_in(
+  self,
+  curve: Curve,
+  min_strength: F64,
+  is_doubtful: fn(F64) -> Bool,
+) -> Bool {
   event = @event()
   curve.any_stretch(@core.kind, @curve.length(@core), other => {
-    gap = max(event.start - curve.times[other.to - 1], curve.times[other.from] - event.end)
+    (start, end) = (curve.times[other.from], curve.times[other.to - 1])
+    gap = max(event.start - end, start - event.end)
     curve.strength(other) >= min_strength
       and gap > min_twin_gap
       and are_alike(curve.depth(other), event.depth)
+      and not [start, (start + end) / 2.0, end].any(is_doubtful)
   })
 }
 
-fn are_alike(depth: F64, other: F64) -> Bool { min(depth, other) >= like_share * max(depth, other) }
+pub fn are_alike(depth: F64, other: F64) -> Bool {
+  min(depth, other) >= like_share * max(depth, other)
+}

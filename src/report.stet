@@ -65,7 +65,7 @@ fn candidate_table(found: [Candidate]) -> Text {
       (100.0 * candidate.depth).to_fixed(3),
       candidate.hours.to_fixed(2),
       candidate.mid_transit.to_fixed(4),
-      "{candidate.transit_count}",
+      "{candidate.transits.size}",
       candidate.score.to_fixed(1),
       if candidate.echo_of is some(better) { "same dips as {better + 1}" } else { "" },
     ])

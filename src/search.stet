@@ -1,11 +1,12 @@
 // A whole search, from the readings to the report.
 import ./candidates { Candidate }
 import ./drift
-import ./events
+import ./events { Event }
 import ./glitches
 import ./logs { Reading }
 import ./report { Findings, Survey }
-import ./series { Series }
+import ./schedule
+import ./series { Series, Transit }
 import ./spectrum
 import ./trials { Count, Days, Grid, Hours }
 
@@ -42,49 +43,83 @@ pub fn run(readings: [Reading], request: Request) -> Text {
   report.text(Survey { reading_count: readings.size, glitch_count, span, grid }, findings)
 }
 
-// Searches until there's nothing more to learn about the log. Each round but the last either takes
-// out some readings or settles on a planet, which happens only once.
-fn investigate(take readings: List<Reading>, grid: Grid, request: Request) -> Findings {
-  var findings = Findings {}, planet: Candidate? = none, in_flares = 0
-  loop {
-    if events.lone(readings, request.drift_window) is some(event) {
-      match event.kind {
-        :dip => findings.lone_dips.push(event)
-        :flare => in_flares += readings.count(reading => event.spans(reading.time))
-      }
-
-      readings.retain(reading => not event.spans(reading.time))
-      continue
-    }
-
-    flat = flatten_without_flares(copy readings, request.drift_window, planet)
-    findings.flare_count = in_flares + readings.size - flat.size
-    series = Series.of(flat) else return findings
-    dips = spectrum.best_dips(series, grid)
-    if candidates.lone_dip(series, grid, dips) is some(dip) {
-      inside = readings.filter(reading => dip.spans(reading.time))
-      readings.retain(reading => not dip.spans(reading.time))
-      findings.lone_dips.push(events.Event {
-        kind: :dip,
-        start: inside[0].time,
-        end: inside[inside.size - 1].time,
-        depth: series.depth(dip.tally),
-      })
-
-      continue
-    }
-
-    found = candidates.find(series, grid, dips, request.top)
-    can_improve = planet is none and request.drift_window is not none
-    if can_improve and found.first() is some(top) and top.is_convincing() {
-      // Its transits pulled the running median down, which cost them about a tenth of their depth.
-      planet = top
-      continue
-    }
-
-    findings.candidates = found
-    return findings
+// Searches once to find a planet, and again with what that shows about the log.
+fn investigate(readings: [Reading], grid: Grid, request: Request) -> Findings {
+  var weather = List<Event>()
+  while events.lone(events.without(readings, weather), request.drift_window) is some(event) {
+    weather.push(event)
   }
+
+  first = search_without(readings, edit weather, none, grid, request)
+  top = first.candidates.first() else return first
+  if not top.is_convincing() { return first }
+
+  left_out = weather
+  planet = choose_planet(top, readings, edit weather, grid, request)
+  var reviewed = schedule.review(planet, weather, readings, request.drift_window)
+  if request.drift_window is none and reviewed == left_out { return first }
+
+  // Its transits pulled the running median down, which cost them about a tenth of their depth.
+  search_without(readings, edit reviewed, planet, grid, request)
+}
+
+// Searches without the events in `weather`, and adds to them each dip that no period repeats.
+fn search_without(
+  readings: [Reading],
+  edit weather: List<Event>,
+  planet: Candidate?,
+  grid: Grid,
+  request: Request,
+) -> Findings {
+  loop {
+    kept = events.without(readings, weather)
+    flat = flatten_without_flares(copy kept, request.drift_window, planet)
+
+    // Whatever isn't named is counted, so nothing goes in silence.
+    lone_dips = weather.filter(event => event.kind is :dip)
+    flare_count = events.without(readings, lone_dips).size - flat.size
+    series = Series.of(flat) else return Findings { lone_dips, flare_count }
+    dips = spectrum.best_dips(series, grid)
+    dip = candidates.lone_dip(series, grid, dips) else return Findings {
+      candidates: candidates.find(series, grid, dips, request.top),
+      lone_dips,
+      flare_count,
+    }
+
+    weather.push(as_cloud(dip, series.depth(dip.tally), kept))
+  }
+}
+
+// A transit's own times are rounded, so this looks up those of its readings.
+fn as_cloud(dip: Transit, depth: F64, readings: [Reading]) -> Event {
+  times = readings.map(reading => reading.time).filter(time => dip.spans(time))
+  Event { kind: :dip, start: times[0], end: times[times.size - 1], depth }
+}
+
+// A thin cloud joins up with a transit or a few, and can outscore their planet. So if the top
+// candidate leans on one dip, this searches without that, and adds it to `weather` if it's the
+// wrong depth for the planet that then shows.
+fn choose_planet(
+  top: Candidate,
+  readings: [Reading],
+  edit weather: List<Event>,
+  grid: Grid,
+  request: Request,
+) -> Candidate {
+  mainstay = top.mainstay() else return top
+  kept = events.without(readings, weather)
+  suspect = as_cloud(mainstay, top.depth_of(mainstay), kept)
+  flat = flatten_without_flares(events.without(kept, [suspect]), request.drift_window, none)
+  series = Series.of(flat) else return top
+  [rival] = candidates.find(series, grid, spectrum.best_dips(series, grid), 1) else return top
+  if not (rival.is_convincing() and rival.is_seen_thrice()) { return top }
+
+  if events.are_alike(suspect.depth, rival.depth) {
+    return if rival.adds_to(top) { rival } else { top }
+  }
+
+  weather.push(suspect)
+  rival
 }
 
 // A flare pulls the running median up, which can hide part of it, so this repeats until none is

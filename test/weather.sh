@@ -39,3 +39,7 @@ for factor in 0.98 0.99; do
   grep -Eq '^ +1 +3.29996 .* 10 +3[78][.].$' report || fail "the planet first, with all 10 transits,"
   expect_cloud 2461081.6 2461081.7 0.005
 done
+
+# Nor does a cloud that lasts all night, and drags the drift down under the night before's transit.
+search "--period 8.516 --depth 3 --seed 26" "1 - 0.0517 * exp(-(((t - 2461105.688) / 0.257) ^ 2))"
+grep -Eq '^ +1 +8.51' report || fail "the planet first"
