@@ -172,3 +172,22 @@ test "no cloud or flare hides a planet that's seen in several transits, or takes
     expect report.dips.size == 1
   }
 }
+
+// A month in which a planet's first and third transits are seen, and the second falls by day. Dawn
+// cuts the last one short after `minutes`.
+fn two_transits(seed: Int, depth: F64, minutes: F64) -> List<Reading> {
+  var rng = random.new(seed)
+  List.filled_by(3000, i => {
+    time = F64(i / 100) + F64(i % 100) * 0.003
+    is_dim = 3.1 <= time < 3.2 or 0.0 <= time - (20.3 - minutes / 1440.0) < 0.1
+    Reading { time, flux: (if is_dim { 1.0 - depth } else { 1.0 }) + 0.005 * rng.normal() }
+  })
+}
+
+test "two transits are listed and kept, even if they're faint or one is cut short" {
+  (depth, minutes) = each((0.007, 150.0), (0.03, 10.0), (0.1, 10.0))
+  report =
+    report_on(two_transits(each(0..20), depth, minutes), Request { ..usual, period_count: 2000 })
+  expect report.dips.is_empty() and report.wild_count == 0.0
+  expect report.has_planet()
+}
