@@ -1,5 +1,6 @@
 // Picks the best candidates from every period's best box, and describes them in real units.
 import ./boxes { Dip }
+import ./events { are_alike, sure_score }
 import ./series { Score, Series, Transit }
 import ./tallies { Tally }
 import ./trials { Days, Grid, Trial }
@@ -10,6 +11,13 @@ const min_period_ratio = 1.01
 // With any one of its transits left out, a candidate has to keep this share of its score. Two equal
 // transits each keep 0.71, and one cloudy hour in a sea of noise keeps almost nothing.
 const min_repeat_share = 1.0 / 3.0
+
+// A box that fits as well as the best may get only this share of its score, by how the bins fall.
+const binning_share = 0.95
+
+// What a candidate has to score without its strongest transit, to be more than a cloud that's
+// paired with the best that noise offers.
+const min_second_score = 4.5
 
 // What a candidate has to score without its two strongest transits, for the rest not to be noise.
 const min_third_score = 4.0
@@ -45,10 +53,16 @@ pub fn Candidate.depth_of(self, transit: Transit) -> F64 {
 
 fn mean_dimming(tally: Tally) -> F64 { F64(tally.dimming()) / F64(tally.weight()) }
 
+pub fn Candidate.is_seen_twice(self) -> Bool { @score_without_strongest(1) >= min_second_score }
+
 // Any two dips fit some period, so it takes a third to show a schedule.
 pub fn Candidate.is_seen_thrice(self) -> Bool {
-  rest = total(@transits.sorted_by(transit => transit.tally.dimming())[..@transits.size - 2])
-  @score * strength(rest) / strength(total(@transits)) >= min_third_score
+  @score_without_strongest(1) >= noise_score and @score_without_strongest(2) >= min_third_score
+}
+
+fn Candidate.score_without_strongest(self, count: Size) -> F64 {
+  rest = total(@transits.sorted_by(transit => -transit.tally.dimming())[count..])
+  @score * strength(rest) / strength(total(@transits))
 }
 
 // This is NaN for no readings.
@@ -61,7 +75,9 @@ pub fn Candidate.adds_to(self, other: Candidate) -> Bool {
   4 * Int(total(added).dimming()) > total(@transits).dimming()
 }
 
-// Pure noise reaches about 5.5 somewhere in a search of the usual size.
+// Pure noise reaches about this somewhere in a search of the usual size.
+const noise_score = 5.5
+
 pub const convincing_score = 7.0
 
 pub fn Candidate.is_convincing(self) -> Bool { @score >= convincing_score }
@@ -101,6 +117,11 @@ pub fn lone_dip(series: Series, grid: Grid, dips: [Dip?]) -> Transit? {
   top = try peaks.first()
   transits = series.transits(grid.trial(top.index), top.dip)
   if top.score < convincing_score or repeats(series, top, transits) { return none }
+  for peak in peaks {
+    if peak.score < binning_share * top.score { break }
+    if has_like_dips(series, series.transits(grid.trial(peak.index), peak.dip)) { return none }
+  }
+
   transits.max_by(transit => transit.tally.dimming())
 }
 
@@ -121,12 +142,26 @@ fn peaks_best_first(series: Series, dips: [Dip?]) -> List<Peak> {
 fn are_close(a: Days, b: Days) -> Bool { a < b * min_period_ratio and b < a * min_period_ratio }
 
 fn repeats(series: Series, peak: Peak, transits: [Transit]) -> Bool {
+  claim if result { transits.size >= 2 }
+
+  if transits.size < 2 { return false }
   inside = total(transits)
-  transits.size >= 2 and transits.all(transit => {
-    rest = inside.minus(transit.tally)
-    power = boxes.power(rest.dimming(), rest.weight(), series.total_weight - rest.weight())
-    power > 0.0 and series.score(power) >= min_repeat_share * peak.score
+  has_like_dips(series, transits) or transits.all(transit => {
+    scores_at_least(series, inside.minus(transit.tally), min_repeat_share * peak.score)
   })
+}
+
+// A transit that dawn cuts short adds little to a score, but it's as deep as a whole one.
+fn has_like_dips(series: Series, transits: [Transit]) -> Bool {
+  strongest = transits.max_by(transit => transit.tally.dimming()) else return false
+  rest = total(transits).minus(strongest.tally)
+  scores_at_least(series, rest, sure_score)
+    and are_alike(series.depth(rest), series.depth(strongest.tally))
+}
+
+fn scores_at_least(series: Series, inside: Tally, score: F64) -> Bool {
+  power = boxes.power(inside.dimming(), inside.weight(), series.total_weight - inside.weight())
+  power > 0.0 and series.score(power) >= score
 }
 
 // One planet also shows at multiples of its period, and at others that the gaps in a log allow.

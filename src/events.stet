@@ -18,7 +18,7 @@ const like_share = 0.6
 const min_twin_gap = 0.25
 
 // Noise alone hardly ever scores this much in a stretch of a given length.
-const sure_score = 5.0
+pub const sure_score = 5.0
 
 // The drift that's left by the wide window can score more.
 const sure_wide_score = 9.0
@@ -47,6 +47,13 @@ pub fn lone(readings: [Reading], drift_window: Days?) -> Event? {
     curve_of(readings, drift_window.map(days => Days(min(days * wide_windows, 1e8))), _ => false)
   for suspect in suspects_in(wide) + suspects_in(usual) {
     sighting = inspect(readings, drift_window, usual, suspect) else continue
+
+    // Where the median followed a long transit, the rest of that night only looks bright.
+    core = sighting.core
+    if core.kind is :flare and wide.depth(core) < like_share * sighting.curve.depth(core) {
+      continue
+    }
+
     return if sighting.has_twin(wide, _ => false) { none } else { sighting.event() }
   }
 

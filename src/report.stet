@@ -13,6 +13,9 @@ pub data Findings {
   flare_count: Size = 0,
 }
 
+// Returns the top candidate, if it's convincing.
+pub fn Findings.planet(self) -> Candidate? { @candidates.first_where(top => top.is_convincing()) }
+
 pub fn text(survey: Survey, findings: Findings) -> Text {
   var report = heading(survey)
   wild_count = survey.glitch_count + findings.flare_count

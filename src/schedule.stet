@@ -15,8 +15,10 @@ pub fn review(
   readings: [Reading],
   drift_window: Days?,
 ) -> List<Event> {
+  // A total eclipse's depth can round to 1 or just above.
+  light_left = max(1.0 - planet.depth, F64.epsilon())
   star = readings.map(reading => if planet.is_in_transit(reading.time) {
-    Reading { ..reading, flux: reading.flux / (1.0 - planet.depth) }
+    Reading { ..reading, flux: reading.flux / light_left }
   } else {
     reading
   })

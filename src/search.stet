@@ -43,24 +43,35 @@ pub fn run(readings: [Reading], request: Request) -> Text {
   report.text(Survey { reading_count: readings.size, glitch_count, span, grid }, findings)
 }
 
-// Searches once to find a planet, and again with what that shows about the log.
+// Leaves out what looks like weather, searches, and looks again once it knows of a planet.
 fn investigate(readings: [Reading], grid: Grid, request: Request) -> Findings {
   var weather = List<Event>()
   while events.lone(events.without(readings, weather), request.drift_window) is some(event) {
     weather.push(event)
   }
 
-  first = search_without(readings, edit weather, none, grid, request)
-  top = first.candidates.first() else return first
-  if not top.is_convincing() { return first }
+  var findings = search_without(readings, edit weather, none, grid, request)
+  if findings.planet() is some(top) {
+    left_out = weather
+    planet = choose_planet(top, readings, edit weather, grid, request)
+    weather = schedule.review(planet, weather, readings, request.drift_window)
+    if weather != left_out {
+      findings = search_without(readings, edit weather, planet, grid, request)
+    } else if request.drift_window is not none {
+      // Its transits pulled the running median down, which cost them about a tenth of their depth.
+      findings = search_without(readings, edit weather, top, grid, request)
+    }
+  }
 
-  left_out = weather
-  planet = choose_planet(top, readings, edit weather, grid, request)
-  var reviewed = schedule.review(planet, weather, readings, request.drift_window)
-  if request.drift_window is none and reviewed == left_out { return first }
+  if findings.planet() is not none or findings.lone_dips.is_empty() { return findings }
 
-  // Its transits pulled the running median down, which cost them about a tenth of their depth.
-  search_without(readings, edit reviewed, planet, grid, request)
+  // A faint planet's best transit can look lone, since the others only show once they're folded.
+  flares = weather.filter(event => event.kind is :flare)
+  faint = best_candidate(events.without(readings, flares), findings.lone_dips, grid, request)
+    else return findings
+  if not faint.is_seen_twice() { return findings }
+  weather = schedule.review(faint, flares, readings, request.drift_window)
+  search_without(readings, edit weather, faint, grid, request)
 }
 
 // Searches without the events in `weather`, and adds to them each dip that no period repeats.
@@ -73,7 +84,11 @@ fn search_without(
 ) -> Findings {
   loop {
     kept = events.without(readings, weather)
-    flat = flatten_without_flares(copy kept, request.drift_window, planet)
+    flat = flatten_without_flares(
+      copy kept,
+      request.drift_window,
+      time => planet is some(known) and known.is_in_transit(time),
+    )
 
     // Whatever isn't named is counted, so nothing goes in silence.
     lone_dips = weather.filter(event => event.kind is :dip)
@@ -109,10 +124,8 @@ fn choose_planet(
   mainstay = top.mainstay() else return top
   kept = events.without(readings, weather)
   suspect = as_cloud(mainstay, top.depth_of(mainstay), kept)
-  flat = flatten_without_flares(events.without(kept, [suspect]), request.drift_window, none)
-  series = Series.of(flat) else return top
-  [rival] = candidates.find(series, grid, spectrum.best_dips(series, grid), 1) else return top
-  if not (rival.is_convincing() and rival.is_seen_thrice()) { return top }
+  rival = best_candidate(events.without(kept, [suspect]), [], grid, request) else return top
+  if not rival.is_seen_thrice() { return top }
 
   if events.are_alike(suspect.depth, rival.depth) {
     return if rival.adds_to(top) { rival } else { top }
@@ -122,15 +135,34 @@ fn choose_planet(
   rival
 }
 
+// Searches just once. Returns none if nothing is convincing, or if one dip outscores all that is.
+fn best_candidate(
+  readings: [Reading],
+  known_dips: [Event],
+  grid: Grid,
+  request: Request,
+) -> Candidate? {
+  series = try Series.of(
+    flatten_without_flares(
+      readings,
+      request.drift_window,
+      time => known_dips.any(dip => dip.spans(time)),
+    )
+  )
+  dips = spectrum.best_dips(series, grid)
+  if candidates.lone_dip(series, grid, dips) is not none { return none }
+  candidates.find(series, grid, dips, 1).first_where(top => top.is_convincing())
+}
+
 // A flare pulls the running median up, which can hide part of it, so this repeats until none is
 // left.
 fn flatten_without_flares(
   take readings: List<Reading>,
   drift_window: Days?,
-  planet: Candidate?,
+  is_in_transit: fn(F64) -> Bool,
 ) -> List<Reading> {
   loop {
-    flat = flatten(readings, drift_window, planet)
+    flat = flatten(readings, drift_window, is_in_transit)
     level = glitches.flare_level(flat)
     var calm = List<Reading>()
     for i, reading in readings {
@@ -142,9 +174,13 @@ fn flatten_without_flares(
   }
 }
 
-fn flatten(readings: [Reading], drift_window: Days?, planet: Candidate?) -> List<Reading> {
+fn flatten(
+  readings: [Reading],
+  drift_window: Days?,
+  is_in_transit: fn(F64) -> Bool,
+) -> List<Reading> {
   window = drift_window else return copy readings
-  drift.flattened(readings, window, time => planet is some(known) and known.is_in_transit(time))
+  drift.flattened(readings, window, is_in_transit)
 }
 
 // This is the longest period that the log covers twice at every phase.

@@ -163,3 +163,23 @@ test "no log that can be read makes the search panic or print NaN" (
   printed = run(logs.parse(log, :flux), request) catch _ { return }
   expect not printed.lower_ascii().contains("nan") and not printed.contains("inf")
 }
+
+test "nor does a longer log, whose transits and one event are of any brightness and weight" {
+  (transit, event, error) = (each(Extreme.all), each(Extreme.all), each(Extreme.all))
+  dim_count = each(2, 6)
+  log = List.filled_by(200, i => {
+    flux = if i % 20 < dim_count { transit.number } else { ["0.99", "1", "1.01"][i % 3] }
+    columns = if 92 <= i < 97 { "{event.number} {error.number}" } else { "{flux} {flux}" }
+    "{F64(i / 10) + F64(i % 10) * 0.03} {columns}"
+  })
+
+  request = Request {
+    ..usual,
+    min_period: 2.0,
+    period_count: 3,
+    drift_window: each(none, 0.5, 3.0),
+  }
+
+  printed = run(logs.parse(log.join("\n"), :flux), request)
+  expect not printed.lower_ascii().contains("nan") and not printed.contains("inf")
+}

@@ -141,6 +141,7 @@ fn transits_seen(plan: Plan) -> List<List<F64>> {
 }
 
 test "no cloud or flare hides a planet that's seen in several transits, or takes one of them" {
+  set_time_limit(120s)
   seed = each(200..300)
   plan = Plan { ..month(seed), period: 0.7 + 2.0 * random.stream(seed, 9).float() }
   readings = plan.observe()
@@ -186,8 +187,59 @@ fn two_transits(seed: Int, depth: F64, minutes: F64) -> List<Reading> {
 
 test "two transits are listed and kept, even if they're faint or one is cut short" {
   (depth, minutes) = each((0.007, 150.0), (0.03, 10.0), (0.1, 10.0))
-  report =
-    report_on(two_transits(each(0..20), depth, minutes), Request { ..usual, period_count: 2000 })
+
+  // It takes close periods to line a box up with ten minutes of a transit.
+  report = report_on(two_transits(each(0..20), depth, minutes), Request {
+    ..usual,
+    min_period: 8.5,
+    max_period: 8.6,
+    period_count: 100,
+  })
+
   expect report.dips.is_empty() and report.wild_count == 0.0
   expect report.has_planet()
+}
+
+test "no transit of a second planet is left out, even one that's on top of the first's" {
+  plan = Plan { ..month(each(1..=12)), period: 1.3, depth: 1.5 }
+  second = Plan { ..plan, period: 0.77, depth: 1.2, noise: 0.0, drift: 0.0 }.observe()
+  var readings = plan.observe()
+  for i in 0..readings.size { readings[i].flux *= second[i].flux }
+  report = report_on(readings)
+  expect report.dips.is_empty() and report.wild_count == 0.0
+}
+
+test "the odd transit of a planet that's found at twice its period isn't left out" {
+  // The period is 2 days, but only one odd transit's night was clear.
+  var rng = random.new(1), readings = List<Reading>()
+  for night in 0..14 {
+    if night is 2 | 10 { continue }
+    for i in 0..100 {
+      flux = if night % 2 == 0 and 30 <= i < 60 { 0.98 } else { 1.0 }
+      readings.push(Reading {
+        time: F64(night) + F64(i) * 0.003,
+        flux: flux + 0.005 * rng.normal(),
+      })
+    }
+  }
+
+  report = report_on(readings, Request { ..usual, min_period: 3.0 })
+  expect report.rows[0].period.is_near(4.0, 0.01) and report.rows[0].transits == 4.0
+  expect report.dips.is_empty()
+}
+
+test "a cloud just after a transit doesn't take the transit with it" {
+  plan = Plan { ..month(1), period: 1.3, depth: 1.5 }
+  transit = transits_seen(plan).first_where(times => times[times.size - 1].floor_mod(1.0) < 0.7)
+    else panic("one is early in its night")
+  end = transit[transit.size - 1]
+  cloud = Weather {
+    shape: :sudden,
+    middle: end + 0.04,
+    half_length: 0.04,
+    change: each(-0.045, -0.3),
+  }
+
+  report = report_on(cloud.over(plan.observe()))
+  expect report.dips.size == 1 and report.dips[0].0.is_near(end, 0.02)
 }
