@@ -41,10 +41,12 @@ pub fn Candidate.is_near_transit(self, time: F64) -> Bool {
   (time - @mid_transit + @hours / 24.0).floor_mod(@period) < @hours / 12.0
 }
 
-// Returns its strongest transit, if that has over a third of the missing light.
-pub fn Candidate.mainstay(self) -> Transit? {
-  strongest = try @transits.max_by(transit => transit.tally.dimming())
-  if 3 * Int(strongest.tally.dimming()) > total(@transits).dimming() { strongest } else { none }
+// Returns the transits that each have over a third of the missing light, deepest first.
+pub fn Candidate.mainstays(self) -> List<Transit> {
+  missing = total(@transits).dimming()
+  @transits
+    .filter(transit => 3 * Int(transit.tally.dimming()) > missing)
+    .sorted_by(transit => -mean_dimming(transit.tally))
 }
 
 pub fn Candidate.depth_of(self, transit: Transit) -> F64 {

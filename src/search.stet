@@ -121,18 +121,20 @@ fn choose_planet(
   grid: Grid,
   request: Request,
 ) -> Candidate {
-  mainstay = top.mainstay() else return top
   kept = events.without(readings, weather)
-  suspect = as_cloud(mainstay, top.depth_of(mainstay), kept)
-  rival = best_candidate(events.without(kept, [suspect]), [], grid, request) else return top
-  if not rival.is_seen_thrice() { return top }
+  for mainstay in top.mainstays() {
+    suspect = as_cloud(mainstay, top.depth_of(mainstay), kept)
+    rival = best_candidate(events.without(kept, [suspect]), [], grid, request) else continue
+    if not rival.is_seen_thrice() { continue }
+    if not events.are_alike(suspect.depth, rival.depth) {
+      weather.push(suspect)
+      return rival
+    }
 
-  if events.are_alike(suspect.depth, rival.depth) {
-    return if rival.adds_to(top) { rival } else { top }
+    if rival.adds_to(top) { return rival }
   }
 
-  weather.push(suspect)
-  rival
+  top
 }
 
 // Searches just once. Returns none if nothing is convincing, or if one dip outscores all that is.

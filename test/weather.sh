@@ -43,3 +43,8 @@ done
 # Nor does a cloud that lasts all night, and drags the drift down under the night before's transit.
 search "--period 8.516 --depth 3 --seed 26" "1 - 0.0517 * exp(-(((t - 2461105.688) / 0.257) ^ 2))"
 grep -Eq '^ +1 +8.51' report || fail "the planet first"
+
+# Nor does a short cloud that's paired with a stronger transit. Three transits also fit the double.
+search "--period 6.694 --depth 3 --seed 355" "t > 2461073.73 && t < 2461073.796 ? 0.953 : 1"
+grep -Eq '^ +1 +13.389.* 3 ' report || fail "the planet first, with its 3 transits,"
+expect_cloud 2461073.73 2461073.796 0.005
