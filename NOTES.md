@@ -4,6 +4,9 @@
 - The spec doesn't define a score. Here it's a dip's depth divided by that depth's standard error.
 - The spec doesn't say how many dips make a repeat. Here two are enough, though two clouds fit some
   period as well as two transits do.
+- Where a log can't tell a cloud from a transit, rules 4 and 7 can't both hold. README.md gives the
+  rule that decides, and its limits. "Several transits" is taken to be three or more.
+- The report has no line for a flare, and its form has to stay, so a flare's readings count as wild.
 - If the log only catches every nth transit, any period that divides n of them may fit equally well.
   The top candidate can then be a ratio such as 4/3 of the true period. That's taken to be "a simple
   multiple or fraction".
@@ -31,13 +34,19 @@
   most a quarter of the period, whatever the durations asked for.
 - Noise is measured from the log's own scatter, transits included. So uncertainties only matter
   relative to each other, and no score is above the square root of the number of readings.
-- A candidate has to keep a third of its score with any one of its transits left out.
+- A candidate has to keep a third of its score with any one of its transits left out, or else the
+  rest have to score 5 and be like the strongest in depth.
 - A period within 1% of a better candidate's isn't listed.
 - A candidate has the "same dips as" a better one if over half of its missing light is in that one's
   transits.
 - A reading is wild if it's over about 7 standard deviations from its neighbors, counting those
   within half of `--min-duration`, or if it's about that far above the drift.
+- A cloud or a flare is looked for within one night, which a gap of 4 hours ends, and within about a
+  day. It needs 30 other readings to be judged by. A like dip within 6 hours isn't a repeat.
+- A flare that has a like one stays in, apart from its readings that are wild by themselves.
 - If the best box of all scores 7 or more and doesn't repeat, its strongest dip is left out and the
-  search starts again.
+  search starts again, unless a box with like dips scores within 5% of it.
+- If leaving dips out leaves nothing that scores 7, they're put back, provided that the top candidate
+  then scores 7, and 4.5 without its strongest transit.
 - If the top candidate scores 7 or more, the drift is measured again without its transits, and the
   report is of a second search.

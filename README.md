@@ -44,11 +44,30 @@ By default it tries 10,000 periods, in equal ratios from half a day to half of t
 dips of 1 to 8 hours. It tells you if the log is long enough to need more `--periods`.
 
 Slow drift is divided out by a running median over 3 days. If the star varies quickly, or by far more
-than the noise, what's left can pass for long, shallow dips: try a shorter `--drift-window`. Spikes,
-flares and deep dips that happen only once are left out, and the report says so.
+than the noise, what's left can pass for long, shallow dips, or be left out as a cloud or a flare: try
+a shorter `--drift-window`.
 
-On four cores with AVX-512, the example above takes 0.2 s, and a million readings take 5 s. Folding
-adds whole numbers, so the running totals are exact, and boxes are scored 16 phases at a time.
+On four cores with AVX-512, the example above takes 0.2 s, and a million readings take 6 s. A planet
+with only two or three transits can take twice as long or more, since the search is repeated without
+its main dips. Folding adds whole numbers, so the running totals are exact, and boxes are scored 16
+phases at a time.
+
+## Clouds and flares
+One cloud or flare is left out, with its fading edges. The report names a cloud by the first and last
+readings that were left out, and counts flares and spikes as wild readings.
+
+**Two like dips are taken for transits, and a dip with no like one is taken for a cloud.** Dips are
+alike if the shallower is at least 60% as deep, as measured through the noise, and itself scores about
+5. A planet that's seen in three transits or more has a schedule, and then even a like dip is left out
+if it's off that schedule. So these are the limits:
+- Two like clouds can pass for a planet, and so can a cloud and a like transit of a planet that's seen
+  only once or twice, or three times faintly.
+- A planet's only transit is named as a dip that doesn't repeat. So is one whose partner is too faint,
+  is under a cloud, is seen for just a few minutes, or fits none of the periods that are tried.
+- A cloud that scores less than 6 stays in, and so may one that touches a transit and is less than
+  twice as deep. Rarely, a cloud that's barely above the noise pairs up with noise to score 7 to 9.
+- A cloud or flare that evenly covers several nights, or a night with no other near it, may be divided
+  out as drift, and isn't named then.
 
 ## What's proved, and what's tested
 Proved:
@@ -66,6 +85,8 @@ Tested:
 - A dip scores the same at every phase, including where it wraps around the fold.
 - Planted transits are found, with their depth, duration and timing, in spite of drift, clouds and
   flares.
+- One cloud or flare, drawn with any shape, strength and length, is reported, and neither passes for a
+  planet nor hides one. Faint transits, cut-short ones and a second planet's are kept.
 
 Outside the log reader, indexes and arithmetic that the compiler can't prove safe are checked as the
 program runs, apart from the totals and phases that wrap by design.

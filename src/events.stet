@@ -7,8 +7,8 @@ import ./trials { Days }
 // With fewer readings than this outside an event, the noise is too uncertain to judge it by.
 const min_other_readings = 30
 
-// Noise alone gives some stretch a score of about 4.5. A dip that scores less than this can't reach
-// a convincing score by pairing up with noise.
+// Noise alone gives some stretch a score of about 4.5. A dip that scores less than this seldom
+// reaches a convincing score by pairing up with noise.
 const min_score = 6.0
 
 // Two dips are alike if the shallower has at least this share of the other's depth.

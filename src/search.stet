@@ -112,7 +112,7 @@ fn as_cloud(dip: Transit, depth: F64, readings: [Reading]) -> Event {
 }
 
 // A thin cloud joins up with a transit or a few, and can outscore their planet. So if the top
-// candidate leans on one dip, this searches without that, and adds it to `weather` if it's the
+// candidate leans on a dip, this searches without that dip, and adds it to `weather` if it's the
 // wrong depth for the planet that then shows.
 fn choose_planet(
   top: Candidate,
