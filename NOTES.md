@@ -45,7 +45,7 @@
   day. It needs 30 other readings to be judged by. A like dip within 6 hours isn't a repeat.
 - A flare that has a like one stays in, apart from its readings that are wild by themselves.
 - If the best box of all scores 7 or more and doesn't repeat, its strongest dip is left out and the
-  search starts again, unless a box with like dips scores within 5% of it.
+  search starts again, unless one of the 200 best has like dips and scores within 5% of it.
 - If leaving dips out leaves nothing that scores 7, they're put back, provided that the top candidate
   then scores 7, and 4.5 without its strongest transit.
 - If the top candidate scores 7 or more, the drift is measured again without its transits, and the

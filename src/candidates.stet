@@ -15,6 +15,9 @@ const min_repeat_share = 1.0 / 3.0
 // A box that fits as well as the best may get only this share of its score, by how the bins fall.
 const binning_share = 0.95
 
+// One deep dip ties at thousands of periods, and a box that has a second dip is among the best.
+const runners_up = 200
+
 // What a candidate has to score without its strongest transit, to be more than a cloud that's
 // paired with the best that noise offers.
 const min_second_score = 4.5
@@ -119,7 +122,7 @@ pub fn lone_dip(series: Series, grid: Grid, dips: [Dip?]) -> Transit? {
   top = try peaks.first()
   transits = series.transits(grid.trial(top.index), top.dip)
   if top.score < convincing_score or repeats(series, top, transits) { return none }
-  for peak in peaks {
+  for peak in peaks.first_items(runners_up) {
     if peak.score < binning_share * top.score { break }
     if has_like_dips(series, series.transits(grid.trial(peak.index), peak.dip)) { return none }
   }
