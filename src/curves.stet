@@ -8,8 +8,8 @@ const max_gap = 4.0 / 24.0
 // In a log without gaps, whatever lasts more days than this is taken for drift.
 const max_length = 1.0
 
-// A stretch is widened while the readings beside it score this much.
-const min_edge_score = 3.0
+// A stretch is widened while the readings beside it score this much, which noise seldom does.
+const min_edge_score = 3.7
 
 pub table Kind | sign: F64 {
   dip          | 1.0
