@@ -10,10 +10,6 @@ pub type Width = Int where 1 <= it <= 1 << 16
 // The box that covers `width` bins from `start` on, and goes round to bin 0 if it passes the last.
 pub data Dip { start: Size, width: Width, power: F32 }
 
-pub inline fn Dip.covers(self, bin: Int, bin_count: Size) -> Bool {
-  @start <= bin < @start + @width or bin + bin_count < @start + @width
-}
-
 // How well a box fits, up to a factor that's the same for every box and period. It's the square of
 // the box's score, or negative if the box is brighter than the rest, or NaN if either is empty.
 //

@@ -1,21 +1,15 @@
 // The readings in the whole-number form that's quick to fold, and the way back to real units.
 import math
+import cpu/simd512
 import ./boxes { Dip }
 import ./logs { Reading }
 import ./tallies { Tally }
-import ./trials { BinBits, Days, Trial }
-
-pub const folds_at_once = 4
-
-// A tick is about 5 ms.
-const ticks_per_day = F64(1 << 24)
+import ./timeline { Tick, Timeline, lookahead, ticks_per_day }
+import ./trials { Trial, phase_per_tick }
 
 // The weights are scaled to add up to this, and so are the sizes of the dimmings. That's half of
 // what a tally can hold, and the rest leaves room for each reading to be rounded up by 1.
 const tally_budget = 1 << 30
-
-// `tick` counts from the first reading, which is at phase 0 of every fold.
-data Point { tick: u64, tally: Tally }
 
 // One passage through a box that has readings in it. `cycle` counts periods from the first reading,
 // and `start` and `end` are the times of its own first and last, to the nearest tick.
@@ -29,7 +23,8 @@ pub fn Transit.spans(self, time: F64) -> Bool {
 pub type Score = F64 where it >= 0.0
 
 pub type Series {
-  points: List<Point>,
+  pub readonly timeline: Timeline,
+  pub readonly totals: List<Tally>,  // item i is for the first i readings
   first_time: F64,
   pub readonly total_weight: i32,
   mean_flux: F64,
@@ -57,22 +52,23 @@ pub fn Series.of(readings: [Reading]) -> Series? {
   dimming_scale = F64(tally_budget) / total_size
 
   // Each rounding error is carried to the next reading, so that the dimmings add up to exactly 0.
-  var points = List<Point>(), exact_total = 0.0, rounded_total = 0
-  for i, reading in readings {
+  var totals: List<Tally> = [Tally.empty()], exact_total = 0.0, weight_so_far = 0
+  for i in 0..readings.size {
     exact_total += weights[i] * dimmings[i] * dimming_scale
-    dimming = (if i == readings.size - 1 { 0 } else { nearest(exact_total) }) - rounded_total
-    rounded_total += dimming
-    points.push(Point {
-      tick: u64(nearest((reading.time - first.time) * ticks_per_day)),
-      tally: Tally(i32(nearest(weights[i])), i32(dimming)),
-    })
+    weight_so_far += nearest(weights[i])
+    totals.push(
+      Tally(i32(weight_so_far), if i == readings.size - 1 { 0 } else { i32(nearest(exact_total)) })
+    )
   }
 
   // The noise is the readings' own scatter, so uncertainties only matter relative to each other.
   squares = math.sum_of_pairs(weights, dimmings, (weight, dimming) => weight * dimming * dimming)
   variance = squares / F64(readings.size)
   Series {
-    points,
+    timeline: Timeline.of(
+      readings.map(reading => Tick(nearest((reading.time - first.time) * ticks_per_day)))
+    ),
+    totals,
     first_time: first.time,
     total_weight: i32(nearest(total_weight)),
     mean_flux: first.flux - mean_drop,
@@ -92,74 +88,118 @@ pub fn Series.depth(self, inside: Tally) -> F64 {
   1.0 - flux_inside / flux_outside
 }
 
-// Returns the readings in a box, a transit at a time and in order.
-pub fn Series.transits(self, trial: Trial, dip: Dip) -> List<Transit> {
-  step = phase_per_tick(trial.period)
-  var transits = List<Transit>()
-  for point in @points {
-    if not dip.covers(bin_of(point, step, trial.bin_bits), trial.bin_count()) { continue }
-    cycle = nearest(F64(point.tick) / ticks_per_day / trial.period - middle_phase(trial, dip))
-    time = @time_of(point)
-    if edit transits.last() is some(latest) and latest.cycle == cycle {
-      latest.tally = latest.tally.plus(point.tally)
-      latest.end = time
-    } else {
-      transits.push(Transit { cycle, tally: point.tally, start: time, end: time })
-    }
+pub inline fn Series.tally(self, from: Size, to: Size) -> Tally { @totals[to].minus(@totals[from]) }
+
+// Calls `visit` with the range of readings in each passage through `count` bins from `start` on.
+inline fn Series.each_passage(self, trial: Trial, start: Size, count: Size, visit: fn(Size, Size)) {
+  require start < trial.bin_count(), 1 <= count <= trial.bin_count()
+
+  if count == trial.bin_count() {
+    visit(0, @timeline.size)
+    return
   }
+
+  step = phase_per_tick(trial.period)
+  origin = trial.phase_of_bin(start)
+  last_phase = trial.phase_of_bin(count) -% 1
+  var from: Size = 0
+  while from < @timeline.size {
+    tick = @timeline.ticks[from]
+    phase = u64(tick) *% step -% origin
+    is_inside = phase <= last_phase
+    phase_to_go = if is_inside { last_phase - phase } else { ~phase }
+    to = @timeline.count_before(tick + Int(phase_to_go / step) + 1)
+    if is_inside { visit(from, to) }
+    from = to
+  }
+}
+
+// Returns the readings in a box, a transit at a time and in order.
+pub simd fn Series.transits(self, trial: Trial, dip: Dip) -> List<Transit> {
+  var transits = List<Transit>()
+  @each_passage(trial, dip.start, dip.width, (from, to) => {
+    days = F64(@timeline.ticks[from]) / ticks_per_day
+    transits.push(Transit {
+      cycle: nearest(days / trial.period - middle_phase(trial, dip)),
+      tally: @tally(from, to),
+      start: @time_of(from),
+      end: @time_of(to - 1),
+    })
+  })
 
   transits
 }
 
 // Returns the time and the tally of each reading in a box.
 pub fn Series.readings_in(self, trial: Trial, dip: Dip) -> List<(F64, Tally)> {
-  step = phase_per_tick(trial.period)
-  @points
-    .filter(point => dip.covers(bin_of(point, step, trial.bin_bits), trial.bin_count()))
-    .map(point => (@time_of(point), point.tally))
+  var inside = List<(F64, Tally)>()
+  @each_passage(trial, dip.start, dip.width, (from, to) => {
+    for i in from..to { inside.push((@time_of(i), @tally(i, i + 1))) }
+  })
+
+  inside
 }
 
-fn Series.time_of(self, point: Point) -> F64 { @first_time + F64(point.tick) / ticks_per_day }
+fn Series.time_of(self, index: Int) -> F64 {
+  @first_time + F64(@timeline.ticks[index]) / ticks_per_day
+}
 
 // Returns the time of a transit's middle, on the log's own clock.
 pub fn Series.mid_transit(self, trial: Trial, dip: Dip, transit: Transit) -> F64 {
   @first_time + (F64(transit.cycle) + middle_phase(trial, dip)) * trial.period
 }
 
-// Replaces each fold with the total of the readings in each of its trial's phase bins.
-//
-// Readings in a row often fall in the same bin, where each addition waits for the one before. The
-// other folds fill that wait, and share the cost of loading the reading.
-pub simd fn Series.fold(self, batch: [Trial], edit folds: [List<Tally>; folds_at_once]) {
-  require batch.size == folds_at_once
+// Sets `bins` to the total of the readings in each of the trial's phase bins, from `start` on. They
+// go round to bin 0 after the last, and may go on into a second lap.
+pub simd fn Series.fold(self, trial: Trial, start: Size, edit bins: [Tally]) {
+  require start < trial.bin_count(), not bins.is_empty()
 
-  var steps = [u64(0); folds_at_once], bits = [batch[0].bin_bits; folds_at_once]
-  for k in 0..folds_at_once {
-    steps[k] = phase_per_tick(batch[k].period)
-    bits[k] = batch[k].bin_bits
-    folds[k].clear()
-    folds[k].grow_to(batch[k].bin_count(), Tally.empty())
-  }
+  simd512.enable()
+  lap = min(bins.size, trial.bin_count())
+  for edit bin in bins[..lap] { bin = Tally.empty() }
+  step = phase_per_tick(trial.period)
+  origin = trial.phase_of_bin(start)
+  shift = 64 - trial.bin_bits
+  bin_ticks = Int(trial.phase_of_bin(1) / step)
+  @each_passage(trial, start, lap, (from, to) => {
+    var at = from
+    while at < to {
+      ticks = @timeline.ticks[at..at + lookahead]
+      if ticks[lookahead - 1] - ticks[0] < bin_ticks {
+        // Where many readings share a bin, it's quicker to look up the last of them.
+        phase = u64(ticks[0]) *% step -% origin
+        phase_to_go = ~phase & (trial.phase_of_bin(1) - 1)
+        end = @timeline.count_before(ticks[0] + Int(phase_to_go / step) + 1)
+        edit bin = bins[Int(phase >> shift)]
+        bin = bin.plus(@tally(at, end))
+        at = end
+      } else if at + lookahead <= to {
+        // Readings in a row often share a bin, where each addition would wait for the one before.
+        totals = @totals[at..at + lookahead + 1]
+        for first in 0..8 {
+          for k in 0..lookahead / 8 {
+            i = first + 8 * k
+            edit bin = bins[Int((u64.wrap(ticks[i]) *% step -% origin) >> shift)]
+            bin = bin.plus(totals[i + 1].minus(totals[i]))
+          }
+        }
 
-  for point in @points {
-    for k in 0..folds_at_once {
-      edit bin = folds[k][bin_of(point, steps[k], bits[k])]
-      bin = bin.plus(point.tally)
+        at += lookahead
+      } else {
+        edit bin = bins[Int((u64.wrap(ticks[0]) *% step -% origin) >> shift)]
+        bin = bin.plus(@tally(at, at + 1))
+        at += 1
+      }
     }
-  }
-}
+  })
 
-inline fn bin_of(point: Point, step: u64, bin_bits: BinBits) -> Int {
-  Int((point.tick *% step) >> (64 - bin_bits))
+  for i in lap..bins.size { bins[i] = bins[i - lap] }
 }
 
 // This is above 1 for some boxes that wrap.
 fn middle_phase(trial: Trial, dip: Dip) -> F64 {
   (F64(dip.start) + F64(dip.width) / 2.0) / F64(trial.bin_count())
 }
-
-// A whole cycle is 2^64, so a phase wraps around by itself.
-fn phase_per_tick(period: Days) -> u64 { u64(nearest(2.0.powi(64) / (period * ticks_per_day))) }
 
 fn nearest(x: F64) -> Int {
   x.round().to_int() else panic("the log's ranges keep this finite")

@@ -1,6 +1,6 @@
 // Folds the readings at every trial period, on all cores, and keeps the best box of each.
 import ./boxes { Dip, Totals }
-import ./series { Series, folds_at_once }
+import ./series { Series }
 import ./tallies { Tally }
 import ./trials { Grid }
 
@@ -11,15 +11,14 @@ const periods_per_job = 64
 pub fn best_dips(series: Series, grid: Grid) -> List<Dip?> {
   var dips: List<Dip?> = List.filled(grid.count, none)
   dips.parallel_chunks(periods_per_job, (first, edit job) => {
-    var folds = [List<Tally>(); folds_at_once], totals = Totals.new()
-    for at in 0..job.size by folds_at_once {
-      // The last batch may be short, and is filled out with repeats.
-      count = min(folds_at_once, job.size - at)
-      batch = List.filled_by(folds_at_once, k => grid.trial(first + at + min(k, count - 1)))
-      series.fold(batch, edit folds)
+    var bins = List<Tally>(), totals = Totals.new()
+    for i in 0..job.size {
+      trial = grid.trial(first + i)
+      bins.grow_to(trial.bin_count(), Tally.empty())
+      series.fold(trial, 0, edit bins[..trial.bin_count()])
 
       // allow(slow-guard): checking a few dozen widths is nothing beside scoring them.
-      for k in 0..count { job[at + k] = totals.best_dip(folds[k], batch[k].widths) }
+      job[i] = totals.best_dip(bins[..trial.bin_count()], trial.widths)
     }
   })
 

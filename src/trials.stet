@@ -1,5 +1,6 @@
 // Chooses the periods to try, and the bins and boxes for each.
 import ./boxes { Width }
+import ./timeline { ticks_per_day }
 
 pub type Days = F64 where 0.001 <= it <= 1e8, "has to be from 0.001 to 1e8"
 pub type Hours = F64 where 0.001 <= it <= 1e8, "has to be from 0.001 to 1e8"
@@ -26,6 +27,13 @@ pub data Grid {
 pub data Trial { period: Days, bin_bits: BinBits, widths: List<Width> }
 
 pub fn Trial.bin_count(self) -> Size { 1 << @bin_bits }
+
+// A whole cycle is 2^64, so a phase wraps around by itself. The first reading is at phase 0.
+pub fn phase_per_tick(period: Days) -> u64 {
+  u64((2.0.powi(64) / (period * ticks_per_day)).round().to_int() else panic("a period is positive"))
+}
+
+pub inline fn Trial.phase_of_bin(self, bin: Size) -> u64 { u64(bin) <<% (64 - @bin_bits) }
 
 // Periods rise by a constant ratio. A period that's off by a given fraction smears the transits by
 // that fraction of the log's length, so this spacing treats short and long periods alike.

@@ -1,0 +1,56 @@
+// Makes up logs of many kinds, on which to compare the fast code with its plain versions.
+import random
+import ./logs { Reading }
+
+type Cadence = even | scattered | bursts | repeats
+
+// Returns how far through its night the reading is that's `share` of the way through its readings.
+fn Cadence.progress(self, share: F64, edit rng: random.Rng) -> F64 {
+  match self {
+    :even => share
+    :scattered => rng.float()
+    :bursts => (5.0 * share).floor() / 5.0 + 0.004 * rng.float()
+    :repeats => (16.0 * share).floor() / 16.0
+  }
+}
+
+// Returns up to `max_size` readings in order of time. The log may have a planet, a cloud or a
+// flare, spikes, drift, uneven weights and coarsely rounded fluxes.
+pub fn log(edit rng: random.Rng, max_size: Int) -> List<Reading> {
+  cadence = Cadence.all[rng.below(Cadence.all.size)]
+  night_count = rng.between(1, 16)
+  per_night = max(1, min(1 << rng.between(2, 10), max_size / night_count))
+  night_length = [0.125, 0.3, 1.0][rng.below(3)]
+  var times = List<F64>(), dusk = [0.0, -77.25, 2_461_000.5][rng.below(3)]
+  for _ in 0..night_count {
+    for i in 0..per_night {
+      times.push(dusk + night_length * cadence.progress(F64(i) / F64(per_night), edit rng))
+    }
+
+    dusk += [1.0, 1.0, 1.03, 2.0, 9.0][rng.below(5)]
+  }
+
+  times.sort()
+  period = 0.4 + 4.0 * rng.float()
+  depth = sometimes(0.002 * 30.0.pow(rng.float()), edit rng)
+  (event_time, event_days) = (times[rng.below(times.size)], 0.01 + 0.1 * rng.float())
+  event_change = sometimes(0.2 * (rng.float() - 0.7), edit rng)
+  spike_chance = sometimes(0.01, edit rng)
+  drift = sometimes(0.02, edit rng)
+  weight_range = 1.0 + sometimes(1e4.pow(rng.float()), edit rng)
+  places = [2, 3, 9, 9][rng.below(4)]
+  times.map(time => {
+    weight = weight_range.pow(rng.float())
+    flux = 1.0
+      + 0.005 * rng.normal() / weight.sqrt()
+      + drift * (time / 3.0).sin()
+      - (if time.floor_mod(period) < 0.1 { depth } else { 0.0 })
+      + event_change * (-((time - event_time) / event_days).powi(2)).exp()
+      + (if rng.chance(spike_chance) { rng.float() - 0.5 } else { 0.0 })
+    Reading { time, flux: flux.round_to(places), weight }
+  })
+}
+
+fn sometimes(amount: F64, edit rng: random.Rng) -> F64 {
+  if rng.chance(0.5) { amount } else { 0.0 }
+}
