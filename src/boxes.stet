@@ -1,4 +1,6 @@
 // Finds the box that best fits a dip in a fold's phase bins.
+import masks
+import cpu/simd512
 import ./tallies { Tally }
 
 // How many neighboring phases are scored at once.
@@ -18,77 +20,81 @@ pub inline fn power(dimming: i32, inside: i32, outside: i32) -> F32 {
   F32(dimming) * F32(dimming).abs() / (F32(inside) * F32(outside))
 }
 
-// Running totals of the bins. This is scratch space, which is kept from one period to the next.
+// Of boxes that tie, the narrower is better, and then the one that starts first.
+fn Dip.beats(self, other: Dip) -> Bool {
+  @power > other.power or (@power == other.power and (@width, @start) < (other.width, other.start))
+}
+
+// This allows for rounding, where a product stands in for a quotient or a bound for a power.
+pub const rounding_margin: F32 = 0.9999
+
+// The best box so far at one period. Boxes with less power than `floor` don't count.
+pub data Best { floor: F32, dip: Dip? = none }
+
+fn Best.offer(edit self, dip: Dip) {
+  if dip.power < @floor or (@dip is some(best) and not dip.beats(best)) { return }
+  (@floor, @dip) = (dip.power, dip)
+}
+
+// Running totals of some bins. This is scratch space, which is kept from one period to the next.
 pub type Totals { weights: List<i32> = [], dimmings: List<i32> = [] }
 
 pub fn Totals.new() -> Totals { Totals {} }
 
-// Returns the box with the most power, or none if no box is dimmer than the rest of the fold. Of
-// those that tie, it's the first in the order of `widths`, and then of `start`.
+// Offers `best` each box that's dimmer than the rest of the fold, and that starts in the first
+// `count` of `bins`. Those begin at the fold's bin `first`, and go on into a second lap if need be,
+// so that a box which wraps is like any other.
 //
-// The bins' dimmings have to add up to 0, and an empty bin can't have any.
-pub fn Totals.best_dip(edit self, bins: [Tally], widths: [Width]) -> Dip? {
-  require bins.size % lanes == 0, widths.all(width => width < bins.size)
+// The whole fold's dimmings have to add up to 0, and an empty bin can't have any.
+pub simd fn Totals.scan(
+  edit self,
+  bins: [Tally],
+  first: Size,
+  count: Size,
+  widths: [Width],
+  total_weight: i32,
+  edit best: Best,
+) {
+  require count % lanes == 0
 
-  size = bins.size + (try widths.max()) + 1
-  @weights.grow_to(size, 0)
-  @dimmings.grow_to(size, 0)
-  accumulate(bins, edit @weights[..size], edit @dimmings[..size])
-  scan(@weights[..size], @dimmings[..size], bins.size, widths)
-}
-
-// Item i becomes the total of the first i bins. The totals carry on into a second lap of the fold,
-// so that a box which wraps is one difference like any other. There a total may itself wrap around
-// an i32, which leaves the differences exact.
-fn accumulate(bins: [Tally], edit weights: [i32], edit dimmings: [i32]) {
-  require bins.size < weights.size, dimmings.size == weights.size
-
-  var total = Tally.empty()
-  for i, bin in bins {
-    weights[i] = total.weight()
-    dimmings[i] = total.dimming()
-    total = total.plus(bin)
-  }
-
-  for i in bins.size..weights.size {
-    weights[i] = weights[i - bins.size] +% total.weight()
-    dimmings[i] = dimmings[i - bins.size] +% total.dimming()
-  }
-}
-
-// Each lane remembers the best box that it has seen, numbered in the order of the search.
-simd fn scan(weights: [i32], dimmings: [i32], bin_count: Size, widths: [Width]) -> Dip? {
-  require bin_count < weights.size, dimmings.size == weights.size
-
-  total_weight = weights[bin_count]
-  var best_powers = [F32(0); lanes], best_numbers = [u32(0); lanes]
-  for which, width in widths {
-    weights_to_end = weights[width..width + bin_count]
-    dimmings_to_end = dimmings[width..width + bin_count]
-    var at: Size = 0
-    while at + lanes <= bin_count {
-      number = u32(which * bin_count + at)
-      for k in 0..lanes {
+  simd512.enable()
+  @accumulate(bins)
+  for width in widths {
+    (weights, weights_to_end) = (@weights[..count], @weights[width..width + count])
+    (dimmings, dimmings_to_end) = (@dimmings[..count], @dimmings[width..width + count])
+    var at: Size = 0, bar = best.floor * rounding_margin
+    while at + lanes <= count {
+      // Dividing is slow, so it's left for the few boxes that come near the best.
+      var close: u64 = masks.bitmask_x16(k => {
         inside = weights_to_end[at + k] -% weights[at + k]
-        dimming = dimmings_to_end[at + k] -% dimmings[at + k]
-        box_power = power(dimming, inside, total_weight -% inside)
-        is_better = box_power > best_powers[k]
-        best_numbers[k] = if is_better { number } else { best_numbers[k] }
-        best_powers[k] = if is_better { box_power } else { best_powers[k] }
+        dimming = F32(dimmings_to_end[at + k] -% dimmings[at + k])
+        dimming * dimming.abs() > bar * F32(inside) * F32(total_weight -% inside)
+      })
+
+      while close != 0 {
+        i = at + masks.first_set_bit(close)
+        inside = weights_to_end[i] -% weights[i]
+        box_power = power(dimmings_to_end[i] -% dimmings[i], inside, total_weight - inside)
+        best.offer(Dip { start: first + i, width, power: box_power })
+        bar = best.floor * rounding_margin
+        close = masks.clear_first_set_bit(close)
       }
 
       at += lanes
     }
   }
+}
 
-  var best_power = F32(0), best_number = 0
-  for k in 0..lanes {
-    number = best_numbers[k] + k
-    if best_powers[k] > best_power or (best_powers[k] == best_power and number < best_number) {
-      (best_power, best_number) = (best_powers[k], number)
-    }
+// Item i becomes the total of the first i bins. In a second lap a total may wrap around an i32,
+// which leaves the differences exact.
+inline fn Totals.accumulate(edit self, bins: [Tally]) {
+  @weights.grow_to(bins.size, 0)
+  @dimmings.grow_to(bins.size, 0)
+  edit weights = @weights[..bins.size]
+  edit dimmings = @dimmings[..bins.size]
+  var weight: i32 = 0, dimming: i32 = 0
+  for i, bin in bins {
+    (weights[i], dimmings[i]) = (weight, dimming)
+    (weight, dimming) = (weight +% bin.weight(), dimming +% bin.dimming())
   }
-
-  if best_power == 0.0 { return none }
-  Dip { start: best_number % bin_count, width: widths[best_number / bin_count], power: best_power }
 }

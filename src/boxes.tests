@@ -21,9 +21,22 @@ fn plain_best_dip(bins: [Tally], widths: [Width]) -> Dip? {
   best
 }
 
-fn best_dip(bins: [Tally], widths: [Width]) -> Dip? {
+// Scans the fold a vector at a time, from its end back, so that the order can't settle a tie.
+fn Totals.best_dip(edit self, bins: [Tally], widths: [Width], floor: F32 = 0.0) -> Dip? {
+  var best = Best { floor }
+  total_weight = i32(bins.sum(bin => Int(bin.weight())))
+  laps = bins.repeat(3)
+  for block in reverse 0..bins.size / lanes {
+    first = block * lanes
+    @scan(laps[first..], first, lanes, widths, total_weight, edit best)
+  }
+
+  best.dip
+}
+
+fn best_dip(bins: [Tally], widths: [Width], floor: F32 = 0.0) -> Dip? {
   var totals = Totals.new()
-  totals.best_dip(bins, widths)
+  totals.best_dip(bins, widths, floor)
 }
 
 // Small numbers make ties, and the largest make the second lap's totals wrap.
@@ -57,7 +70,7 @@ test "the best box is the plain version's, even in reused scratch space" (seed: 
   for _ in 0..3 {
     bins = random_bins(edit rng, lanes * rng.between(1, 4), range)
     widths = List.filled_by(rng.below(4), _ => Width(rng.between(1, bins.size - 1)))
-    expect totals.best_dip(bins, widths) == plain_best_dip(bins, widths)
+    expect totals.best_dip(bins, widths) == plain_best_dip(bins, widths.sorted())
   }
 }
 
@@ -84,4 +97,10 @@ test "a bump isn't a dip" {
 
 test "a flat or empty fold has no dip" {
   expect best_dip(List.filled(16, Tally(each(0, 5), 0)), [1, 4]) is none
+}
+
+test "a box counts if its power is at least the floor" {
+  bins = bins_with_dip(30, 1)
+  expect best_dip(bins, [3, 4], 7.0) == Dip { start: 30, width: 4, power: 7.0 }
+  expect best_dip(bins, [3, 4], F32(7).nextafter(8.0)) is none
 }

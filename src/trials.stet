@@ -63,7 +63,8 @@ pub fn Grid.count_needed(self, span: F64) -> Int {
   steps + 1
 }
 
-pub fn Grid.trial(self, index: Int) -> Trial {
+// `durations` are the grid's own, which a caller that makes many trials works out just once.
+pub fn Grid.trial_with(self, index: Int, durations: [F64]) -> Trial {
   claim @min_period <= result.period <= @max_period
 
   period = @period(index)
@@ -75,7 +76,7 @@ pub fn Grid.trial(self, index: Int) -> Trial {
   bin_count = 1 << bin_bits
 
   // No planet spends over a quarter of its orbit in front of its star.
-  var widths = @durations().map(hours => {
+  var widths = durations.map(hours => {
     Width((hours / period_hours * F64(bin_count)).round().to_int_clamped(1, bin_count / 4))
   })
 
@@ -83,7 +84,14 @@ pub fn Grid.trial(self, index: Int) -> Trial {
   Trial { period, bin_bits, widths }
 }
 
-fn Grid.durations(self) -> List<F64> {
+pub fn Grid.trial(self, index: Int) -> Trial {
+  claim @min_period <= result.period <= @max_period
+
+  @trial_with(index, @durations())
+}
+
+// Returns the hours that each box lasts, shortest first.
+pub fn Grid.durations(self) -> List<F64> {
   steps = ((@max_duration / @min_duration).ln() / max_duration_ratio.ln()).ceil().to_int()
     else panic("both durations are positive and finite")
   List.filled_by(steps + 1, step => geometric(@min_duration, @max_duration, step, steps))
