@@ -6,14 +6,14 @@ import ./tallies { Tally }
 import ./trials { Days, Grid, Trial }
 
 // Periods that are closer than this ratio are the same candidate.
-const min_period_ratio = 1.01
+pub const min_period_ratio = 1.01
 
 // With any one of its transits left out, a candidate has to keep this share of its score. Two equal
 // transits each keep 0.71, and one cloudy hour in a sea of noise keeps almost nothing.
 const min_repeat_share = 1.0 / 3.0
 
 // A box that fits as well as the best may get only this share of its score, by how the bins fall.
-const binning_share = 0.95
+pub const binning_share = 0.95
 
 // One deep dip ties at thousands of periods, and a box that has a second dip is among the best.
 const runners_up = 200
@@ -88,26 +88,32 @@ pub const convincing_score = 7.0
 pub fn Candidate.is_convincing(self) -> Bool { @score >= convincing_score }
 
 // The best box at the grid's period `index`.
-data Peak { index: Int, dip: Dip, score: Score }
+pub data Peak { index: Int, dip: Dip, score: Score, repeats: Bool }
 
-// `dips` has the best box at each of the grid's periods.
-pub fn find(series: Series, grid: Grid, dips: [Dip?], limit: Size) -> List<Candidate> {
+pub fn Peak.of(series: Series, trial: Trial, index: Int, dip: Dip) -> Peak {
+  score = series.score(dip.power)
+  Peak { index, dip, score, repeats: repeats(series, score, series.transits(trial, dip)) }
+}
+
+// `all_peaks` are in order of period, which settles ties.
+pub fn find(series: Series, grid: Grid, all_peaks: [Peak], limit: Size) -> List<Candidate> {
   claim result.size <= limit
   claim every i in 0..result.size, j in i..result.size { result[i].score >= result[j].score }
   claim every candidate in result { grid.min_period <= candidate.period <= grid.max_period }
   claim every candidate in result { candidate.transits.size >= 2 }
 
   var found = List<Candidate>()
-  peaks = peaks_best_first(series, dips)
+  peaks = best_first(all_peaks)
   for at, peak in peaks {
     invariant every better in found, i in at..peaks.size { better.score >= peaks[i].score }
 
     if found.size == limit { break }
+    if not peak.repeats { continue }
     period = grid.period(peak.index)
     if found.any(better => are_close(better.period, period)) { continue }
     trial = grid.trial(peak.index)
     transits = series.transits(trial, peak.dip)
-    if not repeats(series, peak, transits) { continue }
+    if not repeats(series, peak.score, transits) { continue }
     echo_of = find_echoed(series.readings_in(trial, peak.dip), found)
     found.push(describe(series, trial, peak, transits, echo_of))
   }
@@ -117,42 +123,36 @@ pub fn find(series: Series, grid: Grid, dips: [Dip?], limit: Size) -> List<Candi
 
 // Returns the dip behind the best box of all, if it's convincing but happens only once, as a cloud
 // does. Such a dip takes the best box at almost every period, and so hides any planet.
-pub fn lone_dip(series: Series, grid: Grid, dips: [Dip?]) -> Transit? {
-  peaks = peaks_best_first(series, dips)
+pub fn lone_dip(series: Series, grid: Grid, all_peaks: [Peak]) -> Transit? {
+  peaks = best_first(all_peaks)
   top = try peaks.first()
-  transits = series.transits(grid.trial(top.index), top.dip)
-  if top.score < convincing_score or repeats(series, top, transits) { return none }
+  if top.score < convincing_score or top.repeats { return none }
   for peak in peaks.first_items(runners_up) {
     if peak.score < binning_share * top.score { break }
     if has_like_dips(series, series.transits(grid.trial(peak.index), peak.dip)) { return none }
   }
 
-  transits.max_by(transit => transit.tally.dimming())
+  series.transits(grid.trial(top.index), top.dip).max_by(transit => transit.tally.dimming())
 }
 
-fn peaks_best_first(series: Series, dips: [Dip?]) -> List<Peak> {
+fn best_first(take peaks: List<Peak>) -> List<Peak> {
   claim every i in 0..result.size, j in i..result.size { result[i].score >= result[j].score }
-
-  var peaks = List<Peak>()
-  for index, best in dips {
-    if best is some(dip) {
-      peaks.push(Peak { index, dip, score: series.score(dip.power) })
-    }
-  }
 
   peaks.sort_with((a, b) => a.score > b.score)
   peaks
 }
 
-fn are_close(a: Days, b: Days) -> Bool { a < b * min_period_ratio and b < a * min_period_ratio }
+pub fn are_close(a: F64, b: F64, ratio: F64 = min_period_ratio) -> Bool {
+  a < b * ratio and b < a * ratio
+}
 
-fn repeats(series: Series, peak: Peak, transits: [Transit]) -> Bool {
+fn repeats(series: Series, score: Score, transits: [Transit]) -> Bool {
   claim if result { transits.size >= 2 }
 
   if transits.size < 2 { return false }
   inside = total(transits)
   has_like_dips(series, transits) or transits.all(transit => {
-    scores_at_least(series, inside.minus(transit.tally), min_repeat_share * peak.score)
+    scores_at_least(series, inside.minus(transit.tally), min_repeat_share * score)
   })
 }
 

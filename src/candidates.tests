@@ -1,7 +1,7 @@
+import ./leaders
 import ./logs { Reading }
 import ./plain
 import ./sample { Plan }
-import ./spectrum
 
 const small_grid = Grid {
   min_period: 0.5,
@@ -13,7 +13,7 @@ const small_grid = Grid {
 
 fn search(readings: [Reading], grid: Grid = small_grid, limit: Size = 5) -> List<Candidate> {
   series = Series.of(readings) else panic("the flux varies")
-  find(series, grid, spectrum.best_dips(series, grid), limit)
+  find(series, grid, leaders.peaks(series, grid, :list(limit)), limit)
 }
 
 test "a planted transit comes first, with its period, depth, duration and timing" {

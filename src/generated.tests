@@ -1,6 +1,7 @@
-// Makes up logs of many kinds, on which to compare the fast code with its plain versions.
+// Makes up logs and grids of many kinds, on which to compare the fast code with its plain versions.
 import random
 import ./logs { Reading }
+import ./trials { Grid }
 
 type Cadence = even | scattered | bursts | repeats
 
@@ -53,4 +54,17 @@ pub fn log(edit rng: random.Rng, max_size: Int) -> List<Reading> {
 
 fn sometimes(amount: F64, edit rng: random.Rng) -> F64 {
   if rng.chance(0.5) { amount } else { 0.0 }
+}
+
+// Returns up to `max_count` periods, in a range that's wide, narrow or a single period.
+pub fn grid(edit rng: random.Rng, max_count: Int) -> Grid {
+  min_period = [0.11, 0.5, 1.0, 1.7][rng.below(4)]
+  min_duration = 0.7 + 3.0 * rng.float()
+  Grid {
+    min_period,
+    max_period: min_period * [1.0, 1.03, 3.0, 10.0, 10.0][rng.below(5)],
+    count: if rng.chance(0.5) { max_count } else { rng.between(1, max_count) },
+    min_duration,
+    max_duration: min_duration * [1.0, 1.5, 3.0, 8.0][rng.below(4)],
+  }
 }

@@ -3,11 +3,11 @@ import ./candidates { Candidate }
 import ./drift
 import ./events { Event }
 import ./glitches
+import ./leaders { Wanted }
 import ./logs { Reading }
 import ./report { Findings, Survey }
 import ./schedule
 import ./series { Series, Transit }
-import ./spectrum
 import ./trials { Count, Days, Grid, Hours }
 
 pub data Request {
@@ -50,16 +50,24 @@ fn investigate(readings: [Reading], grid: Grid, request: Request) -> Findings {
     weather.push(event)
   }
 
-  var findings = search_without(readings, edit weather, none, grid, request)
+  // If there's a planet and drift to remove, this search is only a first look.
+  list: Wanted = :list(request.top)
+  first_look: Wanted = if request.drift_window is none {
+    list
+  } else {
+    :planet_or_list(request.top)
+  }
+
+  var findings = search_without(readings, edit weather, none, first_look, grid, request)
   if findings.planet() is some(top) {
     left_out = weather
     planet = choose_planet(top, readings, edit weather, grid, request)
     weather = schedule.review(planet, weather, readings, request.drift_window)
     if weather != left_out {
-      findings = search_without(readings, edit weather, planet, grid, request)
+      findings = search_without(readings, edit weather, planet, list, grid, request)
     } else if request.drift_window is not none {
       // Its transits pulled the running median down, which cost them about a tenth of their depth.
-      findings = search_without(readings, edit weather, top, grid, request)
+      findings = search_without(readings, edit weather, top, list, grid, request)
     }
   }
 
@@ -71,7 +79,7 @@ fn investigate(readings: [Reading], grid: Grid, request: Request) -> Findings {
     else return findings
   if not faint.is_seen_twice() { return findings }
   weather = schedule.review(faint, flares, readings, request.drift_window)
-  search_without(readings, edit weather, faint, grid, request)
+  search_without(readings, edit weather, faint, list, grid, request)
 }
 
 // Searches without the events in `weather`, and adds to them each dip that no period repeats.
@@ -79,6 +87,7 @@ fn search_without(
   readings: [Reading],
   edit weather: List<Event>,
   planet: Candidate?,
+  wanted: Wanted,
   grid: Grid,
   request: Request,
 ) -> Findings {
@@ -94,9 +103,9 @@ fn search_without(
     lone_dips = weather.filter(event => event.kind is :dip)
     flare_count = events.without(readings, lone_dips).size - flat.size
     series = Series.of(flat) else return Findings { lone_dips, flare_count }
-    dips = spectrum.best_dips(series, grid)
-    dip = candidates.lone_dip(series, grid, dips) else return Findings {
-      candidates: candidates.find(series, grid, dips, request.top),
+    peaks = leaders.peaks(series, grid, wanted)
+    dip = candidates.lone_dip(series, grid, peaks) else return Findings {
+      candidates: candidates.find(series, grid, peaks, request.top),
       lone_dips,
       flare_count,
     }
@@ -151,9 +160,9 @@ fn best_candidate(
       time => known_dips.any(dip => dip.spans(time)),
     )
   )
-  dips = spectrum.best_dips(series, grid)
-  if candidates.lone_dip(series, grid, dips) is not none { return none }
-  candidates.find(series, grid, dips, 1).first_where(top => top.is_convincing())
+  peaks = leaders.peaks(series, grid, :planet)
+  if candidates.lone_dip(series, grid, peaks) is not none { return none }
+  candidates.find(series, grid, peaks, 1).first_where(top => top.is_convincing())
 }
 
 // A flare pulls the running median up, which can hide part of it, so this repeats until none is

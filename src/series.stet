@@ -80,6 +80,8 @@ pub fn Series.of(readings: [Reading]) -> Series? {
 // Returns the depth of a box that has this power, divided by the standard error of that depth.
 pub fn Series.score(self, power: F32) -> Score { F64(power).sqrt() * @score_per_root_power }
 
+pub fn Series.power_at(self, score: F64) -> F32 { F32((score / @score_per_root_power).powi(2)) }
+
 // Returns the fraction of the star's light that's missing from these readings, against all others.
 pub fn Series.depth(self, inside: Tally) -> F64 {
   missing = F64(inside.dimming()) / @dimming_scale

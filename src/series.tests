@@ -1,25 +1,15 @@
 import random
+import ./exhaustive
 import ./generated
 
-// The plain version finds each reading's bin.
-fn Series.plain_bin(self, trial: Trial, index: Int) -> Int {
-  Int((u64(@timeline.ticks[index]) *% phase_per_tick(trial.period)) >> (64 - trial.bin_bits))
-}
-
-fn Series.plain_fold(self, trial: Trial) -> List<Tally> {
-  var bins = List.filled(trial.bin_count(), Tally.empty())
-  for i in 0..@timeline.size {
-    edit bin = bins[@plain_bin(trial, i)]
-    bin = bin.plus(@tally(i, i + 1))
-  }
-
-  bins
-}
-
+// The plain version looks at each reading.
 fn Series.plain_transits(self, trial: Trial, dip: Dip) -> List<Transit> {
   var transits = List<Transit>()
   for i in 0..@timeline.size {
-    if (@plain_bin(trial, i) - dip.start).floor_mod(trial.bin_count()) >= dip.width { continue }
+    if (exhaustive.bin_of(self, trial, i) - dip.start).floor_mod(trial.bin_count()) >= dip.width {
+      continue
+    }
+
     days = F64(@timeline.ticks[i]) / ticks_per_day
     cycle = nearest(days / trial.period - middle_phase(trial, dip))
     (time, tally) = (@time_of(i), @tally(i, i + 1))
@@ -47,7 +37,7 @@ test "any run of bins has what folding a reading at a time gives" (seed: Int) {
   start = rng.below(trial.bin_count())
   var bins = List.filled(rng.between(1, 2 * trial.bin_count()), Tally(1, 1))
   series.fold(trial, start, edit bins)
-  whole = series.plain_fold(trial)
+  whole = exhaustive.fold(series, trial)
   expect bins == List.filled_by(bins.size, i => whole[(start + i) % whole.size])
 }
 

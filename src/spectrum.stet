@@ -1,30 +1,41 @@
 // Folds the readings at trial periods, on all cores, and keeps the best box of each.
-import ./boxes { Best, Dip, Totals, Width }
+import parallel
+import ./boxes { Best, Totals, Width }
+import ./candidates { Peak }
 import ./series { Series }
 import ./tallies { Tally }
 import ./trials { Grid, Trial }
 
 // Enough periods to make up for allocating the scratch space, and few enough to share out evenly.
 const periods_per_job = 64
+const min_jobs = 16
 
 // A large fold is made and scanned about this many bins at a time, so that it stays in the cache.
 const bins_per_piece = 1024
 
-// Item i is for the grid's period i.
-pub fn best_dips(series: Series, grid: Grid) -> List<Dip?> {
-  durations = grid.durations()
-  var dips: List<Dip?> = List.filled(grid.count, none)
-  dips.parallel_chunks(periods_per_job, (first, edit job) => {
-    var scratch = Scratch {}
-    for i in 0..job.size {
-      trial = grid.trial_with(first + i, durations)
-      var best = Best { floor: 0.0 }
-      scratch.measure(series, trial, 0, trial.bin_count(), trial.widths, edit best)
-      job[i] = best.dip
-    }
-  })
+// What the search of one series works out just once.
+pub type Spectrum { series: read Series, grid: Grid, durations: List<F64> }
 
-  dips
+pub fn Spectrum.of(series: Series, grid: Grid) -> Spectrum {
+  Spectrum { series, grid, durations: grid.durations() }
+}
+
+// Returns the best box at each of the grid's periods `indexes`, if it has at least `floor` power.
+pub fn Spectrum.peaks(self, indexes: [Int], floor: F32) -> List<Peak> {
+  job_size = indexes.size.ceil_div(min_jobs).clamp(1, periods_per_job)
+  parallel
+    .map(indexes.chunks(job_size).list(), job => {
+      var scratch = Scratch {}, peaks = List<Peak>()
+      for index in job {
+        trial = @grid.trial_with(index, @durations)
+        var best = Best { floor }
+        scratch.measure(@series, trial, 0, trial.bin_count(), trial.widths, edit best)
+        if best.dip is some(dip) { peaks.push(Peak.of(@series, trial, index, dip)) }
+      }
+
+      peaks
+    })
+    .flatten()
 }
 
 type Scratch { bins: List<Tally> = [], totals: Totals = Totals.new() }

@@ -21,7 +21,9 @@ fn plain_score(readings: [Reading], trial: Trial, start: Int, width: Int) -> F64
 
 fn expect_plain_scores(readings: [Reading], grid: Grid) {
   series = Series.of(readings) else panic("the flux varies")
-  for index, found in best_dips(series, grid) {
+  peaks = Spectrum.of(series, grid).peaks(List.filled_by(grid.count, i => i), 0.0)
+  for index in 0..grid.count {
+    found = peaks.first_where(peak => peak.index == index)?.dip
     trial = grid.trial(index)
     var best = 0.0
     for width in trial.widths {

@@ -1,0 +1,43 @@
+import random
+import ./exhaustive
+import ./generated
+import ./sample { Plan }
+
+fn expect_plain_candidates(series: Series, grid: Grid, count: Count) {
+  every_peak = exhaustive.peaks(series, grid)
+  lone_dip = candidates.lone_dip(series, grid, every_peak)
+  list = candidates.find(series, grid, every_peak, count)
+  planet = list.first_where(top => top.is_convincing())
+  kinds: List<Wanted> = [:list(count), :planet_or_list(count), :planet]
+  for wanted in kinds {
+    few = peaks(series, grid, wanted)
+    expect candidates.lone_dip(series, grid, few) == lone_dip
+    found = candidates.find(series, grid, few, wanted.count())
+    expect found.first_where(top => top.is_convincing()) == planet
+    if wanted is :list(_) or (wanted is :planet_or_list(_) and planet is none) {
+      expect found == list
+    }
+  }
+}
+
+test "the candidates and the lone dip are those of a search of every box" (seed: Int) {
+  set_time_limit(120s)
+  var rng = random.new(seed)
+  series = Series.of(generated.log(edit rng, 600)) else return
+  expect_plain_candidates(series, generated.grid(edit rng, 300), [1, 2, 5, 40][rng.below(4)])
+}
+
+test "so are a sample's, with a planet that's plain, faint or missing" {
+  set_time_limit(120s)
+  plan = Plan { readings: 3000, nights: 20, period: 1.7, depth: each(0.0, 0.2, 2.0), drift: 0.0 }
+  series = Series.of(plan.observe()) else panic("the flux varies")
+  grid = Grid {
+    min_period: 0.5,
+    max_period: 10.0,
+    count: 600,
+    min_duration: 1.0,
+    max_duration: 8.0,
+  }
+
+  expect_plain_candidates(series, grid, 5)
+}
