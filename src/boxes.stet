@@ -12,6 +12,10 @@ pub type Width = Int where 1 <= it <= 1 << 16
 // The box that covers `width` bins from `start` on, and goes round to bin 0 if it passes the last.
 pub data Dip { start: Size, width: Width, power: F32 }
 
+// The boxes that start in `count` bins from `start` on, and have a trial's widths from number
+// `narrowest` to number `widest`.
+pub data Patch { start: Size, count: Size, narrowest: Size, widest: Size }
+
 // How well a box fits, up to a factor that's the same for every box and period. It's the square of
 // the box's score, or negative if the box is brighter than the rest, or NaN if either is empty.
 //
@@ -42,8 +46,8 @@ pub type Totals { weights: List<i32> = [], dimmings: List<i32> = [] }
 pub fn Totals.new() -> Totals { Totals {} }
 
 // Offers `best` each box that's dimmer than the rest of the fold, and that starts in the first
-// `count` of `bins`. Those begin at the fold's bin `first`, and go on into a second lap if need be,
-// so that a box which wraps is like any other.
+// `count` of `bins`. Those begin at bin `first` of the fold's `bin_count`, and go on into a second
+// lap if need be, so that a box which wraps is like any other.
 //
 // The whole fold's dimmings have to add up to 0, and an empty bin can't have any.
 pub simd fn Totals.scan(
@@ -51,19 +55,19 @@ pub simd fn Totals.scan(
   bins: [Tally],
   first: Size,
   count: Size,
+  bin_count: Size,
   widths: [Width],
   total_weight: i32,
   edit best: Best,
 ) {
-  require count % lanes == 0
-
   simd512.enable()
   @accumulate(bins)
+  padded = count.round_up(lanes)
   for width in widths {
-    (weights, weights_to_end) = (@weights[..count], @weights[width..width + count])
-    (dimmings, dimmings_to_end) = (@dimmings[..count], @dimmings[width..width + count])
+    (weights, weights_to_end) = (@weights[..padded], @weights[width..width + padded])
+    (dimmings, dimmings_to_end) = (@dimmings[..padded], @dimmings[width..width + padded])
     var at: Size = 0, bar = best.floor * rounding_margin
-    while at + lanes <= count {
+    while at + lanes <= padded {
       // Dividing is slow, so it's left for the few boxes that come near the best.
       var close: u64 = masks.bitmask_x16(k => {
         inside = weights_to_end[at + k] -% weights[at + k]
@@ -73,9 +77,10 @@ pub simd fn Totals.scan(
 
       while close != 0 {
         i = at + masks.first_set_bit(close)
+        if i >= count { break }
         inside = weights_to_end[i] -% weights[i]
         box_power = power(dimmings_to_end[i] -% dimmings[i], inside, total_weight - inside)
-        best.offer(Dip { start: first + i, width, power: box_power })
+        best.offer(Dip { start: (first + i) % bin_count, width, power: box_power })
         bar = best.floor * rounding_margin
         close = masks.clear_first_set_bit(close)
       }
@@ -88,8 +93,8 @@ pub simd fn Totals.scan(
 // Item i becomes the total of the first i bins. In a second lap a total may wrap around an i32,
 // which leaves the differences exact.
 inline fn Totals.accumulate(edit self, bins: [Tally]) {
-  @weights.grow_to(bins.size, 0)
-  @dimmings.grow_to(bins.size, 0)
+  @weights.grow_to(bins.size + lanes, 0)
+  @dimmings.grow_to(bins.size + lanes, 0)
   edit weights = @weights[..bins.size]
   edit dimmings = @dimmings[..bins.size]
   var weight: i32 = 0, dimming: i32 = 0

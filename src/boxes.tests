@@ -21,14 +21,14 @@ fn plain_best_dip(bins: [Tally], widths: [Width]) -> Dip? {
   best
 }
 
-// Scans the fold a vector at a time, from its end back, so that the order can't settle a tie.
+// Scans the fold in pieces, from its end back, so that the order can't settle a tie.
 fn Totals.best_dip(edit self, bins: [Tally], widths: [Width], floor: F32 = 0.0) -> Dip? {
   var best = Best { floor }
   total_weight = i32(bins.sum(bin => Int(bin.weight())))
   laps = bins.repeat(3)
-  for block in reverse 0..bins.size / lanes {
-    first = block * lanes
-    @scan(laps[first..], first, lanes, widths, total_weight, edit best)
+  for piece in reverse 0..bins.size.ceil_div(21) {
+    first = piece * 21
+    @scan(laps[first..], first, 21, bins.size, widths, total_weight, edit best)
   }
 
   best.dip

@@ -1,5 +1,5 @@
 // The plain version of the spectrum. It folds every reading at every period, and scores every box.
-import ./boxes { Dip }
+import ./boxes { Dip, Patch }
 import ./candidates { Peak }
 import ./series { Series }
 import ./tallies { Tally }
@@ -50,4 +50,11 @@ pub fn peaks(series: Series, grid: Grid) -> List<Peak> {
   }
 
   found
+}
+
+pub fn is_covered(dip: Dip, trial: Trial, patches: [Patch]) -> Bool {
+  patches.any(patch => {
+    (dip.start - patch.start).floor_mod(trial.bin_count()) < patch.count
+      and trial.widths[patch.narrowest] <= dip.width <= trial.widths[patch.widest]
+  })
 }

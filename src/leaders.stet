@@ -16,8 +16,8 @@ const rival_ratio = 1.001 * min_period_ratio * min_period_ratio
 const telling_score = 0.999 * binning_share * convincing_score
 
 // The floor is raised after each round, and each has this many times the periods of the one before.
-const round_growth = 4
-const first_round_size = 32
+const round_growth = 8
+const first_round_size = 36
 
 pub type Wanted =
   | list(Count)            // this many candidates
@@ -35,7 +35,7 @@ fn Wanted.count(self) -> Count {
 // They're in order of period.
 pub fn peaks(series: Series, grid: Grid, wanted: Wanted) -> List<Peak> {
   spectrum = Spectrum.of(series, grid)
-  var found = List<Peak>(), open = List.filled_by(grid.count, i => grid.count - 1 - i)
+  var found = List<Peak>(), open = search_order(spectrum.hunches, grid.count)
   for score in guesses(grid, wanted) {
     guess = series.power_at(score)
     var floor = guess, done = 0, round_size = first_round_size
@@ -61,6 +61,18 @@ pub fn peaks(series: Series, grid: Grid, wanted: Wanted) -> List<Peak> {
 
   found.sort_by_int(peak => peak.index)
   found
+}
+
+// After the hunches come the longest periods, which are the quickest to rule out under a low floor.
+fn search_order(hunches: [Int], count: Count) -> List<Int> {
+  var order = copy hunches, end = count
+  order.reserve(count)
+  for hunch in reverse ([-1] + hunches.sorted()) {
+    for index in reverse hunch + 1..end { order.push(index) }
+    end = hunch
+  }
+
+  order
 }
 
 // Returns the scores to begin from, in turn. The first is one that noise usually gives enough of.

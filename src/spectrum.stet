@@ -1,7 +1,9 @@
 // Folds the readings at trial periods, on all cores, and keeps the best box of each.
 import parallel
-import ./boxes { Best, Totals, Width }
+import ./bands { Cycles, Outlook }
+import ./boxes { Best, Patch, Totals }
 import ./candidates { Peak }
+import ./screen { Screen }
 import ./series { Series }
 import ./tallies { Tally }
 import ./trials { Grid, Trial }
@@ -13,51 +15,101 @@ const min_jobs = 16
 // A large fold is made and scanned about this many bins at a time, so that it stays in the cache.
 const bins_per_piece = 1024
 
+// This many periods are tried first, with their neighbors.
+const hunch_count = 12
+
 // What the search of one series works out just once.
-pub type Spectrum { series: read Series, grid: Grid, durations: List<F64> }
+pub type Spectrum {
+  series: read Series,
+  grid: Grid,
+  durations: List<F64>,
+  screen: Screen?,
+  ceilings: List<F32>,              // no box at period i has as much power as item i
+  pub readonly hunches: List<Int>,  // the periods that look likeliest to have a high peak
+}
 
 pub fn Spectrum.of(series: Series, grid: Grid) -> Spectrum {
-  Spectrum { series, grid, durations: grid.durations() }
+  screen = Screen.of(series, grid)
+  var ceilings = List.filled(grid.count, F32.infinity()), hunches = List<Int>()
+  if screen is some(known) { hunches = look_over(known, grid, edit ceilings) }
+  Spectrum { series, grid, durations: grid.durations(), screen, ceilings, hunches }
+}
+
+data Hunch { index: Int = 0, promise: F32 = 0.0 }
+
+// Lowers the ceilings, and returns the most promising periods.
+fn look_over(screen: Screen, grid: Grid, edit ceilings: [F32]) -> List<Int> {
+  var bests = List.filled(grid.count.ceil_div(periods_per_job), Hunch {})
+  parallel.each_index(bests.size, job => {
+    var cycles = Cycles.new()
+    edit part = ceilings.chunk_up_to(job, periods_per_job)
+    for i in 0..part.size {
+      index = job * periods_per_job + i
+      outlook = screen.outlook(grid.period(index), edit cycles) else continue
+      part[i] = outlook.ceiling
+      if outlook.promise > bests[job].promise {
+        bests[job] = Hunch { index, promise: outlook.promise }
+      }
+    }
+  })
+
+  bests.sort_by(hunch => -hunch.promise)
+  var hunches = List<Int>()
+  for hunch in bests.first_items(hunch_count) {
+    for index in max(hunch.index - 1, 0)..min(hunch.index + 2, grid.count) {
+      hunches.push_unique(index)
+    }
+  }
+
+  hunches
 }
 
 // Returns the best box at each of the grid's periods `indexes`, if it has at least `floor` power.
 pub fn Spectrum.peaks(self, indexes: [Int], floor: F32) -> List<Peak> {
-  job_size = indexes.size.ceil_div(min_jobs).clamp(1, periods_per_job)
-  parallel
-    .map(indexes.chunks(job_size).list(), job => {
-      var scratch = Scratch {}, peaks = List<Peak>()
-      for index in job {
-        trial = @grid.trial_with(index, @durations)
-        var best = Best { floor }
-        scratch.measure(@series, trial, 0, trial.bin_count(), trial.widths, edit best)
-        if best.dip is some(dip) { peaks.push(Peak.of(@series, trial, index, dip)) }
-      }
+  open = indexes.filter(index => not @ceilings[index] < floor)
+  job_size = open.size.ceil_div(min_jobs).clamp(1, periods_per_job)
+  parallel.map(open.chunks(job_size).list(), job => @run_job(job, floor)).flatten()
+}
 
-      peaks
-    })
-    .flatten()
+fn Spectrum.run_job(self, indexes: [Int], floor: F32) -> List<Peak> {
+  var scratch = Scratch {}, cycles = Cycles.new(), patches = List<Patch>(), peaks = List<Peak>()
+  for index in indexes {
+    trial = @grid.trial_with(index, @durations)
+    patches.clear()
+    if @screen is some(screen) and screen.can_narrow(trial.period, floor) {
+      screen.find_patches(trial, floor, edit cycles, edit patches)
+      if cost(trial, patches) > cost(trial, [trial.every_box()]) { patches = [trial.every_box()] }
+    } else {
+      patches.push(trial.every_box())
+    }
+
+    var best = Best { floor }
+    for patch in patches { scratch.measure(@series, trial, patch, edit best) }
+    if best.dip is some(dip) { peaks.push(Peak.of(@series, trial, index, dip)) }
+  }
+
+  peaks
+}
+
+// Returns how many bins have to be folded.
+fn cost(trial: Trial, patches: [Patch]) -> Int {
+  patches.sum(patch => patch.count + trial.widths[patch.widest])
 }
 
 type Scratch { bins: List<Tally> = [], totals: Totals = Totals.new() }
 
-// Offers `best` the boxes of these widths that start in the bins `from..to`.
-fn Scratch.measure(
-  edit self,
-  series: Series,
-  trial: Trial,
-  from: Size,
-  to: Size,
-  widths: [Width],
-  edit best: Best,
-) {
-  widest = widths.max() else return
+// Offers `best` the boxes in a patch.
+fn Scratch.measure(edit self, series: Series, trial: Trial, patch: Patch, edit best: Best) {
+  widths = trial.widths[patch.narrowest..patch.widest + 1]
+  widest = trial.widths[patch.widest]
   piece = max(bins_per_piece, 4 << widest.bit_width())
-  var first = from
-  while first < to {
-    count = min(piece, to - first)
+  var done = 0
+  while done < patch.count {
+    (first, count) = ((patch.start + done) % trial.bin_count(), min(piece, patch.count - done))
     @bins.grow_to(count + widest, Tally.empty())
-    series.fold(trial, first, edit @bins[..count + widest])
-    @totals.scan(@bins[..count + widest], first, count, widths, series.total_weight, edit best)
-    first += count
+    edit bins = @bins[..count + widest]
+    series.fold(trial, first, edit bins)
+    @totals.scan(bins, first, count, trial.bin_count(), widths, series.total_weight, edit best)
+    done += count
   }
 }

@@ -1,5 +1,5 @@
 // Chooses the periods to try, and the bins and boxes for each.
-import ./boxes { Width }
+import ./boxes { Patch, Width }
 import ./timeline { ticks_per_day }
 
 pub type Days = F64 where 0.001 <= it <= 1e8, "has to be from 0.001 to 1e8"
@@ -9,9 +9,10 @@ pub type Count = Int where it >= 1, "has to be at least 1"
 // A fold has a power of two bins, so that a reading's bin is the top bits of its phase.
 const min_bin_bits = 6
 const max_bin_bits = 16
+pub const max_bin_count = 1 << max_bin_bits
 pub type BinBits = Int where min_bin_bits <= it <= max_bin_bits
 
-const bins_in_shortest_box = 4.0
+pub const bins_in_shortest_box = 4.0
 
 // Each box lasts at most this many times as long as the one before, until it's rounded to bins.
 const max_duration_ratio = 1.1
@@ -28,10 +29,17 @@ pub data Trial { period: Days, bin_bits: BinBits, widths: List<Width> }
 
 pub fn Trial.bin_count(self) -> Size { 1 << @bin_bits }
 
+pub fn Trial.every_box(self) -> Patch {
+  Patch { start: 0, count: @bin_count(), narrowest: 0, widest: @widths.size - 1 }
+}
+
 // A whole cycle is 2^64, so a phase wraps around by itself. The first reading is at phase 0.
 pub fn phase_per_tick(period: Days) -> u64 {
   u64((2.0.powi(64) / (period * ticks_per_day)).round().to_int() else panic("a period is positive"))
 }
+
+// Returns the ticks in one cycle, which rounding the phase per tick makes not quite the period.
+pub fn cycle_ticks(period: Days) -> F64 { 2.0.powi(64) / F64(phase_per_tick(period)) }
 
 pub inline fn Trial.phase_of_bin(self, bin: Size) -> u64 { u64(bin) <<% (64 - @bin_bits) }
 

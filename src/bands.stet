@@ -1,0 +1,171 @@
+// Bounds the power of the boxes whose lengths are in one band, by folding a coarse table of the
+// most that each of their transits can add. That's a few vector additions for each cycle.
+import masks
+import cpu/simd512
+import ./boxes { rounding_margin }
+import ./stretches { Cells, Lengths, Most }
+
+const lanes = 64
+
+// A fold's slots are each this many groups of starts. A cycle can begin at any group, so the table
+// has a row for each.
+const groups_per_slot = 4
+
+// The best fit is this many units. A sum that reaches `full` could be anything.
+const best_fit_units = 512.0
+const full = 65_535
+
+pub type Band {
+  pub readonly lengths: Lengths,
+  group_ticks: F64,
+  lead_ticks: F64,
+  group_count: Size,
+  row_size: Size,
+  fits: List<u16>,
+  weights: List<u16>,  // in units of which the log has `full`
+  fit_per_slot: F64,   // the mean of `fits`
+  most_weight: u16,
+  power_per_ratio: F64,  // turns a fit over the weight outside into a power
+}
+
+// `groups` are what `stretches.survey` found for `lengths`.
+pub simd fn Band.of(groups: [Most], lengths: Lengths, cells: Cells, total_weight: i32) -> Band {
+  var most = Most { fit: 1.0 }
+  for group in groups { most = most.with(group) }
+  fit_scale = F32(best_fit_units) / most.fit
+  weight_scale = F32(full) / F32(total_weight)
+  row_size = groups.size.ceil_div(groups_per_slot) + lanes
+  var fits = List.filled(groups_per_slot * row_size, u16(0)), weights = copy fits, total_fit = 0
+  for first in 0..groups.size {
+    // A cycle begins somewhere within its group, so a slot's starts reach into one more.
+    var slot = Most {}
+    for group in groups[first..].first_items(groups_per_slot + 1) { slot = slot.with(group) }
+    if slot.weight == 0 { continue }
+    at = first % groups_per_slot * row_size + first / groups_per_slot
+    fits[at] = units(slot.fit * fit_scale)
+    weights[at] = units(F32(slot.weight) * weight_scale)
+    total_fit += fits[at]
+  }
+
+  Band {
+    lengths,
+    group_ticks: F64(cells.size * lengths.scale),
+    lead_ticks: F64(cells.size * cells.lead),
+    group_count: groups.size,
+    row_size,
+    fits,
+    weights,
+    fit_per_slot: F64(total_fit) / F64(groups.size),
+    most_weight: units(F32(most.weight) * weight_scale),
+    power_per_ratio: F64(weight_scale) / F64(fit_scale) / F64(rounding_margin),
+  }
+}
+
+// Rounds up, past any error in `amount` itself.
+inline fn units(amount: F32) -> u16 { u16((amount + 1.05).to_int_clamped(0, full)) }
+
+// Where each cycle of one period begins in a band's table. This is scratch space.
+pub type Cycles { slot_count: Size = 0, starts: List<u32> = [] }
+
+pub fn Cycles.new() -> Cycles { Cycles {} }
+
+// `period` is in ticks.
+inline fn Band.find_cycles(self, period: F64, edit cycles: Cycles) {
+  groups = min(period / @group_ticks, F64(@group_count))
+  stride = (groups * 2.0.powi(32)).to_int() else panic("a period is finite")
+  cycles.slot_count = (stride >> 32) / groups_per_slot + 1
+  cycles.starts.clear()
+  for cycle in 0..(@group_count << 32).ceil_div(stride) {
+    group = u32.wrap((cycle *% stride) >> 32)
+    cycles.starts.push((group % groups_per_slot) *% u32.wrap(@row_size) +% group / groups_per_slot)
+  }
+}
+
+// Returns the sums of a table over every cycle, for `lanes` slots from `slot` on.
+inline fn Band.sums(self, table: [u16], cycles: Cycles, slot: Size) -> [u16; lanes] {
+  var starts = cycles.starts[..], sums = [u16(0); lanes]
+
+  // The log may end before the last cycle gets this far.
+  if Int(starts[starts.size - 1] % u32(@row_size)) + slot + lanes > @row_size {
+    starts = starts[..starts.size - 1]
+  }
+
+  for start in starts {
+    row = table[Int(start) + slot..Int(start) + slot + lanes]
+    for k in 0..lanes { sums[k] = sums[k].saturating_add(row[k]) }
+  }
+
+  sums
+}
+
+inline fn Band.largest_sum(self, table: [u16], cycles: Cycles) -> u16 {
+  var most = [u16(0); lanes]
+  for slot in 0..cycles.slot_count by lanes {
+    sums = @sums(table, cycles, slot)
+    for k in 0..lanes { most[k] = max(most[k], sums[k]) }
+  }
+
+  var largest: u16 = 0
+  for k in 0..lanes { largest = max(largest, most[k]) }
+  largest
+}
+
+// Returns the least weight that any box leaves outside it.
+inline fn Band.least_outside(self, cycles: Cycles) -> Int {
+  rough = cycles.starts.size * Int(@most_weight)
+  full - if rough <= full / 8 { rough } else { Int(@largest_sum(@weights, cycles)) }
+}
+
+// Returns the bound that a period of this many ticks has at an average phase.
+pub fn Band.usual_power(self, period: F64) -> F64 {
+  @fit_per_slot * @cycle_count(period) * @power_per_ratio / F64(full)
+}
+
+pub fn Band.cycle_count(self, period: F64) -> F64 { F64(@group_count) * @group_ticks / period }
+
+pub fn Band.slot_count(self, period: F64) -> F64 { period / (@group_ticks * groups_per_slot) }
+
+// No box has as much power as `ceiling`. `promise` is how far the best phase stands out from the
+// rest.
+pub data Outlook { ceiling: F32, promise: F32 }
+
+pub simd fn Band.outlook(self, period: F64, edit cycles: Cycles) -> Outlook {
+  simd512.enable()
+  @find_cycles(period, edit cycles)
+  fit = @largest_sum(@fits, cycles)
+  ceiling = F64(fit) * @power_per_ratio / F64(@least_outside(cycles))
+  Outlook {
+    ceiling: if fit == full { F32.infinity() } else { F32(ceiling) },
+    promise: F32(F64(fit) - @fit_per_slot * @cycle_count(period)),
+  }
+}
+
+// Calls `visit` with each range of starts, in ticks from phase 0, at which a box may have as much
+// power as `floor`. A range may begin before phase 0.
+pub simd fn Band.each_suspect(
+  self,
+  period: F64,
+  floor: F32,
+  edit cycles: Cycles,
+  visit: fn(F64, F64),
+) {
+  simd512.enable()
+  @find_cycles(period, edit cycles)
+  needed =
+    u16((F64(floor) * F64(@least_outside(cycles)) / @power_per_ratio).to_int_clamped(0, full))
+  slot_ticks = @group_ticks * groups_per_slot
+  for slot in 0..cycles.slot_count by lanes {
+    sums = @sums(@fits, cycles, slot)
+    var suspects = masks.bitmask_x64(k => sums[k] >= needed)
+    while suspects != 0 {
+      first = masks.first_set_bit(suspects)
+      end = min(first + (~(suspects >> first)).trailing_zeros(), cycles.slot_count - slot)
+      if end <= first { break }
+      visit(
+        F64(slot + first) * slot_ticks - @lead_ticks,
+        F64(slot + end) * slot_ticks - @lead_ticks,
+      )
+      suspects &= suspects +% (u64(1) << first)
+    }
+  }
+}

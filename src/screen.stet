@@ -1,0 +1,140 @@
+// Rules out most periods, and most phases of the rest, without folding the readings.
+import ./bands { Band, Cycles, Outlook }
+import ./boxes { Patch }
+import ./series { Series }
+import ./stretches { Cells, Lengths, Most }
+import ./timeline { ticks_per_day }
+import ./trials { Days, Grid, Trial, cycle_ticks }
+
+const cells_in_shortest_box = 8
+
+// Beyond these limits a screen costs more than it saves, and the search does without one.
+const min_periods = 200
+const max_duration_ratio = 64.0
+const max_cells_per_period = 256
+const max_cells = 1 << 22
+
+// A band isn't tried if its usual bound is over this share of the floor.
+const max_usual_share = 0.6
+
+// The overview has a slot for each two of the shortest boxes, or more, and isn't tried on a period
+// with fewer slots than this.
+const min_overview_scale = 4
+const min_overview_slots = 24.0
+
+pub type Screen {
+  bands: List<Band>,  // each has boxes twice as long as the one before
+  overview: Band,     // this has them all, and is quicker and looser
+  cell_ticks: F64,
+  min_period: F64,
+  max_period: F64,
+}
+
+pub fn Screen.of(series: Series, grid: Grid) -> Screen? {
+  ratio = grid.max_duration / grid.min_duration
+  if grid.count < min_periods or ratio > max_duration_ratio { return none }
+
+  // A box is its duration to within half a bin. The screen leaves out periods that are so long that
+  // a bin outlasts the shortest box, or so short that the box is cut to a quarter of the period.
+  shortest = grid.min_duration / 24.0
+  max_period = min(grid.max_period, shortest * F64(trials.max_bin_count))
+  bin = max(shortest / trials.bins_in_shortest_box, max_period / F64(trials.max_bin_count))
+  size = whole(0.999 * shortest / cells_in_shortest_box * ticks_per_day)
+  cell = F64(size) / ticks_per_day
+  lead = whole(1.0001 * (ratio * shortest + bin / 2.0) / cell) + 1
+  cells = Cells {
+    size,
+    margin: 2 + size / 128,
+    lead,
+    count: lead + series.timeline.last() / size + 2,
+  }
+
+  if cells.count > max_cells or cells.count / max_cells_per_period > grid.count { return none }
+
+  kinds = split(whole(0.9999 * (shortest - bin / 2.0) / cell), lead)
+  found = stretches.survey(series, cells, kinds)
+  all = Lengths {
+    shortest: kinds[0].shortest,
+    longest: lead,
+    scale: max(kinds[kinds.size - 1].scale, min_overview_scale),
+  }
+
+  Screen {
+    bands: List.filled_by(kinds.size, k => Band.of(found[k], kinds[k], cells, series.total_weight)),
+    overview: Band.of(merged(found, kinds, all, cells), all, cells, series.total_weight),
+    cell_ticks: F64(size),
+    min_period: 4.0 * shortest,
+    max_period,
+  }
+}
+
+fn whole(x: F64) -> Int { x.to_int() else panic("the grid's ranges keep this finite") }
+
+// Divides lengths in cells at each doubling of the shortest box, unless that leaves a sliver.
+fn split(shortest: Size, longest: Size) -> List<Lengths> {
+  var kinds = List<Lengths>(), from = shortest, scale = 1
+  while 2.5 * F64(scale * cells_in_shortest_box) < F64(longest) {
+    kinds.push(Lengths { shortest: from, longest: 2 * scale * cells_in_shortest_box, scale })
+    (from, scale) = (2 * scale * cells_in_shortest_box, 2 * scale)
+  }
+
+  kinds.push(Lengths { shortest: from, longest, scale })
+  kinds
+}
+
+simd fn merged(found: [List<Most>], kinds: [Lengths], all: Lengths, cells: Cells) -> List<Most> {
+  var groups = List.filled(cells.count.ceil_div(all.scale), Most {})
+  for k, kind in kinds {
+    shift = (all.scale / kind.scale).bit_width() - 1
+    for i, most in found[k] { groups[i >> shift] = groups[i >> shift].with(most) }
+  }
+
+  groups
+}
+
+pub fn Screen.outlook(self, period: Days, edit cycles: Cycles) -> Outlook? {
+  ticks = cycle_ticks(period)
+  if not @min_period <= period <= @max_period or @overview.slot_count(ticks) < min_overview_slots {
+    return none
+  }
+
+  @overview.outlook(ticks, edit cycles)
+}
+
+// Says whether it's worth asking for a period's patches.
+pub fn Screen.can_narrow(self, period: Days, floor: F32) -> Bool {
+  @min_period <= period <= @max_period
+    and @bands.all(band => band.usual_power(period * ticks_per_day) < max_usual_share * F64(floor))
+}
+
+// Sets `patches` to cover every box of the trial that has as much power as `floor`.
+pub fn Screen.find_patches(
+  self,
+  trial: Trial,
+  floor: F32,
+  edit cycles: Cycles,
+  edit patches: List<Patch>,
+) {
+  require @min_period <= trial.period <= @max_period
+
+  patches.clear()
+  ticks = cycle_ticks(trial.period)
+  bins_per_tick = F64(trial.bin_count()) / ticks
+  var narrowest = 0
+  for band in @bands {
+    longest = F64(band.lengths.longest) * @cell_ticks * bins_per_tick
+    count = trial.widths[narrowest..].count(width => F64(width) <= longest)
+    if count == 0 { continue }
+    band.each_suspect(ticks, floor, edit cycles, (from, to) => {
+      start = whole((from * bins_per_tick).floor())
+      patches.push(Patch {
+        start: start.floor_mod(trial.bin_count()),
+        count: min(whole((to * bins_per_tick).ceil()) + 1 - start, trial.bin_count()),
+        narrowest,
+        widest: narrowest + count - 1,
+      })
+    })
+
+    narrowest += count
+  }
+}

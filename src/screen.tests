@@ -1,0 +1,54 @@
+import random
+import ./exhaustive
+import ./generated
+import ./sample
+
+// Checks the screen against every box of a few periods.
+fn expect_no_box_missed(series: Series, grid: Grid, edit rng: random.Rng) {
+  screen = Screen.of(series, grid) else return
+  var cycles = Cycles.new(), patches = List<Patch>()
+  for index in [0, rng.below(grid.count), grid.count - 1] {
+    trial = grid.trial(index)
+    dips = exhaustive.dips(series, trial)
+    best = dips.map(dip => dip.power).max() else continue
+    if screen.outlook(trial.period, edit cycles) is some(outlook) { expect best < outlook.ceiling }
+    if not screen.can_narrow(trial.period, F32.infinity()) { continue }
+    for floor in [best, best / 3.0] {
+      screen.find_patches(trial, floor, edit cycles, edit patches)
+      expect dips.all(dip => dip.power < floor or exhaustive.is_covered(dip, trial, patches))
+    }
+  }
+}
+
+test "no box is above its period's ceiling, or above the floor and outside the patches" (
+  seed: Int,
+) {
+  var rng = random.new(seed)
+  series = Series.of(generated.log(edit rng, 1000)) else return
+  expect_no_box_missed(series, Grid { ..generated.grid(edit rng, 1), count: 500 }, edit rng)
+}
+
+test "nor at a period that's longer than the log, or has wider bins than usual" {
+  var rng = random.new(each(0..4))
+  series = Series.of(generated.log(edit rng, 500)) else return
+  max_period = each(100.0, 2500.0, 1e8)
+  grid = Grid { min_period: 30.0, max_period, count: 500, min_duration: 1.0, max_duration: 1.3 }
+  expect_no_box_missed(series, grid, edit rng)
+}
+
+test "noise is ruled out at a long period" {
+  series = Series.of(sample.Plan { readings: 3000, nights: 30, depth: 0.0, drift: 0.0 }.observe())
+    else panic("the flux varies")
+  grid = Grid {
+    min_period: 0.5,
+    max_period: 15.0,
+    count: 500,
+    min_duration: 1.0,
+    max_duration: 8.0,
+  }
+
+  screen = Screen.of(series, grid) else panic("this grid is within the limits")
+  var cycles = Cycles.new(), patches = List<Patch>()
+  screen.find_patches(grid.trial(499), series.power_at(6.0), edit cycles, edit patches)
+  expect patches.is_empty()
+}
