@@ -5,6 +5,8 @@ import ./boxes { Best, Patch, Totals }
 import ./candidates { Peak }
 import ./screen { Screen }
 import ./series { Series }
+import ./sieve { Sieve }
+import ./sketch { Folds, Sketch }
 import ./tallies { Tally }
 import ./trials { Grid, Trial }
 
@@ -15,6 +17,11 @@ const min_jobs = 16
 // A large fold is made and scanned about this many bins at a time, so that it stays in the cache.
 const bins_per_piece = 1024
 
+const folds_at_once = 8
+
+// Folding a bin of the readings takes about as long as this many of the sketch.
+const sketch_speedup = 12
+
 // This many periods are tried first, with their neighbors.
 const hunch_count = 12
 
@@ -24,15 +31,17 @@ pub type Spectrum {
   grid: Grid,
   durations: List<F64>,
   screen: Screen?,
+  sketch: Sketch?,
   ceilings: List<F32>,              // no box at period i has as much power as item i
   pub readonly hunches: List<Int>,  // the periods that look likeliest to have a high peak
 }
 
 pub fn Spectrum.of(series: Series, grid: Grid) -> Spectrum {
-  screen = Screen.of(series, grid)
+  (screen, sketch) =
+    parallel.both_complete(() => Screen.of(series, grid), () => Sketch.of(series, grid))
   var ceilings = List.filled(grid.count, F32.infinity()), hunches = List<Int>()
   if screen is some(known) { hunches = look_over(known, grid, edit ceilings) }
-  Spectrum { series, grid, durations: grid.durations(), screen, ceilings, hunches }
+  Spectrum { series, grid, durations: grid.durations(), screen, sketch, ceilings, hunches }
 }
 
 data Hunch { index: Int = 0, promise: F32 = 0.0 }
@@ -71,35 +80,66 @@ pub fn Spectrum.peaks(self, indexes: [Int], floor: F32) -> List<Peak> {
   parallel.map(open.chunks(job_size).list(), job => @run_job(job, floor)).flatten()
 }
 
+// Narrows each period down to a few patches of boxes, by the screen or else by the sketch, and
+// folds the readings only for those.
 fn Spectrum.run_job(self, indexes: [Int], floor: F32) -> List<Peak> {
-  var scratch = Scratch {}, cycles = Cycles.new(), patches = List<Patch>(), peaks = List<Peak>()
+  var job = Job { floor }, cycles = Cycles.new(), patches = List<Patch>()
+  var waiting = List<Int>(), trials = List<Trial>()
   for index in indexes {
     trial = @grid.trial_with(index, @durations)
-    patches.clear()
+    can_sketch = floor > 0.0 and @sketch is some(sketch) and sketch.can_fold(trial)
     if @screen is some(screen) and screen.can_narrow(trial.period, floor) {
       screen.find_patches(trial, floor, edit cycles, edit patches)
-      if cost(trial, patches) > cost(trial, [trial.every_box()]) { patches = [trial.every_box()] }
-    } else {
-      patches.push(trial.every_box())
+      bins = patches.sum(patch => patch.count + trial.widths[patch.widest])
+      if bins * (if can_sketch { sketch_speedup } else { 1 }) < trial.bin_count() {
+        job.measure(@series, index, trial, patches)
+        continue
+      }
     }
 
-    var best = Best { floor }
-    for patch in patches { scratch.measure(@series, trial, patch, edit best) }
-    if best.dip is some(dip) { peaks.push(Peak.of(@series, trial, index, dip)) }
+    if can_sketch {
+      waiting.push(index)
+      trials.push(trial)
+    } else {
+      job.measure(@series, index, trial, [trial.every_box()])
+    }
   }
 
-  peaks
+  if @sketch is some(sketch) {
+    var folds = Folds.new(), sieve = Sieve.new(@series, sketch, floor), done = 0
+    for alike in trials.chunks_by(trial => trial.bin_bits) {
+      for batch in alike.chunks(folds_at_once) {
+        sketch.fold(batch, edit folds)
+        for which, trial in batch {
+          sieve.find_patches(folds.totals(which), trial.widths, edit patches)
+          job.measure(@series, waiting[done + which], trial, patches)
+        }
+
+        done += batch.size
+      }
+    }
+  }
+
+  job.peaks
 }
 
-// Returns how many bins have to be folded.
-fn cost(trial: Trial, patches: [Patch]) -> Int {
-  patches.sum(patch => patch.count + trial.widths[patch.widest])
+// The peaks that a job has found, and its scratch space.
+type Job {
+  floor: F32,
+  peaks: List<Peak> = [],
+  bins: List<Tally> = [],
+  totals: Totals = Totals.new(),
 }
 
-type Scratch { bins: List<Tally> = [], totals: Totals = Totals.new() }
+// Adds a period's peak, if one of `patches` has a box that reaches the floor.
+fn Job.measure(edit self, series: Series, index: Int, trial: Trial, patches: [Patch]) {
+  var best = Best { floor: @floor }
+  for patch in patches { @scan(series, trial, patch, edit best) }
+  if best.dip is some(dip) { @peaks.push(Peak.of(series, trial, index, dip)) }
+}
 
 // Offers `best` the boxes in a patch.
-fn Scratch.measure(edit self, series: Series, trial: Trial, patch: Patch, edit best: Best) {
+fn Job.scan(edit self, series: Series, trial: Trial, patch: Patch, edit best: Best) {
   widths = trial.widths[patch.narrowest..patch.widest + 1]
   widest = trial.widths[patch.widest]
   piece = max(bins_per_piece, 4 << widest.bit_width())

@@ -1,0 +1,161 @@
+// Finds the boxes that may reach a floor, in a fold of the sketch.
+import masks
+import cpu/simd512
+import ./boxes { Patch, Width, rounding_margin }
+import ./ranges { Range }
+import ./series { Series }
+import ./sketch { Sketch, max_bin_count }
+
+const lanes = 32
+
+// Boxes are first tried together, in groups of up to this many widths that are within this ratio.
+const group_size = 4
+const group_ratio = 1.4
+
+// This is room for a fold, and for its widest box to go on into a second lap.
+const max_width = max_bin_count / 4
+const room = max_bin_count + max_width + lanes
+
+type Edge = Int where 0 <= it <= max_bin_count - lanes
+type NarrowWidth = Int where 1 <= it <= max_width
+
+// The sketch's totals at each edge of a fold.
+data Edges {
+  least_weights: [i16; room] = [0; room],
+  most_weights: [i16; room] = [0; room],
+  least_dimmings: [i16; room] = [0; room],
+  most_dimmings: [i16; room] = [0; room],
+}
+
+// A box passes if its dimming squared is at least some multiple of the weights inside and outside
+// it. These put that test in 16 bits, where all rounding is in the box's favor.
+data Bar {
+  min_dimming: i16,  // a box with less can't pass, even if it's made of the most extreme readings
+  max_dimming: i16,  // a box with this much always passes
+  dimming_scale: u16,
+  weight_scale: u16,
+  total_weight: i16,
+}
+
+fn Bar.of(series: Series, sketch: Sketch, floor: F32) -> Bar {
+  low = F64(floor * rounding_margin)
+  multiple = low * (sketch.units.weight / sketch.units.dimming).powi(2)
+  scale = (8.0 / multiple).sqrt().to_int_clamped(1, i16.max_value() / 2)
+  min_weight = low / (low + sketch.max_slope.powi(2)) * F64(series.total_weight)
+  Bar {
+    min_dimming: i16(
+      (sketch.max_slope * min_weight / sketch.units.dimming).to_int_clamped(1, i16.max_value())
+    ),
+    max_dimming: i16(min(u16.max_value() / scale, i16.max_value())),
+    dimming_scale: u16(scale),
+    weight_scale: u16((multiple * F64((scale * scale) << 13)).to_int_clamped(0, u16.max_value())),
+    total_weight: ranges.least_weight(sketch.total),
+  }
+}
+
+inline fn Bar.passes(self, dimming: i16, inside: i16, outside: i16) -> Bool {
+  scaled = u16.wrap(min(dimming, @max_dimming)) *% @dimming_scale
+  needed = high_product(
+    u16.wrap(min(max(inside, 0), 0x3fff)) <<% 2,
+    high_product(u16.wrap(max(outside, 0)) <<% 1, @weight_scale),
+  )
+
+  (dimming >= @min_dimming) & (high_product(scaled, scaled) >= needed)
+}
+
+inline fn high_product(a: u16, b: u16) -> u16 { u16((u32(a) * u32(b)) >> 16) }
+
+// The boxes that have passed, of those that start in one vector of bins.
+data Suspects { starts: u32 = 0, narrowest: Size = 0, widest: Size = 0 }
+
+pub type Sieve {
+  bar: Bar,
+  total: Range,
+  edges: Box<Edges> = Box.of(Edges {}),
+  suspects: List<Suspects> = [],
+}
+
+pub fn Sieve.new(series: Series, sketch: Sketch, floor: F32) -> Sieve {
+  Sieve { bar: Bar.of(series, sketch, floor), total: sketch.total }
+}
+
+// Sets `patches` to cover every box that has as much power as the floor.
+pub simd fn Sieve.find_patches(
+  edit self,
+  totals: [Range],
+  widths: [Width],
+  edit patches: List<Patch>,
+) {
+  require totals.size % lanes == 0, totals.size <= max_bin_count, not widths.is_empty()
+
+  simd512.enable()
+  @edges.unpack(totals, 0, 0)
+  @edges.unpack(totals[..widths[widths.size - 1].round_up(lanes)], totals.size, @total)
+  @suspects.clear()
+  @suspects.grow_to(totals.size / lanes, Suspects {})
+  bar = @bar
+  var from = 0
+  while from < widths.size {
+    var to = from + 1
+    while to < min(from + group_size, widths.size)
+        and F64(widths[to]) <= group_ratio * F64(widths[from]) {
+      to += 1
+    }
+
+    var group = [NarrowWidth(1); group_size]
+    for k in 0..group_size { group[k] = widths[min(from + k, to - 1)] }
+    for at in 0..totals.size by lanes {
+      if @edges.passes(bar, at, group) == 0 { continue }
+      edit suspects = @suspects[at / lanes]
+      for which in from..to {
+        passed = @edges.passes(bar, at, [NarrowWidth(widths[which])])
+        if passed == 0 { continue }
+        if suspects.starts == 0 { suspects.narrowest = which }
+        (suspects.starts, suspects.widest) = (suspects.starts | passed, which)
+      }
+    }
+
+    from = to
+  }
+
+  patches.clear()
+  for block, found in @suspects {
+    if found.starts == 0 { continue }
+    skipped = found.starts.trailing_zeros()
+    patches.push(Patch {
+      start: block * lanes + skipped,
+      count: found.starts.bit_width() - skipped,
+      narrowest: found.narrowest,
+      widest: found.widest,
+    })
+  }
+}
+
+inline fn Edges.unpack(edit self, totals: [Range], first: Size, offset: Range) {
+  require first + totals.size <= room
+
+  for i, total in totals {
+    @least_weights[first + i] = ranges.least_weight(total) +% ranges.least_weight(offset)
+    @most_weights[first + i] = ranges.most_weight(total) +% ranges.most_weight(offset)
+    @least_dimmings[first + i] = ranges.least_dimming(total) +% ranges.least_dimming(offset)
+    @most_dimmings[first + i] = ranges.most_dimming(total) +% ranges.most_dimming(offset)
+  }
+}
+
+// Returns a bit for each start from `at` on, which is set unless no box of these widths can pass.
+inline fn Edges.passes<n>(self, bar: Bar, at: Edge, widths: [NarrowWidth; n]) -> u32 {
+  (narrowest, widest) = (widths[0], widths[n - 1])
+  var dimmings = [i16(0); lanes]
+  for which in 0..n {
+    for k in 0..lanes {
+      dimmings[k] =
+        max(dimmings[k], @most_dimmings[at + widths[which] + k] -% @least_dimmings[at + k])
+    }
+  }
+
+  masks.bitmask_x32(k => {
+    least_inside = @least_weights[at + narrowest + k] -% @most_weights[at + k]
+    most_inside = @most_weights[at + widest + k] -% @least_weights[at + k]
+    bar.passes(dimmings[k], least_inside, bar.total_weight -% most_inside)
+  })
+}

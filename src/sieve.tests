@@ -1,0 +1,58 @@
+import random
+import ./exhaustive
+import ./generated
+import ./sample { Plan }
+import ./sketch { Folds }
+import ./trials { Grid, Trial }
+
+// Checks the sketch and the sieve against every box of some periods, which have as many bins.
+fn expect_no_box_missed(series: Series, sketch: Sketch, batch: [Trial]) {
+  var folds = Folds.new(), patches = List<Patch>()
+  sketch.fold(batch, edit folds)
+  for which, trial in batch {
+    dips = exhaustive.dips(series, trial)
+    best = dips.map(dip => dip.power).max() else continue
+    for floor in [best, best / 3.0, best / 1000.0] {
+      var sieve = Sieve.new(series, sketch, floor)
+      sieve.find_patches(folds.totals(which), trial.widths, edit patches)
+      expect dips.all(dip => dip.power < floor or exhaustive.is_covered(dip, trial, patches))
+    }
+  }
+}
+
+test "no box is above the floor and outside the patches" (seed: Int) {
+  var rng = random.new(seed)
+  series = Series.of(generated.log(edit rng, 2000)) else return
+  grid = Grid { ..generated.grid(edit rng, 1), count: 100 }
+  sketch = Sketch.of(series, grid) else return
+  some_trials = [0, 1, rng.below(100), 99].map(index => grid.trial(index))
+  for batch in some_trials
+      .filter(trial => sketch.can_fold(trial))
+      .chunks_by(trial => trial.bin_bits) {
+    expect_no_box_missed(series, sketch, batch)
+  }
+}
+
+test "in a sample, only the planet's transits pass a floor that's just below them" {
+  plan = Plan { readings: 5000, nights: 30, period: 1.3, drift: 0.0 }
+  series = Series.of(plan.observe()) else panic("the flux varies")
+  grid = Grid {
+    min_period: 1.3,
+    max_period: 1.33,
+    count: 100,
+    min_duration: 1.0,
+    max_duration: 8.0,
+  }
+
+  sketch = Sketch.of(series, grid) else panic("this grid is within the limits")
+  (planet, other) = (grid.trial(0), grid.trial(99))
+  expect_no_box_missed(series, sketch, [planet, other])
+
+  best = exhaustive.dips(series, planet).map(dip => dip.power).max() else panic("there's a dip")
+  var folds = Folds.new(), sieve = Sieve.new(series, sketch, best), patches = List<Patch>()
+  sketch.fold([planet, other], edit folds)
+  sieve.find_patches(folds.totals(0), planet.widths, edit patches)
+  expect 1 <= patches.sum(patch => patch.count) <= 8
+  sieve.find_patches(folds.totals(1), other.widths, edit patches)
+  expect patches.is_empty()
+}

@@ -1,0 +1,270 @@
+// A small, rounded copy of the readings' running totals, which is quick to fold.
+//
+// A fold of the readings visits each of them. A fold of the sketch looks up the totals at each
+// bin's edge, eight at a time, and gives a narrow range for each in place of its exact value.
+import parallel
+import cpu/simd
+import cpu/simd512
+import ./ranges { Range }
+import ./series { Series }
+import ./tallies { Tally }
+import ./timeline { Tick, ticks_per_day }
+import ./trials { Grid, Trial, cycle_ticks, phase_per_tick }
+
+const lanes = 8
+const cells_in_shortest_box = 48
+
+// An edge's place in a run is in cells, with this many bits after the point.
+const fraction_bits = 20
+
+// A run of readings ends at a gap of this many cells, or before it's this long.
+const max_gap_cells = 32
+const max_run_cells = 1024
+
+// A box can't meet a run twice in one cycle, and a run's edges fit in one lap with `lanes` to
+// spare.
+const max_run_share = 0.7
+
+// A total fits in an i16, with room for each run to be rounded by 3.
+const max_runs = 4000
+const unit_budget = 32_767
+
+// Beyond these limits a sketch costs more than it saves, and the search does without one.
+const min_periods = 32
+pub const max_bin_count = 4096
+const max_cells_per_reading = 12
+const cells_per_run = 60  // what it costs to begin a run
+
+// The readings `from..to`. Their cells begin at `tick`, and the last of them has the whole run's
+// total.
+data Run { from: Size, to: Size, tick: Tick, first_cell: Size, last_cell: Size }
+
+pub type Sketch {
+  runs: List<Run>,
+  cells: List<Range>,  // each has its run's total before any moment in it
+  cell_ticks: Int,
+  min_period: F64,
+  pub readonly total: Range,
+  pub readonly units: Units,
+  pub readonly max_slope: F64,  // the most that any reading is dim or bright, for its weight
+}
+
+// What 1 stands for, in the series' own whole numbers.
+pub data Units { weight: F64, dimming: F64 }
+
+pub fn Sketch.of(series: Series, grid: Grid) -> Sketch? {
+  if grid.count < min_periods { return none }
+  min_period = max(grid.min_period, 4.0 * grid.min_duration / 24.0)
+  cell_ticks = whole(grid.min_duration / 24.0 * ticks_per_day / cells_in_shortest_box)
+  longest = min(whole(max_run_share * min_period * ticks_per_day), max_run_cells * cell_ticks)
+  runs = try find_runs(series, cell_ticks, longest)
+  cell_count = runs[runs.size - 1].last_cell + 1
+  if cell_count + cells_per_run * runs.size > max_cells_per_reading * series.timeline.size {
+    return none
+  }
+
+  budget = F64(unit_budget - 3 * runs.size)
+  swing = runs.sum(run => swing_of(series.totals[run.from..run.to + 1]))
+  units = Units { weight: F64(series.total_weight) / budget, dimming: F64(swing + 1) / budget }
+  var cells = List.filled(cell_count, Range(0))
+  parallel.parts(edit cells, runs.map(run => run.first_cell) + [cell_count], (k, edit part) => {
+    fill_run(series, runs[k], cell_ticks, units, edit part)
+  })
+
+  var total: Range = 0
+  for run in runs { total +%= cells[run.last_cell] }
+  Sketch {
+    runs,
+    cells,
+    cell_ticks,
+    min_period,
+    total,
+    units,
+    max_slope: max_slope_of(series.totals),
+  }
+}
+
+inline fn whole(x: F64) -> Int {
+  x.floor().to_int() else panic("the ranges of the grid and the series keep this finite")
+}
+
+// A cell is taken to be this many ticks longer at both ends, which allows for rounding an edge's
+// time.
+fn margin_of(cell_ticks: Int) -> Int { 2 + cell_ticks / 512 }
+
+// Returns none if there are too many.
+fn find_runs(series: Series, cell_ticks: Int, longest: Int) -> List<Run>? {
+  ticks = series.timeline.ticks[..series.timeline.size]
+  var runs = List<Run>(), from = 0, first_cell = 0
+  while from < ticks.size {
+    if runs.size == max_runs { return none }
+    var to = from + 1
+    while to < ticks.size
+        and ticks[to] - ticks[to - 1] <= max_gap_cells * cell_ticks
+        and ticks[to] - ticks[from] <= longest {
+      to += 1
+    }
+
+    last_cell = first_cell + (ticks[to - 1] - ticks[from] + margin_of(cell_ticks)) / cell_ticks + 1
+    runs.push(Run { from, to, tick: ticks[from], first_cell, last_cell })
+    (from, first_cell) = (to, last_cell + 1)
+  }
+
+  runs
+}
+
+// Returns the most that the total dimming changes between any two of `totals`.
+simd fn swing_of(totals: [Tally]) -> Int {
+  var least = i32.max_value(), most = i32.min_value()
+  for total in totals {
+    (least, most) = (min(least, total.dimming()), max(most, total.dimming()))
+  }
+
+  Int(most) - least
+}
+
+simd fn max_slope_of(totals: [Tally]) -> F64 {
+  // Floats that aren't negative are in the order of their bits.
+  var bits: u32 = 0
+  for i in 1..totals.size {
+    reading = totals[i].minus(totals[i - 1])
+    bits = max(bits, (F32(reading.dimming()).abs() / F32(reading.weight())).bits())
+  }
+
+  F64(F32.from_bits(bits))
+}
+
+simd fn fill_run(series: Series, run: Run, cell_ticks: Int, units: Units, edit cells: [Range]) {
+  ticks = series.timeline.ticks[run.from..run.to]
+  totals = series.totals[run.from..run.to + 1]
+  margin = margin_of(cell_ticks)
+  (per_weight, per_dimming) = (1.0 / units.weight, 1.0 / units.dimming)
+  var first = 0, start = run.tick
+  for edit cell in cells {
+    while first < ticks.size and ticks[first] < start - margin { first += 1 }
+    start += cell_ticks
+    earliest = totals[first].minus(totals[0])
+    var latest = earliest, least = earliest.dimming(), most = least, next = first
+    while next < ticks.size and ticks[next] < start + margin {
+      next += 1
+      latest = totals[next].minus(totals[0])
+      (least, most) = (min(least, latest.dimming()), max(most, latest.dimming()))
+    }
+
+    cell = ranges.new(
+      whole(F64(earliest.weight()) * per_weight),
+      -whole(-F64(latest.weight()) * per_weight),
+      whole(F64(least) * per_dimming),
+      -whole(-F64(most) * per_dimming),
+    )
+  }
+
+  // The total has to be one number. Rounding it this way can only make a box look better.
+  all = series.tally(run.from, run.to)
+  (weight, dimming) =
+    (whole(F64(all.weight()) * per_weight), -whole(-F64(all.dimming()) * per_dimming))
+  cells[cells.size - 1] = ranges.new(weight, weight, dimming, dimming)
+}
+
+pub fn Sketch.can_fold(self, trial: Trial) -> Bool {
+  trial.period >= @min_period and trial.bin_count() <= max_bin_count
+}
+
+// Several folds of a sketch. This is scratch space, which is kept from one batch to the next.
+pub type Folds {
+  edges: List<Range> = [],
+  carries: List<Range> = [],
+  edge_counts: List<Size> = [],  // how many edges each run was given
+  bin_count: Size = 0,
+  stride: Size = 0,
+}
+
+pub fn Folds.new() -> Folds { Folds {} }
+
+// Item i is the total of the bins before bin i, plus a constant.
+pub inline fn Folds.totals(self, which: Size) -> [Range] {
+  @edges[which * @stride..which * @stride + @bin_count]
+}
+
+// `places` are those of `lanes` edges from the first, and `spacing` is from one edge to the next.
+data Pace { places: [u32; lanes], phase_per_tick: u64, spacing: u32 }
+
+fn Sketch.pace_of(self, trial: Trial) -> Pace {
+  cells = cycle_ticks(trial.period) / F64(trial.bin_count() * @cell_ticks)
+  spacing = u32(whole(cells * F64(1 << fraction_bits) + 0.5))
+  var places = [u32(0); lanes]
+  for k in 0..lanes { places[k] = u32(k) * spacing }
+  Pace { places, phase_per_tick: phase_per_tick(trial.period), spacing }
+}
+
+// Folds trials that have as many bins as each other, so that each run is read into the cache just
+// once.
+pub simd fn Sketch.fold(self, batch: [Trial], edit folds: Folds) {
+  require not batch.is_empty()
+  require batch.all(trial => @can_fold(trial) and trial.bin_bits == batch[0].bin_bits)
+
+  simd512.enable()
+  simd.enable_gathers()
+  (bits, bin_count) = (batch[0].bin_bits, batch[0].bin_count())
+  paces = batch.map(trial => @pace_of(trial))
+  closest = paces.map(pace => pace.spacing).min() else panic("there's a trial")
+  folds.edge_counts.clear()
+  for run in @runs {
+    length = u32((run.last_cell - run.first_cell) << fraction_bits)
+    folds.edge_counts.push(Int(length.ceil_div(closest)).round_up(lanes))
+  }
+
+  stride = bin_count + (folds.edge_counts.max() else panic("there's a run"))
+  (folds.bin_count, folds.stride) = (bin_count, stride)
+  folds.edges.clear()
+  folds.edges.grow_to(batch.size * stride, 0)
+  edit all_edges = folds.edges[..]
+  for r, run in @runs {
+    cells = @cells[run.first_cell..run.last_cell + 1]
+    count = folds.edge_counts[r]
+    var fold_start: Size = 0
+    for pace in paces {
+      phase = u64(run.tick) *% pace.phase_per_tick
+      first = fold_start + Int(phase >> (64 - bits)) + 1
+      place = u32.wrap((~(phase <<% bits)).mul_high(pace.spacing))
+      add_run(cells, place, pace, edit all_edges[first..first + count])
+      fold_start += stride
+    }
+  }
+
+  // Each edge after those has the whole of the run before it.
+  folds.carries.grow_to(bin_count, 0)
+  edit carries = folds.carries[..bin_count]
+  for which, pace in paces {
+    for r, run in @runs {
+      first = Int((u64(run.tick) *% pace.phase_per_tick) >> (64 - bits)) + 1
+      carries[(first + folds.edge_counts[r]) & (bin_count - 1)] +%= @cells[run.last_cell]
+    }
+
+    var carried: Range = 0
+    for edit carry in carries {
+      carried +%= carry
+      carry = carried
+    }
+
+    edit edges = all_edges[which * stride..(which + 1) * stride]
+    for i in 0..bin_count { edges[i] +%= replace(edit carries[i], 0) }
+    for i in bin_count..stride { edges[i - bin_count] +%= edges[i] }
+  }
+}
+
+inline fn add_run(cells: [Range], first_place: u32, pace: Pace, edit edges: [Range]) {
+  require 1 <= cells.size <= max_run_cells + 3
+
+  last = u32(cells.size - 1)
+  var places = pace.places, at: Size = 0
+  for k in 0..lanes { places[k] +%= first_place }
+  while at + lanes <= edges.size {
+    for k in 0..lanes {
+      edges[at + k] +%= cells[Int(min(places[k] >> fraction_bits, last))]
+    }
+
+    for k in 0..lanes { places[k] +%= lanes *% pace.spacing }
+    at += lanes
+  }
+}
