@@ -1,3 +1,4 @@
+import ./rows { log_of }
 import ./leaders
 import ./logs { Reading }
 import ./plain
@@ -12,7 +13,7 @@ const small_grid = Grid {
 }
 
 fn search(readings: [Reading], grid: Grid = small_grid, limit: Size = 5) -> List<Candidate> {
-  series = Series.of(readings) else panic("the flux varies")
+  series = Series.of(log_of(readings)) else panic("the flux varies")
   find(series, grid, leaders.peaks(series, grid, :list(limit)), limit)
 }
 

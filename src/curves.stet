@@ -1,6 +1,6 @@
 // Measures stretches of a log in order of time, with no folding.
 import sorted
-import ./logs { Reading }
+import ./columns { Column, Log }
 
 // A longer gap than this, in days, ends a night.
 const max_gap = 4.0 / 24.0
@@ -23,32 +23,34 @@ pub data Stretch { from: Int, to: Int, kind: Kind = :dip }
 data Sums { weight: F64 = 0.0, dimming: F64 = 0.0, squares: F64 = 0.0 }
 
 pub type Curve {
-  pub readonly times: List<F64>,
+  pub readonly times: Column,
   totals: List<Sums>,  // item i is for the first i readings
   nights: List<Stretch>,
 }
 
-// `readings` are in order of time, and have no drift.
-pub fn Curve.of(readings: [Reading]) -> Curve {
-  require not readings.is_empty()
+// `log` has no drift.
+pub fn Curve.of(log: Log) -> Curve {
+  require log.size() > 0
 
-  fluxes = readings.map(reading => reading.flux)
+  (times, fluxes, weights) =
+    (log.times.value[..], log.fluxes.value[..log.size()], log.weights.value[..log.size()])
   median = (sorted.quantiles(fluxes, [0.5]) else panic("no flux is NaN"))[0]
-  var total = Sums {}, totals: List<Sums> = [Sums {}], nights = List<Stretch>()
-  for i, reading in readings {
-    dimming = 1.0 - reading.flux / median
-    total.weight += reading.weight
-    total.dimming += reading.weight * dimming
-    total.squares += reading.weight * dimming * dimming
+  var total = Sums {}, totals = List<Sums>(), nights = List<Stretch>(), dusk = 0
+  totals.reserve_exact(times.size + 1)
+  totals.push(total)
+  for i, time in times {
+    dimming = 1.0 - fluxes[i] / median
+    total.weight += weights[i]
+    total.dimming += weights[i] * dimming
+    total.squares += weights[i] * dimming * dimming
     totals.push(total)
-    if edit nights.last() is some(night) and reading.time - readings[i - 1].time <= max_gap {
-      night.to += 1
-    } else {
-      nights.push(Stretch { from: i, to: i + 1 })
+    if i + 1 == times.size or times[i + 1] - time > max_gap {
+      nights.push(Stretch { from: dusk, to: i + 1 })
+      dusk = i + 1
     }
   }
 
-  Curve { times: readings.map(reading => reading.time), totals, nights }
+  Curve { times: log.times, totals, nights }
 }
 
 pub fn Curve.whole(self, kind: Kind) -> Stretch { Stretch { from: 0, to: @times.size, kind } }
@@ -142,7 +144,7 @@ pub fn Curve.widened(self, core: Stretch) -> Stretch {
 // Tries every stretch that `length` days can hold, including those that a gap cuts short.
 pub fn Curve.any_stretch(self, kind: Kind, length: F64, is_wanted: fn(Stretch) -> Bool) -> Bool {
   var from = 0, to = 0
-  for i, time in @times {
+  for i, time in @times.value {
     while time - @times[from] > length { from += 1 }
     while to < @times.size and @times[to] - time <= length { to += 1 }
     if is_wanted(Stretch { from, to: i + 1, kind }) or is_wanted(Stretch { from: i, to, kind }) {

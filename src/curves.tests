@@ -1,3 +1,6 @@
+import ./logs { Reading }
+import ./rows { log_of }
+
 // Each digit is a reading that's dimmed by that many percent, and a space is the gap between
 // nights.
 fn curve(picture: Str) -> Curve {
@@ -9,7 +12,7 @@ fn curve(picture: Str) -> Curve {
     }
   }
 
-  Curve.of(readings)
+  Curve.of(log_of(readings))
 }
 
 fn strongest(picture: Str) -> Stretch { curve(picture).strongest(curve(picture).whole(:dip)) }

@@ -1,7 +1,8 @@
 // Removes slow changes in the star's brightness, which would otherwise drown a transit.
 import math
 import sorted
-import ./logs { Reading }
+import cpu/simd512
+import ./columns { Log, Span }
 import ./trials { Days }
 
 const knots_per_window = 8.0
@@ -13,36 +14,50 @@ const min_neighbors = 7
 // The star's usual flux at one time.
 data Knot { time: F64, flux: F64 }
 
-// Divides each flux by a running median, which a short dip moves only a little. The readings at
-// times that are known to be in a transit don't move it at all. `readings` are in order of time.
-pub fn flattened(
-  take readings: List<Reading>,
-  window: Days,
-  is_in_transit: fn(F64) -> Bool,
-) -> List<Reading> {
+// The readings whose median is one knot. That goes at their mean time, which beside a gap isn't the
+// window's middle.
+data Window { span: Span, time: F64 }
+
+// Divides each flux by a running median, which a short dip moves only a little. The readings
+// outside `trusted`, such as those in a known transit, don't move it at all.
+pub fn flattened(log: Log, window: Days, trusted: [Span]) -> Log {
+  windows = windows_of(columns.pick(log.times, trusted).value, window)
+  if windows.is_empty() { return log }
+
   // One pass leaves steps where the drift is steep, and a second takes those out.
+  var fluxes = log.fluxes
   for _ in 0..2 {
-    knots = running_median(readings.filter(reading => not is_in_transit(reading.time)), window)
-    if knots.is_empty() { break }
-    first = extrapolate(knots, readings[0].time, window)
-    last = extrapolate(knots.reversed(), readings[readings.size - 1].time, window)
-    divide(edit readings, [first] + knots + [last])
+    knots = running_median(columns.pick(fluxes, trusted).value, windows)
+    first = extrapolate(knots, log.times[0], window)
+    last = extrapolate(knots.reversed(), log.times[log.size() - 1], window)
+    all_knots = [first] + knots + [last]
+    fluxes.edit_value(list => divide(edit list, log.times.value, all_knots))
   }
 
-  readings
+  Log { ..log, fluxes }
 }
 
 // The first knot is no later than the first reading.
-fn divide(edit readings: [Reading], knots: [Knot]) {
-  var at: Size = 0
-  for edit reading in readings {
-    while at + 1 < knots.size and knots[at + 1].time <= reading.time { at += 1 }
-    reading.flux /= if knots.get(at + 1) is some(next) {
-      interpolate(knots[at], next, reading.time)
-    } else {
-      knots[at].flux
+simd fn divide(edit fluxes: [F64], times: [F64], knots: [Knot]) {
+  require fluxes.size == times.size, not knots.is_empty()
+
+  simd512.enable()
+  var from: Size = 0
+  for at in 1..knots.size {
+    to = from + times[from..].partition_point(time => time < knots[at].time)
+
+    // Working up from the fainter knot keeps rounding from ever reaching 0.
+    (before, after) = (knots[at - 1], knots[at])
+    (faint, bright) = if before.flux < after.flux { (before, after) } else { (after, before) }
+    for i in from..to {
+      fluxes[i] /= faint.flux
+        + (bright.flux - faint.flux) * (times[i] - faint.time) / (bright.time - faint.time)
     }
+
+    from = to
   }
+
+  for edit flux in fluxes[from..] { flux /= knots[knots.size - 1].flux }
 }
 
 // Carries the drift's slope out to an end of the log, or else the outermost night would look like a
@@ -58,35 +73,34 @@ fn extrapolate(knots: [Knot], time: F64, window: Days) -> Knot {
   Knot { time, flux: flux.clamp(outer.flux / 2.0, outer.flux * 2.0) }
 }
 
-fn running_median(readings: [Reading], window: Days) -> List<Knot> {
-  var knots = List<Knot>(), due = -F64.infinity()
-  for i, middle in readings {
-    if middle.time < due { continue }
-    due = middle.time + window / knots_per_window
-    from = readings.partition_point(reading => reading.time < middle.time - window / 2.0)
-    to = readings.partition_point(reading => reading.time <= middle.time + window / 2.0)
-    start = min(from, max(i - min_neighbors, 0))
-    end = max(to, min(i + min_neighbors + 1, readings.size))
-    knots.push(knot_of(readings[start..end]))
+fn windows_of(times: [F64], window: Days) -> List<Window> {
+  var windows = List<Window>(), i = 0
+  while times.get(i) is some(middle) {
+    from = times[..i].partition_point(time => time < middle - window / 2.0)
+    to = i + times[i..].partition_point(time => time <= middle + window / 2.0)
+    span = Span {
+      from: min(from, max(i - min_neighbors, 0)),
+      to: max(to, min(i + min_neighbors + 1, times.size)),
+    }
+
+    windows.push(Window {
+      span,
+      time: math.sum(times[span.from..span.to]) / F64(span.to - span.from),
+    })
+
+    i += 1 + times[i + 1..to].partition_point(time => time < middle + window / knots_per_window)
   }
 
-  knots
+  windows
 }
 
-// The knot goes where the readings are, which beside a gap isn't the window's middle.
-fn knot_of(readings: [Reading]) -> Knot {
-  Knot {
-    time: math.sum_of(readings, reading => reading.time) / F64(readings.size),
-    flux: median(readings.map(reading => reading.flux)),
-  }
+fn running_median(fluxes: [F64], windows: [Window]) -> List<Knot> {
+  windows.map(window => Knot {
+    time: window.time,
+    flux: median(fluxes[window.span.from..window.span.to]),
+  })
 }
 
 fn median(xs: [F64]) -> F64 {
   (sorted.quantiles(xs, [0.5]) else panic("a window has readings, and none is NaN"))[0]
-}
-
-fn interpolate(before: Knot, after: Knot, time: F64) -> F64 {
-  // Working up from the fainter knot keeps rounding from ever reaching 0.
-  (faint, bright) = if before.flux < after.flux { (before, after) } else { (after, before) }
-  faint.flux + (bright.flux - faint.flux) * (time - faint.time) / (bright.time - faint.time)
 }

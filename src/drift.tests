@@ -1,8 +1,83 @@
+import random
+import ./logs { Reading }
+import ./rows { log_of, readings_of }
+import ./generated
 import ./sample { Plan }
+
+fn flat_readings(
+  readings: [Reading],
+  window: Days,
+  is_in_transit: fn(F64) -> Bool,
+) -> List<Reading> {
+  trusted = columns.spans_where(readings.size, i => not is_in_transit(readings[i].time))
+  readings_of(flattened(log_of(readings), window, trusted))
+}
+
+// The plain version takes a reading at a time, and finds each window afresh.
+fn plain_flattened(
+  take readings: List<Reading>,
+  window: Days,
+  is_in_transit: fn(F64) -> Bool,
+) -> List<Reading> {
+  for _ in 0..2 {
+    inner = plain_knots(readings.filter(reading => not is_in_transit(reading.time)), window)
+    if inner.is_empty() { break }
+    first = extrapolate(inner, readings[0].time, window)
+    knots =
+      [first] + inner + [extrapolate(inner.reversed(), readings[readings.size - 1].time, window)]
+    var at = 0
+    for edit reading in readings {
+      while at + 1 < knots.size and knots[at + 1].time <= reading.time { at += 1 }
+      reading.flux /= if knots.get(at + 1) is some(next) {
+        (faint, bright) = if knots[at].flux < next.flux {
+          (knots[at], next)
+        } else {
+          (next, knots[at])
+        }
+
+        faint.flux
+          + (bright.flux - faint.flux) * (reading.time - faint.time) / (bright.time - faint.time)
+      } else {
+        knots[at].flux
+      }
+    }
+  }
+
+  readings
+}
+
+fn plain_knots(readings: [Reading], window: Days) -> List<Knot> {
+  var knots = List<Knot>(), due = -F64.infinity()
+  for i, middle in readings {
+    if middle.time < due { continue }
+    due = middle.time + window / knots_per_window
+    from = readings.partition_point(reading => reading.time < middle.time - window / 2.0)
+    to = readings.partition_point(reading => reading.time <= middle.time + window / 2.0)
+    near = readings[
+      min(from, max(i - min_neighbors, 0))..max(to, min(i + min_neighbors + 1, readings.size))
+    ]
+    knots.push(Knot {
+      time: math.sum_of(near, reading => reading.time) / F64(near.size),
+      flux: (sorted.quantiles(near.map(reading => reading.flux), [0.5])
+        else panic("none is NaN"))[0],
+    })
+  }
+
+  knots
+}
+
+test "the fluxes are the plain version's, to the last bit" (seed: Int) {
+  var rng = random.new(seed)
+  readings = generated.log(edit rng, 600)
+  window = 0.001 * 1e5.pow(rng.float())
+  transit_days = [0.0, 0.1, 2.0][rng.below(3)]
+  expect flat_readings(readings, window, time => time.floor_mod(1.1) < transit_days)
+    == plain_flattened(readings, window, time => time.floor_mod(1.1) < transit_days)
+}
 
 test "a swing of 3% across gaps is cut to a small part of a planet's depth" {
   plan = Plan { readings: 3000, depth: 0.0, noise: 0.0, drift: 3.0, seed: each(1..=3) }
-  readings = flattened(plan.observe(), 3.0, _ => false)
+  readings = flat_readings(plan.observe(), 3.0, _ => false)
   expect readings.sum(reading => (reading.flux - 1.0).abs()) / 3000.0 < 0.0005
 }
 
@@ -14,7 +89,7 @@ test "transits keep their depth, even where each is a single reading" {
     flux: if is_dim[i] { 150.0 } else { 200.0 },
   })
 
-  expect flattened(readings, 3.0, _ => false).map(reading => reading.flux)
+  expect flat_readings(readings, 3.0, _ => false).map(reading => reading.flux)
     == is_dim.map(dim => if dim { 0.75 } else { 1.0 })
 }
 
@@ -22,7 +97,7 @@ test "times and weights are kept, and fluxes stay positive" (rows: List<(i8, i8)
   readings = rows.sorted()
     .map(((time, size)) => Reading { time: F64(time), flux: 10.0.powi(size % 31), weight: 2.0 })
 
-  flat = flattened(readings, 3.0, _ => false)
+  flat = flat_readings(readings, 3.0, _ => false)
   expect flat.map(reading => reading.time) == readings.map(reading => reading.time)
   expect flat.all(
     reading => reading.weight == 2.0 and reading.flux > 0.0 and reading.flux.is_finite()
@@ -32,11 +107,11 @@ test "times and weights are kept, and fluxes stay positive" (rows: List<(i8, i8)
 test "a known transit doesn't pull the median down, even if it's most of the readings" {
   readings =
     List.filled_by(40, i => Reading { time: F64(i) / 200.0, flux: if i < 30 { 3.0 } else { 4.0 } })
-  expect flattened(readings, 3.0, time => time < 0.149).map(reading => reading.flux)
+  expect flat_readings(readings, 3.0, time => time < 0.149).map(reading => reading.flux)
     == List.filled_by(40, i => if i < 30 { 0.75 } else { 1.0 })
 }
 
 test "a steady slope is removed right to the ends of the log" {
   readings = List.filled_by(500, i => Reading { time: F64(i) / 50.0, flux: 1.0 + F64(i) / 5000.0 })
-  expect flattened(readings, 3.0, _ => false).all(reading => reading.flux.is_near(1.0, 1e-12))
+  expect flat_readings(readings, 3.0, _ => false).all(reading => reading.flux.is_near(1.0, 1e-12))
 }

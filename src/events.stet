@@ -1,7 +1,7 @@
 // Finds a cloud or a flare: a stretch of the log that stands out, and that no other is like.
+import ./columns { Log, Span }
 import ./curves { Curve, Kind, Stretch }
 import ./drift
-import ./logs { Reading }
 import ./trials { Days }
 
 // With fewer readings than this outside an event, the noise is too uncertain to judge it by.
@@ -31,22 +31,22 @@ pub data Event { kind: Kind, start: F64, end: F64, depth: F64 }
 
 pub fn Event.spans(self, time: F64) -> Bool { @start <= time <= @end }
 
-pub fn without(readings: [Reading], events: [Event]) -> List<Reading> {
-  readings.filter(reading => not events.any(event => event.spans(reading.time)))
+pub fn without(log: Log, events: [Event]) -> Log { log.only(spans_without(log, events)) }
+
+pub fn spans_without(log: Log, events: [Event]) -> List<Span> {
+  columns.spans_outside(log.size(), events.map(event => log.between(event.start, event.end)))
 }
 
-// Returns the log's strongest event, unless it's too weak to matter or has a twin. `readings` are
-// in order of time.
-pub fn lone(readings: [Reading], drift_window: Days?) -> Event? {
-  if readings.size <= min_other_readings { return none }
-  usual = curve_of(readings, drift_window, _ => false)
+// Returns the log's strongest event, unless it's too weak to matter or has a twin.
+pub fn lone(log: Log, drift_window: Days?) -> Event? {
+  if log.size() <= min_other_readings { return none }
+  usual = curve_of(log, drift_window)
 
   // Where a window has only a night or two in it, the running median follows an event, and the good
   // readings look odd instead. A wider window sees through that, but not through steep drift.
-  wide =
-    curve_of(readings, drift_window.map(days => Days(min(days * wide_windows, 1e8))), _ => false)
+  wide = curve_of(log, drift_window.map(days => Days(min(days * wide_windows, 1e8))))
   for suspect in suspects_in(wide) + suspects_in(usual) {
-    sighting = inspect(readings, drift_window, usual, suspect) else continue
+    sighting = inspect(log, drift_window, usual, suspect) else continue
 
     // Where the median followed a long transit, the rest of that night only looks bright.
     core = sighting.core
@@ -60,29 +60,26 @@ pub fn lone(readings: [Reading], drift_window: Days?) -> Event? {
   none
 }
 
-// Returns an event as these readings show it, or none if it isn't a lone one in them. Twins
+// Returns an event as this log shows it, or none if it isn't a lone one there. Twins
 // at doubtful times don't count.
 pub fn Event.measured_in(
   self,
-  readings: [Reading],
+  log: Log,
   drift_window: Days?,
   is_doubtful: fn(F64) -> Bool,
 ) -> Event? {
-  suspect = Stretch {
-    from: readings.partition_point(reading => reading.time < @start),
-    to: readings.partition_point(reading => reading.time <= @end),
-    kind: @kind,
-  }
-
-  if suspect.from == suspect.to { return none }
-  usual = curve_of(readings, drift_window, _ => false)
-  sighting = try inspect(readings, drift_window, usual, suspect)
+  span = log.between(@start, @end)
+  if span.from == span.to { return none }
+  suspect = Stretch { from: span.from, to: span.to, kind: @kind }
+  usual = curve_of(log, drift_window)
+  sighting = try inspect(log, drift_window, usual, suspect)
   if sighting.has_twin(usual, is_doubtful) { none } else { sighting.event() }
 }
 
-fn curve_of(readings: [Reading], drift_window: Days?, is_masked: fn(F64) -> Bool) -> Curve {
-  window = drift_window else return Curve.of(readings)
-  Curve.of(drift.flattened(readings, window, is_masked))
+// The drift is measured without the readings in `masked`.
+fn curve_of(log: Log, drift_window: Days?, masked: [Span] = []) -> Curve {
+  window = drift_window else return Curve.of(log)
+  Curve.of(drift.flattened(log, window, columns.spans_outside(log.size(), masked)))
 }
 
 // Returns the strongest dip and the strongest flare, with the stronger first.
@@ -98,12 +95,12 @@ fn suspects_in(curve: Curve) -> List<Stretch> {
 data Sighting { curve: Curve, core: Stretch, extent: Stretch }
 
 // Measures a suspect stretch against the drift of the other readings.
-fn inspect(readings: [Reading], drift_window: Days?, usual: Curve, suspect: Stretch) -> Sighting? {
+fn inspect(log: Log, drift_window: Days?, usual: Curve, suspect: Stretch) -> Sighting? {
   (start, end) = (usual.times[suspect.from], usual.times[suspect.to - 1])
-  curve = curve_of(readings, drift_window, time => start <= time <= end)
+  curve = curve_of(log, drift_window, [log.between(start, end)])
   core = curve.strongest(suspect)
   extent = curve.widened(core)
-  if readings.size - (extent.to - extent.from) < min_other_readings { return none }
+  if log.size() - (extent.to - extent.from) < min_other_readings { return none }
 
   // A bend in the drift also stands out once it's masked. So what counts is the scatter that the
   // event causes when it's left in: its own, and what it adds elsewhere by moving the median.

@@ -1,3 +1,6 @@
+import ./logs { Reading }
+import ./rows { log_of }
+
 // Ten nights of 50 readings, whose flux wobbles by 0.1%. Each dip is its first reading, its
 // number of readings and its depth.
 fn log_with(dips: [(Int, Int, F64)]) -> List<Reading> {
@@ -14,7 +17,7 @@ fn log_with(dips: [(Int, Int, F64)]) -> List<Reading> {
 }
 
 fn lone_times(dips: [(Int, Int, F64)]) -> (F64, F64)? {
-  lone(log_with(dips), 3.0).map(event => (event.start, event.end))
+  lone(log_of(log_with(dips)), 3.0).map(event => (event.start, event.end))
 }
 
 test "a dip is lone unless another is at least 60% as deep, even one that dawn cuts short" {
@@ -29,5 +32,5 @@ test "a dip isn't like a much shorter one, or one in the same night" {
 
 test "a quiet log has no event, and nor has one that's too short to tell" {
   expect lone_times([]) is none
-  expect lone(log_with([(5, 5, 0.02)])[..each(0, 1, 34)], none) is none
+  expect lone(log_of(log_with([(5, 5, 0.02)])[..each(0, 1, 34)]), none) is none
 }

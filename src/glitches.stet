@@ -1,6 +1,7 @@
 // Finds wild readings, such as cosmic rays and flares, which can outweigh a whole planet.
 import sorted
-import ./logs { Reading }
+import cpu/simd512
+import ./columns { Log }
 import ./trials { Hours }
 
 // A glitch is this many times further from its neighbors than readings usually are from each other,
@@ -12,46 +13,47 @@ const min_jump = 8.0
 const min_flare_height = 10.0
 
 // Only neighbors within half of `min_duration` count, so a reading that's alone in a transit
-// because the log is sparse is kept. `readings` are in order of time.
-pub fn without_glitches(readings: [Reading], min_duration: Hours) -> List<Reading> {
-  reach = min_duration / 2.0 / 24.0
-
-  // Item i is the change from reading i - 1 to reading i, if they're neighbors.
-  steps = List.filled_by(readings.size + 1, i => step_to(readings, i, reach))
-  sizes = steps.filter_map(step => step.map(change => change.abs()))
+// because the log is sparse is kept.
+pub fn without_glitches(take log: Log, min_duration: Hours) -> Log {
+  steps = steps_of(log, min_duration / 2.0 / 24.0)
+  var sizes = steps.map(step => step.abs())
+  sizes.retain(size => not size.is_nan())
 
   // If most neighbors are equal, as in a coarsely rounded log, there's nothing to judge a jump by.
   if sorted.quantiles(sizes, [0.5]) is some([usual]) and usual > 0.0 {
-    var kept = List<Reading>()
-    for i, reading in readings {
-      if not is_glitch(steps[i], steps[i + 1], min_jump * usual) { kept.push(reading) }
-    }
-
-    return kept
+    limit = min_jump * usual
+    return log.only(
+      columns.spans_where(log.size(), i => not is_glitch(steps[i], steps[i + 1], limit))
+    )
   }
 
-  copy readings
+  log
 }
 
-fn step_to(readings: [Reading], i: Int, reach: F64) -> F64? {
-  before = try readings.get(i - 1)
-  after = try readings.get(i)
-  if after.time - before.time > reach { none } else { (after.flux / before.flux).ln() }
+// Item i is the change from reading i - 1 to reading i, or NaN if they aren't neighbors.
+simd fn steps_of(log: Log, reach: F64) -> List<F64> {
+  simd512.enable()
+  (times, fluxes) = (log.times.value[..], log.fluxes.value[..log.size()])
+  var steps = List.filled(times.size + 1, F64.nan())
+  edit inner = steps[..times.size]
+  for i in 1..times.size {
+    step = (fluxes[i] / fluxes[i - 1]).ln()
+    inner[i] = if times[i] - times[i - 1] > reach { F64.nan() } else { step }
+  }
+
+  steps
 }
 
 // The edge of a transit is one jump, and a glitch is a jump and a jump back.
-fn is_glitch(step_in: F64?, step_out: F64?, limit: F64) -> Bool {
-  match (step_in, step_out) {
-    (some(a), some(b)) => min(a, b) < -limit and max(a, b) > limit
-    (some(only), none) | (none, some(only)) => only.abs() > limit
-    (none, none) => false
-  }
+inline fn is_glitch(step_in: F64, step_out: F64, limit: F64) -> Bool {
+  if step_in.abs() <= limit or step_out.abs() <= limit { return false }
+  if step_in.is_nan() or step_out.is_nan() { return step_in.is_nan() != step_out.is_nan() }
+  (step_in < 0.0) != (step_out < 0.0)
 }
 
 // Returns the flux above which a reading is too bright to be noise. Left in, such readings make the
-// rest of the log look like a dip. `readings` have no drift.
-pub fn flare_level(readings: [Reading]) -> F64 {
-  fluxes = readings.map(reading => reading.flux)
+// rest of the log look like a dip. `fluxes` have no drift.
+pub fn flare_level(fluxes: [F64]) -> F64 {
   if sorted.quantiles(fluxes, [0.5, 0.75]) is some([median, upper]) and upper > median {
     median + min_flare_height * (upper - median)
   } else {

@@ -1,10 +1,49 @@
+import random
+import ./logs { Reading }
+import ./rows { log_of, readings_of }
+import ./generated
 import ./sample { Plan }
+
+fn smoothed(readings: [Reading]) -> List<Reading> {
+  readings_of(without_glitches(log_of(readings), 1.0))
+}
+
+// The plain version takes a reading at a time.
+fn plain_smoothed(readings: [Reading]) -> List<Reading> {
+  steps = List.filled_by(readings.size + 1, i => plain_step(readings, i))
+  sizes = steps.filter_map(step => step.map(change => change.abs()))
+  limit = min_jump * (sorted.quantiles(sizes, [0.5]) else [0.0])[0]
+  var kept = List<Reading>()
+  for i, reading in readings {
+    is_wild = match (steps[i], steps[i + 1]) {
+      (some(a), some(b)) => min(a, b) < -limit and max(a, b) > limit
+      (some(only), none) | (none, some(only)) => only.abs() > limit
+      (none, none) => false
+    }
+
+    if limit == 0.0 or not is_wild { kept.push(reading) }
+  }
+
+  kept
+}
+
+fn plain_step(readings: [Reading], i: Int) -> F64? {
+  before = try readings.get(i - 1)
+  after = try readings.get(i)
+  if after.time - before.time > 0.5 / 24.0 { none } else { (after.flux / before.flux).ln() }
+}
+
+test "the same readings go as in the plain version" (seed: Int) {
+  var rng = random.new(seed)
+  readings = generated.log(edit rng, 500)
+  expect smoothed(readings) == plain_smoothed(readings)
+}
 
 test "a spike or a dropout goes, even at an end of the log, and nothing else does" {
   var readings = Plan { readings: 500, nights: 5 }.observe()
   at = each(0, 40, 499)
   readings[at].flux *= each(1e-9, 0.9, 1.1, 1e9)
-  expect without_glitches(readings, 1.0) == readings[..at] + readings[at + 1..]
+  expect smoothed(readings) == readings[..at] + readings[at + 1..]
 }
 
 // The flux alternates by 0.1%, and `dim` readings from the tenth on are 20% fainter.
@@ -17,7 +56,7 @@ fn log_with_dip(minutes_apart: F64, dim: Int) -> List<Reading> {
 
 test "a deep transit is kept, even if the log is so sparse that it's one reading" {
   readings = each(log_with_dip(5.0, 12), log_with_dip(25.0, 2), log_with_dip(45.0, 1))
-  expect without_glitches(readings, 1.0) == readings
+  expect smoothed(readings) == readings
 }
 
 test "an empty or coarsely rounded log is left alone" {
@@ -26,5 +65,5 @@ test "an empty or coarsely rounded log is left alone" {
     flux: if i % 7 == 3 { 0.99 } else { 1.0 },
   })
 
-  expect without_glitches(readings, 1.0) == readings
+  expect smoothed(readings) == readings
 }

@@ -1,4 +1,5 @@
 import random
+import ./rows { log_of }
 import ./exhaustive
 import ./generated
 import ./sample { Plan }
@@ -23,14 +24,14 @@ fn expect_plain_candidates(series: Series, grid: Grid, count: Count) {
 test "the candidates and the lone dip are those of a search of every box" (seed: Int) {
   set_time_limit(120s)
   var rng = random.new(seed)
-  series = Series.of(generated.log(edit rng, 600)) else return
+  series = Series.of(log_of(generated.log(edit rng, 600))) else return
   expect_plain_candidates(series, generated.grid(edit rng, 300), [1, 2, 5, 40][rng.below(4)])
 }
 
 test "so are a sample's, with a planet that's plain, faint or missing" {
   set_time_limit(120s)
   plan = Plan { readings: 3000, nights: 20, period: 1.7, depth: each(0.0, 0.2, 2.0), drift: 0.0 }
-  series = Series.of(plan.observe()) else panic("the flux varies")
+  series = Series.of(log_of(plan.observe())) else panic("the flux varies")
   grid = Grid {
     min_period: 0.5,
     max_period: 10.0,

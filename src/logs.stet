@@ -1,6 +1,8 @@
 // Reads a brightness log. Each line has a time in days, a brightness and perhaps its uncertainty.
 must not panic
 
+import ./columns { Log }
+
 // These ranges keep the search's sums from overflowing, and no real log comes near them.
 pub type Time = F64 where -1e8 <= it <= 1e8
 type Flux = F64 where 1e-30 <= it <= 1e30
@@ -30,10 +32,10 @@ pub table Problem | message: LogLine {
 pub type BadLine { pub number: Int, pub problem: Problem }
 
 // Returns the log's readings in order of time.
-pub fn parse(log: [u8], scale: Scale) -> List<Reading> {
+pub fn parse(log: [u8], scale: Scale) -> Log {
   // Each line that has anything outside a comment becomes a reading, or the log is refused.
   claim if succeeds {
-    result.size == lines_of(log).count(line => not columns_of(line).is_empty())
+    result.size() == lines_of(log).count(line => not columns_of(line).is_empty())
   }
 
   var readings = List<Reading>(), column_count: Int? = none
@@ -51,7 +53,11 @@ pub fn parse(log: [u8], scale: Scale) -> List<Reading> {
   }
 
   readings.sort_by(reading => reading.time)
-  readings
+  Log {
+    times: Frozen.of(readings.map(reading => F64(reading.time))),
+    fluxes: Frozen.of(readings.map(reading => reading.flux)),
+    weights: Frozen.of(readings.map(reading => reading.weight)),
+  }
 }
 
 fn lines_of(log: [u8]) -> List<[u8]> {

@@ -1,24 +1,29 @@
+import ./rows { readings_of }
+
+fn readings_in(log: [u8], scale: Scale) -> List<Reading> { readings_of(parse(log, scale)) }
+
 test "columns are separated by spaces, tabs or commas" {
-  expect parse(each("1.5 2", "1.5\t 2\n", "1.5,2", " 1.5 , 2 \r\n", "1.5 2\r\n"), :flux)
+  expect readings_in(each("1.5 2", "1.5\t 2\n", "1.5,2", " 1.5 , 2 \r\n", "1.5 2\r\n"), :flux)
     == [Reading { time: 1.5, flux: 2.0 }]
 }
 
 test "comments, blank lines and a byte-order mark aren't readings" {
-  expect parse("\u{feff}# time, flux\n\n \r\n1 2 # hazy, windy\n", :flux)
+  expect readings_in("\u{feff}# time, flux\n\n \r\n1 2 # hazy, windy\n", :flux)
     == [Reading { time: 1.0, flux: 2.0 }]
-  expect parse("", :flux).is_empty()
+  expect readings_in("", :flux).is_empty()
 }
 
 test "readings are put in order of time, and ties are kept" {
-  expect parse("3 1\n-1 2\n3 3\n2 4", :flux).map(reading => reading.flux) == [2.0, 4.0, 1.0, 3.0]
+  expect readings_in("3 1\n-1 2\n3 3\n2 4", :flux).map(reading => reading.flux)
+    == [2.0, 4.0, 1.0, 3.0]
 }
 
 test "an uncertainty becomes a weight" {
-  expect parse("1 100 2", :flux) == [Reading { time: 1.0, flux: 100.0, weight: 2500.0 }]
+  expect readings_in("1 100 2", :flux) == [Reading { time: 1.0, flux: 100.0, weight: 2500.0 }]
 }
 
 test "five magnitudes more is a hundred times fainter" {
-  readings = parse("1 7 0.01\n2 12 0.01", :magnitude)
+  readings = readings_in("1 7 0.01\n2 12 0.01", :magnitude)
   expect (readings[0].flux / readings[1].flux).is_near(100.0, 1e-9)
 
   // A hundredth of a magnitude is 0.921% of the flux.
@@ -26,7 +31,7 @@ test "five magnitudes more is a hundred times fainter" {
 }
 
 fn problem_with(line: Str, scale: Scale = :flux) -> Problem? {
-  _ = parse("# a heading\n1 1\n{line}\n2 1", scale) catch e {
+  _ = readings_in("# a heading\n1 1\n{line}\n2 1", scale) catch e {
     expect e.number == 3
     return e.problem
   }
@@ -45,6 +50,6 @@ test "a damaged line is refused by its number" {
 
 test "every reading that's written is read back" (rows: List<(Time, Flux)>) {
   log = rows.map(((time, flux)) => "{time} {flux}").join("\n")
-  expect parse(log, :flux).map(reading => (reading.time, reading.flux))
+  expect readings_in(log, :flux).map(reading => (reading.time, reading.flux))
     == rows.sorted_by(row => row.0).map(((time, flux)) => (time, F64(flux)))
 }

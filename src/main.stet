@@ -30,11 +30,11 @@ Command is cli.Cli
 Search is cli.Cli { log as "LOG" }
 
 fn run_search(options: Search) -> u8 {
-  log = io.reader_or_stdin(options.log?.path()).read_all() catch e {
+  text = io.reader_or_stdin(options.log?.path()).read_all() catch e {
     return io.report(2, "transits: {e}")
   }
 
-  readings = logs.parse(log, if options.magnitudes { :magnitude } else { :flux }) catch e {
+  log = logs.parse(text, if options.magnitudes { :magnitude } else { :flux }) catch e {
     return io.report(1, "transits: line {e.number}: {e.problem.message}")
   }
 
@@ -48,7 +48,7 @@ fn run_search(options: Search) -> u8 {
     top: options.top,
   }
 
-  report = search.run(readings, request) catch e { return io.report(1, "transits: {e.message}") }
+  report = search.run(log, request) catch e { return io.report(1, "transits: {e.message}") }
   io.with_stdout(add => add(report)) catch e { return io.report(2, "transits: {e}") }
   0
 }

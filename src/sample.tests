@@ -30,5 +30,5 @@ test "the noise is as large as was asked for" {
 
 test "any plan gives a log that can be read" (plan: Plan, readings: u8) {
   log = plan.heading() + Plan { ..plan, readings }.observe().map(line).join("")
-  expect logs.parse(log, :flux).size == readings
+  expect logs.parse(log, :flux).size() == readings
 }

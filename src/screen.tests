@@ -1,4 +1,5 @@
 import random
+import ./rows { log_of }
 import ./exhaustive
 import ./generated
 import ./sample
@@ -24,21 +25,22 @@ test "no box is above its period's ceiling, or above the floor and outside the p
   seed: Int,
 ) {
   var rng = random.new(seed)
-  series = Series.of(generated.log(edit rng, 1000)) else return
+  series = Series.of(log_of(generated.log(edit rng, 1000))) else return
   expect_no_box_missed(series, Grid { ..generated.grid(edit rng, 1), count: 500 }, edit rng)
 }
 
 test "nor at a period that's longer than the log, or has wider bins than usual" {
   var rng = random.new(each(0..4))
-  series = Series.of(generated.log(edit rng, 500)) else return
+  series = Series.of(log_of(generated.log(edit rng, 500))) else return
   max_period = each(100.0, 2500.0, 1e8)
   grid = Grid { min_period: 30.0, max_period, count: 500, min_duration: 1.0, max_duration: 1.3 }
   expect_no_box_missed(series, grid, edit rng)
 }
 
 test "noise is ruled out at a long period" {
-  series = Series.of(sample.Plan { readings: 3000, nights: 30, depth: 0.0, drift: 0.0 }.observe())
-    else panic("the flux varies")
+  series = Series.of(
+    log_of(sample.Plan { readings: 3000, nights: 30, depth: 0.0, drift: 0.0 }.observe())
+  ) else panic("the flux varies")
   grid = Grid {
     min_period: 0.5,
     max_period: 15.0,

@@ -1,10 +1,10 @@
 // A whole search, from the readings to the report.
+import ./columns { Log, Span }
 import ./candidates { Candidate }
 import ./drift
 import ./events { Event }
 import ./glitches
 import ./leaders { Wanted }
-import ./logs { Reading }
 import ./report { Findings, Survey }
 import ./schedule
 import ./series { Series, Transit }
@@ -25,10 +25,10 @@ pub table Refusal | message: LogLine {
   too_short       | "the log doesn't cover --min-period twice"
 }
 
-// `readings` are in order of time.
-pub fn run(readings: [Reading], request: Request) -> Text {
-  if readings.is_empty() { fail Refusal.no_readings }
-  span = readings[readings.size - 1].time - readings[0].time
+pub fn run(take log: Log, request: Request) -> Text {
+  reading_count = log.size()
+  if reading_count == 0 { fail Refusal.no_readings }
+  span = log.times[reading_count - 1] - log.times[0]
   grid = Grid {
     min_period: request.min_period,
     max_period: request.max_period else default_max_period(span, request.min_period),
@@ -37,16 +37,16 @@ pub fn run(readings: [Reading], request: Request) -> Text {
     max_duration: request.max_duration,
   }
 
-  kept = glitches.without_glitches(readings, request.min_duration)
-  glitch_count = readings.size - kept.size
+  kept = glitches.without_glitches(log, request.min_duration)
+  glitch_count = reading_count - kept.size()
   findings = investigate(kept, grid, request)
-  report.text(Survey { reading_count: readings.size, glitch_count, span, grid }, findings)
+  report.text(Survey { reading_count, glitch_count, span, grid }, findings)
 }
 
 // Leaves out what looks like weather, searches, and looks again once it knows of a planet.
-fn investigate(readings: [Reading], grid: Grid, request: Request) -> Findings {
+fn investigate(log: Log, grid: Grid, request: Request) -> Findings {
   var weather = List<Event>()
-  while events.lone(events.without(readings, weather), request.drift_window) is some(event) {
+  while events.lone(events.without(log, weather), request.drift_window) is some(event) {
     weather.push(event)
   }
 
@@ -58,16 +58,16 @@ fn investigate(readings: [Reading], grid: Grid, request: Request) -> Findings {
     :planet_or_list(request.top)
   }
 
-  var findings = search_without(readings, edit weather, none, first_look, grid, request)
+  var findings = search_without(log, edit weather, none, first_look, grid, request)
   if findings.planet() is some(top) {
     left_out = weather
-    planet = choose_planet(top, readings, edit weather, grid, request)
-    weather = schedule.review(planet, weather, readings, request.drift_window)
+    planet = choose_planet(top, log, edit weather, grid, request)
+    weather = schedule.review(planet, weather, log, request.drift_window)
     if weather != left_out {
-      findings = search_without(readings, edit weather, planet, list, grid, request)
+      findings = search_without(log, edit weather, planet, list, grid, request)
     } else if request.drift_window is not none {
       // Its transits pulled the running median down, which cost them about a tenth of their depth.
-      findings = search_without(readings, edit weather, top, list, grid, request)
+      findings = search_without(log, edit weather, top, list, grid, request)
     }
   }
 
@@ -75,16 +75,16 @@ fn investigate(readings: [Reading], grid: Grid, request: Request) -> Findings {
 
   // A faint planet's best transit can look lone, since the others only show once they're folded.
   flares = weather.filter(event => event.kind is :flare)
-  faint = best_candidate(events.without(readings, flares), findings.lone_dips, grid, request)
+  faint = best_candidate(events.without(log, flares), findings.lone_dips, grid, request)
     else return findings
   if not faint.is_seen_twice() { return findings }
-  weather = schedule.review(faint, flares, readings, request.drift_window)
-  search_without(readings, edit weather, faint, list, grid, request)
+  weather = schedule.review(faint, flares, log, request.drift_window)
+  search_without(log, edit weather, faint, list, grid, request)
 }
 
 // Searches without the events in `weather`, and adds to them each dip that no period repeats.
 fn search_without(
-  readings: [Reading],
+  log: Log,
   edit weather: List<Event>,
   planet: Candidate?,
   wanted: Wanted,
@@ -92,16 +92,15 @@ fn search_without(
   request: Request,
 ) -> Findings {
   loop {
-    kept = events.without(readings, weather)
-    flat = flatten_without_flares(
-      copy kept,
-      request.drift_window,
-      time => planet is some(known) and known.is_in_transit(time),
-    )
+    kept = events.without(log, weather)
+    flat = flatten_without_flares(kept, request.drift_window, calm => {
+      known = planet else return columns.spans_outside(calm.size(), [])
+      columns.spans_where(calm.size(), i => not known.is_in_transit(calm.times[i]))
+    })
 
     // Whatever isn't named is counted, so nothing goes in silence.
     lone_dips = weather.filter(event => event.kind is :dip)
-    flare_count = events.without(readings, lone_dips).size - flat.size
+    flare_count = columns.count(events.spans_without(log, lone_dips)) - flat.size()
     series = Series.of(flat) else return Findings { lone_dips, flare_count }
     peaks = leaders.peaks(series, grid, wanted)
     dip = candidates.lone_dip(series, grid, peaks) else return Findings {
@@ -115,8 +114,8 @@ fn search_without(
 }
 
 // A transit's own times are rounded, so this looks up those of its readings.
-fn as_cloud(dip: Transit, depth: F64, readings: [Reading]) -> Event {
-  times = readings.map(reading => reading.time).filter(time => dip.spans(time))
+fn as_cloud(dip: Transit, depth: F64, log: Log) -> Event {
+  times = log.times.value.filter(time => dip.spans(time))
   Event { kind: :dip, start: times[0], end: times[times.size - 1], depth }
 }
 
@@ -125,12 +124,12 @@ fn as_cloud(dip: Transit, depth: F64, readings: [Reading]) -> Event {
 // wrong depth for the planet that then shows.
 fn choose_planet(
   top: Candidate,
-  readings: [Reading],
+  log: Log,
   edit weather: List<Event>,
   grid: Grid,
   request: Request,
 ) -> Candidate {
-  kept = events.without(readings, weather)
+  kept = events.without(log, weather)
   for mainstay in top.mainstays() {
     suspect = as_cloud(mainstay, top.depth_of(mainstay), kept)
     rival = best_candidate(events.without(kept, [suspect]), [], grid, request) else continue
@@ -147,17 +146,12 @@ fn choose_planet(
 }
 
 // Searches just once. Returns none if nothing is convincing, or if one dip outscores all that is.
-fn best_candidate(
-  readings: [Reading],
-  known_dips: [Event],
-  grid: Grid,
-  request: Request,
-) -> Candidate? {
+fn best_candidate(log: Log, known_dips: [Event], grid: Grid, request: Request) -> Candidate? {
   series = try Series.of(
     flatten_without_flares(
-      readings,
+      log,
       request.drift_window,
-      time => known_dips.any(dip => dip.spans(time)),
+      calm => events.spans_without(calm, known_dips),
     )
   )
   peaks = leaders.peaks(series, grid, :planet)
@@ -166,32 +160,25 @@ fn best_candidate(
 }
 
 // A flare pulls the running median up, which can hide part of it, so this repeats until none is
-// left.
+// left. The drift is measured from the readings that `trusted` returns.
 fn flatten_without_flares(
-  take readings: List<Reading>,
+  take log: Log,
   drift_window: Days?,
-  is_in_transit: fn(F64) -> Bool,
-) -> List<Reading> {
+  trusted: fn(Log) -> List<Span>,
+) -> Log {
   loop {
-    flat = flatten(readings, drift_window, is_in_transit)
-    level = glitches.flare_level(flat)
-    var calm = List<Reading>()
-    for i, reading in readings {
-      if flat[i].flux <= level { calm.push(reading) }
+    flat = if drift_window is some(window) {
+      drift.flattened(log, window, trusted(log))
+    } else {
+      log
     }
 
-    if calm.size == readings.size { return flat }
-    readings = calm
+    fluxes = flat.fluxes.value[..]
+    level = glitches.flare_level(fluxes)
+    calm = columns.spans_where(fluxes.size, i => fluxes[i] <= level)
+    if columns.count(calm) == log.size() { return flat }
+    log = log.only(calm)
   }
-}
-
-fn flatten(
-  readings: [Reading],
-  drift_window: Days?,
-  is_in_transit: fn(F64) -> Bool,
-) -> List<Reading> {
-  window = drift_window else return copy readings
-  drift.flattened(readings, window, is_in_transit)
 }
 
 // This is the longest period that the log covers twice at every phase.

@@ -1,4 +1,6 @@
 import random
+import ./logs { Reading }
+import ./rows { log_of }
 import ./sample { Plan }
 
 const usual = Request {
@@ -20,7 +22,7 @@ const small_grid = Grid {
 }
 
 fn top_candidate(plan: Plan, request: Request = usual) -> Candidate {
-  investigate(plan.observe(), small_grid, request).candidates[0]
+  investigate(log_of(plan.observe()), small_grid, request).candidates[0]
 }
 
 test "removing the drift doesn't make a transit shallower" {
@@ -108,7 +110,7 @@ fn log_with_event(depth: F64, factor: F64, count: Int) -> List<Reading> {
 test "a cloud is set aside, and neither hides a planet nor passes for one" {
   depth = each(0.0, 1.0)
   readings = log_with_event(depth, each(0.5, 0.9), each(30, 140))
-  findings = investigate(readings, small_grid, usual)
+  findings = investigate(log_of(readings), small_grid, usual)
   expect findings.lone_dips.any(dip => dip.spans(readings[1515].time))
   expect_only_the_planet(findings, depth)
 }
@@ -116,7 +118,7 @@ test "a cloud is set aside, and neither hides a planet nor passes for one" {
 test "a flare is left out, and neither hides a planet nor makes the rest look like one" {
   depth = each(0.0, 1.0)
   count = each(30, 140)
-  findings = investigate(log_with_event(depth, each(1.1, 1.5), count), small_grid, usual)
+  findings = investigate(log_of(log_with_event(depth, each(1.1, 1.5), count)), small_grid, usual)
   expect findings.flare_count == count
   expect_only_the_planet(findings, depth)
 }

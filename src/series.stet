@@ -1,8 +1,8 @@
 // The readings in the whole-number form that's quick to fold, and the way back to real units.
 import math
 import cpu/simd512
+import ./columns { Log }
 import ./boxes { Dip }
-import ./logs { Reading }
 import ./tallies { Tally }
 import ./timeline { Tick, Timeline, lookahead, ticks_per_day }
 import ./trials { Trial, phase_per_tick }
@@ -33,48 +33,79 @@ pub type Series {
 }
 
 // Returns none if the brightness never changes, since there's then no noise to score against.
-pub fn Series.of(readings: [Reading]) -> Series? {
-  require readings.size < tally_budget
+pub simd fn Series.of(log: Log) -> Series? {
+  require log.size() < tally_budget
 
-  first = try readings.first()
+  simd512.enable()
+  (times, fluxes, weights) =
+    (log.times.value[..], log.fluxes.value[..log.size()], log.weights.value[..log.size()])
+  first_time = try times.first()
 
   // Rounding up gives every reading some weight, so no bin has dimming without it.
-  weight_scale = F64(tally_budget) / math.sum_of(readings, reading => reading.weight)
-  weights = readings.map(reading => (reading.weight * weight_scale).ceil())
-  total_weight = math.sum(weights)
+  weight_scale = F64(tally_budget) / math.sum(weights)
+  total_weight = math.sum_of(weights, weight => (weight * weight_scale).ceil())
 
   // Subtracting one flux first makes a constant log's dimmings exactly 0.
-  drops = readings.map(reading => first.flux - reading.flux)
-  mean_drop = math.dot(weights, drops) / total_weight
-  dimmings = drops.map(drop => drop - mean_drop)
-  total_size = math.sum_of_pairs(weights, dimmings, (weight, dimming) => weight * dimming.abs())
+  first_flux = fluxes[0]
+  mean_drop = weighted_sum(
+    weights,
+    weight_scale,
+    fluxes,
+    (weight, flux) => weight * (first_flux - flux),
+  ) / total_weight
+  total_size = weighted_sum(
+    weights,
+    weight_scale,
+    fluxes,
+    (weight, flux) => weight * (first_flux - flux - mean_drop).abs(),
+  )
   if total_size == 0.0 { return none }
   dimming_scale = F64(tally_budget) / total_size
 
-  // Each rounding error is carried to the next reading, so that the dimmings add up to exactly 0.
-  var totals: List<Tally> = [Tally.empty()], exact_total = 0.0, weight_so_far = 0
-  for i in 0..readings.size {
-    exact_total += weights[i] * dimmings[i] * dimming_scale
-    weight_so_far += nearest(weights[i])
-    totals.push(
-      Tally(i32(weight_so_far), if i == readings.size - 1 { 0 } else { i32(nearest(exact_total)) })
-    )
+  // It's the running total that's rounded, so that the dimmings add up to exactly 0.
+  var totals = List<Tally>(), exact_total = 0.0, weight_so_far = 0
+  totals.reserve_exact(times.size + 1)
+  totals.push(Tally.empty())
+  for i in 0..times.size - 1 {
+    weight = (weights[i] * weight_scale).ceil()
+    exact_total += weight * (first_flux - fluxes[i] - mean_drop) * dimming_scale
+    weight_so_far += weight.to_int() else panic("a weight is finite")
+    totals.push(Tally(i32(weight_so_far), i32(nearest(exact_total))))
   }
 
+  totals.push(Tally(i32(nearest(total_weight)), 0))
+
   // The noise is the readings' own scatter, so uncertainties only matter relative to each other.
-  squares = math.sum_of_pairs(weights, dimmings, (weight, dimming) => weight * dimming * dimming)
-  variance = squares / F64(readings.size)
+  squares = weighted_sum(weights, weight_scale, fluxes, (weight, flux) => {
+    dimming = first_flux - flux - mean_drop
+    weight * dimming * dimming
+  })
+
+  variance = squares / F64(times.size)
+  var ticks = List<Tick>()
+  ticks.reserve_exact(times.size + lookahead)
+  for time in times { ticks.push(nearest((time - first_time) * ticks_per_day)) }
   Series {
-    timeline: Timeline.of(
-      readings.map(reading => Tick(nearest((reading.time - first.time) * ticks_per_day)))
-    ),
+    timeline: Timeline.of(ticks),
     totals,
-    first_time: first.time,
+    first_time,
     total_weight: i32(nearest(total_weight)),
-    mean_flux: first.flux - mean_drop,
+    mean_flux: first_flux - mean_drop,
     dimming_scale,
     score_per_root_power: (total_weight / variance).sqrt() / dimming_scale,
   }
+}
+
+// Adds up `term` of each reading's flux and its weight as a whole number.
+inline fn weighted_sum(
+  weights: [F64],
+  scale: F64,
+  fluxes: [F64],
+  term: fn(F64, F64) -> F64,
+) -> F64 {
+  require weights.size == fluxes.size
+
+  math.sum_of_pairs(weights, fluxes, (weight, flux) => term((weight * scale).ceil(), flux))
 }
 
 // Returns the depth of a box that has this power, divided by the standard error of that depth.
@@ -203,6 +234,6 @@ fn middle_phase(trial: Trial, dip: Dip) -> F64 {
   (F64(dip.start) + F64(dip.width) / 2.0) / F64(trial.bin_count())
 }
 
-fn nearest(x: F64) -> Int {
+inline fn nearest(x: F64) -> Int {
   x.round().to_int() else panic("the log's ranges keep this finite")
 }

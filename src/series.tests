@@ -1,4 +1,5 @@
 import random
+import ./rows { log_of }
 import ./exhaustive
 import ./generated
 
@@ -32,7 +33,7 @@ fn any_trial(edit rng: random.Rng) -> Trial {
 
 test "any run of bins has what folding a reading at a time gives" (seed: Int) {
   var rng = random.new(seed)
-  series = Series.of(generated.log(edit rng, 500)) else return
+  series = Series.of(log_of(generated.log(edit rng, 500))) else return
   trial = any_trial(edit rng)
   start = rng.below(trial.bin_count())
   var bins = List.filled(rng.between(1, 2 * trial.bin_count()), Tally(1, 1))
@@ -43,7 +44,7 @@ test "any run of bins has what folding a reading at a time gives" (seed: Int) {
 
 test "a box's transits are what looking at each reading gives" (seed: Int) {
   var rng = random.new(seed)
-  series = Series.of(generated.log(edit rng, 500)) else return
+  series = Series.of(log_of(generated.log(edit rng, 500))) else return
   trial = any_trial(edit rng)
   dip = Dip {
     start: rng.below(trial.bin_count()),

@@ -1,4 +1,5 @@
 import random
+import ./rows { log_of }
 import ./exhaustive
 import ./generated
 import ./sample { Plan }
@@ -22,7 +23,7 @@ fn expect_no_box_missed(series: Series, sketch: Sketch, batch: [Trial]) {
 
 test "no box is above the floor and outside the patches" (seed: Int) {
   var rng = random.new(seed)
-  series = Series.of(generated.log(edit rng, 2000)) else return
+  series = Series.of(log_of(generated.log(edit rng, 2000))) else return
   grid = Grid { ..generated.grid(edit rng, 1), count: 100 }
   sketch = Sketch.of(series, grid) else return
   some_trials = [0, 1, rng.below(100), 99].map(index => grid.trial(index))
@@ -35,7 +36,7 @@ test "no box is above the floor and outside the patches" (seed: Int) {
 
 test "in a sample, only the planet's transits pass a floor that's just below them" {
   plan = Plan { readings: 5000, nights: 30, period: 1.3, drift: 0.0 }
-  series = Series.of(plan.observe()) else panic("the flux varies")
+  series = Series.of(log_of(plan.observe())) else panic("the flux varies")
   grid = Grid {
     min_period: 1.3,
     max_period: 1.33,

@@ -1,4 +1,5 @@
 import random
+import ./rows { log_of }
 import ./logs { Reading }
 import ./plain
 import ./sample
@@ -20,7 +21,7 @@ fn plain_score(readings: [Reading], trial: Trial, start: Int, width: Int) -> F64
 }
 
 fn expect_plain_scores(readings: [Reading], grid: Grid) {
-  series = Series.of(readings) else panic("the flux varies")
+  series = Series.of(log_of(readings)) else panic("the flux varies")
   peaks = Spectrum.of(series, grid).peaks(List.filled_by(grid.count, i => i), 0.0)
   for index in 0..grid.count {
     found = peaks.first_where(peak => peak.index == index)?.dip
@@ -81,5 +82,5 @@ test "scores agree with direct sums for twenty thousand readings" {
 
 test "a log whose brightness never changes has nothing to score" {
   readings = List.filled_by(each(0, 1, 7), i => Reading { time: F64(i), flux: 0.1, weight: 0.3 })
-  expect Series.of(readings) is none
+  expect Series.of(log_of(readings)) is none
 }

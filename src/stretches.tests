@@ -1,10 +1,11 @@
 import random
+import ./rows { log_of }
 import ./generated
 import ./timeline { ticks_per_day }
 
 test "no stretch has more fit or weight than is found for its start and length" (seed: Int) {
   var rng = random.new(seed)
-  series = Series.of(generated.log(edit rng, 1000)) else return
+  series = Series.of(log_of(generated.log(edit rng, 1000))) else return
   size = (ticks_per_day * 0.002 * 100.0.pow(rng.float())).to_int() else panic("it's finite")
   shortest = rng.between(2, 9)
   kind = Lengths { shortest, longest: shortest + rng.below(9), scale: 1 << rng.below(3) }

@@ -1,5 +1,6 @@
 // Searches logs that have one cloud or flare in them, and reads the report as its user would.
 import random
+import ./rows { log_of, readings_of }
 import ./glitches
 import ./logs { Reading }
 import ./sample { Plan }
@@ -26,7 +27,7 @@ fn number(word: Str) -> F64 {
 
 fn report_on(readings: [Reading], request: Request = usual) -> Report {
   var report = Report {}
-  printed = search.run(readings, request)
+  printed = search.run(log_of(readings), request)
   for line in printed.lines() {
     match line.words().list() {
       ["Left", "out", count, "wild", _] => report.wild_count = number(count)
@@ -93,7 +94,7 @@ fn expect_cloud_named(report: Report, cloud: Weather, readings: [Reading]) {
   expect report.dips.all(((start, end)) => night_of(start) == night and night_of(end) == night)
 
   // The tip of a deep, sharp cloud is a spike, and is counted as wild.
-  smooth = glitches.without_glitches(cloud.over(readings), usual.min_duration)
+  smooth = readings_of(glitches.without_glitches(log_of(cloud.over(readings)), usual.min_duration))
   expect report.wild_count == F64(readings.size - smooth.size)
 
   dimmed = smooth.filter(reading => cloud.change_at(reading.time) < -0.02)

@@ -1,0 +1,19 @@
+// Most tests write a log as a list of readings.
+import ./columns { Log }
+import ./logs { Reading }
+
+pub fn log_of(readings: [Reading]) -> Log {
+  Log {
+    times: Frozen.of(readings.map(reading => F64(reading.time))),
+    fluxes: Frozen.of(readings.map(reading => reading.flux)),
+    weights: Frozen.of(readings.map(reading => reading.weight)),
+  }
+}
+
+pub fn readings_of(log: Log) -> List<Reading> {
+  List.filled_by(log.size(), i => Reading {
+    time: log.times[i],
+    flux: log.fluxes[i],
+    weight: log.weights[i],
+  })
+}
