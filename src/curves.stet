@@ -1,6 +1,6 @@
 // Measures stretches of a log in order of time, with no folding.
-import sorted
 import ./columns { Column, Log }
+import ./ranks
 
 // A longer gap than this, in days, ends a night.
 const max_gap = 4.0 / 24.0
@@ -34,7 +34,7 @@ pub fn Curve.of(log: Log) -> Curve {
 
   (times, fluxes, weights) =
     (log.times.value[..], log.fluxes.value[..log.size()], log.weights.value[..log.size()])
-  median = (sorted.quantiles(fluxes, [0.5]) else panic("no flux is NaN"))[0]
+  median = ranks.median(fluxes)
   var total = Sums {}, totals = List<Sums>(), nights = List<Stretch>(), dusk = 0
   totals.reserve_exact(times.size + 1)
   totals.push(total)

@@ -1,8 +1,8 @@
 // Removes slow changes in the star's brightness, which would otherwise drown a transit.
 import math
-import sorted
 import cpu/simd512
 import ./columns { Log, Span }
+import ./ranks
 import ./trials { Days }
 
 const knots_per_window = 8.0
@@ -97,10 +97,6 @@ fn windows_of(times: [F64], window: Days) -> List<Window> {
 fn running_median(fluxes: [F64], windows: [Window]) -> List<Knot> {
   windows.map(window => Knot {
     time: window.time,
-    flux: median(fluxes[window.span.from..window.span.to]),
+    flux: ranks.median(fluxes[window.span.from..window.span.to]),
   })
-}
-
-fn median(xs: [F64]) -> F64 {
-  (sorted.quantiles(xs, [0.5]) else panic("a window has readings, and none is NaN"))[0]
 }

@@ -1,7 +1,7 @@
 // Finds wild readings, such as cosmic rays and flares, which can outweigh a whole planet.
-import sorted
 import cpu/simd512
 import ./columns { Log }
+import ./ranks
 import ./trials { Hours }
 
 // A glitch is this many times further from its neighbors than readings usually are from each other,
@@ -20,14 +20,9 @@ pub fn without_glitches(take log: Log, min_duration: Hours) -> Log {
   sizes.retain(size => not size.is_nan())
 
   // If most neighbors are equal, as in a coarsely rounded log, there's nothing to judge a jump by.
-  if sorted.quantiles(sizes, [0.5]) is some([usual]) and usual > 0.0 {
-    limit = min_jump * usual
-    return log.only(
-      columns.spans_where(log.size(), i => not is_glitch(steps[i], steps[i + 1], limit))
-    )
-  }
-
-  log
+  limit = if sizes.is_empty() { 0.0 } else { min_jump * ranks.median(sizes) }
+  if limit == 0.0 { return log }
+  log.only(columns.spans_where(log.size(), i => not is_glitch(steps[i], steps[i + 1], limit)))
 }
 
 // Item i is the change from reading i - 1 to reading i, or NaN if they aren't neighbors.
@@ -54,9 +49,7 @@ inline fn is_glitch(step_in: F64, step_out: F64, limit: F64) -> Bool {
 // Returns the flux above which a reading is too bright to be noise. Left in, such readings make the
 // rest of the log look like a dip. `fluxes` have no drift.
 pub fn flare_level(fluxes: [F64]) -> F64 {
-  if sorted.quantiles(fluxes, [0.5, 0.75]) is some([median, upper]) and upper > median {
-    median + min_flare_height * (upper - median)
-  } else {
-    F64.infinity()
-  }
+  if fluxes.is_empty() { return F64.infinity() }
+  (median, upper) = (ranks.median(fluxes), ranks.quantile(fluxes, 0.75))
+  if upper > median { median + min_flare_height * (upper - median) } else { F64.infinity() }
 }

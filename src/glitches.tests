@@ -1,4 +1,5 @@
 import random
+import sorted
 import ./logs { Reading }
 import ./rows { log_of, readings_of }
 import ./generated
