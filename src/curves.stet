@@ -1,4 +1,5 @@
 // Measures stretches of a log in order of time, with no folding.
+import parallel
 import ./columns { Column, Log }
 import ./ranks
 
@@ -55,7 +56,7 @@ pub fn Curve.of(log: Log) -> Curve {
 
 pub fn Curve.whole(self, kind: Kind) -> Stretch { Stretch { from: 0, to: @times.size, kind } }
 
-fn Curve.sums(self, stretch: Stretch) -> Sums {
+inline fn Curve.sums(self, stretch: Stretch) -> Sums {
   (before, through) = (@totals[stretch.from], @totals[stretch.to])
   Sums {
     weight: through.weight - before.weight,
@@ -81,38 +82,76 @@ pub fn Curve.noise_outside(self, stretch: Stretch) -> F64 {
   (@squares_outside(stretch) / F64(@times.size - (stretch.to - stretch.from))).sqrt()
 }
 
-fn Curve.stronger(self, best: Stretch, other: Stretch) -> Stretch {
-  if @strength(other) > @strength(best) and @length(other) <= max_length { other } else { best }
+// A strength to reach. Most stretches can be seen to fall short of it without a root or a division.
+data Mark { strength: F64, signed_square: F64 }
+
+inline fn Mark.of(strength: F64) -> Mark {
+  // Outside this range, the products in `falls_short` could overflow or lose their precision.
+  square = strength * strength
+  if not 1e-120 < square < 1e120 { return Mark { strength, signed_square: -F64.infinity() } }
+  Mark { strength, signed_square: strength * strength.abs() - 1e-9 * square }
+}
+
+// If this is false, the stretch may still fall short.
+inline fn Curve.falls_short(self, stretch: Stretch, mark: Mark) -> Bool {
+  sums = @sums(stretch)
+  sums.dimming * sums.dimming.abs() < mark.signed_square * sums.weight
+}
+
+// The strongest stretch so far.
+data Leader { stretch: Stretch, mark: Mark }
+
+inline fn Curve.leader(self, stretch: Stretch) -> Leader {
+  Leader { stretch, mark: Mark.of(@strength(stretch)) }
+}
+
+inline fn Curve.challenge(self, edit leader: Leader, other: Stretch) {
+  if @falls_short(other, leader.mark) { return }
+  challenger = @leader(other)
+  if challenger.mark.strength > leader.mark.strength and @length(other) <= max_length {
+    leader = challenger
+  }
 }
 
 // Returns the strongest stretch in `range` that's within one night. One that ran on into the next
 // could join two transits into one dip.
 pub fn Curve.strongest(self, range: Stretch) -> Stretch {
-  var best = Stretch { ..range, to: range.from + 1 }
-  for night in @nights {
-    part = Stretch { ..range, from: max(night.from, range.from), to: min(night.to, range.to) }
-    if part.from < part.to { best = @stronger(best, @strongest_in_night(part)) }
+  parts = @nights
+    .map(night => Stretch {
+      ..range,
+      from: max(night.from, range.from),
+      to: min(night.to, range.to),
+    })
+    .filter(part => part.from < part.to)
+  var best = @leader(Stretch { ..range, to: range.from + 1 })
+  for found in parallel.map(parts, part => @strongest_in_night(part)) {
+    @challenge(edit best, found)
   }
 
-  best
+  best.stretch
 }
 
 // Tries sizes and places in coarse steps, and then moves each end to the best reading.
 fn Curve.strongest_in_night(self, night: Stretch) -> Stretch {
-  var best = Stretch { ..night, to: night.from + 1 }, size = 1
+  require 0 <= night.from < night.to < @totals.size
+
+  var best = @leader(Stretch { ..night, to: night.from + 1 }), size = 1
   while size <= night.to - night.from {
+    step = size.ceil_div(4)
     var from = night.from
     while from + size <= night.to {
-      best = @stronger(best, Stretch { ..night, from, to: from + size })
-      from += size.ceil_div(4)
+      @challenge(edit best, Stretch { ..night, from, to: from + size })
+      from += step
     }
 
     size += size.ceil_div(2)
   }
 
-  for from in night.from..best.to { best = @stronger(best, Stretch { ..best, from }) }
-  for to in best.from + 1..=night.to { best = @stronger(best, Stretch { ..best, to }) }
-  best
+  end = best.stretch.to
+  for from in night.from..end { @challenge(edit best, Stretch { ..night, from, to: end }) }
+  start = best.stretch.from
+  for to in start + 1..=night.to { @challenge(edit best, Stretch { ..night, from: start, to }) }
+  best.stretch
 }
 
 // Adds the edges where a stretch fades in and out, as far as the ends of its night.
@@ -141,13 +180,24 @@ pub fn Curve.widened(self, core: Stretch) -> Stretch {
   wide
 }
 
-// Tries every stretch that `length` days can hold, including those that a gap cuts short.
-pub fn Curve.any_stretch(self, kind: Kind, length: F64, is_wanted: fn(Stretch) -> Bool) -> Bool {
-  var from = 0, to = 0
-  for i, time in @times.value {
-    while time - @times[from] > length { from += 1 }
-    while to < @times.size and @times[to] - time <= length { to += 1 }
-    if is_wanted(Stretch { from, to: i + 1, kind }) or is_wanted(Stretch { from: i, to, kind }) {
+// Tries every stretch that `length` days can hold, including those that a gap cuts short, and that
+// has at least `min_strength`.
+pub fn Curve.any_stretch(
+  self,
+  kind: Kind,
+  length: F64,
+  min_strength: F64,
+  is_wanted: fn(Stretch) -> Bool,
+) -> Bool {
+  times = @times.value[..]
+  mark = Mark.of(min_strength)
+  var from: Size = 0, to: Size = 0
+  for i, time in times {
+    while time - times[from] > length { from += 1 }
+    while to < times.size and times[to] - time <= length { to += 1 }
+    (before, after) = (Stretch { from, to: i + 1, kind }, Stretch { from: i, to, kind })
+    if @falls_short(before, mark) and @falls_short(after, mark) { continue }
+    if [before, after].any(stretch => @strength(stretch) >= min_strength and is_wanted(stretch)) {
       return true
     }
   }

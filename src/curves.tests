@@ -1,3 +1,5 @@
+import random
+import ./generated
 import ./logs { Reading }
 import ./rows { log_of }
 
@@ -33,4 +35,71 @@ test "widening adds fading edges, and stops at a sharp edge or the end of the ni
   expect curve("011299992100").widened(core) == Stretch { from: 1, to: 10 }
   expect curve("000099990000").widened(core) == core
   expect curve("222 299992 222").widened(core) == Stretch { from: 3, to: 9 }
+}
+
+// The plain version works out the strength of every stretch that it tries.
+fn Curve.plain_stronger(self, best: Stretch, other: Stretch) -> Stretch {
+  if @strength(other) > @strength(best) and @length(other) <= max_length { other } else { best }
+}
+
+fn Curve.plain_strongest(self, range: Stretch) -> Stretch {
+  var best = Stretch { ..range, to: range.from + 1 }
+  for night in @nights {
+    part = Stretch { ..range, from: max(night.from, range.from), to: min(night.to, range.to) }
+    if part.from < part.to {
+      best = @plain_stronger(best, @plain_strongest_in_night(part))
+    }
+  }
+
+  best
+}
+
+fn Curve.plain_strongest_in_night(self, night: Stretch) -> Stretch {
+  var best = Stretch { ..night, to: night.from + 1 }, size = 1
+  while size <= night.to - night.from {
+    var from = night.from
+    while from + size <= night.to {
+      best = @plain_stronger(best, Stretch { ..night, from, to: from + size })
+      from += size.ceil_div(4)
+    }
+
+    size += size.ceil_div(2)
+  }
+
+  for from in night.from..best.to { best = @plain_stronger(best, Stretch { ..best, from }) }
+  for to in best.from + 1..=night.to { best = @plain_stronger(best, Stretch { ..best, to }) }
+  best
+}
+
+// Some logs have a few fluxes and weights from the ends of their ranges.
+fn any_curve(edit rng: random.Rng) -> Curve {
+  var readings = generated.log(edit rng, 500)
+  for _ in 0..[0, 0, 3][rng.below(3)] {
+    edit reading = readings[rng.below(readings.size)]
+    reading.flux = 10.0.powi(rng.between(-60, 60))
+    reading.weight = 10.0.powi(rng.between(-120, 120))
+  }
+
+  Curve.of(log_of(readings))
+}
+
+test "the strongest stretch is the plain version's" (seed: Int, kind: Kind) {
+  var rng = random.new(seed)
+  found = any_curve(edit rng)
+  from = rng.below(found.times.size)
+  for range in [
+    found.whole(kind),
+    Stretch { from, to: rng.between(from + 1, found.times.size), kind },
+  ] {
+    expect found.strongest(range) == found.plain_strongest(range)
+  }
+}
+
+test "no stretch falls short of its own strength" (seed: Int, kind: Kind) {
+  var rng = random.new(seed)
+  found = any_curve(edit rng)
+  for from in 0..found.times.size {
+    stretch = Stretch { from, to: rng.between(from + 1, found.times.size), kind }
+    expect not found.falls_short(stretch, Mark.of(found.strength(stretch)))
+  }
 }

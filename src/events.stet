@@ -1,4 +1,5 @@
 // Finds a cloud or a flare: a stretch of the log that stands out, and that no other is like.
+import parallel
 import ./columns { Log, Span }
 import ./curves { Curve, Kind, Stretch }
 import ./drift
@@ -40,12 +41,13 @@ pub fn spans_without(log: Log, events: [Event]) -> List<Span> {
 // Returns the log's strongest event, unless it's too weak to matter or has a twin.
 pub fn lone(log: Log, drift_window: Days?) -> Event? {
   if log.size() <= min_other_readings { return none }
-  usual = curve_of(log, drift_window)
 
   // Where a window has only a night or two in it, the running median follows an event, and the good
   // readings look odd instead. A wider window sees through that, but not through steep drift.
-  wide = curve_of(log, drift_window.map(days => Days(min(days * wide_windows, 1e8))))
-  for suspect in suspects_in(wide) + suspects_in(usual) {
+  wide_window = drift_window.map(days => Days(min(days * wide_windows, 1e8)))
+  ((usual, usual_suspects), (wide, wide_suspects)) =
+    parallel.both_complete(() => look_over(log, drift_window), () => look_over(log, wide_window))
+  for suspect in wide_suspects + usual_suspects {
     sighting = inspect(log, drift_window, usual, suspect) else continue
 
     // Where the median followed a long transit, the rest of that night only looks bright.
@@ -80,6 +82,12 @@ pub fn Event.measured_in(
 fn curve_of(log: Log, drift_window: Days?, masked: [Span] = []) -> Curve {
   window = drift_window else return Curve.of(log)
   Curve.of(drift.flattened(log, window, columns.spans_outside(log.size(), masked)))
+}
+
+fn look_over(log: Log, drift_window: Days?) -> (Curve, List<Stretch>) {
+  curve = curve_of(log, drift_window)
+  suspects = suspects_in(curve)
+  (curve, suspects)
 }
 
 // Returns the strongest dip and the strongest flare, with the stronger first.
@@ -137,11 +145,10 @@ fn Sighting.has_twin_in(
   is_doubtful: fn(F64) -> Bool,
 ) -> Bool {
   event = @event()
-  curve.any_stretch(@core.kind, @curve.length(@core), other => {
+  curve.any_stretch(@core.kind, @curve.length(@core), min_strength, other => {
     (start, end) = (curve.times[other.from], curve.times[other.to - 1])
     gap = max(event.start - end, start - event.end)
-    curve.strength(other) >= min_strength
-      and gap > min_twin_gap
+    gap > min_twin_gap
       and are_alike(curve.depth(other), event.depth)
       and not [start, (start + end) / 2.0, end].any(is_doubtful)
   })
