@@ -1,4 +1,5 @@
-import ./rows { readings_of }
+import random
+import ./rows { parse, readings_of }
 
 fn readings_in(log: [u8], scale: Scale) -> List<Reading> { readings_of(parse(log, scale)) }
 
@@ -52,4 +53,83 @@ test "every reading that's written is read back" (rows: List<(Time, Flux)>) {
   log = rows.map(((time, flux)) => "{time} {flux}").join("\n")
   expect readings_in(log, :flux).map(reading => (reading.time, reading.flux))
     == rows.sorted_by(row => row.0).map(((time, flux)) => (time, F64(flux)))
+}
+
+type Outcome = good(List<Reading>) | bad(Int, Problem)
+
+// The plain version has the whole log at once, and splits every line into columns.
+fn plain_outcome(log: [u8], scale: Scale) -> Outcome {
+  var readings = List<Reading>(), column_count: Int? = none
+  for index, line in (log.strip_prefix(byte_order_mark) else log).split('\n').list() {
+    columns = columns_of(line)
+    if columns.is_empty() { continue }
+    row = parse_row(columns, scale) catch problem { return :bad(index + 1, problem) }
+    if column_count is some(count) and count != columns.size {
+      return :bad(index + 1, :mixed_columns)
+    }
+
+    column_count = columns.size
+    readings.push(row.reading)
+  }
+
+  :good(readings.sorted_by(reading => reading.time))
+}
+
+const odd_bits: List<Text> = [
+  "",
+  " ",
+  "\t",
+  ",",
+  "\r",
+  "\n",
+  "#",
+  "-",
+  "+",
+  ".",
+  "0",
+  "e3",
+  "x",
+  "\u{feff}",
+  "99999999999999999999",
+]
+
+// Returns lines that are alike, but for a few odd bytes put in anywhere.
+fn any_log(edit rng: random.Rng) -> List<u8> {
+  separator = [" ", "  ", "\t", ",", ", "][rng.below(5)]
+  ending = ["\n", "\r\n"][rng.below(2)]
+  column_count = rng.between(2, 3)
+  var log = List<u8>()
+  for _ in 0..rng.below(6) {
+    var columns: List<Text> = [(1e4 * rng.normal()).to_fixed(rng.below(18))]
+    for _ in 1..column_count {
+      columns.push((1.0 + 40.0 * rng.float()).to_fixed(rng.below(20)))
+    }
+
+    log.extend(columns.join(separator) + ending)
+  }
+
+  for _ in 0..rng.below(3) {
+    at = if rng.chance(0.2) { 0 } else { rng.below(log.size + 1) }
+    log.replace_range(
+      at,
+      min(at + rng.below(2), log.size),
+      copy odd_bits[rng.below(odd_bits.size)].bytes,
+    )
+  }
+
+  log
+}
+
+test "a log that comes in any pieces is read as the plain version reads it" (
+  seed: Int,
+  scale: Scale,
+) {
+  var rng = random.new(seed)
+  for _ in 0..20 {
+    log = any_log(edit rng)
+    var parser = Parser.new(scale, log.size)
+    for piece in log.chunks(1 + rng.below(log.size + 1)) { parser.add(piece) }
+    outcome: Outcome = :good(readings_of(parser.finish())) catch e { :bad(e.number, e.problem) }
+    expect outcome == plain_outcome(log, scale)
+  }
 }

@@ -29,12 +29,21 @@ data Search {
 Command is cli.Cli
 Search is cli.Cli { log as "LOG" }
 
-fn run_search(options: Search) -> u8 {
-  text = io.reader_or_stdin(options.log?.path()).read_all() catch e {
-    return io.report(2, "transits: {e}")
+// This reads to the end even after a bad line, as whatever is writing the log expects.
+fn read_log(options: Search) -> logs.Parser {
+  var input = io.reader_or_stdin(options.log?.path())
+  var parser = logs.Parser.new(if options.magnitudes { :magnitude } else { :flux }, input.size())
+  while input.fill(1) > 0 {
+    parser.add(input.buffered())
+    input.skip(input.buffered().size)
   }
 
-  log = logs.parse(text, if options.magnitudes { :magnitude } else { :flux }) catch e {
+  parser
+}
+
+fn run_search(options: Search) -> u8 {
+  parser = read_log(options) catch e { return io.report(2, "transits: {e}") }
+  log = parser.finish() catch e {
     return io.report(1, "transits: line {e.number}: {e.problem.message}")
   }
 

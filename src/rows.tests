@@ -1,6 +1,6 @@
 // Most tests write a log as a list of readings.
 import ./columns { Log }
-import ./logs { Reading }
+import ./logs { Parser, Reading, Scale }
 
 pub fn log_of(readings: [Reading]) -> Log {
   Log {
@@ -16,4 +16,10 @@ pub fn readings_of(log: Log) -> List<Reading> {
     flux: log.fluxes[i],
     weight: log.weights[i],
   })
+}
+
+pub fn parse(text: [u8], scale: Scale) -> Log {
+  var parser = Parser.new(scale)
+  parser.add(text)
+  parser.finish()
 }

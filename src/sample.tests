@@ -1,3 +1,5 @@
+import ./rows
+
 test "the log has as many readings as were asked for, in order" (readings: u8, nights: u8) {
   times = Plan { readings, nights: Int(nights) + 1 }.observe().map(reading => reading.time)
   expect times.size == readings
@@ -30,5 +32,5 @@ test "the noise is as large as was asked for" {
 
 test "any plan gives a log that can be read" (plan: Plan, readings: u8) {
   log = plan.heading() + Plan { ..plan, readings }.observe().map(line).join("")
-  expect logs.parse(log, :flux).size() == readings
+  expect rows.parse(log, :flux).size() == readings
 }

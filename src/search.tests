@@ -1,6 +1,6 @@
 import random
 import ./logs { Reading }
-import ./rows { log_of }
+import ./rows { log_of, parse }
 import ./sample { Plan }
 
 const usual = Request {
@@ -162,7 +162,7 @@ test "no log that can be read makes the search panic or print NaN" (
     drift_window,
   }
 
-  printed = run(logs.parse(log, :flux), request) catch _ { return }
+  printed = run(parse(log, :flux), request) catch _ { return }
   expect not printed.lower_ascii().contains("nan") and not printed.contains("inf")
 }
 
@@ -182,6 +182,6 @@ test "nor does a longer log, whose transits and one event are of any brightness 
     drift_window: each(none, 0.5, 3.0),
   }
 
-  printed = run(logs.parse(log.join("\n"), :flux), request)
+  printed = run(parse(log.join("\n"), :flux), request)
   expect not printed.lower_ascii().contains("nan") and not printed.contains("inf")
 }
