@@ -15,9 +15,8 @@ const rival_ratio = 1.001 * min_period_ratio * min_period_ratio
 // Only a peak that scores this much can tell whether a convincing dip is lone.
 const telling_score = 0.999 * binning_share * convincing_score
 
-// The floor is raised after each round, and each has this many times the periods of the one before.
-const round_growth = 8
-const first_round_size = 36
+// The floor is raised after the hunches, and when these many 32nds of the other periods are done.
+const round_ends = [1, 8, 20, 32]
 
 pub type Wanted =
   | list(Count)            // this many candidates
@@ -31,48 +30,43 @@ fn Wanted.count(self) -> Count {
   }
 }
 
-// Returns enough peaks that `candidates.find` and `lone_dip` give what they would from all of them.
-// They're in order of period.
+// Returns enough peaks that `candidates.lone_dip` gives what it would from all of them, and that
+// `candidates.find` does if there's no lone dip. They're in order of period.
 pub fn peaks(series: Series, grid: Grid, wanted: Wanted) -> List<Peak> {
   spectrum = Spectrum.of(series, grid)
-  var found = List<Peak>(), open = search_order(spectrum.hunches, grid.count)
+  found = search(spectrum, grid, wanted)
+  if wanted is :list(_) or not found.any(is_convincing) { return found }
+
+  // The search stopped at the peaks that are near the best, which is usually enough.
+  if found.any(peak => peak.repeats and is_convincing(peak)) { return found }
+  if candidates.lone_dip(series, grid, found) is not none { return found }
+  search(spectrum, grid, :list(wanted.count()))
+}
+
+fn is_convincing(peak: Peak) -> Bool { peak.score >= convincing_score }
+
+fn search(spectrum: Spectrum, grid: Grid, wanted: Wanted) -> List<Peak> {
+  var progress = Progress { grid, wanted }, hunches = copy spectrum.hunches
+  var others = List.filled_by(grid.count, i => i)
+  for hunch in reverse hunches.sorted() { others.remove(hunch) }
   for score in guesses(grid, wanted) {
-    guess = series.power_at(score)
-    var floor = guess, done = 0, round_size = first_round_size
-    while done < open.size {
-      round = open[done..].first_items(round_size)
-      found.append(spectrum.peaks(round, floor))
-      found.sort_by(peak => (-peak.dip.power, peak.index))
-      floor = max(floor, sure_floor(found, grid, wanted))
-      found.retain(peak => peak.dip.power >= floor)
-      (done, round_size) = (done + round.size, round_size * round_growth)
-    }
+    guess = spectrum.series.power_at(score)
+    progress.floor = guess
+    progress.add(spectrum.peaks(hunches, guess))
+    progress.sweep(spectrum, others)
 
     // Every peak above the floor is known, so these are the report's first candidates.
-    listed =
-      spaced(found, grid, wanted.count(), min_period_ratio).map(peak => grid.period(peak.index))
-    if floor > guess or listed.size == wanted.count() { break }
-    measured = Set.of(found.map(peak => peak.index))
-    open.retain(index => {
+    listed = progress.spaced(min_period_ratio).map(peak => grid.period(peak.index))
+    if progress.floor > guess or listed.size == wanted.count() { break }
+    measured = Set.of(progress.found.map(peak => peak.index))
+    others.append(hunches.take())
+    others.retain(index => {
       period = grid.period(index)
       not measured.has(index) and not listed.any(other => are_close(other, period))
     })
   }
 
-  found.sort_by_int(peak => peak.index)
-  found
-}
-
-// After the hunches come the longest periods, which are the quickest to rule out under a low floor.
-fn search_order(hunches: [Int], count: Count) -> List<Int> {
-  var order = copy hunches, end = count
-  order.reserve(count)
-  for hunch in reverse ([-1] + hunches.sorted()) {
-    for index in reverse hunch + 1..end { order.push(index) }
-    end = hunch
-  }
-
-  order
+  progress.found.sorted_by(peak => peak.index)
 }
 
 // Returns the scores to begin from, in turn. The first is one that noise usually gives enough of.
@@ -83,27 +77,51 @@ fn guesses(grid: Grid, wanted: Wanted) -> List<F64> {
   [first, 0.85 * first, 0.0]
 }
 
-// Returns a power below which no peak matters, whatever else is found. `found` are best first.
-fn sure_floor(found: [Peak], grid: Grid, wanted: Wanted) -> F32 {
-  // A better peak can displace only one of these, and is then listed in its place.
-  rivals = spaced(found, grid, wanted.count(), rival_ratio)
-  best = rivals.first() else return 0.0
-  last = if wanted is not :list(_) and best.score >= convincing_score {
-    best
-  } else {
-    rivals.get(wanted.count() - 1) else return 0.0
-  }
+// The peaks so far that are at least as high as the floor, best first.
+type Progress { grid: Grid, wanted: Wanted, floor: F32 = 0.0, found: List<Peak> = [] }
 
-  min(last.dip.power, rounding_margin * F32(binning_share * binning_share) * found[0].dip.power)
+// `indexes` are mostly in order of period.
+fn Progress.sweep(edit self, spectrum: Spectrum, indexes: [Int]) {
+  var rest = indexes, done = 0
+  for end in round_ends {
+    count = (indexes.size * end).ceil_div(32) - done
+
+    // A planet with few transits shows best at long periods. Without one, those come last, since
+    // it's there that a slightly higher floor saves the most.
+    is_long = done == 0 or @found.any(is_convincing)
+    @add(spectrum.peaks(if is_long { rest[rest.size - count..] } else { rest[..count] }, @floor))
+    rest = if is_long { rest[..rest.size - count] } else { rest[count..] }
+    done += count
+  }
 }
 
-// Returns the first `count` peaks that repeat, apart from any within `ratio` of an earlier one.
-fn spaced(found: [Peak], grid: Grid, count: Count, ratio: F64) -> List<Peak> {
+fn Progress.add(edit self, take more: List<Peak>) {
+  @found.append(more)
+  @found.sort_by(peak => (-peak.dip.power, peak.index))
+  floor = max(@floor, @sure_floor())
+  @found.retain(peak => peak.dip.power >= floor)
+  @floor = floor
+}
+
+// Returns a power below which no peak is wanted, whatever else is found.
+fn Progress.sure_floor(self) -> F32 {
+  best = @found.first() else return 0.0
+  near_best = rounding_margin * F32(binning_share * binning_share) * best.dip.power
+  if @wanted is not :list(_) and is_convincing(best) { return near_best }
+
+  // A better peak can displace only one of these, and is then listed in its place.
+  rivals = @spaced(rival_ratio)
+  last = rivals.get(@wanted.count() - 1) else return 0.0
+  min(last.dip.power, near_best)
+}
+
+// Returns the first peaks that repeat, apart from any within `ratio` of an earlier one.
+fn Progress.spaced(self, ratio: F64) -> List<Peak> {
   var chosen = List<Peak>(), periods = List<F64>()
-  for peak in found {
-    if chosen.size == count { break }
+  for peak in @found {
+    if chosen.size == @wanted.count() { break }
     if not peak.repeats { continue }
-    period = grid.period(peak.index)
+    period = @grid.period(peak.index)
     if periods.any(other => are_close(other, period, ratio)) { continue }
     chosen.push(peak)
     periods.push(period)

@@ -13,6 +13,7 @@ fn expect_plain_candidates(series: Series, grid: Grid, count: Count) {
   for wanted in kinds {
     few = peaks(series, grid, wanted)
     expect candidates.lone_dip(series, grid, few) == lone_dip
+    if lone_dip is not none and wanted is not :list(_) { continue }
     found = candidates.find(series, grid, few, wanted.count())
     expect found.first_where(top => top.is_convincing()) == planet
     if wanted is :list(_) or (wanted is :planet_or_list(_) and planet is none) {

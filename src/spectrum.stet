@@ -27,7 +27,7 @@ const hunch_count = 12
 
 // What the search of one series works out just once.
 pub type Spectrum {
-  series: read Series,
+  pub readonly series: read Series,
   grid: Grid,
   durations: List<F64>,
   screen: Screen?,
