@@ -16,6 +16,30 @@ pub data Dip { start: Size, width: Width, power: F32 }
 // `narrowest` to number `widest`.
 pub data Patch { start: Size, count: Size, narrowest: Size, widest: Size }
 
+// Joins the patches that need some of the same bins, so that those are folded just once.
+pub fn join(edit patches: List<Patch>, widths: [Width], bin_count: Size) {
+  if patches.size < 2 { return }
+  patches.sort_by(patch => patch.start)
+  var last = 0
+  for i in 1..patches.size {
+    (joined, next) = (patches[last], patches[i])
+    if next.start > joined.start + joined.count + widths[joined.widest] {
+      last += 1
+      patches[last] = next
+      continue
+    }
+
+    patches[last] = Patch {
+      start: joined.start,
+      count: min(max(joined.count, next.start + next.count - joined.start), bin_count),
+      narrowest: min(joined.narrowest, next.narrowest),
+      widest: max(joined.widest, next.widest),
+    }
+  }
+
+  patches.truncate(last + 1)
+}
+
 // How well a box fits, up to a factor that's the same for every box and period. It's the square of
 // the box's score, or negative if the box is brighter than the rest, or NaN if either is empty.
 //

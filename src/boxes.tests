@@ -104,3 +104,28 @@ test "a box counts if its power is at least the floor" {
   expect best_dip(bins, [3, 4], 7.0) == Dip { start: 30, width: 4, power: 7.0 }
   expect best_dip(bins, [3, 4], F32(7).nextafter(8.0)) is none
 }
+
+test "joining patches loses no box" (seed: Int) {
+  var rng = random.new(seed)
+  before = List.filled_by(rng.below(6), _ => {
+    narrowest = rng.below(3)
+    Patch {
+      start: rng.below(64),
+      count: 1 + rng.below(1 << rng.below(7)),
+      narrowest,
+      widest: rng.between(narrowest, 2),
+    }
+  })
+
+  var after = copy before
+  join(edit after, [1, 2, 9], 64)
+  for patch in before {
+    for i in 0..patch.count {
+      expect after.any(joined => {
+        (patch.start + i - joined.start).floor_mod(64) < joined.count
+          and joined.narrowest <= patch.narrowest
+          and patch.widest <= joined.widest
+      })
+    }
+  }
+}

@@ -8,15 +8,16 @@ import ./sketch { Sketch, max_bin_count }
 
 const lanes = 32
 
-// Boxes are first tried together, in groups of up to this many widths that are within this ratio.
-const group_size = 4
-const group_ratio = 1.4
+// Boxes are first tried together, in groups of up to this many widths that are within this
+// percentage of the first.
+const group_size = 6
+const group_percent = 170
 
 // This is room for a fold, and for its widest box to go on into a second lap.
 const max_width = max_bin_count / 4
 const room = max_bin_count + max_width + lanes
 
-type Edge = Int where 0 <= it <= max_bin_count - lanes
+type Edge = Int where 0 <= it < max_bin_count
 type NarrowWidth = Int where 1 <= it <= max_width
 
 // The sketch's totals at each edge of a fold.
@@ -66,68 +67,75 @@ inline fn Bar.passes(self, dimming: i16, inside: i16, outside: i16) -> Bool {
 inline fn high_product(a: u16, b: u16) -> u16 { u16((u32(a) * u32(b)) >> 16) }
 
 // The boxes that have passed, of those that start in one vector of bins.
-data Suspects { starts: u32 = 0, narrowest: Size = 0, widest: Size = 0 }
+data Passed { starts: u32 = 0, narrowest: Size = 0, widest: Size = 0 }
 
 pub type Sieve {
   bar: Bar,
   total: Range,
   edges: Box<Edges> = Box.of(Edges {}),
-  suspects: List<Suspects> = [],
+  passed: List<Passed> = [],
 }
 
 pub fn Sieve.new(series: Series, sketch: Sketch, floor: F32) -> Sieve {
   Sieve { bar: Bar.of(series, sketch, floor), total: sketch.total }
 }
 
-// Sets `patches` to cover every box that has as much power as the floor.
-pub simd fn Sieve.find_patches(
+// Sets `patches` to cover every box in `suspects` that has as much power as the floor.
+pub simd fn Sieve.narrow(
   edit self,
   totals: [Range],
   widths: [Width],
+  suspects: [Patch],
   edit patches: List<Patch>,
 ) {
   require totals.size % lanes == 0, totals.size <= max_bin_count, not widths.is_empty()
 
   simd512.enable()
   @edges.unpack(totals, 0, 0)
-  @edges.unpack(totals[..widths[widths.size - 1].round_up(lanes)], totals.size, @total)
-  @suspects.clear()
-  @suspects.grow_to(totals.size / lanes, Suspects {})
-  bar = @bar
-  var from = 0
-  while from < widths.size {
-    var to = from + 1
-    while to < min(from + group_size, widths.size)
-        and F64(widths[to]) <= group_ratio * F64(widths[from]) {
-      to += 1
+  @edges.unpack(totals[..widths[widths.size - 1].round_up(lanes) + lanes], totals.size, @total)
+  patches.clear()
+  for patch in suspects {
+    @sift(patch, widths, totals.size)
+    for block, found in @passed {
+      if found.starts == 0 { continue }
+      skipped = found.starts.trailing_zeros()
+      patches.push(Patch {
+        start: (patch.start + block * lanes + skipped) % totals.size,
+        count: found.starts.bit_width() - skipped,
+        narrowest: found.narrowest,
+        widest: found.widest,
+      })
     }
+  }
+}
 
+// Sets `passed` to have an item for each vector of the patch's starts.
+inline fn Sieve.sift(edit self, patch: Patch, widths: [Width], bin_count: Size) {
+  require bin_count.is_power_of_two(), bin_count <= max_bin_count
+
+  block_count = patch.count.ceil_div(lanes)
+  @passed.clear()
+  @passed.grow_to(block_count, Passed {})
+  bar = @bar
+  var from = patch.narrowest
+  while from <= patch.widest {
+    var last = min(from + group_size - 1, patch.widest)
+    while 100 * widths[last] > group_percent * widths[from] { last -= 1 }
     var group = [NarrowWidth(1); group_size]
-    for k in 0..group_size { group[k] = widths[min(from + k, to - 1)] }
-    for at in 0..totals.size by lanes {
+    for k in 0..group_size { group[k] = widths[min(from + k, last)] }
+    for block in 0..block_count {
+      at = (patch.start +% block *% lanes) & (bin_count - 1)
       if @edges.passes(bar, at, group) == 0 { continue }
-      edit suspects = @suspects[at / lanes]
-      for which in from..to {
-        passed = @edges.passes(bar, at, [NarrowWidth(widths[which])])
-        if passed == 0 { continue }
-        if suspects.starts == 0 { suspects.narrowest = which }
-        (suspects.starts, suspects.widest) = (suspects.starts | passed, which)
+      edit passed = @passed[block]
+      for which in from..=last {
+        starts = @edges.passes(bar, at, [NarrowWidth(widths[which])])
+        if starts == 0 { continue }
+        if passed.starts == 0 { passed.narrowest = which }
+        (passed.starts, passed.widest) = (passed.starts | starts, which)
       }
     }
 
-    from = to
-  }
-
-  patches.clear()
-  for block, found in @suspects {
-    if found.starts == 0 { continue }
-    skipped = found.starts.trailing_zeros()
-    patches.push(Patch {
-      start: block * lanes + skipped,
-      count: found.starts.bit_width() - skipped,
-      narrowest: found.narrowest,
-      widest: found.widest,
-    })
+    from = last + 1
   }
 }
 

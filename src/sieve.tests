@@ -9,13 +9,19 @@ import ./trials { Grid, Trial }
 // Checks the sketch and the sieve against every box of some periods, which have as many bins.
 fn expect_no_box_missed(series: Series, sketch: Sketch, batch: [Trial]) {
   var folds = Folds.new(), patches = List<Patch>()
-  sketch.fold(batch, edit folds)
+  sketch.fold(batch.map(trial => trial.period), batch[0].bin_bits, edit folds)
   for which, trial in batch {
     dips = exhaustive.dips(series, trial)
     best = dips.map(dip => dip.power).max() else continue
     for floor in [best, best / 3.0, best / 1000.0] {
       var sieve = Sieve.new(series, sketch, floor)
-      sieve.find_patches(folds.totals(which), trial.widths, edit patches)
+      start = dips[dips.size / 2].start
+      sieve.narrow(
+        folds.totals(which),
+        trial.widths,
+        [Patch { ..trial.every_box(), start }],
+        edit patches,
+      )
       expect dips.all(dip => dip.power < floor or exhaustive.is_covered(dip, trial, patches))
     }
   }
@@ -51,9 +57,9 @@ test "in a sample, only the planet's transits pass a floor that's just below the
 
   best = exhaustive.dips(series, planet).map(dip => dip.power).max() else panic("there's a dip")
   var folds = Folds.new(), sieve = Sieve.new(series, sketch, best), patches = List<Patch>()
-  sketch.fold([planet, other], edit folds)
-  sieve.find_patches(folds.totals(0), planet.widths, edit patches)
+  sketch.fold([planet.period, other.period], planet.bin_bits, edit folds)
+  sieve.narrow(folds.totals(0), planet.widths, [planet.every_box()], edit patches)
   expect 1 <= patches.sum(patch => patch.count) <= 8
-  sieve.find_patches(folds.totals(1), other.widths, edit patches)
+  sieve.narrow(folds.totals(1), other.widths, [other.every_box()], edit patches)
   expect patches.is_empty()
 }

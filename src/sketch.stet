@@ -9,10 +9,10 @@ import ./ranges { Range }
 import ./series { Series }
 import ./tallies { Tally }
 import ./timeline { Tick, ticks_per_day }
-import ./trials { Grid, Trial, cycle_ticks, phase_per_tick }
+import ./trials { BinBits, Days, Grid, Trial, cycle_ticks, phase_per_tick }
 
 const lanes = 8
-const cells_in_shortest_box = 48
+const cells_in_shortest_box = 32
 
 // An edge's place in a run is in cells, with this many bits after the point.
 const fraction_bits = 20
@@ -189,24 +189,23 @@ pub inline fn Folds.totals(self, which: Size) -> [Range] {
 // `places` are those of `lanes` edges from the first, and `spacing` is from one edge to the next.
 data Pace { places: [u32; lanes], phase_per_tick: u64, spacing: u32 }
 
-fn Sketch.pace_of(self, trial: Trial) -> Pace {
-  cells = cycle_ticks(trial.period) / F64(trial.bin_count() * @cell_ticks)
+fn Sketch.pace_of(self, period: Days, bin_count: Size) -> Pace {
+  cells = cycle_ticks(period) / F64(bin_count * @cell_ticks)
   spacing = u32(whole(cells * F64(1 << fraction_bits) + 0.5))
   var places = [u32(0); lanes]
   for k in 0..lanes { places[k] = u32(k) * spacing }
-  Pace { places, phase_per_tick: phase_per_tick(trial.period), spacing }
+  Pace { places, phase_per_tick: phase_per_tick(period), spacing }
 }
 
-// Folds trials that have as many bins as each other, so that each run is read into the cache just
-// once.
-pub simd fn Sketch.fold(self, batch: [Trial], edit folds: Folds) {
-  require not batch.is_empty()
-  require batch.all(trial => @can_fold(trial) and trial.bin_bits == batch[0].bin_bits)
+// Folds at several periods together, so that each run is read into the cache just once. They're
+// those of trials that `can_fold`, and that all have these `bits`.
+pub simd fn Sketch.fold(self, periods: [Days], bits: BinBits, edit folds: Folds) {
+  require not periods.is_empty(), 1 << bits <= max_bin_count
 
   simd512.enable()
   simd.enable_gathers()
-  (bits, bin_count) = (batch[0].bin_bits, batch[0].bin_count())
-  paces = batch.map(trial => @pace_of(trial))
+  bin_count = 1 << bits
+  paces = periods.map(period => @pace_of(period, bin_count))
   closest = paces.map(pace => pace.spacing).min() else panic("there's a trial")
   folds.edge_counts.clear()
   for run in @runs {
@@ -217,7 +216,7 @@ pub simd fn Sketch.fold(self, batch: [Trial], edit folds: Folds) {
   stride = bin_count + (folds.edge_counts.max() else panic("there's a run"))
   (folds.bin_count, folds.stride) = (bin_count, stride)
   folds.edges.clear()
-  folds.edges.grow_to(batch.size * stride, 0)
+  folds.edges.grow_to(periods.size * stride, 0)
   edit all_edges = folds.edges[..]
   for r, run in @runs {
     cells = @cells[run.first_cell..run.last_cell + 1]

@@ -17,10 +17,12 @@ const min_jobs = 16
 // A large fold is made and scanned about this many bins at a time, so that it stays in the cache.
 const bins_per_piece = 1024
 
-const folds_at_once = 8
+// The sketch is folded at up to this many periods at a time, with up to this many bins in all.
+const folds_at_once = 16
+const bins_at_once = 8192
 
 // Folding a bin of the readings takes about as long as this many of the sketch.
-const sketch_speedup = 12
+const sketch_speedup = 8
 
 // This many periods are tried first, with their neighbors.
 const hunch_count = 12
@@ -80,42 +82,47 @@ pub fn Spectrum.peaks(self, indexes: [Int], floor: F32) -> List<Peak> {
   parallel.map(open.chunks(job_size).list(), job => @run_job(job, floor)).flatten()
 }
 
-// Narrows each period down to a few patches of boxes, by the screen or else by the sketch, and
+// A period whose boxes haven't all been ruled out.
+data Suspect { index: Int, trial: Trial, patches: List<Patch> }
+
+// Narrows each period down to a few patches of boxes, by the screen and then by the sketch, and
 // folds the readings only for those.
 fn Spectrum.run_job(self, indexes: [Int], floor: F32) -> List<Peak> {
-  var job = Job { floor }, cycles = Cycles.new(), patches = List<Patch>()
-  var waiting = List<Int>(), trials = List<Trial>()
+  var job = Job { floor }
+  var cycles = Cycles.new()
+  var patches = List<Patch>()
+  var suspects = List<Suspect>()
   for index in indexes {
     trial = @grid.trial_with(index, @durations)
-    can_sketch = floor > 0.0 and @sketch is some(sketch) and sketch.can_fold(trial)
     if @screen is some(screen) and screen.can_narrow(trial.period, floor) {
       screen.find_patches(trial, floor, edit cycles, edit patches)
-      bins = patches.sum(patch => patch.count + trial.widths[patch.widest])
-      if bins * (if can_sketch { sketch_speedup } else { 1 }) < trial.bin_count() {
-        job.measure(@series, index, trial, patches)
-        continue
-      }
+      if patches.is_empty() { continue }
+    } else {
+      patches.clear()
+      patches.push(trial.every_box())
     }
 
-    if can_sketch {
-      waiting.push(index)
-      trials.push(trial)
+    bins = patches.sum(patch => patch.count + trial.widths[patch.widest])
+    if floor > 0.0
+        and bins * sketch_speedup >= trial.bin_count()
+        and @sketch is some(sketch)
+        and sketch.can_fold(trial) {
+      suspects.push(Suspect { index, trial, patches })
     } else {
-      job.measure(@series, index, trial, [trial.every_box()])
+      job.measure(@series, index, trial, edit patches)
     }
   }
 
-  if @sketch is some(sketch) {
-    var folds = Folds.new(), sieve = Sieve.new(@series, sketch, floor), done = 0
-    for alike in trials.chunks_by(trial => trial.bin_bits) {
-      for batch in alike.chunks(folds_at_once) {
-        sketch.fold(batch, edit folds)
-        for which, trial in batch {
-          sieve.find_patches(folds.totals(which), trial.widths, edit patches)
-          job.measure(@series, waiting[done + which], trial, patches)
+  if @sketch is some(sketch) and not suspects.is_empty() {
+    var folds = Folds.new(), sieve = Sieve.new(@series, sketch, floor)
+    for alike in suspects.chunks_by(suspect => suspect.trial.bin_bits) {
+      bits = alike[0].trial.bin_bits
+      for batch in alike.chunks(min(folds_at_once, max(bins_at_once >> bits, 1))) {
+        sketch.fold(batch.map(suspect => suspect.trial.period), bits, edit folds)
+        for which, suspect in batch {
+          sieve.narrow(folds.totals(which), suspect.trial.widths, suspect.patches, edit patches)
+          job.measure(@series, suspect.index, suspect.trial, edit patches)
         }
-
-        done += batch.size
       }
     }
   }
@@ -132,7 +139,8 @@ type Job {
 }
 
 // Adds a period's peak, if one of `patches` has a box that reaches the floor.
-fn Job.measure(edit self, series: Series, index: Int, trial: Trial, patches: [Patch]) {
+fn Job.measure(edit self, series: Series, index: Int, trial: Trial, edit patches: List<Patch>) {
+  boxes.join(edit patches, trial.widths, trial.bin_count())
   var best = Best { floor: @floor }
   for patch in patches { @scan(series, trial, patch, edit best) }
   if best.dip is some(dip) { @peaks.push(Peak.of(series, trial, index, dip)) }

@@ -84,11 +84,15 @@ pub fn Grid.trial_with(self, index: Int, durations: [F64]) -> Trial {
   bin_count = 1 << bin_bits
 
   // No planet spends over a quarter of its orbit in front of its star.
-  var widths = durations.map(hours => {
-    Width((hours / period_hours * F64(bin_count)).round().to_int_clamped(1, bin_count / 4))
-  })
+  var widths = List.filled(durations.size, Width(1)), count = 0, previous = 0
+  for hours in durations {
+    width = (hours / period_hours * F64(bin_count)).round().to_int_clamped(1, bin_count / 4)
+    widths[count] = width
+    count += Int(width != previous)
+    previous = width
+  }
 
-  widths.dedup()
+  widths.truncate(count)
   Trial { period, bin_bits, widths }
 }
 
