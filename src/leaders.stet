@@ -33,19 +33,19 @@ fn Wanted.count(self) -> Count {
 // Returns enough peaks that `candidates.lone_dip` gives what it would from all of them, and that
 // `candidates.find` does if there's no lone dip. They're in order of period.
 pub fn peaks(series: Series, grid: Grid, wanted: Wanted) -> List<Peak> {
-  spectrum = Spectrum.of(series, grid)
-  found = search(spectrum, grid, wanted)
+  var spectrum = Spectrum.of(series, grid)
+  found = search(edit spectrum, grid, wanted)
   if wanted is :list(_) or not found.any(is_convincing) { return found }
 
   // The search stopped at the peaks that are near the best, which is usually enough.
   if found.any(peak => peak.repeats and is_convincing(peak)) { return found }
   if candidates.lone_dip(series, grid, found) is not none { return found }
-  search(spectrum, grid, :list(wanted.count()))
+  search(edit spectrum, grid, :list(wanted.count()))
 }
 
 fn is_convincing(peak: Peak) -> Bool { peak.score >= convincing_score }
 
-fn search(spectrum: Spectrum, grid: Grid, wanted: Wanted) -> List<Peak> {
+fn search(edit spectrum: Spectrum, grid: Grid, wanted: Wanted) -> List<Peak> {
   var progress = Progress { grid, wanted }, hunches = copy spectrum.hunches
   var others = List.filled_by(grid.count, i => i)
   for hunch in reverse hunches.sorted() { others.remove(hunch) }
@@ -53,7 +53,7 @@ fn search(spectrum: Spectrum, grid: Grid, wanted: Wanted) -> List<Peak> {
     guess = spectrum.series.power_at(score)
     progress.floor = guess
     progress.add(spectrum.peaks(hunches, guess))
-    progress.sweep(spectrum, others)
+    progress.sweep(edit spectrum, others)
 
     // Every peak above the floor is known, so these are the report's first candidates.
     listed = progress.spaced(min_period_ratio).map(peak => grid.period(peak.index))
@@ -81,7 +81,7 @@ fn guesses(grid: Grid, wanted: Wanted) -> List<F64> {
 type Progress { grid: Grid, wanted: Wanted, floor: F32 = 0.0, found: List<Peak> = [] }
 
 // `indexes` are mostly in order of period.
-fn Progress.sweep(edit self, spectrum: Spectrum, indexes: [Int]) {
+fn Progress.sweep(edit self, edit spectrum: Spectrum, indexes: [Int]) {
   var rest = indexes, done = 0
   for end in round_ends {
     count = (indexes.size * end).ceil_div(32) - done

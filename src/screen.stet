@@ -15,7 +15,7 @@ const max_cells_per_period = 256
 const max_cells = 1 << 22
 
 // A band isn't tried if its usual bound is over this share of the floor.
-const max_usual_share = 0.45
+const max_usual_share = 0.4
 
 // The overview has a slot for each two of the shortest boxes, or more, and isn't tried on a period
 // with fewer slots than this.

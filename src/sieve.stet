@@ -92,7 +92,11 @@ pub simd fn Sieve.narrow(
 
   simd512.enable()
   @edges.unpack(totals, 0, 0)
-  @edges.unpack(totals[..widths[widths.size - 1].round_up(lanes) + lanes], totals.size, @total)
+  @edges.unpack(
+    totals.first_items(widths[widths.size - 1].round_up(lanes) + lanes),
+    totals.size,
+    @total,
+  )
   patches.clear()
   for patch in suspects {
     @sift(patch, widths, totals.size)
@@ -107,6 +111,21 @@ pub simd fn Sieve.narrow(
       })
     }
   }
+}
+
+// Says whether any box may have as much power as the floor, given a fold of a coarse sketch.
+pub fn Sieve.passes_any(edit self, totals: [Range], widths: [Width]) -> Bool {
+  // A box's edges are each covered by the even one at or before it.
+  var halves = List<Width>(), patches = List<Patch>()
+  for width in widths {
+    for half in [width / 2, (width + 1) / 2] {
+      if half > (halves.last() else 0) { halves.push(half) }
+    }
+  }
+
+  every_box = Patch { start: 0, count: totals.size, narrowest: 0, widest: halves.size - 1 }
+  @narrow(totals, halves, [every_box], edit patches)
+  not patches.is_empty()
 }
 
 // Sets `passed` to have an item for each vector of the patch's starts.

@@ -3,7 +3,7 @@ import ./rows { log_of }
 import ./exhaustive
 import ./generated
 import ./sample { Plan }
-import ./sketch { Folds }
+import ./sketch { Folds, Grain }
 import ./trials { Grid, Trial }
 
 // Checks the sketch and the sieve against every box of some periods, which have as many bins.
@@ -15,6 +15,11 @@ fn expect_no_box_missed(series: Series, sketch: Sketch, batch: [Trial]) {
     best = dips.map(dip => dip.power).max() else continue
     for floor in [best, best / 3.0, best / 1000.0] {
       var sieve = Sieve.new(series, sketch, floor)
+      if sketch.grain is :coarse {
+        expect sieve.passes_any(folds.totals(which), trial.widths)
+        continue
+      }
+
       start = dips[dips.size / 2].start
       sieve.narrow(
         folds.totals(which),
@@ -27,11 +32,11 @@ fn expect_no_box_missed(series: Series, sketch: Sketch, batch: [Trial]) {
   }
 }
 
-test "no box is above the floor and outside the patches" (seed: Int) {
+test "no box is above the floor and outside the patches" (seed: Int, grain: Grain) {
   var rng = random.new(seed)
   series = Series.of(log_of(generated.log(edit rng, 2000))) else return
   grid = Grid { ..generated.grid(edit rng, 1), count: 100 }
-  sketch = Sketch.of(series, grid) else return
+  sketch = Sketch.of(series, grid, grain) else return
   some_trials = [0, 1, rng.below(100), 99].map(index => grid.trial(index))
   for batch in some_trials
       .filter(trial => sketch.can_fold(trial))
@@ -51,7 +56,7 @@ test "in a sample, only the planet's transits pass a floor that's just below the
     max_duration: 8.0,
   }
 
-  sketch = Sketch.of(series, grid) else panic("this grid is within the limits")
+  sketch = Sketch.of(series, grid, :fine) else panic("this grid is within the limits")
   (planet, other) = (grid.trial(0), grid.trial(99))
   expect_no_box_missed(series, sketch, [planet, other])
 

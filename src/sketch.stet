@@ -8,22 +8,27 @@ import cpu/simd512
 import ./ranges { Range }
 import ./series { Series }
 import ./tallies { Tally }
-import ./timeline { Tick, ticks_per_day }
+import ./timeline { ticks_per_day }
 import ./trials { BinBits, Days, Grid, Trial, cycle_ticks, phase_per_tick }
 
 const lanes = 8
-const cells_in_shortest_box = 32
+
+// A coarse sketch is only folded at every second edge, and each of its ranges covers the next edge
+// too.
+pub table Grain | cells_in_shortest_box: F64 | skipped_bits: Size {
+  fine          | 32.0                       | 0
+  coarse        | 12.0                       | 1
+}
 
 // An edge's place in a run is in cells, with this many bits after the point.
 const fraction_bits = 20
 
-// A run of readings ends at a gap of this many cells, or before it's this long.
-const max_gap_cells = 32
+// A run of readings ends at a gap of the shortest box, or before it's this many cells long.
 const max_run_cells = 1024
 
 // A box can't meet a run twice in one cycle, and a run's edges fit in one lap with `lanes` to
 // spare.
-const max_run_share = 0.7
+const max_run_share = 0.68
 
 // A total fits in an i16, with room for each run to be rounded by 3.
 const max_runs = 4000
@@ -37,12 +42,13 @@ const cells_per_run = 60  // what it costs to begin a run
 
 // The readings `from..to`. Their cells begin at `tick`, and the last of them has the whole run's
 // total.
-data Run { from: Size, to: Size, tick: Tick, first_cell: Size, last_cell: Size }
+data Run { from: Size, to: Size, tick: Int, first_cell: Size, last_cell: Size }
 
 pub type Sketch {
   runs: List<Run>,
   cells: List<Range>,  // each has its run's total before any moment in it
   cell_ticks: Int,
+  pub readonly grain: Grain,
   min_period: F64,
   pub readonly total: Range,
   pub readonly units: Units,
@@ -52,12 +58,24 @@ pub type Sketch {
 // What 1 stands for, in the series' own whole numbers.
 pub data Units { weight: F64, dimming: F64 }
 
-pub fn Sketch.of(series: Series, grid: Grid) -> Sketch? {
+// These are in ticks. A cell's range covers `reach` more after it, and `margin` more at both ends,
+// which allows for rounding an edge's time.
+data Scale { cell: Int, reach: Int, margin: Int, max_gap: Int, max_run: Int }
+
+pub fn Sketch.of(series: Series, grid: Grid, grain: Grain) -> Sketch? {
   if grid.count < min_periods { return none }
   min_period = max(grid.min_period, 4.0 * grid.min_duration / 24.0)
-  cell_ticks = whole(grid.min_duration / 24.0 * ticks_per_day / cells_in_shortest_box)
-  longest = min(whole(max_run_share * min_period * ticks_per_day), max_run_cells * cell_ticks)
-  runs = try find_runs(series, cell_ticks, longest)
+  shortest = grid.min_duration / 24.0 * ticks_per_day
+  cell = whole(shortest / grain.cells_in_shortest_box)
+  scale = Scale {
+    cell,
+    reach: if grain is :coarse { whole(1.001 * shortest / trials.bins_in_shortest_box) } else { 0 },
+    margin: 2 + cell / 512,
+    max_gap: whole(shortest),
+    max_run: min(whole(max_run_share * min_period * ticks_per_day), max_run_cells * cell),
+  }
+
+  runs = try find_runs(series, scale)
   cell_count = runs[runs.size - 1].last_cell + 1
   if cell_count + cells_per_run * runs.size > max_cells_per_reading * series.timeline.size {
     return none
@@ -68,7 +86,7 @@ pub fn Sketch.of(series: Series, grid: Grid) -> Sketch? {
   units = Units { weight: F64(series.total_weight) / budget, dimming: F64(swing + 1) / budget }
   var cells = List.filled(cell_count, Range(0))
   parallel.parts(edit cells, runs.map(run => run.first_cell) + [cell_count], (k, edit part) => {
-    fill_run(series, runs[k], cell_ticks, units, edit part)
+    fill_run(series, runs[k], scale, units, edit part)
   })
 
   var total: Range = 0
@@ -76,7 +94,8 @@ pub fn Sketch.of(series: Series, grid: Grid) -> Sketch? {
   Sketch {
     runs,
     cells,
-    cell_ticks,
+    cell_ticks: scale.cell,
+    grain,
     min_period,
     total,
     units,
@@ -88,25 +107,18 @@ inline fn whole(x: F64) -> Int {
   x.floor().to_int() else panic("the ranges of the grid and the series keep this finite")
 }
 
-// A cell is taken to be this many ticks longer at both ends, which allows for rounding an edge's
-// time.
-fn margin_of(cell_ticks: Int) -> Int { 2 + cell_ticks / 512 }
-
 // Returns none if there are too many.
-fn find_runs(series: Series, cell_ticks: Int, longest: Int) -> List<Run>? {
+fn find_runs(series: Series, scale: Scale) -> List<Run>? {
   ticks = series.timeline.ticks[..series.timeline.size]
   var runs = List<Run>(), from = 0, first_cell = 0
   while from < ticks.size {
     if runs.size == max_runs { return none }
+    tick = ticks[from] - scale.reach
+    end = series.timeline.count_before(tick + scale.max_run + 1)
     var to = from + 1
-    while to < ticks.size
-        and ticks[to] - ticks[to - 1] <= max_gap_cells * cell_ticks
-        and ticks[to] - ticks[from] <= longest {
-      to += 1
-    }
-
-    last_cell = first_cell + (ticks[to - 1] - ticks[from] + margin_of(cell_ticks)) / cell_ticks + 1
-    runs.push(Run { from, to, tick: ticks[from], first_cell, last_cell })
+    while to < end and ticks[to] - ticks[to - 1] <= scale.max_gap { to += 1 }
+    last_cell = first_cell + (ticks[to - 1] - tick + scale.margin) / scale.cell + 1
+    runs.push(Run { from, to, tick, first_cell, last_cell })
     (from, first_cell) = (to, last_cell + 1)
   }
 
@@ -134,18 +146,17 @@ simd fn max_slope_of(totals: [Tally]) -> F64 {
   F64(F32.from_bits(bits))
 }
 
-simd fn fill_run(series: Series, run: Run, cell_ticks: Int, units: Units, edit cells: [Range]) {
+simd fn fill_run(series: Series, run: Run, scale: Scale, units: Units, edit cells: [Range]) {
   ticks = series.timeline.ticks[run.from..run.to]
   totals = series.totals[run.from..run.to + 1]
-  margin = margin_of(cell_ticks)
   (per_weight, per_dimming) = (1.0 / units.weight, 1.0 / units.dimming)
   var first = 0, start = run.tick
   for edit cell in cells {
-    while first < ticks.size and ticks[first] < start - margin { first += 1 }
-    start += cell_ticks
+    while first < ticks.size and ticks[first] < start - scale.margin { first += 1 }
+    start += scale.cell
     earliest = totals[first].minus(totals[0])
     var latest = earliest, least = earliest.dimming(), most = least, next = first
-    while next < ticks.size and ticks[next] < start + margin {
+    while next < ticks.size and ticks[next] < start + scale.reach + scale.margin {
       next += 1
       latest = totals[next].minus(totals[0])
       (least, most) = (min(least, latest.dimming()), max(most, latest.dimming()))
@@ -165,6 +176,9 @@ simd fn fill_run(series: Series, run: Run, cell_ticks: Int, units: Units, edit c
     (whole(F64(all.weight()) * per_weight), -whole(-F64(all.dimming()) * per_dimming))
   cells[cells.size - 1] = ranges.new(weight, weight, dimming, dimming)
 }
+
+// Returns how many ticks the runs cover.
+pub fn Sketch.covered(self) -> F64 { F64(@cells.size * @cell_ticks) }
 
 pub fn Sketch.can_fold(self, trial: Trial) -> Bool {
   trial.period >= @min_period and trial.bin_count() <= max_bin_count
@@ -198,12 +212,13 @@ fn Sketch.pace_of(self, period: Days, bin_count: Size) -> Pace {
 }
 
 // Folds at several periods together, so that each run is read into the cache just once. They're
-// those of trials that `can_fold`, and that all have these `bits`.
-pub simd fn Sketch.fold(self, periods: [Days], bits: BinBits, edit folds: Folds) {
-  require not periods.is_empty(), 1 << bits <= max_bin_count
+// those of trials that `can_fold`, and that all have these `bin_bits`.
+pub simd fn Sketch.fold(self, periods: [Days], bin_bits: BinBits, edit folds: Folds) {
+  require not periods.is_empty(), 1 << bin_bits <= max_bin_count
 
   simd512.enable()
   simd.enable_gathers()
+  bits = bin_bits - @grain.skipped_bits
   bin_count = 1 << bits
   paces = periods.map(period => @pace_of(period, bin_count))
   closest = paces.map(pace => pace.spacing).min() else panic("there's a trial")
@@ -223,7 +238,7 @@ pub simd fn Sketch.fold(self, periods: [Days], bits: BinBits, edit folds: Folds)
     count = folds.edge_counts[r]
     var fold_start: Size = 0
     for pace in paces {
-      phase = u64(run.tick) *% pace.phase_per_tick
+      phase = u64.wrap(run.tick) *% pace.phase_per_tick
       first = fold_start + Int(phase >> (64 - bits)) + 1
       place = u32.wrap((~(phase <<% bits)).mul_high(pace.spacing))
       add_run(cells, place, pace, edit all_edges[first..first + count])
@@ -236,7 +251,7 @@ pub simd fn Sketch.fold(self, periods: [Days], bits: BinBits, edit folds: Folds)
   edit carries = folds.carries[..bin_count]
   for which, pace in paces {
     for r, run in @runs {
-      first = Int((u64(run.tick) *% pace.phase_per_tick) >> (64 - bits)) + 1
+      first = Int((u64.wrap(run.tick) *% pace.phase_per_tick) >> (64 - bits)) + 1
       carries[(first + folds.edge_counts[r]) & (bin_count - 1)] +%= @cells[run.last_cell]
     }
 

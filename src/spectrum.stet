@@ -3,6 +3,7 @@ import parallel
 import ./bands { Cycles, Outlook }
 import ./boxes { Best, Patch, Totals }
 import ./candidates { Peak }
+import ./ranges { Range }
 import ./screen { Screen }
 import ./series { Series }
 import ./sieve { Sieve }
@@ -24,6 +25,12 @@ const bins_at_once = 8192
 // Folding a bin of the readings takes about as long as this many of the sketch.
 const sketch_speedup = 8
 
+// In noise, a coarse sketch's ranges allow a score of about `noise_score`, and this much more times
+// the square root of the number of transits.
+const coarse_slack = 1.0
+const noise_score = 6.0
+const min_coarse_score = 9.0
+
 // This many periods are tried first, with their neighbors.
 const hunch_count = 12
 
@@ -34,13 +41,14 @@ pub type Spectrum {
   durations: List<F64>,
   screen: Screen?,
   sketch: Sketch?,
+  coarse_sketch: Sketch? = none,    // this is only made once there's a high floor
   ceilings: List<F32>,              // no box at period i has as much power as item i
   pub readonly hunches: List<Int>,  // the periods that look likeliest to have a high peak
 }
 
 pub fn Spectrum.of(series: Series, grid: Grid) -> Spectrum {
   (screen, sketch) =
-    parallel.both_complete(() => Screen.of(series, grid), () => Sketch.of(series, grid))
+    parallel.both_complete(() => Screen.of(series, grid), () => Sketch.of(series, grid, :fine))
   var ceilings = List.filled(grid.count, F32.infinity()), hunches = List<Int>()
   if screen is some(known) { hunches = look_over(known, grid, edit ceilings) }
   Spectrum { series, grid, durations: grid.durations(), screen, sketch, ceilings, hunches }
@@ -76,7 +84,11 @@ fn look_over(screen: Screen, grid: Grid, edit ceilings: [F32]) -> List<Int> {
 }
 
 // Returns the best box at each of the grid's periods `indexes`, if it has at least `floor` power.
-pub fn Spectrum.peaks(self, indexes: [Int], floor: F32) -> List<Peak> {
+pub fn Spectrum.peaks(edit self, indexes: [Int], floor: F32) -> List<Peak> {
+  if @coarse_sketch is none and @sketch is not none and @series.score(floor) > min_coarse_score {
+    @coarse_sketch = Sketch.of(@series, @grid, :coarse)
+  }
+
   open = indexes.filter(index => not @ceilings[index] < floor)
   job_size = open.size.ceil_div(min_jobs).clamp(1, periods_per_job)
   parallel.map(open.chunks(job_size).list(), job => @run_job(job, floor)).flatten()
@@ -113,21 +125,55 @@ fn Spectrum.run_job(self, indexes: [Int], floor: F32) -> List<Peak> {
     }
   }
 
-  if @sketch is some(sketch) and not suspects.is_empty() {
-    var folds = Folds.new(), sieve = Sieve.new(@series, sketch, floor)
-    for alike in suspects.chunks_by(suspect => suspect.trial.bin_bits) {
-      bits = alike[0].trial.bin_bits
-      for batch in alike.chunks(min(folds_at_once, max(bins_at_once >> bits, 1))) {
-        sketch.fold(batch.map(suspect => suspect.trial.period), bits, edit folds)
-        for which, suspect in batch {
-          sieve.narrow(folds.totals(which), suspect.trial.widths, suspect.patches, edit patches)
-          job.measure(@series, suspect.index, suspect.trial, edit patches)
-        }
-      }
+  var folds = Folds.new()
+  if @coarse_sketch is some(coarse)
+      and suspects.first() is some(first)
+      and @is_enough(coarse, first.trial, floor) {
+    var sieve = Sieve.new(@series, coarse, floor), is_left = List<Bool>()
+    each_fold(
+      coarse,
+      suspects,
+      edit folds,
+      (suspect, totals) => is_left.push(sieve.passes_any(totals, suspect.trial.widths)),
+    )
+    var left = List<Suspect>()
+    for i, suspect in take suspects {
+      if is_left[i] { left.push(suspect) }
     }
+
+    suspects = left
+  }
+
+  if @sketch is some(sketch) and not suspects.is_empty() {
+    var sieve = Sieve.new(@series, sketch, floor)
+    each_fold(sketch, suspects, edit folds, (suspect, totals) => {
+      sieve.narrow(totals, suspect.trial.widths, suspect.patches, edit patches)
+      job.measure(@series, suspect.index, suspect.trial, edit patches)
+    })
   }
 
   job.peaks
+}
+
+// Says whether a coarse sketch is likely to rule out periods like this one.
+fn Spectrum.is_enough(self, coarse: Sketch, trial: Trial, floor: F32) -> Bool {
+  transit_count = coarse.covered() / trials.cycle_ticks(trial.period)
+  @series.score(floor) > noise_score + coarse_slack * transit_count.sqrt()
+}
+
+inline fn each_fold(
+  sketch: Sketch,
+  suspects: [Suspect],
+  edit folds: Folds,
+  visit: fn(Suspect, [Range]),
+) {
+  for alike in suspects.chunks_by(suspect => suspect.trial.bin_bits) {
+    bits = alike[0].trial.bin_bits
+    for batch in alike.chunks(min(folds_at_once, max(bins_at_once >> bits, 1))) {
+      sketch.fold(batch.map(suspect => suspect.trial.period), bits, edit folds)
+      for which, suspect in batch { visit(suspect, folds.totals(which)) }
+    }
+  }
 }
 
 // The peaks that a job has found, and its scratch space.

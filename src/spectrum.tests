@@ -22,7 +22,8 @@ fn plain_score(readings: [Reading], trial: Trial, start: Int, width: Int) -> F64
 
 fn expect_plain_scores(readings: [Reading], grid: Grid) {
   series = Series.of(log_of(readings)) else panic("the flux varies")
-  peaks = Spectrum.of(series, grid).peaks(List.filled_by(grid.count, i => i), 0.0)
+  var spectrum = Spectrum.of(series, grid)
+  peaks = spectrum.peaks(List.filled_by(grid.count, i => i), 0.0)
   for index in 0..grid.count {
     found = peaks.first_where(peak => peak.index == index)?.dip
     trial = grid.trial(index)
