@@ -3,7 +3,7 @@
 import masks
 import cpu/simd512
 import ./boxes { rounding_margin }
-import ./stretches { Cells, Lengths, Most }
+import ./stretches { Cells, Lengths, Limits, fit_of, full_weight }
 
 const lanes = 64
 
@@ -11,9 +11,12 @@ const lanes = 64
 // has a row for each.
 const groups_per_slot = 4
 
+// A rough bound on a box's weight will do if it's at most one in this many parts of the log's.
+const max_rough_part = 8
+
 // The best fit is this many units. A sum that reaches `full` could be anything.
 const best_fit_units = 512.0
-const full = 65_535
+const full = full_weight
 
 pub type Band {
   pub readonly lengths: Lengths,
@@ -28,41 +31,67 @@ pub type Band {
   power_per_ratio: F64,  // turns a fit over the weight outside into a power
 }
 
-// `groups` are what `stretches.survey` found for `lengths`.
-pub simd fn Band.of(groups: [Most], lengths: Lengths, cells: Cells, total_weight: i32) -> Band {
-  var most = Most { fit: 1.0 }
-  for group in groups { most = most.with(group) }
-  fit_scale = F32(best_fit_units) / most.fit
-  weight_scale = F32(full) / F32(total_weight)
-  row_size = groups.size.ceil_div(groups_per_slot) + lanes
-  var fits = List.filled(groups_per_slot * row_size, u16(0)), weights = copy fits, total_fit = 0
-  for first in 0..groups.size {
-    // A cycle begins somewhere within its group, so a slot's starts reach into one more.
-    var slot = Most {}
-    for group in groups[first..].first_items(groups_per_slot + 1) { slot = slot.with(group) }
-    if slot.weight == 0 { continue }
-    at = first % groups_per_slot * row_size + first / groups_per_slot
-    fits[at] = units(slot.fit * fit_scale)
-    weights[at] = units(F32(slot.weight) * weight_scale)
-    total_fit += fits[at]
+// `limits` are what `stretches.survey` found for `lengths`.
+pub simd fn Band.of(
+  take limits: Limits,
+  lengths: Lengths,
+  cells: Cells,
+  total_weight: i32,
+) -> Band {
+  Limits { fits, weights } = take limits
+  group_count = fits.size
+  row_size = group_count.ceil_div(groups_per_slot) + lanes
+  fit_scale = F32(best_fit_units) / max(fit_of(largest_of(fits)), 1.0)
+  var slot_fits = in_rows(fits, row_size), total_fit = 0
+  for edit fit in slot_fits {
+    // This rounds up, past any error in the product.
+    fit = if fit == 0 {
+      0
+    } else {
+      u16((fit_of(fit) * fit_scale + 1.01).to_int_clamped(0, full))
+    }
   }
 
+  for fit in slot_fits { total_fit +%= fit }
+  most_weight = largest_of(weights)
   Band {
     lengths,
     group_ticks: F64(cells.size * lengths.scale),
     lead_ticks: F64(cells.size * cells.lead),
-    group_count: groups.size,
+    group_count,
     row_size,
-    fits,
-    weights,
-    fit_per_slot: F64(total_fit) / F64(groups.size),
-    most_weight: units(F32(most.weight) * weight_scale),
-    power_per_ratio: F64(weight_scale) / F64(fit_scale) / F64(rounding_margin),
+    fits: slot_fits,
+    weights: in_rows(weights, row_size),
+    fit_per_slot: F64(total_fit) / F64(group_count),
+    most_weight,
+    power_per_ratio: F64(full) / F64(total_weight) / F64(fit_scale) / F64(rounding_margin),
   }
 }
 
-// Rounds up, past any error in `amount` itself.
-inline fn units(amount: F32) -> u16 { u16((amount + 1.05).to_int_clamped(0, full)) }
+inline fn largest_of(xs: [u16]) -> u16 {
+  var largest: u16 = 0
+  for x in xs { largest = max(largest, x) }
+  largest
+}
+
+// Returns the most of `groups` in the slot that begins at each. A cycle begins somewhere within its
+// group, so a slot's starts reach into one more.
+inline fn in_rows(take groups: List<u16>, row_size: Size) -> List<u16> {
+  slot_count = groups.size.ceil_div(groups_per_slot)
+  groups.grow_to(groups_per_slot * (slot_count + 2), 0)
+  var rows = List.filled(groups_per_slot * row_size, u16(0))
+  for first in 0..groups_per_slot {
+    edit row = rows[first * row_size..first * row_size + slot_count]
+    later = groups[first..first + groups_per_slot * slot_count + 1]
+    for slot in 0..slot_count {
+      var most: u16 = 0
+      for k in 0..=groups_per_slot { most = max(most, later[groups_per_slot * slot + k]) }
+      row[slot] = most
+    }
+  }
+
+  rows
+}
 
 // Where each cycle of one period begins in a band's table. This is scratch space.
 pub type Cycles { slot_count: Size = 0, starts: List<u32> = [] }
@@ -113,7 +142,7 @@ inline fn Band.largest_sum(self, table: [u16], cycles: Cycles) -> u16 {
 // Returns the least weight that any box leaves outside it.
 inline fn Band.least_outside(self, cycles: Cycles) -> Int {
   rough = cycles.starts.size * Int(@most_weight)
-  full - if rough <= full / 8 { rough } else { Int(@largest_sum(@weights, cycles)) }
+  full - if rough <= full / max_rough_part { rough } else { Int(@largest_sum(@weights, cycles)) }
 }
 
 // Returns the bound that a period of this many ticks has at an average phase.

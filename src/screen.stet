@@ -1,8 +1,9 @@
 // Rules out most periods, and most phases of the rest, without folding the readings.
+import parallel
 import ./bands { Band, Cycles, Outlook }
 import ./boxes { Patch }
 import ./series { Series }
-import ./stretches { Cells, Lengths, Most }
+import ./stretches { Cells, Lengths, Limits }
 import ./timeline { ticks_per_day }
 import ./trials { Days, Grid, Trial, cycle_ticks }
 
@@ -59,13 +60,14 @@ pub fn Screen.of(series: Series, grid: Grid) -> Screen? {
     scale: max(kinds[kinds.size - 1].scale, min_overview_scale),
   }
 
-  Screen {
-    bands: List.filled_by(kinds.size, k => Band.of(found[k], kinds[k], cells, series.total_weight)),
-    overview: Band.of(merged(found, kinds, all, cells), all, cells, series.total_weight),
-    cell_ticks: F64(size),
-    min_period: 4.0 * shortest,
-    max_period,
-  }
+  var bands = parallel.filled_by(kinds.size + 1, k => if k < kinds.size {
+    Band.of(found[k], kinds[k], cells, series.total_weight)
+  } else {
+    Band.of(merged(found, kinds, all, cells), all, cells, series.total_weight)
+  })
+
+  overview = bands.remove(kinds.size)
+  Screen { bands, overview, cell_ticks: F64(size), min_period: 4.0 * shortest, max_period }
 }
 
 fn whole(x: F64) -> Int { x.to_int() else panic("the grid's ranges keep this finite") }
@@ -82,14 +84,24 @@ fn split(shortest: Size, longest: Size) -> List<Lengths> {
   kinds
 }
 
-simd fn merged(found: [List<Most>], kinds: [Lengths], all: Lengths, cells: Cells) -> List<Most> {
-  var groups = List.filled(cells.count.ceil_div(all.scale), Most {})
+fn merged(found: [Limits], kinds: [Lengths], all: Lengths, cells: Cells) -> Limits {
+  zeros = List.filled(cells.count.ceil_div(all.scale), u16(0))
+  var limits = Limits { fits: zeros, weights: zeros }
   for k, kind in kinds {
-    shift = (all.scale / kind.scale).bit_width() - 1
-    for i, most in found[k] { groups[i >> shift] = groups[i >> shift].with(most) }
+    raise(edit limits.fits, found[k].fits, all.scale / kind.scale)
+    raise(edit limits.weights, found[k].weights, all.scale / kind.scale)
   }
 
-  groups
+  limits
+}
+
+// Raises each limit to the most of `count` finer ones.
+fn raise(edit limits: [u16], finer: [u16], count: Size) {
+  for first in 0..count {
+    for i in 0..(finer.size - first).ceil_div(count) {
+      limits[i] = max(limits[i], finer[first + i * count])
+    }
+  }
 }
 
 pub fn Screen.outlook(self, period: Days, edit cycles: Cycles) -> Outlook? {

@@ -24,24 +24,38 @@ pub data Cells { size: Int, margin: Int, lead: Size, count: Size }
 pub data Lengths { shortest: Size, longest: Size, scale: Size }
   where 2 <= shortest <= longest, 1 <= scale <= cells_per_job
 
-// The most fit and the most weight that any of some stretches have.
-pub data Most { fit: F32 = 0.0, weight: i32 = 0 }
+// The whole log has this many units of weight.
+pub const full_weight = 65_535
 
-pub inline fn Most.with(self, other: Most) -> Most {
-  Most { fit: if other.fit > @fit { other.fit } else { @fit }, weight: max(@weight, other.weight) }
-}
+// The most fit and the most weight of any stretch in each group of starts, both rounded up. A fit
+// is the top bits of an F32, which are in the same order as it is.
+pub data Limits { fits: List<u16> = [], weights: List<u16> = [] }
 
-// Returns a list for each of `kinds`, with an item for each group of starts.
-pub fn survey(series: Series, cells: Cells, kinds: [Lengths]) -> List<List<Most>> {
+const fit_shift = 15
+
+pub inline fn fit_of(top_bits: u16) -> F32 { F32.from_bits(u32(top_bits) << fit_shift) }
+
+// Returns the limits for each of `kinds`.
+pub fn survey(series: Series, cells: Cells, kinds: [Lengths]) -> List<Limits> {
   reach = kinds.map(kind => kind.longest).max() else return []
   pieces = parallel.filled_by(cells.count.ceil_div(cells_per_job), job => {
     first = job * cells_per_job
     count = min(cells_per_job, cells.count - first)
     cuts = Cuts.of(series, cells, first, count + reach + 1)
-    kinds.map(kind => cuts.survey(count, kind))
+    kinds.map(kind => cuts.survey(count, kind, series.total_weight))
   })
 
-  List.filled_by(kinds.size, k => pieces.flat_map(piece => piece[k]))
+  List.filled_by(kinds.size, k => {
+    var all = Limits {}
+    all.fits.reserve_exact(cells.count.ceil_div(kinds[k].scale))
+    all.weights.reserve_exact(cells.count.ceil_div(kinds[k].scale))
+    for piece in pieces {
+      all.fits.extend(piece[k].fits)
+      all.weights.extend(piece[k].weights)
+    }
+
+    all
+  })
 }
 
 // The places between clumps of readings, in some cells. In most logs a clump is one reading.
@@ -103,9 +117,11 @@ inline fn Cuts.add(edit self, totals: [Tally]) {
   @heads.push(head)
 }
 
-simd fn Cuts.survey(self, count: Size, kind: Lengths) -> List<Most> {
+simd fn Cuts.survey(self, count: Size, kind: Lengths, total_weight: i32) -> Limits {
   simd512.enable()
-  var groups = List.filled(count.ceil_div(kind.scale), Most {})
+  zeros = List.filled(count.ceil_div(kind.scale), u16(0))
+  var limits = Limits { fits: zeros, weights: zeros }
+  weight_scale = F64(full_weight) / F64(total_weight)
   scale_bits = kind.scale.bit_width() - 1
   for cell in 0..count {
     (first_start, last_start) = (Int(@earliest[cell]), Int(@latest[cell + 1]))
@@ -133,12 +149,14 @@ simd fn Cuts.survey(self, count: Size, kind: Lengths) -> List<Most> {
       end += lanes
     }
 
-    edit most = groups[cell >> scale_bits]
-    most =
-      most.with(Most { fit: largest(best), weight: @weights[last_end] - @weights[first_start] })
+    group = cell >> scale_bits
+    most_weight = F64(@weights[last_end] - @weights[first_start]) * weight_scale
+    limits.fits[group] = max(limits.fits[group], u16(largest_bits(best).ceil_div(1 << fit_shift)))
+    limits.weights[group] =
+      max(limits.weights[group], u16((most_weight + 1.001).to_int_clamped(0, full_weight)))
   }
 
-  groups
+  limits
 }
 
 inline fn fit(dimming: i32, weight: i32) -> F32 {
@@ -151,8 +169,8 @@ inline fn larger(a: F32, b: F32) -> F32 {
 }
 
 // Floats that aren't negative are in the order of their bits.
-inline fn largest(row: [F32; lanes]) -> F32 {
+inline fn largest_bits(row: [F32; lanes]) -> u32 {
   var bits: u32 = 0
   for k in 0..lanes { bits = max(bits, row[k].bits()) }
-  F32.from_bits(bits)
+  bits
 }

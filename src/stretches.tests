@@ -11,7 +11,7 @@ test "no stretch has more fit or weight than is found for its start and length" 
   kind = Lengths { shortest, longest: shortest + rng.below(9), scale: 1 << rng.below(3) }
   count = kind.longest + series.timeline.last() / size + 2
   cells = Cells { size, margin: rng.below(size / 4), lead: kind.longest, count }
-  [groups] = survey(series, cells, [kind]) else panic("there's one kind")
+  [limits] = survey(series, cells, [kind]) else panic("there's one kind")
 
   for _ in 0..500 {
     // This is in or before a night, and often at a limit of its cell or its length.
@@ -21,10 +21,11 @@ test "no stretch has more fit or weight than is found for its start and length" 
     start = (cell - cells.lead) * size + within(-cells.margin, size + cells.margin, edit rng)
     end = start + within(kind.shortest * size, kind.longest * size, edit rng)
     inside = series.tally(series.timeline.count_before(start), series.timeline.count_before(end))
-    most = groups[cell / kind.scale]
-    expect inside.weight() <= most.weight
+    group = cell / kind.scale
+    expect Int(inside.weight()) * full_weight <= Int(limits.weights[group]) * series.total_weight
     if inside.dimming() > 0 {
-      expect F64(inside.dimming()).powi(2) / F64(inside.weight()) <= 1.000001 * F64(most.fit)
+      expect F64(inside.dimming()).powi(2) / F64(inside.weight())
+        <= 1.000001 * F64(fit_of(limits.fits[group]))
     }
   }
 }

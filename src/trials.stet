@@ -72,7 +72,7 @@ pub fn Grid.count_needed(self, span: F64) -> Int {
 }
 
 // `durations` are the grid's own, which a caller that makes many trials works out just once.
-pub fn Grid.trial_with(self, index: Int, durations: [F64]) -> Trial {
+pub simd fn Grid.trial_with(self, index: Int, durations: [F64]) -> Trial {
   claim @min_period <= result.period <= @max_period
 
   period = @period(index)
@@ -84,9 +84,14 @@ pub fn Grid.trial_with(self, index: Int, durations: [F64]) -> Trial {
   bin_count = 1 << bin_bits
 
   // No planet spends over a quarter of its orbit in front of its star.
-  var widths = List.filled(durations.size, Width(1)), count = 0, previous = 0
-  for hours in durations {
-    width = (hours / period_hours * F64(bin_count)).round().to_int_clamped(1, bin_count / 4)
+  var widths = durations.map(hours => {
+    Width((hours / period_hours * F64(bin_count)).round().to_int_clamped(1, bin_count / 4))
+  })
+
+  // This is `dedup` without a branch, which would often be mispredicted.
+  var count: Size = 0, previous = 0
+  for i in 0..widths.size {
+    width = widths[i]
     widths[count] = width
     count += Int(width != previous)
     previous = width
