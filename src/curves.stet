@@ -1,13 +1,15 @@
 // Measures stretches of a log in order of time, with no folding.
 import parallel
+import cpu/simd512
 import ./columns { Column, Log }
+import ./nights { Mark, Night, max_length }
 import ./ranks
 
 // A longer gap than this, in days, ends a night.
 const max_gap = 4.0 / 24.0
 
-// In a log without gaps, whatever lasts more days than this is taken for drift.
-const max_length = 1.0
+// Running totals are kept for one reading in this many, and worked out again for the rest.
+const checkpoint_spacing = 16
 
 // A stretch is widened while the readings beside it score this much, which noise seldom does.
 const min_edge_score = 3.7
@@ -23,46 +25,80 @@ pub data Stretch { from: Int, to: Int, kind: Kind = :dip }
 // These are weighted sums. A dimming is the fraction of the median flux that's missing.
 data Sums { weight: F64 = 0.0, dimming: F64 = 0.0, squares: F64 = 0.0 }
 
+inline fn Sums.add(edit self, weight: F64, dimming: F64) {
+  @weight += weight
+  @dimming += weight * dimming
+  @squares += weight * dimming * dimming
+}
+
+inline fn Sums.since(self, before: Sums, kind: Kind) -> Sums {
+  Sums {
+    weight: @weight - before.weight,
+    dimming: kind.sign * (@dimming - before.dimming),
+    squares: @squares - before.squares,
+  }
+}
+
+inline fn Sums.strength(self) -> F64 { nights.strength(@weight, @dimming) }
+
+inline fn Sums.reaches(self, mark: Mark) -> Bool {
+  not mark.is_above(@weight, @dimming) and @strength() >= mark.strength
+}
+
 pub type Curve {
   pub readonly times: Column,
-  totals: List<Sums>,  // item i is for the first i readings
+  weights: Column,
+  dimmings: List<F64>,
+  checkpoints: List<Sums>,  // item i is for the first i * checkpoint_spacing readings
   nights: List<Stretch>,
 }
 
 // `log` has no drift.
-pub fn Curve.of(log: Log) -> Curve {
+pub simd fn Curve.of(take log: Log) -> Curve {
   require log.size() > 0
 
-  (times, fluxes, weights) =
-    (log.times.value[..], log.fluxes.value[..log.size()], log.weights.value[..log.size()])
-  median = ranks.median(fluxes)
-  var total = Sums {}, totals = List<Sums>(), nights = List<Stretch>(), dusk = 0
-  totals.reserve_exact(times.size + 1)
-  totals.push(total)
-  for i, time in times {
-    dimming = 1.0 - fluxes[i] / median
-    total.weight += weights[i]
-    total.dimming += weights[i] * dimming
-    total.squares += weights[i] * dimming * dimming
-    totals.push(total)
-    if i + 1 == times.size or times[i + 1] - time > max_gap {
-      nights.push(Stretch { from: dusk, to: i + 1 })
-      dusk = i + 1
+  simd512.enable()
+  Log { times, fluxes, weights } = take log
+  median = ranks.median(fluxes.value)
+  var dimmings = fluxes.into_owned()
+  for edit flux in dimmings { flux = 1.0 - flux / median }
+
+  var total = Sums {}, checkpoints = List<Sums>()
+  checkpoints.reserve_exact(dimmings.size / checkpoint_spacing + 1)
+  checkpoints.push(total)
+  each_weight = weights.value[..dimmings.size]
+  for i, dimming in dimmings {
+    total.add(each_weight[i], dimming)
+    if (i + 1) % checkpoint_spacing == 0 { checkpoints.push(total) }
+  }
+
+  Curve { nights: nights_of(times.value), times, weights, dimmings, checkpoints }
+}
+
+fn nights_of(times: [F64]) -> List<Stretch> {
+  var found = List<Stretch>(), dusk = 0
+  for i in 1..times.size {
+    if times[i] - times[i - 1] > max_gap {
+      found.push(Stretch { from: dusk, to: i })
+      dusk = i
     }
   }
 
-  Curve { times: log.times, totals, nights }
+  found.push(Stretch { from: dusk, to: times.size })
+  found
 }
 
 pub fn Curve.whole(self, kind: Kind) -> Stretch { Stretch { from: 0, to: @times.size, kind } }
 
-inline fn Curve.sums(self, stretch: Stretch) -> Sums {
-  (before, through) = (@totals[stretch.from], @totals[stretch.to])
-  Sums {
-    weight: through.weight - before.weight,
-    dimming: stretch.kind.sign * (through.dimming - before.dimming),
-    squares: through.squares - before.squares,
-  }
+// Returns the sums for the first `count` readings.
+fn Curve.total(self, count: Size) -> Sums {
+  var total = @checkpoints[count / checkpoint_spacing]
+  for i in count.round_down(checkpoint_spacing)..count { total.add(@weights[i], @dimmings[i]) }
+  total
+}
+
+fn Curve.sums(self, stretch: Stretch) -> Sums {
+  @total(stretch.to).since(@total(stretch.from), stretch.kind)
 }
 
 pub fn Curve.length(self, stretch: Stretch) -> F64 { @times[stretch.to - 1] - @times[stretch.from] }
@@ -70,47 +106,18 @@ pub fn Curve.length(self, stretch: Stretch) -> F64 { @times[stretch.to - 1] - @t
 pub fn Curve.depth(self, stretch: Stretch) -> F64 { @sums(stretch).dimming / @sums(stretch).weight }
 
 // Divided by the noise, this is a score: the depth over its standard error.
-pub fn Curve.strength(self, stretch: Stretch) -> F64 {
-  @sums(stretch).dimming / @sums(stretch).weight.sqrt()
-}
+pub fn Curve.strength(self, stretch: Stretch) -> F64 { @sums(stretch).strength() }
 
 pub fn Curve.squares_outside(self, stretch: Stretch) -> F64 {
-  @totals[stretch.from].squares + @sums(Stretch { from: stretch.to, to: @times.size }).squares
+  @total(stretch.from).squares + @sums(Stretch { from: stretch.to, to: @times.size }).squares
 }
 
 pub fn Curve.noise_outside(self, stretch: Stretch) -> F64 {
   (@squares_outside(stretch) / F64(@times.size - (stretch.to - stretch.from))).sqrt()
 }
 
-// A strength to reach. Most stretches can be seen to fall short of it without a root or a division.
-data Mark { strength: F64, signed_square: F64 }
-
-inline fn Mark.of(strength: F64) -> Mark {
-  // Outside this range, the products in `falls_short` could overflow or lose their precision.
-  square = strength * strength
-  if not 1e-120 < square < 1e120 { return Mark { strength, signed_square: -F64.infinity() } }
-  Mark { strength, signed_square: strength * strength.abs() - 1e-9 * square }
-}
-
-// If this is false, the stretch may still fall short.
-inline fn Curve.falls_short(self, stretch: Stretch, mark: Mark) -> Bool {
-  sums = @sums(stretch)
-  sums.dimming * sums.dimming.abs() < mark.signed_square * sums.weight
-}
-
-// The strongest stretch so far.
-data Leader { stretch: Stretch, mark: Mark }
-
-inline fn Curve.leader(self, stretch: Stretch) -> Leader {
-  Leader { stretch, mark: Mark.of(@strength(stretch)) }
-}
-
-inline fn Curve.challenge(self, edit leader: Leader, other: Stretch) {
-  if @falls_short(other, leader.mark) { return }
-  challenger = @leader(other)
-  if challenger.mark.strength > leader.mark.strength and @length(other) <= max_length {
-    leader = challenger
-  }
+fn Curve.stronger(self, best: Stretch, other: Stretch) -> Stretch {
+  if @strength(other) > @strength(best) and @length(other) <= max_length { other } else { best }
 }
 
 // Returns the strongest stretch in `range` that's within one night. One that ran on into the next
@@ -123,35 +130,29 @@ pub fn Curve.strongest(self, range: Stretch) -> Stretch {
       to: min(night.to, range.to),
     })
     .filter(part => part.from < part.to)
-  var best = @leader(Stretch { ..range, to: range.from + 1 })
+  var best = Stretch { ..range, to: range.from + 1 }
   for found in parallel.map(parts, part => @strongest_in_night(part)) {
-    @challenge(edit best, found)
+    best = @stronger(best, found)
   }
 
-  best.stretch
+  best
 }
 
-// Tries sizes and places in coarse steps, and then moves each end to the best reading.
 fn Curve.strongest_in_night(self, night: Stretch) -> Stretch {
-  require 0 <= night.from < night.to < @totals.size
-
-  var best = @leader(Stretch { ..night, to: night.from + 1 }), size = 1
-  while size <= night.to - night.from {
-    step = size.ceil_div(4)
-    var from = night.from
-    while from + size <= night.to {
-      @challenge(edit best, Stretch { ..night, from, to: from + size })
-      from += step
-    }
-
-    size += size.ceil_div(2)
+  times = @times.value[night.from..night.to]
+  (each_weight, each_dimming) =
+    (@weights.value[night.from..night.to], @dimmings[night.from..night.to])
+  var weights = List.filled(times.size + 1, 0.0), dimmings = List.filled(times.size + 1, 0.0)
+  var total = @total(night.from)
+  sign = night.kind.sign
+  for i in 0..times.size {
+    (weights[i], dimmings[i]) = (total.weight, sign * total.dimming)
+    total.add(each_weight[i], each_dimming[i])
   }
 
-  end = best.stretch.to
-  for from in night.from..end { @challenge(edit best, Stretch { ..night, from, to: end }) }
-  start = best.stretch.from
-  for to in start + 1..=night.to { @challenge(edit best, Stretch { ..night, from: start, to }) }
-  best.stretch
+  (weights[times.size], dimmings[times.size]) = (total.weight, sign * total.dimming)
+  (from, to) = Night { times, weights, dimmings }.strongest()
+  Stretch { ..night, from: night.from + from, to: night.from + to }
 }
 
 // Adds the edges where a stretch fades in and out, as far as the ends of its night.
@@ -189,17 +190,27 @@ pub fn Curve.any_stretch(
   min_strength: F64,
   is_wanted: fn(Stretch) -> Bool,
 ) -> Bool {
-  times = @times.value[..]
-  mark = Mark.of(min_strength)
-  var from: Size = 0, to: Size = 0
+  (times, weights, dimmings) = (@times.value[..], @weights.value[..], @dimmings[..])
+  mark = Mark.at(min_strength)
+  var from: Size = 0, to: Size = 0, at_from = Sums {}, here = Sums {}, at_to = Sums {}
   for i, time in times {
-    while time - times[from] > length { from += 1 }
-    while to < times.size and times[to] - time <= length { to += 1 }
-    (before, after) = (Stretch { from, to: i + 1, kind }, Stretch { from: i, to, kind })
-    if @falls_short(before, mark) and @falls_short(after, mark) { continue }
-    if [before, after].any(stretch => @strength(stretch) >= min_strength and is_wanted(stretch)) {
+    while time - times[from] > length {
+      at_from.add(weights[from], dimmings[from])
+      from += 1
+    }
+
+    while to < times.size and times[to] - time <= length {
+      at_to.add(weights[to], dimmings[to])
+      to += 1
+    }
+
+    after = at_to.since(here, kind)
+    here.add(weights[i], dimmings[i])
+    if here.since(at_from, kind).reaches(mark) and is_wanted(Stretch { from, to: i + 1, kind }) {
       return true
     }
+
+    if after.reaches(mark) and is_wanted(Stretch { from: i, to, kind }) { return true }
   }
 
   false

@@ -100,6 +100,34 @@ test "no stretch falls short of its own strength" (seed: Int, kind: Kind) {
   found = any_curve(edit rng)
   for from in 0..found.times.size {
     stretch = Stretch { from, to: rng.between(from + 1, found.times.size), kind }
-    expect not found.falls_short(stretch, Mark.of(found.strength(stretch)))
+    sums = found.sums(stretch)
+    expect not Mark.at(sums.strength()).is_above(sums.weight, sums.dimming)
   }
+}
+
+test "a total is what adding up the readings from the first gives" (seed: Int) {
+  var rng = random.new(seed), total = Sums {}
+  found = any_curve(edit rng)
+  for i, dimming in found.dimmings {
+    total.add(found.weights[i], dimming)
+    expect found.total(i + 1) == total
+  }
+}
+
+test "every stretch of a length that's strong enough is tried" (seed: Int, kind: Kind) {
+  var rng = random.new(seed), tried = List<Stretch>(), expected = List<Stretch>()
+  found = any_curve(edit rng)
+  (length, least) = (0.3 * rng.float(), 0.01 * rng.float())
+  expect not found.any_stretch(kind, length, least, stretch => {
+    tried.push(stretch)
+    false
+  })
+
+  for i, time in found.times.value {
+    from = found.times.partition_point(other => time - other > length)
+    to = found.times.partition_point(other => other - time <= length)
+    expected.extend([Stretch { from, to: i + 1, kind }, Stretch { from: i, to, kind }])
+  }
+
+  expect tried == expected.filter(stretch => found.strength(stretch) >= least)
 }

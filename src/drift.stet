@@ -49,15 +49,17 @@ simd fn divide(edit fluxes: [F64], times: [F64], knots: [Knot]) {
     // Working up from the fainter knot keeps rounding from ever reaching 0.
     (before, after) = (knots[at - 1], knots[at])
     (faint, bright) = if before.flux < after.flux { (before, after) } else { (after, before) }
-    for i in from..to {
-      fluxes[i] /= faint.flux
-        + (bright.flux - faint.flux) * (times[i] - faint.time) / (bright.time - faint.time)
+    edit part = fluxes[from..to]
+    for i, time in times[from..to] {
+      part[i] /= faint.flux
+        + (bright.flux - faint.flux) * (time - faint.time) / (bright.time - faint.time)
     }
 
     from = to
   }
 
-  for edit flux in fluxes[from..] { flux /= knots[knots.size - 1].flux }
+  last = knots[knots.size - 1].flux
+  for edit flux in fluxes[from..] { flux /= last }
 }
 
 // Carries the drift's slope out to an end of the log, or else the outermost night would look like a
