@@ -35,13 +35,19 @@ pub data Candidate {
   echo_of: Int?,            // the index of a better candidate whose dips these mostly are
 }
 
-pub fn Candidate.is_in_transit(self, time: F64) -> Bool {
-  (time - @mid_transit + @hours / 48.0).floor_mod(@period) < @hours / 24.0
+pub inline fn Candidate.is_in_transit(self, time: F64) -> Bool {
+  remainder(time - @mid_transit + @hours / 48.0, @period) < @hours / 24.0
 }
 
 // This allows half of the duration on each side, since a trial period is never quite the true one.
-pub fn Candidate.is_near_transit(self, time: F64) -> Bool {
-  (time - @mid_transit + @hours / 24.0).floor_mod(@period) < @hours / 12.0
+pub inline fn Candidate.is_near_transit(self, time: F64) -> Bool {
+  remainder(time - @mid_transit + @hours / 24.0, @period) < @hours / 12.0
+}
+
+// Gives what `floor_mod` does, in a third of the time unless `days` is a hair from a multiple.
+inline fn remainder(days: F64, period: Days) -> F64 {
+  rest = (-(days / period).floor()).mul_add(period, days)
+  if 0.0 < rest < period { rest } else { days.floor_mod(period) }
 }
 
 // Returns the transits that each have over a third of the missing light, deepest first.

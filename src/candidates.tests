@@ -1,3 +1,4 @@
+import random
 import ./rows { log_of }
 import ./leaders
 import ./logs { Reading }
@@ -109,4 +110,14 @@ test "a planet's other periods are marked as echoes, and a second planet isn't" 
   expect planets.map(planet => planet.period.round_to(2)).sorted() == [1.37, 2.3]
   double = found.first_where(candidate => candidate.period.is_near(4.6, 0.01)) else panic("missing")
   expect double.echo_of == found.find_where(candidate => candidate.period.is_near(2.3, 0.01))
+}
+
+test "a remainder is the library's, even beside a multiple of the period" (seed: Int) {
+  var rng = random.new(seed)
+  period = 0.0011 * 1e10.pow(rng.float())
+  days = 2e8 * (rng.float() - 0.5) / 1e12.pow(rng.float())
+  multiple = (days / period).round() * period
+  for x in [days, multiple, multiple.nextafter(1e9), multiple.nextafter(-1e9)] {
+    expect remainder(x, period) == x.floor_mod(period)
+  }
 }

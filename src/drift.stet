@@ -1,6 +1,6 @@
 // Removes slow changes in the star's brightness, which would otherwise drown a transit.
 import math
-import cpu/simd512
+import parallel
 import ./columns { Log, Span }
 import ./ranks
 import ./trials { Days }
@@ -38,28 +38,30 @@ pub fn flattened(log: Log, window: Days, trusted: [Span]) -> Log {
 }
 
 // The first knot is no later than the first reading.
-simd fn divide(edit fluxes: [F64], times: [F64], knots: [Knot]) {
-  require fluxes.size == times.size, not knots.is_empty()
-
-  simd512.enable()
-  var from: Size = 0
-  for at in 1..knots.size {
-    to = from + times[from..].partition_point(time => time < knots[at].time)
-
-    // Working up from the fainter knot keeps rounding from ever reaching 0.
-    (before, after) = (knots[at - 1], knots[at])
-    (faint, bright) = if before.flux < after.flux { (before, after) } else { (after, before) }
-    edit part = fluxes[from..to]
-    for i, time in times[from..to] {
-      part[i] /= faint.flux
-        + (bright.flux - faint.flux) * (time - faint.time) / (bright.time - faint.time)
-    }
-
-    from = to
+fn divide(edit fluxes: [F64], times: [F64], knots: [Knot]) {
+  var bounds: List<Int> = [0]
+  for knot in knots[1..] {
+    from = bounds[bounds.size - 1]
+    bounds.push(skip_while(times, from, time => time < knot.time))
   }
 
+  parallel.parts(edit fluxes, bounds, (k, edit part) => {
+    divide_between(edit part, times[bounds[k]..bounds[k + 1]], knots[k], knots[k + 1])
+  })
+
   last = knots[knots.size - 1].flux
-  for edit flux in fluxes[from..] { flux /= last }
+  for edit flux in fluxes[bounds[bounds.size - 1]..] { flux /= last }
+}
+
+simd fn divide_between(edit fluxes: [F64], times: [F64], before: Knot, after: Knot) {
+  require fluxes.size == times.size
+
+  // Working up from the fainter knot keeps rounding from ever reaching 0.
+  (faint, bright) = if before.flux < after.flux { (before, after) } else { (after, before) }
+  for i, time in times {
+    fluxes[i] /= faint.flux
+      + (bright.flux - faint.flux) * (time - faint.time) / (bright.time - faint.time)
+  }
 }
 
 // Carries the drift's slope out to an end of the log, or else the outermost night would look like a
@@ -76,10 +78,10 @@ fn extrapolate(knots: [Knot], time: F64, window: Days) -> Knot {
 }
 
 fn windows_of(times: [F64], window: Days) -> List<Window> {
-  var windows = List<Window>(), i = 0
+  var windows = List<Window>(), i = 0, from = 0, to = 0
   while times.get(i) is some(middle) {
-    from = times[..i].partition_point(time => time < middle - window / 2.0)
-    to = i + times[i..].partition_point(time => time <= middle + window / 2.0)
+    from = skip_while(times, from, time => time < middle - window / 2.0)
+    to = skip_while(times, to, time => time <= middle + window / 2.0)
     span = Span {
       from: min(from, max(i - min_neighbors, 0)),
       to: max(to, min(i + min_neighbors + 1, times.size)),
@@ -90,14 +92,24 @@ fn windows_of(times: [F64], window: Days) -> List<Window> {
       time: math.sum(times[span.from..span.to]) / F64(span.to - span.from),
     })
 
-    i += 1 + times[i + 1..to].partition_point(time => time < middle + window / knots_per_window)
+    i = skip_while(times, i + 1, time => time < middle + window / knots_per_window)
   }
 
   windows
 }
 
+// Like `partition_point` from `start` on, but it looks near there first, which is in the cache.
+inline fn skip_while(times: [F64], start: Size, is_early: fn(F64) -> Bool) -> Size {
+  var from = start, step = 32
+  while from + step <= times.size and is_early(times[from + step - 1]) {
+    (from, step) = (from + step, 2 * step)
+  }
+
+  from + times[from..].first_items(step).partition_point(is_early)
+}
+
 fn running_median(fluxes: [F64], windows: [Window]) -> List<Knot> {
-  windows.map(window => Knot {
+  parallel.map(windows, window => Knot {
     time: window.time,
     flux: ranks.median(fluxes[window.span.from..window.span.to]),
   })

@@ -48,7 +48,7 @@ pub fn lone(log: Log, drift_window: Days?) -> Event? {
   ((usual, usual_suspects), (wide, wide_suspects)) =
     parallel.both_complete(() => look_over(log, drift_window), () => look_over(log, wide_window))
   for suspect in wide_suspects + usual_suspects {
-    sighting = inspect(log, drift_window, usual, suspect) else continue
+    sighting = inspect(curve_without(suspect, log, drift_window), usual, suspect) else continue
 
     // Where the median followed a long transit, the rest of that night only looks bright.
     core = sighting.core
@@ -68,13 +68,16 @@ pub fn Event.measured_in(
   self,
   log: Log,
   drift_window: Days?,
-  is_doubtful: fn(F64) -> Bool,
+  is_doubtful: pure fn(F64) -> Bool,
 ) -> Event? {
   span = log.between(@start, @end)
   if span.from == span.to { return none }
   suspect = Stretch { from: span.from, to: span.to, kind: @kind }
-  usual = curve_of(log, drift_window)
-  sighting = try inspect(log, drift_window, usual, suspect)
+  (usual, masked) = parallel.both_complete(
+    () => curve_of(log, drift_window),
+    () => curve_without(suspect, log, drift_window),
+  )
+  sighting = try inspect(masked, usual, suspect)
   if sighting.has_twin(usual, is_doubtful) { none } else { sighting.event() }
 }
 
@@ -102,13 +105,15 @@ fn suspects_in(curve: Curve) -> List<Stretch> {
 // `core` is the box that fits an event best, and `extent` also has its fading edges.
 data Sighting { curve: Curve, core: Stretch, extent: Stretch }
 
-// Measures a suspect stretch against the drift of the other readings.
-fn inspect(log: Log, drift_window: Days?, usual: Curve, suspect: Stretch) -> Sighting? {
-  (start, end) = (usual.times[suspect.from], usual.times[suspect.to - 1])
-  curve = curve_of(log, drift_window, [log.between(start, end)])
+fn curve_without(suspect: Stretch, log: Log, drift_window: Days?) -> Curve {
+  curve_of(log, drift_window, [log.between(log.times[suspect.from], log.times[suspect.to - 1])])
+}
+
+// Measures a suspect stretch in `curve`, whose drift is that of the other readings.
+fn inspect(take curve: Curve, usual: Curve, suspect: Stretch) -> Sighting? {
   core = curve.strongest(suspect)
   extent = curve.widened(core)
-  if log.size() - (extent.to - extent.from) < min_other_readings { return none }
+  if curve.times.size - (extent.to - extent.from) < min_other_readings { return none }
 
   // A bend in the drift also stands out once it's masked. So what counts is the scatter that the
   // event causes when it's left in: its own, and what it adds elsewhere by moving the median.
@@ -132,17 +137,22 @@ fn Sighting.event(self) -> Event {
 
 // A twin is another stretch, as long as the core or cut short by a gap, that's about as deep and
 // isn't just noise. One that the running median followed shows only in `wide`.
-fn Sighting.has_twin(self, wide: Curve, is_doubtful: fn(F64) -> Bool) -> Bool {
+fn Sighting.has_twin(self, wide: Curve, is_doubtful: pure fn(F64) -> Bool) -> Bool {
   noise = @curve.noise_outside(@extent)
-  @has_twin_in(@curve, min(like_share * @curve.strength(@core), sure_score * noise), is_doubtful)
-    or @has_twin_in(wide, sure_wide_score * noise, is_doubtful)
+  min_strength = min(like_share * @curve.strength(@core), sure_score * noise)
+  (is_in_own, is_in_wide) = parallel.both_complete(
+    () => @has_twin_in(@curve, min_strength, is_doubtful),
+    () => @has_twin_in(wide, sure_wide_score * noise, is_doubtful),
+  )
+
+  is_in_own or is_in_wide
 }
 
 fn Sighting.has_twin_in(
   self,
   curve: Curve,
   min_strength: F64,
-  is_doubtful: fn(F64) -> Bool,
+  is_doubtful: pure fn(F64) -> Bool,
 ) -> Bool {
   event = @event()
   curve.any_stretch(@core.kind, @curve.length(@core), min_strength, other => {
