@@ -12,7 +12,7 @@ const lanes = 64
 const groups_per_slot = 4
 
 // A rough bound on a box's weight will do if it's at most one in this many parts of the log's.
-const max_rough_part = 8
+const max_rough_part = 5
 
 // The best fit is this many units. A sum that reaches `full` could be anything.
 const best_fit_units = 512.0

@@ -93,12 +93,14 @@ pub const convincing_score = 7.0
 
 pub fn Candidate.is_convincing(self) -> Bool { @score >= convincing_score }
 
-// The best box at the grid's period `index`.
-pub data Peak { index: Int, dip: Dip, score: Score, repeats: Bool }
+// The best box at the grid's period `index`. `repeats` is none until somebody has looked.
+pub data Peak { index: Int, dip: Dip, score: Score, repeats: Bool? = none }
 
-pub fn Peak.of(series: Series, trial: Trial, index: Int, dip: Dip) -> Peak {
-  score = series.score(dip.power)
-  Peak { index, dip, score, repeats: repeats(series, score, series.transits(trial, dip)) }
+// Looks at whether it repeats, unless that's known.
+pub fn Peak.check(edit self, series: Series, trial: Trial) -> Bool {
+  answer = @repeats else repeats(series, @score, series.transits(trial, @dip))
+  @repeats = answer
+  answer
 }
 
 // `all_peaks` are in order of period, which settles ties.
@@ -114,7 +116,7 @@ pub fn find(series: Series, grid: Grid, all_peaks: [Peak], limit: Size) -> List<
     invariant every better in found, i in at..peaks.size { better.score >= peaks[i].score }
 
     if found.size == limit { break }
-    if not peak.repeats { continue }
+    if peak.repeats == false { continue }
     period = grid.period(peak.index)
     if found.any(better => are_close(better.period, period)) { continue }
     trial = grid.trial(peak.index)
@@ -132,13 +134,15 @@ pub fn find(series: Series, grid: Grid, all_peaks: [Peak], limit: Size) -> List<
 pub fn lone_dip(series: Series, grid: Grid, all_peaks: [Peak]) -> Transit? {
   peaks = best_first(all_peaks)
   top = try peaks.first()
-  if top.score < convincing_score or top.repeats { return none }
+  if top.score < convincing_score { return none }
+  transits = series.transits(grid.trial(top.index), top.dip)
+  if repeats(series, top.score, transits) { return none }
   for peak in peaks.first_items(runners_up) {
     if peak.score < binning_share * top.score { break }
     if has_like_dips(series, series.transits(grid.trial(peak.index), peak.dip)) { return none }
   }
 
-  series.transits(grid.trial(top.index), top.dip).max_by(transit => transit.tally.dimming())
+  transits.max_by(transit => transit.tally.dimming())
 }
 
 fn best_first(take peaks: List<Peak>) -> List<Peak> {

@@ -46,7 +46,9 @@ pub fn peaks(series: Series, grid: Grid) -> List<Peak> {
       if dip.power > (best?.power else 0.0) { best = dip }
     }
 
-    if best is some(dip) { found.push(Peak.of(series, trial, index, dip)) }
+    if best is some(dip) {
+      found.push(Peak { index, dip, score: series.score(dip.power) })
+    }
   }
 
   found

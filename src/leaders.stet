@@ -38,8 +38,8 @@ pub fn peaks(series: Series, grid: Grid, wanted: Wanted) -> List<Peak> {
   if wanted is :list(_) or not found.any(is_convincing) { return found }
 
   // The search stopped at the peaks that are near the best, which is usually enough.
-  if found.any(peak => peak.repeats and is_convincing(peak)) { return found }
   if candidates.lone_dip(series, grid, found) is not none { return found }
+  if candidates.find(series, grid, found, 1).any(top => top.is_convincing()) { return found }
   search(edit spectrum, grid, :list(wanted.count()))
 }
 
@@ -49,14 +49,14 @@ fn search(edit spectrum: Spectrum, grid: Grid, wanted: Wanted) -> List<Peak> {
   var progress = Progress { grid, wanted }, hunches = copy spectrum.hunches
   var others = List.filled_by(grid.count, i => i)
   for hunch in reverse hunches.sorted() { others.remove(hunch) }
-  for score in guesses(grid, wanted) {
+  for score in guesses(spectrum, grid, wanted) {
     guess = spectrum.series.power_at(score)
     progress.floor = guess
-    progress.add(spectrum.peaks(hunches, guess))
+    progress.measure(edit spectrum, hunches)
     progress.sweep(edit spectrum, others)
 
     // Every peak above the floor is known, so these are the report's first candidates.
-    listed = progress.spaced(min_period_ratio).map(peak => grid.period(peak.index))
+    listed = progress.spaced(spectrum.series, min_period_ratio).map(peak => grid.period(peak.index))
     if progress.floor > guess or listed.size == wanted.count() { break }
     measured = Set.of(progress.found.map(peak => peak.index))
     others.append(hunches.take())
@@ -70,8 +70,9 @@ fn search(edit spectrum: Spectrum, grid: Grid, wanted: Wanted) -> List<Peak> {
 }
 
 // Returns the scores to begin from, in turn. The first is one that noise usually gives enough of.
-fn guesses(grid: Grid, wanted: Wanted) -> List<F64> {
+fn guesses(spectrum: Spectrum, grid: Grid, wanted: Wanted) -> List<F64> {
   if wanted is :planet { return [telling_score] }
+  if not spectrum.has_shortcuts() { return [0.0] }
   trials_each = 1.0 + 5.0 * F64(grid.count) / F64(wanted.count())
   first = min((2.0 * trials_each.ln()).sqrt(), telling_score)
   [first, 0.85 * first, 0.0]
@@ -89,40 +90,43 @@ fn Progress.sweep(edit self, edit spectrum: Spectrum, indexes: [Int]) {
     // A planet with few transits shows best at long periods. Without one, those come last, since
     // it's there that a slightly higher floor saves the most.
     is_long = done == 0 or @found.any(is_convincing)
-    @add(spectrum.peaks(if is_long { rest[rest.size - count..] } else { rest[..count] }, @floor))
+    @measure(edit spectrum, if is_long { rest[rest.size - count..] } else { rest[..count] })
     rest = if is_long { rest[..rest.size - count] } else { rest[count..] }
     done += count
   }
 }
 
-fn Progress.add(edit self, take more: List<Peak>) {
+fn Progress.measure(edit self, edit spectrum: Spectrum, indexes: [Int]) {
+  more = spectrum.peaks(indexes, @floor)
   @found.append(more)
   @found.sort_by(peak => (-peak.dip.power, peak.index))
-  floor = max(@floor, @sure_floor())
+  sure = @sure_floor(spectrum.series)
+  floor = max(@floor, sure)
   @found.retain(peak => peak.dip.power >= floor)
   @floor = floor
 }
 
 // Returns a power below which no peak is wanted, whatever else is found.
-fn Progress.sure_floor(self) -> F32 {
+fn Progress.sure_floor(edit self, series: Series) -> F32 {
   best = @found.first() else return 0.0
   near_best = rounding_margin * F32(binning_share * binning_share) * best.dip.power
   if @wanted is not :list(_) and is_convincing(best) { return near_best }
 
   // A better peak can displace only one of these, and is then listed in its place.
-  rivals = @spaced(rival_ratio)
+  rivals = @spaced(series, rival_ratio)
   last = rivals.get(@wanted.count() - 1) else return 0.0
   min(last.dip.power, near_best)
 }
 
 // Returns the first peaks that repeat, apart from any within `ratio` of an earlier one.
-fn Progress.spaced(self, ratio: F64) -> List<Peak> {
+fn Progress.spaced(edit self, series: Series, ratio: F64) -> List<Peak> {
   var chosen = List<Peak>(), periods = List<F64>()
-  for peak in @found {
+  for edit peak in @found {
     if chosen.size == @wanted.count() { break }
-    if not peak.repeats { continue }
+    if peak.repeats == false { continue }
     period = @grid.period(peak.index)
     if periods.any(other => are_close(other, period, ratio)) { continue }
+    if peak.repeats is none and not peak.check(series, @grid.trial(peak.index)) { continue }
     chosen.push(peak)
     periods.push(period)
   }

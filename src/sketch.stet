@@ -36,7 +36,7 @@ const unit_budget = 32_767
 
 // Beyond these limits a sketch costs more than it saves, and the search does without one.
 const min_periods = 32
-pub const max_bin_count = 4096
+pub const max_bin_count = 2048
 const max_cells_per_reading = 12
 const cells_per_run = 60  // what it costs to begin a run
 

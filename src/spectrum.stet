@@ -9,6 +9,7 @@ import ./series { Series }
 import ./sieve { Sieve }
 import ./sketch { Folds, Sketch }
 import ./tallies { Tally }
+import ./timeline { ticks_per_day }
 import ./trials { Grid, Trial }
 
 // Enough periods to make up for allocating the scratch space, and few enough to share out evenly.
@@ -20,7 +21,7 @@ const bins_per_piece = 1024
 
 // The sketch is folded at up to this many periods at a time, with up to this many bins in all.
 const folds_at_once = 16
-const bins_at_once = 8192
+const bins_at_once = 4096
 
 // Folding a bin of the readings takes about as long as this many of the sketch.
 const sketch_speedup = 8
@@ -31,8 +32,10 @@ const coarse_slack = 1.0
 const noise_score = 6.0
 const min_coarse_score = 9.0
 
+const max_cycles_to_check = 40.0
+
 // This many periods are tried first, with their neighbors.
-const hunch_count = 12
+const hunch_count = 16
 
 // What the search of one series works out just once.
 pub type Spectrum {
@@ -82,6 +85,9 @@ fn look_over(screen: Screen, grid: Grid, edit ceilings: [F32]) -> List<Int> {
 
   hunches
 }
+
+// Says whether a floor can save any folding.
+pub fn Spectrum.has_shortcuts(self) -> Bool { @screen is not none or @sketch is not none }
 
 // Returns the best box at each of the grid's periods `indexes`, if it has at least `floor` power.
 pub fn Spectrum.peaks(edit self, indexes: [Int], floor: F32) -> List<Peak> {
@@ -189,7 +195,15 @@ fn Job.measure(edit self, series: Series, index: Int, trial: Trial, edit patches
   boxes.join(edit patches, trial.widths, trial.bin_count())
   var best = Best { floor: @floor }
   for patch in patches { @scan(series, trial, patch, edit best) }
-  if best.dip is some(dip) { @peaks.push(Peak.of(series, trial, index, dip)) }
+  dip = best.dip else return
+  var peak = Peak { index, dip, score: series.score(dip.power) }
+
+  // One dip is the peak at thousands of long periods, which are best checked here on all cores.
+  if F64(series.timeline.last()) < max_cycles_to_check * trial.period * ticks_per_day {
+    _ = peak.check(series, trial)
+  }
+
+  @peaks.push(peak)
 }
 
 // Offers `best` the boxes in a patch.
