@@ -69,9 +69,9 @@ pub type Totals { weights: List<i32> = [], dimmings: List<i32> = [] }
 
 pub fn Totals.new() -> Totals { Totals {} }
 
-// Offers `best` each box that's dimmer than the rest of the fold, and that starts in the first
-// `count` of `bins`. Those begin at bin `first` of the fold's `bin_count`, and go on into a second
-// lap if need be, so that a box which wraps is like any other.
+// Offers `best` the best of the boxes that are dimmer than the rest of the fold, and that start in
+// the first `count` of `bins`. Those begin at the fold's bin `first`, and go on into a second lap
+// if need be, so that a box which wraps is like any other. `widths` are in order.
 //
 // The whole fold's dimmings have to add up to 0, and an empty bin can't have any.
 pub simd fn Totals.scan(
@@ -79,7 +79,6 @@ pub simd fn Totals.scan(
   bins: [Tally],
   first: Size,
   count: Size,
-  bin_count: Size,
   widths: [Width],
   total_weight: i32,
   edit best: Best,
@@ -87,30 +86,48 @@ pub simd fn Totals.scan(
   simd512.enable()
   @accumulate(bins)
   padded = count.round_up(lanes)
-  for width in widths {
+  bar = best.floor * rounding_margin
+
+  // Each lane remembers the best box that it has seen, numbered in the order of the search.
+  var best_powers = [F32(0); lanes], best_numbers = [u32(0); lanes]
+  for which, width in widths {
     (weights, weights_to_end) = (@weights[..padded], @weights[width..width + padded])
     (dimmings, dimmings_to_end) = (@dimmings[..padded], @dimmings[width..width + padded])
-    var at: Size = 0, bar = best.floor * rounding_margin
+    var at: Size = 0
     while at + lanes <= padded {
-      // Dividing is slow, so it's left for the few boxes that come near the best.
-      var close: u64 = masks.bitmask_x16(k => {
-        inside = weights_to_end[at + k] -% weights[at + k]
-        dimming = F32(dimmings_to_end[at + k] -% dimmings[at + k])
-        dimming * dimming.abs() > bar * F32(inside) * F32(total_weight -% inside)
-      })
+      var insides = [i32(0); lanes], dims = [i32(0); lanes]
+      for k in 0..lanes {
+        insides[k] = weights_to_end[at + k] -% weights[at + k]
+        dims[k] = dimmings_to_end[at + k] -% dimmings[at + k]
+      }
 
-      while close != 0 {
-        i = at + masks.first_set_bit(close)
-        if i >= count { break }
-        inside = weights_to_end[i] -% weights[i]
-        box_power = power(dimmings_to_end[i] -% dimmings[i], inside, total_weight - inside)
-        best.offer(Dip { start: (first + i) % bin_count, width, power: box_power })
-        bar = best.floor * rounding_margin
-        close = masks.clear_first_set_bit(close)
+      // Dividing is slow, so it's skipped where every box is plainly below the floor.
+      if bar == 0.0
+          or masks.bitmask_x16(k => {
+            F32(dims[k]) * F32(dims[k]).abs()
+              > bar * F32(insides[k]) * F32(total_weight -% insides[k])
+          }) != 0 {
+        (number, left) = (u32(which * padded + at), i32(count - at))
+        for k in 0..lanes {
+          box_power = power(dims[k], insides[k], total_weight -% insides[k])
+          is_better = (box_power > best_powers[k]) & (i32(k) < left)
+          best_numbers[k] = if is_better { number } else { best_numbers[k] }
+          best_powers[k] = if is_better { box_power } else { best_powers[k] }
+        }
       }
 
       at += lanes
     }
+  }
+
+  for k in 0..lanes {
+    if best_powers[k] == 0.0 or best_powers[k] < best.floor { continue }
+    number = best_numbers[k] + k
+    best.offer(Dip {
+      start: first + number % padded,
+      width: widths[number / padded],
+      power: best_powers[k],
+    })
   }
 }
 

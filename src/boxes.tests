@@ -28,7 +28,14 @@ fn Totals.best_dip(edit self, bins: [Tally], widths: [Width], floor: F32 = 0.0) 
   laps = bins.repeat(3)
   for piece in reverse 0..bins.size.ceil_div(21) {
     first = piece * 21
-    @scan(laps[first..], first, 21, bins.size, widths, total_weight, edit best)
+    @scan(
+      laps[first..],
+      first,
+      min(21, bins.size - first),
+      widths.sorted(),
+      total_weight,
+      edit best,
+    )
   }
 
   best.dip

@@ -46,7 +46,8 @@ pub fn peaks(series: Series, grid: Grid, wanted: Wanted) -> List<Peak> {
 fn is_convincing(peak: Peak) -> Bool { peak.score >= convincing_score }
 
 fn search(edit spectrum: Spectrum, grid: Grid, wanted: Wanted) -> List<Peak> {
-  var progress = Progress { grid, wanted }, hunches = copy spectrum.hunches
+  var progress = Progress { grid, wanted, count: min(wanted.count(), room_in(grid)) }
+  var hunches = copy spectrum.hunches
   var others = List.filled_by(grid.count, i => i)
   for hunch in reverse hunches.sorted() { others.remove(hunch) }
   for score in guesses(spectrum, grid, wanted) {
@@ -57,7 +58,7 @@ fn search(edit spectrum: Spectrum, grid: Grid, wanted: Wanted) -> List<Peak> {
 
     // Every peak above the floor is known, so these are the report's first candidates.
     listed = progress.spaced(spectrum.series, min_period_ratio).map(peak => grid.period(peak.index))
-    if progress.floor > guess or listed.size == wanted.count() { break }
+    if progress.floor > guess or listed.size == progress.count { break }
     measured = Set.of(progress.found.map(peak => peak.index))
     others.append(hunches.take())
     others.retain(index => {
@@ -67,6 +68,12 @@ fn search(edit spectrum: Spectrum, grid: Grid, wanted: Wanted) -> List<Peak> {
   }
 
   progress.found.sorted_by(peak => peak.index)
+}
+
+// Returns at least as many candidates as the range of periods has room for.
+fn room_in(grid: Grid) -> Count {
+  steps = (grid.max_period / grid.min_period).ln() / min_period_ratio.ln()
+  1 + ((steps + 0.001).to_int() else panic("both periods are positive and finite"))
 }
 
 // Returns the scores to begin from, in turn. The first is one that noise usually gives enough of.
@@ -79,7 +86,7 @@ fn guesses(spectrum: Spectrum, grid: Grid, wanted: Wanted) -> List<F64> {
 }
 
 // The peaks so far that are at least as high as the floor, best first.
-type Progress { grid: Grid, wanted: Wanted, floor: F32 = 0.0, found: List<Peak> = [] }
+type Progress { grid: Grid, wanted: Wanted, count: Count, floor: F32 = 0.0, found: List<Peak> = [] }
 
 // `indexes` are mostly in order of period.
 fn Progress.sweep(edit self, edit spectrum: Spectrum, indexes: [Int]) {
@@ -114,7 +121,7 @@ fn Progress.sure_floor(edit self, series: Series) -> F32 {
 
   // A better peak can displace only one of these, and is then listed in its place.
   rivals = @spaced(series, rival_ratio)
-  last = rivals.get(@wanted.count() - 1) else return 0.0
+  last = rivals.get(@count - 1) else return 0.0
   min(last.dip.power, near_best)
 }
 
@@ -122,7 +129,7 @@ fn Progress.sure_floor(edit self, series: Series) -> F32 {
 fn Progress.spaced(edit self, series: Series, ratio: F64) -> List<Peak> {
   var chosen = List<Peak>(), periods = List<F64>()
   for edit peak in @found {
-    if chosen.size == @wanted.count() { break }
+    if chosen.size == @count { break }
     if peak.repeats == false { continue }
     period = @grid.period(peak.index)
     if periods.any(other => are_close(other, period, ratio)) { continue }

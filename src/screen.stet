@@ -39,6 +39,8 @@ pub fn Screen.of(series: Series, grid: Grid) -> Screen? {
   // a bin outlasts the shortest box, or so short that the box is cut to a quarter of the period.
   shortest = grid.min_duration / 24.0
   max_period = min(grid.max_period, shortest * F64(trials.max_bin_count))
+  min_period = max(grid.min_period, 4.0 * shortest)
+  if min_period > max_period { return none }
   bin = max(shortest / trials.bins_in_shortest_box, max_period / F64(trials.max_bin_count))
   size = whole(0.999 * shortest / cells_in_shortest_box * ticks_per_day)
   cell = F64(size) / ticks_per_day
@@ -67,7 +69,7 @@ pub fn Screen.of(series: Series, grid: Grid) -> Screen? {
   })
 
   overview = bands.remove(kinds.size)
-  Screen { bands, overview, cell_ticks: F64(size), min_period: 4.0 * shortest, max_period }
+  Screen { bands, overview, cell_ticks: F64(size), min_period, max_period }
 }
 
 fn whole(x: F64) -> Int { x.to_int() else panic("the grid's ranges keep this finite") }

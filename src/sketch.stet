@@ -65,6 +65,7 @@ data Scale { cell: Int, reach: Int, margin: Int, max_gap: Int, max_run: Int }
 pub fn Sketch.of(series: Series, grid: Grid, grain: Grain) -> Sketch? {
   if grid.count < min_periods { return none }
   min_period = max(grid.min_period, 4.0 * grid.min_duration / 24.0)
+  if min_period > grid.max_period { return none }
   shortest = grid.min_duration / 24.0 * ticks_per_day
   cell = whole(shortest / grain.cells_in_shortest_box)
   scale = Scale {

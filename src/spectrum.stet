@@ -213,11 +213,12 @@ fn Job.scan(edit self, series: Series, trial: Trial, patch: Patch, edit best: Be
   piece = max(bins_per_piece, 4 << widest.bit_width())
   var done = 0
   while done < patch.count {
-    (first, count) = ((patch.start + done) % trial.bin_count(), min(piece, patch.count - done))
+    first = (patch.start + done) % trial.bin_count()
+    count = min(min(piece, patch.count - done), trial.bin_count() - first)
     @bins.grow_to(count + widest, Tally.empty())
     edit bins = @bins[..count + widest]
     series.fold(trial, first, edit bins)
-    @totals.scan(bins, first, count, trial.bin_count(), widths, series.total_weight, edit best)
+    @totals.scan(bins, first, count, widths, series.total_weight, edit best)
     done += count
   }
 }
