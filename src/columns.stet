@@ -1,4 +1,6 @@
 // A log's readings, a column at a time. Most steps change one column or none, and share the rest.
+import ./logs { Table }
+
 pub type Column = Frozen<List<F64>>
 
 // The readings are in order of time. A weight is one over the square of the relative uncertainty.
@@ -6,6 +8,11 @@ pub data Log { times: Column, fluxes: Column, weights: Column }
 
 // The readings from `from` up to, but not including, `to`.
 pub data Span { from: Size, to: Size }
+
+pub fn Log.of(take table: Table) -> Log {
+  Table { times, fluxes, weights, .. } = table
+  Log { times: Frozen.of(times), fluxes: Frozen.of(fluxes), weights: Frozen.of(weights) }
+}
 
 pub inline fn Log.size(self) -> Size { @times.size }
 

@@ -1,8 +1,6 @@
 // Reads a brightness log. Each line has a time in days, a brightness and perhaps its uncertainty.
 must not panic
 
-import ./columns { Log }
-
 // These ranges keep the search's sums from overflowing, and no real log comes near them.
 pub type Time = F64 where -1e8 <= it <= 1e8
 type Flux = F64 where 1e-30 <= it <= 1e30
@@ -33,12 +31,12 @@ pub type BadLine { pub number: Int, pub problem: Problem }
 
 data Row { reading: Reading, has_uncertainty: Bool }
 
-// The readings so far, in the log's own order.
-type Table {
-  times: List<F64> = [],
-  fluxes: List<F64> = [],
-  weights: List<F64> = [],
-  has_uncertainties: Bool? = none,
+// Readings, a column at a time.
+pub type Table {
+  pub times: List<F64> = [],
+  pub fluxes: List<F64> = [],
+  pub weights: List<F64> = [],
+  pub has_uncertainties: Bool? = none,
 } where fluxes.size == times.size, weights.size == times.size
 
 // Reads a log as it arrives, so that its text is never all in memory.
@@ -71,11 +69,10 @@ pub fn Parser.add(edit self, piece: [u8]) {
 }
 
 // Returns the log's readings in order of time.
-pub fn Parser.finish(take self) -> Log {
+pub fn Parser.finish(take self) -> Table {
   @add_lines(@unfinished.take())
   if @bad_line is some(bad) { fail bad }
-  Table { times, fluxes, weights, .. } = in_order(take @table)
-  Log { times: Frozen.of(times), fluxes: Frozen.of(fluxes), weights: Frozen.of(weights) }
+  in_order(take @table)
 }
 
 fn Parser.add_lines(edit self, text: [u8]) {
@@ -108,7 +105,7 @@ fn Parser.make_room(edit self, piece_size: Size) {
 // A bad line's number is its place in `lines`.
 fn Table.add(edit self, lines: [[u8]], scale: Scale) {
   // Each line that has anything outside a comment becomes a reading, or the log is refused.
-  tested claim if succeeds {
+  claim if succeeds {
     @times.size == old @times.size + lines.count(line => has_content(line))
   }
 
@@ -129,7 +126,7 @@ fn Table.add(edit self, lines: [[u8]], scale: Scale) {
 }
 
 fn in_order(take table: Table) -> Table {
-  tested claim result.times.size == table.times.size
+  claim result.times.size == table.times.size
 
   if table.times.is_sorted() { return table }
   var readings =

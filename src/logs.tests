@@ -1,4 +1,5 @@
 import random
+import ./columns { Log }
 import ./rows { parse, readings_of }
 
 fn readings_in(log: [u8], scale: Scale) -> List<Reading> { readings_of(parse(log, scale)) }
@@ -129,7 +130,10 @@ test "a log that comes in any pieces is read as the plain version reads it" (
     log = any_log(edit rng)
     var parser = Parser.new(scale, log.size)
     for piece in log.chunks(1 + rng.below(log.size + 1)) { parser.add(piece) }
-    outcome: Outcome = :good(readings_of(parser.finish())) catch e { :bad(e.number, e.problem) }
+    outcome: Outcome = :good(readings_of(Log.of(parser.finish()))) catch e {
+      :bad(e.number, e.problem)
+    }
+
     expect outcome == plain_outcome(log, scale)
   }
 }

@@ -1,6 +1,7 @@
 // The command line. This is the only module that reads or prints anything.
 import cli
 import io
+import ./columns { Log }
 import ./logs
 import ./sample
 import ./search
@@ -43,7 +44,7 @@ fn read_log(options: Search) -> logs.Parser {
 
 fn run_search(options: Search) -> u8 {
   parser = read_log(options) catch e { return io.report(2, "transits: {e}") }
-  log = parser.finish() catch e {
+  log = Log.of(parser.finish()) catch e {
     return io.report(1, "transits: line {e.number}: {e.problem.message}")
   }
 
