@@ -45,6 +45,7 @@ fn divide(edit fluxes: [F64], times: [F64], knots: [Knot]) {
     bounds.push(skip_while(times, from, time => time < knot.time))
   }
 
+  // allow(slow-guard): checking each bound once is nothing beside dividing the readings.
   parallel.parts(edit fluxes, bounds, (k, edit part) => {
     divide_between(edit part, times[bounds[k]..bounds[k + 1]], knots[k], knots[k + 1])
   })

@@ -109,6 +109,11 @@ fn Table.add(edit self, lines: [[u8]], scale: Scale) {
     @times.size == old @times.size + lines.count(line => has_content(line))
   }
 
+  // No line with a column is skipped, whatever shortcut `has_content` takes.
+  claim if succeeds {
+    @times.size >= old @times.size + lines.count(line => not columns_of(line).is_empty())
+  }
+
   for index, line in lines {
     if not has_content(line) { continue }
     number = index + 1

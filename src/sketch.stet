@@ -86,6 +86,8 @@ pub fn Sketch.of(series: Series, grid: Grid, grain: Grain) -> Sketch? {
   swing = runs.sum(run => swing_of(series.totals[run.from..run.to + 1]))
   units = Units { weight: F64(series.total_weight) / budget, dimming: F64(swing + 1) / budget }
   var cells = List.filled(cell_count, Range(0))
+
+  // allow(slow-guard): checking each bound once is nothing beside filling the runs.
   parallel.parts(edit cells, runs.map(run => run.first_cell) + [cell_count], (k, edit part) => {
     fill_run(series, runs[k], scale, units, edit part)
   })
