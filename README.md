@@ -47,10 +47,29 @@ Slow drift is divided out by a running median over 3 days. If the star varies qu
 than the noise, what's left can pass for long, shallow dips, or be left out as a cloud or a flare: try
 a shorter `--drift-window`.
 
-On four cores with AVX-512, the example above takes 0.2 s, and a million readings take 6 s. A planet
-with only two or three transits can take twice as long or more, since the search is repeated without
-its main dips. Folding adds whole numbers, so the running totals are exact, and boxes are scored 16
-phases at a time.
+## Speed
+On four cores with AVX-512:
+
+| Search | Time | Memory |
+|---|---|---|
+| the example above | 0.02 s | 6 MB |
+| two years, with 100,000 readings, at 60,000 periods | 0.12 s | 17 MB |
+| a million readings | 0.45 s | 100 MB |
+
+A planet with only two or three transits can take twice as long or more, since the search is repeated
+without its main dips. `slow/load.sh` times the two years, and a survey of 40 stars.
+
+The report is the same as if every box were scored at every period, but few are. It lists only a few
+candidates, so a box that scores less than the last of them can't matter, and upper bounds rule out
+most of the rest:
+1. The **screen** adds up, for each transit of a long period, the most that its stretch of the log can
+   add to a score.
+2. For short periods, the **sieve** folds a sketch of the log's running totals, rounded outward.
+3. Only the phases that are left are folded from the readings. That adds whole numbers, so the totals
+   are exact, and boxes are scored 16 phases at a time.
+
+The bounds help little with a large `--top`, a very small log, a very narrow range of periods, or
+periods of less than four times `--min-duration`.
 
 ## Clouds and flares
 One cloud or flare is left out, with its fading edges. The report names a cloud by the first and last
@@ -71,8 +90,9 @@ if it's off that schedule. So these are the limits:
 
 ## What's proved, and what's tested
 Proved:
-- Reading a log can't crash, and gives one reading for each line that has anything outside a comment,
-  or else refuses the log. Splitting the lines and reading their numbers is only tested.
+- Reading a log can't crash. Each batch of whole lines gives one reading for each line that has
+  anything outside a comment, or else is refused, and sorting keeps the number of readings. Cutting
+  the input into those batches, reporting a refusal and reading the numbers are only tested.
 - The candidates that are picked are in order of score, no more than were asked for, within the range
   of periods, and have a count of two transits or more. That the right ones are picked, counted and
   printed is only tested.
@@ -80,6 +100,10 @@ Proved:
   they do fit is only tested.
 
 Tested:
+- The candidates are those of a search of every box at every period, on generated logs and options.
+  No box scores above the screen's or the sieve's bound for it.
+- The quick ways of reading a log, folding it, removing its drift and finding its wild readings, clouds
+  and flares give just what plain versions do.
 - The vector code picks exactly the box that adding up bins one by one does, and scores agree with
   direct sums over the readings to about one part in 100,000, for up to 20,000 readings.
 - A dip scores the same at every phase, including where it wraps around the fold.
@@ -89,4 +113,5 @@ Tested:
   planet nor hides one. Faint transits, cut-short ones and a second planet's are kept.
 
 Outside the log reader, indexes and arithmetic that the compiler can't prove safe are checked as the
-program runs, apart from the totals and phases that wrap by design.
+program runs, apart from the totals and phases that wrap by design, and the bounds, which wrap or
+saturate by design.
