@@ -1,6 +1,8 @@
 // Reads a brightness log. Each line has a time in days, a brightness and perhaps its uncertainty.
 must not panic
 
+part accounts
+
 // These ranges keep the search's sums from overflowing, and no real log comes near them.
 pub type Time = F64 where -1e8 <= it <= 1e8
 type Flux = F64 where 1e-30 <= it <= 1e30
@@ -39,113 +41,163 @@ pub type Table {
   pub has_uncertainties: Bool? = none,
 } where fluxes.size == times.size, weights.size == times.size
 
+// Returns each reading's time, flux and weight.
+pub spec fn Table.rows(self) -> [(F64, F64, F64)] {
+  range_list(0, @times.size).map(i => (@times[i], @fluxes[i], @weights[i]))
+}
+
 // Reads a log as it arrives, so that its text is never all in memory.
 pub type Parser {
-  scale: Scale,
   bytes_expected: Size?,
   bytes_seen: Int = 0,
-  line_count: Int = 0,
+  finished: Lines,
   unfinished: List<u8> = [],  // the start of a line whose end hasn't come yet
-  table: Table = Table {},
-  bad_line: BadLine? = none,
+  pub readonly scale: Scale,
+  pub readonly text: ProofOnly<List<u8>> = proof_only([]),  // every piece so far
 }
+  claim identical(@finished.account(), account_of(whole_lines(@text), @scale))
+  claim @finished.bad_line is not none or @unfinished == last_line(@text)
 
 // `size` is how many bytes the log has, if that's known, and only saves time.
 pub fn Parser.new(scale: Scale, size: Size? = none) -> Parser {
-  Parser { scale, bytes_expected: size }
+  claim result.text == [] and result.scale == scale
+
+  Parser { scale, bytes_expected: size, finished: Lines {} }
 }
 
 // A piece may end anywhere, even within a line.
 pub fn Parser.add(edit self, piece: [u8]) {
-  if @bad_line is not none { return }
+  claim @text == old @text + piece and @scale == old @scale
+
+  proof damage_is_final(@text, piece, @scale)
+  @text = proof_only(@text + piece)
+  if @finished.bad_line is not none { return }
   (first, after_first) = piece.cut('\n')
   @unfinished.extend(first)
+  proof line_goes_on(old @text, first)
   rest = after_first else return
-  @add_lines(@unfinished.take())
+  @finished.add(@unfinished.take(), @scale)
   (lines, last) = rest.cut_last('\n')
-  if last is not none { @add_lines(lines) }
+  proof last_cut(rest, lines, last)
+  if last is not none { @finished.add_all(lines, @scale) }
   @unfinished.extend(last else rest)
+  prove @text == old @text + first + ['\n'] + rest
+  proof line_ends(old @text + first, rest, @scale)
   @make_room(piece.size)
 }
 
 // Returns the log's readings in order of time.
 pub fn Parser.finish(take self) -> Table {
-  @add_lines(@unfinished.take())
-  if @bad_line is some(bad) { fail bad }
-  in_order(take @table)
-}
+  // However the log was cut into pieces, the outcome is that of its whole text.
+  claim if succeeds { is_table_of(result, @text, @scale) }
+  claim if fails bad { is_refusal_of(bad, @text, @scale) }
 
-fn Parser.add_lines(edit self, text: [u8]) {
-  if @bad_line is not none { return }
-  lines = (if @line_count == 0 {
-    text.strip_prefix(byte_order_mark) else text
-  } else {
-    text
-  }).split('\n').list()
-
-  @table.add(lines, @scale) catch e {
-    @bad_line = BadLine { number: @line_count.saturating_add(e.number), problem: e.problem }
-  }
-
-  @line_count = @line_count.saturating_add(lines.size)
+  prove @text.parts('\n') == whole_lines(@text) + [last_line(@text)]
+  proof times_are_numbers(@text.parts('\n'), @scale)
+  var lines = take @finished
+  lines.add(@unfinished, @scale)
+  if lines.bad_line is some(bad) { fail bad }
+  in_order(take lines.table)
 }
 
 // Lists that grow by doubling are copied, and leave memory behind them. So once a piece is large
 // enough to judge the rest by, this makes room for them all.
 fn Parser.make_room(edit self, piece_size: Size) {
   @bytes_seen = @bytes_seen.saturating_add(piece_size)
-  if @table.times.size < 500 { return }
+  edit table = @finished.table
+  if table.times.size < 500 { return }
   size = @bytes_expected.take() else return
-  more = (1.02 * F64(size) / F64(@bytes_seen) * F64(@table.times.size)).to_int_clamped(0, size)
-  @table.times.reserve_exact(more)
-  @table.fluxes.reserve_exact(more)
-  @table.weights.reserve_exact(more)
+  more = (1.02 * F64(size) / F64(@bytes_seen) * F64(table.times.size)).to_int_clamped(0, size)
+  table.times.reserve_exact(more)
+  table.fluxes.reserve_exact(more)
+  table.weights.reserve_exact(more)
 }
 
-// A bad line's number is its place in `lines`.
-fn Table.add(edit self, lines: [[u8]], scale: Scale) {
-  // Each line that has anything outside a comment becomes a reading, or the log is refused.
-  claim if succeeds {
-    @times.size == old @times.size + lines.count(line => has_content(line))
-  }
+// The lines that have been read. Nothing changes once there's a bad one.
+type Lines { count: Int = 0, table: Table = Table {}, bad_line: BadLine? = none }
 
-  // No line with a column is skipped, whatever shortcut `has_content` takes.
-  claim if succeeds {
-    @times.size >= old @times.size + lines.count(line => not columns_of(line).is_empty())
+spec fn Lines.account(self) -> Account {
+  Account {
+    line_count: @count,
+    rows: @table.rows(),
+    has_uncertainties: @table.has_uncertainties,
+    bad_line: @bad_line,
   }
+}
 
-  for index, line in lines {
-    if not has_content(line) { continue }
-    number = index + 1
-    row = quick_row(line, scale)
-      else (parse_row(columns_of(line), scale) catch problem { fail BadLine { number, problem } })
-    if @has_uncertainties == not row.has_uncertainty {
-      fail BadLine { number, problem: :mixed_columns }
+fn Lines.add_all(edit self, text: [u8], scale: Scale) {
+  claim identical(@account(), (old self).account().after_lines(text.parts('\n'), scale))
+
+  lines = text.split('\n').list()
+  for at, line in lines {
+    invariant identical(@account(), (old self).account().after_lines(lines[..at], scale))
+
+    @add(line, scale)
+  }
+}
+
+inline fn Lines.add(edit self, line: [u8], scale: Scale) {
+  claim identical(@account(), (old self).account().after_line(line, scale))
+
+  if @bad_line is not none { return }
+  text = if @count == 0 { line.strip_prefix(byte_order_mark) else line } else { line }
+  @count = @count.saturating_add(1)
+  if not has_content(text) { return }
+  match read_row(text, scale) {
+    :bad(problem) => @bad_line = BadLine { number: @count, problem }
+    :good(row) if @table.has_uncertainties == not row.has_uncertainty => @bad_line = BadLine {
+      number: @count,
+      problem: :mixed_columns,
     }
-
-    @has_uncertainties = row.has_uncertainty
-    @times.push(row.reading.time)
-    @fluxes.push(row.reading.flux)
-    @weights.push(row.reading.weight)
+    :good(row) => @table.push(row)
   }
+}
+
+inline fn Table.push(edit self, row: Row) {
+  claim identical(@rows(), (old self).rows() + [row.numbers()])
+  claim @has_uncertainties == row.has_uncertainty
+
+  @has_uncertainties = row.has_uncertainty
+  @times.push(row.reading.time)
+  @fluxes.push(row.reading.flux)
+  @weights.push(row.reading.weight)
 }
 
 fn in_order(take table: Table) -> Table {
-  claim result.times.size == table.times.size
+  claim is_permutation(result.rows(), (old table).rows())
+  claim if (every row in (old table).rows() { not row.0.is_nan() }) { result.times.is_sorted() }
 
   if table.times.is_sorted() { return table }
   var readings =
     List.filled_by(table.times.size, i => (table.times[i], table.fluxes[i], table.weights[i]))
+  prove identical(readings, table.rows())
   readings.sort_by(reading => reading.0)
   for i, (time, flux, weight) in readings {
+    invariant table.times.size == readings.size
+    invariant every j in 0..i {
+      identical((table.times[j], table.fluxes[j], table.weights[j]), readings[j])
+    }
+
     (table.times[i], table.fluxes[i], table.weights[i]) = (time, flux, weight)
   }
 
+  prove identical(readings, table.rows())
   table
 }
 
 inline fn has_content(line: [u8]) -> Bool {
+  claim result == has_column(line)
+
   (line.first() is some(byte) and byte.is_digit()) or not columns_of(line).is_empty()
+}
+
+type Verdict = good(Row) | bad(Problem)
+
+inline fn read_row(line: [u8], scale: Scale) -> Verdict {
+  :good(
+    quick_row(line, scale)
+      else (parse_row(columns_of(line), scale) catch problem { return :bad(problem) })
+  )
 }
 
 // Reads the usual kind of line, which is two or three plain decimals with the same separator after
@@ -204,6 +256,8 @@ inline fn read_digits(text: [u8], edit at: Size, edit digits: Int) -> Size {
 
 // A line is split at commas or at spaces but never both, so that a decimal comma isn't misread.
 fn columns_of(line: [u8]) -> List<[u8]> {
+  claim result.is_empty() == not has_column(line)
+
   (content, _) = line.cut('#')
   if content.has(',') {
     content.split(',').map(column => column.trim())

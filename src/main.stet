@@ -1,6 +1,7 @@
 // The command line. This is the only module that reads or prints anything.
 import cli
 import io
+import system
 import ./columns { Log }
 import ./logs
 import ./sample
@@ -31,21 +32,56 @@ Command is cli.Cli
 Search is cli.Cli { log as "LOG" }
 
 // This reads to the end even after a bad line, as whatever is writing the log expects.
-fn read_log(options: Search) -> logs.Parser {
-  var input = io.reader_or_stdin(options.log?.path())
-  var parser = logs.Parser.new(if options.magnitudes { :magnitude } else { :flux }, input.size())
+fn read_log(take input: io.Reader, scale: logs.Scale) -> logs.Table fails io.Error | logs.BadLine {
+  proved require input.position() == 0 and input.end == system.no_limit
+
+  // Both outcomes are those of the whole input, unless it changes while it's read.
+  claim never uses files except [files.read]
+  claim every text: List<u8> {
+    if succeeds and io.holds(old input.name, text) { logs.is_table_of(result, text, scale) }
+  }
+
+  claim every text: List<u8> {
+    if fails logs.BadLine(bad) and io.holds(old input.name, text) {
+      logs.is_refusal_of(bad, text, scale)
+    }
+  }
+
+  var parser = logs.Parser.new(scale, input.size())
   while input.fill(1) > 0 {
+    invariant input.name == old input.name
+      and input.end == system.no_limit
+      and parser.scale == scale
+    invariant every text: List<u8> {
+      if io.holds(input.name, text) {
+        input.position() <= text.size and parser.text == text[..input.position()]
+      }
+    }
+
     parser.add(input.buffered())
     input.skip(input.buffered().size)
   }
 
-  parser
+  parser.finish()
 }
 
 fn run_search(options: Search) -> u8 {
-  parser = read_log(options) catch e { return io.report(2, "transits: {e}") }
-  log = Log.of(parser.finish()) catch e {
-    return io.report(1, "transits: line {e.number}: {e.problem.message}")
+  // The search is given just what was read, and a damaged log ends in an error.
+  claim before search.run(log, _) {
+    last read_log returned table
+      and identical(log.times.value, table.times)
+      and identical(log.fluxes.value, table.fluxes)
+      and identical(log.weights.value, table.weights)
+  }
+
+  claim if read_log failed _ { result != 0 and search.run never called }
+
+  scale: logs.Scale = if options.magnitudes { :magnitude } else { :flux }
+  log = Log.of(read_log(io.reader_or_stdin(options.log?.path()), scale)) catch e {
+    return match e {
+      io.Error(reason) => io.report(2, "transits: {reason}")
+      logs.BadLine(bad) => io.report(1, "transits: line {bad.number}: {bad.problem.message}")
+    }
   }
 
   request = search.Request {

@@ -14,6 +14,17 @@ expect_top_period() {
 grep -q '^20,000 readings .* 10,000 periods' report
 expect_top_period 3.7
 
+# A damaged line is named however far into the log it is, in a file or in a pipe's small pieces.
+for line in 3 2901 20002; do
+  "$PROGRAM" sample | sed "${line}s/ / x/; 20002s/ / -/" > log
+  for reader in '"$PROGRAM" search log' 'dd bs=61 status=none < log | "$PROGRAM" search'; do
+    status=0
+    eval "$reader" > report 2> message || status=$?
+    [ "$status" = 1 ] && [ ! -s report ] && grep -q "^transits: line $line: " message ||
+      { echo "expected line $line to be refused, but got:"; cat report message; exit 1; }
+  done
+done
+
 # A range of periods, at a depth that's less than the noise.
 for period in 0.63 1.41 2.9 6.17; do
   "$PROGRAM" sample --period "$period" --depth 0.4 --seed 2 > log

@@ -1,0 +1,170 @@
+// What the reader's claims mean: have the whole log at once, and go through it a line at a time.
+part of logs
+
+// The table has the numbers of each line that has a column, and no others, in order of time.
+pub spec fn is_table_of(table: Table, text: [u8], scale: Scale) -> Bool {
+  account = account_of(text.parts('\n'), scale)
+  account.bad_line is none
+    and is_permutation(table.rows(), account.rows)
+    and table.times.is_sorted()
+}
+
+// This is the first bad line in the log.
+pub spec fn is_refusal_of(bad: BadLine, text: [u8], scale: Scale) -> Bool {
+  account_of(text.parts('\n'), scale).bad_line == bad
+}
+
+// What's known after some lines.
+spec data Account {
+  line_count: Int = 0,
+  rows: List<(F64, F64, F64)> = [],
+  has_uncertainties: Bool? = none,
+  bad_line: BadLine? = none,
+}
+
+spec fn account_of(lines: [[u8]], scale: Scale) -> Account { Account {}.after_lines(lines, scale) }
+
+spec fn Account.after_lines(self, lines: [[u8]], scale: Scale) -> Account {
+  last = lines.last() else return self
+  @after_lines(lines[..lines.size - 1], scale).after_line(last, scale)
+}
+
+spec fn Account.after_line(self, line: [u8], scale: Scale) -> Account {
+  if @bad_line is not none { return self }
+  number = (@line_count + 1).clamp(Int.min_value(), Int.max_value())
+  next = Account { ..self, line_count: number }
+  text = if number == 1 { line.strip_prefix(byte_order_mark) else line } else { line }
+  if not has_column(text) { return next }
+
+  // Only a proof can have a longer line.
+  verdict: Verdict = if text.size <= Size.max_items() {
+    read_row(text, scale)
+  } else {
+    :bad(:bad_columns)
+  }
+
+  match verdict {
+    :bad(problem) => Account { ..next, bad_line: BadLine { number, problem } }
+    :good(row) if @has_uncertainties == not row.has_uncertainty => Account {
+      ..next,
+      bad_line: BadLine { number, problem: :mixed_columns },
+    }
+    :good(row) => Account {
+      ..next,
+      rows: @rows + [row.numbers()],
+      has_uncertainties: row.has_uncertainty,
+    }
+  }
+}
+
+spec fn Row.numbers(self) -> (F64, F64, F64) { (@reading.time, @reading.flux, @reading.weight) }
+
+// The line has something besides white space before any comment.
+spec fn has_column(line: [u8]) -> Bool {
+  any byte in line.cut('#').0 { not byte.is_space() }
+}
+
+spec fn whole_lines(text: [u8]) -> [[u8]] { text.parts('\n')[..text.parts('\n').size - 1] }
+
+spec fn last_line(text: [u8]) -> [u8] { text.parts('\n')[text.parts('\n').size - 1] }
+
+proof fn lines_join(start: Account, a: [[u8]], b: [[u8]], scale: Scale) {
+  claim identical(
+    start.after_lines(a + b, scale),
+    start.after_lines(a, scale).after_lines(b, scale),
+  )
+}
+
+proof fn line_goes_on(text: [u8], more: [u8]) {
+  require not more.has('\n')
+
+  claim (text + more).parts('\n') == whole_lines(text) + [last_line(text) + more]
+}
+
+proof fn line_ends(text: [u8], rest: [u8], scale: Scale) {
+  claim whole_lines(text + ['\n'] + rest) == text.parts('\n') + whole_lines(rest)
+  claim last_line(text + ['\n'] + rest) == last_line(rest)
+  claim identical(
+    account_of(whole_lines(text + ['\n'] + rest), scale),
+    account_of(whole_lines(text), scale)
+      .after_line(last_line(text), scale)
+      .after_lines(whole_lines(rest), scale),
+  )
+
+  parts_join(text, '\n', rest)
+  lines_join(Account {}, text.parts('\n'), whole_lines(rest), scale)
+}
+
+proof fn damage_is_final(text: [u8], more: [u8], scale: Scale) {
+  claim if account_of(whole_lines(text), scale).bad_line is not none {
+    identical(account_of(whole_lines(text + more), scale), account_of(whole_lines(text), scale))
+  }
+
+  (first, after_first) = more.cut('\n')
+  line_goes_on(text, first)
+  if after_first is some(rest) {
+    prove text + more == text + first + ['\n'] + rest
+    line_ends(text + first, rest, scale)
+    stays_damaged(account_of(whole_lines(text), scale), whole_lines(rest), scale)
+  }
+}
+
+proof fn stays_damaged(start: Account, lines: [[u8]], scale: Scale) {
+  claim if start.bad_line is not none { identical(start.after_lines(lines, scale), start) }
+}
+
+proof fn last_cut(text: [u8], before: [u8], after: [u8]?) {
+  require if after is some(last) { text == before + ['\n'] + last } else { true }
+  require not (after else text).has('\n')
+
+  claim whole_lines(text) == if after is none { [] } else { before.parts('\n') }
+  claim last_line(text) == (after else text)
+
+  if after is some(last) { parts_join(before, '\n', last) } else { parts_one(text, '\n') }
+}
+
+// A log that's accepted has one reading for each line that has a column.
+pub proof fn no_line_is_skipped(table: Table, text: [u8], scale: Scale) {
+  require is_table_of(table, text, scale)
+
+  claim table.times.size == lines_with_columns(text.parts('\n'))
+
+  rows_are_counted(text.parts('\n'), scale)
+}
+
+pub spec fn lines_with_columns(lines: [[u8]]) -> Int {
+  first = lines.first() else return 0
+  Int(has_column(first.strip_prefix(byte_order_mark) else first))
+    + lines[1..].count(line => has_column(line))
+}
+
+proof fn rows_are_counted(lines: [[u8]], scale: Scale) {
+  claim if account_of(lines, scale).bad_line is none {
+    account_of(lines, scale).line_count == min(lines.size, Int.max_value())
+      and account_of(lines, scale).rows.size == lines_with_columns(lines)
+  }
+
+  if lines.size > 0 { rows_are_counted(lines[..lines.size - 1], scale) }
+}
+
+// The lines before the one that's blamed would be accepted, and with that one they wouldn't.
+pub proof fn the_first_bad_line_is_named(lines: [[u8]], scale: Scale) {
+  require lines.size <= Int.max_value()
+
+  claim if account_of(lines, scale).bad_line is some(bad) {
+    1 <= bad.number <= lines.size
+      and account_of(lines[..bad.number - 1], scale).bad_line is none
+      and account_of(lines[..bad.number], scale).bad_line == bad
+  }
+
+  if lines.size > 0 {
+    the_first_bad_line_is_named(lines[..lines.size - 1], scale)
+    rows_are_counted(lines[..lines.size - 1], scale)
+  }
+}
+
+proof fn times_are_numbers(lines: [[u8]], scale: Scale) {
+  claim every row in account_of(lines, scale).rows { not row.0.is_nan() }
+
+  if lines.size > 0 { times_are_numbers(lines[..lines.size - 1], scale) }
+}
