@@ -1,4 +1,6 @@
 // The readings in the whole-number form that's quick to fold, and the way back to real units.
+part direct_sums
+
 import math
 import cpu/simd512
 import ./columns { Log }
@@ -31,6 +33,8 @@ pub type Series {
   dimming_scale: F64,
   score_per_root_power: F64,
 }
+  claim @totals.size == @timeline.size + 1 and has_room(@totals)
+  claim @total_weight == @totals[@timeline.size].weight()
 
 // Returns none if the brightness never changes, since there's then no noise to score against.
 pub simd fn Series.of(log: Log) -> Series? {
@@ -74,6 +78,7 @@ pub simd fn Series.of(log: Log) -> Series? {
   }
 
   totals.push(Tally(i32(nearest(total_weight)), 0))
+  if not check_room(totals) { panic("the budget leaves room for rounding") }
 
   // The noise is the readings' own scatter, so uncertainties only matter relative to each other.
   squares = weighted_sum(weights, weight_scale, fluxes, (weight, flux) => {
@@ -94,6 +99,31 @@ pub simd fn Series.of(log: Log) -> Series? {
     dimming_scale,
     score_per_root_power: (total_weight / variance).sqrt() / dimming_scale,
   }
+}
+
+// The scales come from sums of floats, so this is checked in whole numbers.
+simd fn check_room(totals: [Tally]) -> Bool {
+  require 1 <= totals.size <= tally_budget
+
+  claim if result { has_room(totals) }
+
+  var all_weigh = true, dimming_size = 0
+  for i in 0..totals.size - 1 {
+    invariant if all_weigh {
+      every j in 0..i { weight_of(totals, j) > 0 }
+    }
+
+    invariant dimming_size == size_of_dimmings(totals, i) and 0 <= dimming_size <= i * (1 << 32)
+
+    all_weigh &= totals[i + 1].weight() > totals[i].weight()
+    dimming_size += (Int(totals[i + 1].dimming()) - totals[i].dimming()).abs()
+  }
+
+  all_weigh
+    and totals[0].weight() == 0
+    and totals[0].dimming() == 0
+    and totals[totals.size - 1].dimming() == 0
+    and dimming_size <= 2 * Int(i32.max_value())
 }
 
 // Adds up `term` of each reading's flux and its weight as a whole number.
@@ -121,7 +151,16 @@ pub fn Series.depth(self, inside: Tally) -> F64 {
   1.0 - flux_inside / flux_outside
 }
 
-pub inline fn Series.tally(self, from: Size, to: Size) -> Tally { @totals[to].minus(@totals[from]) }
+pub inline fn Series.tally(self, from: Size, to: Size) -> Tally {
+  require from <= to <= @timeline.size
+
+  // A difference of running totals is what adding up the readings between them gives.
+  claim result.weight() == range_list(from, to).sum(i => weight_of(@totals, i))
+  claim result.dimming() == range_list(from, to).sum(i => dimming_of(@totals, i))
+
+  proof difference_is_sum(@totals, from, to)
+  @totals[to].minus(@totals[from])
+}
 
 // Calls `visit` with the range of readings in each passage through `count` bins from `start` on.
 inline fn Series.each_passage(self, trial: Trial, start: Size, count: Size, visit: fn(Size, Size)) {
