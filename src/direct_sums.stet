@@ -32,60 +32,34 @@ spec fn size_of(n: Int) -> Int {
   if n < 0 { -n } else { n }
 }
 
-proof fn stretch_is_bounded(totals: [Tally], from: Int, to: Int) {
-  require has_room(totals), 0 <= from <= to < totals.size
-  decreases to - from
+// Returns how many bins past the dial's start a tick falls, going round after the last.
+pub spec fn place_of(dial: Dial, tick: Int) -> Int {
+  claim 0 <= result < 1 << dial.bin_bits
 
-  claim totals[to].weight() - totals[from].weight() >= to - from
-  claim size_of(totals[to].dimming() - totals[from].dimming())
-    <= size_of_dimmings(totals, to) - size_of_dimmings(totals, from)
+  bin = (tick * dial.step).floor_mod(1 << 64) >> (64 - dial.bin_bits)
+  if bin >= dial.start { bin - dial.start } else { bin - dial.start + (1 << dial.bin_bits) }
+}
 
-  if from < to {
-    stretch_is_bounded(totals, from, to - 1)
-    prove weight_of(totals, to - 1) > 0
+pub spec data Sum { weight: Int = 0, dimming: Int = 0 }
+
+// Adds up those of the first `count` readings that are in the dial's bins `low..high`.
+pub spec fn Series.sum_in(self, dial: Dial, low: Int, high: Int, count: Int) -> Sum {
+  if not 0 < count <= @timeline.size { return Sum {} }
+  (sum, last) = (@sum_in(dial, low, high, count - 1), count - 1)
+  if not low <= place_of(dial, @timeline.ticks[last]) < high { return sum }
+  Sum {
+    weight: sum.weight + weight_of(@totals, last),
+    dimming: sum.dimming + dimming_of(@totals, last),
   }
 }
 
-proof fn sums_telescope(totals: [Tally], from: Int, to: Int) {
-  require 0 <= from <= to < totals.size
-  decreases to - from
-
-  claim range_list(from, to).sum(i => weight_of(totals, i))
-    == totals[to].weight() - totals[from].weight()
-  claim range_list(from, to).sum(i => dimming_of(totals, i))
-    == totals[to].dimming() - totals[from].dimming()
-
-  if from < to { sums_telescope(totals, from, to - 1) }
+// The tally has just the readings that are `index` bins past the dial's start, in any lap.
+pub spec fn Series.is_bin(self, dial: Dial, index: Int, tally: Tally) -> Bool {
+  place = index % (1 << dial.bin_bits)
+  sum = @sum_in(dial, place, place + 1, @timeline.size)
+  tally.weight() == sum.weight and tally.dimming() == sum.dimming
 }
 
-proof fn difference_is_sum(totals: [Tally], from: Int, to: Int) {
-  require has_room(totals), 0 <= from <= to < totals.size
-
-  claim totals[to].minus(totals[from]).weight()
-    == range_list(from, to).sum(i => weight_of(totals, i))
-  claim totals[to].minus(totals[from]).dimming()
-    == range_list(from, to).sum(i => dimming_of(totals, i))
-
-  sums_telescope(totals, from, to)
-  difference_is_exact(totals, from, to)
-}
-
-proof fn difference_is_exact(totals: [Tally], from: Int, to: Int) {
-  require has_room(totals), 0 <= from <= to < totals.size
-
-  claim totals[to].minus(totals[from]).weight() == totals[to].weight() - totals[from].weight() >= 0
-  claim totals[to].minus(totals[from]).dimming() == totals[to].dimming() - totals[from].dimming()
-
-  (early, late) = (totals[from], totals[to])
-  stretch_is_bounded(totals, 0, from)
-  stretch_is_bounded(totals, from, to)
-  stretch_is_bounded(totals, to, totals.size - 1)
-  tallies.stands_for_its_halves(early)
-  tallies.stands_for_its_halves(late)
-  tallies.sums_are_kept(late, early, late.weight(), late.dimming(), early.weight(), early.dimming())
-  tallies.reads_back(
-    late.minus(early),
-    late.weight() - early.weight(),
-    late.dimming() - early.dimming(),
-  )
+pub spec fn Series.is_fold(self, dial: Dial, bins: [Tally]) -> Bool {
+  every index, bin in bins { @is_bin(dial, index, bin) }
 }

@@ -1,13 +1,13 @@
 // The readings in the whole-number form that's quick to fold, and the way back to real units.
-part direct_sums
+part direct_sums, fold_lemmas, folding
 
 import math
 import cpu/simd512
 import ./columns { Log }
 import ./boxes { Dip }
-import ./tallies { Tally }
+import ./tallies { Tally, packed }
 import ./timeline { Tick, Timeline, lookahead, ticks_per_day }
-import ./trials { Trial, phase_per_tick }
+import ./trials { BinBits, Trial, phase_per_tick }
 
 // The weights are scaled to add up to this, and so are the sizes of the dimmings. That's half of
 // what a tally can hold, and the rest leaves room for each reading to be rounded up by 1.
@@ -164,25 +164,13 @@ pub inline fn Series.tally(self, from: Size, to: Size) -> Tally {
 
 // Calls `visit` with the range of readings in each passage through `count` bins from `start` on.
 inline fn Series.each_passage(self, trial: Trial, start: Size, count: Size, visit: fn(Size, Size)) {
-  require start < trial.bin_count(), 1 <= count <= trial.bin_count()
-
-  if count == trial.bin_count() {
-    visit(0, @timeline.size)
-    return
-  }
-
-  step = phase_per_tick(trial.period)
-  origin = trial.phase_of_bin(start)
-  last_phase = trial.phase_of_bin(count) -% 1
-  var from: Size = 0
-  while from < @timeline.size {
-    tick = @timeline.ticks[from]
-    phase = u64(tick) *% step -% origin
-    is_inside = phase <= last_phase
-    phase_to_go = if is_inside { last_phase - phase } else { ~phase }
-    to = @timeline.count_before(tick + Int(phase_to_go / step) + 1)
-    if is_inside { visit(from, to) }
-    from = to
+  dial = Dial.of(trial, start)
+  var at: Size = 0
+  loop {
+    (from, to) = @next_passage(dial, count, at)
+    if from == to { break }
+    visit(from, to)
+    at = to
   }
 }
 
@@ -219,53 +207,6 @@ fn Series.time_of(self, index: Int) -> F64 {
 // Returns the time of a transit's middle, on the log's own clock.
 pub fn Series.mid_transit(self, trial: Trial, dip: Dip, transit: Transit) -> F64 {
   @first_time + (F64(transit.cycle) + middle_phase(trial, dip)) * trial.period
-}
-
-// Sets `bins` to the total of the readings in each of the trial's phase bins, from `start` on. They
-// go round to bin 0 after the last, and may go on into a second lap.
-pub simd fn Series.fold(self, trial: Trial, start: Size, edit bins: [Tally]) {
-  require start < trial.bin_count(), not bins.is_empty()
-
-  simd512.enable()
-  lap = min(bins.size, trial.bin_count())
-  for edit bin in bins[..lap] { bin = Tally.empty() }
-  step = phase_per_tick(trial.period)
-  origin = trial.phase_of_bin(start)
-  shift = 64 - trial.bin_bits
-  bin_ticks = Int(trial.phase_of_bin(1) / step)
-  @each_passage(trial, start, lap, (from, to) => {
-    var at = from
-    while at < to {
-      ticks = @timeline.ticks[at..at + lookahead]
-      if ticks[lookahead - 1] - ticks[0] < bin_ticks {
-        // Where many readings share a bin, it's quicker to look up the last of them.
-        phase = u64(ticks[0]) *% step -% origin
-        phase_to_go = ~phase & (trial.phase_of_bin(1) - 1)
-        end = @timeline.count_before(ticks[0] + Int(phase_to_go / step) + 1)
-        edit bin = bins[Int(phase >> shift)]
-        bin = bin.plus(@tally(at, end))
-        at = end
-      } else if at + lookahead <= to {
-        // Readings in a row often share a bin, where each addition would wait for the one before.
-        totals = @totals[at..at + lookahead + 1]
-        for first in 0..8 {
-          for k in 0..lookahead / 8 {
-            i = first + 8 * k
-            edit bin = bins[Int((u64.wrap(ticks[i]) *% step -% origin) >> shift)]
-            bin = bin.plus(totals[i + 1].minus(totals[i]))
-          }
-        }
-
-        at += lookahead
-      } else {
-        edit bin = bins[Int((u64.wrap(ticks[0]) *% step -% origin) >> shift)]
-        bin = bin.plus(@tally(at, at + 1))
-        at += 1
-      }
-    }
-  })
-
-  for i in lap..bins.size { bins[i] = bins[i - lap] }
 }
 
 // This is above 1 for some boxes that wrap.
