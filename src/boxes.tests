@@ -23,7 +23,7 @@ fn plain_best_dip(bins: [Tally], widths: [Width]) -> Dip? {
 
 // Scans the fold in pieces, from its end back, so that the order can't settle a tie.
 fn Totals.best_dip(edit self, bins: [Tally], widths: [Width], floor: F32 = 0.0) -> Dip? {
-  var best = Best { floor }
+  var best = Best.above(floor)
   total_weight = i32(bins.sum(bin => Int(bin.weight())))
   laps = bins.repeat(3)
   for piece in reverse 0..bins.size.ceil_div(21) {

@@ -193,7 +193,7 @@ type Job {
 // Adds a period's peak, if one of `patches` has a box that reaches the floor.
 fn Job.measure(edit self, series: Series, index: Int, trial: Trial, edit patches: List<Patch>) {
   boxes.join(edit patches, trial.widths, trial.bin_count())
-  var best = Best { floor: @floor }
+  var best = Best.above(@floor)
   for patch in patches { @scan(series, trial, patch, edit best) }
   dip = best.dip else return
   var peak = Peak { index, dip, score: series.score(dip.power) }
