@@ -18,16 +18,40 @@ pub data Dip { start: Size, width: Width, power: F32 }
 // `narrowest` to number `widest`.
 pub data Patch { start: Size, count: Size, narrowest: Size, widest: Size }
 
+// `start` is a bin of a fold that has `bin_count`, and `which` is the number of a width.
+pub spec fn Patch.has(self, start: Int, which: Int, bin_count: Int) -> Bool {
+  @narrowest <= which <= @widest
+    and 0 <= start < bin_count
+    and (@start <= start < @start + @count or @start <= start + bin_count < @start + @count)
+}
+
 // Joins the patches that need some of the same bins, so that those are folded just once.
 pub fn join(edit patches: List<Patch>, widths: [Width], bin_count: Size) {
+  require patches.all(patch => patch.start < bin_count)
+
+  // No box is lost.
+  claim every patch in old patches { is_within_one(patch, patches, bin_count) }
+
   if patches.size < 2 { return }
   patches.sort_by(patch => patch.start)
+  spec sorted = patches
+  spec var homes: List<Int> = [0]
   var last = 0
   for i in 1..patches.size {
+    invariant 0 <= last < i and homes.size == i and patches.size == sorted.size
+    invariant every j in i..patches.size {
+      patches[j] == sorted[j] and patches[last].start <= sorted[j].start
+    }
+
+    invariant every j in 0..i {
+      0 <= homes[j] <= last and is_within(sorted[j], patches[homes[j]], bin_count)
+    }
+
     (joined, next) = (patches[last], patches[i])
     if next.start > joined.start + joined.count + widths[joined.widest] {
       last += 1
       patches[last] = next
+      spec homes = homes + [last]
       continue
     }
 
@@ -37,9 +61,26 @@ pub fn join(edit patches: List<Patch>, widths: [Width], bin_count: Size) {
       narrowest: min(joined.narrowest, next.narrowest),
       widest: max(joined.widest, next.widest),
     }
+
+    spec homes = homes + [last]
   }
 
   patches.truncate(last + 1)
+  prove every j in 0..sorted.size { is_within_one(sorted[j], patches, bin_count) } by {
+    prove is_within(sorted[j], patches[homes[j]], bin_count)
+  }
+}
+
+pub spec fn is_within_one(patch: Patch, patches: [Patch], bin_count: Int) -> Bool {
+  any other in patches { is_within(patch, other, bin_count) }
+}
+
+// Every box of `inner` is one of `outer`'s.
+pub spec fn is_within(inner: Patch, outer: Patch, bin_count: Int) -> Bool {
+  outer.narrowest <= inner.narrowest
+    and inner.widest <= outer.widest
+    and outer.start <= inner.start
+    and (outer.count >= bin_count or inner.start + inner.count <= outer.start + outer.count)
 }
 
 // How well a box fits, up to a factor that's the same for every box and period. It's the square of

@@ -63,3 +63,25 @@ pub spec fn Series.is_bin(self, dial: Dial, index: Int, tally: Tally) -> Bool {
 pub spec fn Series.is_fold(self, dial: Dial, bins: [Tally]) -> Bool {
   every index, bin in bins { @is_bin(dial, index, bin) }
 }
+
+// Adds up the readings in the `width` bins from `start` on, whether or not those wrap around.
+pub spec fn Series.box_sum(self, dial: Dial, start: Int, width: Int) -> Sum {
+  if not 0 <= start < 1 << dial.bin_bits { return Sum {} }
+  @sum_in(Dial { ..dial, start }, 0, width, @timeline.size)
+}
+
+// `every_sum_fits` shows that nothing wraps here.
+pub spec fn Series.direct_power(self, dial: Dial, start: Int, width: Int) -> F32 {
+  sum = @box_sum(dial, start, width)
+  boxes.power(
+    boxes.wrapped(sum.dimming),
+    boxes.wrapped(sum.weight),
+    boxes.wrapped(@total_weight - sum.weight),
+  )
+}
+
+// The box is dimmer than the readings outside it, and there are some of each.
+pub spec fn Series.is_dip(self, dial: Dial, start: Int, width: Int) -> Bool {
+  sum = @box_sum(dial, start, width)
+  sum.dimming > 0 and 0 < sum.weight < @total_weight
+}

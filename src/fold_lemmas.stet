@@ -219,3 +219,60 @@ proof fn phase_rises(dial: Dial, tick: Tick, later: Tick, last_phase: u64) {
   prove later * dial.step == tick * dial.step + (later - tick) * dial.step
   prove dial.phase(later) == dial.phase(tick) + (later - tick) * dial.step
 }
+
+// A run of a fold's bins has the readings of its box.
+pub proof fn bins_add_up_to_box(series: Series, dial: Dial, bins: [Tally], at: Int, width: Int) {
+  require series.is_fold(dial, bins), 0 <= at, dial.start + at < 1 << dial.bin_bits
+  require 0 <= width <= 1 << dial.bin_bits, at + width <= bins.size
+  decreases width
+
+  spec sum = series.box_sum(dial, dial.start + at, width)
+  claim boxes.weight_of(bins, at, width) == sum.weight
+    and boxes.dimming_of(bins, at, width) == sum.dimming
+  claim 0 <= sum.weight <= series.total_weight and size_of(sum.dimming) <= i32.max_value()
+
+  moved = Dial { ..dial, start: dial.start + at }
+  every_sum_fits(series, moved, 0, width)
+  if width == 0 {
+    no_bins_have_nothing(series, moved, series.timeline.size)
+  } else {
+    bins_add_up_to_box(series, dial, bins, at, width - 1)
+    prove series.is_bin(dial, at + width - 1, bins[at + width - 1])
+    one_bin_wider(series, dial, at, width - 1, series.timeline.size)
+  }
+}
+
+proof fn no_bins_have_nothing(series: Series, dial: Dial, count: Int) {
+  decreases max(count, 0)
+
+  claim series.sum_in(dial, 0, 0, count) == Sum {}
+
+  if count > 0 { no_bins_have_nothing(series, dial, count - 1) }
+}
+
+proof fn one_bin_wider(series: Series, dial: Dial, at: Int, width: Int, count: Int) {
+  require 0 <= at, dial.start + at < 1 << dial.bin_bits, 0 <= width < 1 << dial.bin_bits
+  require 0 <= count <= series.timeline.size
+  decreases count
+
+  spec moved = Dial { ..dial, start: dial.start + at }
+  spec place = (at + width) % (1 << dial.bin_bits)
+  spec narrow = series.sum_in(moved, 0, width, count)
+  spec added = series.sum_in(dial, place, place + 1, count)
+  claim series.sum_in(moved, 0, width + 1, count)
+    == Sum { weight: narrow.weight + added.weight, dimming: narrow.dimming + added.dimming }
+
+  if count > 0 {
+    one_bin_wider(series, dial, at, width, count - 1)
+    places_move(dial, at, width, series.timeline.ticks[count - 1])
+  }
+}
+
+proof fn places_move(dial: Dial, at: Int, width: Int, tick: Int) {
+  require 0 <= at, dial.start + at < 1 << dial.bin_bits, 0 <= width < 1 << dial.bin_bits
+
+  claim (place_of(Dial { ..dial, start: dial.start + at }, tick) == width)
+      == (place_of(dial, tick) == (at + width) % (1 << dial.bin_bits)) by {
+    cases dial.bin_bits
+  }
+}

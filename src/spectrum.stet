@@ -1,11 +1,13 @@
 // Folds the readings at trial periods, on all cores, and keeps the best box of each.
+part jobs
+
 import parallel
 import ./bands { Cycles, Outlook }
-import ./boxes { Best, Patch, Totals }
+import ./boxes { Best, Dip, Patch, Totals, Width }
 import ./candidates { Peak }
 import ./ranges { Range }
 import ./screen { Screen }
-import ./series { Series }
+import ./series { Dial, Series, bins_add_up_to_box }
 import ./sieve { Sieve }
 import ./sketch { Folds, Sketch }
 import ./tallies { Tally }
@@ -179,46 +181,5 @@ inline fn each_fold(
       sketch.fold(batch.map(suspect => suspect.trial.period), bits, edit folds)
       for which, suspect in batch { visit(suspect, folds.totals(which)) }
     }
-  }
-}
-
-// The peaks that a job has found, and its scratch space.
-type Job {
-  floor: F32,
-  peaks: List<Peak> = [],
-  bins: List<Tally> = [],
-  totals: Totals = Totals.new(),
-}
-
-// Adds a period's peak, if one of `patches` has a box that reaches the floor.
-fn Job.measure(edit self, series: Series, index: Int, trial: Trial, edit patches: List<Patch>) {
-  boxes.join(edit patches, trial.widths, trial.bin_count())
-  var best = Best.above(@floor)
-  for patch in patches { @scan(series, trial, patch, edit best) }
-  dip = best.dip else return
-  var peak = Peak { index, dip, score: series.score(dip.power) }
-
-  // One dip is the peak at thousands of long periods, which are best checked here on all cores.
-  if F64(series.timeline.last()) < max_cycles_to_check * trial.period * ticks_per_day {
-    _ = peak.check(series, trial)
-  }
-
-  @peaks.push(peak)
-}
-
-// Offers `best` the boxes in a patch.
-fn Job.scan(edit self, series: Series, trial: Trial, patch: Patch, edit best: Best) {
-  widths = trial.widths[patch.narrowest..patch.widest + 1]
-  widest = trial.widths[patch.widest]
-  piece = max(bins_per_piece, 4 << widest.bit_width())
-  var done = 0
-  while done < patch.count {
-    first = (patch.start + done) % trial.bin_count()
-    count = min(min(piece, patch.count - done), trial.bin_count() - first)
-    @bins.grow_to(count + widest, Tally.empty())
-    edit bins = @bins[..count + widest]
-    series.fold(trial, first, edit bins)
-    @totals.scan(bins, first, count, widths, series.total_weight, edit best)
-    done += count
   }
 }
