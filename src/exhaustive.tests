@@ -2,6 +2,7 @@
 import ./boxes { Dip, Patch }
 import ./candidates { Peak }
 import ./series { Series }
+import ./spectrum { Spectrum }
 import ./tallies { Tally }
 import ./trials { Grid, Trial, phase_per_tick }
 
@@ -52,6 +53,13 @@ pub fn peaks(series: Series, grid: Grid) -> List<Peak> {
   }
 
   found
+}
+
+// Scores every box too, but by the fold and the scan that are proved, which is much quicker. With
+// no floor, the search uses none of its bounds.
+pub fn unbounded_peaks(series: Series, grid: Grid) -> List<Peak> {
+  var every_box = Spectrum.of(series, grid)
+  every_box.peaks(List.filled_by(grid.count, i => i), 0.0)
 }
 
 pub fn is_covered(dip: Dip, trial: Trial, patches: [Patch]) -> Bool {

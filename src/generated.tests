@@ -32,6 +32,10 @@ pub fn log(edit rng: random.Rng, max_size: Int) -> List<Reading> {
   }
 
   times.sort()
+  observe(times, edit rng)
+}
+
+fn observe(times: [F64], edit rng: random.Rng) -> List<Reading> {
   period = 0.4 + 4.0 * rng.float()
   depth = sometimes(0.002 * 30.0.pow(rng.float()), edit rng)
   (event_time, event_days) = (times[rng.below(times.size)], 0.01 + 0.1 * rng.float())
@@ -66,5 +70,50 @@ pub fn grid(edit rng: random.Rng, max_count: Int) -> Grid {
     count: if rng.chance(0.5) { max_count } else { rng.between(1, max_count) },
     min_duration,
     max_duration: min_duration * [1.0, 1.5, 3.0, 8.0][rng.below(4)],
+  }
+}
+
+// How long a log goes on, and how its nights are spread.
+pub type Campaign = season | years | decades | unbroken
+
+// Returns about `size` readings in order of time, in nights of any cadence.
+pub fn long_log(edit rng: random.Rng, campaign: Campaign, size: Int) -> List<Reading> {
+  night_count = min(size / 4, match campaign {
+    :season | :unbroken => rng.between(20, 120)
+    :years => rng.between(100, 900)
+    :decades => rng.between(30, 300)
+  })
+
+  cadence = Cadence.all[rng.below(Cadence.all.size)]
+  per_night = size / night_count
+  var times = List<F64>(), dusk = 2_461_000.5
+  for _ in 0..night_count {
+    length = if campaign is :unbroken { 1.0 } else { 0.1 + 0.25 * rng.float() }
+    for i in 0..per_night {
+      times.push(dusk + length * cadence.progress(F64(i) / F64(per_night), edit rng))
+    }
+
+    dusk += match campaign {
+      :unbroken => 1.0
+      :season => F64(rng.between(1, 2))
+      :years => if rng.chance(0.005) { 180.0 } else { F64(rng.between(1, 3)) }
+      :decades => if rng.chance(0.05) { 700.0 } else { F64(rng.between(1, 9)) }
+    }
+  }
+
+  times.sort()
+  observe(times, edit rng)
+}
+
+// Returns 5,000 periods, and durations, from anywhere in their ranges that suits a log this long.
+pub fn wide_grid(edit rng: random.Rng, span: F64) -> Grid {
+  min_duration = 0.1 * 200.0.pow(rng.float())
+  min_period = min_duration / 24.0 * 2.0 * 30.0.pow(rng.float())
+  Grid {
+    min_period,
+    max_period: max(min_period, span * [0.02, 0.5, 0.5, 2.0][rng.below(4)]),
+    count: 5000,
+    min_duration,
+    max_duration: min_duration * [1.0, 2.0, 8.0, 8.0, 60.0][rng.below(5)],
   }
 }

@@ -1,5 +1,7 @@
 import random
 import ./rows { log_of }
+import ./exhaustive
+import ./generated { Campaign }
 import ./logs { Reading }
 import ./plain
 import ./sample
@@ -84,4 +86,29 @@ test "scores agree with direct sums for twenty thousand readings" {
 test "a log whose brightness never changes has nothing to score" {
   readings = List.filled_by(each(0, 1, 7), i => Reading { time: F64(i), flux: 0.1, weight: 0.3 })
   expect Series.of(log_of(readings)) is none
+}
+
+test "the bounds lose no period's peak, in a long log of any kind and with any options" (
+  seed: Int,
+  campaign: Campaign,
+) {
+  set_time_limit(300s)
+  var rng = random.new(seed)
+  readings = generated.long_log(edit rng, campaign, [300, 3000, 20_000][rng.below(3)])
+  series = Series.of(log_of(readings)) else return
+  grid = generated.wide_grid(edit rng, readings[readings.size - 1].time - readings[0].time)
+  var spectrum = Spectrum.of(series, grid)
+  for index in [0, rng.below(500), rng.below(grid.count), rng.below(grid.count), grid.count - 1] {
+    [peak] = spectrum.peaks([index], 0.0) else continue
+
+    // The peak is the floor, so a bound that's at all low loses it.
+    expect spectrum.peaks([index], peak.dip.power) == [peak]
+
+    // The search skips the screen where it seldom helps, but it has to be right there too.
+    if spectrum.screen is some(screen) and screen.can_narrow(grid.period(index), F32.infinity()) {
+      var cycles = Cycles.new(), patches = List<Patch>()
+      screen.find_patches(grid.trial(index), peak.dip.power, edit cycles, edit patches)
+      expect exhaustive.is_covered(peak.dip, grid.trial(index), patches)
+    }
+  }
 }
