@@ -66,17 +66,40 @@ test "a strong, repeated transit comes first, at its period or a simple ratio of
   if cycles_seen(plan).size >= 4 { expect_found(plan) }
 }
 
+test "so does one in a sample of the usual size, searched in the usual way" (seed: Int) {
+  set_time_limit(300s)
+  var rng = random.new(seed)
+  plan = Plan {
+    period: 0.55 * 30.0.pow(rng.float()),
+    duration: 1.5 + 3.0 * rng.float(),
+    depth: 0.6 * 10.0.pow(rng.float()),
+    seed,
+  }
+
+  if cycles_seen(plan).size < 4 { return }
+
+  // This reads the log that `sample` prints, and the top line of the report on it.
+  log = parse(plan.heading() + plan.observe().map(sample.line).join(""), :flux)
+  printed = run(log, Request { ..usual, period_count: 10_000 })
+  expect printed.starts_with("20,000 readings") and not printed.contains("Noise alone")
+  top = printed.lines().first_where(line => line.starts_with("   1 ")) else panic("none is listed")
+  expect_fits(top.words().list()[1].to_float() else panic("it has a period"), plan)
+}
+
 fn expect_found(plan: Plan) {
   top = top_candidate(plan)
   expect top.is_convincing()
+  expect_fits(top.period, plan)
+}
 
+fn expect_fits(period: F64, plan: Plan) {
   // If only every nth transit was seen, the log can't tell apart the periods that divide n of them.
   seen = cycles_seen(plan)
   var stride = 0
   for cycle in seen { stride = stride.gcd(cycle - seen[0]) }
-  parts = F64(stride) * plan.period / top.period
+  parts = F64(stride) * plan.period / period
   is_alias = stride > 1 and (parts / parts.round()).is_near(1.0, 0.005)
-  expect is_simple_ratio(top.period / plan.period) or is_alias
+  expect is_simple_ratio(period / plan.period) or is_alias
 }
 
 test "a planet that's seen at every fourth transit is found at a period that fits those" {
