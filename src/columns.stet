@@ -9,6 +9,8 @@ pub data Log { times: Column, fluxes: Column, weights: Column }
 // The readings from `from` up to, but not including, `to`.
 pub data Span { from: Size, to: Size }
 
+pub spec fn Span.has(self, i: Int) -> Bool { @from <= i < @to }
+
 pub fn Log.of(take table: Table) -> Log {
   Table { times, fluxes, weights, .. } = table
   Log { times: Frozen.of(times), fluxes: Frozen.of(fluxes), weights: Frozen.of(weights) }
@@ -24,6 +26,15 @@ pub fn Log.with_fluxes(self, take fluxes: List<F64>) -> Log {
 
 // Returns the readings from `start` to `end`, including any at just those times.
 pub fn Log.between(self, start: F64, end: F64) -> Span {
+  claim result.from <= @size() and result.to <= @size()
+  claim if @times.is_sorted() {
+    every i, time in @times.value { result.has(i) == (not time < start and time <= end) }
+  }
+
+  prove if @times.is_sorted() {
+    every i in 0..@size(), j in i + 1..@size() { @times[i] <= @times[j] }
+  }
+
   Span {
     from: @times.partition_point(time => time < start),
     to: @times.partition_point(time => time <= end),
@@ -61,12 +72,56 @@ pub inline fn spans_where(size: Size, is_kept: fn(Int) -> Bool) -> List<Span> {
 
 // Returns what's left of `0..size` without `gaps`, which may overlap and be in any order.
 pub fn spans_outside(size: Size, gaps: [Span]) -> List<Span> {
+  require gaps.all(gap => gap.from <= size and gap.to <= size)
+
+  claim result.sum(span => span.to - span.from) == count_outside(gaps, size)
+
   var spans = List<Span>(), from: Size = 0
-  for gap in gaps.sorted_by(gap => gap.from) {
+  in_order = gaps.sorted_by(gap => gap.from)
+  prove every i in 0..size { is_in_any(gaps, i) == is_in_any(in_order, i) }
+  for at, gap in in_order {
+    invariant from <= size and every j in 0..at { in_order[j].to <= from }
+    invariant every j in at..in_order.size, i in in_order[j].from..from { is_in_any(gaps, i) }
+    invariant spans.sum(span => span.to - span.from) == count_outside(gaps, from)
+
+    prove every i in from..gap.from { not is_in_any(in_order, i) }
+    prove every i in gap.from..gap.to { is_in_any(in_order, i) }
+    proof count_goes_on(gaps, from, max(from, gap.from))
+    proof count_goes_on(gaps, max(from, gap.from), max(from, max(gap.from, gap.to)))
     if from < gap.from { spans.push(Span { from, to: gap.from }) }
     from = max(from, max(gap.from, gap.to))
   }
 
+  prove every i in from..size { not is_in_any(in_order, i) }
+  proof count_goes_on(gaps, from, size)
   if from < size { spans.push(Span { from, to: size }) }
   spans
+}
+
+pub spec fn is_in_any(spans: [Span], i: Int) -> Bool {
+  any span in spans { span.has(i) }
+}
+
+// Counts the numbers in `0..end` that no gap has.
+pub spec fn count_outside(gaps: [Span], end: Int) -> Int {
+  if end <= 0 {
+    0
+  } else {
+    count_outside(gaps, end - 1) + Int(not is_in_any(gaps, end - 1))
+  }
+}
+
+proof fn count_goes_on(gaps: [Span], from: Int, to: Int) {
+  require 0 <= from <= to
+  decreases to - from
+
+  claim if (every i in from..to { is_in_any(gaps, i) }) {
+    count_outside(gaps, to) == count_outside(gaps, from)
+  }
+
+  claim if (every i in from..to { not is_in_any(gaps, i) }) {
+    count_outside(gaps, to) == count_outside(gaps, from) + (to - from)
+  }
+
+  if from < to { count_goes_on(gaps, from, to - 1) }
 }

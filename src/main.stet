@@ -76,6 +76,11 @@ fn run_search(options: Search) -> u8 {
 
   claim if read_log failed _ { result != 0 and search.run never called }
 
+  // Its report is printed whole.
+  claim if result == 0 {
+    last search.run returned printed and io.printed() == printed.bytes
+  }
+
   scale: logs.Scale = if options.magnitudes { :magnitude } else { :flux }
   log = Log.of(read_log(io.reader_or_stdin(options.log?.path()), scale)) catch e {
     return match e {

@@ -1,6 +1,7 @@
 // Words the results of a search.
 import unicode
 import ./candidates { Candidate, convincing_score }
+import ./columns { Log }
 import ./events { Event }
 import ./trials { Grid }
 
@@ -11,28 +12,54 @@ pub data Findings {
   candidates: List<Candidate> = [],
   lone_dips: List<Event> = [],
   flare_count: Size = 0,
+  searched_count: ProofOnly<Size>,  // how many readings the candidates were found in
+}
+
+// Each reading was searched, or is counted as a flare, or is within the times of a named dip.
+pub spec fn Findings.accounts_for(self, log: Log) -> Bool {
+  log.size() == @searched_count + @flare_count + events.count_within(@lone_dips, log.times.value)
 }
 
 // Returns the top candidate, if it's convincing.
 pub fn Findings.planet(self) -> Candidate? { @candidates.first_where(top => top.is_convincing()) }
 
 pub fn text(survey: Survey, findings: Findings) -> Text {
-  var report = heading(survey)
-  wild_count = survey.glitch_count + findings.flare_count
-  if wild_count > 0 {
-    report.add("Left out {wild_count.with_noun("wild reading", "wild readings")}.\n")
+  // Whatever was found, the heading is followed by the count of wild readings and every lone dip.
+  claim result.bytes
+    == heading(survey).bytes
+      + wild_line(survey.glitch_count + findings.flare_count).bytes
+      + findings.lone_dips.flat_map(dip => dip_line(dip).bytes)
+      + results(findings.candidates).bytes
+
+  var report = heading(survey) + wild_line(survey.glitch_count + findings.flare_count)
+  spec start = report.bytes
+  for at, dip in findings.lone_dips {
+    invariant report.bytes
+      == start + findings.lone_dips[..at].flat_map(each => dip_line(each).bytes)
+
+    report.add(dip_line(dip))
   }
 
-  for dip in findings.lone_dips {
-    report.add(
-      "Left out a dip that doesn't repeat, from {dip.start.to_fixed(4)} to {dip.end.to_fixed(4)}.\n"
-    )
-  }
+  report + results(findings.candidates)
+}
 
-  report.add("\n")
-  found = findings.candidates
-  top = found.first() else return report + "No repeating dip was found.\n"
-  report.add(candidate_table(found))
+fn wild_line(count: Int) -> Text {
+  claim result.is_empty() == (count == 0)
+
+  if count == 0 {
+    ""
+  } else {
+    "Left out {count.with_noun("wild reading", "wild readings")}.\n"
+  }
+}
+
+fn dip_line(dip: Event) -> Text {
+  "Left out a dip that doesn't repeat, from {dip.start.to_fixed(4)} to {dip.end.to_fixed(4)}.\n"
+}
+
+fn results(found: [Candidate]) -> Text {
+  top = found.first() else return "\nNo repeating dip was found.\n"
+  var report = "\n" + candidate_table(found)
   if not top.is_convincing() {
     report.add(
       "\nNoise alone often gives scores like these. Look for {convincing_score} or more.\n"

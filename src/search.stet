@@ -26,6 +26,16 @@ pub table Refusal | message: LogLine {
 }
 
 pub fn run(take log: Log, request: Request) -> Text {
+  // Every reading is searched, counted as wild or within a named dip, and the report is of those.
+  claim before report.text(survey, findings) {
+    survey.reading_count == (old log).size()
+      and last investigate(kept, _, _) returned _
+      and survey.reading_count == survey.glitch_count + kept.size()
+      and findings.accounts_for(kept)
+  }
+
+  claim if succeeds { last report.text returned printed and result == printed }
+
   reading_count = log.size()
   if reading_count == 0 { fail Refusal.no_readings }
   span = log.times[reading_count - 1] - log.times[0]
@@ -45,6 +55,10 @@ pub fn run(take log: Log, request: Request) -> Text {
 
 // Leaves out what looks like weather, searches, and looks again once it knows of a planet.
 fn investigate(log: Log, grid: Grid, request: Request) -> Findings {
+  require log.times.is_sorted()
+
+  claim result.accounts_for(log)
+
   var weather = List<Event>()
   while events.lone(events.without(log, weather), request.drift_window) is some(event) {
     weather.push(event)
@@ -91,6 +105,11 @@ fn search_without(
   grid: Grid,
   request: Request,
 ) -> Findings {
+  proved require log.times.is_sorted()
+
+  claim result.accounts_for(log)
+  claim last Series.of(searched) returned _ and result.searched_count == searched.size()
+
   loop {
     kept = events.without(log, weather)
     flat = flatten_without_flares(kept, request.drift_window, calm => {
@@ -101,12 +120,14 @@ fn search_without(
     // Whatever isn't named is counted, so nothing goes in silence.
     lone_dips = weather.filter(event => event.kind is :dip)
     flare_count = columns.count(events.spans_without(log, lone_dips)) - flat.size()
-    series = Series.of(flat) else return Findings { lone_dips, flare_count }
+    searched_count: ProofOnly<Size> = proof_only(flat.size())
+    series = Series.of(flat) else return Findings { lone_dips, flare_count, searched_count }
     peaks = leaders.peaks(series, grid, wanted)
     dip = candidates.lone_dip(series, grid, peaks) else return Findings {
       candidates: candidates.find(series, grid, peaks, request.top),
       lone_dips,
       flare_count,
+      searched_count,
     }
 
     weather.push(as_cloud(dip, series.depth(dip.tally), kept))

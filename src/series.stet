@@ -40,6 +40,8 @@ pub type Series {
 pub simd fn Series.of(log: Log) -> Series? {
   require log.size() < tally_budget
 
+  claim if result is some(series) { series.timeline.size == log.size() }
+
   simd512.enable()
   (times, fluxes, weights) =
     (log.times.value[..], log.fluxes.value[..log.size()], log.weights.value[..log.size()])
