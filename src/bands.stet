@@ -30,6 +30,7 @@ pub type Band {
   most_weight: u16,
   power_per_ratio: F64,  // turns a fit over the weight outside into a power
 }
+  claim every weight in @weights { weight <= @most_weight }
 
 // `limits` are what `stretches.survey` found for `lengths`.
 pub simd fn Band.of(
@@ -53,7 +54,8 @@ pub simd fn Band.of(
   }
 
   for fit in slot_fits { total_fit +%= fit }
-  most_weight = largest_of(weights)
+  slot_weights = in_rows(weights, row_size)
+  most_weight = largest_of(slot_weights)
   Band {
     lengths,
     group_ticks: F64(cells.size * lengths.scale),
@@ -61,7 +63,7 @@ pub simd fn Band.of(
     group_count,
     row_size,
     fits: slot_fits,
-    weights: in_rows(weights, row_size),
+    weights: slot_weights,
     fit_per_slot: F64(total_fit) / F64(group_count),
     most_weight,
     power_per_ratio: F64(full) / F64(total_weight) / F64(fit_scale) / F64(rounding_margin),
@@ -69,6 +71,8 @@ pub simd fn Band.of(
 }
 
 inline fn largest_of(xs: [u16]) -> u16 {
+  claim every x in xs { x <= result }
+
   var largest: u16 = 0
   for x in xs { largest = max(largest, x) }
   largest
@@ -77,13 +81,28 @@ inline fn largest_of(xs: [u16]) -> u16 {
 // Returns the most of `groups` in the slot that begins at each. A cycle begins somewhere within its
 // group, so a slot's starts reach into one more.
 inline fn in_rows(take groups: List<u16>, row_size: Size) -> List<u16> {
+  require groups.size.ceil_div(groups_per_slot) <= row_size
+
+  claim every first in 0..groups_per_slot, slot in 0..(old groups).size.ceil_div(groups_per_slot) {
+    covers_slot(result[first * row_size + slot], old groups, groups_per_slot * slot + first)
+  }
+
   slot_count = groups.size.ceil_div(groups_per_slot)
   groups.grow_to(groups_per_slot * (slot_count + 2), 0)
   var rows = List.filled(groups_per_slot * row_size, u16(0))
   for first in 0..groups_per_slot {
+    invariant rows.size == groups_per_slot * row_size
+    invariant every done in 0..first, slot in 0..slot_count {
+      covers_slot(rows[done * row_size + slot], old groups, groups_per_slot * slot + done)
+    }
+
     edit row = rows[first * row_size..first * row_size + slot_count]
     later = groups[first..first + groups_per_slot * slot_count + 1]
     for slot in 0..slot_count {
+      invariant every done in 0..slot {
+        covers_slot(row[done], old groups, groups_per_slot * done + first)
+      }
+
       var most: u16 = 0
       for k in 0..=groups_per_slot { most = max(most, later[groups_per_slot * slot + k]) }
       row[slot] = most
@@ -91,6 +110,10 @@ inline fn in_rows(take groups: List<u16>, row_size: Size) -> List<u16> {
   }
 
   rows
+}
+
+spec fn covers_slot(limit: u16, groups: [u16], first: Int) -> Bool {
+  every group in first..first + groups_per_slot + 1 { (groups.get(group) else 0) <= limit }
 }
 
 // Where each cycle of one period begins in a band's table. This is scratch space.
@@ -110,8 +133,32 @@ inline fn Band.find_cycles(self, period: F64, edit cycles: Cycles) {
   }
 }
 
+// Adds up a slot of a table over these cycles, with no limit. A cycle adds nothing once it's past
+// the end of the log, which is where its row's padding begins.
+spec fn Band.true_sum(self, table: [u16], starts: [u32], slot: Int) -> Int {
+  claim result >= 0
+
+  start = starts.last() else return 0
+  is_in_log = @row_size > 0 and start % @row_size + slot < @row_size - lanes
+  @true_sum(table, starts[..starts.size - 1], slot)
+    + if is_in_log { table.get(start + slot) else 0 } else { 0 }
+}
+
+// The sum is at least the true one, or else is `full`.
+spec fn Band.bounds(self, sum: Int, table: [u16], cycles: Cycles, slot: Int) -> Bool {
+  sum >= min(@true_sum(table, cycles.starts, slot), full)
+}
+
+proof fn sum_is_at_most(band: Band, starts: [u32], slot: Int) {
+  claim band.true_sum(band.weights, starts, slot) <= starts.size * band.most_weight
+
+  if starts.size > 0 { sum_is_at_most(band, starts[..starts.size - 1], slot) }
+}
+
 // Returns the sums of a table over every cycle, for `lanes` slots from `slot` on.
 inline fn Band.sums(self, table: [u16], cycles: Cycles, slot: Size) -> [u16; lanes] {
+  claim every k in 0..lanes { @bounds(result[k], table, cycles, slot + k) }
+
   var starts = cycles.starts[..], sums = [u16(0); lanes]
 
   // The log may end before the last cycle gets this far.
@@ -119,28 +166,72 @@ inline fn Band.sums(self, table: [u16], cycles: Cycles, slot: Size) -> [u16; lan
     starts = starts[..starts.size - 1]
   }
 
-  for start in starts {
+  prove every k in 0..lanes {
+    @true_sum(table, starts, slot + k) == @true_sum(table, cycles.starts, slot + k)
+  }
+
+  for at, start in starts {
+    invariant every k in 0..lanes {
+      sums[k] >= min(@true_sum(table, starts[..at], slot + k), full)
+    }
+
+    spec before = sums
     row = table[Int(start) + slot..Int(start) + slot + lanes]
-    for k in 0..lanes { sums[k] = sums[k].saturating_add(row[k]) }
+    for k in 0..lanes {
+      invariant every j in 0..lanes {
+        sums[j] == if j < k { min(before[j] + row[j], full) } else { before[j] }
+      }
+
+      sums[k] = sums[k].saturating_add(row[k])
+    }
+
+    prove every k in 0..lanes {
+      @true_sum(table, starts[..at + 1], slot + k)
+        <= @true_sum(table, starts[..at], slot + k) + row[k]
+    }
   }
 
   sums
 }
 
 inline fn Band.largest_sum(self, table: [u16], cycles: Cycles) -> u16 {
-  var most = [u16(0); lanes]
-  for slot in 0..cycles.slot_count by lanes {
+  claim every slot in 0..cycles.slot_count { @bounds(result, table, cycles, slot) }
+
+  var most = [u16(0); lanes], slot: Size = 0
+  while slot < cycles.slot_count {
+    invariant slot % lanes == 0
+      and every done in 0..slot { @bounds(most[done % lanes], table, cycles, done) }
+
     sums = @sums(table, cycles, slot)
-    for k in 0..lanes { most[k] = max(most[k], sums[k]) }
+    spec before = most
+    for k in 0..lanes {
+      invariant every j in 0..lanes {
+        most[j] == if j < k { max(before[j], sums[j]) } else { before[j] }
+      }
+
+      most[k] = max(most[k], sums[k])
+    }
+
+    prove every done in slot..slot + lanes { @bounds(most[done % lanes], table, cycles, done) } by {
+      prove @bounds(sums[done - slot], table, cycles, slot + (done - slot))
+    }
+
+    slot += lanes
   }
 
-  var largest: u16 = 0
-  for k in 0..lanes { largest = max(largest, most[k]) }
-  largest
+  largest_of(most)
 }
 
 // Returns the least weight that any box leaves outside it.
 inline fn Band.least_outside(self, cycles: Cycles) -> Int {
+  claim every slot in 0..cycles.slot_count { @bounds(full - result, @weights, cycles, slot) }
+
+  prove every slot in 0..cycles.slot_count {
+    @true_sum(@weights, cycles.starts, slot) <= cycles.starts.size * @most_weight
+  } by {
+    sum_is_at_most(self, cycles.starts, slot)
+  }
+
   rough = cycles.starts.size * Int(@most_weight)
   full - if rough <= full / max_rough_part { rough } else { Int(@largest_sum(@weights, cycles)) }
 }
@@ -159,6 +250,11 @@ pub fn Band.slot_count(self, period: F64) -> F64 { period / (@group_ticks * grou
 pub data Outlook { ceiling: F32, promise: F32 }
 
 pub simd fn Band.outlook(self, period: F64, edit cycles: Cycles) -> Outlook {
+  // A sum that's too large for 16 bits rules nothing out.
+  claim every slot in 0..cycles.slot_count {
+    if @true_sum(@fits, cycles.starts, slot) >= full { result.ceiling == F32.infinity() }
+  }
+
   simd512.enable()
   @find_cycles(period, edit cycles)
   fit = @largest_sum(@fits, cycles)

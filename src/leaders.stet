@@ -86,12 +86,25 @@ fn guesses(spectrum: Spectrum, grid: Grid, wanted: Wanted) -> List<F64> {
 }
 
 // The peaks so far that are at least as high as the floor, best first.
-type Progress { grid: Grid, wanted: Wanted, count: Count, floor: F32 = 0.0, found: List<Peak> = [] }
+type Progress {
+  grid: Grid,
+  wanted: Wanted,
+  count: Count,
+  floor: F32 = 0.0,
+  found: List<Peak> = [],
+  tried: ProofOnly<List<Int>> = proof_only([]),
+}
 
 // `indexes` are mostly in order of period.
 fn Progress.sweep(edit self, edit spectrum: Spectrum, indexes: [Int]) {
+  // Every period is tried, whichever end each round begins from.
+  claim every index in indexes { @tried.has(index) }
+
   var rest = indexes, done = 0
-  for end in round_ends {
+  for round, end in round_ends {
+    invariant rest.size == indexes.size - done and (round < round_ends.size or rest.is_empty())
+    invariant every index in indexes { @tried.has(index) or rest.has(index) }
+
     count = (indexes.size * end).ceil_div(32) - done
 
     // A planet with few transits shows best at long periods. Without one, those come last, since
@@ -104,6 +117,20 @@ fn Progress.sweep(edit self, edit spectrum: Spectrum, indexes: [Int]) {
 }
 
 fn Progress.measure(edit self, edit spectrum: Spectrum, indexes: [Int]) {
+  claim @tried == old @tried + indexes
+  claim last Spectrum.peaks(_, asked, bar) returned more
+    and asked == indexes
+    and identical(bar, old @floor)
+    and every peak in old @found + more {
+      if peak.dip.power >= @floor { has_box(@found, peak) }
+    }
+
+  // The floor is only raised as far as a peak that's kept.
+  claim if @floor > old @floor and @floor > 0.0 {
+    any peak in @found { peak.dip.power >= @floor }
+  }
+
+  @tried = proof_only(@tried + indexes)
   more = spectrum.peaks(indexes, @floor)
   @found.append(more)
   @found.sort_by(peak => (-peak.dip.power, peak.index))
@@ -115,6 +142,11 @@ fn Progress.measure(edit self, edit spectrum: Spectrum, indexes: [Int]) {
 
 // Returns a power below which no peak is wanted, whatever else is found.
 fn Progress.sure_floor(edit self, series: Series) -> F32 {
+  claim have_same_boxes(@found, old @found)
+    and @tried == old @tried
+    and identical(@floor, old @floor)
+  claim if result > 0.0 { not @found.is_empty() and result <= @found[0].dip.power }
+
   best = @found.first() else return 0.0
   near_best = rounding_margin * F32(binning_share * binning_share) * best.dip.power
   if @wanted is not :list(_) and is_convincing(best) { return near_best }
@@ -127,6 +159,10 @@ fn Progress.sure_floor(edit self, series: Series) -> F32 {
 
 // Returns the first peaks that repeat, apart from any within `ratio` of an earlier one.
 fn Progress.spaced(edit self, series: Series, ratio: F64) -> List<Peak> {
+  claim have_same_boxes(@found, old @found)
+    and @tried == old @tried
+    and identical(@floor, old @floor)
+
   var chosen = List<Peak>(), periods = List<F64>()
   for edit peak in @found {
     if chosen.size == @count { break }
@@ -139,4 +175,15 @@ fn Progress.spaced(edit self, series: Series, ratio: F64) -> List<Peak> {
   }
 
   chosen
+}
+
+// Looking at whether a peak repeats changes nothing else about it.
+spec fn is_same_box(a: Peak, b: Peak) -> Bool { a.index == b.index and identical(a.dip, b.dip) }
+
+spec fn has_box(found: [Peak], peak: Peak) -> Bool {
+  any other in found { is_same_box(other, peak) }
+}
+
+spec fn have_same_boxes(a: [Peak], b: [Peak]) -> Bool {
+  a.size == b.size and every i in 0..a.size { is_same_box(a[i], b[i]) }
 }

@@ -30,12 +30,20 @@ data Edges {
 
 // A box passes if its dimming squared is at least some multiple of the weights inside and outside
 // it. These put that test in 16 bits, where all rounding is in the box's favor.
-data Bar {
+type Bar {
   min_dimming: i16,  // a box with less can't pass, even if it's made of the most extreme readings
   max_dimming: i16,  // a box with this much always passes
   dimming_scale: u16,
   weight_scale: u16,
   total_weight: i16,
+}
+  claim @min_dimming >= 1 and 1 <= @dimming_scale <= i16.max_value() / 2
+  claim @max_dimming == min(u16.max_value() / @dimming_scale, i16.max_value())
+
+// The test that `passes` stands in for, with no rounding and no limit on the size of a number.
+spec fn Bar.is_met(self, dimming: Int, inside: Int, outside: Int) -> Bool {
+  scaled = dimming * @dimming_scale
+  dimming >= @min_dimming and (scaled * scaled) << 13 >= inside * outside * @weight_scale
 }
 
 fn Bar.of(series: Series, sketch: Sketch, floor: F32) -> Bar {
@@ -55,16 +63,77 @@ fn Bar.of(series: Series, sketch: Sketch, floor: F32) -> Bar {
 }
 
 inline fn Bar.passes(self, dimming: i16, inside: i16, outside: i16) -> Bool {
+  // It passes if any box with no more dimming, and no less weight inside and out, meets the bar.
+  claim every box_dimming in 1..dimming + 1, box_inside in max(inside, 0)
+    ..1 << 15, box_outside in max(outside, 0)..(1 << 15) - box_inside {
+      if @is_met(box_dimming, box_inside, box_outside) { result }
+    }
+
   scaled = u16.wrap(min(dimming, @max_dimming)) *% @dimming_scale
   needed = high_product(
     u16.wrap(min(max(inside, 0), 0x3fff)) <<% 2,
     high_product(u16.wrap(max(outside, 0)) <<% 1, @weight_scale),
   )
 
+  prove every box_dimming in 1..dimming + 1, box_inside in max(inside, 0)
+      ..1 << 15, box_outside in max(outside, 0)..(1 << 15) - box_inside {
+        if @is_met(box_dimming, box_inside, box_outside) { high_product(scaled, scaled) >= needed }
+      } by {
+    prove scaled == min(dimming, @max_dimming) * @dimming_scale by { scaled_fits(self, dimming) }
+    needed_is_low(
+      min(max(inside, 0), 0x3fff),
+      max(outside, 0),
+      box_inside,
+      box_outside,
+      @weight_scale,
+    )
+    prove needed << 29 <= box_inside * box_outside * @weight_scale
+    scaled_is_high(self, dimming, box_dimming, box_inside, box_outside)
+  }
+
   (dimming >= @min_dimming) & (high_product(scaled, scaled) >= needed)
 }
 
 inline fn high_product(a: u16, b: u16) -> u16 { u16((u32(a) * u32(b)) >> 16) }
+
+proof fn scaled_fits(bar: Bar, dimming: Int) {
+  require dimming >= 0
+
+  claim 0 <= min(dimming, bar.max_dimming) * bar.dimming_scale <= u16.max_value()
+}
+
+proof fn needed_is_low(inside: Int, outside: Int, box_inside: Int, box_outside: Int, scale: Int) {
+  require 0 <= inside <= box_inside, 0 <= outside <= box_outside, 0 <= scale
+
+  claim ((4 * inside * ((2 * outside * scale) >> 16)) >> 16) << 29
+    <= box_inside * box_outside * scale
+
+  part = (2 * outside * scale) >> 16
+  prove outside * scale <= box_outside * scale
+  prove 0 <= part << 15 <= box_outside * scale
+  prove inside * (part << 15) <= box_inside * (box_outside * scale)
+}
+
+// A dimming that's cut down to `max_dimming` is still more than any weights can call for.
+proof fn scaled_is_high(bar: Bar, dimming: i16, box_dimming: Int, inside: Int, outside: Int) {
+  require 1 <= box_dimming <= dimming, 0 <= inside, 0 <= outside, inside + outside < 1 << 15
+  require bar.is_met(box_dimming, inside, outside)
+
+  spec scaled = min(dimming, bar.max_dimming) * bar.dimming_scale
+  claim (scaled * scaled) << 13 >= inside * outside * bar.weight_scale
+
+  if dimming <= bar.max_dimming {
+    least = box_dimming * bar.dimming_scale
+    prove 0 <= least <= scaled
+    prove least * least <= scaled * scaled
+  } else {
+    prove scaled >= 49_152
+    prove scaled * scaled >= 49_152 * 49_152
+    prove (inside - outside) * (inside - outside) >= 0
+    prove inside * outside <= 1 << 28
+    prove inside * outside * bar.weight_scale <= 1 << 44
+  }
+}
 
 // The boxes that have passed, of those that start in one vector of bins.
 data Passed { starts: u32 = 0, narrowest: Size = 0, widest: Size = 0 }
