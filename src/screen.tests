@@ -54,3 +54,28 @@ test "noise is ruled out at a long period" {
   screen.find_patches(grid.trial(499), series.power_at(6.0), edit cycles, edit patches)
   expect patches.is_empty()
 }
+
+test "nor where hundreds of deep transits add up to more than 16 bits can hold" {
+  plan = sample.Plan {
+    readings: 20_000,
+    nights: 2000,
+    period: 1.9,
+    depth: 30.0,
+    noise: 0.1,
+    drift: 0.0,
+  }
+
+  series = Series.of(log_of(plan.observe())) else panic("the flux varies")
+  grid = Grid {
+    min_period: 1.9,
+    max_period: 3.8,
+    count: 3000,
+    min_duration: 0.8,
+    max_duration: 3.0,
+  }
+
+  screen = Screen.of(series, grid) else panic("this grid is within the limits")
+  var cycles = Cycles.new(), rng = random.new(1)
+  expect screen.outlook(1.9, edit cycles)?.ceiling == F32.infinity()
+  expect_no_box_missed(series, grid, edit rng)
+}
