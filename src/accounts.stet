@@ -91,7 +91,6 @@ proof fn line_ends(text: [u8], rest: [u8], scale: Scale) {
       .after_lines(whole_lines(rest), scale),
   )
 
-  parts_join(text, '\n', rest)
   lines_join(Account {}, text.parts('\n'), whole_lines(rest), scale)
 }
 
@@ -103,7 +102,6 @@ proof fn damage_is_final(text: [u8], more: [u8], scale: Scale) {
   (first, after_first) = more.cut('\n')
   line_goes_on(text, first)
   if after_first is some(rest) {
-    prove text + more == text + first + ['\n'] + rest
     line_ends(text + first, rest, scale)
     stays_damaged(account_of(whole_lines(text), scale), whole_lines(rest), scale)
   }
@@ -119,8 +117,6 @@ proof fn last_cut(text: [u8], before: [u8], after: [u8]?) {
 
   claim whole_lines(text) == if after is none { [] } else { before.parts('\n') }
   claim last_line(text) == (after else text)
-
-  if after is some(last) { parts_join(before, '\n', last) } else { parts_one(text, '\n') }
 }
 
 // A log that's accepted has one reading for each line that has a column.

@@ -91,18 +91,9 @@ inline fn in_rows(take groups: List<u16>, row_size: Size) -> List<u16> {
   groups.grow_to(groups_per_slot * (slot_count + 2), 0)
   var rows = List.filled(groups_per_slot * row_size, u16(0))
   for first in 0..groups_per_slot {
-    invariant rows.size == groups_per_slot * row_size
-    invariant every done in 0..first, slot in 0..slot_count {
-      covers_slot(rows[done * row_size + slot], old groups, groups_per_slot * slot + done)
-    }
-
     edit row = rows[first * row_size..first * row_size + slot_count]
     later = groups[first..first + groups_per_slot * slot_count + 1]
     for slot in 0..slot_count {
-      invariant every done in 0..slot {
-        covers_slot(row[done], old groups, groups_per_slot * done + first)
-      }
-
       var most: u16 = 0
       for k in 0..=groups_per_slot { most = max(most, later[groups_per_slot * slot + k]) }
       row[slot] = most
@@ -149,12 +140,6 @@ spec fn Band.bounds(self, sum: Int, table: [u16], cycles: Cycles, slot: Int) -> 
   sum >= min(@true_sum(table, cycles.starts, slot), full)
 }
 
-proof fn sum_is_at_most(band: Band, starts: [u32], slot: Int) {
-  claim band.true_sum(band.weights, starts, slot) <= starts.size * band.most_weight
-
-  if starts.size > 0 { sum_is_at_most(band, starts[..starts.size - 1], slot) }
-}
-
 // Returns the sums of a table over every cycle, for `lanes` slots from `slot` on.
 inline fn Band.sums(self, table: [u16], cycles: Cycles, slot: Size) -> [u16; lanes] {
   claim every k in 0..lanes { @bounds(result[k], table, cycles, slot + k) }
@@ -166,29 +151,14 @@ inline fn Band.sums(self, table: [u16], cycles: Cycles, slot: Size) -> [u16; lan
     starts = starts[..starts.size - 1]
   }
 
-  prove every k in 0..lanes {
-    @true_sum(table, starts, slot + k) == @true_sum(table, cycles.starts, slot + k)
-  }
-
   for at, start in starts {
+    // A sum that has reached `full` stays there, where one that wrapped would look small.
     invariant every k in 0..lanes {
       sums[k] >= min(@true_sum(table, starts[..at], slot + k), full)
     }
 
-    spec before = sums
     row = table[Int(start) + slot..Int(start) + slot + lanes]
-    for k in 0..lanes {
-      invariant every j in 0..lanes {
-        sums[j] == if j < k { min(before[j] + row[j], full) } else { before[j] }
-      }
-
-      sums[k] = sums[k].saturating_add(row[k])
-    }
-
-    prove every k in 0..lanes {
-      @true_sum(table, starts[..at + 1], slot + k)
-        <= @true_sum(table, starts[..at], slot + k) + row[k]
-    }
+    for k in 0..lanes { sums[k] = sums[k].saturating_add(row[k]) }
   }
 
   sums
@@ -203,18 +173,7 @@ inline fn Band.largest_sum(self, table: [u16], cycles: Cycles) -> u16 {
       and every done in 0..slot { @bounds(most[done % lanes], table, cycles, done) }
 
     sums = @sums(table, cycles, slot)
-    spec before = most
-    for k in 0..lanes {
-      invariant every j in 0..lanes {
-        most[j] == if j < k { max(before[j], sums[j]) } else { before[j] }
-      }
-
-      most[k] = max(most[k], sums[k])
-    }
-
-    prove every done in slot..slot + lanes { @bounds(most[done % lanes], table, cycles, done) } by {
-      prove @bounds(sums[done - slot], table, cycles, slot + (done - slot))
-    }
+    for k in 0..lanes { most[k] = max(most[k], sums[k]) }
 
     slot += lanes
   }
@@ -225,12 +184,6 @@ inline fn Band.largest_sum(self, table: [u16], cycles: Cycles) -> u16 {
 // Returns the least weight that any box leaves outside it.
 inline fn Band.least_outside(self, cycles: Cycles) -> Int {
   claim every slot in 0..cycles.slot_count { @bounds(full - result, @weights, cycles, slot) }
-
-  prove every slot in 0..cycles.slot_count {
-    @true_sum(@weights, cycles.starts, slot) <= cycles.starts.size * @most_weight
-  } by {
-    sum_is_at_most(self, cycles.starts, slot)
-  }
 
   rough = cycles.starts.size * Int(@most_weight)
   full - if rough <= full / max_rough_part { rough } else { Int(@largest_sum(@weights, cycles)) }

@@ -66,9 +66,6 @@ pub fn join(edit patches: List<Patch>, widths: [Width], bin_count: Size) {
   }
 
   patches.truncate(last + 1)
-  prove every j in 0..sorted.size { is_within_one(sorted[j], patches, bin_count) } by {
-    prove is_within(sorted[j], patches[homes[j]], bin_count)
-  }
 }
 
 pub spec fn is_within_one(patch: Patch, patches: [Patch], bin_count: Int) -> Bool {

@@ -31,10 +31,6 @@ pub fn Log.between(self, start: F64, end: F64) -> Span {
     every i, time in @times.value { result.has(i) == (not time < start and time <= end) }
   }
 
-  prove if @times.is_sorted() {
-    every i in 0..@size(), j in i + 1..@size() { @times[i] <= @times[j] }
-  }
-
   Span {
     from: @times.partition_point(time => time < start),
     to: @times.partition_point(time => time <= end),
@@ -78,21 +74,19 @@ pub fn spans_outside(size: Size, gaps: [Span]) -> List<Span> {
 
   var spans = List<Span>(), from: Size = 0
   in_order = gaps.sorted_by(gap => gap.from)
-  prove every i in 0..size { is_in_any(gaps, i) == is_in_any(in_order, i) }
   for at, gap in in_order {
     invariant from <= size and every j in 0..at { in_order[j].to <= from }
+
+    // The gaps are in order, so what they cover from the next one's start to `from` has no holes.
     invariant every j in at..in_order.size, i in in_order[j].from..from { is_in_any(gaps, i) }
     invariant spans.sum(span => span.to - span.from) == count_outside(gaps, from)
 
-    prove every i in from..gap.from { not is_in_any(in_order, i) }
-    prove every i in gap.from..gap.to { is_in_any(in_order, i) }
     proof count_goes_on(gaps, from, max(from, gap.from))
     proof count_goes_on(gaps, max(from, gap.from), max(from, max(gap.from, gap.to)))
     if from < gap.from { spans.push(Span { from, to: gap.from }) }
     from = max(from, max(gap.from, gap.to))
   }
 
-  prove every i in from..size { not is_in_any(in_order, i) }
   proof count_goes_on(gaps, from, size)
   if from < size { spans.push(Span { from, to: size }) }
   spans

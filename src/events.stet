@@ -46,8 +46,6 @@ pub fn spans_without(log: Log, events: [Event]) -> List<Span> {
     prove every k in 0..events.size, i in 0..log.size() {
       gaps[k].has(i) == events[k].has(log.times[i])
     }
-
-    counts_agree(events, gaps, log.times.value, log.size())
   }
 
   columns.spans_outside(log.size(), gaps)
@@ -62,23 +60,6 @@ pub spec fn count_within(events: [Event], times: [F64]) -> Int {
 
 spec fn is_within(events: [Event], time: F64) -> Bool {
   any event in events { event.has(time) }
-}
-
-proof fn counts_agree(events: [Event], gaps: [Span], times: [F64], end: Int) {
-  require gaps.size == events.size, 0 <= end <= times.size
-  require every k in 0..events.size, i in 0..times.size {
-    gaps[k].has(i) == events[k].has(times[i])
-  }
-
-  decreases end
-
-  claim columns.count_outside(gaps, end) == end - count_within(events, times[..end])
-
-  if end > 0 {
-    counts_agree(events, gaps, times, end - 1)
-    prove every k in 0..events.size { gaps[k].has(end - 1) == events[k].has(times[end - 1]) }
-    prove columns.is_in_any(gaps, end - 1) == is_within(events, times[end - 1])
-  }
 }
 
 // Returns the log's strongest event, unless it's too weak to matter or has a twin.

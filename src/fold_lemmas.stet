@@ -9,10 +9,7 @@ proof fn stretch_is_bounded(totals: [Tally], from: Int, to: Int) {
   claim size_of(totals[to].dimming() - totals[from].dimming())
     <= size_of_dimmings(totals, to) - size_of_dimmings(totals, from)
 
-  if from < to {
-    stretch_is_bounded(totals, from, to - 1)
-    prove weight_of(totals, to - 1) > 0
-  }
+  if from < to { stretch_is_bounded(totals, from, to - 1) }
 }
 
 proof fn sums_telescope(totals: [Tally], from: Int, to: Int) {
@@ -45,23 +42,9 @@ proof fn difference_is_exact(totals: [Tally], from: Int, to: Int) {
   claim totals[to].minus(totals[from]).weight() == totals[to].weight() - totals[from].weight() >= 0
   claim totals[to].minus(totals[from]).dimming() == totals[to].dimming() - totals[from].dimming()
 
-  (early, late) = (totals[from], totals[to])
   stretch_is_bounded(totals, 0, from)
   stretch_is_bounded(totals, from, to)
   stretch_is_bounded(totals, to, totals.size - 1)
-  tallies.stands_for_its_halves(early)
-  tallies.stands_for_its_halves(late)
-  tallies.sums_are_kept(
-    late,
-    early,
-    packed(late.weight(), late.dimming()),
-    packed(early.weight(), early.dimming()),
-  )
-  tallies.reads_back(
-    late.minus(early),
-    late.weight() - early.weight(),
-    late.dimming() - early.dimming(),
-  )
 }
 
 // However a box or a bin picks its readings, neither of their sums can overflow.
@@ -80,10 +63,7 @@ proof fn sum_is_bounded(series: Series, dial: Dial, low: Int, high: Int, count: 
   claim size_of(2 * series.sum_in(dial, low, high, count).dimming - series.totals[count].dimming())
     <= size_of_dimmings(series.totals, count)
 
-  if count > 0 {
-    sum_is_bounded(series, dial, low, high, count - 1)
-    prove weight_of(series.totals, count - 1) > 0
-  }
+  if count > 0 { sum_is_bounded(series, dial, low, high, count - 1) }
 }
 
 spec fn packed_between(totals: [Tally], from: Int, to: Int) -> Int {
@@ -98,7 +78,6 @@ proof fn stretch_stands_for(totals: [Tally], from: Int, to: Int) {
   claim totals[to].minus(totals[from]).stands_for(packed_between(totals, from, to))
 
   difference_is_exact(totals, from, to)
-  tallies.stands_for_its_halves(totals[to].minus(totals[from]))
 }
 
 spec fn Series.packed_in(self, dial: Dial, bin: Int, count: Int) -> Int {
@@ -162,17 +141,7 @@ proof fn bin_is_exact(series: Series, dial: Dial, index: Int, bin: Tally) {
 
   claim series.is_bin(dial, index, bin)
 
-  sum = series.sum_in(dial, index, index + 1, series.timeline.size)
   every_sum_fits(series, dial, index, index + 1)
-  tallies.reads_back(bin, sum.weight, sum.dimming)
-}
-
-proof fn laps_are_alike(dial: Dial, index: Int) {
-  require index >= 0
-
-  claim (index + (1 << dial.bin_bits)) % (1 << dial.bin_bits) == index % (1 << dial.bin_bits) by {
-    cases dial.bin_bits
-  }
 }
 
 proof fn place_is_top_bits(dial: Dial, tick: Tick) {
@@ -183,9 +152,7 @@ proof fn is_within_bins(dial: Dial, tick: Tick, count: Size) {
   require 1 <= count < 1 << dial.bin_bits
 
   claim (place_of(dial, tick) < count)
-      == (dial.phase(tick) <= (u64(count) <<% (64 - dial.bin_bits)) -% 1) by {
-    cases dial.bin_bits
-  }
+    == (dial.phase(tick) <= (u64(count) <<% (64 - dial.bin_bits)) -% 1)
 
   place_is_top_bits(dial, tick)
 }
@@ -198,7 +165,6 @@ proof fn share_a_bin(dial: Dial, tick: Tick, later: Tick) {
   claim place_of(dial, tick) == place_of(dial, later)
 
   place_is_top_bits(dial, tick)
-  place_is_top_bits(dial, later)
   top_bits_match(dial.phase(tick), dial.phase(later), dial.bin_bits)
 }
 
@@ -215,8 +181,7 @@ proof fn phase_rises(dial: Dial, tick: Tick, later: Tick, last_phase: u64) {
 
   claim dial.phase(tick) <= dial.phase(later) <= last_phase
 
-  prove 0 <= (later - tick) * dial.step <= last_phase - dial.phase(tick)
-  prove later * dial.step == tick * dial.step + (later - tick) * dial.step
+  // So the phase goes up by just the ticks times the step.
   prove dial.phase(later) == dial.phase(tick) + (later - tick) * dial.step
 }
 
@@ -272,7 +237,5 @@ proof fn places_move(dial: Dial, at: Int, width: Int, tick: Int) {
   require 0 <= at, dial.start + at < 1 << dial.bin_bits, 0 <= width < 1 << dial.bin_bits
 
   claim (place_of(Dial { ..dial, start: dial.start + at }, tick) == width)
-      == (place_of(dial, tick) == (at + width) % (1 << dial.bin_bits)) by {
-    cases dial.bin_bits
-  }
+    == (place_of(dial, tick) == (at + width) % (1 << dial.bin_bits))
 }

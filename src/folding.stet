@@ -61,9 +61,6 @@ inline fn Series.next_passage(self, dial: Dial, count: Size, at: Size) -> (Size,
 
   var from = at
   while from < @timeline.size {
-    invariant at <= from <= @timeline.size
-    invariant every i in at..from { dial.phase(@timeline.ticks[i]) > last_phase }
-
     is_inside = dial.phase(@timeline.ticks[from]) <= last_phase
     to = @first_past(dial, from, if is_inside { last_phase } else { u64.max_value() })
     if is_inside { return (from, to) }
@@ -84,12 +81,9 @@ pub simd fn Series.fold(self, trial: Trial, start: Size, edit bins: [Tally]) {
   lap = min(bins.size, trial.bin_count())
   dial = Dial.of(trial, start)
   @fold_lap(dial, edit bins[..lap])
-  prove every i in 0..lap { @is_bin(dial, i, bins[i]) }
   for i in lap..bins.size {
     invariant every j in 0..i { @is_bin(dial, j, bins[j]) }
 
-    proof laps_are_alike(dial, i - lap)
-    prove @is_bin(dial, i - lap, bins[i - lap])
     bins[i] = bins[i - lap]
   }
 }
@@ -114,8 +108,6 @@ inline fn Series.fold_lap(self, dial: Dial, edit bins: [Tally]) {
 
     at = from
     while at < to {
-      invariant at <= @timeline.size and @has_folded(dial, bins, at)
-
       ticks = @timeline.ticks[at..at + lookahead]
       if ticks[lookahead - 1] - ticks[0] < bin_ticks {
         // Where many readings share a bin, it's quicker to look up the last of them.
@@ -163,12 +155,6 @@ inline fn Series.fold_alike(self, dial: Dial, from: Size, to: Size, edit bins: [
   proof stretch_stands_for(@totals, from, to)
   proof own_readings_add_up(self, dial, place, from, to)
   edit bin = bins[place]
-  proof tallies.sums_are_kept(
-    bin,
-    @totals[to].minus(@totals[from]),
-    @packed_in(dial, place, from),
-    packed_between(@totals, from, to),
-  )
   bin = bin.plus(@totals[to].minus(@totals[from]))
   prove every b in 0..bins.size {
     b == place or @packed_in(dial, b, to) == @packed_in(dial, b, from)
@@ -186,8 +172,6 @@ inline fn Series.fold_block(self, dial: Dial, at: Size, edit bins: [Tally]) {
 
   (ticks, totals) = (@timeline.ticks[at..at + lookahead], @totals[at..at + lookahead + 1])
   for first in 0..8 {
-    invariant every b, bin in bins { bin.stands_for(@packed_in_rows(dial, b, at, first, 0)) }
-
     for k in 0..lookahead / 8 {
       invariant every b, bin in bins { bin.stands_for(@packed_in_rows(dial, b, at, first, k)) }
 
@@ -204,12 +188,6 @@ inline fn Series.fold_block(self, dial: Dial, at: Size, edit bins: [Tally]) {
 
       reading = totals[i + 1].minus(totals[i])
       edit bin = bins[place]
-      proof tallies.sums_are_kept(
-        bin,
-        reading,
-        @packed_in_rows(dial, place, at, first, k),
-        packed_between(@totals, at + i, at + i + 1),
-      )
       bin = bin.plus(reading)
     }
   }

@@ -193,18 +193,9 @@ proof fn one_more_piece(
   claim has_seen_patch(after, series, dial, widths, Patch { ..patch, count: done + count })
 
   bin_count = 1 << dial.bin_bits
-  stays_seen(before, after, series, dial, widths, Patch { ..patch, count: done })
-  prove if patch.start + done < bin_count { first == patch.start + done } by { cases dial.bin_bits }
+  prove if patch.start + done < bin_count { first == patch.start + done }
   prove if bin_count <= patch.start + done < 2 * bin_count {
     first == patch.start + done - bin_count
-  } by {
-    cases dial.bin_bits
-  }
-
-  prove every start in first..first + count, which in patch.narrowest..patch.widest + 1 {
-    has_seen(after, series, dial, start, widths[which])
-  } by {
-    prove widths[patch.narrowest..patch.widest + 1][which - patch.narrowest] == widths[which]
   }
 }
 
@@ -238,6 +229,5 @@ inline fn scan_piece(
   } by {
     prove best.has_seen(bins, start - first, width, series.total_weight)
     bins_add_up_to_box(series, Dial.of(trial, first), bins, start - first, width)
-    prove series.box_sum(Dial.of(trial, first), start, width) == series.box_sum(dial, start, width)
   }
 }

@@ -92,7 +92,6 @@ pub fn Parser.finish(take self) -> Table {
   claim if succeeds { is_table_of(result, @text, @scale) }
   claim if fails bad { is_refusal_of(bad, @text, @scale) }
 
-  prove @text.parts('\n') == whole_lines(@text) + [last_line(@text)]
   proof times_are_numbers(@text.parts('\n'), @scale)
   var lines = take @finished
   lines.add(@unfinished, @scale)
@@ -173,11 +172,6 @@ fn in_order(take table: Table) -> Table {
   prove identical(readings, table.rows())
   readings.sort_by(reading => reading.0)
   for i, (time, flux, weight) in readings {
-    invariant table.times.size == readings.size
-    invariant every j in 0..i {
-      identical((table.times[j], table.fluxes[j], table.weights[j]), readings[j])
-    }
-
     (table.times[i], table.fluxes[i], table.weights[i]) = (time, flux, weight)
   }
 

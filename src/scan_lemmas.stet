@@ -148,11 +148,8 @@ proof fn one_more_vector(
   prove every k in 0..lanes {
     after.powers[k] == 0.0
       or (after.powers[k] > 0.0 and scene.is_box(after.numbers[k] + k, after.powers[k]))
-  } by {
-    index_splits(which, at + k, scene.padded)
   }
 
-  prove every k in 0..lanes { before.powers[k] <= after.powers[k] }
   prove every earlier in 0..scene.widths.size, start in 0..scene.count {
     if earlier < which or (earlier == which and start < at + lanes) {
       scene.is_behind(after, earlier, start)
@@ -160,21 +157,5 @@ proof fn one_more_vector(
   } by {
     k = start % lanes
     prove before.powers[k] <= after.powers[k]
-    if earlier == which and start >= at {
-      prove start == at + k
-      prove is_challenged(
-        before,
-        after,
-        k,
-        dims[k],
-        insides[k],
-        scene.total_weight,
-        scene.floor,
-        u32(which * scene.padded + at),
-        i32(scene.count - at),
-      )
-    } else {
-      prove scene.is_behind(before, earlier, start)
-    }
   }
 }

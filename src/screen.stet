@@ -107,18 +107,11 @@ fn raise(edit limits: [u16], finer: [u16], count: Size) {
   }
 
   for first in 0..count {
-    invariant every j, limit in limits { limit >= (old limits)[j] }
     invariant every j in 0..limits.size, done in 0..first {
       (finer.get(done + j * count) else 0) <= limits[j]
     }
 
-    spec before = limits
     for i in 0..(finer.size - first).ceil_div(count) {
-      invariant every j, limit in limits { limit >= before[j] }
-      invariant every j in 0..min(i, limits.size) {
-        (finer.get(first + j * count) else 0) <= limits[j]
-      }
-
       limits[i] = max(limits[i], finer[first + i * count])
     }
   }

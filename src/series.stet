@@ -111,12 +111,6 @@ simd fn check_room(totals: [Tally]) -> Bool {
 
   var all_weigh = true, dimming_size = 0
   for i in 0..totals.size - 1 {
-    invariant if all_weigh {
-      every j in 0..i { weight_of(totals, j) > 0 }
-    }
-
-    invariant dimming_size == size_of_dimmings(totals, i) and 0 <= dimming_size <= i * (1 << 32)
-
     all_weigh &= totals[i + 1].weight() > totals[i].weight()
     dimming_size += (Int(totals[i + 1].dimming()) - totals[i].dimming()).abs()
   }

@@ -79,7 +79,6 @@ inline fn Bar.passes(self, dimming: i16, inside: i16, outside: i16) -> Bool {
       ..1 << 15, box_outside in max(outside, 0)..(1 << 15) - box_inside {
         if @is_met(box_dimming, box_inside, box_outside) { high_product(scaled, scaled) >= needed }
       } by {
-    prove scaled == min(dimming, @max_dimming) * @dimming_scale by { scaled_fits(self, dimming) }
     needed_is_low(
       min(max(inside, 0), 0x3fff),
       max(outside, 0),
@@ -87,7 +86,6 @@ inline fn Bar.passes(self, dimming: i16, inside: i16, outside: i16) -> Bool {
       box_outside,
       @weight_scale,
     )
-    prove needed << 29 <= box_inside * box_outside * @weight_scale
     scaled_is_high(self, dimming, box_dimming, box_inside, box_outside)
   }
 
@@ -96,22 +94,11 @@ inline fn Bar.passes(self, dimming: i16, inside: i16, outside: i16) -> Bool {
 
 inline fn high_product(a: u16, b: u16) -> u16 { u16((u32(a) * u32(b)) >> 16) }
 
-proof fn scaled_fits(bar: Bar, dimming: Int) {
-  require dimming >= 0
-
-  claim 0 <= min(dimming, bar.max_dimming) * bar.dimming_scale <= u16.max_value()
-}
-
 proof fn needed_is_low(inside: Int, outside: Int, box_inside: Int, box_outside: Int, scale: Int) {
   require 0 <= inside <= box_inside, 0 <= outside <= box_outside, 0 <= scale
 
   claim ((4 * inside * ((2 * outside * scale) >> 16)) >> 16) << 29
     <= box_inside * box_outside * scale
-
-  part = (2 * outside * scale) >> 16
-  prove outside * scale <= box_outside * scale
-  prove 0 <= part << 15 <= box_outside * scale
-  prove inside * (part << 15) <= box_inside * (box_outside * scale)
 }
 
 // A dimming that's cut down to `max_dimming` is still more than any weights can call for.
@@ -128,10 +115,7 @@ proof fn scaled_is_high(bar: Bar, dimming: i16, box_dimming: Int, inside: Int, o
     prove least * least <= scaled * scaled
   } else {
     prove scaled >= 49_152
-    prove scaled * scaled >= 49_152 * 49_152
     prove (inside - outside) * (inside - outside) >= 0
-    prove inside * outside <= 1 << 28
-    prove inside * outside * bar.weight_scale <= 1 << 44
   }
 }
 

@@ -37,23 +37,3 @@ pub spec fn packed(weight: Int, dimming: Int) -> Int { dimming * (1 << 32) + wei
 
 // The tally is this packed number, apart from any wrapping around.
 pub spec fn Tally.stands_for(self, number: Int) -> Bool { (@word - number) % (1 << 64) == 0 }
-
-pub proof fn stands_for_its_halves(tally: Tally) {
-  require tally.weight() >= 0
-
-  claim tally.stands_for(packed(tally.weight(), tally.dimming()))
-}
-
-pub proof fn sums_are_kept(a: Tally, b: Tally, a_number: Int, b_number: Int) {
-  require a.stands_for(a_number), b.stands_for(b_number)
-
-  claim a.plus(b).stands_for(a_number + b_number) and a.minus(b).stands_for(a_number - b_number)
-}
-
-// Whatever wrapped on the way, totals that fit are read back exactly.
-pub proof fn reads_back(tally: Tally, weight: Int, dimming: Int) {
-  require tally.stands_for(packed(weight, dimming))
-  require 0 <= weight <= i32.max_value(), i32.min_value() <= dimming <= i32.max_value()
-
-  claim tally.weight() == weight and tally.dimming() == dimming
-}

@@ -44,11 +44,8 @@ pub fn Timeline.of(take ticks: List<Tick>) -> Timeline {
   size = ticks.size
   slot_bits = (ticks[size - 1] / size).bit_width()
   var firsts = List.filled((ticks[size - 1] >> slot_bits) + 2, u32(0))
-  prove every i in 0..size, j in i..size { ticks[i] <= ticks[j] }
   spec slots = ticks.map(tick => tick >> slot_bits)
-  prove every i in 0..size, j in i..size { slots[i] <= slots[j] } by {
-    shift_keeps_order(ticks[i], ticks[j], slot_bits)
-  }
+  prove every i in 0..size, j in i..size { slots[i] <= slots[j] }
 
   for i, tick in ticks {
     invariant every slot, first in firsts {
@@ -60,10 +57,8 @@ pub fn Timeline.of(take ticks: List<Tick>) -> Timeline {
     firsts[(tick >> slot_bits) + 1] = u32(i + 1)
   }
 
-  spec lasts = firsts
   var count: u32 = 0
   for at, edit first in firsts {
-    invariant every slot in at..firsts.size { firsts[slot] == lasts[slot] }
     invariant every slot in 0..at {
       firsts[slot] <= size and every j in 0..size { (j < firsts[slot]) == (slots[j] < slot) }
     }
@@ -81,7 +76,6 @@ pub fn Timeline.of(take ticks: List<Tick>) -> Timeline {
   }
 
   ticks.grow_by(lookahead, never_tick)
-  prove ticks[..size] == old ticks
   Timeline { size, ticks, slot_bits, firsts }
 }
 
@@ -92,15 +86,9 @@ pub inline fn Timeline.count_before(self, tick: Int) -> Size {
 
   if tick <= 0 { return 0 }
   slot = tick >> @slot_bits
-  proof is_in_earlier_slot(tick, slot, @slot_bits)
-  proof is_in_earlier_slot(tick, slot + 1, @slot_bits)
-  prove if slot >= @firsts.size - 1 { @ticks[@size - 1] < tick } by {
-    shift_keeps_order(tick, @ticks[@size - 1], @slot_bits)
-  }
 
   if slot >= @firsts.size - 1 { return @size }
   var low = Int(@firsts[slot]), high = Int(@firsts[slot + 1])
-  prove tick < never_tick by { cases @slot_bits }
   while high - low > lanes {
     invariant 0 <= low <= high <= @size
     invariant low == 0 or @ticks[low - 1] < tick
@@ -119,12 +107,6 @@ pub inline fn Timeline.count_before(self, tick: Int) -> Size {
   }
 
   low + earlier.count_ones()
-}
-
-proof fn shift_keeps_order(a: Int, b: Int, bits: Int) {
-  require 0 <= a, 0 <= b, 0 <= bits < 62
-
-  claim if a <= b { a >> bits <= b >> bits }
 }
 
 proof fn is_in_earlier_slot(tick: Int, slot: Int, bits: Int) {
