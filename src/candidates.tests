@@ -121,3 +121,22 @@ test "a remainder is the library's, even beside a multiple of the period" (seed:
     expect remainder(x, period) == x.floor_mod(period)
   }
 }
+
+test "with uncertainties, a score is the direct one for weights of (flux / uncertainty) squared" {
+  // The rounding of each weight shows more, the further apart they are.
+  (spread, tolerance) = each((2.0, 1e-6), (10.0, 2e-5), (100.0, 5e-4))
+  var rng = random.new(1), log = "", readings = List<Reading>()
+  for exact in Plan { noise: 0.0, drift: 0.0 }.observe() {
+    uncertainty = 0.2 * spread.pow(rng.float())
+    flux = 200.0 * exact.flux + uncertainty * rng.normal()
+    log.add("{exact.time} {flux} {uncertainty}\n")
+    readings.push(Reading { time: exact.time, flux, weight: (flux / uncertainty).powi(2) })
+  }
+
+  grid = Grid { ..small_grid, min_period: 3.7, max_period: 3.7, count: 1 }
+  [top] = search(rows.readings_of(rows.parse(log, :flux)), grid) else panic("there's one period")
+  length = top.hours / 24.0
+  window = plain.Window { start: top.mid_transit - length / 2.0, length, period: 3.7 }
+  fit = plain.fit(readings, window) else panic("a candidate has readings")
+  expect (top.score / fit.score).is_near(1.0, tolerance)
+}
