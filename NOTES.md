@@ -6,6 +6,8 @@
   period as well as two transits do.
 - Where a log can't tell a cloud from a transit, rules 4 and 7 can't both hold. README.md gives the
   rule that decides, and its limits. "Several transits" is taken to be three or more.
+- The spec doesn't say how to weigh readings. The weight uses the measured flux, so of two readings
+  with the same uncertainty the fainter counts for less, and one in a 1% transit has 2% less weight.
 - The report has no line for a flare, and its form has to stay, so a flare's readings count as wild.
 - If the log only catches every nth transit, any period that divides n of them may fit equally well.
   The top candidate can then be a ratio such as 4/3 of the true period. That's taken to be "a simple
@@ -13,7 +15,7 @@
 
 ## Rules that must always hold
 1. A score is what I'd get by adding up the readings inside and outside the box directly, allowing
-   for rounding.
+   for rounding. Each reading has the weight (flux / uncertainty)².
 2. A dip that wraps around the end of the fold counts like any other.
 3. If the sample data has a strong, repeated transit, the top candidate is near its period, or a
    simple multiple or fraction of it.
@@ -32,6 +34,8 @@
 - A fold has a power of two bins, from 64 to 65,536: the fewest that put four in `--min-duration`.
 - Box lengths are at most 10% apart before they're rounded to bins. A box is at least one bin and at
   most a quarter of the period, whatever the durations asked for.
+- A weight is rounded up to a whole number of 2^-30ths of the log's total weight, so readings with
+  far less weight than the rest count for a little more than they should.
 - Noise is measured from the log's own scatter, transits included. So uncertainties only matter
   relative to each other, and no score is above the square root of the number of readings.
 - A candidate has to keep a third of its score with any one of its transits left out, or else the

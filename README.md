@@ -39,6 +39,9 @@ commas. Lines can be in any order, and `#` begins a comment, so put one before a
 The brightness is a flux in any unit. **For magnitudes, pass `--magnitudes`**, or dips will be read
 as bumps. With no file, the log comes from standard input.
 
+Every sum and score gives a reading the weight **(flux / uncertainty)²**, from its own line of the
+log. For magnitudes that's (1.0857 / uncertainty)², and with no uncertainties every weight is 1.
+
 ## The search
 By default it tries 10,000 periods, in equal ratios from half a day to half of the log's length, and
 dips of 1 to 8 hours. It tells you if the log is long enough to need more `--periods`.
@@ -89,29 +92,53 @@ if it's off that schedule. So these are the limits:
   out as drift, and isn't named then.
 
 ## What's proved, and what's tested
-Proved:
-- Reading a log can't crash. Each batch of whole lines gives one reading for each line that has
-  anything outside a comment, or else is refused, and sorting keeps the number of readings. Cutting
-  the input into those batches, reporting a refusal and reading the numbers are only tested.
-- The candidates that are picked are in order of score, no more than were asked for, within the range
-  of periods, and have a count of two transits or more. That the right ones are picked, counted and
-  printed is only tested.
-- A weight and a dimming that share one word add up separately, while both sums fit in 32 bits. That
-  they do fit is only tested.
+Proved, for runs that don't stop at one of the checks below:
+- **The whole log is read.** However it arrives, the search is given one reading for each line that
+  has anything outside a comment, in order of time. Or else the first damaged line is refused by its
+  number, and nothing is searched. Parsing can't crash. This assumes that the file doesn't change
+  while it's read. Turning one line into its numbers or its problem, and printing the refusal, are
+  only tested.
+- **A period's best box has the score that direct sums give,** at every phase, including where it
+  wraps around the fold. No box that the bounds leave open is better. This covers the running totals,
+  the fold and the vector scan, and shows that no box's sums overflow 32 bits. The sums are of the
+  readings once they're rounded to whole numbers. That rounding, the formulas that turn a period into
+  phases and sums into a score, and a box's depth and timing are only tested.
+- **The report accounts for every reading.** The numbers that were searched, that are counted as wild
+  and that lie within a named dip add up to the size of the log. What's printed has that count, and a
+  line for each of those dips. Which readings are left out, and the wording of the lines, are only
+  tested.
+- **The candidates that are picked** are in order of score, no more than were asked for, within the
+  range of periods, and have a count of two transits or more. That the right ones are picked, counted
+  and printed is only tested.
+- **Some steps of the bounds err only on the safe side. The bounds as a whole are only tested.**
+  - The screen's sum over a period's cycles is never below the true sum of its table, unless it has
+    saturated, and then the period has no ceiling. Regrouping the table lowers no limit. Filling the
+    table, finding the cycles and turning sums into ceilings and phases are only tested.
+  - The sieve's 16-bit test passes every box that the same test in exact numbers would, given ranges
+    that hold the box's sums. Packed ranges add end by end, while each fits in 16 bits. That they do
+    fit and hold the sums, and setting the test from the floor, are only tested.
+  - A sweep tries every period that it's given, keeps each peak that it finds at or above its floor,
+    and never raises the floor past them all. That the floor stays below the last candidate, and
+    which periods are tried again under a lower one, are only tested.
+
+Checked as the program runs, which stops if one fails:
+- The readings are still in order of time. Each has some weight once it's rounded, and the dimmings
+  add up to 0 and leave room in 32 bits. The proofs about scores rest on these.
+- Outside the log parser, any index or arithmetic that the compiler can't prove safe, apart from the
+  totals, phases and bounds that wrap or saturate by design.
 
 Tested:
-- The candidates are those of a search of every box at every period, on generated logs and options.
-  No box scores above the screen's or the sieve's bound for it.
-- The quick ways of reading a log, folding it, removing its drift and finding its wild readings, clouds
-  and flares give just what plain versions do.
-- The vector code picks exactly the box that adding up bins one by one does, and scores agree with
-  direct sums over the readings to about one part in 100,000, for up to 20,000 readings.
-- A dip scores the same at every phase, including where it wraps around the fold.
-- Planted transits are found, with their depth, duration and timing, in spite of drift, clouds and
+- The candidates are those of a search of every box at every period, on small generated logs and
+  options, on 20,000 readings at 10,000 periods, and on three years at 2,000 periods.
+- The bounds lose no period's best box, even with the floor right at it, on drawn logs of up to 20,000
+  readings that span up to decades. They're also tried where their 16 bits are fullest.
+- The quick ways of reading a line, removing the drift and finding wild readings, clouds and flares
+  give just what plain versions do.
+- Scores agree with direct sums over the unrounded readings to about one part in 100,000, for up to
+  20,000 readings whose uncertainties are within a factor of 10. Within a factor of 100, it's one part
+  in 2,000.
+- A strong transit that's seen four times or more comes first, in drawn samples of the usual size.
+  Planted transits are found with their depth, duration and timing, in spite of drift, clouds and
   flares.
 - One cloud or flare, drawn with any shape, strength and length, is reported, and neither passes for a
   planet nor hides one. Faint transits, cut-short ones and a second planet's are kept.
-
-Outside the log reader, indexes and arithmetic that the compiler can't prove safe are checked as the
-program runs, apart from the totals and phases that wrap by design, and the bounds, which wrap or
-saturate by design.
