@@ -112,8 +112,8 @@ Proved, for runs that don't stop at one of the checks below:
   and printed is only tested.
 - **Some steps of the bounds err only on the safe side. The bounds as a whole are only tested.**
   - The screen's sum over a period's cycles is never below the true sum of its table, unless it has
-    saturated, and then the period has no ceiling. Regrouping the table lowers no limit. Filling the
-    table, finding the cycles and turning sums into ceilings and phases are only tested.
+    saturated, and then the period has no ceiling. Laying the table out in rows lowers no limit.
+    Filling it, finding the cycles and turning sums into ceilings and phases are only tested.
   - The sieve's 16-bit test passes every box that the same test in exact numbers would, given ranges
     that hold the box's sums. Packed ranges add end by end, while each fits in 16 bits. That they do
     fit and hold the sums, and setting the test from the floor, are only tested.
