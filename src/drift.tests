@@ -116,3 +116,19 @@ test "a steady slope is removed right to the ends of the log" {
   readings = List.filled_by(500, i => Reading { time: F64(i) / 50.0, flux: 1.0 + F64(i) / 5000.0 })
   expect flat_readings(readings, 3.0, _ => false).all(reading => reading.flux.is_near(1.0, 1e-12))
 }
+
+test "so is each season's, whatever the star did in the gaps between them" (seed: Int) {
+  var rng = random.new(seed), readings = List<Reading>(), start = 0.0
+  for _ in 0..rng.between(2, 4) {
+    (level, slope) = (0.5 + rng.float(), 0.02 * (rng.float() - 0.5))
+    count = rng.between(100, 300)
+    for i in 0..count {
+      days = F64(i) / 16.0
+      readings.push(Reading { time: start + days, flux: level * (1.0 + slope * days) })
+    }
+
+    start += F64(count) / 16.0 + 7.0 * 100.0.pow(rng.float())
+  }
+
+  expect flat_readings(readings, 3.0, _ => false).all(reading => reading.flux.is_near(1.0, 1e-9))
+}
