@@ -43,6 +43,8 @@
 - A period within 1% of a better candidate's isn't listed.
 - A candidate has the "same dips as" a better one if over half of its missing light is in that one's
   transits.
+- The drift is measured separately on each side of a gap of over 6 days and two drift windows, unless
+  the log is so sparse that neither side has 15 readings in that long.
 - A reading is wild if it's over about 7 standard deviations from its neighbors, counting those
   within half of `--min-duration`, or if it's about that far above the drift.
 - A cloud or a flare is looked for within one night, which a gap of 4 hours ends, and within about a

@@ -11,6 +11,10 @@ const knots_per_window = 8.0
 // else a lone reading in a transit would be its own median and vanish.
 const min_neighbors = 7
 
+// A gap ends a season if it's longer than both of these, unless the log is that sparse anyway.
+const max_gap_windows = 2.0
+const max_gap_days = 6.0
+
 // The star's usual flux at one time.
 data Knot { time: F64, flux: F64 }
 
@@ -18,23 +22,43 @@ data Knot { time: F64, flux: F64 }
 // window's middle.
 data Window { span: Span, time: F64 }
 
+// The readings between two long gaps, whose drift is measured by itself. The windows' spans count
+// from its first reading.
+data Season { span: Span, start: F64, end: F64, windows: List<Window> }
+
 // Divides each flux by a running median, which a short dip moves only a little. The readings
 // outside `trusted`, such as those in a known transit, don't move it at all.
 pub fn flattened(log: Log, window: Days, trusted: [Span]) -> Log {
-  windows = windows_of(columns.pick(log.times, trusted).value, window)
-  if windows.is_empty() { return log }
+  var seasons = seasons_of(columns.pick(log.times, trusted).value, window)
+  if seasons.is_empty() { return log }
+  seasons[0].start = log.times[0]
+  seasons[seasons.size - 1].end = log.times[log.size() - 1]
 
   // One pass leaves steps where the drift is steep, and a second takes those out.
   var fluxes = log.fluxes
   for _ in 0..2 {
-    knots = running_median(columns.pick(fluxes, trusted).value, windows)
-    first = extrapolate(knots, log.times[0], window)
-    last = extrapolate(knots.reversed(), log.times[log.size() - 1], window)
-    all_knots = [first] + knots + [last]
-    fluxes.edit_value(list => divide(edit list, log.times.value, all_knots))
+    knots = knots_of(columns.pick(fluxes, trusted).value, seasons, window)
+    fluxes.edit_value(list => divide(edit list, log.times.value, knots))
   }
 
   Log { ..log, fluxes }
+}
+
+fn knots_of(fluxes: [F64], seasons: [Season], window: Days) -> List<Knot> {
+  var knots = List<Knot>()
+  for i, season in seasons {
+    inner = running_median(fluxes[season.span.from..season.span.to], season.windows)
+
+    // A season that's too short to have a slope of its own is joined to its neighbors by a line.
+    has_slope = inner[inner.size - 1].time - inner[0].time >= window / 2.0
+    if has_slope or i == 0 { knots.push(extrapolate(inner, season.start, window)) }
+    knots.extend(inner)
+    if has_slope or i == seasons.size - 1 {
+      knots.push(extrapolate(inner.reversed(), season.end, window))
+    }
+  }
+
+  knots
 }
 
 // The first knot is no later than the first reading.
@@ -65,8 +89,8 @@ simd fn divide_between(edit fluxes: [F64], times: [F64], before: Knot, after: Kn
   }
 }
 
-// Carries the drift's slope out to an end of the log, or else the outermost night would look like a
-// dip. `knots` go inward from that end.
+// Carries the drift's slope out to an end of a season, or else the outermost night would look like
+// a dip. `knots` go inward from that end.
 fn extrapolate(knots: [Knot], time: F64, window: Days) -> Knot {
   outer = knots[0]
   baseline = max(window / 2.0, (time - outer.time).abs())
@@ -76,6 +100,31 @@ fn extrapolate(knots: [Knot], time: F64, window: Days) -> Knot {
 
   // A steeper slope isn't slow drift, and could take the flux below 0.
   Knot { time, flux: flux.clamp(outer.flux / 2.0, outer.flux * 2.0) }
+}
+
+fn seasons_of(times: [F64], window: Days) -> List<Season> {
+  var seasons = List<Season>(), from = 0
+  for to in 1..=times.size {
+    if to < times.size and not is_new_season(times, to, window) { continue }
+    seasons.push(Season {
+      span: Span { from, to },
+      start: times[from],
+      end: times[to - 1],
+      windows: windows_of(times[from..to], window),
+    })
+
+    from = to
+  }
+
+  seasons
+}
+
+// A window that reached across such a gap would have its mean time moved far more than its median.
+inline fn is_new_season(times: [F64], i: Int, window: Days) -> Bool {
+  gap = times[i] - times[i - 1]
+  if gap <= max(max_gap_windows * window, max_gap_days) { return false }
+  is_dense_before = times.get(i - 1 - 2 * min_neighbors) is some(time) and times[i - 1] - time < gap
+  is_dense_before or (times.get(i + 2 * min_neighbors) is some(time) and time - times[i] < gap)
 }
 
 fn windows_of(times: [F64], window: Days) -> List<Window> {

@@ -21,11 +21,20 @@ fn plain_flattened(
   is_in_transit: fn(F64) -> Bool,
 ) -> List<Reading> {
   for _ in 0..2 {
-    inner = plain_knots(readings.filter(reading => not is_in_transit(reading.time)), window)
-    if inner.is_empty() { break }
-    first = extrapolate(inner, readings[0].time, window)
-    knots =
-      [first] + inner + [extrapolate(inner.reversed(), readings[readings.size - 1].time, window)]
+    seasons = plain_seasons(readings.filter(reading => not is_in_transit(reading.time)), window)
+    if seasons.is_empty() { break }
+    var knots = List<Knot>()
+    for i, season in seasons {
+      inner = plain_knots(season, window)
+      has_slope = inner[inner.size - 1].time - inner[0].time >= window / 2.0
+      (is_first, is_last) = (i == 0, i == seasons.size - 1)
+      start = if is_first { readings[0].time } else { season[0].time }
+      end = if is_last { readings[readings.size - 1].time } else { season[season.size - 1].time }
+      if has_slope or is_first { knots.push(extrapolate(inner, start, window)) }
+      knots.extend(inner)
+      if has_slope or is_last { knots.push(extrapolate(inner.reversed(), end, window)) }
+    }
+
     var at = 0
     for edit reading in readings {
       while at + 1 < knots.size and knots[at + 1].time <= reading.time { at += 1 }
@@ -45,6 +54,24 @@ fn plain_flattened(
   }
 
   readings
+}
+
+fn plain_seasons(readings: [Reading], window: Days) -> List<List<Reading>> {
+  var seasons = List<List<Reading>>()
+  for i, reading in readings {
+    last = readings[max(i - 1, 0)].time
+    gap = reading.time - last
+    is_new = gap > max_gap_windows * window
+      and gap > max_gap_days
+      and max(
+        readings[..i].count(other => last - other.time < gap),
+        readings[i..].count(other => other.time - reading.time < gap),
+      ) > 2 * min_neighbors
+    if i == 0 or is_new { seasons.push([]) }
+    seasons[seasons.size - 1].push(reading)
+  }
+
+  seasons
 }
 
 fn plain_knots(readings: [Reading], window: Days) -> List<Knot> {
