@@ -15,3 +15,12 @@ for seed in 38 22; do
   expect_no_planet
   expect_nothing_left_out
 done
+
+# Nor does rounding, in magnitudes with two decimals.
+for noise in 0.5 1; do
+  "$PROGRAM" sample --depth 0 --noise $noise |
+    awk '!/^#/ { printf "%s %.2f\n", $1, 12 - 2.5 * log($2) / log(10) }' |
+    "$PROGRAM" search --magnitudes > report
+  expect_no_planet
+  expect_nothing_left_out
+done
