@@ -244,3 +244,39 @@ test "a cloud just after a transit doesn't take the transit with it" {
   report = report_on(cloud.over(plan.observe()))
   expect report.dips.size == 1 and report.dips[0].0.is_near(end, 0.02)
 }
+
+// Rounds the fluxes, or their magnitudes, in steps from a tenth of the noise to three times it.
+fn rounded(plan: Plan, readings: [Reading]) -> List<Reading> {
+  var rng = random.stream(plan.seed, 7)
+  step = plan.noise / 100.0 * 3.0 * (1.0 / 30.0).pow(rng.float().powi(2))
+  (unit, is_magnitude) = (1.0 + rng.float(), rng.chance(0.5))
+  readings.map(reading => Reading {
+    ..reading,
+    flux: if is_magnitude {
+      (((unit * reading.flux).ln() / step).round() * step).exp()
+    } else {
+      (reading.flux / step + unit).round() * step
+    },
+  })
+}
+
+test "rounding makes no planet, cloud or flare, whether the star drifts or not" {
+  set_time_limit(120s)
+  plan = Plan { ..month(each(0..15)), depth: 0.0, drift: each(0.0, 1.0) }
+  report = report_on(rounded(plan, plan.observe()))
+  expect not report.has_planet()
+  expect report.dips.is_empty() and report.wild_count == 0.0
+}
+
+test "nor does it hide a planet or a cloud" {
+  set_time_limit(120s)
+  plan = Plan { ..month(each(0..10)), period: 1.3, drift: each(0.0, 1.0) }
+  readings = plan.observe()
+  middle = readings[1500].time
+  cloud = Weather { shape: :sudden, middle, half_length: 0.03, change: -0.05 }
+  report = report_on(rounded(plan, cloud.over(readings)))
+  expect report.has_planet() and report.rows[0].period.is_near(1.3, 0.005)
+
+  // The report's times have four decimals.
+  expect report.dips.size == 1 and report.dips[0].0 - 1e-4 < middle < report.dips[0].1 + 1e-4
+}
