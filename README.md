@@ -48,7 +48,8 @@ dips of 1 to 8 hours. It tells you if the log is long enough to need more `--per
 
 Slow drift is divided out by a running median over 3 days. If the star varies quickly, or by far more
 than the noise, what's left can pass for long, shallow dips, or be left out as a cloud or a flare: try
-a shorter `--drift-window`.
+a shorter `--drift-window`. The same goes for a log that's rounded in steps of over three times its
+noise, since that turns a slow drift into sudden jumps.
 
 ## Speed
 On four cores with AVX-512:

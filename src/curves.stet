@@ -3,7 +3,7 @@ import parallel
 import cpu/simd512
 import ./columns { Column, Log }
 import ./nights { Mark, Night, max_length }
-import ./ranks
+import ./rounding { Step }
 
 // A longer gap than this, in days, ends a night.
 const max_gap = 4.0 / 24.0
@@ -53,13 +53,13 @@ pub type Curve {
   nights: List<Stretch>,
 }
 
-// `log` has no drift.
-pub simd fn Curve.of(take log: Log) -> Curve {
+// `log` has no drift, and `step` is how its fluxes were rounded before that was removed.
+pub simd fn Curve.of(take log: Log, step: Step) -> Curve {
   require log.size() > 0
 
   simd512.enable()
   Log { times, fluxes, weights } = take log
-  median = ranks.median(fluxes.value)
+  median = rounding.middle(fluxes.value, step)
   var dimmings = fluxes.into_owned()
   for edit flux in dimmings { flux = 1.0 - flux / median }
 

@@ -14,7 +14,7 @@ fn curve(picture: Str) -> Curve {
     }
   }
 
-  Curve.of(log_of(readings))
+  Curve.of(log_of(readings), 1.0)
 }
 
 fn strongest(picture: Str) -> Stretch { curve(picture).strongest(curve(picture).whole(:dip)) }
@@ -80,7 +80,7 @@ fn any_curve(edit rng: random.Rng) -> Curve {
     reading.weight = 10.0.powi(rng.between(-120, 120))
   }
 
-  Curve.of(log_of(readings))
+  Curve.of(log_of(readings), 1.0)
 }
 
 test "the strongest stretch is the plain version's" (seed: Int, kind: Kind) {

@@ -2,7 +2,7 @@
 import math
 import parallel
 import ./columns { Log, Span }
-import ./ranks
+import ./rounding { Step }
 import ./trials { Days }
 
 const knots_per_window = 8.0
@@ -36,18 +36,19 @@ pub fn flattened(log: Log, window: Days, trusted: [Span]) -> Log {
 
   // One pass leaves steps where the drift is steep, and a second takes those out.
   var fluxes = log.fluxes
+  step = rounding.step_of(fluxes.value)
   for _ in 0..2 {
-    knots = knots_of(columns.pick(fluxes, trusted).value, seasons, window)
+    knots = knots_of(columns.pick(fluxes, trusted).value, seasons, window, step)
     fluxes.edit_value(list => divide(edit list, log.times.value, knots))
   }
 
   Log { ..log, fluxes }
 }
 
-fn knots_of(fluxes: [F64], seasons: [Season], window: Days) -> List<Knot> {
+fn knots_of(fluxes: [F64], seasons: [Season], window: Days, step: Step) -> List<Knot> {
   var knots = List<Knot>()
   for i, season in seasons {
-    inner = running_median(fluxes[season.span.from..season.span.to], season.windows)
+    inner = running_median(fluxes[season.span.from..season.span.to], season.windows, step)
 
     // A season that's too short to have a slope of its own is joined to its neighbors by a line.
     has_slope = inner[inner.size - 1].time - inner[0].time >= window / 2.0
@@ -158,9 +159,9 @@ inline fn skip_while(times: [F64], start: Size, is_early: fn(F64) -> Bool) -> Si
   from + times[from..].first_items(step).partition_point(is_early)
 }
 
-fn running_median(fluxes: [F64], windows: [Window]) -> List<Knot> {
+fn running_median(fluxes: [F64], windows: [Window], step: Step) -> List<Knot> {
   parallel.map(windows, window => Knot {
     time: window.time,
-    flux: ranks.median(fluxes[window.span.from..window.span.to]),
+    flux: rounding.middle(fluxes[window.span.from..window.span.to], step),
   })
 }

@@ -20,12 +20,13 @@ fn plain_flattened(
   window: Days,
   is_in_transit: fn(F64) -> Bool,
 ) -> List<Reading> {
+  step = rounding.step_of(readings.map(reading => reading.flux))
   for _ in 0..2 {
     seasons = plain_seasons(readings.filter(reading => not is_in_transit(reading.time)), window)
     if seasons.is_empty() { break }
     var knots = List<Knot>()
     for i, season in seasons {
-      inner = plain_knots(season, window)
+      inner = plain_knots(season, window, step)
       has_slope = inner[inner.size - 1].time - inner[0].time >= window / 2.0
       (is_first, is_last) = (i == 0, i == seasons.size - 1)
       start = if is_first { readings[0].time } else { season[0].time }
@@ -74,7 +75,7 @@ fn plain_seasons(readings: [Reading], window: Days) -> List<List<Reading>> {
   seasons
 }
 
-fn plain_knots(readings: [Reading], window: Days) -> List<Knot> {
+fn plain_knots(readings: [Reading], window: Days, step: Step) -> List<Knot> {
   var knots = List<Knot>(), due = -F64.infinity()
   for i, middle in readings {
     if middle.time < due { continue }
@@ -84,10 +85,11 @@ fn plain_knots(readings: [Reading], window: Days) -> List<Knot> {
     near = readings[
       min(from, max(i - min_neighbors, 0))..max(to, min(i + min_neighbors + 1, readings.size))
     ]
+    fluxes = near.map(reading => reading.flux)
+    median = (sorted.quantiles(fluxes, [0.5]) else panic("none is NaN"))[0]
     knots.push(Knot {
       time: math.sum_of(near, reading => reading.time) / F64(near.size),
-      flux: (sorted.quantiles(near.map(reading => reading.flux), [0.5])
-        else panic("none is NaN"))[0],
+      flux: if step == 1.0 { median } else { rounding.middle(fluxes, step) },
     })
   }
 

@@ -3,6 +3,7 @@ import parallel
 import ./columns { Log, Span }
 import ./curves { Curve, Kind, Stretch }
 import ./drift
+import ./rounding
 import ./trials { Days }
 
 // With fewer readings than this outside an event, the noise is too uncertain to judge it by.
@@ -107,8 +108,9 @@ pub fn Event.measured_in(
 
 // The drift is measured without the readings in `masked`.
 fn curve_of(log: Log, drift_window: Days?, masked: [Span] = []) -> Curve {
-  window = drift_window else return Curve.of(log)
-  Curve.of(drift.flattened(log, window, columns.spans_outside(log.size(), masked)))
+  step = rounding.step_of(log.fluxes.value)
+  window = drift_window else return Curve.of(log, step)
+  Curve.of(drift.flattened(log, window, columns.spans_outside(log.size(), masked)), step)
 }
 
 fn look_over(log: Log, drift_window: Days?) -> (Curve, List<Stretch>) {

@@ -2,6 +2,7 @@
 import cpu/simd512
 import ./columns { Log }
 import ./ranks
+import ./rounding { Step }
 import ./trials { Hours }
 
 // A glitch is this many times further from its neighbors than readings usually are from each other,
@@ -11,6 +12,9 @@ const min_jump = 8.0
 // A flare is this many times further above the median than the upper quartile is, which is over 6
 // standard deviations.
 const min_flare_height = 10.0
+
+// In a coarsely rounded log, noise alone can be a step or two above the median.
+const min_flare_steps = 3
 
 // Only neighbors within half of `min_duration` count, so a reading that's alone in a transit
 // because the log is sparse is kept.
@@ -47,9 +51,11 @@ inline fn is_glitch(step_in: F64, step_out: F64, limit: F64) -> Bool {
 }
 
 // Returns the flux above which a reading is too bright to be noise. Left in, such readings make the
-// rest of the log look like a dip. `fluxes` have no drift.
-pub fn flare_level(fluxes: [F64]) -> F64 {
+// rest of the log look like a dip. `fluxes` have no drift, and `step` is how they were rounded
+// before that was removed.
+pub fn flare_level(fluxes: [F64], step: Step) -> F64 {
   if fluxes.is_empty() { return F64.infinity() }
   (median, upper) = (ranks.median(fluxes), ranks.quantile(fluxes, 0.75))
-  if upper > median { median + min_flare_height * (upper - median) } else { F64.infinity() }
+  level = max(median + min_flare_height * (upper - median), median * step.powi(min_flare_steps))
+  if level > median { level } else { F64.infinity() }
 }

@@ -6,6 +6,7 @@ import ./events { Event }
 import ./glitches
 import ./leaders { Wanted }
 import ./report { Findings, Survey }
+import ./rounding
 import ./schedule
 import ./series { Series, Transit }
 import ./trials { Count, Days, Grid, Hours }
@@ -195,7 +196,7 @@ fn flatten_without_flares(
     }
 
     fluxes = flat.fluxes.value[..]
-    level = glitches.flare_level(fluxes)
+    level = glitches.flare_level(fluxes, rounding.step_of(log.fluxes.value))
     calm = columns.spans_where(fluxes.size, i => fluxes[i] <= level)
     if columns.count(calm) == log.size() { return flat }
     log = log.only(calm)

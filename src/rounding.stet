@@ -1,0 +1,56 @@
+// Finds the middle of fluxes that may be coarsely rounded, as magnitudes with two decimals are.
+//
+// A median of those is always one of the rounded values. So it can be half a step from the star's
+// true brightness however many readings there are, and that's enough to pass for a transit.
+import math
+import cpu/simd512
+import ./ranks
+
+// The ratio of a brighter flux to a fainter one. It's 1 if the rounding is too fine to matter.
+pub type Step = F64
+
+// A reading flickers if its two neighbors are equal and it isn't. Rounding matters if at least this
+// many do, and at least one in `max_flicker_spacing`.
+const min_flickers = 10
+const max_flicker_spacing = 100
+
+// Each of these about halves what's left of the median's error, or better.
+const refinements = 6
+
+// Returns the size of the usual flicker. That's one rounding step if the steps are coarser than the
+// noise, and otherwise about as much as the noise.
+pub simd fn step_of(fluxes: [F64]) -> Step {
+  simd512.enable()
+  var count = 0
+  for i in 2..fluxes.size {
+    count +%= Int(is_flicker(fluxes[i - 2], fluxes[i - 1], fluxes[i]))
+  }
+
+  if count < max(min_flickers, fluxes.size / max_flicker_spacing) { return 1.0 }
+
+  var ratios = List<F64>()
+  for i in 2..fluxes.size {
+    (before, flux) = (fluxes[i - 2], fluxes[i - 1])
+    if is_flicker(before, flux, fluxes[i]) { ratios.push(max(before, flux) / min(before, flux)) }
+  }
+
+  ranks.median(ratios)
+}
+
+inline fn is_flicker(before: F64, flux: F64, after: F64) -> Bool {
+  (before == after) & (flux != before)
+}
+
+// Returns the median, moved toward the mean of the fluxes that are within a step of it. Those that
+// are further away count as one step, so a dip moves this about as little as it does a median.
+pub simd fn middle(fluxes: [F64], step: Step) -> F64 {
+  simd512.enable()
+  var level = ranks.median(fluxes)
+  if step == 1.0 { return level }
+  for _ in 0..refinements {
+    (low, high) = (level / step, level * step)
+    level = math.sum_of(fluxes, flux => min(max(flux, low), high)) / F64(fluxes.size)
+  }
+
+  level
+}

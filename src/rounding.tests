@@ -1,0 +1,28 @@
+import random
+
+// Returns fluxes around `level` with a noise of 0.5%, rounded to hundredths.
+fn hundredths(level: F64) -> List<F64> {
+  var rng = random.new(1)
+  List.filled_by(4000, _ => (level + 0.005 * rng.normal()).round_to(2))
+}
+
+test "the middle of rounded fluxes is the true level, even between two steps" {
+  level = 1.0 + 0.001 * F64(each(0..10))
+  fluxes = hundredths(level)
+  expect step_of(fluxes).is_near(1.01, 0.0002)
+  expect middle(fluxes, step_of(fluxes)).is_near(level, 0.0003)
+}
+
+test "a dip moves it just as little however deep it is" {
+  var fluxes = hundredths(1.003)
+  factor = each(0.95, 1e-9)
+  for edit flux in fluxes[..200] { flux *= factor }
+  expect middle(fluxes, step_of(fluxes)).is_near(1.003, 0.001)
+}
+
+test "fine rounding has no step, and nor has a steady star with transits" {
+  var rng = random.new(1)
+  expect step_of(List.filled_by(4000, _ => (1.0 + 0.005 * rng.normal()).round_to(6))) == 1.0
+  expect step_of(List.filled_by(4000, i => if i % 50 < 5 { 0.9 } else { 1.0 })) == 1.0
+  expect step_of([]) == 1.0
+}
