@@ -24,3 +24,15 @@ for noise in 0.5 1; do
   expect_no_planet
   expect_nothing_left_out
 done
+
+# Transits that fill most of a night, or of several in a row, aren't taken for the drift.
+while read -r period options; do
+  "$PROGRAM" sample --period "$period" $options | "$PROGRAM" search > report
+  awk -v period="$period" '$1 == 1 && ($2 / period - 1) ^ 2 < 1e-6 { found = 1 } END { exit !found }' report ||
+    fail "a period of $period"
+  expect_nothing_left_out
+done <<END
+1.033 --duration 3.5 --depth 5 --seed 70
+0.996 --duration 4 --depth 5 --seed 11
+3.3568 --duration 4.96 --depth 15.312 --nights 60 --seed 2158
+END
