@@ -280,3 +280,30 @@ test "nor does it hide a planet or a cloud" {
   // The report's times have four decimals.
   expect report.dips.size == 1 and report.dips[0].0 - 1e-4 < middle < report.dips[0].1 + 1e-4
 }
+
+// The transits last for half of a night or more. Every other period is near a day, so that they
+// come on night after night.
+test "a strong planet's long transits are found, and neither they nor the rest are left out" {
+  set_time_limit(120s)
+  seed = each(0..80)
+  var rng = random.stream(seed, 9)
+  (period, duration) = if seed % 2 == 0 {
+    (0.96 + 0.08 * rng.float(), 3.0 + 1.5 * rng.float())
+  } else {
+    (1.5 + 2.5 * rng.float(), 4.0 + 3.5 * rng.float())
+  }
+
+  plan = Plan { ..month(seed), period, duration, depth: 4.0 * 5.0.pow(rng.float()) }
+  if transits_seen(plan).size < 4 { return }
+  readings = plan.observe()
+
+  // With the usual count, the report would ask for more periods.
+  report = report_on(readings, Request { ..usual, period_count: 3000 })
+  expect report.has_planet()
+  expect [0.5, 1.0, 2.0].any(ratio => (report.rows[0].period / period / ratio).is_near(1.0, 0.005))
+  expect report.dips.is_empty()
+
+  // Where dusk or dawn leaves just one reading of a transit, that's a spike.
+  smooth = glitches.without_glitches(log_of(readings), usual.min_duration)
+  expect report.wild_count == F64(readings.size - smooth.size())
+}
