@@ -26,6 +26,9 @@ data Window { span: Span, time: F64 }
 // from its first reading.
 data Season { span: Span, start: F64, end: F64, windows: List<Window> }
 
+// Returns a window that's long enough to see through a dip or a flare that `window` follows.
+pub fn wide_window(window: Days) -> Days { min(4.0 * window, 1e8) }
+
 // Divides each flux by a running median, which a short dip moves only a little. The readings
 // outside `trusted`, such as those in a known transit, don't move it at all.
 pub fn flattened(log: Log, window: Days, trusted: [Span]) -> Log {

@@ -25,9 +25,6 @@ pub const sure_score = 5.0
 // The drift that's left by the wide window can score more.
 const sure_wide_score = 9.0
 
-// The log is first looked over with a drift window that's this many times as long.
-const wide_windows = 4.0
-
 // `start` and `end` are the times of its first and last readings.
 pub data Event { kind: Kind, start: F64, end: F64, depth: F64 }
 
@@ -69,7 +66,7 @@ pub fn lone(log: Log, drift_window: Days?) -> Event? {
 
   // Where a window has only a night or two in it, the running median follows an event, and the good
   // readings look odd instead. A wider window sees through that, but not through steep drift.
-  wide_window = drift_window.map(days => Days(min(days * wide_windows, 1e8)))
+  wide_window = drift_window.map(drift.wide_window)
   ((usual, usual_suspects), (wide, wide_suspects)) =
     parallel.both_complete(() => look_over(log, drift_window), () => look_over(log, wide_window))
   for suspect in wide_suspects + usual_suspects {

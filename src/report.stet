@@ -20,6 +20,22 @@ pub spec fn Findings.accounts_for(self, log: Log) -> Bool {
   log.size() == @searched_count + @flare_count + events.count_within(@lone_dips, log.times.value)
 }
 
+// Returns how many of the log's readings weren't searched.
+pub fn Findings.left_out(self, log: Log) -> Int {
+  @flare_count + log.size() - columns.count(events.spans_without(log, @lone_dips))
+}
+
+// Says whether these have a planet that scores more than `other`'s, and leave out fewer readings.
+pub fn Findings.beats(self, other: Findings, log: Log) -> Bool {
+  @planet_share(log) > other.planet_share(log) and @left_out(log) < other.left_out(log)
+}
+
+// Returns how much of the log's scatter the planet accounts for, from 0 to 1.
+pub fn Findings.planet_share(self, log: Log) -> F64 {
+  planet = @planet() else return 0.0
+  planet.score.powi(2) / F64(log.size())
+}
+
 // Returns the top candidate, if it's convincing.
 pub fn Findings.planet(self) -> Candidate? { @candidates.first_where(top => top.is_convincing()) }
 

@@ -11,6 +11,11 @@ import ./schedule
 import ./series { Series, Transit }
 import ./trials { Count, Days, Grid, Hours }
 
+// A planet that only shows with a wider drift window has to account for these shares of the log's
+// scatter, with that window and then with the usual one. Steep drift and a flare can reach 0.7.
+const min_wide_share = 0.3
+const min_final_share = 0.8
+
 pub data Request {
   min_period: Days,
   max_period: Days?,
@@ -54,13 +59,50 @@ pub fn run(take log: Log, request: Request) -> Text {
   report.text(Survey { reading_count, glitch_count, span, grid }, findings)
 }
 
-// Leaves out what looks like weather, searches, and looks again once it knows of a planet.
+// The running median follows transits that fill most of its window. Then the readings around them
+// look like flares, and the other transits like clouds. So if anything was left out, this asks
+// whether a wider window, or none at all, shows a planet that explains the log better.
 fn investigate(log: Log, grid: Grid, request: Request) -> Findings {
   require log.times.is_sorted()
 
   claim result.accounts_for(log)
 
   var weather = List<Event>()
+  var findings = weigh_up(log, edit weather, grid, request)
+  window = request.drift_window else return findings
+  if findings.left_out(log) == 0 { return findings }
+  for wide in [some(drift.wide_window(window)), none] {
+    opinion = second_opinion(log, wide, grid, request)
+    if opinion is some(other) and other.beats(findings, log) { findings = other }
+
+    // Transits can fill the wider window too, but one cloud is no sign of that.
+    if findings.flare_count == 0 and findings.lone_dips.size <= 1 { break }
+  }
+
+  findings
+}
+
+// Finds a strong planet with the drift window `wide`, and then searches as asked, knowing of it.
+fn second_opinion(log: Log, wide: Days?, grid: Grid, request: Request) -> Findings? {
+  proved require log.times.is_sorted()
+
+  claim if result is some(findings) { findings.accounts_for(log) }
+
+  var weather = List<Event>()
+  first = weigh_up(log, edit weather, grid, Request { ..request, drift_window: wide, top: 1 })
+  planet = try first.planet()
+  if first.planet_share(log) < min_wide_share or not planet.is_seen_thrice() { return none }
+  weather = schedule.review(planet, weather, log, request.drift_window)
+  findings = search_without(log, edit weather, planet, :list(request.top), grid, request)
+  if findings.planet_share(log) < min_final_share { none } else { findings }
+}
+
+// Leaves out what looks like weather, searches, and looks again once it knows of a planet.
+fn weigh_up(log: Log, edit weather: List<Event>, grid: Grid, request: Request) -> Findings {
+  proved require log.times.is_sorted()
+
+  claim result.accounts_for(log)
+
   while events.lone(events.without(log, weather), request.drift_window) is some(event) {
     weather.push(event)
   }

@@ -36,3 +36,9 @@ done <<END
 0.996 --duration 4 --depth 5 --seed 11
 3.3568 --duration 4.96 --depth 15.312 --nights 60 --seed 2158
 END
+
+# The wider look that finds those doesn't turn a flare on a steep drift into a planet.
+"$PROGRAM" sample --depth 0 --readings 3000 --nights 15 --drift 3 --seed 2361 |
+  awk '!/^#/ { printf "%s %.6f\n", $1, $2 * ($1 > 2461000.6885 && $1 < 2461000.863 ? 1.047 : 1) }' |
+  "$PROGRAM" search > report
+expect_no_planet
