@@ -1,0 +1,14 @@
+#!/bin/sh
+# Runs the built program, $PROGRAM, on full-size logs whose wild readings are hard to tell.
+set -eu
+
+fail() { echo "expected $1 in:"; cat report; exit 1; }
+
+expect_no_planet() { grep -q '^Noise alone' report || fail "no score of 7 or more"; }
+
+# Twenty bad frames, in magnitudes with two decimals, are wild and don't pass for a planet.
+"$PROGRAM" sample --depth 0 --noise 0.3 |
+  awk '!/^#/ { printf "%s %.2f\n", $1, 12 - 2.5 * log($2) / log(10) + (NR % 1000 == 500) * 0.3 }' |
+  "$PROGRAM" search --magnitudes > report
+expect_no_planet
+grep -q '^Left out 20 wild' report || fail "20 wild readings"
