@@ -281,6 +281,19 @@ test "nor does it hide a planet or a cloud" {
   expect report.dips.size == 1 and report.dips[0].0 - 1e-4 < middle < report.dips[0].1 + 1e-4
 }
 
+test "nor a spike" {
+  set_time_limit(120s)
+  plan = Plan { ..month(each(0..30)), depth: 0.0 }
+  var readings = plan.observe(), rng = random.stream(plan.seed, 8)
+  for i in 0..15 {
+    readings[200 * i + rng.below(100)].flux *= 1.0 - 0.08 * 6.0.pow(rng.float())
+  }
+
+  report = report_on(rounded(plan, readings))
+  expect report.wild_count == 15.0
+  expect report.dips.is_empty() and not report.has_planet()
+}
+
 // The transits last for half of a night or more. Every other period is near a day, so that they
 // come on night after night.
 test "a strong planet's long transits are found, and neither they nor the rest are left out" {
