@@ -9,6 +9,15 @@ import ./trials { Hours }
 // which is over 7 standard deviations of the noise.
 const min_jump = 8.0
 
+// In a coarsely rounded log, noise alone can jump by two steps, however small it is.
+const min_jump_steps = 2.5
+
+// No jump in such a log counts as more than this many steps toward the usual one.
+const max_usual_steps = 4.0
+
+// Normal noise's median size is this share of its mean size.
+const median_per_mean = 0.845
+
 // A flare is this many times further above the median than the upper quartile is, which is over 6
 // standard deviations.
 const min_flare_height = 10.0
@@ -20,13 +29,21 @@ const min_flare_steps = 3
 // because the log is sparse is kept.
 pub fn without_glitches(take log: Log, min_duration: Hours) -> Log {
   steps = steps_of(log, min_duration / 2.0 / 24.0)
-  var sizes = steps.map(step => step.abs())
-  sizes.retain(size => not size.is_nan())
-
-  // If most neighbors are equal, as in a coarsely rounded log, there's nothing to judge a jump by.
-  limit = if sizes.is_empty() { 0.0 } else { min_jump * ranks.median(sizes) }
+  limit = jump_limit(steps, rounding.step_of(log.fluxes.value).ln())
   if limit == 0.0 { return log }
   log.only(columns.spans_where(log.size(), i => not is_glitch(steps[i], steps[i + 1], limit)))
+}
+
+// Returns 0 if there's no noise to judge a jump by. `unit` is the size of one rounding step, or 0.
+fn jump_limit(steps: [F64], unit: F64) -> F64 {
+  var sizes = steps.map(step => step.abs())
+  sizes.retain(size => not size.is_nan())
+  if sizes.is_empty() { return 0.0 }
+  if unit == 0.0 { return min_jump * ranks.median(sizes) }
+
+  // The median would be a whole number of rounding steps, and often 0.
+  mean = sizes.sum(size => min(size, max_usual_steps * unit)) / F64(sizes.size)
+  max(min_jump * median_per_mean * mean, min_jump_steps * unit)
 }
 
 // Item i is the change from reading i - 1 to reading i, or NaN if they aren't neighbors.

@@ -13,7 +13,14 @@ fn smoothed(readings: [Reading]) -> List<Reading> {
 fn plain_smoothed(readings: [Reading]) -> List<Reading> {
   steps = List.filled_by(readings.size + 1, i => plain_step(readings, i))
   sizes = steps.filter_map(step => step.map(change => change.abs()))
-  limit = min_jump * (sorted.quantiles(sizes, [0.5]) else [0.0])[0]
+  unit = rounding.step_of(readings.map(reading => reading.flux)).ln()
+  usual = if unit == 0.0 or sizes.is_empty() {
+    (sorted.quantiles(sizes, [0.5]) else [0.0])[0]
+  } else {
+    median_per_mean * sizes.sum(size => min(size, max_usual_steps * unit)) / F64(sizes.size)
+  }
+
+  limit = max(min_jump * usual, min_jump_steps * unit)
   var kept = List<Reading>()
   for i, reading in readings {
     is_wild = match (steps[i], steps[i + 1]) {

@@ -285,12 +285,15 @@ test "nor a spike" {
   set_time_limit(120s)
   plan = Plan { ..month(each(0..30)), depth: 0.0 }
   var readings = plan.observe(), rng = random.stream(plan.seed, 8)
-  for i in 0..15 {
-    readings[200 * i + rng.below(100)].flux *= 1.0 - 0.08 * 6.0.pow(rng.float())
-  }
-
+  spikes = List.filled_by(15, i => 200 * i + rng.below(100))
+  for at in spikes { readings[at].flux *= 1.0 - 0.08 * 6.0.pow(rng.float()) }
   report = report_on(rounded(plan, readings))
-  expect report.wild_count == 15.0
+
+  // A reading whose only neighbor is a spike is as far from its neighbors as the spike is.
+  stranded = readings
+    .chunks_by(reading => night_of(reading.time))
+    .sum(night => Int(night[1].flux < 0.95) + Int(night[night.size - 2].flux < 0.95))
+  expect report.wild_count == F64(spikes.size + stranded)
   expect report.dips.is_empty() and not report.has_planet()
 }
 
