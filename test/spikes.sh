@@ -12,3 +12,10 @@ expect_no_planet() { grep -q '^Noise alone' report || fail "no score of 7 or mor
   "$PROGRAM" search --magnitudes > report
 expect_no_planet
 grep -q '^Left out 20 wild' report || fail "20 wild readings"
+
+# Hazy nights, whose uncertainties say how noisy they are, lose no readings.
+"$PROGRAM" sample --depth 0 --drift 0 |
+  awk '!/^#/ { k = int($1 - 0.25) % 9 ? 1 : 10; printf "%s %.6f %.3f\n", $1, 1 + k * ($2 - 1), k * 0.005 }' |
+  "$PROGRAM" search > report
+expect_no_planet
+! grep -q '^Left out' report || fail "nothing to be left out"
