@@ -323,3 +323,23 @@ test "a strong planet's long transits are found, and neither they nor the rest a
   smooth = glitches.without_glitches(log_of(readings), usual.min_duration)
   expect report.wild_count == F64(readings.size - smooth.size())
 }
+
+// From a tenth to nine tenths of the nights are up to ten times as noisy, and their weights say so.
+test "a reading is wild by its own uncertainty, however noisy the other nights are" {
+  set_time_limit(120s)
+  plan = Plan { ..month(each(0..30)), depth: 0.0, noise: 0.0, drift: 0.0 }
+  var rng = random.stream(plan.seed, 8), readings = List<Reading>()
+  (hazy_share, haze) = (0.1 + 0.8 * rng.float(), 3.0 + 7.0 * rng.float())
+  nights = plan.observe().chunks_by(reading => night_of(reading.time))
+  for night in nights {
+    noise = if rng.chance(hazy_share) { 0.002 * haze } else { 0.002 }
+    for i, reading in night {
+      error = if i == 50 { -15.0 } else { rng.normal() }
+      readings.push(Reading { ..reading, flux: 1.0 + noise * error, weight: noise.powi(-2) })
+    }
+  }
+
+  report = report_on(readings, Request { ..usual, drift_window: each(none, 3.0) })
+  expect report.wild_count == F64(nights.size)
+  expect report.dips.is_empty() and not report.has_planet()
+}
