@@ -49,7 +49,8 @@
   is then a mean in which no reading counts as more than one such step away, and not a median.
 - A reading is wild if it's over about 7 standard deviations from its neighbors, counting those
   within half of `--min-duration`, or if it's about that far above the drift. In a coarsely rounded
-  log, it also has to be about three steps away.
+  log, it also has to be about three steps away. Its standard deviation is in proportion to its
+  uncertainty.
 - A cloud or a flare is looked for within one night, which a gap of 4 hours ends, and within about a
   day. It needs 30 other readings to be judged by. A like dip within 6 hours isn't a repeat.
 - A flare that has a like one stays in, apart from its readings that are wild by themselves.

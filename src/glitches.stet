@@ -1,6 +1,6 @@
 // Finds wild readings, such as cosmic rays and flares, which can outweigh a whole planet.
 import cpu/simd512
-import ./columns { Log }
+import ./columns { Log, Span }
 import ./ranks
 import ./rounding { Step }
 import ./trials { Hours }
@@ -28,22 +28,36 @@ const min_flare_steps = 3
 // Only neighbors within half of `min_duration` count, so a reading that's alone in a transit
 // because the log is sparse is kept.
 pub fn without_glitches(take log: Log, min_duration: Hours) -> Log {
-  steps = steps_of(log, min_duration / 2.0 / 24.0)
-  limit = jump_limit(steps, rounding.step_of(log.fluxes.value).ln())
-  if limit == 0.0 { return log }
-  log.only(columns.spans_where(log.size(), i => not is_glitch(steps[i], steps[i + 1], limit)))
+  var steps = steps_of(log, min_duration / 2.0 / 24.0)
+  unit = rounding.step_of(log.fluxes.value).ln()
+  usual = usual_jump(log, steps, unit)
+  if usual == 0.0 { return log }
+  for i in 1..log.size() {
+    steps[i] /= max(min_jump * usual * step_error(log, i), min_jump_steps * unit)
+  }
+
+  log.only(columns.spans_where(log.size(), i => not is_glitch(steps[i], steps[i + 1])))
 }
 
-// Returns 0 if there's no noise to judge a jump by. `unit` is the size of one rounding step, or 0.
-fn jump_limit(steps: [F64], unit: F64) -> F64 {
-  var sizes = steps.map(step => step.abs())
-  sizes.retain(size => not size.is_nan())
-  if sizes.is_empty() { return 0.0 }
-  if unit == 0.0 { return min_jump * ranks.median(sizes) }
+// Returns how far apart neighbors usually are for their uncertainties, or 0 if there's no noise to
+// judge by. `unit` is the size of one rounding step, or 0.
+fn usual_jump(log: Log, steps: [F64], unit: F64) -> F64 {
+  most = if unit == 0.0 { F64.infinity() } else { max_usual_steps * unit }
+  var sizes = List<F64>()
+  sizes.reserve_exact(log.size())
+  for i in 1..log.size() {
+    if not steps[i].is_nan() { sizes.push(min(steps[i].abs(), most) / step_error(log, i)) }
+  }
 
-  // The median would be a whole number of rounding steps, and often 0.
-  mean = sizes.sum(size => min(size, max_usual_steps * unit)) / F64(sizes.size)
-  max(min_jump * median_per_mean * mean, min_jump_steps * unit)
+  if sizes.is_empty() { return 0.0 }
+
+  // A rounded log's median would be a whole number of steps, and often 0.
+  if unit == 0.0 { ranks.median(sizes) } else { median_per_mean * sizes.sum() / F64(sizes.size) }
+}
+
+// Returns the uncertainty of the change from reading i - 1 to reading i.
+inline fn step_error(log: Log, i: Int) -> F64 {
+  (1.0 / log.weights[i - 1] + 1.0 / log.weights[i]).sqrt()
 }
 
 // Item i is the change from reading i - 1 to reading i, or NaN if they aren't neighbors.
@@ -60,19 +74,27 @@ simd fn steps_of(log: Log, reach: F64) -> List<F64> {
   steps
 }
 
-// The edge of a transit is one jump, and a glitch is a jump and a jump back.
-inline fn is_glitch(step_in: F64, step_out: F64, limit: F64) -> Bool {
-  if step_in.abs() <= limit or step_out.abs() <= limit { return false }
+// The edge of a transit is one jump, and a glitch is a jump and a jump back. A step of over 1 in
+// size is a jump.
+inline fn is_glitch(step_in: F64, step_out: F64) -> Bool {
+  if step_in.abs() <= 1.0 or step_out.abs() <= 1.0 { return false }
   if step_in.is_nan() or step_out.is_nan() { return step_in.is_nan() != step_out.is_nan() }
   (step_in < 0.0) != (step_out < 0.0)
 }
 
-// Returns the flux above which a reading is too bright to be noise. Left in, such readings make the
-// rest of the log look like a dip. `fluxes` have no drift, and `step` is how they were rounded
-// before that was removed.
-pub fn flare_level(fluxes: [F64], step: Step) -> F64 {
-  if fluxes.is_empty() { return F64.infinity() }
-  (median, upper) = (ranks.median(fluxes), ranks.quantile(fluxes, 0.75))
-  level = max(median + min_flare_height * (upper - median), median * step.powi(min_flare_steps))
-  if level > median { level } else { F64.infinity() }
+// Returns the readings that aren't too bright to be noise, given their uncertainties. Left in, the
+// others make the rest of the log look like a dip. `log` has no drift, and `step` is how its fluxes
+// were rounded before that was removed.
+pub fn calm_spans(log: Log, step: Step) -> List<Span> {
+  if log.size() == 0 { return [] }
+  (fluxes, weights) = (log.fluxes.value[..], log.weights.value[..])
+  median = ranks.median(fluxes)
+  heights = List.filled_by(fluxes.size, i => (fluxes[i] - median) * weights[i].sqrt())
+  max_height = min_flare_height * ranks.quantile(heights, 0.75)
+  max_flux = median * step.powi(min_flare_steps)
+  has_noise = max_height > 0.0 or max_flux > median
+  columns.spans_where(
+    fluxes.size,
+    i => heights[i] <= max_height or fluxes[i] <= max_flux or not has_noise,
+  )
 }

@@ -12,33 +12,44 @@ fn smoothed(readings: [Reading]) -> List<Reading> {
 // The plain version takes a reading at a time.
 fn plain_smoothed(readings: [Reading]) -> List<Reading> {
   steps = List.filled_by(readings.size + 1, i => plain_step(readings, i))
-  sizes = steps.filter_map(step => step.map(change => change.abs()))
   unit = rounding.step_of(readings.map(reading => reading.flux)).ln()
-  usual = if unit == 0.0 or sizes.is_empty() {
-    (sorted.quantiles(sizes, [0.5]) else [0.0])[0]
+  known = steps.filter_map(step => step)
+  usual = if unit == 0.0 or known.is_empty() {
+    (sorted.quantiles(known.map(step => step.size.abs() / step.error), [0.5]) else [0.0])[0]
   } else {
-    median_per_mean * sizes.sum(size => min(size, max_usual_steps * unit)) / F64(sizes.size)
+    total = known.sum(step => min(step.size.abs(), max_usual_steps * unit) / step.error)
+    median_per_mean * total / F64(known.size)
   }
 
-  limit = max(min_jump * usual, min_jump_steps * unit)
   var kept = List<Reading>()
   for i, reading in readings {
     is_wild = match (steps[i], steps[i + 1]) {
-      (some(a), some(b)) => min(a, b) < -limit and max(a, b) > limit
-      (some(only), none) | (none, some(only)) => only.abs() > limit
+      (some(a), some(b)) =>
+        a.is_jump(usual, unit) and b.is_jump(usual, unit) and a.size * b.size < 0.0
+      (some(only), none) | (none, some(only)) => only.is_jump(usual, unit)
       (none, none) => false
     }
 
-    if limit == 0.0 or not is_wild { kept.push(reading) }
+    if usual == 0.0 or not is_wild { kept.push(reading) }
   }
 
   kept
 }
 
-fn plain_step(readings: [Reading], i: Int) -> F64? {
+data Change { size: F64, error: F64 }
+
+fn Change.is_jump(self, usual: F64, unit: F64) -> Bool {
+  @size.abs() / @error > min_jump * usual and @size.abs() > min_jump_steps * unit
+}
+
+fn plain_step(readings: [Reading], i: Int) -> Change? {
   before = try readings.get(i - 1)
   after = try readings.get(i)
-  if after.time - before.time > 0.5 / 24.0 { none } else { (after.flux / before.flux).ln() }
+  if after.time - before.time > 0.5 / 24.0 { return none }
+  Change {
+    size: (after.flux / before.flux).ln(),
+    error: (1.0 / before.weight + 1.0 / after.weight).sqrt(),
+  }
 }
 
 test "the same readings go as in the plain version" (seed: Int) {

@@ -237,9 +237,7 @@ fn flatten_without_flares(
       log
     }
 
-    fluxes = flat.fluxes.value[..]
-    level = glitches.flare_level(fluxes, rounding.step_of(log.fluxes.value))
-    calm = columns.spans_where(fluxes.size, i => fluxes[i] <= level)
+    calm = glitches.calm_spans(flat, rounding.step_of(log.fluxes.value))
     if columns.count(calm) == log.size() { return flat }
     log = log.only(calm)
   }
