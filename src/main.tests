@@ -187,3 +187,10 @@ test "a planet that's seen in just two transits is listed" with scenarios {
       == short_report("276 readings over 22.3 days", none, planet)
   })
 }
+
+test "a comment that ends in a lone CR doesn't swallow the readings after it" with scenarios {
+  with_tool(() => {
+    expect run_command("search", input: "1 1\n2 1\n# from the old computer\r3 1\r4 1\r")
+      == refusal(1, "line 3: a line has to end in LF or CR LF, and not in CR alone")
+  })
+}
