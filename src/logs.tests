@@ -137,3 +137,35 @@ test "a log that comes in any pieces is read as the plain version reads it" (
     expect outcome == plain_outcome(log, scale)
   }
 }
+
+table Ending | text: Str {
+  unix       | "\n"
+  windows    | "\r\n"
+  old_mac    | "\r"
+}
+
+table Remark | text: Str {
+  nothing    | ""
+  mark       | "#"
+  words      | " # hazy, windy"
+}
+
+test "whatever its lines end in, a log is read whole or refused" (
+  lines: List<(Bool, Remark, Ending)>,
+) {
+  log = lines
+    .map(
+      ((
+        is_reading,
+        remark,
+        ending,
+      )) => "{if is_reading { "1 2" } else { "" }}{remark.text}{ending.text}"
+    )
+    .join("")
+  readings = readings_in(log, :flux) catch _ {
+    expect lines.any(line => line.2 is :old_mac)
+    return
+  }
+
+  expect readings.size == lines.count(line => line.0)
+}
