@@ -30,7 +30,8 @@ used, and 2 for a wrong option or a file that can't be read.
 
 ## The log
 Each line has a time in days, a brightness and perhaps its uncertainty, separated by spaces or by
-commas. Lines can be in any order, and `#` begins a comment, so put one before a heading.
+commas. Lines can be in any order, and `#` begins a comment, so put one before a heading. They end in
+LF or CR LF.
 
     # JD           flux    uncertainty
     2461000.52264  0.9982  0.004

@@ -34,14 +34,15 @@ spec fn Account.after_line(self, line: [u8], scale: Scale) -> Account {
   number = (@line_count + 1).clamp(Int.min_value(), Int.max_value())
   next = Account { ..self, line_count: number }
   text = if number == 1 { line.strip_prefix(byte_order_mark) else line } else { line }
-  if not has_column(text) { return next }
 
   // Only a proof can have a longer line.
-  verdict: Verdict = if text.size <= Size.max_items() {
-    read_row(text, scale)
-  } else {
-    :bad(:bad_columns)
+  is_real = text.size <= Size.max_items()
+  if is_real and hides_lines(text) {
+    return Account { ..next, bad_line: BadLine { number, problem: :bad_ending } }
   }
+
+  if not has_column(text) { return next }
+  verdict: Verdict = if is_real { read_row(text, scale) } else { :bad(:bad_columns) }
 
   match verdict {
     :bad(problem) => Account { ..next, bad_line: BadLine { number, problem } }

@@ -27,6 +27,7 @@ pub table Problem | message: LogLine {
   bad_magnitude   | "the magnitude has to be a number from -50 to 50"
   bad_uncertainty | "the uncertainty has to be a number from 1e-30 to 1e30"
   mixed_columns   | "either every reading has an uncertainty or none does"
+  bad_ending      | "a line has to end in LF or CR LF, and not in CR alone"
 }
 
 pub type BadLine { pub number: Int, pub problem: Problem }
@@ -141,6 +142,11 @@ inline fn Lines.add(edit self, line: [u8], scale: Scale) {
   if @bad_line is not none { return }
   text = if @count == 0 { line.strip_prefix(byte_order_mark) else line } else { line }
   @count = @count.saturating_add(1)
+  if hides_lines(text) {
+    @bad_line = BadLine { number: @count, problem: :bad_ending }
+    return
+  }
+
   if not has_content(text) { return }
   match read_row(text, scale) {
     :bad(problem) => @bad_line = BadLine { number: @count, problem }
@@ -177,6 +183,12 @@ fn in_order(take table: Table) -> Table {
 
   prove identical(readings, table.rows())
   table
+}
+
+// A comment runs to the next LF, so it would swallow any lines that an editor shows after a lone
+// CR.
+inline fn hides_lines(line: [u8]) -> Bool {
+  line.cut('#').1 is some(comment) and comment.trim_end().has('\r')
 }
 
 inline fn has_content(line: [u8]) -> Bool {

@@ -62,6 +62,7 @@ type Outcome = good(List<Reading>) | bad(Int, Problem)
 fn plain_outcome(log: [u8], scale: Scale) -> Outcome {
   var readings = List<Reading>(), column_count: Int? = none
   for index, line in (log.strip_prefix(byte_order_mark) else log).split('\n').list() {
+    if hides_lines(line) { return :bad(index + 1, :bad_ending) }
     columns = columns_of(line)
     if columns.is_empty() { continue }
     row = parse_row(columns, scale) catch problem { return :bad(index + 1, problem) }
