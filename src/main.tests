@@ -194,3 +194,10 @@ test "a comment that ends in a lone CR doesn't swallow the readings after it" wi
       == refusal(1, "line 3: a line has to end in LF or CR LF, and not in CR alone")
   })
 }
+
+test "the largest --top lists every candidate" with scenarios {
+  with_tool(() => {
+    expect run_command("search {two_days} --top {Int.max_value()} even.log")
+      == CommandResult { stdout: even_report }
+  })
+}
