@@ -3,7 +3,7 @@ import ./boxes { Dip }
 import ./events { are_alike, sure_score }
 import ./series { Score, Series, Transit }
 import ./tallies { Tally }
-import ./trials { Days, Grid, Trial }
+import ./trials { Count, Days, Grid, Trial }
 
 // Periods that are closer than this ratio are the same candidate.
 pub const min_period_ratio = 1.01
@@ -104,7 +104,7 @@ pub fn Peak.check(edit self, series: Series, trial: Trial) -> Bool {
 }
 
 // `all_peaks` are in order of period, which settles ties.
-pub fn find(series: Series, grid: Grid, all_peaks: [Peak], limit: Size) -> List<Candidate> {
+pub fn find(series: Series, grid: Grid, all_peaks: [Peak], limit: Count) -> List<Candidate> {
   claim result.size <= limit
   claim every i in 0..result.size, j in i..result.size { result[i].score >= result[j].score }
   claim every candidate in result { grid.min_period <= candidate.period <= grid.max_period }
