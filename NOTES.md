@@ -2,6 +2,13 @@
 
 ## Open questions
 - The spec doesn't define a score. Here it's a dip's depth divided by that depth's standard error.
+- Should a score allow for errors that readings share? It doesn't. In a sample with no planet, a zero
+  point that shifts by 0.2% a night scores up to 28. Measuring the noise over a transit's length would
+  cure that, but would change every score.
+- Should a line that's in the log twice be refused? It counts twice, since rounded readings can be equal
+  by chance. A log with no planet that's pasted in twice scores up to 9.5.
+- Should the report warn of drift that it couldn't remove? It doesn't. With no planet, a drift of 20
+  times the noise often scores over 7, and up to 25.
 - The spec doesn't say how many dips make a repeat. Here two are enough, though two clouds fit some
   period as well as two transits do.
 - Where a log can't tell a cloud from a transit, rules 4 and 7 can't both hold. README.md gives the

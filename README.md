@@ -52,6 +52,10 @@ than the noise, what's left can pass for long, shallow dips, or be left out as a
 a shorter `--drift-window`. The same goes for a log that's rounded in steps of over three times its
 noise, since that turns a slow drift into sudden jumps.
 
+**A score assumes that each reading's error is independent of the others.** These can score well over 7
+with no planet, so correct them first: a zero point that shifts from night to night, dimming toward the
+horizon, noisy nights in a log with no uncertainties, and readings that are in the log twice.
+
 ## Speed
 On four cores with AVX-512:
 
@@ -99,8 +103,8 @@ Proved, for runs that don't stop at one of the checks below:
 - **The whole log is read.** However it arrives, the search is given one reading for each line that
   has anything outside a comment, in order of time. Or else the first damaged line is refused by its
   number, and nothing is searched. Parsing can't crash. This assumes that the file doesn't change
-  while it's read. Turning one line into its numbers or its problem, and printing the refusal, are
-  only tested.
+  while it's read. Judging whether one line is damaged, turning it into its numbers, and printing the
+  refusal are only tested.
 - **A period's best box has the score that direct sums give,** at every phase, including where it
   wraps around the fold. No box that the bounds leave open is better. This covers the running totals,
   the fold and the vector scan, and shows that no box's sums overflow 32 bits. The sums are of the
@@ -142,6 +146,7 @@ Tested:
   in 2,000.
 - A strong transit that's seen four times or more comes first, in drawn samples of the usual size.
   Planted transits are found with their depth, duration and timing, in spite of drift, clouds and
-  flares.
+  flares, and so are strong ones that last for most of a night.
+- Gaps between seasons, coarse rounding and noisy nights that have uncertainties make no planet.
 - One cloud or flare, drawn with any shape, strength and length, is reported, and neither passes for a
   planet nor hides one. Faint transits, cut-short ones and a second planet's are kept.
