@@ -42,3 +42,14 @@ END
   awk '!/^#/ { printf "%s %.6f\n", $1, $2 * ($1 > 2461000.6885 && $1 < 2461000.863 ? 1.047 : 1) }' |
   "$PROGRAM" search > report
 expect_no_planet
+
+# Nor do noisy nights among the precise ones, when their uncertainties say how noisy they are.
+for seed in 1 7; do
+  "$PROGRAM" sample --depth 0 --noise 0.2 --drift 0 --seed $seed |
+    awk '!/^#/ {
+      k = int($1 - 0.25) % 5 < 3 ? 6 : 1
+      printf "%s %.6f %.3f\n", $1, 1 + k * ($2 - 1) + 0.01 * sin($1 / 6.4), k * 0.002
+    }' | "$PROGRAM" search > report
+  expect_no_planet
+  expect_nothing_left_out
+done
