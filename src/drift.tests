@@ -161,3 +161,22 @@ test "so is each season's, whatever the star did in the gaps between them" (seed
 
   expect flat_readings(readings, 3.0, _ => false).all(reading => reading.flux.is_near(1.0, 1e-9))
 }
+
+test "each night is flat to within its own noise, however hazy the others are" (seed: Int) {
+  var rng = random.new(seed), readings = List<Reading>()
+  (haze, slope) = (2.0 * 50.0.pow(rng.float()), 0.002 * (rng.float() - 0.5))
+  for night in 0..15 {
+    noise = if night % 7 == 0 or rng.chance(0.4) { 0.001 } else { 0.001 * haze }
+    for i in 0..100 {
+      time = F64(night) + 0.003 * F64(i)
+      flux = (1.0 + slope * time) * (1.0 + noise * rng.normal())
+      readings.push(Reading { time, flux, weight: noise.powi(-2) })
+    }
+  }
+
+  // A night's mean has a tenth of a reading's noise, so this is six times that.
+  for night in flat_readings(readings, 3.0, _ => false).chunks(100) {
+    mean = night.sum(reading => reading.flux) / 100.0
+    expect mean.is_near(1.0, 0.6 / night[0].weight.sqrt())
+  }
+}
