@@ -52,6 +52,9 @@
   transits.
 - The drift is measured separately on each side of a gap of over 6 days and two drift windows, unless
   the log is so sparse that neither side has 15 readings in that long.
+- In the drift's median, a reading counts in inverse proportion to its uncertainty, but for no more than
+  the eighth most precise in its window. Windows with over ten times the uncertainty of one that's
+  within two windows of them aren't used.
 - A log is coarsely rounded if ten readings, and 1% of all, differ from two equal neighbors. Its drift
   is then a mean in which no reading counts as more than one such step away, and not a median.
 - A reading is wild if it's over about 7 standard deviations from its neighbors, counting those

@@ -67,7 +67,8 @@ On four cores with AVX-512:
 
 A planet with only two or three transits can take twice as long or more, since the search is repeated
 without its main dips. So can a cloud or a flare, since it's repeated with a wider drift window, in case
-that was a long transit. `slow/load.sh` times the two years, and a survey of 40 stars.
+that was a long transit. Uncertainties that vary widely can make a search take up to four times as long.
+`slow/load.sh` times the two years, and a survey of 40 stars.
 
 The report is the same as if every box were scored at every period, but few are. It lists only a few
 candidates, so a box that scores less than the last of them can't matter, and upper bounds rule out
@@ -148,5 +149,6 @@ Tested:
   Planted transits are found with their depth, duration and timing, in spite of drift, clouds and
   flares, and so are strong ones that last for most of a night.
 - Gaps between seasons, coarse rounding and noisy nights that have uncertainties make no planet.
+  Those nights are up to 30 times as noisy as the rest, on a star that drifts or doesn't.
 - One cloud or flare, drawn with any shape, strength and length, is reported, and neither passes for a
   planet nor hides one. Faint transits, cut-short ones and a second planet's are kept.

@@ -4,6 +4,7 @@ import cpu/simd512
 import ./columns { Column, Log }
 import ./nights { Mark, Night, max_length }
 import ./rounding { Step }
+import ./votes { Votes }
 
 // A longer gap than this, in days, ends a night.
 const max_gap = 4.0 / 24.0
@@ -59,7 +60,7 @@ pub simd fn Curve.of(take log: Log, step: Step) -> Curve {
 
   simd512.enable()
   Log { times, fluxes, weights } = take log
-  median = rounding.middle(fluxes.value, step)
+  median = rounding.middle(fluxes.value, Votes.of(weights.value), step)
   var dimmings = fluxes.into_owned()
   for edit flux in dimmings { flux = 1.0 - flux / median }
 

@@ -1,9 +1,9 @@
 // Removes slow changes in the star's brightness, which would otherwise drown a transit.
-import math
 import parallel
 import ./columns { Log, Span }
 import ./rounding { Step }
 import ./trials { Days }
+import ./votes { Votes }
 
 const knots_per_window = 8.0
 
@@ -15,16 +15,21 @@ const min_neighbors = 7
 const max_gap_windows = 2.0
 const max_gap_days = 6.0
 
+// A line to a noisy knot would tilt the precise readings on the way. So a knot is dropped if one
+// that's within this many windows rests on readings that have this many times the weight.
+const rival_windows = 2.0
+const max_weight_ratio = 100.0
+
 // The star's usual flux at one time.
 data Knot { time: F64, flux: F64 }
 
-// The readings whose median is one knot. That goes at their mean time, which beside a gap isn't the
-// window's middle.
-data Window { span: Span, time: F64 }
+// A window's median, and the mean weight of its readings. The knot goes at their mean time, which
+// beside a gap or a noisy night isn't the window's middle.
+data Median { knot: Knot, weight: F64 }
 
-// The readings between two long gaps, whose drift is measured by itself. The windows' spans count
-// from its first reading.
-data Season { span: Span, start: F64, end: F64, windows: List<Window> }
+// The readings between two long gaps, whose drift is measured by itself. The windows count from its
+// first reading.
+data Season { span: Span, start: F64, end: F64, windows: List<Span> }
 
 // Returns a window that's long enough to see through a dip or a flare that `window` follows.
 pub fn wide_window(window: Days) -> Days { min(4.0 * window, 1e8) }
@@ -32,7 +37,8 @@ pub fn wide_window(window: Days) -> Days { min(4.0 * window, 1e8) }
 // Divides each flux by a running median, which a short dip moves only a little. The readings
 // outside `trusted`, such as those in a known transit, don't move it at all.
 pub fn flattened(log: Log, window: Days, trusted: [Span]) -> Log {
-  var seasons = seasons_of(columns.pick(log.times, trusted).value, window)
+  (times, weights) = (columns.pick(log.times, trusted), columns.pick(log.weights, trusted))
+  var seasons = seasons_of(times.value, window)
   if seasons.is_empty() { return log }
   seasons[0].start = log.times[0]
   seasons[seasons.size - 1].end = log.times[log.size() - 1]
@@ -41,17 +47,18 @@ pub fn flattened(log: Log, window: Days, trusted: [Span]) -> Log {
   var fluxes = log.fluxes
   step = rounding.step_of(fluxes.value)
   for _ in 0..2 {
-    knots = knots_of(columns.pick(fluxes, trusted).value, seasons, window, step)
+    knots =
+      knots_of(Log { times, fluxes: columns.pick(fluxes, trusted), weights }, seasons, window, step)
     fluxes.edit_value(list => divide(edit list, log.times.value, knots))
   }
 
   Log { ..log, fluxes }
 }
 
-fn knots_of(fluxes: [F64], seasons: [Season], window: Days, step: Step) -> List<Knot> {
+fn knots_of(log: Log, seasons: [Season], window: Days, step: Step) -> List<Knot> {
   var knots = List<Knot>()
   for i, season in seasons {
-    inner = running_median(fluxes[season.span.from..season.span.to], season.windows, step)
+    inner = without_noisy(running_median(log, season, step), window)
 
     // A season that's too short to have a slope of its own is joined to its neighbors by a line.
     has_slope = inner[inner.size - 1].time - inner[0].time >= window / 2.0
@@ -131,19 +138,14 @@ inline fn is_new_season(times: [F64], i: Int, window: Days) -> Bool {
   is_dense_before or (times.get(i + 2 * min_neighbors) is some(time) and time - times[i] < gap)
 }
 
-fn windows_of(times: [F64], window: Days) -> List<Window> {
-  var windows = List<Window>(), i = 0, from = 0, to = 0
+fn windows_of(times: [F64], window: Days) -> List<Span> {
+  var windows = List<Span>(), i = 0, from = 0, to = 0
   while times.get(i) is some(middle) {
     from = skip_while(times, from, time => time < middle - window / 2.0)
     to = skip_while(times, to, time => time <= middle + window / 2.0)
-    span = Span {
+    windows.push(Span {
       from: min(from, max(i - min_neighbors, 0)),
       to: max(to, min(i + min_neighbors + 1, times.size)),
-    }
-
-    windows.push(Window {
-      span,
-      time: math.sum(times[span.from..span.to]) / F64(span.to - span.from),
     })
 
     i = skip_while(times, i + 1, time => time < middle + window / knots_per_window)
@@ -162,9 +164,31 @@ inline fn skip_while(times: [F64], start: Size, is_early: fn(F64) -> Bool) -> Si
   from + times[from..].first_items(step).partition_point(is_early)
 }
 
-fn running_median(fluxes: [F64], windows: [Window], step: Step) -> List<Knot> {
-  parallel.map(windows, window => Knot {
-    time: window.time,
-    flux: rounding.middle(fluxes[window.span.from..window.span.to], step),
+fn running_median(log: Log, season: Season, step: Step) -> List<Median> {
+  parallel.map(season.windows, window => {
+    (from, to) = (season.span.from + window.from, season.span.from + window.to)
+    votes = Votes.of(log.weights.value[from..to])
+    knot = Knot {
+      time: votes.time_of_median(log.times.value[from..to]),
+      flux: rounding.middle(log.fluxes.value[from..to], votes, step),
+    }
+
+    Median { knot, weight: votes.mean_weight }
   })
+}
+
+// Returns the knots that aren't far noisier than one nearby, in order of time.
+fn without_noisy(take medians: List<Median>, window: Days) -> List<Knot> {
+  medians.sort_by(median => median.knot.time)
+  reach = rival_windows * window
+  var knots = List<Knot>(), from = 0, to = 0
+  for median in medians {
+    while median.knot.time - medians[from].knot.time > reach { from += 1 }
+    while to < medians.size and medians[to].knot.time - median.knot.time <= reach { to += 1 }
+    if medians[from..to].all(rival => rival.weight <= max_weight_ratio * median.weight) {
+      knots.push(median.knot)
+    }
+  }
+
+  knots
 }

@@ -1,5 +1,4 @@
 import random
-import sorted
 import ./logs { Reading }
 import ./rows { log_of, readings_of }
 import ./generated
@@ -76,7 +75,7 @@ fn plain_seasons(readings: [Reading], window: Days) -> List<List<Reading>> {
 }
 
 fn plain_knots(readings: [Reading], window: Days, step: Step) -> List<Knot> {
-  var knots = List<Knot>(), due = -F64.infinity()
+  var medians = List<Median>(), due = -F64.infinity()
   for i, middle in readings {
     if middle.time < due { continue }
     due = middle.time + window / knots_per_window
@@ -85,15 +84,26 @@ fn plain_knots(readings: [Reading], window: Days, step: Step) -> List<Knot> {
     near = readings[
       min(from, max(i - min_neighbors, 0))..max(to, min(i + min_neighbors + 1, readings.size))
     ]
-    fluxes = near.map(reading => reading.flux)
-    median = (sorted.quantiles(fluxes, [0.5]) else panic("none is NaN"))[0]
-    knots.push(Knot {
-      time: math.sum_of(near, reading => reading.time) / F64(near.size),
-      flux: if step == 1.0 { median } else { rounding.middle(fluxes, step) },
-    })
+    medians.push(plain_median(log_of(near), step))
   }
 
-  knots
+  medians
+    .filter(median => not medians.any(rival => {
+      (rival.knot.time - median.knot.time).abs() <= rival_windows * window
+        and rival.weight > max_weight_ratio * median.weight
+    }))
+    .map(median => median.knot)
+    .sorted_by(knot => knot.time)
+}
+
+fn plain_median(near: Log, step: Step) -> Median {
+  votes = Votes.of(near.weights.value)
+  knot = Knot {
+    time: votes.time_of_median(near.times.value),
+    flux: rounding.middle(near.fluxes.value, votes, step),
+  }
+
+  Median { knot, weight: votes.mean_weight }
 }
 
 test "the fluxes are the plain version's, to the last bit" (seed: Int) {

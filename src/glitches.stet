@@ -4,6 +4,7 @@ import ./columns { Log, Span }
 import ./ranks
 import ./rounding { Step }
 import ./trials { Hours }
+import ./votes { Votes }
 
 // A glitch is this many times further from its neighbors than readings usually are from each other,
 // which is over 7 standard deviations of the noise.
@@ -88,7 +89,7 @@ inline fn is_glitch(step_in: F64, step_out: F64) -> Bool {
 pub fn calm_spans(log: Log, step: Step) -> List<Span> {
   if log.size() == 0 { return [] }
   (fluxes, weights) = (log.fluxes.value[..], log.weights.value[..])
-  median = ranks.median(fluxes)
+  median = Votes.of(weights).median(fluxes)
   heights = List.filled_by(fluxes.size, i => (fluxes[i] - median) * weights[i].sqrt())
   max_height = min_flare_height * ranks.quantile(heights, 0.75)
   max_flux = median * step.powi(min_flare_steps)

@@ -2,9 +2,9 @@
 //
 // A median of those is always one of the rounded values. So it can be half a step from the star's
 // true brightness however many readings there are, and that's enough to pass for a transit.
-import math
 import cpu/simd512
 import ./ranks
+import ./votes { Votes }
 
 // The ratio of a brighter flux to a fainter one. It's 1 if the rounding is too fine to matter.
 pub type Step = F64
@@ -43,13 +43,12 @@ inline fn is_flicker(before: F64, flux: F64, after: F64) -> Bool {
 
 // Returns the median, moved toward the mean of the fluxes that are within a step of it. Those that
 // are further away count as one step, so a dip moves this about as little as it does a median.
-pub simd fn middle(fluxes: [F64], step: Step) -> F64 {
+pub simd fn middle(fluxes: [F64], votes: Votes, step: Step) -> F64 {
   simd512.enable()
-  var level = ranks.median(fluxes)
+  var level = votes.median(fluxes)
   if step == 1.0 { return level }
   for _ in 0..refinements {
-    (low, high) = (level / step, level * step)
-    level = math.sum_of(fluxes, flux => min(max(flux, low), high)) / F64(fluxes.size)
+    level = votes.clamped_mean(fluxes, level / step, level * step)
   }
 
   level
