@@ -35,6 +35,8 @@ done <<END
 1.033 --duration 3.5 --depth 5 --seed 70
 0.996 --duration 4 --depth 5 --seed 11
 3.3568 --duration 4.96 --depth 15.312 --nights 60 --seed 2158
+14.8135 --duration 6.69 --depth 6.707 --drift 0 --seed 674
+5.8018 --duration 7.12 --depth 2.084 --nights 60 --seed 814
 END
 
 # The wider look that finds those doesn't turn a flare on a steep drift into a planet.
