@@ -324,6 +324,30 @@ test "a strong planet's long transits are found, and neither they nor the rest a
   expect report.wild_count == F64(readings.size - smooth.size())
 }
 
+// The nights on each side of the longest transit are lost, so that it fills a drift window.
+test "a planet's period is as plain with drift as without, even if a transit's night is alone" {
+  set_time_limit(120s)
+  seed = each(0..80)
+  var rng = random.stream(seed, 9)
+  (period, duration) = (2.0 + 3.0 * rng.float(), 5.0 + 2.5 * rng.float())
+  plan = Plan { ..month(seed), period, duration, depth: 1.5 * 3.0.pow(rng.float()) }
+  seen = transits_seen(plan)
+  if seen.size < 4 { return }
+  alone = night_of((seen.max_by(times => times.size) else panic("there are four"))[0])
+  request = Request { ..usual, period_count: 3000 }
+  flat = report_on(without_neighbors(Plan { ..plan, drift: 0.0 }, alone), Request {
+    ..request,
+    drift_window: none,
+  })
+
+  report = report_on(without_neighbors(plan, alone), request)
+  expect (report.rows[0].period / flat.rows[0].period).is_near(1.0, 0.005)
+}
+
+fn without_neighbors(plan: Plan, night: F64) -> List<Reading> {
+  plan.observe().filter(reading => (night_of(reading.time) - night).abs() != 1.0)
+}
+
 // From a tenth to nine tenths of the nights are up to ten times as noisy, and their weights say so.
 test "a reading is wild by its own uncertainty, however noisy the other nights are" {
   set_time_limit(120s)
