@@ -65,10 +65,10 @@ On four cores with AVX-512:
 | two years, with 100,000 readings and a cloud, at 60,000 periods | 0.26 s | 17 MB |
 | a million readings | 0.45 s | 100 MB |
 
-A planet with only two or three transits can take twice as long or more, since the search is repeated
-without its main dips. So can a cloud or a flare, since it's repeated with a wider drift window, in case
-that was a long transit. Uncertainties that vary widely can make a search take up to four times as long.
-`slow/load.sh` times the two years, and a survey of 40 stars.
+A cloud, a flare or a planet with only a few transits can take twice as long or more. The search is
+then repeated without the main dips, and with a wider drift window in case a long transit was taken for
+drift. Uncertainties that vary widely can take four times as long. `slow/load.sh` times the two years,
+and a survey of 40 stars.
 
 The report is the same as if every box were scored at every period, but few are. It lists only a few
 candidates, so a box that scores less than the last of them can't matter, and upper bounds rule out

@@ -30,6 +30,20 @@ pub fn Findings.beats(self, other: Findings, log: Log) -> Bool {
   @planet_share(log) > other.planet_share(log) and @left_out(log) < other.left_out(log)
 }
 
+// Says whether these have a better fit to `other`'s planet, and leave out no more readings.
+pub fn Findings.completes(self, other: Findings, log: Log) -> Bool {
+  @has_dips_of(other)
+    and @planet_share(log) > other.planet_share(log)
+    and @left_out(log) <= other.left_out(log)
+}
+
+// Says whether both have a planet, and this one has most of the other's dips, at a like depth.
+pub fn Findings.has_dips_of(self, other: Findings) -> Bool {
+  planet = @planet() else return false
+  known = other.planet() else return false
+  events.are_alike(planet.depth, known.depth) and not known.adds_to(planet)
+}
+
 // Returns how much of the log's scatter the planet accounts for, from 0 to 1.
 pub fn Findings.planet_share(self, log: Log) -> F64 {
   planet = @planet() else return 0.0

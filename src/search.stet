@@ -16,6 +16,9 @@ import ./trials { Count, Days, Grid, Hours }
 const min_wide_share = 0.3
 const min_final_share = 0.8
 
+// With more transits than this, one that's lost to the drift doesn't change which period is best.
+const few_transits = 4
+
 pub data Request {
   min_period: Days,
   max_period: Days?,
@@ -60,8 +63,8 @@ pub fn run(take log: Log, request: Request) -> Text {
 }
 
 // The running median follows transits that fill most of its window. Then the readings around them
-// look like flares, and the other transits like clouds. So if anything was left out, this asks
-// whether a wider window, or none at all, shows a planet that explains the log better.
+// look like flares, and the other transits like clouds or like a planet with a longer period. So
+// in those cases, this asks whether a wider window, or none at all, explains the log better.
 fn investigate(log: Log, grid: Grid, request: Request) -> Findings {
   require log.times.is_sorted()
 
@@ -70,10 +73,10 @@ fn investigate(log: Log, grid: Grid, request: Request) -> Findings {
   var weather = List<Event>()
   var findings = weigh_up(log, edit weather, grid, request)
   window = request.drift_window else return findings
-  if findings.left_out(log) == 0 { return findings }
+  is_seldom_seen = findings.planet() is some(top) and top.transits.size <= few_transits
+  if findings.left_out(log) == 0 and not is_seldom_seen { return findings }
   for wide in [some(drift.wide_window(window)), none] {
-    opinion = second_opinion(log, wide, grid, request)
-    if opinion is some(other) and other.beats(findings, log) { findings = other }
+    if second_opinion(log, findings, wide, grid, request) is some(better) { findings = better }
 
     // Transits can fill the wider window too, but one cloud is no sign of that.
     if findings.flare_count == 0 and findings.lone_dips.size <= 1 { break }
@@ -82,8 +85,15 @@ fn investigate(log: Log, grid: Grid, request: Request) -> Findings {
   findings
 }
 
-// Finds a strong planet with the drift window `wide`, and then searches as asked, knowing of it.
-fn second_opinion(log: Log, wide: Days?, grid: Grid, request: Request) -> Findings? {
+// Finds a planet with the drift window `wide`, and then searches as asked, knowing of it. Drift can
+// pass for a planet there, so it has to be a strong one, or else have the dips of `usual`'s.
+fn second_opinion(
+  log: Log,
+  usual: Findings,
+  wide: Days?,
+  grid: Grid,
+  request: Request,
+) -> Findings? {
   proved require log.times.is_sorted()
 
   claim if result is some(findings) { findings.accounts_for(log) }
@@ -91,10 +101,12 @@ fn second_opinion(log: Log, wide: Days?, grid: Grid, request: Request) -> Findin
   var weather = List<Event>()
   first = weigh_up(log, edit weather, grid, Request { ..request, drift_window: wide, top: 1 })
   planet = try first.planet()
-  if first.planet_share(log) < min_wide_share or not planet.is_seen_thrice() { return none }
+  is_likely = first.planet_share(log) >= min_wide_share or first.has_dips_of(usual)
+  if not is_likely or not planet.is_seen_thrice() { return none }
   weather = schedule.review(planet, weather, log, request.drift_window)
   findings = search_without(log, edit weather, planet, :list(request.top), grid, request)
-  if findings.planet_share(log) < min_final_share { none } else { findings }
+  is_strong = findings.planet_share(log) >= min_final_share and findings.beats(usual, log)
+  if is_strong or findings.completes(usual, log) { findings } else { none }
 }
 
 // Leaves out what looks like weather, searches, and looks again once it knows of a planet.
