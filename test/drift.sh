@@ -55,3 +55,7 @@ for seed in 1 7; do
   expect_no_planet
   expect_nothing_left_out
 done
+
+# With no noise, what's left of the drift stands out. Its bright readings aren't taken for dips.
+"$PROGRAM" sample --depth 0 --noise 0 --readings 300000 | timeout 60 "$PROGRAM" search > report ||
+  fail "a report within a minute"
