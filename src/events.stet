@@ -62,6 +62,9 @@ spec fn is_within(events: [Event], time: F64) -> Bool {
 
 // Returns the log's strongest event, unless it's too weak to matter or has a twin.
 pub fn lone(log: Log, drift_window: Days?) -> Event? {
+  // A dip is dimmer than the star, and a flare is brighter.
+  claim if result is some(event) { event.depth > 0.0 }
+
   if log.size() <= min_other_readings { return none }
 
   // Where a window has only a night or two in it, the running median follows an event, and the good
@@ -92,6 +95,8 @@ pub fn Event.measured_in(
   drift_window: Days?,
   is_doubtful: pure fn(F64) -> Bool,
 ) -> Event? {
+  claim if result is some(event) { event.depth > 0.0 }
+
   span = log.between(@start, @end)
   if span.from == span.to { return none }
   suspect = Stretch { from: span.from, to: span.to, kind: @kind }
