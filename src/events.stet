@@ -131,7 +131,8 @@ fn suspects_in(curve: Curve) -> List<Stretch> {
 }
 
 // `core` is the box that fits an event best, and `extent` also has its fading edges.
-data Sighting { curve: Curve, core: Stretch, extent: Stretch }
+type Sighting { curve: Curve, core: Stretch, extent: Stretch }
+  claim @curve.depth(@core) > 0.0
 
 fn curve_without(suspect: Stretch, log: Log, drift_window: Days?) -> Curve {
   curve_of(log, drift_window, [log.between(log.times[suspect.from], log.times[suspect.to - 1])])
@@ -140,6 +141,9 @@ fn curve_without(suspect: Stretch, log: Log, drift_window: Days?) -> Curve {
 // Measures a suspect stretch in `curve`, whose drift is that of the other readings.
 fn inspect(take curve: Curve, usual: Curve, suspect: Stretch) -> Sighting? {
   core = curve.strongest(suspect)
+
+  // What's dim against one drift window can be bright against another.
+  if not curve.depth(core) > 0.0 { return none }
   extent = curve.widened(core)
   if curve.times.size - (extent.to - extent.from) < min_other_readings { return none }
 
