@@ -48,3 +48,9 @@ grep -Eq '^ +1 +8.51' report || fail "the planet first"
 search "--period 6.694 --depth 3 --seed 355" "t > 2461073.73 && t < 2461073.796 ? 0.953 : 1"
 grep -Eq '^ +1 +13.389.* 3 ' report || fail "the planet first, with its 3 transits,"
 expect_cloud 2461073.73 2461073.796 0.005
+
+# A cloud doesn't take the place of a transit that has a night to itself, and so looks like drift.
+search "--seed 4393 --period 7.1565 --duration 4.02 --depth 4.687 --drift 2 --readings 5000" \
+  "1 - 0.118 * ((x = 1 - sqrt((t - 2461061.69) ^ 2) / 0.057) > 0 ? x : 0)"
+grep -q '^   1     7\.15' report || fail "a period of 7.15 days"
+expect_cloud 2461061.633 2461061.747 0.02
