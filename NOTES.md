@@ -70,8 +70,8 @@
   then scores 7, and 4.5 without its strongest transit.
 - If the top candidate scores 7 or more, the drift is measured again without its transits, and the
   report is of a second search.
-- If a cloud or a flare was left out, or the planet has four transits or fewer, a planet is also looked
+- If a cloud or a flare was left out, or the planet has six transits or fewer, a planet is also looked
   for with four times the drift window. Then it's looked for with none, if a flare or several dips are
   still left out. It's reported if it's seen three times and, once the drift is measured without it,
   scores more than the first. It also has to have the first one's dips at a like depth and leave out no
-  more, or else account for 80% of the scatter and leave out less.
+  more, or just one cloud, or else account for 80% of the scatter and leave out less.

@@ -1,6 +1,6 @@
 // Picks the best candidates from every period's best box, and describes them in real units.
 import ./boxes { Dip }
-import ./events { are_alike, sure_score }
+import ./events { Event, are_alike, sure_score }
 import ./series { Score, Series, Transit }
 import ./tallies { Tally }
 import ./trials { Count, Days, Grid, Trial }
@@ -62,6 +62,14 @@ pub fn Candidate.depth_of(self, transit: Transit) -> F64 {
   @depth * mean_dimming(transit.tally) / mean_dimming(total(@transits))
 }
 
+// Returns it with just the transits that aren't these clouds, and their depth, if any are left.
+pub fn Candidate.without(self, clouds: [Event]) -> Candidate? {
+  transits = @transits.filter(transit => not clouds.any(cloud => cloud.spans(transit.middle())))
+  if transits.is_empty() { return none }
+  depth = @depth * mean_dimming(total(transits)) / mean_dimming(total(@transits))
+  Candidate { ..self, transits, depth }
+}
+
 fn mean_dimming(tally: Tally) -> F64 { F64(tally.dimming()) / F64(tally.weight()) }
 
 pub fn Candidate.is_seen_twice(self) -> Bool { @score_without_strongest(1) >= min_second_score }
@@ -81,8 +89,7 @@ fn strength(tally: Tally) -> F64 { F64(tally.dimming()) / F64(tally.weight()).sq
 
 // Says whether over a quarter of its missing light is in transits that `other` doesn't have.
 pub fn Candidate.adds_to(self, other: Candidate) -> Bool {
-  added =
-    @transits.filter(transit => not other.is_near_transit((transit.start + transit.end) / 2.0))
+  added = @transits.filter(transit => not other.is_near_transit(transit.middle()))
   4 * Int(total(added).dimming()) > total(@transits).dimming()
 }
 

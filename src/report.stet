@@ -30,17 +30,20 @@ pub fn Findings.beats(self, other: Findings, log: Log) -> Bool {
   @planet_share(log) > other.planet_share(log) and @left_out(log) < other.left_out(log)
 }
 
-// Says whether these have a better fit to `other`'s planet, and leave out no more readings.
+// Says whether these have a better fit to `other`'s planet, and leave out no more readings. They
+// may also leave out just one cloud, which `other` could have taken for a transit.
 pub fn Findings.completes(self, other: Findings, log: Log) -> Bool {
+  is_one_cloud = @flare_count == 0 and @lone_dips.size == 1
   @has_dips_of(other)
     and @planet_share(log) > other.planet_share(log)
-    and @left_out(log) <= other.left_out(log)
+    and (@left_out(log) <= other.left_out(log) or is_one_cloud)
 }
 
 // Says whether both have a planet, and this one has most of the other's dips, at a like depth.
+// Those that these findings name as clouds don't count.
 pub fn Findings.has_dips_of(self, other: Findings) -> Bool {
   planet = @planet() else return false
-  known = other.planet() else return false
+  known = other.planet()?.without(@lone_dips) else return false
   events.are_alike(planet.depth, known.depth) and not known.adds_to(planet)
 }
 

@@ -16,8 +16,8 @@ import ./trials { Count, Days, Grid, Hours }
 const min_wide_share = 0.3
 const min_final_share = 0.8
 
-// With more transits than this, one that's lost to the drift doesn't change which period is best.
-const few_transits = 4
+// With more transits than this, one that's lost to the drift seldom changes which period is best.
+const few_transits = 6
 
 pub data Request {
   min_period: Days,

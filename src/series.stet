@@ -17,6 +17,8 @@ const tally_budget = 1 << 30
 // and `start` and `end` are the times of its own first and last, to the nearest tick.
 pub data Transit { cycle: Int, tally: Tally, start: F64, end: F64 }
 
+pub fn Transit.middle(self) -> F64 { (@start + @end) / 2.0 }
+
 pub fn Transit.spans(self, time: F64) -> Bool {
   margin = 2.0 / ticks_per_day
   @start - margin <= time <= @end + margin
