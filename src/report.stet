@@ -39,6 +39,14 @@ pub fn Findings.completes(self, other: Findings, log: Log) -> Bool {
     and (@left_out(log) <= other.left_out(log) or is_one_cloud)
 }
 
+// Says whether both have the same period and clouds, and `other` has no flare.
+pub fn Findings.agrees_with(self, other: Findings) -> Bool {
+  @planet()?.period == other.planet()?.period
+    and @lone_dips.size == other.lone_dips.size
+    and other.lone_dips.all(dip => @lone_dips.any(own => own.spans((dip.start + dip.end) / 2.0)))
+    and other.flare_count == 0
+}
+
 // Says whether both have a planet, and this one has most of the other's dips, at a like depth.
 // Those that these findings name as clouds don't count.
 pub fn Findings.has_dips_of(self, other: Findings) -> Bool {

@@ -102,7 +102,7 @@ fn second_opinion(
   first = weigh_up(log, edit weather, grid, Request { ..request, drift_window: wide, top: 1 })
   planet = try first.planet()
   is_likely = first.planet_share(log) >= min_wide_share or first.has_dips_of(usual)
-  if not is_likely or not planet.is_seen_thrice() { return none }
+  if not is_likely or not planet.is_seen_thrice() or first.agrees_with(usual) { return none }
   weather = schedule.review(planet, weather, log, request.drift_window)
   findings = search_without(log, edit weather, planet, :list(request.top), grid, request)
   is_strong = findings.planet_share(log) >= min_final_share and findings.beats(usual, log)
