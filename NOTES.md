@@ -9,10 +9,21 @@
   by chance. A log with no planet that's pasted in twice scores up to 9.5.
 - Should the report warn of drift that it couldn't remove? It doesn't. With no planet, a drift of 20
   times the noise often scores over 7, and up to 25.
+- Should several clouds be left out? Rule 4 covers one. With five of any depths, two are usually alike,
+  and they then come first, ahead of a planet that's seen nine times. So can a few bad readings in a log
+  that's too sparse to show them as spikes. Asking for three dips would help, but would lose the planets
+  that are seen twice.
+- Should a log that looks like magnitudes be refused without `--magnitudes`? It's read upside down, and
+  the sample then gives half of its period, with a score of 13. No range of numbers tells the two apart.
+- Should `--periods` have a limit? It has none, and memory grows with it. One mistyped date can make the
+  report suggest billions.
 - The spec doesn't say how many dips make a repeat. Here two are enough, though two clouds fit some
   period as well as two transits do.
 - Where a log can't tell a cloud from a transit, rules 4 and 7 can't both hold. README.md gives the
-  rule that decides, and its limits. "Several transits" is taken to be three or more.
+  rule that decides, and its limits. "Several transits" is taken to be three or more. Is it enough that
+  they nearly always hold? In drawn samples, one cloud hid 1 planet in about 2,000 that had four clear
+  transits or more. With a month's log, long transits and a cloud of about their depth, it hid 1 to 3%.
+  With no cloud, about 1 planet in 800 with transits of 3 to 8 hours had a piece of one named as a dip.
 - The spec doesn't say how to weigh readings. The weight uses the measured flux, so of two readings
   with the same uncertainty the fainter counts for less, and one in a 1% transit has 2% less weight.
 - The report has no line for a flare, and its form has to stay, so a flare's readings count as wild.

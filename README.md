@@ -26,7 +26,8 @@ rank  period (d)  depth (%)  duration (h)   mid-transit  transits  score
 - **same dips as** marks another period that fits a better candidate's dips, and not a second planet.
 
 `search --help` and `sample --help` list the options. The exit code is 1 for a log that can't be
-used, and 2 for a wrong option or a file that can't be read.
+used, and 2 for a wrong option or a file that can't be read. It's 102 if memory runs out, as it can
+with billions of `--periods`.
 
 ## The log
 Each line has a time in days, a brightness and perhaps its uncertainty, separated by spaces or by
@@ -62,8 +63,8 @@ On four cores with AVX-512:
 | Search | Time | Memory |
 |---|---|---|
 | the example above | 0.02 s | 6 MB |
-| two years, with 100,000 readings and a cloud, at 60,000 periods | 0.26 s | 17 MB |
-| a million readings | 0.45 s | 100 MB |
+| two years, with 100,000 readings and a cloud, at 60,000 periods | 0.3 s | 17 MB |
+| a million readings | 0.45 s | 110 MB |
 
 A cloud, a flare or a planet with only a few transits can take twice as long or more. The search is
 then repeated without the main dips, and with a wider drift window in case a long transit was taken for
@@ -80,7 +81,8 @@ most of the rest:
    are exact, and boxes are scored 16 phases at a time.
 
 The bounds help little with a large `--top`, a very small log, a very narrow range of periods, or
-periods of less than four times `--min-duration`.
+periods of less than four times `--min-duration`. Nor do they if every period is nearly as long as the
+log or longer: each dip then has a search to itself, and the example above takes 20 s.
 
 ## Clouds and flares
 One cloud or flare is left out, with its fading edges. The report names a cloud by the first and last
@@ -91,9 +93,11 @@ alike if the shallower is at least 60% as deep, as measured through the noise, a
 5. A planet that's seen in three transits or more has a schedule, and then even a like dip is left out
 if it's off that schedule. So these are the limits:
 - Two like clouds can pass for a planet, and so can a cloud and a like transit of a planet that's seen
-  only once or twice, or three times faintly.
+  only once or twice, or three times faintly. Rarely, such a pair also comes ahead of a planet that's
+  seen four to six times, most often if the log is short and the transits are long.
 - A planet's only transit is named as a dip that doesn't repeat. So is one whose partner is too faint,
   is under a cloud, is seen for just a few minutes, or fits none of the periods that are tried.
+  Rarely, so is one of many long transits that come on night after night.
 - A cloud that scores less than 6 stays in, and so may one that touches a transit and is less than
   twice as deep. Rarely, a cloud that's barely above the noise pairs up with noise to score 7 to 9.
 - A cloud or flare that evenly covers several nights, or a night with no other near it, may be divided
@@ -141,7 +145,7 @@ Tested:
 - The bounds lose no period's best box, even with the floor right at it, on drawn logs of up to 20,000
   readings that span up to decades. They're also tried where their 16 bits are fullest.
 - The quick ways of reading a line, removing the drift and finding wild readings, clouds and flares
-  give just what plain versions do.
+  give just what plain versions do. The drift's medians are shared by both, and tested by themselves.
 - Scores agree with direct sums over the unrounded readings to about one part in 100,000, for up to
   20,000 readings whose uncertainties are within a factor of 10. Within a factor of 100, it's one part
   in 2,000.
