@@ -1,44 +1,22 @@
 # Notes
 
 ## Open questions
-- The spec doesn't define a score. Here it's a dip's depth divided by that depth's standard error.
-- Should a score allow for errors that readings share? It doesn't. In a sample with no planet, a zero
-  point that shifts by 0.2% a night scores up to 28. Measuring the noise over a transit's length would
-  cure that, but would change every score.
 - Should a line that's in the log twice be refused? It counts twice, since rounded readings can be equal
   by chance. A log with no planet that's pasted in twice scores up to 9.5.
-- Should the report warn of drift that it couldn't remove? It doesn't. With no planet, a drift of 20
-  times the noise often scores over 7, and up to 25.
-- Should several clouds be left out? Rule 4 covers one. With five of any depths, two are usually alike,
-  and they then come first, ahead of a planet that's seen nine times. So can a few bad readings in a log
-  that's too sparse to show them as spikes. Asking for three dips would help, but would lose the planets
-  that are seen twice.
 - Should a log that looks like magnitudes be refused without `--magnitudes`? It's read upside down, and
   the sample then gives half of its period, with a score of 13. No range of numbers tells the two apart.
 - Should `--periods` have a limit? It has none, and memory grows with it. One mistyped date can make the
   report suggest billions.
-- The spec doesn't say how many dips make a repeat. Here two are enough, though two clouds fit some
-  period as well as two transits do.
-- Where a log can't tell a cloud from a transit, rules 4 and 7 can't both hold. README.md gives the
-  rule that decides, and its limits. "Several transits" is taken to be three or more. Is it enough that
-  they nearly always hold? In drawn samples, one cloud hid 1 planet in about 2,000 that had four clear
-  transits or more. With a month's log, long transits and a cloud of about their depth, it hid 1 to 3%.
-  With no cloud, about 1 planet in 800 with transits of 3 to 8 hours had a piece of one named as a dip.
-- The spec doesn't say how to weigh readings. The weight uses the measured flux, so of two readings
-  with the same uncertainty the fainter counts for less, and one in a 1% transit has 2% less weight.
-- The report has no line for a flare, and its form has to stay, so a flare's readings count as wild.
-- If the log only catches every nth transit, any period that divides n of them may fit equally well.
-  The top candidate can then be a ratio such as 4/3 of the true period. That's taken to be "a simple
-  multiple or fraction".
 
 ## Rules that must always hold
 1. A score is what I'd get by adding up the readings inside and outside the box directly, allowing
    for rounding. Each reading has the weight (flux / uncertainty)².
 2. A dip that wraps around the end of the fold counts like any other.
 3. If the sample data has a strong, repeated transit, the top candidate is near its period, or a
-   simple multiple or fraction of it.
+   simple multiple or fraction of it. A ratio such as 4/3 counts where the log can't rule it out.
 4. One cloud or flare, mild or deep, sudden or gradual, neither passes for a planet nor hides one
-   that's plainly seen in several transits.
+   that's plainly seen in three transits or more. This rule and rule 7 allow for the rare misses of
+   README.md's rule for telling a cloud from a transit.
 5. The best candidate comes first, and each one's period is in the range that I asked for.
 6. A line of my log is never misread or skipped in silence. If it's damaged, I'm told which it is.
 7. A planet's own transits aren't thrown away as clouds.

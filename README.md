@@ -22,7 +22,9 @@ rank  period (d)  depth (%)  duration (h)   mid-transit  transits  score
   more.
 - **mid-transit** is the middle of one observed transit, on the log's own clock. Add whole periods to
   predict others.
-- **transits** counts those that have readings in them. With only two or three, many periods fit.
+- **transits** counts those that have readings in them. Two are enough for a candidate, but with only
+  two or three, many periods fit. If the log only catches every nth transit, a ratio such as 4/3 of the
+  true period can come first.
 - **same dips as** marks another period that fits a better candidate's dips, and not a second planet.
 
 `search --help` and `sample --help` list the options. The exit code is 1 for a log that can't be
@@ -49,9 +51,9 @@ By default it tries 10,000 periods, in equal ratios from half a day to half of t
 dips of 1 to 8 hours. It tells you if the log is long enough to need more `--periods`.
 
 Slow drift is divided out by a running median over 3 days. If the star varies quickly, or by far more
-than the noise, what's left can pass for long, shallow dips, or be left out as a cloud or a flare: try
-a shorter `--drift-window`. The same goes for a log that's rounded in steps of over three times its
-noise, since that turns a slow drift into sudden jumps.
+than the noise, what's left can pass for long, shallow dips, or be left out as a cloud or a flare. The
+report doesn't warn of that, so try a shorter `--drift-window`. The same goes for a log that's rounded
+in steps of over three times its noise, since that turns a slow drift into sudden jumps.
 
 **A score assumes that each reading's error is independent of the others.** These can score well over 7
 with no planet, so correct them first: a zero point that shifts from night to night, dimming toward the
@@ -95,6 +97,8 @@ if it's off that schedule. So these are the limits:
 - Two like clouds can pass for a planet, and so can a cloud and a like transit of a planet that's seen
   only once or twice, or three times faintly. Rarely, such a pair also comes ahead of a planet that's
   seen four to six times, most often if the log is short and the transits are long.
+- Several clouds may stay in. Of five, two are usually alike, and they can then come ahead of a planet
+  that's seen nine times. So can a few bad readings in a log that's too sparse to show them as spikes.
 - A planet's only transit is named as a dip that doesn't repeat. So is one whose partner is too faint,
   is under a cloud, is seen for just a few minutes, or fits none of the periods that are tried.
   Rarely, so is one of many long transits that come on night after night.
