@@ -201,3 +201,21 @@ test "the largest --top lists every candidate" with scenarios {
       == CommandResult { stdout: even_report }
   })
 }
+
+test "more than ten million periods are refused" with scenarios {
+  with_tool(() => {
+    expect run_command("search --periods {each(10_000_001, 100_000_000_000)}")
+      == refusal(2, "--periods: has to be at most 10,000,000 (see --help)")
+    expect run_command("search --periods 10000000", input: "# no readings yet\n")
+      == refusal(1, "the log has no readings")
+  })
+}
+
+test "a mistyped time is pointed out, in place of too many periods" with scenarios {
+  with_tool(() => {
+    log = concat(["2461100.5 1\n", six_transits])
+    expect run_command(best_short_dip, input: log).stdout.lines()[1]
+      == "Short dips could be missed between these periods. "
+        + "Check the log's first and last times, 100.0463 and 2461100.5000."
+  })
+}
