@@ -1,4 +1,5 @@
 // These tests run the real main on a simulated machine.
+import random
 import server/scenarios { CommandResult, run_command }
 
 // A reading every 90 minutes for 8 days. Every second day, two in a row are 10% fainter.
@@ -217,5 +218,41 @@ test "a mistyped time is pointed out, in place of too many periods" with scenari
     expect run_command(best_short_dip, input: log).stdout.lines()[1]
       == "Short dips could be missed between these periods. "
         + "Check the log's first and last times, 100.0463 and 2461100.5000."
+  })
+}
+
+// With no readings, a search stops as soon as its options are accepted.
+fn accepts_periods(count: Str) -> Bool {
+  outcome = run_command("search --periods {count}")
+  if outcome == refusal(1, "the log has no readings") { return true }
+  expect outcome.exit_code == 2
+  expect outcome.stderr.contains("--periods") and outcome.stderr.contains("10,000,000")
+  false
+}
+
+test "a number of periods of any length is accepted, or else told the limit" with scenarios {
+  zeros = each(0..25)
+  with_tool(() => {
+    expect accepts_periods("1" + "0".repeat(zeros)) == (zeros <= 7)
+    expect accepts_periods("9" + "9".repeat(zeros)) == (zeros < 7)
+  })
+}
+
+test "for any log, the advice on periods can be followed" (seed: Int) with scenarios {
+  var rng = random.new(seed)
+  first = -1e7 * rng.float()
+  span = 10.0.pow(1.0 + 7.0 * rng.float())
+  times = [first + span / 2.0, first + span, first].map(time => time.to_fixed(4))
+  hours = 0.001 * 1000.0.pow(rng.float())
+  with_tool(() => {
+    log = times.map(time => "{time} 1\n").join("")
+    report = run_command("search --periods 1 --min-duration {hours}", input: log).stdout
+    advice = report.lines()[1].trim_prefix("Short dips could be missed between these periods. ")
+    if advice.strip_prefix("Try --periods ") is some(rest) {
+      count = rest.trim_suffix(".")
+      expect accepts_periods(count) and count.to_int() is some(1..=10_000_000)
+    } else {
+      expect advice == "Check the log's first and last times, {times[2]} and {times[1]}."
+    }
   })
 }
