@@ -5,8 +5,6 @@
   by chance. A log with no planet that's pasted in twice scores up to 9.5.
 - Should a log that looks like magnitudes be refused without `--magnitudes`? It's read upside down, and
   the sample then gives half of its period, with a score of 13. No range of numbers tells the two apart.
-- Should `--periods` have a limit? It has none, and memory grows with it. One mistyped date can make the
-  report suggest billions.
 
 ## Rules that must always hold
 1. A score is what I'd get by adding up the readings inside and outside the box directly, allowing
@@ -21,6 +19,7 @@
 6. A line of my log is never misread or skipped in silence. If it's damaged, I'm told which it is.
 7. A planet's own transits aren't thrown away as clouds.
 8. The report tells me of whatever is left out.
+9. The report never suggests a number of periods that would be refused.
 
 ## Other rules
 - Times are from -1e8 to 1e8, fluxes and uncertainties from 1e-30 to 1e30, and magnitudes from -50

@@ -28,8 +28,7 @@ rank  period (d)  depth (%)  duration (h)   mid-transit  transits  score
 - **same dips as** marks another period that fits a better candidate's dips, and not a second planet.
 
 `search --help` and `sample --help` list the options. The exit code is 1 for a log that can't be
-used, and 2 for a wrong option or a file that can't be read. It's 102 if memory runs out, as it can
-with billions of `--periods`.
+used, and 2 for a wrong option or a file that can't be read. It's 102 if memory runs out.
 
 ## The log
 Each line has a time in days, a brightness and perhaps its uncertainty, separated by spaces or by
@@ -48,7 +47,9 @@ log. For magnitudes that's (1.0857 / uncertainty)², and with no uncertainties e
 
 ## The search
 By default it tries 10,000 periods, in equal ratios from half a day to half of the log's length, and
-dips of 1 to 8 hours. It tells you if the log is long enough to need more `--periods`.
+dips of 1 to 8 hours. It tells you if the log is long enough to need more `--periods`. More than
+10,000,000 are refused. If the log would need more than that, the report asks you to check its earliest
+and latest times, since one may be mistyped.
 
 Slow drift is divided out by a running median over 3 days. If the star varies quickly, or by far more
 than the noise, what's left can pass for long, shallow dips, or be left out as a cloud or a flare. The

@@ -6,7 +6,7 @@ import ./columns { Log }
 import ./logs
 import ./sample
 import ./search
-import ./trials { Count, Days, Hours }
+import ./trials { Count, Days, Hours, Periods }
 
 // Searches a star's brightness log for the repeating dips of a transiting planet.
 type Command =
@@ -18,7 +18,7 @@ data Search {
   magnitudes: Bool,           // the brightness is a magnitude, and not a flux
   min_period: Days = 0.5,     // the shortest period to try, in days
   max_period: Days?,          // the longest (default: half of the time that the log covers)
-  periods: Count = 10_000,    // how many periods to try
+  periods: Periods = 10_000,  // how many periods to try
   min_duration: Hours = 1.0,  // the shortest dip to look for, in hours
   max_duration: Hours = 8.0,  // the longest
   drift_window: Days = 3.0,   // remove changes that are slower than this many days
@@ -115,8 +115,14 @@ fn run_sample(plan: sample.Plan) -> u8 {
   0
 }
 
+// A number that's too long for an Int never reaches its type's rule, so cli names no limit for it.
+fn with_limit(take refusal: cli.Error) -> cli.Error {
+  if not "{refusal}".contains("--periods is out of range") { return refusal }
+  cli.invalid("transits", "--periods: has to be from 1 to 10,000,000")
+}
+
 fn main() -> u8 {
-  command = cli.read<Command>("transits") catch e { return cli.report(e) }
+  command = cli.read<Command>("transits") catch e { return cli.report(with_limit(e)) }
   match command {
     :search(options) => run_search(options)
     :sample(plan) => run_sample(plan)

@@ -256,3 +256,21 @@ test "for any log, the advice on periods can be followed" (seed: Int) with scena
     }
   })
 }
+
+test "ten million periods are suggested, but not one more" with scenarios {
+  command = "search --min-period 1 --max-period 2 --periods 1"
+  with_tool(() => {
+    expect run_command(command, input: "0 1\n1202245.7 1\n").stdout
+      .contains(" Try --periods 10000000.\n")
+    expect run_command(command, input: "0 1\n1202245.8 1\n").stdout
+      .contains(" Check the log's first and last times, 0.0000 and 1202245.8000.\n")
+  })
+}
+
+test "the last time is named even if its reading is left out" with scenarios {
+  with_tool(() => {
+    report = run_command(best_short_dip, input: concat([six_transits, "2461100.5 900\n"])).stdout
+    expect report.lines()[1].ends_with(" times, 100.0463 and 2461100.5000.")
+    expect report.lines()[2] == "Left out 1 wild reading."
+  })
+}

@@ -3,10 +3,18 @@ import unicode
 import ./candidates { Candidate, convincing_score }
 import ./columns { Log }
 import ./events { Event }
-import ./trials { Grid }
+import ./trials { Grid, Periods }
 
-// What was searched. `span` is the days from the first reading to the last.
-pub data Survey { reading_count: Size, glitch_count: Size, span: F64, grid: Grid }
+// What was searched. The times are the whole log's, before anything is left out.
+pub data Survey {
+  reading_count: Size,
+  glitch_count: Size,
+  first_time: F64,
+  last_time: F64,
+  grid: Grid,
+}
+
+fn Survey.span(self) -> F64 { @last_time - @first_time }
 
 pub data Findings {
   candidates: List<Candidate> = [],
@@ -113,15 +121,22 @@ fn results(found: [Candidate]) -> Text {
 fn heading(survey: Survey) -> Text {
   grid = survey.grid
   var lines = "{survey.reading_count.with_noun("reading", "readings")} "
-    + "over {survey.span.to_fixed(1)} days, {grid.count.with_noun("period", "periods")} "
+    + "over {survey.span().to_fixed(1)} days, {grid.count.with_noun("period", "periods")} "
     + "from {grid.min_period.round_to(4)} to {grid.max_period.round_to(4)} days\n"
 
-  needed = grid.count_needed(survey.span)
+  needed = grid.count_needed(survey.span())
   if grid.count < needed {
-    lines.add("Short dips could be missed between these periods. Try --periods {needed}.\n")
+    lines.add("Short dips could be missed between these periods. {period_advice(needed, survey)}\n")
   }
 
   lines
+}
+
+// A log that needs more periods than can be asked for most likely has a mistyped time.
+fn period_advice(needed: Int, survey: Survey) -> Text {
+  if Periods.of(needed) is some(count) { return "Try --periods {count}." }
+  "Check the log's first and last times, "
+    + "{survey.first_time.to_fixed(4)} and {survey.last_time.to_fixed(4)}."
 }
 
 fn candidate_table(found: [Candidate]) -> Text {

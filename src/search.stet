@@ -9,7 +9,7 @@ import ./report { Findings, Survey }
 import ./rounding
 import ./schedule
 import ./series { Series, Transit }
-import ./trials { Count, Days, Grid, Hours }
+import ./trials { Count, Days, Grid, Hours, Periods }
 
 // A planet that only shows with a wider drift window has to account for these shares of the log's
 // scatter, with that window and then with the usual one. Steep drift and a flare can reach 0.7.
@@ -22,7 +22,7 @@ const few_transits = 6
 pub data Request {
   min_period: Days,
   max_period: Days?,
-  period_count: Count,
+  period_count: Periods,
   min_duration: Hours,
   max_duration: Hours,
   drift_window: Days?,  // none leaves the drift in
@@ -47,10 +47,11 @@ pub fn run(take log: Log, request: Request) -> Text {
 
   reading_count = log.size()
   if reading_count == 0 { fail Refusal.no_readings }
-  span = log.times[reading_count - 1] - log.times[0]
+  (first_time, last_time) = (log.times[0], log.times[reading_count - 1])
   grid = Grid {
     min_period: request.min_period,
-    max_period: request.max_period else default_max_period(span, request.min_period),
+    max_period: request.max_period
+      else default_max_period(last_time - first_time, request.min_period),
     count: request.period_count,
     min_duration: request.min_duration,
     max_duration: request.max_duration,
@@ -59,7 +60,7 @@ pub fn run(take log: Log, request: Request) -> Text {
   kept = glitches.without_glitches(log, request.min_duration)
   glitch_count = reading_count - kept.size()
   findings = investigate(kept, grid, request)
-  report.text(Survey { reading_count, glitch_count, span, grid }, findings)
+  report.text(Survey { reading_count, glitch_count, first_time, last_time, grid }, findings)
 }
 
 // The running median follows transits that fill most of its window. Then the readings around them

@@ -5,6 +5,7 @@ import ./timeline { ticks_per_day }
 pub type Days = F64 where 0.001 <= it <= 1e8, "has to be from 0.001 to 1e8"
 pub type Hours = F64 where 0.001 <= it <= 1e8, "has to be from 0.001 to 1e8"
 pub type Count = Int where it >= 1, "has to be at least 1"
+pub type Periods = Count where it <= 10_000_000, "has to be at most 10,000,000"
 
 // A fold has a power of two bins, so that a reading's bin is the top bits of its phase.
 const min_bin_bits = 6
@@ -20,7 +21,7 @@ const max_duration_ratio = 1.1
 pub data Grid {
   min_period: Days,
   max_period: Days,
-  count: Count,
+  count: Periods,
   min_duration: Hours,
   max_duration: Hours,
 } where min_period <= max_period, min_duration <= max_duration
