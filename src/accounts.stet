@@ -58,7 +58,7 @@ spec fn Account.after_line(self, line: [u8], scale: Scale) -> Account {
   }
 }
 
-spec fn Row.numbers(self) -> (F64, F64, F64) { (@reading.time, @reading.flux, @reading.weight) }
+spec fn Row.numbers(self) -> (F64, F64, F64) { (@time, @brightness, @uncertainty) }
 
 // The line has something besides white space before any comment.
 spec fn has_column(line: [u8]) -> Bool {

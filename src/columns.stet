@@ -1,5 +1,5 @@
 // A log's readings, a column at a time. Most steps change one column or none, and share the rest.
-import ./logs { Table }
+import ./logs { Scale, Table }
 
 pub type Column = Frozen<List<F64>>
 
@@ -11,8 +11,27 @@ pub data Span { from: Size, to: Size }
 
 pub spec fn Span.has(self, i: Int) -> Bool { @from <= i < @to }
 
-pub fn Log.of(take table: Table) -> Log {
-  Table { times, fluxes, weights, .. } = table
+// The log has the table's readings and no others, each with the flux and weight of its own line.
+pub spec fn Log.is_of(self, table: Table, scale: Scale) -> Bool {
+  identical(@times.value, table.times)
+    and @fluxes.size == table.times.size
+    and @weights.size == table.times.size
+    and every i, brightness in table.brightnesses {
+      identical(@fluxes[i], logs.flux_of(brightness, scale))
+        and identical(@weights[i], logs.weight_of(brightness, table.uncertainties[i], scale))
+    }
+}
+
+pub fn Log.of(take table: Table, scale: Scale) -> Log {
+  claim result.is_of(old table, scale)
+
+  Table { times, brightnesses, uncertainties, .. } = table
+  var fluxes = brightnesses, weights = uncertainties
+  for i in 0..times.size {
+    weights[i] = logs.weight_of(fluxes[i], weights[i], scale)
+    fluxes[i] = logs.flux_of(fluxes[i], scale)
+  }
+
   Log { times: Frozen.of(times), fluxes: Frozen.of(fluxes), weights: Frozen.of(weights) }
 }
 

@@ -20,6 +20,9 @@ pub data Reading { time: Time, flux: F64, weight: F64 = 1.0 }
 // What a log's brightness column holds.
 pub type Scale = flux | magnitude
 
+// This stands for the uncertainty in a log that gives none. A real one is never 0.
+const no_uncertainty = 0.0
+
 pub table Problem | message: LogLine {
   bad_columns     | "expected a time, a brightness and perhaps an uncertainty"
   bad_time        | "the time has to be a number of days from -1e8 to 1e8 (begin a heading with #)"
@@ -32,19 +35,19 @@ pub table Problem | message: LogLine {
 
 pub type BadLine { pub number: Int, pub problem: Problem }
 
-data Row { reading: Reading, has_uncertainty: Bool }
+data Row { time: Time, brightness: F64, uncertainty: F64, has_uncertainty: Bool }
 
-// Readings, a column at a time.
+// The log's own numbers, a column at a time.
 pub type Table {
   pub times: List<F64> = [],
-  pub fluxes: List<F64> = [],
-  pub weights: List<F64> = [],
+  pub brightnesses: List<F64> = [],
+  pub uncertainties: List<F64> = [],
   pub has_uncertainties: Bool? = none,
-} where fluxes.size == times.size, weights.size == times.size
+} where brightnesses.size == times.size, uncertainties.size == times.size
 
-// Returns each reading's time, flux and weight.
+// Returns each reading's time, brightness and uncertainty.
 pub spec fn Table.rows(self) -> [(F64, F64, F64)] {
-  range_list(0, @times.size).map(i => (@times[i], @fluxes[i], @weights[i]))
+  range_list(0, @times.size).map(i => (@times[i], @brightnesses[i], @uncertainties[i]))
 }
 
 // Reads a log as it arrives, so that its text is never all in memory.
@@ -109,8 +112,8 @@ fn Parser.make_room(edit self, piece_size: Size) {
   size = @bytes_expected.take() else return
   more = (1.02 * F64(size) / F64(@bytes_seen) * F64(table.times.size)).to_int_clamped(0, size)
   table.times.reserve_exact(more)
-  table.fluxes.reserve_exact(more)
-  table.weights.reserve_exact(more)
+  table.brightnesses.reserve_exact(more)
+  table.uncertainties.reserve_exact(more)
 }
 
 // The lines that have been read. Nothing changes once there's a bad one.
@@ -163,9 +166,9 @@ inline fn Table.push(edit self, row: Row) {
   claim @has_uncertainties == row.has_uncertainty
 
   @has_uncertainties = row.has_uncertainty
-  @times.push(row.reading.time)
-  @fluxes.push(row.reading.flux)
-  @weights.push(row.reading.weight)
+  @times.push(row.time)
+  @brightnesses.push(row.brightness)
+  @uncertainties.push(row.uncertainty)
 }
 
 fn in_order(take table: Table) -> Table {
@@ -173,12 +176,15 @@ fn in_order(take table: Table) -> Table {
   claim if (every row in (old table).rows() { not row.0.is_nan() }) { result.times.is_sorted() }
 
   if table.times.is_sorted() { return table }
-  var readings =
-    List.filled_by(table.times.size, i => (table.times[i], table.fluxes[i], table.weights[i]))
+  var readings = List.filled_by(
+    table.times.size,
+    i => (table.times[i], table.brightnesses[i], table.uncertainties[i]),
+  )
   prove identical(readings, table.rows())
   readings.sort_by(reading => reading.0)
-  for i, (time, flux, weight) in readings {
-    (table.times[i], table.fluxes[i], table.weights[i]) = (time, flux, weight)
+  for i, (time, brightness, uncertainty) in readings {
+    (table.times[i], table.brightnesses[i], table.uncertainties[i]) =
+      (time, brightness, uncertainty)
   }
 
   prove identical(readings, table.rows())
@@ -281,19 +287,33 @@ fn parse_row(columns: [[u8]], scale: Scale) -> Row {
 
 inline fn row_of(days: F64, brightness: F64, error: F64?, scale: Scale) -> Row {
   time = Time.of(days) else fail Problem.bad_time
-  flux: F64 = match scale {
-    :flux => Flux.of(brightness) else fail Problem.bad_flux
-    :magnitude => flux_of_magnitude(Magnitude.of(brightness) else fail Problem.bad_magnitude)
+  match scale {
+    :flux => if Flux.of(brightness) is none { fail Problem.bad_flux }
+    :magnitude => if Magnitude.of(brightness) is none { fail Problem.bad_magnitude }
   }
 
-  given = error else return Row { reading: Reading { time, flux }, has_uncertainty: false }
-  uncertainty = Flux.of(given) else fail Problem.bad_uncertainty
+  uncertainty: F64 = if error is some(given) {
+    Flux.of(given) else fail Problem.bad_uncertainty
+  } else {
+    no_uncertainty
+  }
+
+  Row { time, brightness, uncertainty, has_uncertainty: error is not none }
+}
+
+pub inline fn flux_of(brightness: F64, scale: Scale) -> F64 {
+  match scale {
+    :flux => brightness
+    :magnitude => (-brightness / magnitudes_per_ln).exp()
+  }
+}
+
+pub inline fn weight_of(brightness: F64, uncertainty: F64, scale: Scale) -> F64 {
+  if uncertainty == no_uncertainty { return 1.0 }
   precision = match scale {
-    :flux => flux / uncertainty
+    :flux => brightness / uncertainty
     :magnitude => magnitudes_per_ln / uncertainty
   }
 
-  Row { reading: Reading { time, flux, weight: precision * precision }, has_uncertainty: true }
+  precision * precision
 }
-
-fn flux_of_magnitude(magnitude: Magnitude) -> F64 { (-magnitude / magnitudes_per_ln).exp() }

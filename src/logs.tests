@@ -71,7 +71,11 @@ fn plain_outcome(log: [u8], scale: Scale) -> Outcome {
     }
 
     column_count = columns.size
-    readings.push(row.reading)
+    readings.push(Reading {
+      time: row.time,
+      flux: flux_of(row.brightness, scale),
+      weight: weight_of(row.brightness, row.uncertainty, scale),
+    })
   }
 
   :good(readings.sorted_by(reading => reading.time))
@@ -131,7 +135,7 @@ test "a log that comes in any pieces is read as the plain version reads it" (
     log = any_log(edit rng)
     var parser = Parser.new(scale, log.size)
     for piece in log.chunks(1 + rng.below(log.size + 1)) { parser.add(piece) }
-    outcome: Outcome = :good(readings_of(Log.of(parser.finish()))) catch e {
+    outcome: Outcome = :good(readings_of(Log.of(parser.finish(), scale))) catch e {
       :bad(e.number, e.problem)
     }
 

@@ -31,6 +31,10 @@ data Search {
 Command is cli.Cli
 Search is cli.Cli { log as "LOG" }
 
+fn Search.scale(self) -> logs.Scale {
+  if @magnitudes { :magnitude } else { :flux }
+}
+
 // This reads to the end even after a bad line, as whatever is writing the log expects.
 fn read_log(take input: io.Reader, scale: logs.Scale) -> logs.Table fails io.Error | logs.BadLine {
   proved require input.position() == 0 and input.end == system.no_limit
@@ -68,10 +72,7 @@ fn read_log(take input: io.Reader, scale: logs.Scale) -> logs.Table fails io.Err
 fn run_search(options: Search) -> u8 {
   // The search is given just what was read, and a damaged log ends in an error.
   claim before search.run(log, _) {
-    last read_log returned table
-      and identical(log.times.value, table.times)
-      and identical(log.fluxes.value, table.fluxes)
-      and identical(log.weights.value, table.weights)
+    last read_log returned table and log.is_of(table, options.scale())
   }
 
   claim if read_log failed _ { result != 0 and search.run never called }
@@ -81,8 +82,8 @@ fn run_search(options: Search) -> u8 {
     last search.run returned printed and io.printed() == printed.bytes
   }
 
-  scale: logs.Scale = if options.magnitudes { :magnitude } else { :flux }
-  log = Log.of(read_log(io.reader_or_stdin(options.log?.path()), scale)) catch e {
+  scale = options.scale()
+  table = read_log(io.reader_or_stdin(options.log?.path()), scale) catch e {
     return match e {
       io.Error(reason) => io.report(2, "transits: {reason}")
       logs.BadLine(bad) => io.report(1, "transits: line {bad.number}: {bad.problem.message}")
@@ -99,6 +100,7 @@ fn run_search(options: Search) -> u8 {
     top: options.top,
   }
 
+  log = Log.of(table, scale)
   report = search.run(log, request) catch e { return io.report(1, "transits: {e.message}") }
   io.with_stdout(add => add(report)) catch e { return io.report(2, "transits: {e}") }
   0

@@ -21,5 +21,5 @@ pub fn readings_of(log: Log) -> List<Reading> {
 pub fn parse(text: [u8], scale: Scale) -> Log {
   var parser = Parser.new(scale)
   parser.add(text)
-  Log.of(parser.finish())
+  Log.of(parser.finish(), scale)
 }
