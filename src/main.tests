@@ -274,3 +274,36 @@ test "the last time is named even if its reading is left out" with scenarios {
     expect report.lines()[2] == "Left out 1 wild reading."
   })
 }
+
+const planet_in_magnitudes: [u8] = embed "../test/logs/planet_in_magnitudes.txt"
+
+const narrow_search =
+  "search --keep-drift --min-period 1.8 --max-period 1.84 --periods 12 --max-duration 3 --top 1"
+
+const magnitudes_warning = "These look like magnitudes. If they are, pass --magnitudes."
+
+test "magnitudes without --magnitudes are pointed out, and still read as fluxes" with scenarios {
+  with_tool(() => {
+    expect run_command(narrow_search, input: planet_in_magnitudes).stdout == """
+      288 readings over 23.3 days, 12 periods from 1.8 to 1.84 days
+      {magnitudes_warning}
+
+      rank  period (d)  depth (%)  duration (h)  mid-transit  transits  score
+         1     1.82900      0.031          2.91     118.2113         4    3.5
+
+      Noise alone often gives scores like these. Look for 7 or more.
+
+      """
+  })
+}
+
+test "it takes more than half of the readings to look like magnitudes" with scenarios {
+  command = "search --keep-drift --min-period 3 --max-period 3 --periods 1 --max-duration 3 --top 1"
+  heading = "4 readings over 3.0 days, 1 period from 3 to 3 days\n"
+  with_tool(() => {
+    expect run_command(command, input: "1 20\n2 20\n3 20.5\n4 20.5\n")
+      == CommandResult { stdout: "{heading}\nNo repeating dip was found.\n" }
+    expect run_command(command, input: "1 2\n2 2\n3 2\n4 1.99\n")
+      == CommandResult { stdout: "{heading}{magnitudes_warning}\n\nNo repeating dip was found.\n" }
+  })
+}
