@@ -307,3 +307,30 @@ test "it takes more than half of the readings to look like magnitudes" with scen
       == CommandResult { stdout: "{heading}{magnitudes_warning}\n\nNo repeating dip was found.\n" }
   })
 }
+
+table Brightness | number: Str          | is_like_a_magnitude: Bool {
+  small          | "0.01"               | false
+  just_under     | "1.9999999999999998" | false
+  lowest         | "2"                  | true
+  usual          | "1.1e1"              | true
+  highest        | "20.0"               | true
+  just_over      | "20.000000000000004" | false
+  large          | "50"                 | false
+}
+
+test "any log is warned of just when it's mostly from 2 to 20 and read as fluxes" (
+  first: Brightness,
+  rest: List<Brightness>,
+  has_option: Bool,
+) with scenarios {
+  column = [first] + rest
+  log = List.filled_by(column.size, i => "{F64(i) / 100.0} {column[i].number}\n").join("")
+  like_count = column.count(brightness => brightness.is_like_a_magnitude)
+  with_tool(() => {
+    outcome =
+      run_command("search {two_days}{if has_option { " --magnitudes" } else { "" }}", input: log)
+    expect outcome.exit_code == 0
+    expect outcome.stdout.contains(magnitudes_warning)
+      == (not has_option and like_count > column.size - like_count)
+  })
+}
