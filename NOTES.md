@@ -3,8 +3,6 @@
 ## Open questions
 - Should a line that's in the log twice be refused? It counts twice, since rounded readings can be equal
   by chance. A log with no planet that's pasted in twice scores up to 9.5.
-- Should a log that looks like magnitudes be refused without `--magnitudes`? It's read upside down, and
-  the sample then gives half of its period, with a score of 13. No range of numbers tells the two apart.
 
 ## Rules that must always hold
 1. A score is what I'd get by adding up the readings inside and outside the box directly, allowing

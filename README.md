@@ -42,6 +42,10 @@ LF or CR LF.
 The brightness is a flux in any unit. **For magnitudes, pass `--magnitudes`**, or dips will be read
 as bumps. With no file, the log comes from standard input.
 
+Without `--magnitudes`, the report warns you if more than half of the readings have a brightness from 2
+to 20 inclusive. They're still read as fluxes. No range is certain: magnitudes outside 2 to 20 get no
+warning, and fluxes inside that range get a needless one.
+
 Every sum and score gives a reading the weight **(flux / uncertainty)²**, from its own line of the
 log. For magnitudes that's (1.0857 / uncertainty)², and with no uncertainties every weight is 1.
 

@@ -6,6 +6,7 @@ import ./columns { Log }
 import ./logs
 import ./sample
 import ./search
+import ./slips { Slips }
 import ./trials { Count, Days, Hours, Periods }
 
 // Searches a star's brightness log for the repeating dips of a transiting planet.
@@ -71,7 +72,7 @@ fn read_log(take input: io.Reader, scale: logs.Scale) -> logs.Table fails io.Err
 
 fn run_search(options: Search) -> u8 {
   // The search is given just what was read, and a damaged log ends in an error.
-  claim before search.run(log, _) {
+  claim before search.run(log, _, _) {
     last read_log returned table and log.is_of(table, options.scale())
   }
 
@@ -100,8 +101,9 @@ fn run_search(options: Search) -> u8 {
     top: options.top,
   }
 
+  slips = Slips.of(table, scale)
   log = Log.of(table, scale)
-  report = search.run(log, request) catch e { return io.report(1, "transits: {e.message}") }
+  report = search.run(log, slips, request) catch e { return io.report(1, "transits: {e.message}") }
   io.with_stdout(add => add(report)) catch e { return io.report(2, "transits: {e}") }
   0
 }

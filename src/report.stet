@@ -3,6 +3,7 @@ import unicode
 import ./candidates { Candidate, convincing_score }
 import ./columns { Log }
 import ./events { Event }
+import ./slips { Slips }
 import ./trials { Grid, Periods }
 
 // What was searched. The times are the whole log's, before anything is left out.
@@ -12,6 +13,7 @@ pub data Survey {
   first_time: F64,
   last_time: F64,
   grid: Grid,
+  slips: Slips,
 }
 
 fn Survey.span(self) -> F64 { @last_time - @first_time }
@@ -127,6 +129,10 @@ fn heading(survey: Survey) -> Text {
   needed = grid.count_needed(survey.span())
   if grid.count < needed {
     lines.add("Short dips could be missed between these periods. {period_advice(needed, survey)}\n")
+  }
+
+  if survey.slips.looks_like_magnitudes {
+    lines.add("These look like magnitudes. If they are, pass --magnitudes.\n")
   }
 
   lines

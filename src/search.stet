@@ -9,6 +9,7 @@ import ./report { Findings, Survey }
 import ./rounding
 import ./schedule
 import ./series { Series, Transit }
+import ./slips { Slips }
 import ./trials { Count, Days, Grid, Hours, Periods }
 
 // A planet that only shows with a wider drift window has to account for these shares of the log's
@@ -34,7 +35,7 @@ pub table Refusal | message: LogLine {
   too_short       | "the log doesn't cover --min-period twice"
 }
 
-pub fn run(take log: Log, request: Request) -> Text {
+pub fn run(take log: Log, slips: Slips, request: Request) -> Text {
   // Every reading is searched, counted as wild or within a named dip, and the report is of those.
   claim before report.text(survey, findings) {
     survey.reading_count == (old log).size()
@@ -60,7 +61,7 @@ pub fn run(take log: Log, request: Request) -> Text {
   kept = glitches.without_glitches(log, request.min_duration)
   glitch_count = reading_count - kept.size()
   findings = investigate(kept, grid, request)
-  report.text(Survey { reading_count, glitch_count, first_time, last_time, grid }, findings)
+  report.text(Survey { reading_count, glitch_count, first_time, last_time, grid, slips }, findings)
 }
 
 // The running median follows transits that fill most of its window. Then the readings around them

@@ -80,7 +80,7 @@ test "so does one in a sample of the usual size, searched in the usual way" (see
 
   // This reads the log that `sample` prints, and the top line of the report on it.
   log = parse(plan.heading() + plan.observe().map(sample.line).join(""), :flux)
-  printed = run(log, Request { ..usual, period_count: 10_000 })
+  printed = run(log, Slips {}, Request { ..usual, period_count: 10_000 })
   expect printed.starts_with("20,000 readings") and not printed.contains("Noise alone")
   top = printed.lines().first_where(line => line.starts_with("   1 ")) else panic("none is listed")
   expect_fits(top.words().list()[1].to_float() else panic("it has a period"), plan)
@@ -185,7 +185,7 @@ test "no log that can be read makes the search panic or print NaN" (
     drift_window,
   }
 
-  printed = run(parse(log, :flux), request) catch _ { return }
+  printed = run(parse(log, :flux), Slips {}, request) catch _ { return }
   expect not printed.lower_ascii().contains("nan") and not printed.contains("inf")
 }
 
@@ -205,6 +205,6 @@ test "nor does a longer log, whose transits and one event are of any brightness 
     drift_window: each(none, 0.5, 3.0),
   }
 
-  printed = run(parse(log.join("\n"), :flux), request)
+  printed = run(parse(log.join("\n"), :flux), Slips {}, request)
   expect not printed.lower_ascii().contains("nan") and not printed.contains("inf")
 }

@@ -5,6 +5,7 @@ import ./glitches
 import ./logs { Reading }
 import ./sample { Plan }
 import ./search { Request }
+import ./slips { Slips }
 
 const usual = Request {
   min_period: 0.5,
@@ -27,7 +28,7 @@ fn number(word: Str) -> F64 {
 
 fn report_on(readings: [Reading], request: Request = usual) -> Report {
   var report = Report {}
-  printed = search.run(log_of(readings), request)
+  printed = search.run(log_of(readings), Slips {}, request)
   for line in printed.lines() {
     match line.words().list() {
       ["Left", "out", count, "wild", _] => report.wild_count = number(count)
