@@ -334,3 +334,51 @@ test "any log is warned of just when it's mostly from 2 to 20 and read as fluxes
       == (not has_option and like_count > column.size - like_count)
   })
 }
+
+const no_planet: [u8] = embed "../test/logs/no_planet.txt"
+const every_slip: [u8] = embed "../test/logs/every_slip.txt"
+
+test "a log that's pasted twice is pointed out, and all of it is still searched" with scenarios {
+  with_tool(() => {
+    expect run_command(narrow_search, input: concat([no_planet, no_planet])).stdout == """
+      576 readings over 23.3 days, 12 periods from 1.8 to 1.84 days
+      Found 288 duplicate readings. Lines that were pasted twice inflate scores.
+
+      rank  period (d)  depth (%)  duration (h)  mid-transit  transits  score
+         1     1.82900      0.181          2.74     117.3218         6    5.3
+
+      Noise alone often gives scores like these. Look for 7 or more.
+
+      """
+  })
+}
+
+test "a duplicate has the same three numbers, however they're written" with scenarios {
+  command = "search --keep-drift --min-period 2 --max-period 2 --periods 1 --max-duration 3 --top 1"
+  log = "1 1 0.01\n1 1 0.02\n2 1 0.01\n3 1 0.01\n4 1 0.01\n1.00, 1.0, 1e-2 # again\n"
+  with_tool(() => {
+    expect run_command(command, input: log).stdout == """
+      6 readings over 3.0 days, 1 period from 2 to 2 days
+      Found 1 duplicate reading. Lines that were pasted twice inflate scores.
+
+      No repeating dip was found.
+
+      """
+  })
+}
+
+test "slips come in order, before what's left out" with scenarios {
+  with_tool(() => {
+    expect run_command(best_short_dip, input: every_slip).stdout == """
+      299 readings over 2461000.5 days, 1,000 periods from 1 to 11 days
+      Short dips could be missed between these periods. Check the log's first and last times, 100.0463 and 2461100.5000.
+      {magnitudes_warning}
+      Found 2 duplicate readings. Lines that were pasted twice inflate scores.
+      Left out a dip that doesn't repeat, from 117.6600 to 117.7160.
+
+      rank  period (d)  depth (%)  duration (h)  mid-transit  transits  score
+         1     1.81788      1.030          2.56     111.1205         6   11.0
+
+      """
+  })
+}
