@@ -382,3 +382,50 @@ test "slips come in order, before what's left out" with scenarios {
       """
   })
 }
+
+// Each item is one number, with some ways to write it. The first two magnitudes have the same flux,
+// and the two uncertainties give a magnitude the same weight.
+const time_spellings: List<List<Text>> = [
+  ["0", "-0", "0.000", "-0e5"],
+  ["0.1", "1e-1", "0.10000000000000000000"],
+  ["2461000.52264", "2.46100052264e6", "+02461000.522640"],
+]
+
+const magnitude_spellings: List<List<Text>> = [
+  ["0", "-0.0"],
+  ["1e-20"],
+  ["11.3", "113e-1", "11.30"],
+]
+
+const uncertainty_spellings: List<List<Text>> = [["0.027", "27e-3"], ["0.027000000000000003"]]
+
+// Picks a number, and returns which it is and one way to write it.
+fn spell_one(spellings: [List<Text>], edit rng: random.Rng) -> (Int, Text) {
+  at = rng.below(spellings.size)
+  (at, spellings[at][rng.below(spellings[at].size)])
+}
+
+test "in any log, each reading that's equal to an earlier one is a duplicate" (
+  seed: Int,
+  has_uncertainties: Bool,
+) with scenarios {
+  var rng = random.new(seed), log = "", different = Set<List<Int>>()
+  size = rng.between(1, 30)
+  for _ in 0..size {
+    var row: List<(Int, Text)> = [spell_one(time_spellings, edit rng)]
+    row.push(spell_one(magnitude_spellings, edit rng))
+    if has_uncertainties { row.push(spell_one(uncertainty_spellings, edit rng)) }
+    log.add(row.map(column => column.1).join(if rng.chance(0.5) { " " } else { ", " }) + "\n")
+    different.add(row.map(column => column.0))
+  }
+
+  with_tool(() => {
+    outcome = run_command("search --magnitudes {two_days}", input: log)
+    expect outcome.exit_code == 0
+    if different.size == size {
+      expect not outcome.stdout.contains("duplicate")
+    } else {
+      expect outcome.stdout.contains("\nFound {size - different.size} duplicate reading")
+    }
+  })
+}
