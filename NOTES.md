@@ -1,8 +1,7 @@
 # Notes
 
 ## Open questions
-- Should a line that's in the log twice be refused? It counts twice, since rounded readings can be equal
-  by chance. A log with no planet that's pasted in twice scores up to 9.5.
+None.
 
 ## Rules that must always hold
 1. A score is what I'd get by adding up the readings inside and outside the box directly, allowing
@@ -18,10 +17,14 @@
 7. A planet's own transits aren't thrown away as clouds.
 8. The report tells me of whatever is left out.
 9. The report never suggests a number of periods that would be refused.
+10. The count of duplicates is exact, whatever the order of the lines, and stays quick even if a million
+    readings share one time.
 
 ## Other rules
 - Times are from -1e8 to 1e8, fluxes and uncertainties from 1e-30 to 1e30, and magnitudes from -50
   to 50, so a placeholder such as 99.999 is refused. Readings may share a time.
+- A number is read to about 16 significant digits, so readings that differ only after those are
+  duplicates. -0 is equal to 0.
 - Periods, durations and the drift's window are from 0.001 to 1e8.
 - Without `--max-period`, a log that doesn't cover `--min-period` twice is refused.
 - A fold has a power of two bins, from 64 to 65,536: the fewest that put four in `--min-duration`.

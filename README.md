@@ -46,6 +46,15 @@ Without `--magnitudes`, the report warns you if more than half of the readings h
 to 20 inclusive. They're still read as fluxes. No range is certain: magnitudes outside 2 to 20 get no
 warning, and fluxes inside that range get a needless one.
 
+The report also counts duplicates, since lines that were pasted twice inflate scores. Readings are
+duplicates if their time, brightness and any uncertainty are equal as numbers, however they're written
+and wherever they are in the log. One that's there three times counts as two. They're counted before
+anything is left out, and are all still searched, because rounded readings can be equal by chance. Those
+get a needless warning.
+
+Warnings follow the report's first line, whether or not there's a candidate, in this order: periods,
+magnitudes, duplicates, and what was left out.
+
 Every sum and score gives a reading the weight **(flux / uncertainty)²**, from its own line of the
 log. For magnitudes that's (1.0857 / uncertainty)², and with no uncertainties every weight is 1.
 
@@ -128,6 +137,8 @@ Proved, for runs that don't stop at one of the checks below:
   and that lie within a named dip add up to the size of the log. What's printed has that count, and a
   line for each of those dips. Which readings are left out, and the wording of the lines, are only
   tested.
+- **The count of duplicates is exact.** The report is given the number of readings, in the whole log,
+  whose numbers all equal an earlier one's. Printing that count, and its speed, are only tested.
 - **The candidates that are picked** are in order of score, no more than were asked for, within the
   range of periods, and have a count of two transits or more. That the right ones are picked, counted
   and printed is only tested.
@@ -161,6 +172,8 @@ Tested:
 - A strong transit that's seen four times or more comes first, in drawn samples of the usual size.
   Planted transits are found with their depth, duration and timing, in spite of drift, clouds and
   flares, and so are strong ones that last for most of a night.
+- The warning of magnitudes comes just when its rule says, and a number of periods that the report
+  suggests is accepted. Duplicates are counted in good time when a million readings share one time.
 - Gaps between seasons, coarse rounding and noisy nights that have uncertainties make no planet.
   Those nights are up to 30 times as noisy as the rest, on a star that drifts or doesn't.
 - One cloud or flare, drawn with any shape, strength and length, is reported, and neither passes for a

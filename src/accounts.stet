@@ -160,8 +160,14 @@ pub proof fn the_first_bad_line_is_named(lines: [[u8]], scale: Scale) {
   }
 }
 
-proof fn times_are_numbers(lines: [[u8]], scale: Scale) {
-  claim every row in account_of(lines, scale).rows { not row.0.is_nan() }
+spec fn are_numbers(rows: [(F64, F64, F64)]) -> Bool {
+  every row in rows {
+    not row.0.is_nan() and not row.1.is_nan() and not row.2.is_nan()
+  }
+}
 
-  if lines.size > 0 { times_are_numbers(lines[..lines.size - 1], scale) }
+proof fn rows_are_numbers(lines: [[u8]], scale: Scale) {
+  claim are_numbers(account_of(lines, scale).rows)
+
+  if lines.size > 0 { rows_are_numbers(lines[..lines.size - 1], scale) }
 }

@@ -36,6 +36,7 @@ pub table Problem | message: LogLine {
 pub type BadLine { pub number: Int, pub problem: Problem }
 
 data Row { time: Time, brightness: F64, uncertainty: F64, has_uncertainty: Bool }
+  where not brightness.is_nan(), not uncertainty.is_nan()
 
 // The log's own numbers, a column at a time.
 pub type Table {
@@ -49,6 +50,9 @@ pub type Table {
 pub spec fn Table.rows(self) -> [(F64, F64, F64)] {
   range_list(0, @times.size).map(i => (@times[i], @brightnesses[i], @uncertainties[i]))
 }
+
+// The readings are in order of time, and none has a NaN.
+pub spec fn Table.is_tidy(self) -> Bool { @times.is_sorted() and are_numbers(@rows()) }
 
 // Reads a log as it arrives, so that its text is never all in memory.
 pub type Parser {
@@ -93,10 +97,10 @@ pub fn Parser.add(edit self, piece: [u8]) {
 // Returns the log's readings in order of time.
 pub fn Parser.finish(take self) -> Table {
   // However the log was cut into pieces, the outcome is that of its whole text.
-  claim if succeeds { is_table_of(result, @text, @scale) }
+  claim if succeeds { is_table_of(result, @text, @scale) and result.is_tidy() }
   claim if fails bad { is_refusal_of(bad, @text, @scale) }
 
-  proof times_are_numbers(@text.parts('\n'), @scale)
+  proof rows_are_numbers(@text.parts('\n'), @scale)
   var lines = take @finished
   lines.add(@unfinished, @scale)
   if lines.bad_line is some(bad) { fail bad }

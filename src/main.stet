@@ -6,7 +6,7 @@ import ./columns { Log }
 import ./logs
 import ./sample
 import ./search
-import ./slips { Slips }
+import ./slips { Slips, duplicates_in }
 import ./trials { Count, Days, Hours, Periods }
 
 // Searches a star's brightness log for the repeating dips of a transiting planet.
@@ -52,6 +52,8 @@ fn read_log(take input: io.Reader, scale: logs.Scale) -> logs.Table fails io.Err
     }
   }
 
+  claim if succeeds { result.is_tidy() }
+
   var parser = logs.Parser.new(scale, input.size())
   while input.fill(1) > 0 {
     invariant input.name == old input.name
@@ -72,8 +74,10 @@ fn read_log(take input: io.Reader, scale: logs.Scale) -> logs.Table fails io.Err
 
 fn run_search(options: Search) -> u8 {
   // The search is given just what was read, and a damaged log ends in an error.
-  claim before search.run(log, _, _) {
-    last read_log returned table and log.is_of(table, options.scale())
+  claim before search.run(log, found, _) {
+    last read_log returned table
+      and log.is_of(table, options.scale())
+      and found.duplicate_count == duplicates_in(table.rows())
   }
 
   claim if read_log failed _ { result != 0 and search.run never called }

@@ -135,6 +135,11 @@ fn heading(survey: Survey) -> Text {
     lines.add("These look like magnitudes. If they are, pass --magnitudes.\n")
   }
 
+  if survey.slips.duplicate_count > 0 {
+    found = survey.slips.duplicate_count.with_noun("duplicate reading", "duplicate readings")
+    lines.add("Found {found}. Lines that were pasted twice inflate scores.\n")
+  }
+
   lines
 }
 

@@ -44,6 +44,7 @@ pub fn run(take log: Log, slips: Slips, request: Request) -> Text {
       and findings.accounts_for(kept)
   }
 
+  claim before report.text(survey, _) { survey.slips == slips }
   claim if succeeds { last report.text returned printed and result == printed }
 
   reading_count = log.size()

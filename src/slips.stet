@@ -1,13 +1,97 @@
 // Looks for easy slips in a log. The report points them out, and the search goes on as usual.
 import ./logs { Scale, Table }
 
-pub data Slips { looks_like_magnitudes: Bool = false }
+pub data Slips { looks_like_magnitudes: Bool = false, duplicate_count: Size = 0 }
 
 pub fn Slips.of(table: Table, scale: Scale) -> Slips {
-  Slips { looks_like_magnitudes: scale is :flux and look_like_magnitudes(table.brightnesses) }
+  proved require table.is_tidy()
+
+  claim result.duplicate_count == duplicates_in(table.rows())
+
+  Slips {
+    looks_like_magnitudes: scale is :flux and look_like_magnitudes(table.brightnesses),
+    duplicate_count: count_duplicates(table),
+  }
 }
 
 // No range is certain, but most stars that an amateur can measure are within this one.
 fn look_like_magnitudes(brightnesses: [F64]) -> Bool {
   2 * brightnesses.count(brightness => 2.0 <= brightness <= 20.0) > brightnesses.size
+}
+
+// Counts the rows that are equal to an earlier one.
+pub spec fn duplicates_in(rows: [(F64, F64, F64)]) -> Int {
+  last = rows.last() else return 0
+  earlier = rows[..rows.size - 1]
+  duplicates_in(earlier) + Int(any row in earlier { row == last })
+}
+
+// The table is in order of time, so a reading can only equal those just before it that share its
+// time. `seen` has those, which may be the whole log.
+fn count_duplicates(table: Table) -> Size {
+  proved require table.is_tidy()
+
+  claim result == duplicates_in(table.rows())
+
+  times = table.times
+  var count: Size = 0, seen = Set<(u64, u64)>()
+  spec var from = 0
+  for i in 0..times.size {
+    invariant count == duplicates_in(table.rows()[..i])
+    invariant 0 <= from <= max(i - 1, 0)
+    invariant every j in 0..i { (times[j] == times[i - 1]) == (from <= j) }
+    invariant every j in from..i - 1 { seen.has(key_of(table, j)) }
+    invariant every key in seen {
+      any j in from..i - 1 { key == key_of(table, j) }
+    }
+
+    proof one_more(table, i)
+    if i == 0 or times[i] != times[i - 1] {
+      if not seen.is_empty() { seen = Set() }
+      spec from = i
+      continue
+    }
+
+    seen.add(key_of(table, i - 1))
+    if seen.has(key_of(table, i)) { count += 1 }
+  }
+
+  count
+}
+
+// Adding 0 turns -0 into 0, so that equal numbers have equal bits.
+fn key_of(table: Table, i: Int) -> (u64, u64) {
+  ((table.brightnesses[i] + 0.0).bits(), (table.uncertainties[i] + 0.0).bits())
+}
+
+proof fn one_more(table: Table, i: Int) {
+  require table.is_tidy(), 0 <= i < table.times.size
+
+  spec is_duplicate = any j in 0..i {
+    table.times[j] == table.times[i] and key_of(table, j) == key_of(table, i)
+  }
+
+  claim duplicates_in(table.rows()[..i + 1]) == duplicates_in(table.rows()[..i]) + Int(is_duplicate)
+
+  rows = table.rows()
+  prove identical(rows[..i + 1][..i], rows[..i])
+  prove every j in 0..i {
+    (rows[j] == rows[i])
+      == (table.times[j] == table.times[i] and key_of(table, j) == key_of(table, i))
+  } by {
+    prove not rows[j].1.is_nan()
+      and not rows[j].2.is_nan()
+      and not rows[i].1.is_nan()
+      and not rows[i].2.is_nan()
+    keys_match(rows[j].1, rows[i].1)
+    keys_match(rows[j].2, rows[i].2)
+  }
+
+  prove (any row in rows[..i] { row == rows[i] }) == is_duplicate
+}
+
+proof fn keys_match(a: F64, b: F64) {
+  require not a.is_nan(), not b.is_nan()
+
+  claim ((a + 0.0).bits() == (b + 0.0).bits()) == (a == b)
 }
