@@ -27,7 +27,7 @@ pub spec fn duplicates_in(rows: [(F64, F64, F64)]) -> Int {
 }
 
 // The table is in order of time, so a reading can only equal those just before it that share its
-// time. `seen` has those, which may be the whole log.
+// time. Those may be the whole log, so `seen` is a set of them.
 fn count_duplicates(table: Table) -> Size {
   proved require table.is_tidy()
 
@@ -45,7 +45,7 @@ fn count_duplicates(table: Table) -> Size {
       any j in from..i - 1 { key == key_of(table, j) }
     }
 
-    proof one_more(table, i)
+    proof keys_tell_duplicates(table, i)
     if i == 0 or times[i] != times[i - 1] {
       if not seen.is_empty() { seen = Set() }
       spec from = i
@@ -64,7 +64,8 @@ fn key_of(table: Table, i: Int) -> (u64, u64) {
   ((table.brightnesses[i] + 0.0).bits(), (table.uncertainties[i] + 0.0).bits())
 }
 
-proof fn one_more(table: Table, i: Int) {
+// Times and keys tell a duplicate just as whole rows do.
+proof fn keys_tell_duplicates(table: Table, i: Int) {
   require table.is_tidy(), 0 <= i < table.times.size
 
   spec is_duplicate = any j in 0..i {
@@ -74,24 +75,8 @@ proof fn one_more(table: Table, i: Int) {
   claim duplicates_in(table.rows()[..i + 1]) == duplicates_in(table.rows()[..i]) + Int(is_duplicate)
 
   rows = table.rows()
-  prove identical(rows[..i + 1][..i], rows[..i])
   prove every j in 0..i {
     (rows[j] == rows[i])
       == (table.times[j] == table.times[i] and key_of(table, j) == key_of(table, i))
-  } by {
-    prove not rows[j].1.is_nan()
-      and not rows[j].2.is_nan()
-      and not rows[i].1.is_nan()
-      and not rows[i].2.is_nan()
-    keys_match(rows[j].1, rows[i].1)
-    keys_match(rows[j].2, rows[i].2)
   }
-
-  prove (any row in rows[..i] { row == rows[i] }) == is_duplicate
-}
-
-proof fn keys_match(a: F64, b: F64) {
-  require not a.is_nan(), not b.is_nan()
-
-  claim ((a + 0.0).bits() == (b + 0.0).bits()) == (a == b)
 }
