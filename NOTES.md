@@ -5,7 +5,8 @@ None.
 
 ## Rules that must always hold
 1. A score is what I'd get by adding up the readings inside and outside the box directly, allowing
-   for rounding. Each reading has the weight (flux / uncertainty)².
+   for rounding. Each reading has the weight (flux / uncertainty)². With `--nightly` or `--airmass`,
+   it's the corrected readings that are added up, and each weight is divided by its night's variance.
 2. A dip that wraps around the end of the fold counts like any other.
 3. If the sample data has a strong, repeated transit, the top candidate is near its period, or a
    simple multiple or fraction of it. A ratio such as 4/3 counts where the log can't rule it out.
@@ -19,6 +20,12 @@ None.
 9. The report never suggests a number of periods that would be refused.
 10. The count of duplicates is exact, whatever the order of the lines, and stays quick even if a million
     readings share one time.
+11. With `--nightly`, adding any constant to one night's magnitudes changes no candidate, allowing for
+    rounding. With `--airmass`, nor does adding any multiple of its airmass.
+12. With those options, a transit that the top candidate's box covers keeps its whole depth, and doesn't
+    make its night count as noisy. A night that's almost all transit doesn't give it a wild depth.
+13. What's left out plays no part in the nights' final fits and variances.
+14. Rules 1 to 10 hold with those options too, within the limits that README.md gives for them.
 
 ## Other rules
 - Times are from -1e8 to 1e8, fluxes and uncertainties from 1e-30 to 1e30, and magnitudes from -50
@@ -64,3 +71,6 @@ None.
   still left out. It's reported if it's seen three times and, once the drift is measured without it,
   scores more than the first. It also has to have the first one's dips at a like depth and leave out no
   more, or just one cloud, or else account for 80% of the scatter and leave out less.
+- Nights are those of the whole log. Leaving readings out never splits one, or makes it short.
+- With an even number of nights, the median variance is halfway between the middle two.
+- A log with only short nights is refused for that, even if it doesn't cover `--min-period` twice.
