@@ -6,9 +6,6 @@ import ./nights { Mark, Night, max_length }
 import ./rounding { Step }
 import ./votes { Votes }
 
-// A longer gap than this, in days, ends a night.
-const max_gap = 4.0 / 24.0
-
 // Running totals are kept for one reading in this many, and worked out again for the rest.
 const checkpoint_spacing = 16
 
@@ -77,16 +74,7 @@ pub simd fn Curve.of(take log: Log, step: Step) -> Curve {
 }
 
 fn nights_of(times: [F64]) -> List<Stretch> {
-  var found = List<Stretch>(), dusk = 0
-  for i in 1..times.size {
-    if times[i] - times[i - 1] > max_gap {
-      found.push(Stretch { from: dusk, to: i })
-      dusk = i
-    }
-  }
-
-  found.push(Stretch { from: dusk, to: times.size })
-  found
+  nights.spans_of(times).map(night => Stretch { from: night.from, to: night.to })
 }
 
 pub fn Curve.whole(self, kind: Kind) -> Stretch { Stretch { from: 0, to: @times.size, kind } }

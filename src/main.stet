@@ -17,6 +17,7 @@ type Command =
 data Search {
   log: cli.FileOrDash?,       // lines of TIME BRIGHTNESS [UNCERTAINTY] (default: standard input)
   magnitudes: Bool,           // the brightness is a magnitude, and not a flux
+  nightly: Bool,              // correct each night for its level, and count noisy nights for less
   min_period: Days = 0.5,     // the shortest period to try, in days
   max_period: Days?,          // the longest (default: half of the time that the log covers)
   periods: Periods = 10_000,  // how many periods to try
@@ -103,6 +104,7 @@ fn run_search(options: Search) -> u8 {
     max_duration: options.max_duration,
     drift_window: if options.keep_drift { none } else { options.drift_window },
     top: options.top,
+    is_nightly: options.nightly,
   }
 
   slips = Slips.of(table, scale)

@@ -429,3 +429,64 @@ test "in any log, each reading that's equal to an earlier one is a duplicate" (
     }
   })
 }
+
+const uneven_nights: [u8] = embed "../test/logs/uneven_nights.txt"
+
+const short_periods =
+  "--keep-drift --min-period 1 --max-period 5 --periods 250 --max-duration 3 --top 1"
+
+const table_heading = "rank  period (d)  depth (%)  duration (h)  mid-transit  transits  score"
+
+test "nights with their own levels and noise make no planet with --nightly" with scenarios {
+  with_tool(() => {
+    expect run_command("search --nightly {short_periods}", input: uneven_nights).stdout == """
+      241 readings over 12.3 days, 250 periods from 1 to 5 days
+      Corrected 11 nights for level.
+
+      {table_heading}
+         1     1.67714      0.481          0.94     105.7761         3    3.6
+
+      Noise alone often gives scores like these. Look for 7 or more.
+
+      """
+  })
+}
+
+// Returns `count` lines, a hundredth of a day apart from `dusk` on.
+fn night_from(dusk: F64, count: Int) -> Text {
+  fluxes = ["0.999", "1.002", "0.998", "1.001", "0.997", "1.000", "1.003"]
+  List.filled_by(count, i => "{(dusk + 0.01 * F64(i)).to_fixed(4)} {fluxes[i % 7]}\n").join("")
+}
+
+test "a log that has only short nights is refused" with scenarios {
+  log = each(night_from(100.6, 9) + night_from(101.6, 9) + night_from(103.6, 9), "1 1\n")
+  with_tool(() => {
+    expect run_command("search --nightly", input: log)
+      == refusal(1, "every night has fewer than 10 readings")
+    expect run_command("search --nightly") == refusal(1, "the log has no readings")
+  })
+}
+
+test "a short night is counted, and is still in the report's first line" with scenarios {
+  with_tool(() => {
+    expect run_command("search --nightly {two_days}", input: "1 1\n" + night_from(5.0, 10)).stdout
+      == """
+        11 readings over 4.1 days, 1 period from 2 to 2 days
+        Corrected 1 night for level.
+        Left out 1 short night, with 1 reading.
+
+        No repeating dip was found.
+
+        """
+  })
+}
+
+test "it takes a gap of over 4 hours to end a night" with scenarios {
+  command = "search --nightly {two_days}"
+  with_tool(() => {
+    expect run_command(command, input: night_from(0.0, 10) + night_from(0.2566, 9)).stdout
+      .contains("\nCorrected 1 night for level.\n\n")
+    expect run_command(command, input: night_from(0.0, 10) + night_from(0.2567, 9)).stdout
+      .contains("\nCorrected 1 night for level.\nLeft out 1 short night, with 9 readings.\n\n")
+  })
+}

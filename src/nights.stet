@@ -1,11 +1,29 @@
-// Finds the strongest stretch in one night. A stretch's strength is its weighted dimming over the
-// root of its weight.
+// Finds a log's nights, and the strongest stretch in one. A stretch's strength is its weighted
+// dimming over the root of its weight.
 import cpu/simd512
+import ./columns { Span }
 
 const lanes = 8
 
 // In a log without gaps, whatever lasts more days than this is taken for drift.
 pub const max_length = 1.0
+
+// A longer gap than this, in days, ends a night.
+const max_gap = 4.0 / 24.0
+
+// Returns each night's readings. `times` has at least one.
+pub fn spans_of(times: [F64]) -> List<Span> {
+  var found = List<Span>(), dusk = 0
+  for i in 1..times.size {
+    if times[i] - times[i - 1] > max_gap {
+      found.push(Span { from: dusk, to: i })
+      dusk = i
+    }
+  }
+
+  found.push(Span { from: dusk, to: times.size })
+  found
+}
 
 pub inline fn strength(weight: F64, dimming: F64) -> F64 { dimming / weight.sqrt() }
 

@@ -9,12 +9,16 @@ import ./trials { Grid, Periods }
 // What was searched. The times are the whole log's, before anything is left out.
 pub data Survey {
   reading_count: Size,
+  short_reading_count: Size,
   glitch_count: Size,
   first_time: F64,
   last_time: F64,
   grid: Grid,
   slips: Slips,
+  nights: Nights?,  // none unless they were corrected
 }
+
+pub data Nights { corrected_count: Size, short_count: Size }
 
 fn Survey.span(self) -> F64 { @last_time - @first_time }
 
@@ -75,14 +79,17 @@ pub fn Findings.planet_share(self, log: Log) -> F64 {
 pub fn Findings.planet(self) -> Candidate? { @candidates.first_where(top => top.is_convincing()) }
 
 pub fn text(survey: Survey, findings: Findings) -> Text {
-  // Whatever was found, the heading is followed by the count of wild readings and every lone dip.
+  // Whatever was found, the heading is followed by the counts of what was left out, and every
+  // lone dip.
   claim result.bytes
     == heading(survey).bytes
+      + short_line(survey).bytes
       + wild_line(survey.glitch_count + findings.flare_count).bytes
       + findings.lone_dips.flat_map(dip => dip_line(dip).bytes)
       + results(findings.candidates).bytes
 
-  var report = heading(survey) + wild_line(survey.glitch_count + findings.flare_count)
+  var report =
+    heading(survey) + short_line(survey) + wild_line(survey.glitch_count + findings.flare_count)
   spec start = report.bytes
   for at, dip in findings.lone_dips {
     invariant report.bytes
@@ -92,6 +99,15 @@ pub fn text(survey: Survey, findings: Findings) -> Text {
   }
 
   report + results(findings.candidates)
+}
+
+fn short_line(survey: Survey) -> Text {
+  claim result.is_empty() == (survey.short_reading_count == 0)
+
+  if survey.short_reading_count == 0 { return "" }
+  nights = survey.nights else panic("only a nightly search leaves out short nights")
+  "Left out {nights.short_count.with_noun("short night", "short nights")}, "
+    + "with {survey.short_reading_count.with_noun("reading", "readings")}.\n"
 }
 
 fn wild_line(count: Int) -> Text {
@@ -138,6 +154,10 @@ fn heading(survey: Survey) -> Text {
   if survey.slips.duplicate_count > 0 {
     found = survey.slips.duplicate_count.with_noun("duplicate reading", "duplicate readings")
     lines.add("Found {found}. Lines that were pasted twice inflate scores.\n")
+  }
+
+  if survey.nights is some(nights) {
+    lines.add("Corrected {nights.corrected_count.with_noun("night", "nights")} for level.\n")
   }
 
   lines

@@ -1,11 +1,13 @@
 // A whole search, from the readings to the report.
+import ./calendar { Calendar }
 import ./columns { Log, Span }
 import ./candidates { Candidate }
 import ./drift
 import ./events { Event }
 import ./glitches
 import ./leaders { Wanted }
-import ./report { Findings, Survey }
+import ./nightly
+import ./report { Findings, Nights, Survey }
 import ./rounding
 import ./schedule
 import ./series { Series, Transit }
@@ -28,19 +30,22 @@ pub data Request {
   max_duration: Hours,
   drift_window: Days?,  // none leaves the drift in
   top: Count,
+  is_nightly: Bool = false,
 }
 
 pub table Refusal | message: LogLine {
   no_readings     | "the log has no readings"
+  short_nights    | "every night has fewer than 10 readings"
   too_short       | "the log doesn't cover --min-period twice"
 }
 
 pub fn run(take log: Log, slips: Slips, request: Request) -> Text {
-  // Every reading is searched, counted as wild or within a named dip, and the report is of those.
+  // Every reading is searched, counted as wild or in a short night, or within a named dip, and the
+  // report is of those.
   claim before report.text(survey, findings) {
     survey.reading_count == (old log).size()
       and last investigate(kept, _, _) returned _
-      and survey.reading_count == survey.glitch_count + kept.size()
+      and survey.reading_count == survey.short_reading_count + survey.glitch_count + kept.size()
       and findings.accounts_for(kept)
   }
 
@@ -49,6 +54,8 @@ pub fn run(take log: Log, slips: Slips, request: Request) -> Text {
 
   reading_count = log.size()
   if reading_count == 0 { fail Refusal.no_readings }
+  calendar = if request.is_nightly { some(Calendar.of(log)) } else { none }
+  if calendar?.night_count() == 0 { fail Refusal.short_nights }
   (first_time, last_time) = (log.times[0], log.times[reading_count - 1])
   grid = Grid {
     min_period: request.min_period,
@@ -59,10 +66,26 @@ pub fn run(take log: Log, slips: Slips, request: Request) -> Text {
     max_duration: request.max_duration,
   }
 
+  if calendar is some(nights) { log = nightly.corrected(nights.without_short(log), nights) }
+  short_reading_count = reading_count - log.size()
   kept = glitches.without_glitches(log, request.min_duration)
-  glitch_count = reading_count - kept.size()
+  glitch_count = reading_count - short_reading_count - kept.size()
   findings = investigate(kept, grid, request)
-  report.text(Survey { reading_count, glitch_count, first_time, last_time, grid, slips }, findings)
+  survey = Survey {
+    reading_count,
+    short_reading_count,
+    glitch_count,
+    first_time,
+    last_time,
+    grid,
+    slips,
+    nights: calendar.map(nights => Nights {
+      corrected_count: nights.night_count(),
+      short_count: nights.short_count(),
+    }),
+  }
+
+  report.text(survey, findings)
 }
 
 // The running median follows transits that fill most of its window. Then the readings around them
