@@ -39,6 +39,13 @@ pub inline fn Candidate.is_in_transit(self, time: F64) -> Bool {
   remainder(time - @mid_transit + @hours / 48.0, @period) < @hours / 24.0
 }
 
+// Says whether the box had a reading at this time. On the very edge of the box, that's surer than
+// `is_in_transit`.
+pub fn Candidate.covers(self, time: F64) -> Bool {
+  next = @transits.partition_point(transit => transit.end < time and not transit.spans(time))
+  @transits.get(next) is some(transit) and transit.spans(time)
+}
+
 // This allows half of the duration on each side, since a trial period is never quite the true one.
 pub inline fn Candidate.is_near_transit(self, time: F64) -> Bool {
   remainder(time - @mid_transit + @hours / 24.0, @period) < @hours / 12.0

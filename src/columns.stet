@@ -37,6 +37,8 @@ pub fn Log.of(take table: Table, scale: Scale) -> Log {
 
 pub inline fn Log.size(self) -> Size { @times.size }
 
+pub fn Log.whole(self) -> List<Span> { spans_outside(@size(), []) }
+
 pub fn Log.with_fluxes(self, take fluxes: List<F64>) -> Log {
   require fluxes.size == @size()
 

@@ -1,9 +1,14 @@
 // Fits one night's readings by least squares.
 import math
 import ./columns { Log, Span }
+import ./ranks
 
 // Rounding alone can put a reading this far from a fit that it's really on.
 const max_rounding = 1e-12
+
+// No jump's square counts as more than this many times the upper quartile, which is about 2.5
+// standard deviations.
+const max_jump_ratio = 5.0
 
 // A level is the natural logarithm of a flux. That's a magnitude in another unit, and so has the
 // same fits.
@@ -18,12 +23,25 @@ pub fn Points.of(log: Log, night: Span) -> Points {
 
 pub inline fn Points.size(self) -> Size { @levels.size }
 
-pub type Fit { level: F64 }
+// Returns the points whose positions pass a test.
+pub fn Points.only(self, is_kept: fn(Int) -> Bool) -> Points {
+  kept = List.filled_by(@size(), i => i).filter(i => is_kept(i))
+  Points { levels: kept.map(i => @levels[i]), weights: kept.map(i => @weights[i]) }
+}
+
+// `weight` is that of all the points that were fitted.
+pub type Fit { level: F64, weight: F64 }
 
 pub fn Points.fit(self) -> Fit {
-  total = math.sum_of_pairs(@weights, @levels, (weight, level) => weight * level)
-  Fit { level: total / math.sum(@weights) }
+  require @size() > 0
+
+  weight = math.sum(@weights)
+  Fit { level: @weighted_sum(@levels, level => level) / weight, weight }
 }
+
+// Returns the variance of this fit's error under the points of `other`, as a multiple of the
+// variance of their own mean.
+pub fn Fit.doubt_under(self, other: Fit) -> F64 { other.weight / @weight }
 
 // Returns how much brighter each reading is than the fit.
 pub fn Points.distances(self, fit: Fit) -> List<F64> {
@@ -34,6 +52,22 @@ pub fn Points.distances(self, fit: Fit) -> List<F64> {
 }
 
 pub fn Points.variance(self, fit: Fit) -> F64 {
-  math.sum_of_pairs(@weights, @distances(fit), (weight, distance) => weight * distance * distance)
-    / F64(@size())
+  @weighted_sum(@distances(fit), distance => distance * distance) / F64(@size())
+}
+
+// Returns about what the variance would be without any dip, flare or spike, going by how far each
+// reading is from the next. It's 0 for one point.
+pub fn Points.jitter(self) -> F64 {
+  if @size() < 2 { return 0.0 }
+  distances = @distances(@fit())
+  jumps = List.filled_by(@size() - 1, i => {
+    (distances[i + 1] - distances[i]).powi(2) / (1.0 / @weights[i] + 1.0 / @weights[i + 1])
+  })
+
+  most = max_jump_ratio * ranks.quantile(jumps, 0.75)
+  math.sum_of(jumps, jump => min(jump, most)) / F64(jumps.size)
+}
+
+inline fn Points.weighted_sum(self, xs: [F64], term: fn(F64) -> F64) -> F64 {
+  math.sum_of_pairs(@weights, xs, (weight, x) => weight * term(x))
 }

@@ -28,16 +28,20 @@ const min_flare_steps = 3
 
 // Only neighbors within half of `min_duration` count, so a reading that's alone in a transit
 // because the log is sparse is kept.
-pub fn without_glitches(take log: Log, min_duration: Hours) -> Log {
+pub fn smooth_spans(log: Log, min_duration: Hours) -> List<Span> {
   var steps = steps_of(log, min_duration / 2.0 / 24.0)
   unit = rounding.step_of(log.fluxes.value).ln()
   usual = usual_jump(log, steps, unit)
-  if usual == 0.0 { return log }
+  if usual == 0.0 { return log.whole() }
   for i in 1..log.size() {
     steps[i] /= max(min_jump * usual * step_error(log, i), min_jump_steps * unit)
   }
 
-  log.only(columns.spans_where(log.size(), i => not is_glitch(steps[i], steps[i + 1])))
+  columns.spans_where(log.size(), i => not is_glitch(steps[i], steps[i + 1]))
+}
+
+pub fn without_glitches(take log: Log, min_duration: Hours) -> Log {
+  log.only(smooth_spans(log, min_duration))
 }
 
 // Returns how far apart neighbors usually are for their uncertainties, or 0 if there's no noise to

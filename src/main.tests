@@ -490,3 +490,21 @@ test "it takes a gap of over 4 hours to end a night" with scenarios {
       .contains("\nCorrected 1 night for level.\nLeft out 1 short night, with 9 readings.\n\n")
   })
 }
+
+const planet_in_uneven_nights: [u8] = embed "../test/logs/planet_in_uneven_nights.txt"
+
+const uneven_planet = "   1     1.48332      1.825          1.67     107.7178         4   19.4"
+
+test "a planet in such nights is found with its whole depth" with scenarios {
+  with_tool(() => {
+    expect run_command("search --nightly {short_periods}", input: planet_in_uneven_nights).stdout
+      == """
+        440 readings over 12.2 days, 250 periods from 1 to 5 days
+        Corrected 11 nights for level.
+
+        {table_heading}
+        {uneven_planet}
+
+        """
+  })
+}

@@ -1,12 +1,20 @@
 // Corrects each night by itself, and makes noisy nights count for less.
+import math
 import parallel
 import ./calendar { Calendar }
-import ./columns { Log }
+import ./columns { Log, Span }
 import ./fits { Points }
 import ./ranks
 
 // No night counts as quieter than this share of the median night's variance.
 const min_variance_share = 0.25
+
+// A night's variance is measured outside its transits if that leaves this many readings, or half.
+const min_outside = 10
+
+// So is its fit, unless its error under the transits would then have over this many times the
+// variance that they have themselves.
+const max_doubt = 3.0
 
 // A log's own numbers are within these ranges, which keep the search's sums finite. Only absurd
 // readings are corrected to beyond them.
@@ -16,19 +24,77 @@ const min_weight = 1e-150
 // One night's distances from its fit, their weights, and its variance.
 data Residuals { distances: List<F64>, weights: List<F64>, variance: F64 }
 
-pub fn corrected(log: Log, calendar: Calendar) -> Log {
-  joined(log, parallel.map(calendar.nights_in(log), night => {
-    points = Points.of(log, night)
-    fit = points.fit()
-    Residuals {
-      distances: points.distances(fit),
-      weights: points.weights,
-      variance: points.variance(fit),
-    }
-  }))
+// `is_inside` says which of the points are in a transit.
+data Night { points: Points, is_inside: List<Bool> }
+
+// The readings outside `trusted` are in a planet's transits, which keep their depth.
+pub fn corrected(log: Log, calendar: Calendar, trusted: [Span]) -> Log {
+  var is_inside = List.filled(log.size(), true)
+  for span in trusted { is_inside[span.from..span.to].fill(false) }
+  nights = parallel.map(calendar.nights_in(log), night => Night {
+    points: Points.of(log, night),
+    is_inside: copy is_inside[night.from..night.to],
+  })
+
+  depth = shared_depth(nights)
+  joined(log, parallel.map(nights, night => night.residuals(depth)))
 }
 
-// Weights only matter relative to each other, so the median night's stay as they are.
+// A box that's wider than a transit doesn't have one depth, so the readings outside it are the
+// better guide. But a few of those could put the transit at any depth.
+fn Night.residuals(self, depth: F64) -> Residuals {
+  (inside, outside) = (@points.only(i => @is_inside[i]), @points.only(i => not @is_inside[i]))
+  var star = @points
+  for i, is_inside in @is_inside {
+    if is_inside { star.levels[i] += depth }
+  }
+
+  has_enough = outside.size() >= min(min_outside, inside.size())
+  is_sure =
+    has_enough and inside.size() > 0 and outside.fit().doubt_under(inside.fit()) <= max_doubt
+  fit = if is_sure { outside.fit() } else { star.fit() }
+  Residuals {
+    distances: @points.distances(fit),
+    weights: @points.weights,
+    variance: if has_enough { outside.variance(fit) } else { star.variance(fit) },
+  }
+}
+
+// One night's part in the least-squares depth, which is its `pull` over its `weight`.
+data Evidence { pull: F64, weight: F64, jitter: F64 }
+
+// Returns the one depth that fits all the transits best, when each night has its own fit too.
+fn shared_depth(nights: [Night]) -> F64 {
+  if not nights.any(night => night.is_inside.has(true)) { return 0.0 }
+  each_night = parallel.map(nights, night => night.evidence())
+  median = ranks.median(each_night.map(night => night.jitter))
+  weight = each_night.sum(night => say_of(night.jitter, median) * night.weight)
+  if weight == 0.0 { return 0.0 }
+  each_night.sum(night => say_of(night.jitter, median) * night.pull) / weight
+}
+
+// Only the part of a dip that the night's fit can't take up says anything of its depth.
+fn Night.evidence(self) -> Evidence {
+  dip = Points {
+    ..@points,
+    levels: @is_inside.map(is_inside => if is_inside { -1.0 } else { 0.0 }),
+  }
+
+  shape = dip.distances(dip.fit())
+  weighted = List.filled_by(shape.size, i => @points.weights[i] * shape[i])
+  Evidence {
+    pull: math.dot(weighted, @points.distances(@points.fit())),
+    weight: math.dot(weighted, shape),
+    jitter: @points.jitter(),
+  }
+}
+
+// Returns what a night's weights are multiplied by. They only matter relative to each other, so the
+// median night's stay as they are.
+fn say_of(variance: F64, median: F64) -> F64 {
+  if median == 0.0 { 1.0 } else { median / max(variance, min_variance_share * median) }
+}
+
 fn joined(log: Log, nights: [Residuals]) -> Log {
   if nights.is_empty() { return log }
   median = ranks.median(nights.map(night => night.variance))
@@ -36,14 +102,9 @@ fn joined(log: Log, nights: [Residuals]) -> Log {
   fluxes.reserve_exact(log.size())
   weights.reserve_exact(log.size())
   for night in nights {
-    scale = if median == 0.0 {
-      1.0
-    } else {
-      median / max(night.variance, min_variance_share * median)
-    }
-
+    say = say_of(night.variance, median)
     for distance in night.distances { fluxes.push(distance.exp().clamp(1.0 / max_flux, max_flux)) }
-    for weight in night.weights { weights.push(max(scale * weight, min_weight)) }
+    for weight in night.weights { weights.push(max(say * weight, min_weight)) }
   }
 
   Log { ..log, fluxes: Frozen.of(fluxes), weights: Frozen.of(weights) }

@@ -44,9 +44,10 @@ fn draw_nights(edit rng: random.Rng) -> List<List<Reading>> {
   })
 }
 
-fn corrected_readings(readings: [Reading]) -> List<Reading> {
+// `transits` has the positions of the readings that a planet's box covers.
+fn corrected_readings(readings: [Reading], transits: [Span] = []) -> List<Reading> {
   log = log_of(readings)
-  readings_of(corrected(log, Calendar.of(log)))
+  readings_of(corrected(log, Calendar.of(log), columns.spans_outside(log.size(), transits)))
 }
 
 test "fluxes and weights are corrected as the plain version corrects them" (seed: Int) {
@@ -71,4 +72,39 @@ test "if the median night has no noise, the weights stay" {
   found = corrected_readings(readings)
   expect found.map(reading => reading.weight) == readings.map(reading => reading.weight)
   expect found[10..].all(reading => reading.flux == 1.0)
+}
+
+// Five nights of 40 readings, at different levels. Each is 0.1% above or below its level in turn.
+fn with_transits(transits: [Span]) -> List<Reading> {
+  List.filled_by(200, i => {
+    light = if transits.any(transit => transit.from <= i < transit.to) { 0.9 } else { 1.0 }
+    error = if i % 2 == 0 { 0.001 } else { -0.001 }
+    Reading { time: F64(i / 40) + 0.005 * F64(i % 40), flux: F64(1 + i / 40) * light * error.exp() }
+  })
+}
+
+fn expect_whole_depth(found: [Reading], transits: [Span], tolerance: F64) {
+  for i, reading in with_transits(transits) {
+    expect found[i].flux.is_near(reading.flux / F64(1 + i / 40), tolerance)
+    expect found[i].weight.is_near(1.0, 1e-6)
+  }
+}
+
+test "transits keep their depth and their nights' weight, however much of a night they take" {
+  transits = [Span { from: 10, to: 20 }, Span { from: 80, to: 80 + 2 * each(1..=20) }]
+  expect_whole_depth(corrected_readings(with_transits(transits), transits), transits, 1e-9)
+}
+
+test "so they do in a box that's wider than they are" {
+  transits = [Span { from: 10, to: 20 }, Span { from: 80, to: 84 }]
+  boxes = [Span { from: 4, to: 26 }, Span { from: 80, to: 94 }]
+  expect_whole_depth(corrected_readings(with_transits(transits), boxes), transits, 1e-9)
+}
+
+test "one stray reading doesn't set the depth of a night that's otherwise all transit" {
+  transits = [Span { from: 10, to: 20 }, Span { from: 80, to: 119 }]
+  var readings = with_transits(transits)
+  readings[119].flux *= 1.02
+  found = corrected_readings(readings, transits)
+  expect found[80..119].all(reading => reading.flux.is_near(0.9, 0.005))
 }

@@ -44,7 +44,7 @@ pub fn run(take log: Log, slips: Slips, request: Request) -> Text {
   // report is of those.
   claim before report.text(survey, findings) {
     survey.reading_count == (old log).size()
-      and last investigate(kept, _, _) returned _
+      and last investigate(kept, _, _, _) returned _
       and survey.reading_count == survey.short_reading_count + survey.glitch_count + kept.size()
       and findings.accounts_for(kept)
   }
@@ -66,11 +66,11 @@ pub fn run(take log: Log, slips: Slips, request: Request) -> Text {
     max_duration: request.max_duration,
   }
 
-  if calendar is some(nights) { log = nightly.corrected(nights.without_short(log), nights) }
+  if calendar is some(nights) { log = nights.without_short(log) }
   short_reading_count = reading_count - log.size()
-  kept = glitches.without_glitches(log, request.min_duration)
+  kept = without_glitches(log, calendar, request.min_duration)
   glitch_count = reading_count - short_reading_count - kept.size()
-  findings = investigate(kept, grid, request)
+  findings = investigate(kept, grid, request, calendar)
   survey = Survey {
     reading_count,
     short_reading_count,
@@ -88,14 +88,20 @@ pub fn run(take log: Log, slips: Slips, request: Request) -> Text {
   report.text(survey, findings)
 }
 
+fn without_glitches(take log: Log, calendar: Calendar?, min_duration: Hours) -> Log {
+  nights = calendar else return glitches.without_glitches(log, min_duration)
+  log.only(glitches.smooth_spans(nightly.corrected(log, nights, log.whole()), min_duration))
+}
+
 // The running median follows transits that fill most of its window. Then the readings around them
 // look like flares, and the other transits like clouds or like a planet with a longer period. So
 // in those cases, this asks whether a wider window, or none at all, explains the log better.
-fn investigate(log: Log, grid: Grid, request: Request) -> Findings {
+fn investigate(log: Log, grid: Grid, request: Request, calendar: Calendar? = none) -> Findings {
   require log.times.is_sorted()
 
   claim result.accounts_for(log)
 
+  if calendar is some(nights) { return investigate_nights(log, nights, grid, request) }
   var weather = List<Event>()
   var findings = weigh_up(log, edit weather, grid, request)
   window = request.drift_window else return findings
@@ -109,6 +115,50 @@ fn investigate(log: Log, grid: Grid, request: Request) -> Findings {
   }
 
   findings
+}
+
+// Settles what to leave out, and then searches the rest with each night corrected.
+fn investigate_nights(log: Log, calendar: Calendar, grid: Grid, request: Request) -> Findings {
+  proved require log.times.is_sorted()
+
+  claim result.accounts_for(log)
+
+  var weather = List<Event>()
+  _ = weigh_up(nightly.corrected(log, calendar, log.whole()), edit weather, grid, request)
+  kept = events.without(log, weather)
+  lone_dips = weather.filter(event => event.kind is :dip)
+  first = search_nights(kept, calendar, none, grid, request)
+  (found, searched_count) = match first.0.first_where(top => top.is_convincing()) {
+    some(planet) => search_nights(kept, calendar, planet, grid, request)
+    none => first
+  }
+
+  Findings {
+    candidates: found,
+    lone_dips,
+    flare_count: columns.count(events.spans_without(log, lone_dips)) - searched_count,
+    searched_count: proof_only(searched_count),
+  }
+}
+
+// Returns the candidates, and how many readings they were found in.
+fn search_nights(
+  log: Log,
+  calendar: Calendar,
+  planet: Candidate?,
+  grid: Grid,
+  request: Request,
+) -> (List<Candidate>, Size) {
+  claim last Series.of(searched) returned _ and result.1 == searched.size()
+
+  flat = flatten_without_flares(log, request.drift_window, calendar, calm => {
+    known = planet else return calm.whole()
+    columns.spans_where(calm.size(), i => not known.covers(calm.times[i]))
+  })
+
+  series = Series.of(flat) else return ([], flat.size())
+  peaks = leaders.peaks(series, grid, :list(request.top))
+  (candidates.find(series, grid, peaks, request.top), flat.size())
 }
 
 // Finds a planet with the drift window `wide`, and then searches as asked, knowing of it. Drift can
@@ -193,8 +243,8 @@ fn search_without(
 
   loop {
     kept = events.without(log, weather)
-    flat = flatten_without_flares(kept, request.drift_window, calm => {
-      known = planet else return columns.spans_outside(calm.size(), [])
+    flat = flatten_without_flares(kept, request.drift_window, none, calm => {
+      known = planet else return calm.whole()
       columns.spans_where(calm.size(), i => not known.is_in_transit(calm.times[i]))
     })
 
@@ -253,6 +303,7 @@ fn best_candidate(log: Log, known_dips: [Event], grid: Grid, request: Request) -
     flatten_without_flares(
       log,
       request.drift_window,
+      none,
       calm => events.spans_without(calm, known_dips),
     )
   )
@@ -262,19 +313,18 @@ fn best_candidate(log: Log, known_dips: [Event], grid: Grid, request: Request) -
 }
 
 // A flare pulls the running median up, which can hide part of it, so this repeats until none is
-// left. The drift is measured from the readings that `trusted` returns.
+// left. The drift, and the nights if there's a calendar, are measured from the readings that
+// `trusted` returns.
 fn flatten_without_flares(
   take log: Log,
   drift_window: Days?,
+  calendar: Calendar?,
   trusted: fn(Log) -> List<Span>,
 ) -> Log {
   loop {
-    flat = if drift_window is some(window) {
-      drift.flattened(log, window, trusted(log))
-    } else {
-      log
-    }
-
+    var flat = log
+    if calendar is some(nights) { flat = nightly.corrected(flat, nights, trusted(log)) }
+    if drift_window is some(window) { flat = drift.flattened(flat, window, trusted(log)) }
     calm = glitches.calm_spans(flat, rounding.step_of(log.fluxes.value))
     if columns.count(calm) == log.size() { return flat }
     log = log.only(calm)
