@@ -2,34 +2,36 @@
 part of logs
 
 // The table has the numbers of each line that has a column, and no others, in order of time.
-pub spec fn is_table_of(table: Table, text: [u8], scale: Scale) -> Bool {
-  account = account_of(text.parts('\n'), scale)
+pub spec fn is_table_of(table: Table, text: [u8], format: Format) -> Bool {
+  account = account_of(text.parts('\n'), format)
   account.bad_line is none
     and is_permutation(table.rows(), account.rows)
     and table.times.is_sorted()
 }
 
 // This is the first bad line in the log.
-pub spec fn is_refusal_of(bad: BadLine, text: [u8], scale: Scale) -> Bool {
-  account_of(text.parts('\n'), scale).bad_line == bad
+pub spec fn is_refusal_of(bad: BadLine, text: [u8], format: Format) -> Bool {
+  account_of(text.parts('\n'), format).bad_line == bad
 }
 
 // What's known after some lines.
 spec data Account {
   line_count: Int = 0,
-  rows: List<(F64, F64, F64)> = [],
+  rows: List<Numbers> = [],
   has_uncertainties: Bool? = none,
   bad_line: BadLine? = none,
 }
 
-spec fn account_of(lines: [[u8]], scale: Scale) -> Account { Account {}.after_lines(lines, scale) }
-
-spec fn Account.after_lines(self, lines: [[u8]], scale: Scale) -> Account {
-  last = lines.last() else return self
-  @after_lines(lines[..lines.size - 1], scale).after_line(last, scale)
+spec fn account_of(lines: [[u8]], format: Format) -> Account {
+  Account {}.after_lines(lines, format)
 }
 
-spec fn Account.after_line(self, line: [u8], scale: Scale) -> Account {
+spec fn Account.after_lines(self, lines: [[u8]], format: Format) -> Account {
+  last = lines.last() else return self
+  @after_lines(lines[..lines.size - 1], format).after_line(last, format)
+}
+
+spec fn Account.after_line(self, line: [u8], format: Format) -> Account {
   if @bad_line is not none { return self }
   number = (@line_count + 1).clamp(Int.min_value(), Int.max_value())
   next = Account { ..self, line_count: number }
@@ -42,13 +44,13 @@ spec fn Account.after_line(self, line: [u8], scale: Scale) -> Account {
   }
 
   if not has_column(text) { return next }
-  verdict: Verdict = if is_real { read_row(text, scale) } else { :bad(:bad_columns) }
+  verdict: Verdict = if is_real { read_row(text, format) } else { :bad(:bad_columns) }
 
   match verdict {
     :bad(problem) => Account { ..next, bad_line: BadLine { number, problem } }
     :good(row) if @has_uncertainties == not row.has_uncertainty => Account {
       ..next,
-      bad_line: BadLine { number, problem: :mixed_columns },
+      bad_line: BadLine { number, problem: format.mixed_columns() },
     }
     :good(row) => Account {
       ..next,
@@ -58,7 +60,7 @@ spec fn Account.after_line(self, line: [u8], scale: Scale) -> Account {
   }
 }
 
-spec fn Row.numbers(self) -> (F64, F64, F64) { (@time, @brightness, @uncertainty) }
+spec fn Row.numbers(self) -> Numbers { (@time, @brightness, @uncertainty, @airmass) }
 
 // The line has something besides white space before any comment.
 spec fn has_column(line: [u8]) -> Bool {
@@ -69,10 +71,10 @@ spec fn whole_lines(text: [u8]) -> [[u8]] { text.parts('\n')[..text.parts('\n').
 
 spec fn last_line(text: [u8]) -> [u8] { text.parts('\n')[text.parts('\n').size - 1] }
 
-proof fn lines_join(start: Account, a: [[u8]], b: [[u8]], scale: Scale) {
+proof fn lines_join(start: Account, a: [[u8]], b: [[u8]], format: Format) {
   claim identical(
-    start.after_lines(a + b, scale),
-    start.after_lines(a, scale).after_lines(b, scale),
+    start.after_lines(a + b, format),
+    start.after_lines(a, format).after_lines(b, format),
   )
 }
 
@@ -82,34 +84,34 @@ proof fn line_goes_on(text: [u8], more: [u8]) {
   claim (text + more).parts('\n') == whole_lines(text) + [last_line(text) + more]
 }
 
-proof fn line_ends(text: [u8], rest: [u8], scale: Scale) {
+proof fn line_ends(text: [u8], rest: [u8], format: Format) {
   claim whole_lines(text + ['\n'] + rest) == text.parts('\n') + whole_lines(rest)
   claim last_line(text + ['\n'] + rest) == last_line(rest)
   claim identical(
-    account_of(whole_lines(text + ['\n'] + rest), scale),
-    account_of(whole_lines(text), scale)
-      .after_line(last_line(text), scale)
-      .after_lines(whole_lines(rest), scale),
+    account_of(whole_lines(text + ['\n'] + rest), format),
+    account_of(whole_lines(text), format)
+      .after_line(last_line(text), format)
+      .after_lines(whole_lines(rest), format),
   )
 
-  lines_join(Account {}, text.parts('\n'), whole_lines(rest), scale)
+  lines_join(Account {}, text.parts('\n'), whole_lines(rest), format)
 }
 
-proof fn damage_is_final(text: [u8], more: [u8], scale: Scale) {
-  claim if account_of(whole_lines(text), scale).bad_line is not none {
-    identical(account_of(whole_lines(text + more), scale), account_of(whole_lines(text), scale))
+proof fn damage_is_final(text: [u8], more: [u8], format: Format) {
+  claim if account_of(whole_lines(text), format).bad_line is not none {
+    identical(account_of(whole_lines(text + more), format), account_of(whole_lines(text), format))
   }
 
   (first, after_first) = more.cut('\n')
   line_goes_on(text, first)
   if after_first is some(rest) {
-    line_ends(text + first, rest, scale)
-    stays_damaged(account_of(whole_lines(text), scale), whole_lines(rest), scale)
+    line_ends(text + first, rest, format)
+    stays_damaged(account_of(whole_lines(text), format), whole_lines(rest), format)
   }
 }
 
-proof fn stays_damaged(start: Account, lines: [[u8]], scale: Scale) {
-  claim if start.bad_line is not none { identical(start.after_lines(lines, scale), start) }
+proof fn stays_damaged(start: Account, lines: [[u8]], format: Format) {
+  claim if start.bad_line is not none { identical(start.after_lines(lines, format), start) }
 }
 
 proof fn last_cut(text: [u8], before: [u8], after: [u8]?) {
@@ -121,12 +123,12 @@ proof fn last_cut(text: [u8], before: [u8], after: [u8]?) {
 }
 
 // A log that's accepted has one reading for each line that has a column.
-pub proof fn no_line_is_skipped(table: Table, text: [u8], scale: Scale) {
-  require is_table_of(table, text, scale)
+pub proof fn no_line_is_skipped(table: Table, text: [u8], format: Format) {
+  require is_table_of(table, text, format)
 
   claim table.times.size == lines_with_columns(text.parts('\n'))
 
-  rows_are_counted(text.parts('\n'), scale)
+  rows_are_counted(text.parts('\n'), format)
 }
 
 pub spec fn lines_with_columns(lines: [[u8]]) -> Int {
@@ -135,39 +137,39 @@ pub spec fn lines_with_columns(lines: [[u8]]) -> Int {
     + lines[1..].count(line => has_column(line))
 }
 
-proof fn rows_are_counted(lines: [[u8]], scale: Scale) {
-  claim if account_of(lines, scale).bad_line is none {
-    account_of(lines, scale).line_count == min(lines.size, Int.max_value())
-      and account_of(lines, scale).rows.size == lines_with_columns(lines)
+proof fn rows_are_counted(lines: [[u8]], format: Format) {
+  claim if account_of(lines, format).bad_line is none {
+    account_of(lines, format).line_count == min(lines.size, Int.max_value())
+      and account_of(lines, format).rows.size == lines_with_columns(lines)
   }
 
-  if lines.size > 0 { rows_are_counted(lines[..lines.size - 1], scale) }
+  if lines.size > 0 { rows_are_counted(lines[..lines.size - 1], format) }
 }
 
 // The lines before the one that's blamed would be accepted, and with that one they wouldn't.
-pub proof fn the_first_bad_line_is_named(lines: [[u8]], scale: Scale) {
+pub proof fn the_first_bad_line_is_named(lines: [[u8]], format: Format) {
   require lines.size <= Int.max_value()
 
-  claim if account_of(lines, scale).bad_line is some(bad) {
+  claim if account_of(lines, format).bad_line is some(bad) {
     1 <= bad.number <= lines.size
-      and account_of(lines[..bad.number - 1], scale).bad_line is none
-      and account_of(lines[..bad.number], scale).bad_line == bad
+      and account_of(lines[..bad.number - 1], format).bad_line is none
+      and account_of(lines[..bad.number], format).bad_line == bad
   }
 
   if lines.size > 0 {
-    the_first_bad_line_is_named(lines[..lines.size - 1], scale)
-    rows_are_counted(lines[..lines.size - 1], scale)
+    the_first_bad_line_is_named(lines[..lines.size - 1], format)
+    rows_are_counted(lines[..lines.size - 1], format)
   }
 }
 
-spec fn are_numbers(rows: [(F64, F64, F64)]) -> Bool {
+spec fn are_numbers(rows: [Numbers]) -> Bool {
   every row in rows {
     not row.0.is_nan() and not row.1.is_nan() and not row.2.is_nan()
   }
 }
 
-proof fn rows_are_numbers(lines: [[u8]], scale: Scale) {
-  claim are_numbers(account_of(lines, scale).rows)
+proof fn rows_are_numbers(lines: [[u8]], format: Format) {
+  claim are_numbers(account_of(lines, format).rows)
 
-  if lines.size > 0 { rows_are_numbers(lines[..lines.size - 1], scale) }
+  if lines.size > 0 { rows_are_numbers(lines[..lines.size - 1], format) }
 }

@@ -1,19 +1,27 @@
 // A log's readings, a column at a time. Most steps change one column or none, and share the rest.
-import ./logs { Scale, Table }
+import ./logs { Format, Table }
 
 pub type Column = Frozen<List<F64>>
 
 // The readings are in order of time. A weight is one over the square of the relative uncertainty.
-pub data Log { times: Column, fluxes: Column, weights: Column }
+pub data Log { times: Column, fluxes: Column, weights: Column, airmasses: Column? = none }
 
 // The readings from `from` up to, but not including, `to`.
 pub data Span { from: Size, to: Size }
 
 pub spec fn Span.has(self, i: Int) -> Bool { @from <= i < @to }
 
-// The log has the table's readings and no others, each with the flux and weight of its own line.
-pub spec fn Log.is_of(self, table: Table, scale: Scale) -> Bool {
+// The log has the table's readings and no others, each with the flux, the weight and any airmass of
+// its own line.
+pub spec fn Log.is_of(self, table: Table, format: Format) -> Bool {
+  scale = format.scale
+  has_airmasses = match @airmasses {
+    some(column) => format.has_airmass and identical(column.value, table.airmasses)
+    none => not format.has_airmass
+  }
+
   identical(@times.value, table.times)
+    and has_airmasses
     and @fluxes.size == table.times.size
     and @weights.size == table.times.size
     and every i, brightness in table.brightnesses {
@@ -22,17 +30,22 @@ pub spec fn Log.is_of(self, table: Table, scale: Scale) -> Bool {
     }
 }
 
-pub fn Log.of(take table: Table, scale: Scale) -> Log {
-  claim result.is_of(old table, scale)
+pub fn Log.of(take table: Table, format: Format) -> Log {
+  claim result.is_of(old table, format)
 
-  Table { times, brightnesses, uncertainties, .. } = table
+  Table { times, brightnesses, uncertainties, airmasses, .. } = table
   var fluxes = brightnesses, weights = uncertainties
   for i in 0..times.size {
-    weights[i] = logs.weight_of(fluxes[i], weights[i], scale)
-    fluxes[i] = logs.flux_of(fluxes[i], scale)
+    weights[i] = logs.weight_of(fluxes[i], weights[i], format.scale)
+    fluxes[i] = logs.flux_of(fluxes[i], format.scale)
   }
 
-  Log { times: Frozen.of(times), fluxes: Frozen.of(fluxes), weights: Frozen.of(weights) }
+  Log {
+    times: Frozen.of(times),
+    fluxes: Frozen.of(fluxes),
+    weights: Frozen.of(weights),
+    airmasses: if format.has_airmass { Frozen.of(airmasses) } else { none },
+  }
 }
 
 pub inline fn Log.size(self) -> Size { @times.size }
@@ -42,7 +55,7 @@ pub fn Log.whole(self) -> List<Span> { spans_outside(@size(), []) }
 pub fn Log.with_fluxes(self, take fluxes: List<F64>) -> Log {
   require fluxes.size == @size()
 
-  Log { times: @times, fluxes: Frozen.of(fluxes), weights: @weights }
+  Log { ..self, fluxes: Frozen.of(fluxes) }
 }
 
 // Returns the readings from `start` to `end`, including any at just those times.
@@ -60,7 +73,12 @@ pub fn Log.between(self, start: F64, end: F64) -> Span {
 
 // `spans` are in order, and don't overlap.
 pub fn Log.only(self, spans: [Span]) -> Log {
-  Log { times: pick(@times, spans), fluxes: pick(@fluxes, spans), weights: pick(@weights, spans) }
+  Log {
+    times: pick(@times, spans),
+    fluxes: pick(@fluxes, spans),
+    weights: pick(@weights, spans),
+    airmasses: @airmasses.map(column => pick(column, spans)),
+  }
 }
 
 pub fn pick(column: Column, spans: [Span]) -> Column {

@@ -11,13 +11,18 @@ const max_rounding = 1e-12
 const max_jump_ratio = 5.0
 
 // A level is the natural logarithm of a flux. That's a magnitude in another unit, and so has the
-// same fits.
-pub data Points { levels: List<F64>, weights: List<F64> } where weights.size == levels.size
+// same fits. If the log has no airmasses, they're all equal here.
+pub data Points { levels: List<F64>, weights: List<F64>, airmasses: List<F64> }
+  where weights.size == levels.size, airmasses.size == levels.size
 
 pub fn Points.of(log: Log, night: Span) -> Points {
   Points {
     levels: log.fluxes.value[night.from..night.to].map(flux => flux.ln()),
     weights: copy log.weights.value[night.from..night.to],
+    airmasses: match log.airmasses {
+      some(column) => copy column.value[night.from..night.to]
+      none => List.filled(night.to - night.from, 1.0)
+    },
   }
 }
 
@@ -26,27 +31,47 @@ pub inline fn Points.size(self) -> Size { @levels.size }
 // Returns the points whose positions pass a test.
 pub fn Points.only(self, is_kept: fn(Int) -> Bool) -> Points {
   kept = List.filled_by(@size(), i => i).filter(i => is_kept(i))
-  Points { levels: kept.map(i => @levels[i]), weights: kept.map(i => @weights[i]) }
+  Points {
+    levels: kept.map(i => @levels[i]),
+    weights: kept.map(i => @weights[i]),
+    airmasses: kept.map(i => @airmasses[i]),
+  }
 }
 
-// `weight` is that of all the points that were fitted.
-pub type Fit { level: F64, weight: F64 }
+// A straight line through some points' mean airmass and mean level. `weight` is their total, and
+// `spread` is the weighted sum of their airmasses' squares about the mean.
+pub type Fit { airmass: F64, level: F64, slope: F64, weight: F64, spread: F64 }
 
 pub fn Points.fit(self) -> Fit {
   require @size() > 0
 
   weight = math.sum(@weights)
-  Fit { level: @weighted_sum(@levels, level => level) / weight, weight }
+  level = @weighted_sum(@levels, each => each) / weight
+
+  // Subtracting one airmass first makes the spread exactly 0 if they're all equal.
+  first = @airmasses[0]
+  airmass = first + @weighted_sum(@airmasses, each => each - first) / weight
+  spread = @weighted_sum(@airmasses, each => (each - airmass).powi(2))
+  var rise = 0.0
+  for i in 0..@size() {
+    rise += @weights[i] * (@airmasses[i] - airmass) * (@levels[i] - level)
+  }
+
+  Fit { airmass, level, slope: if spread == 0.0 { 0.0 } else { rise / spread }, weight, spread }
 }
 
 // Returns the variance of this fit's error under the points of `other`, as a multiple of the
 // variance of their own mean.
-pub fn Fit.doubt_under(self, other: Fit) -> F64 { other.weight / @weight }
+pub fn Fit.doubt_under(self, other: Fit) -> F64 {
+  // This is infinite if the fit has no slope to go by, and the other points need one.
+  reach = (other.airmass - @airmass).powi(2) + other.spread / other.weight
+  other.weight * (1.0 / @weight + if reach == 0.0 { 0.0 } else { reach / @spread })
+}
 
 // Returns how much brighter each reading is than the fit.
 pub fn Points.distances(self, fit: Fit) -> List<F64> {
-  @levels.map(level => {
-    distance = level - fit.level
+  List.filled_by(@size(), i => {
+    distance = @levels[i] - fit.level - fit.slope * (@airmasses[i] - fit.airmass)
     if distance.abs() <= max_rounding { 0.0 } else { distance }
   })
 }

@@ -1,4 +1,5 @@
-// Reads a brightness log. Each line has a time in days, a brightness and perhaps its uncertainty.
+// Reads a brightness log. Each line has a time in days, a brightness and perhaps its uncertainty,
+// and then an airmass if the user says so.
 must not panic
 
 part accounts
@@ -7,6 +8,9 @@ part accounts
 pub type Time = F64 where -1e8 <= it <= 1e8
 type Flux = F64 where 1e-30 <= it <= 1e30
 type Magnitude = F64 where -50.0 <= it <= 50.0
+
+// The airmass is 1 overhead, and about 38 at the horizon.
+type Airmass = F64 where 0.9 <= it <= 40.0
 
 // A magnitude is this many times the natural logarithm of a flux, with the sign reversed.
 const magnitudes_per_ln = 1.0857362047581296
@@ -20,22 +24,37 @@ pub data Reading { time: Time, flux: F64, weight: F64 = 1.0 }
 // What a log's brightness column holds.
 pub type Scale = flux | magnitude
 
-// This stands for the uncertainty in a log that gives none. A real one is never 0.
-const no_uncertainty = 0.0
+pub data Format { scale: Scale, has_airmass: Bool = false }
 
-pub table Problem | message: LogLine {
-  bad_columns     | "expected a time, a brightness and perhaps an uncertainty"
-  bad_time        | "the time has to be a number of days from -1e8 to 1e8 (begin a heading with #)"
-  bad_flux        | "the flux has to be a number from 1e-30 to 1e30"
-  bad_magnitude   | "the magnitude has to be a number from -50 to 50"
-  bad_uncertainty | "the uncertainty has to be a number from 1e-30 to 1e30"
-  mixed_columns   | "either every reading has an uncertainty or none does"
-  bad_ending      | "a line has to end in LF or CR LF, and not in CR alone"
+// These stand for the numbers that a log doesn't give. A real one is never 0.
+const no_uncertainty = 0.0
+const no_airmass = 0.0
+
+pub table Problem       | message: LogLine {
+  bad_columns           | "expected a time, a brightness and perhaps an uncertainty"
+  bad_time              | "the time has to be a number of days from -1e8 to 1e8 (begin a heading with #)"
+  bad_flux              | "the flux has to be a number from 1e-30 to 1e30"
+  bad_magnitude         | "the magnitude has to be a number from -50 to 50"
+  bad_uncertainty       | "the uncertainty has to be a number from 1e-30 to 1e30"
+  mixed_columns         | "either every reading has an uncertainty or none does"
+  bad_airmass           | "the line has to end in an airmass from 0.9 to 40"
+  bad_airmass_columns   | "expected a time, a brightness, perhaps an uncertainty, and an airmass"
+  mixed_airmass_columns | "every reading needs an airmass, and either all have an uncertainty or none does"
+  bad_ending            | "a line has to end in LF or CR LF, and not in CR alone"
+}
+
+// A line with too few columns may have lost its airmass, so the message has to say so.
+inline fn Format.bad_columns(self) -> Problem {
+  if @has_airmass { :bad_airmass_columns } else { :bad_columns }
+}
+
+inline fn Format.mixed_columns(self) -> Problem {
+  if @has_airmass { :mixed_airmass_columns } else { :mixed_columns }
 }
 
 pub type BadLine { pub number: Int, pub problem: Problem }
 
-data Row { time: Time, brightness: F64, uncertainty: F64, has_uncertainty: Bool }
+data Row { time: Time, brightness: F64, uncertainty: F64, airmass: F64, has_uncertainty: Bool }
   where not brightness.is_nan(), not uncertainty.is_nan()
 
 // The log's own numbers, a column at a time.
@@ -43,15 +62,22 @@ pub type Table {
   pub times: List<F64> = [],
   pub brightnesses: List<F64> = [],
   pub uncertainties: List<F64> = [],
+  pub airmasses: List<F64> = [],
   pub has_uncertainties: Bool? = none,
-} where brightnesses.size == times.size, uncertainties.size == times.size
+}
+  where brightnesses.size == times.size,
+    uncertainties.size == times.size,
+    airmasses.size == times.size
 
-// Returns each reading's time, brightness and uncertainty.
-pub spec fn Table.rows(self) -> [(F64, F64, F64)] {
-  range_list(0, @times.size).map(i => (@times[i], @brightnesses[i], @uncertainties[i]))
+// A reading's time, brightness, uncertainty and airmass.
+pub type Numbers = (F64, F64, F64, F64)
+
+pub spec fn Table.rows(self) -> [Numbers] {
+  range_list(0, @times.size)
+    .map(i => (@times[i], @brightnesses[i], @uncertainties[i], @airmasses[i]))
 }
 
-// The readings are in order of time, and none has a NaN.
+// The readings are in order of time, and no time, brightness or uncertainty is NaN.
 pub spec fn Table.is_tidy(self) -> Bool { @times.is_sorted() and are_numbers(@rows()) }
 
 // Reads a log as it arrives, so that its text is never all in memory.
@@ -60,49 +86,49 @@ pub type Parser {
   bytes_seen: Int = 0,
   finished: Lines,
   unfinished: List<u8> = [],  // the start of a line whose end hasn't come yet
-  pub readonly scale: Scale,
+  pub readonly format: Format,
   pub readonly text: ProofOnly<List<u8>> = proof_only([]),  // every piece so far
 }
-  claim identical(@finished.account(), account_of(whole_lines(@text), @scale))
+  claim identical(@finished.account(), account_of(whole_lines(@text), @format))
   claim @finished.bad_line is not none or @unfinished == last_line(@text)
 
 // `size` is how many bytes the log has, if that's known, and only saves time.
-pub fn Parser.new(scale: Scale, size: Size? = none) -> Parser {
-  claim result.text == [] and result.scale == scale
+pub fn Parser.new(format: Format, size: Size? = none) -> Parser {
+  claim result.text == [] and result.format == format
 
-  Parser { scale, bytes_expected: size, finished: Lines {} }
+  Parser { format, bytes_expected: size, finished: Lines {} }
 }
 
 // A piece may end anywhere, even within a line.
 pub fn Parser.add(edit self, piece: [u8]) {
-  claim @text == old @text + piece and @scale == old @scale
+  claim @text == old @text + piece and @format == old @format
 
-  proof damage_is_final(@text, piece, @scale)
+  proof damage_is_final(@text, piece, @format)
   @text = proof_only(@text + piece)
   if @finished.bad_line is not none { return }
   (first, after_first) = piece.cut('\n')
   @unfinished.extend(first)
   proof line_goes_on(old @text, first)
   rest = after_first else return
-  @finished.add(@unfinished.take(), @scale)
+  @finished.add(@unfinished.take(), @format)
   (lines, last) = rest.cut_last('\n')
   proof last_cut(rest, lines, last)
-  if last is not none { @finished.add_all(lines, @scale) }
+  if last is not none { @finished.add_all(lines, @format) }
   @unfinished.extend(last else rest)
   prove @text == old @text + first + ['\n'] + rest
-  proof line_ends(old @text + first, rest, @scale)
+  proof line_ends(old @text + first, rest, @format)
   @make_room(piece.size)
 }
 
 // Returns the log's readings in order of time.
 pub fn Parser.finish(take self) -> Table {
   // However the log was cut into pieces, the outcome is that of its whole text.
-  claim if succeeds { is_table_of(result, @text, @scale) and result.is_tidy() }
-  claim if fails bad { is_refusal_of(bad, @text, @scale) }
+  claim if succeeds { is_table_of(result, @text, @format) and result.is_tidy() }
+  claim if fails bad { is_refusal_of(bad, @text, @format) }
 
-  proof rows_are_numbers(@text.parts('\n'), @scale)
+  proof rows_are_numbers(@text.parts('\n'), @format)
   var lines = take @finished
-  lines.add(@unfinished, @scale)
+  lines.add(@unfinished, @format)
   if lines.bad_line is some(bad) { fail bad }
   in_order(take lines.table)
 }
@@ -118,6 +144,7 @@ fn Parser.make_room(edit self, piece_size: Size) {
   table.times.reserve_exact(more)
   table.brightnesses.reserve_exact(more)
   table.uncertainties.reserve_exact(more)
+  table.airmasses.reserve_exact(more)
 }
 
 // The lines that have been read. Nothing changes once there's a bad one.
@@ -132,19 +159,19 @@ spec fn Lines.account(self) -> Account {
   }
 }
 
-fn Lines.add_all(edit self, text: [u8], scale: Scale) {
-  claim identical(@account(), (old self).account().after_lines(text.parts('\n'), scale))
+fn Lines.add_all(edit self, text: [u8], format: Format) {
+  claim identical(@account(), (old self).account().after_lines(text.parts('\n'), format))
 
   lines = text.split('\n').list()
   for at, line in lines {
-    invariant identical(@account(), (old self).account().after_lines(lines[..at], scale))
+    invariant identical(@account(), (old self).account().after_lines(lines[..at], format))
 
-    @add(line, scale)
+    @add(line, format)
   }
 }
 
-inline fn Lines.add(edit self, line: [u8], scale: Scale) {
-  claim identical(@account(), (old self).account().after_line(line, scale))
+inline fn Lines.add(edit self, line: [u8], format: Format) {
+  claim identical(@account(), (old self).account().after_line(line, format))
 
   if @bad_line is not none { return }
   text = if @count == 0 { line.strip_prefix(byte_order_mark) else line } else { line }
@@ -155,11 +182,11 @@ inline fn Lines.add(edit self, line: [u8], scale: Scale) {
   }
 
   if not has_content(text) { return }
-  match read_row(text, scale) {
+  match read_row(text, format) {
     :bad(problem) => @bad_line = BadLine { number: @count, problem }
     :good(row) if @table.has_uncertainties == not row.has_uncertainty => @bad_line = BadLine {
       number: @count,
-      problem: :mixed_columns,
+      problem: format.mixed_columns(),
     }
     :good(row) => @table.push(row)
   }
@@ -173,6 +200,7 @@ inline fn Table.push(edit self, row: Row) {
   @times.push(row.time)
   @brightnesses.push(row.brightness)
   @uncertainties.push(row.uncertainty)
+  @airmasses.push(row.airmass)
 }
 
 fn in_order(take table: Table) -> Table {
@@ -182,13 +210,13 @@ fn in_order(take table: Table) -> Table {
   if table.times.is_sorted() { return table }
   var readings = List.filled_by(
     table.times.size,
-    i => (table.times[i], table.brightnesses[i], table.uncertainties[i]),
+    i => (table.times[i], table.brightnesses[i], table.uncertainties[i], table.airmasses[i]),
   )
   prove identical(readings, table.rows())
   readings.sort_by(reading => reading.0)
-  for i, (time, brightness, uncertainty) in readings {
-    (table.times[i], table.brightnesses[i], table.uncertainties[i]) =
-      (time, brightness, uncertainty)
+  for i, (time, brightness, uncertainty, airmass) in readings {
+    (table.times[i], table.brightnesses[i], table.uncertainties[i], table.airmasses[i]) =
+      (time, brightness, uncertainty, airmass)
   }
 
   prove identical(readings, table.rows())
@@ -209,30 +237,31 @@ inline fn has_content(line: [u8]) -> Bool {
 
 type Verdict = good(Row) | bad(Problem)
 
-inline fn read_row(line: [u8], scale: Scale) -> Verdict {
+inline fn read_row(line: [u8], format: Format) -> Verdict {
   :good(
-    quick_row(line, scale)
-      else (parse_row(columns_of(line), scale) catch problem { return :bad(problem) })
+    quick_row(line, format)
+      else (parse_row(columns_of(line), format) catch problem { return :bad(problem) })
   )
 }
 
-// Reads the usual kind of line, which is two or three plain decimals with the same separator after
+// Reads the usual kind of line, which is two to four plain decimals with the same separator after
 // each. Returns none for any other, even if it's good, and for one with a number out of range.
-inline fn quick_row(line: [u8], scale: Scale) -> Row? {
+inline fn quick_row(line: [u8], format: Format) -> Row? {
   text = line.strip_suffix("\r") else line
   var at: Size = 0
   time = try quick_number(text, edit at)
   separator = try text.get(at)
   if separator is not (' ' | '\t' | ',') { return none }
   brightness = try quick_column(text, separator, edit at)
-  uncertainty = if at == text.size {
-    none
-  } else {
-    some(try quick_column(text, separator, edit at))
+  var uncertainty: F64? = none, airmass: F64? = none
+  if format.has_airmass { airmass = try quick_column(text, separator, edit at) }
+  if at != text.size {
+    last = try quick_column(text, separator, edit at)
+    if format.has_airmass { (uncertainty, airmass) = (airmass, last) } else { uncertainty = last }
   }
 
   if at != text.size { return none }
-  row_of(time, brightness, uncertainty, scale) catch _ { return none }
+  row_of(time, brightness, uncertainty, airmass, format.scale) catch _ { return none }
 }
 
 inline fn quick_column(text: [u8], separator: u8, edit at: Size) -> F64? {
@@ -283,14 +312,21 @@ fn columns_of(line: [u8]) -> List<[u8]> {
 }
 
 // What isn't a number is out of every range.
-fn parse_row(columns: [[u8]], scale: Scale) -> Row {
-  if not 2 <= columns.size <= 3 { fail Problem.bad_columns }
-  numbers = columns.map(column => column.to_float() else F64.nan())
-  row_of(numbers[0], numbers[1], numbers.get(2), scale)
+fn parse_row(columns: [[u8]], format: Format) -> Row {
+  var numbers = columns.map(column => column.to_float() else F64.nan())
+  airmass = if format.has_airmass { numbers.pop() } else { none }
+  if not 2 <= numbers.size <= 3 { fail format.bad_columns() }
+  row_of(numbers[0], numbers[1], numbers.get(2), airmass, format.scale)
 }
 
-inline fn row_of(days: F64, brightness: F64, error: F64?, scale: Scale) -> Row {
+inline fn row_of(days: F64, brightness: F64, error: F64?, air: F64?, scale: Scale) -> Row {
   time = Time.of(days) else fail Problem.bad_time
+  airmass: F64 = if air is some(given) {
+    Airmass.of(given) else fail Problem.bad_airmass
+  } else {
+    no_airmass
+  }
+
   match scale {
     :flux => if Flux.of(brightness) is none { fail Problem.bad_flux }
     :magnitude => if Magnitude.of(brightness) is none { fail Problem.bad_magnitude }
@@ -302,7 +338,7 @@ inline fn row_of(days: F64, brightness: F64, error: F64?, scale: Scale) -> Row {
     no_uncertainty
   }
 
-  Row { time, brightness, uncertainty, has_uncertainty: error is not none }
+  Row { time, brightness, uncertainty, airmass, has_uncertainty: error is not none }
 }
 
 pub inline fn flux_of(brightness: F64, scale: Scale) -> F64 {

@@ -50,35 +50,68 @@ test "a damaged line is refused by its number" {
   expect problem_with("1 1 0.1") == :mixed_columns
 }
 
+test "an airmass is the last number on its line, and stays with its reading" {
+  with_errors = parse("2 100 2 40\n1,50,2,0.9\n3 8 1 1.5e0 # hazy", :flux, has_airmass: true)
+  expect with_errors.weights.value == [625.0, 2500.0, 64.0]
+  expect with_errors.airmasses?.value == [0.9, 40.0, 1.5]
+  without = parse("2 100 2\n1 50 3e0", :flux, has_airmass: true)
+  expect without.weights.value == [1.0, 1.0] and without.airmasses?.value == [3.0, 2.0]
+}
+
+test "a line whose airmass is missing or out of range is refused, and told of the airmass" {
+  good = each("1 100 1.2", "1 100 2 1.2")
+  bad = each("2", "2 100", "2 100 0.899", "2 100 2 40.001", "2 100 nan", "2,100,2,", "2 1 1 1 1")
+  _ = parse("{good}\n{bad}", :flux, has_airmass: true) catch e {
+    expect e.number == 2 and "{e.problem.message}".contains("airmass")
+    return
+  }
+
+  panic("it was accepted")
+}
+
+test "so is one whose uncertainty could pass for the airmass that it lacks" {
+  expect parse("1 100 2 1.2\n2 100 2", :flux, has_airmass: true) fails BadLine {
+    number: 2,
+    problem: :mixed_airmass_columns,
+  }
+}
+
 test "every reading that's written is read back" (rows: List<(Time, Flux)>) {
   log = rows.map(((time, flux)) => "{time} {flux}").join("\n")
   expect readings_in(log, :flux).map(reading => (reading.time, reading.flux))
     == rows.sorted_by(row => row.0).map(((time, flux)) => (time, F64(flux)))
 }
 
-type Outcome = good(List<Reading>) | bad(Int, Problem)
+type Outcome = good(List<Reading>, List<F64>) | bad(Int, Problem)
 
 // The plain version has the whole log at once, and splits every line into columns.
-fn plain_outcome(log: [u8], scale: Scale) -> Outcome {
-  var readings = List<Reading>(), column_count: Int? = none
+fn plain_outcome(log: [u8], format: Format) -> Outcome {
+  var rows = List<Row>(), column_count: Int? = none
   for index, line in (log.strip_prefix(byte_order_mark) else log).split('\n').list() {
     if hides_lines(line) { return :bad(index + 1, :bad_ending) }
     columns = columns_of(line)
     if columns.is_empty() { continue }
-    row = parse_row(columns, scale) catch problem { return :bad(index + 1, problem) }
+    row = parse_row(columns, format) catch problem { return :bad(index + 1, problem) }
     if column_count is some(count) and count != columns.size {
-      return :bad(index + 1, :mixed_columns)
+      return :bad(index + 1, format.mixed_columns())
     }
 
     column_count = columns.size
-    readings.push(Reading {
-      time: row.time,
-      flux: flux_of(row.brightness, scale),
-      weight: weight_of(row.brightness, row.uncertainty, scale),
-    })
+    rows.push(row)
   }
 
-  :good(readings.sorted_by(reading => reading.time))
+  rows.sort_by(row => row.time)
+  readings = rows.map(row => Reading {
+    time: row.time,
+    flux: flux_of(row.brightness, format.scale),
+    weight: weight_of(row.brightness, row.uncertainty, format.scale),
+  })
+
+  :good(readings, if format.has_airmass { rows.map(row => row.airmass) } else { [] })
+}
+
+fn good_outcome(log: Log) -> Outcome {
+  :good(readings_of(log), if log.airmasses is some(column) { column.value } else { [] })
 }
 
 const odd_bits: List<Text> = [
@@ -100,10 +133,10 @@ const odd_bits: List<Text> = [
 ]
 
 // Returns lines that are alike, but for a few odd bytes put in anywhere.
-fn any_log(edit rng: random.Rng) -> List<u8> {
+fn any_log(edit rng: random.Rng, format: Format) -> List<u8> {
   separator = [" ", "  ", "\t", ",", ", "][rng.below(5)]
   ending = ["\n", "\r\n"][rng.below(2)]
-  column_count = rng.between(2, 3)
+  column_count = rng.between(2, 3) + Int(format.has_airmass)
   var log = List<u8>()
   for _ in 0..rng.below(6) {
     var columns: List<Text> = [(1e4 * rng.normal()).to_fixed(rng.below(18))]
@@ -128,18 +161,18 @@ fn any_log(edit rng: random.Rng) -> List<u8> {
 
 test "a log that comes in any pieces is read as the plain version reads it" (
   seed: Int,
-  scale: Scale,
+  format: Format,
 ) {
   var rng = random.new(seed)
   for _ in 0..20 {
-    log = any_log(edit rng)
-    var parser = Parser.new(scale, log.size)
+    log = any_log(edit rng, format)
+    var parser = Parser.new(format, log.size)
     for piece in log.chunks(1 + rng.below(log.size + 1)) { parser.add(piece) }
-    outcome: Outcome = :good(readings_of(Log.of(parser.finish(), scale))) catch e {
+    outcome: Outcome = good_outcome(Log.of(parser.finish(), format)) catch e {
       :bad(e.number, e.problem)
     }
 
-    expect outcome == plain_outcome(log, scale)
+    expect outcome == plain_outcome(log, format)
   }
 }
 

@@ -18,6 +18,7 @@ data Search {
   log: cli.FileOrDash?,       // lines of TIME BRIGHTNESS [UNCERTAINTY] (default: standard input)
   magnitudes: Bool,           // the brightness is a magnitude, and not a flux
   nightly: Bool,              // correct each night for its level, and count noisy nights for less
+  airmass: Bool,              // do that for airmass too, which is then the last number on each line
   min_period: Days = 0.5,     // the shortest period to try, in days
   max_period: Days?,          // the longest (default: half of the time that the log covers)
   periods: Periods = 10_000,  // how many periods to try
@@ -33,33 +34,34 @@ data Search {
 Command is cli.Cli
 Search is cli.Cli { log as "LOG" }
 
-fn Search.scale(self) -> logs.Scale {
-  if @magnitudes { :magnitude } else { :flux }
+fn Search.format(self) -> logs.Format {
+  logs.Format { scale: if @magnitudes { :magnitude } else { :flux }, has_airmass: @airmass }
 }
 
 // This reads to the end even after a bad line, as whatever is writing the log expects.
-fn read_log(take input: io.Reader, scale: logs.Scale) -> logs.Table fails io.Error | logs.BadLine {
+fn read_log(take input: io.Reader, format: logs.Format) -> logs.Table
+    fails io.Error | logs.BadLine {
   proved require input.position() == 0 and input.end == system.no_limit
 
   // Both outcomes are those of the whole input, unless it changes while it's read.
   claim never uses files except [files.read]
   claim every text: List<u8> {
-    if succeeds and io.holds(old input.name, text) { logs.is_table_of(result, text, scale) }
+    if succeeds and io.holds(old input.name, text) { logs.is_table_of(result, text, format) }
   }
 
   claim every text: List<u8> {
     if fails logs.BadLine(bad) and io.holds(old input.name, text) {
-      logs.is_refusal_of(bad, text, scale)
+      logs.is_refusal_of(bad, text, format)
     }
   }
 
   claim if succeeds { result.is_tidy() }
 
-  var parser = logs.Parser.new(scale, input.size())
+  var parser = logs.Parser.new(format, input.size())
   while input.fill(1) > 0 {
     invariant input.name == old input.name
       and input.end == system.no_limit
-      and parser.scale == scale
+      and parser.format == format
     invariant every text: List<u8> {
       if io.holds(input.name, text) {
         input.position() <= text.size and parser.text == text[..input.position()]
@@ -77,7 +79,7 @@ fn run_search(options: Search) -> u8 {
   // The search is given just what was read, and a damaged log ends in an error.
   claim before search.run(log, found, _) {
     last read_log returned table
-      and log.is_of(table, options.scale())
+      and log.is_of(table, options.format())
       and found.duplicate_count == duplicates_in(table.rows())
   }
 
@@ -88,8 +90,8 @@ fn run_search(options: Search) -> u8 {
     last search.run returned printed and io.printed() == printed.bytes
   }
 
-  scale = options.scale()
-  table = read_log(io.reader_or_stdin(options.log?.path()), scale) catch e {
+  format = options.format()
+  table = read_log(io.reader_or_stdin(options.log?.path()), format) catch e {
     return match e {
       io.Error(reason) => io.report(2, "transits: {reason}")
       logs.BadLine(bad) => io.report(1, "transits: line {bad.number}: {bad.problem.message}")
@@ -104,11 +106,11 @@ fn run_search(options: Search) -> u8 {
     max_duration: options.max_duration,
     drift_window: if options.keep_drift { none } else { options.drift_window },
     top: options.top,
-    is_nightly: options.nightly,
+    is_nightly: options.nightly or options.airmass,
   }
 
-  slips = Slips.of(table, scale)
-  log = Log.of(table, scale)
+  slips = Slips.of(table, format.scale)
+  log = Log.of(table, format)
   report = search.run(log, slips, request) catch e { return io.report(1, "transits: {e.message}") }
   io.with_stdout(add => add(report)) catch e { return io.report(2, "transits: {e}") }
   0

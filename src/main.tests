@@ -508,3 +508,55 @@ test "a planet in such nights is found with its whole depth" with scenarios {
         """
   })
 }
+
+const planet_with_airmass: [u8] = embed "../test/logs/planet_with_airmass.txt"
+const nights_with_airmass: [u8] = embed "../test/logs/nights_with_airmass.txt"
+
+test "a planet is found with its whole depth when the star dims toward the horizon" with scenarios {
+  with_tool(() => {
+    command = "search --airmass --magnitudes {short_periods}"
+    expect run_command(command, input: planet_with_airmass).stdout == """
+      440 readings over 12.2 days, 250 periods from 1 to 5 days
+      Corrected 11 nights for level and airmass.
+
+      {table_heading}
+         1     1.97127      1.372          1.66     107.6414         5   18.7
+
+      """
+  })
+}
+
+test "that dimming makes no planet with --airmass, which implies --nightly" with scenarios {
+  command = "search {each("--airmass", "--nightly --airmass")} {short_periods}"
+  with_tool(() => {
+    expect run_command(command, input: nights_with_airmass).stdout == """
+      223 readings over 12.2 days, 250 periods from 1 to 5 days
+      Corrected 11 nights for level and airmass.
+
+      {table_heading}
+         1     1.23775      0.378          0.93     105.6184         3    3.5
+
+      Noise alone often gives scores like these. Look for 7 or more.
+
+      """
+  })
+}
+
+test "a line without a likely airmass is damaged" with scenarios {
+  log =
+    "# time flux airmass\n100.60 1.001 0.9\n100.61 0.998 40\n100.62 1.002 0.004\n103.60 1.000 1.2\n"
+  with_tool(() => {
+    expect run_command("search --airmass", input: log)
+      == refusal(1, "line 4: the line has to end in an airmass from 0.9 to 40")
+    expect run_command("search --airmass", input: "100.60 1.001\n103.60 0.998\n")
+      == refusal(1, "line 1: expected a time, a brightness, perhaps an uncertainty, and an airmass")
+  })
+}
+
+test "readings that differ only in their airmass are duplicates" with scenarios {
+  log = List.filled_by(10, i => "1 {50 + i / 3} {1 + i}\n").join("")
+  with_tool(() => {
+    expect run_command("search --airmass {two_days}", input: log).stdout
+      .contains("\nFound 6 duplicate readings.")
+  })
+}

@@ -3,8 +3,8 @@ import ./logs { Reading }
 import ./rows { log_of, readings_of }
 
 // The plain version follows the owner's words, in magnitudes.
-fn plain_corrected(nights: [List<Reading>]) -> List<Reading> {
-  distances = nights.map(plain_distances)
+fn plain_corrected(nights: [List<Reading>], airmass_at: fn(F64) -> F64) -> List<Reading> {
+  distances = nights.map(night => plain_distances(night, airmass_at))
   variances = List.filled_by(nights.size, k => {
     terms = List.filled_by(nights[k].size, i => nights[k][i].weight * distances[k][i].powi(2))
     terms.sum() / F64(terms.size)
@@ -26,10 +26,29 @@ fn plain_corrected(nights: [List<Reading>]) -> List<Reading> {
 
 fn magnitude(reading: Reading) -> F64 { -2.5 * reading.flux.log10() }
 
-fn plain_distances(night: [Reading]) -> List<F64> {
-  level =
-    night.sum(reading => reading.weight * magnitude(reading)) / night.sum(reading => reading.weight)
-  night.map(reading => magnitude(reading) - level)
+fn mean(night: [Reading], term: fn(Reading) -> F64) -> F64 {
+  night.sum(reading => reading.weight * term(reading)) / night.sum(reading => reading.weight)
+}
+
+fn plain_distances(night: [Reading], airmass_at: fn(F64) -> F64) -> List<F64> {
+  (x, y) = (mean(night, reading => airmass_at(reading.time)), mean(night, magnitude))
+  xx = mean(night, reading => airmass_at(reading.time).powi(2))
+  xy = mean(night, reading => airmass_at(reading.time) * magnitude(reading))
+  is_constant = night.all(reading => airmass_at(reading.time) == airmass_at(night[0].time))
+  slope = if is_constant { 0.0 } else { (xy - x * y) / (xx - x * x) }
+  night.map(reading => magnitude(reading) - y - slope * (airmass_at(reading.time) - x))
+}
+
+// The third night's airmasses are all equal.
+fn airmass_of(time: F64) -> F64 {
+  if 2.0 <= time < 3.0 { 1.1 } else { 1.0 + 50.0 * (time.floor_mod(1.0) - 0.12).powi(2) }
+}
+
+fn with_airmass(readings: [Reading]) -> Log {
+  Log {
+    ..log_of(readings),
+    airmasses: Frozen.of(readings.map(reading => airmass_of(reading.time))),
+  }
 }
 
 // Each night has its own size, level and noise.
@@ -45,15 +64,23 @@ fn draw_nights(edit rng: random.Rng) -> List<List<Reading>> {
 }
 
 // `transits` has the positions of the readings that a planet's box covers.
-fn corrected_readings(readings: [Reading], transits: [Span] = []) -> List<Reading> {
-  log = log_of(readings)
+fn corrected_readings(
+  readings: [Reading],
+  transits: [Span] = [],
+  has_airmass: Bool = false,
+) -> List<Reading> {
+  log = if has_airmass { with_airmass(readings) } else { log_of(readings) }
   readings_of(corrected(log, Calendar.of(log), columns.spans_outside(log.size(), transits)))
 }
 
-test "fluxes and weights are corrected as the plain version corrects them" (seed: Int) {
+test "fluxes and weights are corrected as the plain version corrects them" (
+  seed: Int,
+  has_airmass: Bool,
+) {
   var rng = random.new(seed)
   nights = draw_nights(edit rng)
-  (found, expected) = (corrected_readings(nights.join([])), plain_corrected(nights))
+  found = corrected_readings(nights.join([]), [], has_airmass)
+  expected = plain_corrected(nights, time => if has_airmass { airmass_of(time) } else { 1.0 })
   expect found.size == expected.size
   unit = found[0].weight / expected[0].weight
   for i, reading in found {
@@ -107,4 +134,13 @@ test "one stray reading doesn't set the depth of a night that's otherwise all tr
   readings[119].flux *= 1.02
   found = corrected_readings(readings, transits)
   expect found[80..119].all(reading => reading.flux.is_near(0.9, 0.005))
+}
+
+test "nor does a slope that the rest of the night can't show" {
+  // The fourth night has just ten readings outside its transits, all at about the same airmass.
+  transits = [Span { from: 20, to: 30 }, Span { from: 120, to: 140 }, Span { from: 150, to: 160 }]
+  var readings = with_transits(transits)
+  for edit reading in readings[140..150] { reading.flux *= airmass_of(reading.time).pow(0.1) }
+  found = corrected_readings(readings, transits, has_airmass: true)
+  expect found[120..140].all(reading => reading.flux.is_near(0.9, 0.003))
 }

@@ -18,7 +18,7 @@ pub data Survey {
   nights: Nights?,  // none unless they were corrected
 }
 
-pub data Nights { corrected_count: Size, short_count: Size }
+pub data Nights { corrected_count: Size, short_count: Size, has_airmass: Bool }
 
 fn Survey.span(self) -> F64 { @last_time - @first_time }
 
@@ -157,7 +157,8 @@ fn heading(survey: Survey) -> Text {
   }
 
   if survey.nights is some(nights) {
-    lines.add("Corrected {nights.corrected_count.with_noun("night", "nights")} for level.\n")
+    what = if nights.has_airmass { "level and airmass" } else { "level" }
+    lines.add("Corrected {nights.corrected_count.with_noun("night", "nights")} for {what}.\n")
   }
 
   lines

@@ -1,6 +1,6 @@
 // Most tests write a log as a list of readings.
 import ./columns { Log }
-import ./logs { Parser, Reading, Scale }
+import ./logs { Format, Parser, Reading, Scale }
 
 pub fn log_of(readings: [Reading]) -> Log {
   Log {
@@ -18,8 +18,9 @@ pub fn readings_of(log: Log) -> List<Reading> {
   })
 }
 
-pub fn parse(text: [u8], scale: Scale) -> Log {
-  var parser = Parser.new(scale)
+pub fn parse(text: [u8], scale: Scale, has_airmass: Bool = false) -> Log {
+  format = Format { scale, has_airmass }
+  var parser = Parser.new(format)
   parser.add(text)
-  Log.of(parser.finish(), scale)
+  Log.of(parser.finish(), format)
 }

@@ -82,6 +82,7 @@ pub fn run(take log: Log, slips: Slips, request: Request) -> Text {
     nights: calendar.map(nights => Nights {
       corrected_count: nights.night_count(),
       short_count: nights.short_count(),
+      has_airmass: kept.airmasses is not none,
     }),
   }
 

@@ -1,5 +1,5 @@
 // Looks for easy slips in a log. The report points them out, and the search goes on as usual.
-import ./logs { Scale, Table }
+import ./logs { Numbers, Scale, Table }
 
 pub data Slips { looks_like_magnitudes: Bool = false, duplicate_count: Size = 0 }
 
@@ -20,11 +20,14 @@ fn look_like_magnitudes(brightnesses: [F64]) -> Bool {
 }
 
 // Counts the rows that are equal to an earlier one.
-pub spec fn duplicates_in(rows: [(F64, F64, F64)]) -> Int {
+pub spec fn duplicates_in(rows: [Numbers]) -> Int {
   last = rows.last() else return 0
   earlier = rows[..rows.size - 1]
-  duplicates_in(earlier) + Int(any row in earlier { row == last })
+  duplicates_in(earlier) + Int(any row in earlier { is_same_reading(row, last) })
 }
+
+// The airmass plays no part.
+spec fn is_same_reading(a: Numbers, b: Numbers) -> Bool { a.0 == b.0 and a.1 == b.1 and a.2 == b.2 }
 
 // The table is in order of time, so a reading can only equal those just before it that share its
 // time. Those may be the whole log, so `seen` is a set of them.
@@ -76,7 +79,7 @@ proof fn keys_tell_duplicates(table: Table, i: Int) {
 
   rows = table.rows()
   prove every j in 0..i {
-    (rows[j] == rows[i])
+    is_same_reading(rows[j], rows[i])
       == (table.times[j] == table.times[i] and key_of(table, j) == key_of(table, i))
   }
 }
