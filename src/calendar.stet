@@ -8,6 +8,9 @@ const min_readings = 10
 pub type Calendar {
   dusks: List<F64>,  // the first time in each night that isn't short
   short_nights: List<Span>,
+
+  // Only such a night has slow drift left in it once it's corrected.
+  pub readonly has_long_night: Bool,
 }
 
 pub fn Calendar.of(log: Log) -> Calendar {
@@ -15,6 +18,9 @@ pub fn Calendar.of(log: Log) -> Calendar {
   Calendar {
     dusks: all.filter(night => not is_short(night)).map(night => log.times[night.from]),
     short_nights: all.filter(is_short),
+    has_long_night: all.any(
+      night => log.times[night.to - 1] - log.times[night.from] > nights.max_length
+    ),
   }
 }
 

@@ -6,17 +6,21 @@ import ./ranks
 // Rounding alone can put a reading this far from a fit that it's really on.
 const max_rounding = 1e-12
 
-// No jump's square counts as more than this many times the upper quartile, which is about 2.5
+// No jump's square counts as more than this many times the median one, which is about 3
 // standard deviations.
-const max_jump_ratio = 5.0
+const max_jump_ratio = 20.0
+
+// Two slopes agree if they're within this many standard errors.
+const max_slope_score = 3.0
 
 // A level is the natural logarithm of a flux. That's a magnitude in another unit, and so has the
 // same fits. If the log has no airmasses, they're all equal here.
-pub data Points { levels: List<F64>, weights: List<F64>, airmasses: List<F64> }
-  where weights.size == levels.size, airmasses.size == levels.size
+pub data Points { times: List<F64>, levels: List<F64>, weights: List<F64>, airmasses: List<F64> }
+  where times.size == levels.size, weights.size == levels.size, airmasses.size == levels.size
 
 pub fn Points.of(log: Log, night: Span) -> Points {
   Points {
+    times: copy log.times.value[night.from..night.to],
     levels: log.fluxes.value[night.from..night.to].map(flux => flux.ln()),
     weights: copy log.weights.value[night.from..night.to],
     airmasses: match log.airmasses {
@@ -32,6 +36,7 @@ pub inline fn Points.size(self) -> Size { @levels.size }
 pub fn Points.only(self, is_kept: fn(Int) -> Bool) -> Points {
   kept = List.filled_by(@size(), i => i).filter(i => is_kept(i))
   Points {
+    times: kept.map(i => @times[i]),
     levels: kept.map(i => @levels[i]),
     weights: kept.map(i => @weights[i]),
     airmasses: kept.map(i => @airmasses[i]),
@@ -40,7 +45,7 @@ pub fn Points.only(self, is_kept: fn(Int) -> Bool) -> Points {
 
 // A straight line through some points' mean airmass and mean level. `weight` is their total, and
 // `spread` is the weighted sum of their airmasses' squares about the mean.
-pub type Fit { airmass: F64, level: F64, slope: F64, weight: F64, spread: F64 }
+pub data Fit { airmass: F64, level: F64, slope: F64, weight: F64, spread: F64 }
 
 pub fn Points.fit(self) -> Fit {
   require @size() > 0
@@ -68,6 +73,17 @@ pub fn Fit.doubt_under(self, other: Fit) -> F64 {
   other.weight * (1.0 / @weight + if reach == 0.0 { 0.0 } else { reach / @spread })
 }
 
+// A dip with a flat bottom has the slope of the rest of its night, and may show it far better. So
+// this shares the two fits' slopes, if they agree for points of this variance.
+pub fn Fit.steadied_by(self, other: Fit, variance: F64) -> Fit {
+  if other.spread == 0.0 { return self }
+  difference = other.slope - @slope
+  slope_variance = variance / @spread + variance / other.spread
+  if difference.powi(2) > max_slope_score.powi(2) * slope_variance { return self }
+  spread = @spread + other.spread
+  Fit { ..self, slope: @slope + difference * (other.spread / spread), spread }
+}
+
 // Returns how much brighter each reading is than the fit.
 pub fn Points.distances(self, fit: Fit) -> List<F64> {
   List.filled_by(@size(), i => {
@@ -89,7 +105,7 @@ pub fn Points.jitter(self) -> F64 {
     (distances[i + 1] - distances[i]).powi(2) / (1.0 / @weights[i] + 1.0 / @weights[i + 1])
   })
 
-  most = max_jump_ratio * ranks.quantile(jumps, 0.75)
+  most = max_jump_ratio * ranks.median(jumps)
   math.sum_of(jumps, jump => min(jump, most)) / F64(jumps.size)
 }
 

@@ -560,3 +560,36 @@ test "readings that differ only in their airmass are duplicates" with scenarios 
       .contains("\nFound 6 duplicate readings.")
   })
 }
+
+test "short nights and a wild reading are reported in order, and change nothing else"
+    with scenarios {
+  extra = """
+    103.600 4800.000
+    103.610 4815.000
+    103.620 4809.000
+    103.630 4803.000
+    103.640 4818.000
+    103.650 4812.000
+    103.660 4806.000
+    103.670 4800.000
+    103.680 4815.000
+    107.667 6472.519
+    108.620 5100.000
+    108.620 5100.000
+    108.630 5104.000
+    """
+  with_tool(() => {
+    log = concat([planet_in_uneven_nights, extra])
+    expect run_command("search --nightly {short_periods}", input: log).stdout == """
+      453 readings over 12.2 days, 250 periods from 1 to 5 days
+      Found 1 duplicate reading. Lines that were pasted twice inflate scores.
+      Corrected 11 nights for level.
+      Left out 2 short nights, with 12 readings.
+      Left out 1 wild reading.
+
+      {table_heading}
+      {uneven_planet}
+
+      """
+  })
+}

@@ -22,7 +22,7 @@ const max_flux = 1e30
 const min_weight = 1e-150
 
 // One night's distances from its fit, their weights, and its variance.
-data Residuals { distances: List<F64>, weights: List<F64>, variance: F64 }
+pub data Residuals { distances: List<F64>, weights: List<F64>, variance: F64 }
 
 // `is_inside` says which of the points are in a transit.
 data Night { points: Points, is_inside: List<Bool> }
@@ -95,7 +95,8 @@ fn say_of(variance: F64, median: F64) -> F64 {
   if median == 0.0 { 1.0 } else { median / max(variance, min_variance_share * median) }
 }
 
-fn joined(log: Log, nights: [Residuals]) -> Log {
+// Returns the log that has these residuals, with noisy nights counting for less.
+pub fn joined(log: Log, nights: [Residuals]) -> Log {
   if nights.is_empty() { return log }
   median = ranks.median(nights.map(night => night.variance))
   var fluxes = List<F64>(), weights = List<F64>()

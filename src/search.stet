@@ -8,6 +8,7 @@ import ./glitches
 import ./leaders { Wanted }
 import ./nightly
 import ./report { Findings, Nights, Survey }
+import ./rough
 import ./rounding
 import ./schedule
 import ./series { Series, Transit }
@@ -91,7 +92,7 @@ pub fn run(take log: Log, slips: Slips, request: Request) -> Text {
 
 fn without_glitches(take log: Log, calendar: Calendar?, min_duration: Hours) -> Log {
   nights = calendar else return glitches.without_glitches(log, min_duration)
-  log.only(glitches.smooth_spans(nightly.corrected(log, nights, log.whole()), min_duration))
+  log.only(glitches.smooth_spans(rough.corrected(log, nights), min_duration))
 }
 
 // The running median follows transits that fill most of its window. Then the readings around them
@@ -125,8 +126,14 @@ fn investigate_nights(log: Log, calendar: Calendar, grid: Grid, request: Request
   claim result.accounts_for(log)
 
   var weather = List<Event>()
-  _ = weigh_up(nightly.corrected(log, calendar, log.whole()), edit weather, grid, request)
-  kept = events.without(log, weather)
+  window = if calendar.has_long_night { request.drift_window } else { none }
+  _ = weigh_up(rough.corrected(log, calendar), edit weather, grid, Request {
+    ..request,
+    drift_window: window,
+    top: 1,
+  })
+
+  kept = without_bright(events.without(log, weather), calendar, window)
   lone_dips = weather.filter(event => event.kind is :dip)
   first = search_nights(kept, calendar, none, grid, request)
   (found, searched_count) = match first.0.first_where(top => top.is_convincing()) {
@@ -140,6 +147,14 @@ fn investigate_nights(log: Log, calendar: Calendar, grid: Grid, request: Request
     flare_count: columns.count(events.spans_without(log, lone_dips)) - searched_count,
     searched_count: proof_only(searched_count),
   }
+}
+
+// Leaves out the readings that are too bright to be noise. In the real correction, they'd only make
+// their nights count as noisy.
+fn without_bright(log: Log, calendar: Calendar, drift_window: Days?) -> Log {
+  var flat = rough.corrected(log, calendar)
+  if drift_window is some(window) { flat = drift.flattened(flat, window, flat.whole()) }
+  log.only(glitches.calm_spans(flat, rounding.step_of(flat.fluxes.value)))
 }
 
 // Returns the candidates, and how many readings they were found in.

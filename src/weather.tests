@@ -1,13 +1,14 @@
 // Searches logs that have one cloud or flare in them, and reads the report as its user would.
 import random
 import ./rows { log_of, readings_of }
+import ./columns { Log }
 import ./glitches
 import ./logs { Reading }
 import ./sample { Plan }
 import ./search { Request }
 import ./slips { Slips }
 
-const usual = Request {
+pub const usual = Request {
   min_period: 0.5,
   max_period: none,
   period_count: 1000,
@@ -17,18 +18,22 @@ const usual = Request {
   top: 5,
 }
 
-data Row { period: F64, transits: F64, score: F64 }
+pub data Row { period: F64, transits: F64, score: F64 }
 
 // `dips` has the first and last time of each dip that was left out.
-data Report { wild_count: F64 = 0.0, dips: List<(F64, F64)> = [], rows: List<Row> = [] }
+pub data Report { wild_count: F64 = 0.0, dips: List<(F64, F64)> = [], rows: List<Row> = [] }
 
 fn number(word: Str) -> F64 {
   word.replace(",", "").trim_suffix(".").to_float() else panic("the report has a number here")
 }
 
 fn report_on(readings: [Reading], request: Request = usual) -> Report {
+  report_of(log_of(readings), request)
+}
+
+pub fn report_of(log: Log, request: Request) -> Report {
   var report = Report {}
-  printed = search.run(log_of(readings), Slips {}, request)
+  printed = search.run(log, Slips {}, request)
   for line in printed.lines() {
     match line.words().list() {
       ["Left", "out", count, "wild", _] => report.wild_count = number(count)
@@ -46,9 +51,9 @@ fn report_on(readings: [Reading], request: Request = usual) -> Report {
   report
 }
 
-fn Report.has_planet(self) -> Bool { @rows.any(row => row.score >= 7.0) }
+pub fn Report.has_planet(self) -> Bool { @rows.any(row => row.score >= 7.0) }
 
-type Shape = sudden | bell | peaked | fading
+pub type Shape = sudden | bell | peaked | fading
 
 // An event's strength at `x` half-lengths from its middle, as a share of its greatest.
 fn Shape.at(self, x: F64) -> F64 {
@@ -61,13 +66,13 @@ fn Shape.at(self, x: F64) -> F64 {
 }
 
 // A cloud or a flare. `change` is a fraction of the star's light, and is below 0 for a cloud.
-data Weather { shape: Shape, middle: F64, half_length: F64, change: F64 }
+pub data Weather { shape: Shape, middle: F64, half_length: F64, change: F64 }
 
-fn Weather.change_at(self, time: F64) -> F64 {
+pub fn Weather.change_at(self, time: F64) -> F64 {
   @change * @shape.at((time - @middle) / @half_length)
 }
 
-fn Weather.over(self, readings: [Reading]) -> List<Reading> {
+pub fn Weather.over(self, readings: [Reading]) -> List<Reading> {
   readings.map(reading => Reading {
     ..reading,
     flux: reading.flux * (1.0 + @change_at(reading.time)),
@@ -76,7 +81,7 @@ fn Weather.over(self, readings: [Reading]) -> List<Reading> {
 
 // Draws an event of any shape on any night, from 0.3% to 60% and from half an hour to a whole
 // night.
-fn draw_weather(seed: Int, readings: [Reading], sign: F64) -> Weather {
+pub fn draw_weather(seed: Int, readings: [Reading], sign: F64) -> Weather {
   var rng = random.new(seed)
   Weather {
     shape: Shape.all[rng.below(Shape.all.size)],
@@ -87,7 +92,7 @@ fn draw_weather(seed: Int, readings: [Reading], sign: F64) -> Weather {
 }
 
 // A sample's nights begin at half past a whole day.
-fn night_of(time: F64) -> F64 { (time - 0.25).floor() }
+pub fn night_of(time: F64) -> F64 { (time - 0.25).floor() }
 
 // Only the cloud's own night may lose readings. If the cloud is plain to see, one line names it.
 fn expect_cloud_named(report: Report, cloud: Weather, readings: [Reading]) {
@@ -105,7 +110,7 @@ fn expect_cloud_named(report: Report, cloud: Weather, readings: [Reading]) {
   expect dimmed.all(reading => start - 1e-4 < reading.time < end + 1e-4)
 }
 
-fn month(seed: Int) -> Plan { Plan { readings: 3000, nights: 30, seed } }
+pub fn month(seed: Int) -> Plan { Plan { readings: 3000, nights: 30, seed } }
 
 test "a cloud of any shape, depth or length is named, and doesn't pass for a planet" {
   seed = each(0..60)
@@ -135,7 +140,7 @@ test "a flare of any shape, height or length is counted, and doesn't pass for a 
 }
 
 // Returns the times of the readings in each transit that the log has an hour or so of.
-fn transits_seen(plan: Plan) -> List<List<F64>> {
+pub fn transits_seen(plan: Plan) -> List<List<F64>> {
   Plan { ..plan, noise: 0.0, drift: 0.0 }.observe()
     .chunks_by(reading => (reading.flux, night_of(reading.time)))
     .filter(run => run[0].flux < 1.0 and run.size >= 20)

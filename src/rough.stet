@@ -1,0 +1,68 @@
+// A rough correction of each night, in which to look for wild readings, clouds and flares.
+//
+// They don't show well in the real correction, since they pull their night's fit and make it count
+// as noisy. Here each night is fitted without whatever stands out in it, transits included.
+import parallel
+import ./calendar { Calendar }
+import ./columns { Log, Span }
+import ./events { sure_score }
+import ./fits { Points }
+import ./nightly { Residuals }
+import ./ranks
+import ./standouts { Scan }
+
+// This is enough for a transit, a few spikes, and a cloud with fading edges.
+const max_standouts = 8
+
+// A dip can tilt a line so that the readings beside it look bright. So a flare has to fit better
+// than any dip, by this many standard deviations.
+const flare_margin = 3.0
+
+// It takes this many readings for a night's own jitter to be half believed.
+const readings_to_trust = 20.0
+
+pub fn corrected(log: Log, calendar: Calendar) -> Log {
+  if log.size() == 0 { return log }
+  nights = parallel.map(calendar.nights_in(log), night => Points.of(log, night))
+  usual = ranks.median(parallel.map(nights, points => points.jitter()))
+  nightly.joined(log, parallel.map(nights, points => residuals(points, usual)))
+}
+
+fn residuals(points: Points, usual: F64) -> Residuals {
+  var is_calm = List.filled(points.size(), true), calm = points
+  for _ in 0..max_standouts {
+    span = standout(calm, variance_of(calm, usual)) else break
+    positions = List.filled_by(points.size(), i => i).filter(i => is_calm[i])
+    for i in positions[span.from..span.to] { is_calm[i] = false }
+    calm = points.only(i => is_calm[i])
+  }
+
+  variance = variance_of(calm, usual)
+  runs = columns.spans_where(points.size(), i => not is_calm[i])
+  own_fits = runs.map(run => points.only(i => run.from <= i < run.to).fit())
+  var fit = calm.fit()
+  for own in own_fits { fit = fit.steadied_by(own, variance) }
+
+  // What stands out is only as sure as the fit is under it.
+  var weights = points.weights
+  for k, run in runs {
+    doubt = fit.doubt_under(own_fits[k])
+    for edit weight in weights[run.from..run.to] { weight /= 1.0 + doubt }
+  }
+
+  Residuals { distances: points.distances(fit), weights, variance }
+}
+
+fn standout(points: Points, variance: F64) -> Span? {
+  scan = Scan.of(points)
+  (dip, flare) = (scan.best(:dip), scan.best(:flare))
+  best = if flare.gain > dip.gain + flare_margin.powi(2) * variance { flare } else { dip }
+  if best.gain > sure_score.powi(2) * variance { best.span } else { none }
+}
+
+// A few readings can be close together by chance, and the next would then look wild. So the fewer
+// there are, and the less usual their jitter is, the more this adds to it.
+fn variance_of(points: Points, usual: F64) -> F64 {
+  jitter = points.jitter()
+  jitter + (usual - jitter).abs() * readings_to_trust / (readings_to_trust + F64(points.size()))
+}

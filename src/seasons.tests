@@ -1,0 +1,111 @@
+// Searches seasons whose nights differ as real ones do, with --nightly and with --airmass.
+import math { tau }
+import random
+import ./columns { Log }
+import ./logs { Reading }
+import ./rows { log_of }
+import ./sample { Plan }
+import ./search { Request }
+import ./weather { Report, Weather, draw_weather, month, night_of, report_of, transits_seen, usual }
+
+const nightly = Request { ..usual, period_count: 3000, is_nightly: true }
+
+type Option = level | airmass
+
+// The star is highest a little after the middle of a sample's night.
+fn airmass_at(time: F64) -> F64 {
+  1.0 / (0.15 + 0.8 * (tau * (time.floor_mod(1.0) - 0.7)).cos())
+}
+
+fn Option.log(self, readings: [Reading]) -> Log {
+  if self is :level { return log_of(readings) }
+  Log {
+    ..log_of(readings),
+    airmasses: Frozen.of(readings.map(reading => airmass_at(reading.time))),
+  }
+}
+
+fn Option.report(self, readings: [Reading]) -> Report { report_of(@log(readings), nightly) }
+
+// Each night has its own zero point and its own dimming toward the horizon. One in five is two to
+// five times as noisy as the plan's, and nothing in the log says so.
+fn Option.observe(self, plan: Plan) -> List<Reading> {
+  var rng = random.stream(plan.seed, 5), readings = List<Reading>()
+  nights = Plan { ..plan, noise: 0.0 }.observe().chunks_by(reading => night_of(reading.time))
+  for night in nights {
+    (zero, slope) = (0.03 * rng.normal(), 0.05 + 0.25 * rng.float())
+    noise = plan.noise / 100.0 * if rng.chance(0.2) { 2.0 + 3.0 * rng.float() } else { 1.0 }
+    for reading in night {
+      dimming = if self is :airmass { slope * airmass_at(reading.time) } else { 0.0 }
+      flux = reading.flux * (zero - dimming + noise * rng.normal()).exp()
+      readings.push(Reading { ..reading, flux })
+    }
+  }
+
+  readings
+}
+
+fn Report.leaves_out_nothing(self) -> Bool { @dips.is_empty() and @wild_count == 0.0 }
+
+test "a season with no planet has none, and its noisy nights lose no readings" {
+  set_time_limit(120s)
+  option = each(Option.all)
+  report = option.report(option.observe(Plan { ..month(each(0..20)), depth: 0.0 }))
+  expect not report.has_planet() and report.leaves_out_nothing()
+}
+
+test "spikes are counted, and the candidates are just as they are without them" {
+  set_time_limit(120s)
+  (option, seed) = (each(Option.all), each(0..10))
+  var readings = option.observe(Plan { ..month(seed), period: 1.3, depth: 2.0 })
+  var rng = random.stream(seed, 8), rest = copy readings
+  for night in reverse 0..8 {
+    at = readings.partition_point(reading => reading.time < readings[350 * night].time.floor())
+      + rng.between(5, 50)
+    readings[at].flux *= if rng.chance(0.5) { 1.6 } else { 0.6 }
+    _ = rest.remove(at)
+  }
+
+  without = option.report(rest)
+  expect option.report(readings) == Report { ..without, wild_count: without.wild_count + 8.0 }
+}
+
+test "so are bright readings in a log that's too sparse to show spikes" {
+  option = each(Option.all)
+  var readings = option.observe(Plan { ..month(1), readings: 240, depth: 0.0 })
+  for at in [30, 100, 170] { readings[at].flux *= 1.5 }
+  report = report_of(option.log(readings), Request { ..nightly, min_duration: 0.5 })
+  expect report.wild_count == 3.0 and report.dips.is_empty()
+}
+
+test "a sudden cloud or flare is reported, and plays no part in the candidates" {
+  set_time_limit(120s)
+  (option, seed, change) = (each(Option.all), each(0..8), each(-0.5, -0.15, 0.15))
+  plan = Plan { ..month(seed), period: 1.3, depth: if seed % 2 == 0 { 0.0 } else { 2.0 } }
+  readings = option.observe(plan)
+  seen = transits_seen(plan)
+  spare = readings.filter(reading => seen.all(times => (times[0] - reading.time).abs() > 0.5))
+  middle = spare[random.stream(seed, 8).below(spare.size)].time
+  event = Weather { shape: :sudden, middle, half_length: 0.03, change }
+  hit = readings.filter(reading => event.change_at(reading.time) != 0.0)
+
+  report = option.report(event.over(readings))
+  expect report.rows == option.report(readings.filter(reading => not hit.has(reading))).rows
+  if change > 0.0 {
+    expect report.dips.is_empty() and report.wild_count == F64(hit.size)
+  } else {
+    expect report.wild_count == 0.0 and report.dips.size == 1
+    expect report.dips[0].0.is_near(hit[0].time, 1e-4)
+    expect report.dips[0].1.is_near(hit[hit.size - 1].time, 1e-4)
+  }
+}
+
+test "no cloud or flare of any shape, strength or length passes for a planet" {
+  set_time_limit(120s)
+  (option, seed) = (each(Option.all), each(0..60))
+  readings = option.observe(Plan { ..month(seed), depth: 0.0 })
+  event = draw_weather(seed, readings, if seed % 3 == 0 { 1.0 } else { -1.0 })
+  report = option.report(event.over(readings))
+  expect not report.has_planet()
+  expect report.dips.all(((start, _)) => night_of(start) == night_of(event.middle))
+}
