@@ -39,9 +39,9 @@ pub inline fn Candidate.is_in_transit(self, time: F64) -> Bool {
   remainder(time - @mid_transit + @hours / 48.0, @period) < @hours / 24.0
 }
 
-// Says whether the box had a reading at this time. On the very edge of the box, that's surer than
-// `is_in_transit`.
+// This is `is_in_transit`, except that it can't miss a reading on the very edge of the box.
 pub fn Candidate.covers(self, time: F64) -> Bool {
+  if @is_in_transit(time) { return true }
   next = @transits.partition_point(transit => transit.end < time and not transit.spans(time))
   @transits.get(next) is some(transit) and transit.spans(time)
 }

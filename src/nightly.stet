@@ -16,6 +16,12 @@ const min_outside = 10
 // variance that they have themselves.
 const max_doubt = 3.0
 
+// It takes this many readings outside a box to show that a night's transit has another depth.
+const min_witnesses = 3
+
+// A difference of this many standard deviations is plain to see.
+const plain_score = 3.0
+
 // A log's own numbers are within these ranges, which keep the search's sums finite. Only absurd
 // readings are corrected to beyond them.
 const max_flux = 1e30
@@ -27,29 +33,67 @@ pub data Residuals { distances: List<F64>, weights: List<F64>, variance: F64 }
 // `is_inside` says which of the points are in a transit.
 data Night { points: Points, is_inside: List<Bool> }
 
-// The readings outside `trusted` are in a planet's transits, which keep their depth.
-pub fn corrected(log: Log, calendar: Calendar, trusted: [Span]) -> Log {
+fn nights_of(log: Log, calendar: Calendar, trusted: [Span]) -> List<Night> {
   var is_inside = List.filled(log.size(), true)
   for span in trusted { is_inside[span.from..span.to].fill(false) }
-  nights = parallel.map(calendar.nights_in(log), night => Night {
+  var nights = parallel.map(calendar.nights_in(log), night => Night {
     points: Points.of(log, night),
     is_inside: copy is_inside[night.from..night.to],
   })
 
+  // What a box misses pulls the fit, and hides some of itself the first time.
+  for _ in 0..2 {
+    depth = shared_depth(nights)
+    nights.parallel_each((_, edit night) => night.widen(depth))
+  }
+
+  nights
+}
+
+// Returns the points with the planet's light put back.
+fn Night.star(self, planet_depth: F64) -> Points {
+  depth = @own_depth(planet_depth)
+  var star = @points
+  for i, is_inside in @is_inside {
+    if is_inside { star.levels[i] += depth }
+  }
+
+  star
+}
+
+// A trial period is never quite the true one, so a box misses the ends of some transits. Even one
+// deep reading would make its night count as noisy, so this takes in those that are plainly dim.
+fn Night.widen(edit self, depth: F64) {
+  if not @is_inside.has(true) { return }
+  star = @star(depth)
+  min_square = plain_score.powi(2) * star.jitter()
+  distances = star.distances(star.fit())
+  is_dim = List.filled_by(star.size(), i => {
+    -distances[i] > depth.abs() / 2.0 and star.weights[i] * distances[i].powi(2) > min_square
+  })
+
+  for i in 1..star.size() { @is_inside[i] |= is_dim[i] and @is_inside[i - 1] }
+  for i in reverse 1..star.size() { @is_inside[i - 1] |= is_dim[i - 1] and @is_inside[i] }
+}
+
+// The readings outside `trusted` are in a planet's transits, which keep their depth.
+pub fn corrected(log: Log, calendar: Calendar, trusted: [Span]) -> Log {
+  nights = nights_of(log, calendar, trusted)
   depth = shared_depth(nights)
   joined(log, parallel.map(nights, night => night.residuals(depth)))
+}
+
+// Returns how far the readings outside `trusted` are below their nights' levels.
+pub fn transit_depth(log: Log, calendar: Calendar, trusted: [Span]) -> F64 {
+  shared_depth(nights_of(log, calendar, trusted))
 }
 
 // A box that's wider than a transit doesn't have one depth, so the readings outside it are the
 // better guide. But a few of those could put the transit at any depth.
 fn Night.residuals(self, depth: F64) -> Residuals {
   (inside, outside) = (@points.only(i => @is_inside[i]), @points.only(i => not @is_inside[i]))
-  var star = @points
-  for i, is_inside in @is_inside {
-    if is_inside { star.levels[i] += depth }
-  }
-
   has_enough = outside.size() >= min(min_outside, inside.size())
+  star = @star(depth)
   is_sure =
     has_enough and inside.size() > 0 and outside.fit().doubt_under(inside.fit()) <= max_doubt
   fit = if is_sure { outside.fit() } else { star.fit() }
@@ -58,6 +102,18 @@ fn Night.residuals(self, depth: F64) -> Residuals {
     weights: @points.weights,
     variance: if has_enough { outside.variance(fit) } else { star.variance(fit) },
   }
+}
+
+// Returns the planet's depth, unless this night rules it out. A box at a fraction of the true
+// period has nights with no transit, and they mustn't be given one.
+fn Night.own_depth(self, depth: F64) -> F64 {
+  if not @is_inside.has(true) or @is_inside.count(is_inside => not is_inside) < min_witnesses {
+    return depth
+  }
+
+  Evidence { pull, weight, jitter } = @evidence()
+  is_ruled_out = (pull - depth * weight).powi(2) > plain_score.powi(2) * jitter * weight
+  if is_ruled_out { pull / weight } else { depth }
 }
 
 // One night's part in the least-squares depth, which is its `pull` over its `weight`.

@@ -144,3 +144,16 @@ test "nor does a slope that the rest of the night can't show" {
   found = corrected_readings(readings, transits, has_airmass: true)
   expect found[120..140].all(reading => reading.flux.is_near(0.9, 0.003))
 }
+
+test "the ends of a transit that its box misses don't make its night noisy" {
+  transits = [Span { from: 10, to: 20 }, Span { from: 90, to: 104 }]
+  boxes = [Span { from: 11, to: 20 }, Span { from: 92, to: 101 }]
+  expect_whole_depth(corrected_readings(with_transits(transits), boxes), transits, 1e-9)
+}
+
+test "a box that covers most of a night with no transit doesn't give it one" {
+  transits: List<Span> = [Span { from: 10, to: 20 }, Span { from: 50, to: 60 }]
+  boxes = transits + [Span { from: 120, to: 150 }]
+  found = corrected_readings(with_transits(transits), boxes, has_airmass: each(false, true))
+  expect found[120..160].all(reading => reading.flux.is_near(1.0, 0.002) and reading.weight > 0.9)
+}

@@ -4,12 +4,13 @@
 // as noisy. Here each night is fitted without whatever stands out in it, transits included.
 import parallel
 import ./calendar { Calendar }
+import ./candidates { Candidate }
 import ./columns { Log, Span }
-import ./events { sure_score }
+import ./events { are_alike, sure_score }
 import ./fits { Points }
 import ./nightly { Residuals }
 import ./ranks
-import ./standouts { Scan }
+import ./standouts { Scan, Standout }
 
 // This is enough for a transit, a few spikes, and a cloud with fading edges.
 const max_standouts = 8
@@ -21,17 +22,29 @@ const flare_margin = 3.0
 // It takes this many readings for a night's own jitter to be half believed.
 const readings_to_trust = 20.0
 
-pub fn corrected(log: Log, calendar: Calendar) -> Log {
+// A planet that's been found, and its transits' depth as a difference of levels.
+pub data Known { planet: Candidate, depth: F64 }
+
+// The nights are fitted with any known planet's light put back. Otherwise a transit that takes most
+// of a night is that night's level, and the rest looks like a flare.
+pub fn corrected(log: Log, calendar: Calendar, known: Known? = none) -> Log {
   if log.size() == 0 { return log }
   nights = parallel.map(calendar.nights_in(log), night => Points.of(log, night))
   usual = ranks.median(parallel.map(nights, points => points.jitter()))
-  nightly.joined(log, parallel.map(nights, points => residuals(points, usual)))
+  nightly.joined(log, parallel.map(nights, points => residuals(points, usual, known)))
 }
 
-fn residuals(points: Points, usual: F64) -> Residuals {
+fn residuals(seen: Points, usual: F64, known: Known?) -> Residuals {
+  var points = seen
+  if known is some(Known { planet, depth }) {
+    for i, time in seen.times {
+      if planet.covers(time) { points.levels[i] += depth }
+    }
+  }
+
   var is_calm = List.filled(points.size(), true), calm = points
   for _ in 0..max_standouts {
-    span = standout(calm, variance_of(calm, usual)) else break
+    span = standout(calm, variance_of(calm, usual), known) else break
     positions = List.filled_by(points.size(), i => i).filter(i => is_calm[i])
     for i in positions[span.from..span.to] { is_calm[i] = false }
     calm = points.only(i => is_calm[i])
@@ -50,14 +63,29 @@ fn residuals(points: Points, usual: F64) -> Residuals {
     for edit weight in weights[run.from..run.to] { weight /= 1.0 + doubt }
   }
 
-  Residuals { distances: points.distances(fit), weights, variance }
+  Residuals { distances: seen.distances(fit), weights, variance }
 }
 
-fn standout(points: Points, variance: F64) -> Span? {
+fn standout(points: Points, variance: F64, known: Known?) -> Span? {
   scan = Scan.of(points)
   (dip, flare) = (scan.best(:dip), scan.best(:flare))
   best = if flare.gain > dip.gain + flare_margin.powi(2) * variance { flare } else { dip }
-  if best.gain > sure_score.powi(2) * variance { best.span } else { none }
+  if best.gain <= sure_score.powi(2) * variance { return none }
+
+  if known is some(found) and found.could_explain(best, points) {
+    if best.span.from == 0 { return Span { from: best.span.to, to: points.size() } }
+    if best.span.to == points.size() { return Span { from: 0, to: best.span.from } }
+  }
+
+  best.span
+}
+
+// Says whether a flare could be the part of its night that's outside a transit. The planet's period
+// may be wrong for want of just that transit.
+fn Known.could_explain(self, flare: Standout, points: Points) -> Bool {
+  flare.depth < 0.0
+    and are_alike(-flare.depth, @depth)
+    and not points.times[flare.span.from..flare.span.to].any(time => @planet.covers(time))
 }
 
 // A few readings can be close together by chance, and the next would then look wild. So the fewer

@@ -1,4 +1,6 @@
 // A whole search, from the readings to the report.
+part nightly_search
+
 import ./calendar { Calendar }
 import ./columns { Log, Span }
 import ./candidates { Candidate }
@@ -8,7 +10,7 @@ import ./glitches
 import ./leaders { Wanted }
 import ./nightly
 import ./report { Findings, Nights, Survey }
-import ./rough
+import ./rough { Known }
 import ./rounding
 import ./schedule
 import ./series { Series, Transit }
@@ -117,64 +119,6 @@ fn investigate(log: Log, grid: Grid, request: Request, calendar: Calendar? = non
   }
 
   findings
-}
-
-// Settles what to leave out, and then searches the rest with each night corrected.
-fn investigate_nights(log: Log, calendar: Calendar, grid: Grid, request: Request) -> Findings {
-  proved require log.times.is_sorted()
-
-  claim result.accounts_for(log)
-
-  var weather = List<Event>()
-  window = if calendar.has_long_night { request.drift_window } else { none }
-  _ = weigh_up(rough.corrected(log, calendar), edit weather, grid, Request {
-    ..request,
-    drift_window: window,
-    top: 1,
-  })
-
-  kept = without_bright(events.without(log, weather), calendar, window)
-  lone_dips = weather.filter(event => event.kind is :dip)
-  first = search_nights(kept, calendar, none, grid, request)
-  (found, searched_count) = match first.0.first_where(top => top.is_convincing()) {
-    some(planet) => search_nights(kept, calendar, planet, grid, request)
-    none => first
-  }
-
-  Findings {
-    candidates: found,
-    lone_dips,
-    flare_count: columns.count(events.spans_without(log, lone_dips)) - searched_count,
-    searched_count: proof_only(searched_count),
-  }
-}
-
-// Leaves out the readings that are too bright to be noise. In the real correction, they'd only make
-// their nights count as noisy.
-fn without_bright(log: Log, calendar: Calendar, drift_window: Days?) -> Log {
-  var flat = rough.corrected(log, calendar)
-  if drift_window is some(window) { flat = drift.flattened(flat, window, flat.whole()) }
-  log.only(glitches.calm_spans(flat, rounding.step_of(flat.fluxes.value)))
-}
-
-// Returns the candidates, and how many readings they were found in.
-fn search_nights(
-  log: Log,
-  calendar: Calendar,
-  planet: Candidate?,
-  grid: Grid,
-  request: Request,
-) -> (List<Candidate>, Size) {
-  claim last Series.of(searched) returned _ and result.1 == searched.size()
-
-  flat = flatten_without_flares(log, request.drift_window, calendar, calm => {
-    known = planet else return calm.whole()
-    columns.spans_where(calm.size(), i => not known.covers(calm.times[i]))
-  })
-
-  series = Series.of(flat) else return ([], flat.size())
-  peaks = leaders.peaks(series, grid, :list(request.top))
-  (candidates.find(series, grid, peaks, request.top), flat.size())
 }
 
 // Finds a planet with the drift window `wide`, and then searches as asked, knowing of it. Drift can

@@ -109,3 +109,64 @@ test "no cloud or flare of any shape, strength or length passes for a planet" {
   expect not report.has_planet()
   expect report.dips.all(((start, _)) => night_of(start) == night_of(event.middle))
 }
+
+test "nor does one hide a planet that's seen in several transits" {
+  set_time_limit(120s)
+  (option, seed) = (each(Option.all), each(200..250))
+  plan = Plan { ..month(seed), period: 0.7 + 2.0 * random.stream(seed, 9).float(), depth: 2.0 }
+  readings = option.observe(plan)
+  event = draw_weather(seed, readings, if seed % 3 == 0 { 1.0 } else { -1.0 })
+  clear = transits_seen(plan).filter(times => night_of(times[0]) != night_of(event.middle))
+  if clear.size < 5 { return }
+  report = option.report(event.over(readings))
+  expect report.has_planet()
+  expect (report.rows[0].period / option.report(readings).rows[0].period).is_near(1.0, 0.005)
+  expect report.dips.all(((start, _)) => night_of(start) == night_of(event.middle))
+}
+
+fn is_near_multiple(found: F64, period: F64) -> Bool {
+  [1.0 / 3.0, 0.5, 1.0, 2.0, 3.0].any(ratio => (found / period / ratio).is_near(1.0, 0.005))
+}
+
+test "a strong planet comes first with its depth, and loses no transit, even one of half a night" {
+  set_time_limit(120s)
+  (option, seed) = (each(Option.all), each(0..40))
+  var rng = random.stream(seed, 9)
+  (period, duration) = (0.6 + 1.4 * rng.float(), 2.0 + 2.0 * rng.float())
+  plan = Plan { ..month(seed), period, duration, depth: 2.0 * 8.0.pow(rng.float()) }
+  if transits_seen(plan).size < 6 { return }
+  report = option.report(option.observe(plan))
+  expect report.has_planet() and is_near_multiple(report.rows[0].period, period)
+  expect (report.rows[0].depth / plan.depth).is_near(1.0, 0.15)
+
+  // Where dusk or dawn leaves just one reading of a transit, or of the rest, that's a spike.
+  stranded = Plan { ..plan, noise: 0.0, drift: 0.0 }.observe()
+    .chunks_by(reading => (reading.flux, night_of(reading.time)))
+    .count(run => run.size == 1)
+  expect report.dips.is_empty() and report.wild_count <= F64(stranded)
+}
+
+test "a night that's nearly all transit loses no readings, and leaves the depth as it is" {
+  (option, outside_count) = (each(Option.all), each(0, 2, 3, 8))
+  is_in_transit_at_dusk = each(true, false)
+  var rng = random.new(outside_count), readings = List<Reading>()
+  for night in 0..14 {
+    // Every second night has a transit of 40 readings, and little else was seen on the fifth.
+    (from, to) = match (night, is_in_transit_at_dusk) {
+      (4, true) => (30, 70 + outside_count)
+      (4, false) => (30 - outside_count, 70)
+      else => (0, 100)
+    }
+
+    for i in from..to {
+      light = if night % 2 == 0 and 30 <= i < 70 { 0.97 } else { 1.0 }
+      flux = (1.0 + 0.1 * F64(night % 3)) * light * (1.0 + 0.002 * rng.normal())
+      readings.push(Reading { time: F64(night) + 0.55 + 0.003 * F64(i), flux })
+    }
+  }
+
+  request = Request { ..nightly, min_period: 1.0, max_period: 4.0, period_count: 2001 }
+  report = report_of(option.log(readings), request)
+  expect report.rows[0].period.is_near(2.0, 0.002) and report.rows[0].transits == 7.0
+  expect report.rows[0].depth.is_near(3.0, 0.1) and report.leaves_out_nothing()
+}

@@ -7,8 +7,8 @@ import ./nights { max_length }
 // A stretch's ends are first tried at this many places in a night.
 const coarse_places = 64
 
-// `gain` is how much its own level takes off the weighted sum of squares.
-pub data Standout { span: Span, gain: F64 }
+// Its own level is `depth` below the rest, and takes `gain` off the weighted sum of squares.
+pub data Standout { span: Span, depth: F64 = 0.0, gain: F64 = 0.0 }
 
 // These are of the points' weights, and of their weighted distances from the fit and from its mean
 // airmass.
@@ -35,7 +35,7 @@ pub fn Scan.of(points: Points) -> Scan {
 // Tries ends in coarse steps, and then moves each to the best point. The gain is 0 if there's none.
 pub fn Scan.best(self, kind: Kind) -> Standout {
   size = @times.size
-  var best = Standout { span: Span { from: 0, to: 0 }, gain: 0.0 }
+  var best = Standout { span: Span { from: 0, to: 0 } }
   step = size.ceil_div(coarse_places)
   for from in 0..size by step {
     for to in from + step..size by step { @challenge(edit best, from, to, kind) }
@@ -72,7 +72,7 @@ inline fn Scan.challenge(self, edit best: Standout, from: Size, to: Size, kind: 
   free_weight = weight - weight * (weight / @fit.weight) - tilt
   gain = dimming * dimming / free_weight
   if gain > best.gain and free_weight > 1e-9 * weight and @can_stand_out(from, to, kind) {
-    best = Standout { span: Span { from, to }, gain }
+    best = Standout { span: Span { from, to }, depth: dimming / free_weight, gain }
   }
 }
 

@@ -18,7 +18,7 @@ pub const usual = Request {
   top: 5,
 }
 
-pub data Row { period: F64, transits: F64, score: F64 }
+pub data Row { period: F64, depth: F64, transits: F64, score: F64 }
 
 // `dips` has the first and last time of each dip that was left out.
 pub data Report { wild_count: F64 = 0.0, dips: List<(F64, F64)> = [], rows: List<Row> = [] }
@@ -39,11 +39,14 @@ pub fn report_of(log: Log, request: Request) -> Report {
       ["Left", "out", count, "wild", _] => report.wild_count = number(count)
       ["Left", "out", "a", "dip", _, _, _, "from", start, "to", end] =>
         report.dips.push((number(start), number(end)))
-      [_, period, _, _, _, transits, score, ..] if line.starts_with(" ") => report.rows.push(Row {
-        period: number(period),
-        transits: number(transits),
-        score: number(score),
-      })
+      [_, period, depth, _, _, transits, score, ..] if line.starts_with(" ") => report.rows.push(
+        Row {
+          period: number(period),
+          depth: number(depth),
+          transits: number(transits),
+          score: number(score),
+        }
+      )
       else => {}
     }
   }

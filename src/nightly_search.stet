@@ -1,0 +1,110 @@
+// The search with --nightly or --airmass.
+part of search
+
+// A planet is another answer if over this share of its readings are outside the top candidate's
+// box.
+const min_missed_share = 0.1
+
+// What a rough correction shows.
+data RoughLook { weather: List<Event>, known: Known? }
+
+// The candidates from one search, and how many readings they were found in.
+data Outcome { found: List<Candidate> = [], size: Size }
+
+fn Outcome.score(self) -> F64 { @found.first()?.score else 0.0 }
+
+// Settles what to leave out, and only then corrects the rest and searches it.
+fn investigate_nights(log: Log, calendar: Calendar, grid: Grid, request: Request) -> Findings {
+  proved require log.times.is_sorted()
+
+  claim result.accounts_for(log)
+
+  window = if calendar.has_long_night { request.drift_window } else { none }
+  rough_request = Request { ..request, drift_window: window, top: 1 }
+  var look = look_roughly(log, calendar, none, grid, rough_request)
+  if look.known is not none {
+    look = look_roughly(log, calendar, look.known, grid, rough_request)
+  }
+
+  kept = without_bright(events.without(log, look.weather), calendar, look.known, window)
+  outcome = search_again(kept, calendar, look.known?.planet, grid, request)
+
+  // Whatever isn't named is counted, so nothing goes in silence.
+  lone_dips = look.weather.filter(event => event.kind is :dip)
+  Findings {
+    candidates: outcome.found,
+    lone_dips,
+    flare_count: columns.count(events.spans_without(log, lone_dips)) - outcome.size,
+    searched_count: proof_only(outcome.size),
+  }
+}
+
+fn look_roughly(
+  log: Log,
+  calendar: Calendar,
+  known: Known?,
+  grid: Grid,
+  request: Request,
+) -> RoughLook {
+  proved require log.times.is_sorted()
+
+  var weather = List<Event>()
+  findings = weigh_up(rough.corrected(log, calendar, known), edit weather, grid, request)
+  planet = findings.planet() else return RoughLook { weather, known: none }
+  kept = events.without(log, weather)
+  depth = nightly.transit_depth(kept, calendar, spans_outside(planet, kept))
+  RoughLook { weather, known: Known { planet, depth } }
+}
+
+// Leaves out the readings that are too bright to be noise. In the real correction, they'd only make
+// their nights count as noisy.
+fn without_bright(log: Log, calendar: Calendar, known: Known?, drift_window: Days?) -> Log {
+  var flat = rough.corrected(log, calendar, known)
+  if drift_window is some(window) { flat = drift.flattened(flat, window, flat.whole()) }
+  log.only(glitches.calm_spans(flat, rounding.step_of(flat.fluxes.value)))
+}
+
+// Searches, and if that finds a planet, searches again with the nights fitted around its transits.
+fn search_again(
+  log: Log,
+  calendar: Calendar,
+  rough_planet: Candidate?,
+  grid: Grid,
+  request: Request,
+) -> Outcome {
+  first = search_nights(log, calendar, none, grid, request)
+  top = first.found.first_where(top => top.is_convincing()) else return first
+  second = search_nights(log, calendar, top, grid, request)
+
+  // In the first search, a deep transit's night counts as very noisy. So a box that misses most of
+  // the transits can come first, and the second search would only confirm it.
+  rival = rough_planet else return second
+  inside = log.times.value.filter(time => rival.covers(time))
+  missed = inside.count(time => not top.covers(time))
+  if F64(missed) <= min_missed_share * F64(inside.size) { return second }
+  other = search_nights(log, calendar, rival, grid, request)
+  if other.score() > second.score() { other } else { second }
+}
+
+fn search_nights(
+  log: Log,
+  calendar: Calendar,
+  planet: Candidate?,
+  grid: Grid,
+  request: Request,
+) -> Outcome {
+  claim last Series.of(searched) returned _ and result.size == searched.size()
+
+  flat = flatten_without_flares(log, request.drift_window, calendar, calm => {
+    known = planet else return calm.whole()
+    spans_outside(known, calm)
+  })
+
+  series = Series.of(flat) else return Outcome { size: flat.size() }
+  peaks = leaders.peaks(series, grid, :list(request.top))
+  Outcome { found: candidates.find(series, grid, peaks, request.top), size: flat.size() }
+}
+
+fn spans_outside(planet: Candidate, log: Log) -> List<Span> {
+  columns.spans_where(log.size(), i => not planet.covers(log.times[i]))
+}
