@@ -1,10 +1,17 @@
 // A log's readings, a column at a time. Most steps change one column or none, and share the rest.
 import ./logs { Format, Table }
+import ./rounding { Step }
 
 pub type Column = Frozen<List<F64>>
 
 // The readings are in order of time. A weight is one over the square of the relative uncertainty.
-pub data Log { times: Column, fluxes: Column, weights: Column, airmasses: Column? = none }
+pub data Log {
+  times: Column,
+  fluxes: Column,
+  weights: Column,
+  airmasses: Column? = none,
+  known_step: Step? = none,  // how the fluxes were rounded, if correcting them may hide it
+}
 
 // The readings from `from` up to, but not including, `to`.
 pub data Span { from: Size, to: Size }
@@ -50,6 +57,8 @@ pub fn Log.of(take table: Table, format: Format) -> Log {
 
 pub inline fn Log.size(self) -> Size { @times.size }
 
+pub fn Log.step(self) -> Step { @known_step else rounding.step_of(@fluxes.value) }
+
 pub fn Log.whole(self) -> List<Span> { spans_outside(@size(), []) }
 
 pub fn Log.with_fluxes(self, take fluxes: List<F64>) -> Log {
@@ -78,6 +87,7 @@ pub fn Log.only(self, spans: [Span]) -> Log {
     fluxes: pick(@fluxes, spans),
     weights: pick(@weights, spans),
     airmasses: @airmasses.map(column => pick(column, spans)),
+    known_step: @known_step,
   }
 }
 

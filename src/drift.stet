@@ -45,7 +45,7 @@ pub fn flattened(log: Log, window: Days, trusted: [Span]) -> Log {
 
   // One pass leaves steps where the drift is steep, and a second takes those out.
   var fluxes = log.fluxes
-  step = rounding.step_of(fluxes.value)
+  step = log.step()
   for _ in 0..2 {
     knots =
       knots_of(Log { times, fluxes: columns.pick(fluxes, trusted), weights }, seasons, window, step)

@@ -3,7 +3,6 @@ import parallel
 import ./columns { Log, Span }
 import ./curves { Curve, Kind, Stretch }
 import ./drift
-import ./rounding
 import ./trials { Days }
 
 // With fewer readings than this outside an event, the noise is too uncertain to judge it by.
@@ -110,7 +109,7 @@ pub fn Event.measured_in(
 
 // The drift is measured without the readings in `masked`.
 fn curve_of(log: Log, drift_window: Days?, masked: [Span] = []) -> Curve {
-  step = rounding.step_of(log.fluxes.value)
+  step = log.step()
   window = drift_window else return Curve.of(log, step)
   Curve.of(drift.flattened(log, window, columns.spans_outside(log.size(), masked)), step)
 }

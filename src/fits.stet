@@ -14,9 +14,15 @@ const max_jump_ratio = 20.0
 const max_slope_score = 3.0
 
 // A level is the natural logarithm of a flux. That's a magnitude in another unit, and so has the
-// same fits. If the log has no airmasses, they're all equal here.
-pub data Points { times: List<F64>, levels: List<F64>, weights: List<F64>, airmasses: List<F64> }
-  where times.size == levels.size, weights.size == levels.size, airmasses.size == levels.size
+// same fits. If the log has no airmasses, they're all equal here. `step` is how far
+// apart rounding puts the levels, or 0.
+pub data Points {
+  times: List<F64>,
+  levels: List<F64>,
+  weights: List<F64>,
+  airmasses: List<F64>,
+  step: F64,
+} where times.size == levels.size, weights.size == levels.size, airmasses.size == levels.size
 
 pub fn Points.of(log: Log, night: Span) -> Points {
   Points {
@@ -27,6 +33,7 @@ pub fn Points.of(log: Log, night: Span) -> Points {
       some(column) => copy column.value[night.from..night.to]
       none => List.filled(night.to - night.from, 1.0)
     },
+    step: (log.known_step else 1.0).ln(),
   }
 }
 
@@ -40,6 +47,7 @@ pub fn Points.only(self, is_kept: fn(Int) -> Bool) -> Points {
     levels: kept.map(i => @levels[i]),
     weights: kept.map(i => @weights[i]),
     airmasses: kept.map(i => @airmasses[i]),
+    step: @step,
   }
 }
 
@@ -106,7 +114,10 @@ pub fn Points.jitter(self) -> F64 {
   })
 
   most = max_jump_ratio * ranks.median(jumps)
-  math.sum_of(jumps, jump => min(jump, most)) / F64(jumps.size)
+  usual = math.sum_of(jumps, jump => min(jump, most)) / F64(jumps.size)
+
+  // In a coarsely rounded log, most jumps may be 0, though readings flicker by a step.
+  max(usual, (@step / 2.0).powi(2) * math.sum(@weights) / F64(@size()))
 }
 
 inline fn Points.weighted_sum(self, xs: [F64], term: fn(F64) -> F64) -> F64 {

@@ -30,7 +30,7 @@ const min_flare_steps = 3
 // because the log is sparse is kept.
 pub fn smooth_spans(log: Log, min_duration: Hours) -> List<Span> {
   var steps = steps_of(log, min_duration / 2.0 / 24.0)
-  unit = rounding.step_of(log.fluxes.value).ln()
+  unit = log.step().ln()
   usual = usual_jump(log, steps, unit)
   if usual == 0.0 { return log.whole() }
   for i in 1..log.size() {

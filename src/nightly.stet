@@ -5,6 +5,7 @@ import ./calendar { Calendar }
 import ./columns { Log, Span }
 import ./fits { Points }
 import ./ranks
+import ./rounding
 
 // No night counts as quieter than this share of the median night's variance.
 const min_variance_share = 0.25
@@ -81,6 +82,18 @@ pub fn corrected(log: Log, calendar: Calendar, trusted: [Span]) -> Log {
   nights = nights_of(log, calendar, trusted)
   depth = shared_depth(nights)
   joined(log, parallel.map(nights, night => night.residuals(depth)))
+}
+
+// Returns the log, knowing how it was rounded. That's measured once the nights are corrected, so
+// that their levels and slopes play no part.
+pub fn with_step(log: Log, calendar: Calendar) -> Log {
+  fluxes = corrected(log, calendar, log.whole()).fluxes
+  known_step = match log.airmasses {
+    some(airmasses) => rounding.step_along(fluxes.value, airmasses.value)
+    none => rounding.step_of(fluxes.value)
+  }
+
+  Log { ..log, known_step }
 }
 
 // Returns how far the readings outside `trusted` are below their nights' levels.

@@ -61,7 +61,7 @@ fn look_roughly(
 fn without_bright(log: Log, calendar: Calendar, known: Known?, drift_window: Days?) -> Log {
   var flat = rough.corrected(log, calendar, known)
   if drift_window is some(window) { flat = drift.flattened(flat, window, flat.whole()) }
-  log.only(glitches.calm_spans(flat, rounding.step_of(flat.fluxes.value)))
+  log.only(glitches.calm_spans(flat, flat.step()))
 }
 
 // Searches, and if that finds a planet, searches again with the nights fitted around its transits.

@@ -14,6 +14,11 @@ pub type Step = F64
 const min_flickers = 10
 const max_flicker_spacing = 100
 
+// Arithmetic alone can put a reading this far from a line that it's on, and no log is rounded in
+// steps of this size. Both are natural logarithms of a ratio.
+const max_line_error = 1e-10
+const max_flicker = 1.0
+
 // Each of these about halves what's left of the median's error, or better.
 const refinements = 6
 
@@ -26,7 +31,7 @@ pub simd fn step_of(fluxes: [F64]) -> Step {
     count +%= Int(is_flicker(fluxes[i - 2], fluxes[i - 1], fluxes[i]))
   }
 
-  if count < max(min_flickers, fluxes.size / max_flicker_spacing) { return 1.0 }
+  if not matters(count, fluxes) { return 1.0 }
 
   var ratios = List<F64>()
   for i in 2..fluxes.size {
@@ -35,6 +40,29 @@ pub simd fn step_of(fluxes: [F64]) -> Step {
   }
 
   ranks.median(ratios)
+}
+
+// Does the same for fluxes that were then corrected for airmass. Those that were equal are no
+// longer, but their logarithms are on a line against it, whatever the correction was.
+pub fn step_along(fluxes: [F64], airmasses: [F64]) -> Step {
+  levels = fluxes.map(flux => flux.ln())
+  var ratios = List<F64>()
+  for i in 3..levels.size {
+    (x, y) = (airmasses[i - 3..i + 1], levels[i - 3..i + 1])
+    if x[0] == x[2] or x[0] == x[3] or x[2] == x[3] { continue }
+    slope = (y[3] - y[0]) / (x[3] - x[0])
+    flicker = (y[1] - y[0] - slope * (x[1] - x[0])).abs()
+    error = (y[2] - y[0] - slope * (x[2] - x[0])).abs()
+    if error <= max_line_error and max_line_error < flicker < max_flicker {
+      ratios.push(flicker.exp())
+    }
+  }
+
+  if matters(ratios.size, fluxes) { ranks.median(ratios) } else { step_of(fluxes) }
+}
+
+inline fn matters(flicker_count: Int, fluxes: [F64]) -> Bool {
+  flicker_count >= max(min_flickers, fluxes.size / max_flicker_spacing)
 }
 
 inline fn is_flicker(before: F64, flux: F64, after: F64) -> Bool {

@@ -11,7 +11,6 @@ import ./leaders { Wanted }
 import ./nightly
 import ./report { Findings, Nights, Survey }
 import ./rough { Known }
-import ./rounding
 import ./schedule
 import ./series { Series, Transit }
 import ./slips { Slips }
@@ -69,7 +68,7 @@ pub fn run(take log: Log, slips: Slips, request: Request) -> Text {
     max_duration: request.max_duration,
   }
 
-  if calendar is some(nights) { log = nights.without_short(log) }
+  if calendar is some(nights) { log = nightly.with_step(nights.without_short(log), nights) }
   short_reading_count = reading_count - log.size()
   kept = without_glitches(log, calendar, request.min_duration)
   glitch_count = reading_count - short_reading_count - kept.size()
@@ -285,7 +284,7 @@ fn flatten_without_flares(
     var flat = log
     if calendar is some(nights) { flat = nightly.corrected(flat, nights, trusted(log)) }
     if drift_window is some(window) { flat = drift.flattened(flat, window, trusted(log)) }
-    calm = glitches.calm_spans(flat, rounding.step_of(log.fluxes.value))
+    calm = glitches.calm_spans(flat, log.step())
     if columns.count(calm) == log.size() { return flat }
     log = log.only(calm)
   }

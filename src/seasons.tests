@@ -170,3 +170,27 @@ test "a night that's nearly all transit loses no readings, and leaves the depth 
   expect report.rows[0].period.is_near(2.0, 0.002) and report.rows[0].transits == 7.0
   expect report.rows[0].depth.is_near(3.0, 0.1) and report.leaves_out_nothing()
 }
+
+test "coarse rounding makes no planet, cloud or flare" {
+  set_time_limit(120s)
+  (option, seed) = (each(Option.all), each(0..20))
+  plan = Plan { ..month(seed), depth: 0.0, drift: 0.0, noise: 0.0 }
+
+  // A star that's measured against others hardly dims toward the horizon.
+  var rng = random.stream(seed, 7)
+  (zero, noise) = (rng.float(), 0.33 * 3.0.pow(rng.float()))
+  slope = if option is :airmass { 2.0 * rng.float().powi(3) } else { 0.0 }
+  readings = plan.observe()
+  levels = readings.map(reading => zero - slope * airmass_at(reading.time))
+  steps = levels.map(level => (level + noise * rng.normal()).round())
+  report = option.report(List.filled_by(readings.size, i => Reading {
+    ..readings[i],
+    flux: (0.01 * steps[i]).exp(),
+  }))
+
+  expect not report.has_planet() and report.dips.is_empty()
+
+  // As it is without the options, a reading that's about three steps too bright can be wild.
+  expect report.wild_count
+    <= F64(List.filled_by(steps.size, i => steps[i] - levels[i]).count(error => error > 2.5))
+}
