@@ -208,3 +208,32 @@ test "nor does a longer log, whose transits and one event are of any brightness 
   printed = run(parse(log.join("\n"), :flux), Slips {}, request)
   expect not printed.lower_ascii().contains("nan") and not printed.contains("inf")
 }
+
+table Air   | number: Str {
+  overhead  | "0.9"
+  next_down | "0.9000000000000001"
+  horizon   | "40"
+}
+
+test "nor does one whose nights are corrected, whatever is in them" (
+  odd_rows: List<(u8, Extreme, Extreme, Air)>,
+  usual_row: (Extreme, Extreme, Air),
+  transit: Extreme,
+  has_airmass: Bool,
+  drift_window: Days?,
+) {
+  var rows = List.filled_by(
+    120,
+    i => (if i % 24 < 4 { transit } else { usual_row.0 }, usual_row.1, usual_row.2),
+  )
+  for (at, flux, error, air) in odd_rows { rows[Int(at) % rows.size] = (flux, error, air) }
+  log = List.filled_by(rows.size, i => {
+    (flux, error, air) = rows[i]
+    line = "{F64(i / 12) + F64(i % 12) * 0.015} {flux.number} {error.number}"
+    if has_airmass { "{line} {air.number}" } else { line }
+  })
+
+  request = Request { ..usual, min_period: 2.0, period_count: 3, drift_window, is_nightly: true }
+  printed = run(parse(log.join("\n"), :flux, has_airmass), Slips {}, request)
+  expect not printed.lower_ascii().contains("nan") and not printed.contains("inf")
+}

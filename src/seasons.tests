@@ -194,3 +194,53 @@ test "coarse rounding makes no planet, cloud or flare" {
   expect report.wild_count
     <= F64(List.filled_by(steps.size, i => steps[i] - levels[i]).count(error => error > 2.5))
 }
+
+test "a night's zero point changes nothing, and with --airmass nor does its slope" {
+  set_time_limit(120s)
+  (option, seed) = (each(Option.all), each(0..18))
+  plan = Plan { ..month(seed), period: 1.3, depth: [0.0, 1.0, 4.0][seed % 3] }
+  var rng = random.stream(seed, 6), readings = option.observe(plan)
+  event = draw_weather(seed, readings, if seed % 4 == 0 { 1.0 } else { -1.0 })
+  readings = event.over(readings)
+  readings[rng.below(readings.size)].flux *= 1.5
+  if seed >= 12 {
+    for edit reading in readings { reading.flux = reading.flux.ln().round_to(2).exp() }
+  }
+
+  before = option.report(readings)
+  for time in [event.middle, readings[rng.below(readings.size)].time] {
+    (zero, slope) = (3.0 * rng.normal(), if option is :airmass { rng.normal() } else { 0.0 })
+    for edit reading in readings {
+      if night_of(reading.time) != night_of(time) { continue }
+      reading.flux *= (zero + slope * airmass_at(reading.time)).exp()
+    }
+
+    expect option.report(readings) == before
+  }
+}
+
+test "a log with no noise has just its planet, and a flat one has nothing" {
+  option = each(Option.all)
+  plan = Plan { ..month(1), period: 1.3, depth: each(0.0, 2.0), noise: 0.0, drift: 0.0 }
+  report = option.report(option.observe(plan))
+  expect report.dips.is_empty() and report.wild_count == 0.0
+  if plan.depth == 0.0 {
+    expect report.rows.is_empty()
+  } else {
+    expect report.rows[0].period.is_near(1.3, 0.002) and report.rows[0].depth.is_near(2.0, 0.05)
+  }
+}
+
+test "a log with no gaps is one night, whose drift is removed as usual" {
+  (depth, seed) = (each(0.0, 0.01), each(0..3))
+  var rng = random.new(seed)
+  readings = List.filled_by(3000, i => {
+    time = F64(i) / 100.0
+    light = 1.0 - if time.floor_mod(2.3) < 0.1 { depth } else { 0.0 }
+    Reading { time, flux: light * (1.0 + 0.02 * (time / 6.0).sin() + 0.003 * rng.normal()) }
+  })
+
+  report = Option.level.report(readings)
+  expect report.leaves_out_nothing() and report.has_planet() == (depth > 0.0)
+  if depth > 0.0 { expect report.rows[0].period.is_near(2.3, 0.005) }
+}
