@@ -542,6 +542,19 @@ test "that dimming makes no planet with --airmass, which implies --nightly" with
   })
 }
 
+test "a cloud is named even if it takes four of a night's ten readings" with scenarios {
+  log = nights_with_airmass.split('\n').map(line => match line.words().list() {
+    [time, _, error, air] if time.starts_with("104.5") =>
+      concat([time, " 0.66 ", error, " ", air, "\n"])
+    else => concat([line, "\n"])
+  })
+
+  with_tool(() => {
+    expect run_command("search --airmass {short_periods}", input: log.join([])).stdout
+      .contains(" airmass.\nLeft out a dip that doesn't repeat, from 104.5640 to 104.5970.\n\n")
+  })
+}
+
 test "a line without a likely airmass is damaged" with scenarios {
   log =
     "# time flux airmass\n100.60 1.001 0.9\n100.61 0.998 40\n100.62 1.002 0.004\n103.60 1.000 1.2\n"

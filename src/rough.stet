@@ -19,6 +19,9 @@ const max_standouts = 8
 // than any dip, by this many standard deviations.
 const flare_margin = 3.0
 
+// Filling in its oddest stretch lowers even a calm night's variance, but seldom by this many times.
+const filling_margin = 5.0
+
 // It takes this many readings for a night's own jitter to be half believed.
 const readings_to_trust = 20.0
 
@@ -44,7 +47,7 @@ fn residuals(seen: Points, usual: F64, known: Known?) -> Residuals {
 
   var is_calm = List.filled(points.size(), true), calm = points
   for _ in 0..max_standouts {
-    span = standout(calm, variance_of(calm, usual), known) else break
+    span = standout(calm, usual, known) else break
     positions = List.filled_by(points.size(), i => i).filter(i => is_calm[i])
     for i in positions[span.from..span.to] { is_calm[i] = false }
     calm = points.only(i => is_calm[i])
@@ -66,11 +69,17 @@ fn residuals(seen: Points, usual: F64, known: Known?) -> Residuals {
   Residuals { distances: seen.distances(fit), weights, variance }
 }
 
-fn standout(points: Points, variance: F64, known: Known?) -> Span? {
+fn standout(points: Points, usual: F64, known: Known?) -> Span? {
+  variance = variance_of(points, usual)
   scan = Scan.of(points)
   (dip, flare) = (scan.best(:dip), scan.best(:flare))
   best = if flare.gain > dip.gain + flare_margin.powi(2) * variance { flare } else { dip }
-  if best.gain <= sure_score.powi(2) * variance { return none }
+
+  // In a short night, a deep dip can tilt the line so far that every reading seems to jitter.
+  var filled = copy points
+  for edit level in filled.levels[best.span.from..best.span.to] { level += best.depth }
+  noise = min(variance, filling_margin * variance_of(filled, usual))
+  if best.gain <= sure_score.powi(2) * noise { return none }
 
   if known is some(found) and found.could_explain(best, points) {
     if best.span.from == 0 { return Span { from: best.span.to, to: points.size() } }
