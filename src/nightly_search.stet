@@ -18,6 +18,7 @@ fn investigate_nights(log: Log, calendar: Calendar, grid: Grid, request: Request
   proved require log.times.is_sorted()
 
   claim result.accounts_for(log)
+  claim last search_again returned outcome and result.searched_count == outcome.size
 
   window = if calendar.has_long_night { request.drift_window } else { none }
   rough_request = Request { ..request, drift_window: window, top: 1 }
@@ -72,6 +73,8 @@ fn search_again(
   grid: Grid,
   request: Request,
 ) -> Outcome {
+  claim any search_nights returned outcome { identical(result, outcome) }
+
   first = search_nights(log, calendar, none, grid, request)
   top = first.found.first_where(top => top.is_convincing()) else return first
   second = search_nights(log, calendar, top, grid, request)
