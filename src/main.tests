@@ -555,6 +555,17 @@ test "a cloud is named even if it takes four of a night's ten readings" with sce
   })
 }
 
+test "a huge spike is just one wild reading, for all its weight" with scenarios {
+  (at, flux) = (each(0, 29), each("900", "999999"))
+  var lines = nights_with_airmass.split('\n').map(line => copy line)
+  [time, _, error, air] = lines[at].words().list() else panic("it has four numbers")
+  lines[at] = concat([time, " {flux} ", error, " ", air])
+  with_tool(() => {
+    expect run_command("search --airmass {short_periods}", input: lines.join("\n")).stdout
+      .contains(" airmass.\nLeft out 1 wild reading.\n\n")
+  })
+}
+
 test "a line without a likely airmass is damaged" with scenarios {
   log =
     "# time flux airmass\n100.60 1.001 0.9\n100.61 0.998 40\n100.62 1.002 0.004\n103.60 1.000 1.2\n"
