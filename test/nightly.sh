@@ -1,0 +1,38 @@
+#!/bin/sh
+# Runs the built program, $PROGRAM, on full-size seasons whose nights differ.
+set -eu
+
+fail() { echo "expected $1 in:"; cat report; exit 1; }
+
+# Searches the sample with the options $2, by the option $1. Each night gets its own zero point, and
+# one in five is four times as noisy. For --airmass, each also dims toward the horizon. The usual
+# periods are far enough apart to smear a transit, and cost it up to a tenth of its depth.
+search() {
+  "$PROGRAM" sample --drift 0 $2 | awk -v option="$1" '!/^#/ {
+    night = int($1 - 0.25) - 2461000
+    flux = $2 * (1 + 0.03 * sin(night * night))
+    if (night % 5 == 2) flux *= 1 + 0.067 * (++count * 0.6180339887 % 1 - 0.5)
+    if (option == "--nightly") { printf "%s %.6f\n", $1, flux; next }
+    airmass = 1 / (0.15 + 0.8 * cos(6.283 * ($1 % 1 - 0.7)))
+    printf "%s %.6f %.4f\n", $1, flux * exp(-(0.15 + 0.1 * cos(7 * night)) * airmass), airmass
+  }' | timeout 60 "$PROGRAM" search "$1" --periods 40000 > report
+}
+
+# Checks that the top candidate has a period of 2.9 days and a depth of 1%, and nothing's left out.
+expect_planet() {
+  awk '$1 == 1 && $2 > 2.897 && $2 < 2.903 && $3 > 0.9 && $3 < 1.1 { found = 1 } END { exit !found }' report ||
+    fail "the planet first"
+  ! grep -q '^Left out' report || fail "nothing to be left out"
+}
+
+for option in --nightly --airmass; do
+  for seed in $(seq 20); do
+    search $option "--seed $seed --depth 0"
+    grep -q '^Noise alone' report || fail "no score of 7 or more"
+    search $option "--seed $seed --period 2.9"
+    expect_planet
+  done
+
+  search $option "--readings 1000000 --period 2.9"
+  expect_planet
+done
