@@ -53,10 +53,11 @@ anything is left out, and are all still searched, because rounded readings can b
 get a needless warning.
 
 Warnings follow the report's first line, whether or not there's a candidate, in this order: periods,
-magnitudes, duplicates, and what was left out.
+magnitudes, duplicates, the nights that were corrected, and what was left out.
 
 Every sum and score gives a reading the weight **(flux / uncertainty)²**, from its own line of the
 log. For magnitudes that's (1.0857 / uncertainty)², and with no uncertainties every weight is 1.
+`--nightly` and `--airmass` then divide it by its night's variance.
 
 ## The search
 By default it tries 10,000 periods, in equal ratios from half a day to half of the log's length, and
@@ -70,8 +71,43 @@ report doesn't warn of that, so try a shorter `--drift-window`. The same goes fo
 in steps of over three times its noise, since that turns a slow drift into sudden jumps.
 
 **A score assumes that each reading's error is independent of the others.** These can score well over 7
-with no planet, so correct them first: a zero point that shifts from night to night, dimming toward the
-horizon, noisy nights in a log with no uncertainties, and readings that are in the log twice.
+with no planet: readings that are in the log twice, a zero point that shifts from night to night, noisy
+nights in a log with no uncertainties, and dimming toward the horizon. The next section is for the last
+three.
+
+## Nights that differ
+**Use `--nightly`** if the zero point shifts from night to night, or if some nights are noisier than the
+log says. **Use `--airmass`** if the star also dims toward the horizon. It implies `--nightly`, and each
+line then ends in an airmass from 0.9 to 40, which plays no part in what counts as a duplicate:
+
+    # JD           flux    uncertainty  airmass
+    2461000.52264  0.9982  0.004        1.385
+
+If your nights already agree, use neither, since a fit takes up some of any planet's signal.
+
+- A gap of over 4 hours ends a night. One with fewer than 10 readings is left out, and a log that has
+  only those is refused.
+- Each night is fitted in magnitudes by weighted least squares, with a constant or a line against
+  airmass, and the fit is subtracted. If its airmasses are all equal, it's a constant.
+- A night's variance is the mean of weight × (distance from the fit)². Its weights are divided by that,
+  or by a quarter of the median night's if that's more. If the median is 0, they stay. Slow drift is
+  then removed as usual.
+- If the top candidate scores 7 or more, the nights are measured again around its transits, which then
+  have their whole depth, and the report is of a second search.
+- Wild readings, a lone cloud and a flare are left out first, and play no part in those fits.
+
+These are the limits:
+- A transit that lasts most of a night may be corrected away. The rest of that night may then be counted
+  as wild, or the period may be wrong.
+- Faint planets, and those in sparse logs, score less and may be missed. With `--airmass`, so may those
+  whose transits come at dusk or dawn. Then the clearest transit may be named as a dip that doesn't repeat.
+- Several clouds, or a star that changes within a night, can still pass for a planet.
+- An airmass given without `--airmass` may be read as an uncertainty.
+- A night's level says nothing here, so a dip at one end of a night is just like a flare at the other.
+  It's taken for a dip if that's up to two thirds of the night. A cloud or a flare that fills most of its
+  night may be reported as the other, or be corrected away without a word.
+- In a night of under about 20 readings, a gradual cloud may pass for noise, and just make that night
+  count for less. Rarely, such a night's noise passes for a cloud.
 
 ## Speed
 On four cores with AVX-512:
@@ -81,6 +117,7 @@ On four cores with AVX-512:
 | the example above | 0.02 s | 6 MB |
 | two years, with 100,000 readings and a cloud, at 60,000 periods | 0.3 s | 17 MB |
 | a million readings | 0.45 s | 110 MB |
+| the same with `--airmass` | 1.1 s | 150 MB |
 
 A cloud, a flare or a planet with only a few transits can take twice as long or more. The search is
 then repeated without the main dips, and with a wider drift window in case a long transit was taken for
@@ -134,11 +171,11 @@ Proved, for runs that don't stop at one of the checks below:
   readings once they're rounded to whole numbers. That rounding, the formulas that turn a period into
   phases and sums into a score, and a box's depth and timing are only tested.
 - **The report accounts for every reading.** The numbers that were searched, that are counted as wild
-  and that lie within a named dip add up to the size of the log. What's printed has that count, and a
-  line for each of those dips. Which readings are left out, and the wording of the lines, are only
-  tested.
+  or in short nights, and that lie within a named dip add up to the size of the log. What's printed has
+  a line for each of those counts that isn't 0, and for each of those dips. Which readings are left out,
+  and the wording of the lines, are only tested.
 - **The count of duplicates is exact.** The report is given the number of readings, in the whole log,
-  whose numbers all equal an earlier one's. Printing that count, and its speed, are only tested.
+  whose time, brightness and uncertainty all equal an earlier one's. Printing that count, and its speed, are only tested.
 - **The candidates that are picked** are in order of score, no more than were asked for, within the
   range of periods, and have a count of two transits or more. That the right ones are picked, counted
   and printed is only tested.
@@ -178,3 +215,12 @@ Tested:
   Those nights are up to 30 times as noisy as the rest, on a star that drifts or doesn't.
 - One cloud or flare, drawn with any shape, strength and length, is reported, and neither passes for a
   planet nor hides one. Faint transits, cut-short ones and a second planet's are kept.
+- With `--nightly` and `--airmass`, none of whose correcting is proved:
+  - The fits and weights are those of a plain version, and transits keep their depth and weight, even in
+    a night that's nearly all transit.
+  - Adding a constant to a night's magnitudes, or a multiple of its airmass, changes nothing that's
+    left out, nor a candidate's period, depth or score.
+  - Seasons with shifting zero points, noisy nights and dimming toward the horizon make no planet, and
+    hide no strong one. Nor does one cloud or flare of any shape, and coarse rounding makes none.
+  - Spikes and a sudden cloud or flare are reported, and the candidates are as they are without those
+    readings.
