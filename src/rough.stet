@@ -26,6 +26,9 @@ const flare_margin = 3.0
 // Filling in its oddest stretch lowers even a calm night's variance, but seldom by this many times.
 const filling_margin = 5.0
 
+// Over the root of a night's size, this is about two standard deviations of its jitter, as a share.
+const chance_spread = 4.0
+
 // It takes this many readings for a night's own jitter to be half believed.
 const readings_to_trust = 20.0
 
@@ -112,5 +115,9 @@ fn Known.could_explain(self, flare: Standout, points: Points) -> Bool {
 // there are, and the less usual their jitter is, the more this adds to it.
 fn variance_of(points: Points, usual: F64) -> F64 {
   jitter = points.jitter()
-  jitter + (usual - jitter).abs() * readings_to_trust / (readings_to_trust + F64(points.size()))
+  size = F64(points.size())
+  cautious = jitter + (usual - jitter).abs() * readings_to_trust / (readings_to_trust + size)
+
+  // Of a season's many long nights, some also seem a little quieter than usual just by chance.
+  max(cautious, min(usual, jitter * (1.0 + chance_spread / size.sqrt())))
 }
