@@ -18,11 +18,19 @@ search() {
   }' | timeout 60 "$PROGRAM" search "$1" --periods 40000 > report
 }
 
-# Checks that the top candidate has a period of 2.9 days and a depth of 1%, and nothing's left out.
+# Checks that the top candidate has a period of 2.9 days, and nothing's left out. Saves its depth.
 expect_planet() {
-  awk '$1 == 1 && $2 > 2.897 && $2 < 2.903 && $3 > 0.9 && $3 < 1.1 { found = 1 } END { exit !found }' report ||
+  awk '$1 == 1 && $2 > 2.897 && $2 < 2.903 { print $3; found = 1 } END { exit !found }' report >> depths ||
     fail "the planet first"
   ! grep -q '^Left out' report || fail "nothing to be left out"
+}
+
+# Checks that the saved depths average 1%. Even without the options, a box that's a little too wide
+# gives about 0.97, and noise alone moves one season's by 0.04 with --airmass.
+expect_depth() {
+  awk '{ sum += $1 } END { exit !(sum / NR > 0.93 && sum / NR < 1.03) }' depths ||
+    { echo "expected depths of about 1 in:"; cat depths; exit 1; }
+  rm depths
 }
 
 for option in --nightly --airmass; do
@@ -32,7 +40,9 @@ for option in --nightly --airmass; do
     search $option "--seed $seed --period 2.9"
     expect_planet
   done
+  expect_depth
 
   search $option "--readings 1000000 --period 2.9"
   expect_planet
+  expect_depth
 done
