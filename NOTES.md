@@ -1,10 +1,10 @@
 # Notes
 
 ## Open questions
-- With `--nightly`, the ticket has the second search allow for the top candidate's transits. But deep transits
-  make their nights count as very noisy in the first search, so a wrong period can come first and then
-  be confirmed, against rule 3. So the second search is sometimes made around another planet too (the last
-  rule below). Is that all right?
+- With `--nightly`, the ticket has the second search allow for the top candidate's transits. But deep
+  transits make their nights count as very noisy in the first search, so a wrong period can come first
+  and then be confirmed, against rule 3. So the second search is sometimes made around another planet
+  too (the last rule below). Is that all right?
 
 ## Rules that must always hold
 1. A score is what I'd get by adding up the readings inside and outside the box directly, allowing
@@ -81,14 +81,15 @@
 - A reading within 1e-12 of its night's fit is on it. A corrected flux is kept from 1e-30 to 1e30, and a
   corrected weight is at least 1e-150.
 - With `--nightly` or `--airmass`, what to leave out is settled first, by the rules above, in a rough
-  correction. That fits each night without up to eight stretches that stand out by 5 standard deviations,
-  and takes its noise from the jumps between its readings. It removes drift only if a night lasts over a
-  day, and no wider window is tried. If it shows a planet, it's made again with that planet's light put
-  back, and a flare at dusk or dawn that's about as high as the planet is deep is then taken for the end of
-  a transit.
+  correction. That fits each night without up to eight stretches that stand out by 5 standard
+  deviations, and takes its noise from the jumps between its readings. It removes drift only if a night
+  lasts over a day, and no wider window is tried. If it shows a planet, it's made again with that
+  planet's light put back, and a flare at dusk or dawn that's about as high as the planet is deep is
+  then taken for the end of a transit.
 - In the second nightly search, a night's variance is of its readings outside the transits, if there are
-  10 or they're half of it. So is its fit, unless its error under the transits would have over three times
-  their own variance. Otherwise all are fitted, with the depth that suits every night best put back, or the
-  night's own if it plainly differs. Plainly dim readings beside a box count as in the transit.
+  10 or they're half of it. So is its fit, unless its error under the transits would have over three
+  times their own variance. Otherwise all are fitted, with the depth that suits every night best put
+  back, or the night's own if it plainly differs. Plainly dim readings beside a box count as in the
+  transit.
 - If the first nightly search scores 7, but its box misses over a tenth of the rough correction's planet,
   the second search is also made around that planet. The one that scores more is reported.

@@ -100,7 +100,8 @@ These are the limits:
 - A transit that lasts most of a night may be corrected away. The rest of that night may then be counted
   as wild, or the period may be wrong.
 - Faint planets, and those in sparse logs, score less and may be missed. With `--airmass`, so may those
-  whose transits come at dusk or dawn. Then the clearest transit may be named as a dip that doesn't repeat.
+  whose transits come at dusk or dawn. Then the clearest transit may be named as a dip that doesn't
+  repeat, or rarely another period comes first.
 - Several clouds, or a star that changes within a night, can still pass for a planet.
 - An airmass given without `--airmass` may be read as an uncertainty.
 - A night's level says nothing here, so a dip at one end of a night is just like a flare at the other.
@@ -175,7 +176,8 @@ Proved, for runs that don't stop at one of the checks below:
   a line for each of those counts that isn't 0, and for each of those dips. Which readings are left out,
   and the wording of the lines, are only tested.
 - **The count of duplicates is exact.** The report is given the number of readings, in the whole log,
-  whose time, brightness and uncertainty all equal an earlier one's. Printing that count, and its speed, are only tested.
+  whose time, brightness and uncertainty all equal an earlier one's. Printing that count, and its speed,
+  are only tested.
 - **The candidates that are picked** are in order of score, no more than were asked for, within the
   range of periods, and have a count of two transits or more. That the right ones are picked, counted
   and printed is only tested.
