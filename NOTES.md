@@ -1,10 +1,10 @@
 # Notes
 
 ## Open questions
-- With `--nightly`, the ticket has the second search allow for the top candidate's transits. But deep
-  transits make their nights count as very noisy in the first search, so a wrong period can come first
-  and then be confirmed, against rule 3. So the second search is sometimes made around another planet
-  too (the last rule below). Is that all right?
+- The ticket tells a heading by its first letter. But a reading whose time is damaged can begin with a
+  letter too, as `NaN 0.998` and `l03.60 1.002` do, and rule 6 says that I'm told of it. So such a line
+  is still refused if it has a value and no name after its first column. The price is that a heading
+  such as `JD,1,2` or `Night 2` still needs its `#`. Is that all right?
 
 ## Rules that must always hold
 1. A score is what I'd get by adding up the readings inside and outside the box directly, allowing
@@ -29,10 +29,15 @@
     make its night count as noisy. A night that's almost all transit doesn't give it a wild depth.
 13. What's left out plays no part in the nights' final fits and variances.
 14. Rules 1 to 10 hold with those options too, within the limits that README.md gives for them.
+15. A log with headings gives exactly the report that it would with a `#` before each of them.
 
 ## Other rules
 - Times are from -1e8 to 1e8, fluxes and uncertainties from 1e-30 to 1e30, and magnitudes from -50
   to 50, so a placeholder such as 99.999 is refused. Readings may share a time.
+- In telling a heading from a damaged reading, a value is a number, or nan, inf, infinity, NA, N/A, null
+  or None, in either case and perhaps with a sign. A name is any other column that has a letter in it.
+- A heading may follow a byte-order mark on any line, since each joined file can begin with one.
+- A heading that ends in a lone CR is refused, as a comment is, since it would hide the lines after it.
 - A number is read to about 16 significant digits, so readings that differ only after those are
   duplicates. -0 is equal to 0.
 - Periods, durations and the drift's window are from 0.001 to 1e8.
@@ -92,4 +97,6 @@
   back, or the night's own if it plainly differs. Plainly dim readings beside a box count as in the
   transit.
 - If the first nightly search scores 7, but its box misses over a tenth of the rough correction's planet,
-  the second search is also made around that planet. The one that scores more is reported.
+  the second search is also made around that planet, provided that it's plainly seen in three transits or
+  more. That means that it scores 5.5 without its strongest transit, and 4 without its two strongest. The
+  search that scores more is reported.
