@@ -617,3 +617,21 @@ test "short nights and a wild reading are reported in order, and change nothing 
       """
   })
 }
+
+const planet_and_like_clouds: [u8] = embed "../test/logs/planet_and_like_clouds.txt"
+
+test "two like clouds that the first nightly search ranks below a planet stay below it"
+    with scenarios {
+  with_tool(() => {
+    expect run_command("search --nightly {short_periods}", input: planet_and_like_clouds).stdout
+      == """
+        384 readings over 15.3 days, 250 periods from 1 to 5 days
+        Short dips could be missed between these periods. Try --periods 298.
+        Corrected 16 nights for level.
+
+        {table_heading}
+           1     1.20616      0.948          2.26     106.7580         5   18.4
+
+        """
+  })
+}

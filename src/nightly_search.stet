@@ -82,6 +82,9 @@ fn search_again(
   // In the first search, a deep transit's night counts as very noisy. So a box that misses most of
   // the transits can come first, and the second search would only confirm it.
   rival = rough_planet else return second
+
+  // Two like clouds fit some period too, and with their whole depth they can outscore a planet.
+  if not rival.is_seen_thrice() { return second }
   inside = log.times.value.filter(time => rival.covers(time))
   missed = inside.count(time => not top.covers(time))
   if F64(missed) <= min_missed_share * F64(inside.size) { return second }

@@ -146,6 +146,14 @@ test "a strong planet comes first with its depth, and loses no transit, even one
   expect report.dips.is_empty() and report.wild_count <= F64(stranded)
 }
 
+// In these seasons, the search around the top candidate alone doesn't find the planet.
+test "three deep transits are enough for a second search around the rough correction's planet" {
+  plan = Plan { ..month(each(43, 71, 121, 140, 143)), period: 3.1, duration: 3.5, depth: 12.0 }
+  expect transits_seen(plan).size == 3
+  report = Option.airmass.report(Option.airmass.observe(plan))
+  expect report.has_planet() and is_near_multiple(report.rows[0].period, plan.period)
+}
+
 test "a night that's nearly all transit loses no readings, and leaves the depth as it is" {
   (option, outside_count) = (each(Option.all), each(0, 2, 3, 8))
   is_in_transit_at_dusk = each(true, false)
