@@ -1,7 +1,8 @@
 // What the reader's claims mean: have the whole log at once, and go through it a line at a time.
 part of logs
 
-// The table has the numbers of each line that has a column, and no others, in order of time.
+// The table has the numbers of each line that's meant as a reading, and no others, in order of
+// time.
 pub spec fn is_table_of(table: Table, text: [u8], format: Format) -> Bool {
   account = account_of(text.parts('\n'), format)
   account.bad_line is none
@@ -43,7 +44,7 @@ spec fn Account.after_line(self, line: [u8], format: Format) -> Account {
     return Account { ..next, bad_line: BadLine { number, problem: :bad_ending } }
   }
 
-  if not has_column(text) { return next }
+  if not is_meant_as_reading(text) { return next }
   verdict: Verdict = if is_real { read_row(text, format) } else { :bad(:bad_columns) }
 
   match verdict {
@@ -61,6 +62,8 @@ spec fn Account.after_line(self, line: [u8], format: Format) -> Account {
 }
 
 spec fn Row.numbers(self) -> Numbers { (@time, @brightness, @uncertainty, @airmass) }
+
+spec fn is_meant_as_reading(line: [u8]) -> Bool { has_column(line) and not is_heading(line) }
 
 // The line has something besides white space before any comment.
 spec fn has_column(line: [u8]) -> Bool {
@@ -122,25 +125,25 @@ proof fn last_cut(text: [u8], before: [u8], after: [u8]?) {
   claim last_line(text) == (after else text)
 }
 
-// A log that's accepted has one reading for each line that has a column.
+// A log that's accepted has one reading for each line that has a column and isn't a heading.
 pub proof fn no_line_is_skipped(table: Table, text: [u8], format: Format) {
   require is_table_of(table, text, format)
 
-  claim table.times.size == lines_with_columns(text.parts('\n'))
+  claim table.times.size == reading_lines(text.parts('\n'))
 
   rows_are_counted(text.parts('\n'), format)
 }
 
-pub spec fn lines_with_columns(lines: [[u8]]) -> Int {
+pub spec fn reading_lines(lines: [[u8]]) -> Int {
   first = lines.first() else return 0
-  Int(has_column(first.strip_prefix(byte_order_mark) else first))
-    + lines[1..].count(line => has_column(line))
+  Int(is_meant_as_reading(first.strip_prefix(byte_order_mark) else first))
+    + lines[1..].count(line => is_meant_as_reading(line))
 }
 
 proof fn rows_are_counted(lines: [[u8]], format: Format) {
   claim if account_of(lines, format).bad_line is none {
     account_of(lines, format).line_count == min(lines.size, Int.max_value())
-      and account_of(lines, format).rows.size == lines_with_columns(lines)
+      and account_of(lines, format).rows.size == reading_lines(lines)
   }
 
   if lines.size > 0 { rows_are_counted(lines[..lines.size - 1], format) }

@@ -1,5 +1,5 @@
 // Reads a brightness log. Each line has a time in days, a brightness and perhaps its uncertainty,
-// and then an airmass if the user says so.
+// and then an airmass if the user says so. Comments and headings are passed over.
 must not panic
 
 part accounts
@@ -17,6 +17,10 @@ const magnitudes_per_ln = 1.0857362047581296
 
 // Spreadsheets put this at the start of a file.
 const byte_order_mark = "\u{feff}"
+
+// Programs write these where they have no number to give.
+const placeholders: List<Text> = ["nan", "inf", "infinity", "na", "n/a", "null", "none"]
+const signs = ascii_set("+-")
 
 // `weight` is one over the square of the relative uncertainty, or 1 if the log gives none.
 pub data Reading { time: Time, flux: F64, weight: F64 = 1.0 }
@@ -174,14 +178,14 @@ inline fn Lines.add(edit self, line: [u8], format: Format) {
   claim identical(@account(), (old self).account().after_line(line, format))
 
   if @bad_line is not none { return }
-  text = if @count == 0 { line.strip_prefix(byte_order_mark) else line } else { line }
+  text = if @count == 0 { without_mark(line) } else { line }
   @count = @count.saturating_add(1)
   if hides_lines(text) {
     @bad_line = BadLine { number: @count, problem: :bad_ending }
     return
   }
 
-  if not has_content(text) { return }
+  if not has_content(text) or is_heading(text) { return }
   match read_row(text, format) {
     :bad(problem) => @bad_line = BadLine { number: @count, problem }
     :good(row) if @table.has_uncertainties == not row.has_uncertainty => @bad_line = BadLine {
@@ -223,10 +227,36 @@ fn in_order(take table: Table) -> Table {
   table
 }
 
-// A comment runs to the next LF, so it would swallow any lines that an editor shows after a lone
-// CR.
+// A comment or a heading runs to the next LF, so it would swallow any lines that an editor shows
+// after a lone CR.
 inline fn hides_lines(line: [u8]) -> Bool {
-  line.cut('#').1 is some(comment) and comment.trim_end().has('\r')
+  remark = if begins_with_letter(line) { some(line) } else { line.cut('#').1 }
+  remark is some(text) and text.trim_end().has('\r')
+}
+
+// A reading whose time is damaged can begin with a letter too, as "NaN 0.998" does, and mustn't be
+// skipped in silence. It has values where a heading has names.
+inline fn is_heading(line: [u8]) -> Bool {
+  if not begins_with_letter(line) { return false }
+  columns = columns_of(without_mark(line))
+  not columns.any(is_value) or columns.find_last_where(is_name) is some(1..)
+}
+
+inline fn begins_with_letter(line: [u8]) -> Bool {
+  text = without_mark(line).trim_start()
+  (text.strip_prefix("\"") else text).first() is some(byte) and byte.is_letter()
+}
+
+// In a log of joined files, each file's heading may have one.
+inline fn without_mark(line: [u8]) -> [u8] { line.strip_prefix(byte_order_mark) else line }
+
+fn is_value(column: [u8]) -> Bool {
+  word = column.trim_start_chars(signs)
+  column.to_float() is not none or placeholders.any(known => word.equals_no_case_ascii(known))
+}
+
+fn is_name(column: [u8]) -> Bool {
+  column.any(byte => byte.is_letter()) and not is_value(column)
 }
 
 inline fn has_content(line: [u8]) -> Bool {

@@ -43,11 +43,50 @@ fn problem_with(line: Str, scale: Scale = :flux) -> Problem? {
 
 test "a damaged line is refused by its number" {
   expect problem_with(each("5", "1 2 3 4", "1,2,3,")) == :bad_columns
-  expect problem_with(each("time flux", "nan 1", "2e8 1", ",1")) == :bad_time
+  expect problem_with(each("nan 1", "2e8 1", ",1")) == :bad_time
   expect problem_with(each("1 0", "1 -2", "1 inf", "1 1e31", "1,,2", "1,5 2,5")) == :bad_flux
   expect problem_with(each("1 99.999", "1 x"), :magnitude) == :bad_magnitude
   expect problem_with(each("1 1 0", "1 1 -1", "1,1,")) == :bad_uncertainty
   expect problem_with("1 1 0.1") == :mixed_columns
+}
+
+const headings: List<Text> = [
+  "BJD_TDB,rel_flux_T1",
+  "\"J.D.\",\"Mag\",\"Mag error\",\"Airmass\"",
+  "  time (days)\trelative flux  # unfiltered",
+  "\u{feff}JD,flux",
+  "\t\"Z\"",
+  "a",
+  "JD,,flux,",
+  "BJD - 2457000 flux",
+  "JD flux aperture 2",
+  "JD,1,flux,nan",
+  "info,nanoflux",
+  "none flux",
+  "JD Δmag ±",
+  "JD # 1 2",
+]
+
+test "a heading is passed over wherever it is, whatever columns the readings have" {
+  (heading, ending) = (each(headings), each("\n", "\r\n"))
+  log = [heading, "2 100 2", heading, heading, "1 50 2", heading].join(ending)
+  expect readings_in(log, :flux) == readings_in("2 100 2\n1 50 2", :flux)
+}
+
+test "a heading has to begin with a letter from A to Z, after one double quote at most" {
+  start = each("@", "[", "`", "\{", "_", "(", "É", "'", "\"\"", "\" ", "2", ",", "\u{feff}1")
+  expect problem_with("{start}JD,flux") == :bad_time
+}
+
+test "a reading whose time is damaged isn't taken for a heading" {
+  time = each("NaN", "inf", "NA", "l03.60", "O.5", "e5", "JD2461000.5", "\"x\"", "\u{feff}nan")
+  rest = each(" 0.998", ",1e-3", "\t-1\t0.004 # hazy", ",0.998,", " nan", " -Inf", " 0.998 N/A")
+  expect problem_with(time + rest) == :bad_time
+  expect problem_with(each("nan", "Infinity", "x 1 1 1")) == :bad_columns
+}
+
+test "a heading that ends in a lone CR doesn't swallow the readings after it" {
+  expect problem_with("{each(headings)}\r3 1\r4 1") == :bad_ending
 }
 
 test "an airmass is the last number on its line, and stays with its reading" {
@@ -84,11 +123,26 @@ test "every reading that's written is read back" (rows: List<(Time, Flux)>) {
 
 type Outcome = good(List<Reading>, List<F64>) | bad(Int, Problem)
 
+// Says whether the first column begins with a letter, perhaps after a double quote.
+fn could_be_heading(columns: [[u8]]) -> Bool {
+  columns.first() is some(['a'..='z' | 'A'..='Z', ..] | ['"', 'a'..='z' | 'A'..='Z', ..])
+}
+
+// Says whether they have a value, and no name after the first.
+fn could_be_reading(columns: [[u8]]) -> Bool {
+  columns.any(is_value) and not columns[1..].any(is_name)
+}
+
 // The plain version has the whole log at once, and splits every line into columns.
 fn plain_outcome(log: [u8], format: Format) -> Outcome {
   var rows = List<Row>(), column_count: Int? = none
   for index, line in (log.strip_prefix(byte_order_mark) else log).split('\n').list() {
-    if hides_lines(line) { return :bad(index + 1, :bad_ending) }
+    names = columns_of(line.strip_prefix(byte_order_mark) else line)
+    if hides_lines(if could_be_heading(names) { concat(["#", line]) } else { copy line }) {
+      return :bad(index + 1, :bad_ending)
+    }
+
+    if could_be_heading(names) and not could_be_reading(names) { continue }
     columns = columns_of(line)
     if columns.is_empty() { continue }
     row = parse_row(columns, format) catch problem { return :bad(index + 1, problem) }
@@ -128,6 +182,9 @@ const odd_bits: List<Text> = [
   "0",
   "e3",
   "x",
+  "\"",
+  "nan",
+  "\nJD,flux\n",
   "\u{feff}",
   "99999999999999999999",
 ]
@@ -159,6 +216,12 @@ fn any_log(edit rng: random.Rng, format: Format) -> List<u8> {
   log
 }
 
+fn outcome_in_pieces(log: [u8], format: Format, edit rng: random.Rng) -> Outcome {
+  var parser = Parser.new(format, log.size)
+  for piece in log.chunks(1 + rng.below(log.size + 1)) { parser.add(piece) }
+  good_outcome(Log.of(parser.finish(), format)) catch e { :bad(e.number, e.problem) }
+}
+
 test "a log that comes in any pieces is read as the plain version reads it" (
   seed: Int,
   format: Format,
@@ -166,14 +229,28 @@ test "a log that comes in any pieces is read as the plain version reads it" (
   var rng = random.new(seed)
   for _ in 0..20 {
     log = any_log(edit rng, format)
-    var parser = Parser.new(format, log.size)
-    for piece in log.chunks(1 + rng.below(log.size + 1)) { parser.add(piece) }
-    outcome: Outcome = good_outcome(Log.of(parser.finish(), format)) catch e {
-      :bad(e.number, e.problem)
+    expect outcome_in_pieces(log, format, edit rng) == plain_outcome(log, format)
+  }
+}
+
+test "any log with headings is read, or refused, just as it is with a # before each" (
+  seed: Int,
+  format: Format,
+) {
+  var rng = random.new(seed), bare = List<u8>(), marked = List<u8>()
+  for line in any_log(edit rng, format).split('\n') {
+    while rng.chance(0.4) {
+      heading = headings[rng.below(headings.size)]
+      ending = if rng.chance(0.05) { "\r" } else { ["\n", "\r\n"][rng.below(2)] }
+      bare.extend(heading + ending)
+      marked.extend("#" + heading + ending)
     }
 
-    expect outcome == plain_outcome(log, format)
+    bare.extend(concat([line, "\n"]))
+    marked.extend(concat([line, "\n"]))
   }
+
+  expect outcome_in_pieces(bare, format, edit rng) == outcome_in_pieces(marked, format, edit rng)
 }
 
 table Ending | text: Str {

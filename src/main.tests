@@ -149,13 +149,15 @@ fn short_report(survey: Str, cloud: Str?, row: Str) -> CommandResult {
   CommandResult { stdout }
 }
 
-test "a thin or thick cloud is named, and the planet is just as it is without one" with scenarios {
-  fluxes = each(
-    [0.97916, 0.98132, 0.98029, 0.97985, 0.97901, 0.97841, 0.98094, 0.97905],
-    [0.78333, 0.78506, 0.78423, 0.78388, 0.78321, 0.78273, 0.78475, 0.78324],
-  )
+const thin_cloud = [0.97916, 0.98132, 0.98029, 0.97985, 0.97901, 0.97841, 0.98094, 0.97905]
+const thick_cloud = [0.78333, 0.78506, 0.78423, 0.78388, 0.78321, 0.78273, 0.78475, 0.78324]
 
-  cloud = List.filled_by(8, i => "{(117.66 + 0.008 * F64(i)).to_fixed(4)} {fluxes[i]}\n").join("")
+fn cloud_of(fluxes: [F64]) -> Text {
+  List.filled_by(8, i => "{(117.66 + 0.008 * F64(i)).to_fixed(4)} {fluxes[i]}\n").join("")
+}
+
+test "a thin or thick cloud is named, and the planet is just as it is without one" with scenarios {
+  cloud = cloud_of(each(thin_cloud, thick_cloud))
   planet = "   1     1.81788      1.031          2.56     111.1205         6   11.0"
   with_tool(() => {
     expect run_command(best_short_dip, input: six_transits)
@@ -633,5 +635,64 @@ test "two like clouds that the first nightly search ranks below a planet stay be
            1     1.20616      0.948          2.26     106.7580         5   18.4
 
         """
+  })
+}
+
+// Puts a heading before each night's readings, as joining a file for each night does.
+fn with_headings(log: [u8], heading: Str) -> Text {
+  lines = log.utf8_lossy().lines().map(line => "{line}\n")
+  lines.chunks_by(line => line.cut('.').0).map(night => "{heading}\n{night.join("")}").join("")
+}
+
+test "headings change nothing in a report, and their names don't stand in for options"
+    with scenarios {
+  (command, log) = each(
+    (narrow_search, planet_in_magnitudes),
+    ("search --nightly {short_periods}", uneven_nights),
+    ("search --airmass --magnitudes {short_periods}", planet_with_airmass),
+  )
+
+  heading = each("JD,mag", "BJD_TDB,rel_flux_T1", "airmass flux time")
+  with_tool(() => {
+    expected = CommandResult { stdout: run_command(command, input: log).stdout }
+    expect run_command(command, input: with_headings(log, heading)) == expected
+  })
+}
+
+test "a spreadsheet's quoted headings are passed over, with one byte-order mark or one each"
+    with scenarios {
+  command = "search --airmass --magnitudes {short_periods}"
+  heading = `"J.D.","Mag","Mag error","Airmass"`
+  log = planet_with_airmass.replace(" ", ",")
+  joined = each("\u{feff}" + with_headings(log, heading), with_headings(log, "\u{feff}{heading}"))
+  with_tool(() => {
+    expect run_command(command, input: joined.replace("\n", "\r\n"))
+      == CommandResult { stdout: run_command(command, input: planet_with_airmass).stdout }
+  })
+}
+
+test "a file's heading may be indented, have a comment, or be its unfinished last line"
+    with scenarios {
+  start = "# my star\n\n  time (days)\trelative flux  # unfiltered\n"
+  planet = "   1     1.81788      1.031          2.56     111.1205         6   11.0"
+  with_tool(() => {
+    scenarios.write_file("star.log", concat([
+      start,
+      six_transits,
+      cloud_of(thin_cloud),
+      "time flux",
+    ]))
+    expect run_command("{best_short_dip} star.log")
+      == short_report("296 readings over 23.3 days", "117.6600 to 117.7160", planet)
+  })
+}
+
+test "a heading isn't a reading, but counts as a line" with scenarios {
+  with_tool(() => {
+    expect run_command("search", input: "JD,flux,error\n# clouded out\nJD,flux,error\n")
+      == refusal(1, "the log has no readings")
+    log = "JD flux\n100.60 1.001\n100.61 0.998\nJD flux\n103.60 -1\n103.61 1.002\n"
+    expect run_command("search", input: log)
+      == refusal(1, "line 5: the flux has to be a number from 1e-30 to 1e30")
   })
 }

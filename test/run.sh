@@ -41,3 +41,7 @@ expect_top_period 22.6
 # A million readings are rounded more coarsely, and still have to work.
 "$PROGRAM" sample --readings 1000000 --depth 0.05 | "$PROGRAM" search > report
 expect_top_period 3.7
+
+# A heading before each of them changes nothing.
+"$PROGRAM" sample --readings 1000000 --depth 0.05 | awk '{ print "BJD_TDB,rel_flux_T1"; print }' |
+  "$PROGRAM" search | cmp - report
