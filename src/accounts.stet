@@ -63,7 +63,9 @@ spec fn Account.after_line(self, line: [u8], format: Format) -> Account {
 
 spec fn Row.numbers(self) -> Numbers { (@time, @brightness, @uncertainty, @airmass) }
 
-spec fn is_meant_as_reading(line: [u8]) -> Bool { has_column(line) and not is_heading(line) }
+spec fn is_meant_as_reading(line: [u8]) -> Bool {
+  has_column(line) and not (line.size <= Size.max_items() and is_heading(line))
+}
 
 // The line has something besides white space before any comment.
 spec fn has_column(line: [u8]) -> Bool {
@@ -138,6 +140,32 @@ pub spec fn reading_lines(lines: [[u8]]) -> Int {
   first = lines.first() else return 0
   Int(is_meant_as_reading(first.strip_prefix(byte_order_mark) else first))
     + lines[1..].count(line => is_meant_as_reading(line))
+}
+
+// Whatever is taken for a heading, a line that begins as a number does is read or refused.
+pub proof fn no_number_is_passed_over(line: [u8]) {
+  require line.trim_start().first() is some('0'..='9' | '+' | '-' | '.')
+
+  claim is_meant_as_reading(line)
+}
+
+// A heading has the same effect as it would with a # before it, even if that's to be refused.
+pub proof fn a_heading_is_a_comment(lines: [[u8]], heading: [u8], format: Format) {
+  require heading.size < Size.max_items() and is_heading(heading)
+
+  claim identical(
+    account_of(lines + [heading], format),
+    account_of(lines + [['#'] + heading], format),
+  )
+
+  comment: List<u8> = ['#'] + heading
+  prove without_mark(comment) == comment
+  bare = without_mark(heading)
+  prove without_mark(bare) == bare and is_heading(bare)
+  prove bare.trim_end().has('\r') == heading.trim_end().has('\r')
+  prove not begins_with_letter(comment) and not has_column(comment)
+  prove comment.cut('#').1 == heading
+  prove hides_lines(comment) == hides_lines(heading)
 }
 
 proof fn rows_are_counted(lines: [[u8]], format: Format) {
