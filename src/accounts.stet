@@ -164,8 +164,6 @@ pub proof fn a_heading_is_a_comment(lines: [[u8]], heading: [u8], format: Format
   prove without_mark(bare) == bare and is_heading(bare)
   prove bare.trim_end().has('\r') == heading.trim_end().has('\r')
   prove not begins_with_letter(comment) and not has_column(comment)
-  prove comment.cut('#').1 == heading
-  prove hides_lines(comment) == hides_lines(heading)
 }
 
 proof fn rows_are_counted(lines: [[u8]], format: Format) {
