@@ -32,12 +32,23 @@ used, and 2 for a wrong option or a file that can't be read. It's 102 if memory 
 
 ## The log
 Each line has a time in days, a brightness and perhaps its uncertainty, separated by spaces or by
-commas. Lines can be in any order, and `#` begins a comment, so put one before a heading. They end in
-LF or CR LF.
+commas. Lines can be in any order, and `#` begins a comment. They end in LF or CR LF.
 
-    # JD           flux    uncertainty
+    JD             flux    uncertainty
     2461000.52264  0.9982  0.004
     2461000.52381  1.0031  0.005
+
+Headings are passed over like comments, so each night's file can be joined as it is. A heading's first
+column begins with a letter from A to Z, in either case, perhaps after a double quote. A log may have any
+number of them, anywhere, with any number of columns. They count as lines when an error gives a number.
+
+**The names mean nothing to the search.** They don't reorder the columns, and don't stand in for
+`--magnitudes` or `--airmass`.
+
+A reading whose time is damaged can begin with a letter too, as `NaN 0.998` and `l03.60 1.002` do. So a
+line is refused if it has a number, or a word such as `NaN`, and no name after its first column. Put a `#`
+before a heading like that, such as `JD,1,2`. A line that does have a name there is passed over whole,
+even if a reading has run into it.
 
 The brightness is a flux in any unit. **For magnitudes, pass `--magnitudes`**, or dips will be read
 as bumps. With no file, the log comes from standard input.
@@ -80,7 +91,7 @@ three.
 log says. **Use `--airmass`** if the star also dims toward the horizon. It implies `--nightly`, and each
 line then ends in an airmass from 0.9 to 40, which plays no part in what counts as a duplicate:
 
-    # JD           flux    uncertainty  airmass
+    JD             flux    uncertainty  airmass
     2461000.52264  0.9982  0.004        1.385
 
 If your nights already agree, use neither, since a fit takes up some of any planet's signal.
@@ -94,6 +105,9 @@ If your nights already agree, use neither, since a fit takes up some of any plan
   then removed as usual.
 - If the top candidate scores 7 or more, the nights are measured again around its transits, which then
   have their whole depth, and the report is of a second search.
+- Deep transits make their nights look noisy, which can put a wrong period first. So if a rougher
+  correction shows another planet, plainly and in three transits or more, the second search is made around
+  that one too, and the higher score is reported.
 - Wild readings, a lone cloud and a flare are left out first, and play no part in those fits.
 
 These are the limits:
@@ -102,6 +116,8 @@ These are the limits:
 - Faint planets, and those in sparse logs, score less and may be missed. With `--airmass`, so may those
   whose transits come at dusk or dawn. Then the clearest transit may be named as a dip that doesn't
   repeat, or rarely another period comes first.
+- A planet that's seen just twice looks like a pair of clouds, and gets no such help. Even a strong one
+  may be missed, or be given a wrong period. With `--airmass`, that happens about half of the time.
 - Several clouds, or a star that changes within a night, can still pass for a planet.
 - An airmass given without `--airmass` may be read as an uncertainty.
 - A night's level says nothing here, so a dip at one end of a night is just like a flare at the other.
@@ -162,10 +178,12 @@ if it's off that schedule. So these are the limits:
 ## What's proved, and what's tested
 Proved, for runs that don't stop at one of the checks below:
 - **The whole log is read.** However it arrives, the search is given one reading for each line that
-  has anything outside a comment, in order of time. Or else the first damaged line is refused by its
-  number, and nothing is searched. Parsing can't crash. This assumes that the file doesn't change
-  while it's read. Judging whether one line is damaged, turning it into its numbers, and printing the
-  refusal are only tested.
+  has anything outside a comment and isn't a heading, in order of time. Or else the first damaged line is
+  refused by its number, and nothing is searched. Parsing can't crash. This assumes that the file doesn't
+  change while it's read. Judging whether one line is damaged, turning it into its numbers, and printing
+  the refusal are only tested.
+- **A heading is read just as it would be with a `#` before it,** and a line that begins with a digit, a
+  sign or a point is never taken for one. Beyond that, telling which lines are headings is only tested.
 - **A period's best box has the score that direct sums give,** at every phase, including where it
   wraps around the fold. No box that the bounds leave open is better. This covers the running totals,
   the fold and the vector scan, and shows that no box's sums overflow 32 bits. The sums are of the
@@ -224,5 +242,7 @@ Tested:
     left out, nor a candidate's period, depth or score.
   - Seasons with shifting zero points, noisy nights and dimming toward the horizon make no planet, and
     hide no strong one. Nor does one cloud or flare of any shape, and coarse rounding makes none.
+  - A deep planet that's seen three times is found in five seasons where the first search misleads. In one
+    log, two like clouds that the first search ranks below a planet stay below it.
   - Spikes and a sudden cloud or flare are reported, and the candidates are as they are without those
     readings.
