@@ -177,44 +177,38 @@ if it's off that schedule. So these are the limits:
 
 ## What's proved, and what's tested
 Proved, for runs that don't stop at one of the checks below:
-- **The whole log is read.** However it arrives, the search is given one reading for each line that
-  has anything outside a comment and isn't a heading, in order of time. Or else the first damaged line is
-  refused by its number, and nothing is searched. Parsing can't crash. This assumes that the file doesn't
-  change while it's read. Judging whether one line is damaged, turning it into its numbers, and printing
-  the refusal are only tested.
+- **The whole log is read,** provided that the file doesn't change meanwhile. The search is given one
+  reading for each line that isn't blank, a comment or a heading, in order of time. Or else the first
+  damaged line is refused by its number, and nothing is searched. Reading a line can't crash. Judging
+  whether a line is damaged, and turning it into numbers, are only tested.
 - **A heading is read just as it would be with a `#` before it,** and a line that begins with a digit, a
   sign or a point is never taken for one. Beyond that, telling which lines are headings is only tested.
-- **A period's best box has the score that direct sums give,** at every phase, including where it
-  wraps around the fold. No box that the bounds leave open is better. This covers the running totals,
-  the fold and the vector scan, and shows that no box's sums overflow 32 bits. The sums are of the
-  readings once they're rounded to whole numbers. That rounding, the formulas that turn a period into
-  phases and sums into a score, and a box's depth and timing are only tested.
-- **The report accounts for every reading.** The numbers that were searched, that are counted as wild
-  or in short nights, and that lie within a named dip add up to the size of the log. What's printed has
-  a line for each of those counts that isn't 0, and for each of those dips. Which readings are left out,
-  and the wording of the lines, are only tested.
-- **The count of duplicates is exact.** The report is given the number of readings, in the whole log,
-  whose time, brightness and uncertainty all equal an earlier one's. Printing that count, and its speed,
-  are only tested.
-- **The candidates that are picked** are in order of score, no more than were asked for, within the
-  range of periods, and have a count of two transits or more. That the right ones are picked, counted
-  and printed is only tested.
-- **Some steps of the bounds err only on the safe side. The bounds as a whole are only tested.**
-  - The screen's sum over a period's cycles is never below the true sum of its table, unless it has
-    saturated, and then the period has no ceiling. Laying the table out in rows lowers no limit.
-    Filling it, finding the cycles and turning sums into ceilings and phases are only tested.
-  - The sieve's 16-bit test passes every box that the same test in exact numbers would, given ranges
-    that hold the box's sums. Packed ranges add end by end, while each fits in 16 bits. That they do
-    fit and hold the sums, and setting the test from the floor, are only tested.
-  - A sweep tries every period that it's given, keeps each peak that it finds at or above its floor,
-    and never raises the floor past them all. That the floor stays below the last candidate, and
-    which periods are tried again under a lower one, are only tested.
+- **A period's best box has the score that adding up its readings directly gives,** even if it wraps
+  around the fold. The sums can't overflow, and no other box that's tried at that period is better. The
+  readings are first corrected for drift and rounded to whole numbers, which is only tested. So are the
+  formulas for a phase, a score, a depth and a timing.
+- **Every reading is accounted for.** The readings that were searched, those counted as wild or in short
+  nights, and those within a named dip add up to the whole log. Which are left out is only tested.
+- **The count of duplicates is exact.** It's the number of readings in the whole log whose time,
+  brightness and uncertainty all equal an earlier one's.
+- **Candidates are picked in order of score.** There are no more than were asked for, and each is within
+  the range of periods and has a count of two transits or more. That they're the right ones, and that the
+  count is right, are only tested.
+
+These gaps apply throughout:
+- **It isn't proved that a planet is found,** or that a cloud or noise doesn't pass for one.
+- **It isn't proved that the boxes and periods that are skipped for speed couldn't have won.** Three
+  steps of the bounds under "Speed" are. The screen's sums never come out too low, unless they're too
+  large to hold, and then they set no limit. The sieve's quick test passes every box that an exact test of
+  the same numbers would. A period's best box is kept for as long as it reaches the score to beat. Working
+  out the bounds and that score, and folding every period that they leave, are only tested.
+- Passing your options to these steps, and printing their answers in the report or an error, are only
+  tested.
 
 Checked as the program runs, which stops if one fails:
-- The readings are still in order of time. Each has some weight once it's rounded, and the dimmings
-  add up to 0 and leave room in 32 bits. The proofs about scores rest on these.
-- Outside the log parser, any index or arithmetic that the compiler can't prove safe, apart from the
-  totals, phases and bounds that wrap or saturate by design.
+- The readings are still in order of time. Once they're rounded, each has some weight, and their
+  differences from the mean add up to 0 and fit in 32 bits. The proofs about scores rest on these.
+- Outside the log's reader, no index is out of range, and no arithmetic overflows unless it's meant to.
 
 Tested:
 - The candidates are those of a search of every box at every period, on small generated logs and
