@@ -75,3 +75,71 @@ The airmass here is `1.05 + 25 * ((time - 0.5) % 1 - 0.17) ^ 2`, to three decima
   other units. In 250 drawn logs, headings changed nothing. Shifting each night's magnitudes, or shuffling
   the lines, left the top period as it was, apart from one log whose readings shared times.
 - A million readings (about 2 s at most), and ten million periods (46 s).
+
+## 2027-01-07, again, at 0abcc31
+The code is the same as above. This review looked at flares, other observing schedules and the search's
+options. Three more bugs were found: two wrong answers with no warning, and a slow search.
+
+### 1. Two like flares make a planet on a star that never dims
+Add two flares of 5% to plain noise, each fading by a factor of e in two hours:
+
+    transits sample --depth 0 |
+      awk 'NR == 5000 || NR == 15000 { t = $1 } t { $2 *= 1 + 0.05 * exp(-12 * ($1 - t)) } 1' |
+      transits search
+
+- **Right:** nothing scores 7, and no dip is named, since readings were only made brighter. With either
+  flare alone, the best is 6.0 or less. NOTES.md says that a flare with a like one stays in, but not that it
+  then passes for a planet. README.md's limits on like pairs speak only of clouds, and its list of what
+  can score over 7 has no flares.
+- **It did:** five candidates score 15 or more, led by 49.83164 days at 29.6, with a depth of 0.858%. The
+  clear hours before the first flare are named as "a dip that doesn't repeat". `--nightly` gives
+  52.04404 days at 34.0.
+- **How often:** in seeds 1 to 20, with the flares at random times, 17 scored 7 or more, and 12 with
+  `--nightly`. With one flare, none did. Flares of 2% did it in 10. Pairs that fade in half an hour did
+  no harm, but six of those did in 6. The sample's planet still came first, even at a depth of 0.5%.
+
+### 2. If the star is only watched around its transits, they can be thrown away as clouds
+Keep each transit and an hour on either side, as someone who's following up a candidate would:
+
+    transits sample --seed 34 --period 7.3 |
+      awk 'NR == 1 { t = $NF } !/^#/ && ($1 - t + 7.3 + 2.25 / 24) % 7.3 * 24 < 4.5' | transits search
+
+- **Right:** a convincing candidate with four transits, and nothing left out (rules 3 and 7). The log has
+  no cloud, and each of its transits has readings outside it on the same night. `--nightly` finds
+  all four, at 15.5. README.md's reasons for naming a transit don't fit: these are alike, and 22 days apart.
+- **It did:** the transits at 2461005.78 and 2461027.68 are each named as "a dip that doesn't repeat", and
+  48 good readings are called wild. The best is 2.85658 days at 6.7, and the report ends "Noise alone often
+  gives scores like these." `--seed 38` loses two of its five transits, and gives 2.65479 days at 13.4.
+- **How often:** a transit was named in 15 of 480 such logs that had four or more, at periods of 5.8 and
+  7.3 days, and in none of 199 at 3.7 days. The whole seasons had a dip named in 3 of those 480.
+
+### 3. A slightly wider range of durations can make a search 50 times as slow
+
+    transits sample > star.log
+    transits search star.log --periods 68000 --min-duration 0.1 --max-duration 6    # 0.14 s
+    transits search star.log --periods 68000 --min-duration 0.1                     # 7.3 s
+
+- **Right:** about the same time for both. README.md's list of when the bounds help little doesn't have this.
+- **It did:** the time jumps once `--max-duration` is over 64 times `--min-duration`: 0.19 s with
+  `--min-duration 0.125`, and 6.4 s with 0.12. On two years (`sample --readings 100000 --nights 730
+  --depth 0.5`), with `--min-duration 0.1` and about the 575,000 periods that the report asks for, it takes
+  170 s, against 28 s with `--max-duration 6`. The answers are right.
+
+### Known gaps that could hurt, for the owner to decide
+- **One cloud can still replace a planet that's seen five times.** In `sample --seed 543 --period 10.591
+  --duration 4`, dim lines 19466 to 19545 by 2%, which is twice the planet's depth. Then 8.82796 days comes
+  first at 39.8, the planet isn't listed, and nothing is left out. It's as rare as README.md says: one cloud
+  or flare displaced a planet of three to six transits in 2 of 1,880 searches.
+- **One lasting change of zero point can pass for a planet.** With the flux 5% higher from one night on, as
+  after changing a comparison star, 5 of 20 planetless samples scored 7.0 to 9.9. `--nightly` cures it.
+
+### Also tried, with no bug found
+- Rounded transits of 0.5% to 30% in continuous logs, surveys of a few readings a night, two sites, three
+  seasons, short nights, weekends and evenings only, mostly with and without one cloud or flare. Planetless
+  logs hardly ever scored 7. Nearly all of the misses were periods that fit the same dips, or came from
+  `--nightly` on nights that are shorter than a transit, which README.md warns of.
+- A patchy or opaque cloud, a whole dim or bright night, a cloud with a flare, dawn, times with two
+  decimals, and a stray reading weeks after the rest, each also with `--nightly` and `--airmass`.
+- About 25 settings of the periods, durations, drift window and `--top`, on the usual sample.
+- In 200 samples with `--keep-drift`, the top score and depth were within 2% of direct sums over the box
+  that the report prints.
