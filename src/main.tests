@@ -638,6 +638,23 @@ test "two like clouds that the first nightly search ranks below a planet stay be
   })
 }
 
+const planet_behind_like_clouds: [u8] = embed "../test/logs/planet_behind_like_clouds.txt"
+
+test "two like clouds that outscore a planet are named, and the planet comes first" with scenarios {
+  with_tool(() => {
+    command = best_short_dip.replace("--periods 1000", "--periods 1200")
+    expect run_command(command, input: planet_behind_like_clouds).stdout == """
+      480 readings over 19.3 days, 1,200 periods from 1 to 11 days
+      Left out a dip that doesn't repeat, from 107.6705 to 107.7245.
+      Left out a dip that doesn't repeat, from 117.7263 to 117.7668.
+
+      {table_heading}
+         1     1.29174      1.183          2.18     110.7730         7   18.0
+
+      """
+  })
+}
+
 // Puts a heading before each night's readings, as joining a file for each night does.
 fn with_headings(log: [u8], heading: Str) -> Text {
   lines = log.utf8_lossy().lines().map(line => "{line}\n")

@@ -1,5 +1,5 @@
 #!/bin/sh
-# Runs the built program, $PROGRAM, on full-size logs that have one cloud or flare in them.
+# Runs the built program, $PROGRAM, on full-size logs that have clouds or flares in them.
 set -eu
 
 # Searches the sample with the options $1, after multiplying each flux by $2, a formula in its time t.
@@ -54,3 +54,9 @@ search "--seed 4393 --period 7.1565 --duration 4.02 --depth 4.687 --drift 2 --re
   "1 - 0.118 * ((x = 1 - sqrt((t - 2461061.69) ^ 2) / 0.057) > 0 ? x : 0)"
 grep -q '^   1     7\.15' report || fail "a period of 7.15 days"
 expect_cloud 2461061.633 2461061.747 0.02
+
+# Two like clouds don't hide a planet that's seen nine times.
+search "" "(NR > 3000 && NR <= 3020) || (NR > 12000 && NR <= 12020) ? 0.9 : 1"
+grep -Eq '^ +1 +3.70041 .* 9 ' report || fail "the planet first, with its 9 transits,"
+[ "$(grep -c '^Left out' report)" = 2 ] && grep -q 'from 2461017.7915 to 2461017.8125' report &&
+  grep -q 'from 2461070.7241 to 2461070.7498' report || fail "both clouds to be named"
