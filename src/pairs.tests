@@ -1,0 +1,85 @@
+// Searches logs that have two like clouds or flares in them, or two transits that could pass for
+// those.
+import random
+import ./logs { Reading }
+import ./rows { log_of }
+import ./sample { Plan }
+import ./search { Request }
+import ./weather { Report, Shape, Weather, month, night_of, report_of, transits_seen, usual }
+
+fn report_on(readings: [Reading], request: Request = usual) -> Report {
+  report_of(log_of(readings), request)
+}
+
+// Draws two events of one shape and about one strength, on different nights of `spare`. They last
+// from half an hour to three hours.
+fn draw_pair(seed: Int, spare: [Reading], change: F64) -> List<Weather> {
+  var rng = random.stream(seed, 8)
+  (shape, half_length) = (Shape.all[rng.below(Shape.all.size)], 0.012 * 4.0.pow(rng.float()))
+  first = spare[rng.below(spare.size)].time
+  others = spare.filter(reading => night_of(reading.time) != night_of(first))
+  [first, others[rng.below(others.size)].time].map(middle => Weather {
+    shape,
+    middle,
+    half_length: half_length * (0.8 + 0.4 * rng.float()),
+    change: change * (0.9 + 0.2 * rng.float()),
+  })
+}
+
+fn under(pair: [Weather], readings: [Reading]) -> List<Reading> {
+  pair[0].over(pair[1].over(readings))
+}
+
+// Returns the readings of the nights that have no transit.
+fn spare_readings(plan: Plan) -> List<Reading> {
+  Plan { ..plan, noise: 0.0, drift: 0.0 }.observe()
+    .chunks_by(reading => night_of(reading.time))
+    .filter(night => night.all(reading => reading.flux == 1.0))
+    .join([])
+}
+
+fn Report.names(self, cloud: Weather) -> Bool {
+  @dips.any(((start, end)) => start - 0.01 < cloud.middle < end + 0.01)
+}
+
+test "two like clouds of any shape don't hide a planet that's seen in several transits" {
+  set_time_limit(120s)
+  seed = each(0..40)
+  var rng = random.stream(seed, 9)
+  plan = Plan { ..month(seed), period: 1.1 + 2.0 * rng.float(), depth: 1.0 + rng.float() }
+  if transits_seen(plan).size < 4 { return }
+  clouds = draw_pair(seed, spare_readings(plan), -0.05 * 8.0.pow(rng.float()))
+  request = Request { ..usual, is_nightly: seed % 4 == 0 }
+  report = report_on(under(clouds, plan.observe()), request)
+  expect report.has_planet()
+  expect (report.rows[0].period / report_on(plan.observe()).rows[0].period).is_near(1.0, 0.005)
+  for (start, end) in report.dips {
+    expect night_of(start) == night_of(end)
+    expect clouds.any(cloud => night_of(cloud.middle) == night_of(start))
+  }
+
+  // Clouds that score less than the planet may stay in. With --nightly, they count for less.
+  star = Plan { ..plan, noise: 0.0, drift: 0.0 }.observe()
+  cloud_power = clouds.sum(cloud => star.sum(reading => cloud.change_at(reading.time).powi(2)))
+  planet_power = star.sum(reading => (1.0 - reading.flux).powi(2))
+  if cloud_power > 2.0 * planet_power and not request.is_nightly {
+    expect clouds.all(cloud => report.names(cloud))
+  }
+}
+
+test "one of the two that's on top of a transit doesn't take the transit with it" {
+  plan = Plan { ..month(each(1..=4)), period: 1.3, depth: 1.5 }
+  transits = transits_seen(plan).sorted_by(times => -times.size)
+  spare = spare_readings(plan)
+  clouds = [transits[0][transits[0].size / 2], spare[spare.size / 2].time].map(middle => Weather {
+    shape: :sudden,
+    middle,
+    half_length: 0.015,
+    change: -0.2,
+  })
+
+  report = report_on(under(clouds, plan.observe()))
+  expect report.rows[0].period.is_near(1.3, 0.005)
+  expect report.dips.size == 2 and clouds.all(cloud => report.names(cloud))
+  expect report.dips.all(((start, end)) => end - start < 0.035)
+}
