@@ -35,6 +35,7 @@
 13. What's left out plays no part in the nights' final fits and variances.
 14. Rules 1 to 10 hold with those options too, within the limits that README.md gives for them.
 15. A log with headings gives exactly the report that it would with a `#` before each of them.
+16. Within README.md's limits, two like clouds don't hide a planet that's plainly seen three times.
 
 ## Other rules
 - Times are from -1e8 to 1e8, fluxes and uncertainties from 1e-30 to 1e30, and magnitudes from -50
@@ -84,6 +85,12 @@
   still left out. It's reported if it's seen three times and, once the drift is measured without it,
   scores more than the first. It also has to have the first one's dips at a like depth and leave out no
   more, or just one cloud, or else account for 80% of the scatter and leave out less.
+- A candidate is plainly seen three times if it scores 5.5 without its strongest transit, and 4 without
+  its two strongest. It rests on two dips if it isn't, or if the rest are under 60% as deep as those two.
+- The planet behind two such dips has to score 7, with over a quarter of its missing light outside the top
+  candidate's transits. If the top candidate has a plain third dip, the two also have to be unlike that
+  planet in depth. One of the two stays in if it's on the planet's schedule, or on a fraction of its
+  period that adds little else, unless the planet is under 60% as deep. Dips are then named in order of time.
 - Nights are those of the whole log. Leaving readings out never splits one, or makes it short.
 - With an even number of nights, the median variance is halfway between the middle two.
 - A log with only short nights is refused for that, even if it doesn't cover `--min-period` twice.
@@ -103,5 +110,4 @@
   transit.
 - If the first nightly search scores 7, but its box misses over a tenth of the rough correction's planet,
   the second search is also made around that planet, provided that it's plainly seen in three transits or
-  more. That means that it scores 5.5 without its strongest transit, and 4 without its two strongest. The
-  search that scores more is reported.
+  more. The search that scores more is reported.

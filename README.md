@@ -161,10 +161,18 @@ readings that were left out, and counts flares and spikes as wild readings.
 **Two like dips are taken for transits, and a dip with no like one is taken for a cloud.** Dips are
 alike if the shallower is at least 60% as deep, as measured through the noise, and itself scores about
 5. A planet that's seen in three transits or more has a schedule, and then even a like dip is left out
-if it's off that schedule. So these are the limits:
+if it's off that schedule.
+
+**If the top candidate rests on just two dips, the log is also searched without them.** If another planet
+is then plainly seen in three transits or more, that one is reported, and each of the two that's off its
+schedule is left out and named. **They could be a second planet's transits,** so look at those times.
+
+These are the limits:
 - Two like clouds can pass for a planet, and so can a cloud and a like transit of a planet that's seen
-  only once or twice, or three times faintly. Rarely, such a pair also comes ahead of a planet that's
-  seen four to six times, most often if the log is short and the transits are long.
+  only once or twice, or three times faintly. Rarely, clouds that are at most a few times as deep as a
+  planet join up with its transits, and come ahead of one that's seen three to six times. That's most
+  likely if the log is short and the transits are long.
+- Two like clouds that score less than the planet may stay in.
 - Several clouds may stay in. Of five, two are usually alike, and they can then come ahead of a planet
   that's seen nine times. So can a few bad readings in a log that's too sparse to show them as spikes.
 - A planet's only transit is named as a dip that doesn't repeat. So is one whose partner is too faint,
@@ -229,6 +237,7 @@ Tested:
   Those nights are up to 30 times as noisy as the rest, on a star that drifts or doesn't.
 - One cloud or flare, drawn with any shape, strength and length, is reported, and neither passes for a
   planet nor hides one. Faint transits, cut-short ones and a second planet's are kept.
+- Two like clouds of any shape, 5% to 40% deep, don't hide a planet that's seen four times or more.
 - With `--nightly` and `--airmass`, none of whose correcting is proved:
   - The fits and weights are those of a plain version, and transits keep their depth and weight, even in
     a night that's nearly all transit.

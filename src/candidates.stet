@@ -1,6 +1,6 @@
 // Picks the best candidates from every period's best box, and describes them in real units.
 import ./boxes { Dip }
-import ./events { Event, are_alike, sure_score }
+import ./events { Event, are_alike, like_share, sure_score }
 import ./series { Score, Series, Transit }
 import ./tallies { Tally }
 import ./trials { Count, Days, Grid, Trial }
@@ -86,9 +86,19 @@ pub fn Candidate.is_seen_thrice(self) -> Bool {
   @score_without_strongest(1) >= noise_score and @score_without_strongest(2) >= min_third_score
 }
 
+// Says whether its transits, apart from the two strongest, are noise or are far shallower.
+pub fn Candidate.rests_on_two(self) -> Bool {
+  if not @is_seen_thrice() { return true }
+  ranked = @strongest_first()
+  mean_dimming(total(ranked[2..])) < like_share * mean_dimming(total(ranked[..2]))
+}
+
+pub fn Candidate.strongest_first(self) -> List<Transit> {
+  @transits.sorted_by(transit => -transit.tally.dimming())
+}
+
 fn Candidate.score_without_strongest(self, count: Size) -> F64 {
-  rest = total(@transits.sorted_by(transit => -transit.tally.dimming())[count..])
-  @score * strength(rest) / strength(total(@transits))
+  @score * strength(total(@strongest_first()[count..])) / strength(total(@transits))
 }
 
 // This is NaN for no readings.

@@ -13,7 +13,7 @@ const min_other_readings = 30
 const min_score = 6.0
 
 // Two dips are alike if the shallower has at least this share of the other's depth.
-const like_share = 0.6
+pub const like_share = 0.6
 
 // A stretch within this many days of an event may just be more of it.
 const min_twin_gap = 0.25
@@ -105,6 +105,14 @@ pub fn Event.measured_in(
   )
   sighting = try inspect(masked, usual, suspect)
   if sighting.has_twin(usual, is_doubtful) { none } else { sighting.event() }
+}
+
+// Returns each of these as the log shows it without the others, or as it is if it's too faint.
+pub fn outlined(dips: [Event], log: Log, drift_window: Days?) -> List<Event> {
+  dips.map(dip => {
+    rest = without(log, dips.filter(other => other != dip))
+    dip.measured_in(rest, drift_window, _ => true) else dip
+  })
 }
 
 // The drift is measured without the readings in `masked`.

@@ -20,7 +20,7 @@ fn investigate_nights(log: Log, calendar: Calendar, grid: Grid, request: Request
   claim result.accounts_for(log)
   claim last search_again returned outcome and result.searched_count == outcome.size
 
-  window = if calendar.has_long_night { request.drift_window } else { none }
+  window = rough_window(calendar, request)
   rough_request = Request { ..request, drift_window: window, top: 1 }
   var look = look_roughly(log, calendar, none, grid, rough_request)
   if look.known is not none {
@@ -38,6 +38,10 @@ fn investigate_nights(log: Log, calendar: Calendar, grid: Grid, request: Request
     flare_count: columns.count(events.spans_without(log, lone_dips)) - outcome.size,
     searched_count: proof_only(outcome.size),
   }
+}
+
+fn rough_window(calendar: Calendar, request: Request) -> Days? {
+  if calendar.has_long_night { request.drift_window } else { none }
 }
 
 fn look_roughly(

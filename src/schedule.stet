@@ -10,12 +10,7 @@ const max_multiple = 8
 // Returns the events to leave out, given those that were found before the planet was known. Each is
 // measured again with the planet's light put back, so that it doesn't take a transit with it.
 pub fn review(planet: Candidate, found: [Event], log: Log, drift_window: Days?) -> List<Event> {
-  // A total eclipse's depth can round to 1 or just above.
-  light_left = max(1.0 - planet.depth, F64.epsilon())
-  star = log.with_fluxes(List.filled_by(log.size(), i => {
-    if planet.is_in_transit(log.times[i]) { log.fluxes[i] / light_left } else { log.fluxes[i] }
-  }))
-
+  star = star_of(planet, log)
   var kept = List<Event>()
   for i, event in found {
     var others = copy found[i + 1..]
@@ -28,6 +23,37 @@ pub fn review(planet: Candidate, found: [Event], log: Log, drift_window: Days?) 
   kept
 }
 
+// Returns those of `dips` that are off the planet's schedule, or are too deep to be just its
+// transits. They're measured again with its light put back.
+pub fn clouds_among(
+  dips: [Event],
+  planet: Candidate,
+  log: Log,
+  drift_window: Days?,
+) -> List<Event> {
+  between = between_transits(planet, log)
+  clouds = dips.filter(dip => {
+    is_on_time =
+      planet.is_near_transit((dip.start + dip.end) / 2.0) or fits_a_fraction(planet, dip, between)
+    not is_on_time or events.like_share * dip.depth > planet.depth
+  })
+
+  events.outlined(clouds, star_of(planet, log), drift_window)
+}
+
+// Returns the log with the planet's light put back.
+fn star_of(planet: Candidate, log: Log) -> Log {
+  // A total eclipse's depth can round to 1 or just above.
+  light_left = max(1.0 - planet.depth, F64.epsilon())
+  log.with_fluxes(List.filled_by(log.size(), i => {
+    if planet.is_in_transit(log.times[i]) { log.fluxes[i] / light_left } else { log.fluxes[i] }
+  }))
+}
+
+fn between_transits(planet: Candidate, log: Log) -> Log {
+  log.only(columns.spans_where(log.size(), i => not planet.is_near_transit(log.times[i])))
+}
+
 // The planet's box never quite fits, and the scraps that it leaves would pass for twins.
 fn measure(event: Event, planet: Candidate, star: Log, drift_window: Days?) -> Event? {
   event.measured_in(star, drift_window, time => planet.is_near_transit(time))
@@ -35,8 +61,7 @@ fn measure(event: Event, planet: Candidate, star: Log, drift_window: Days?) -> E
 
 // Returns an event that the planet's transits hid, by being stronger or by passing for its twin.
 fn stray(planet: Candidate, star: Log, drift_window: Days?) -> Event? {
-  between =
-    star.only(columns.spans_where(star.size(), i => not planet.is_near_transit(star.times[i])))
+  between = between_transits(planet, star)
   event = try measure(try events.lone(between, drift_window), planet, star, drift_window)
   could_be_transit = event.kind is :dip
     and events.are_alike(event.depth, planet.depth)

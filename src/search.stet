@@ -1,5 +1,5 @@
 // A whole search, from the readings to the report.
-part nightly_search
+part nightly_search, pair_search
 
 import ./calendar { Calendar }
 import ./columns { Log, Span }
@@ -96,10 +96,19 @@ fn without_glitches(take log: Log, calendar: Calendar?, min_duration: Hours) -> 
   log.only(glitches.smooth_spans(rough.corrected(log, nights), min_duration))
 }
 
+fn investigate(log: Log, grid: Grid, request: Request, calendar: Calendar? = none) -> Findings {
+  require log.times.is_sorted()
+
+  claim result.accounts_for(log)
+
+  findings = look_into(log, grid, request, calendar)
+  look_behind_pair(log, findings, grid, request, calendar) else findings
+}
+
 // The running median follows transits that fill most of its window. Then the readings around them
 // look like flares, and the other transits like clouds or like a planet with a longer period. So
 // in those cases, this asks whether a wider window, or none at all, explains the log better.
-fn investigate(log: Log, grid: Grid, request: Request, calendar: Calendar? = none) -> Findings {
+fn look_into(log: Log, grid: Grid, request: Request, calendar: Calendar?) -> Findings {
   require log.times.is_sorted()
 
   claim result.accounts_for(log)

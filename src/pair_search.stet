@@ -1,0 +1,64 @@
+// Looks for a planet behind a top candidate that may be just two like clouds.
+part of search
+
+// Any two dips fit some period, and deep ones outscore a planet that's seen far more often. So if
+// the top candidate rests on two, this searches without them for one that's plainly seen.
+fn look_behind_pair(
+  log: Log,
+  usual: Findings,
+  grid: Grid,
+  request: Request,
+  calendar: Calendar?,
+) -> Findings? {
+  proved require log.times.is_sorted()
+
+  claim if result is some(findings) { findings.accounts_for(log) }
+
+  top = try usual.planet()
+  if not top.rests_on_two() { return none }
+  (view, window) = match calendar {
+    some(nights) => (rough.corrected(log, nights), rough_window(nights, request))
+    none => (log, request.drift_window)
+  }
+
+  // The box may miss a cloud's fading edges, or take in clear readings.
+  in_boxes = top.strongest_first()[..2].map(dip => as_cloud(dip, top.depth_of(dip), log))
+  pair = events.outlined(in_boxes, events.without(view, usual.lone_dips), window)
+  clear = events.without(log, pair)
+  rival = try look_into(clear, grid, Request { ..request, top: 1 }, calendar).planet()
+  if not is_other_planet(rival, top, pair) { return none }
+  clouds = schedule.clouds_among(pair, rival, view, window)
+  if clouds.is_empty() { return none }
+  findings = look_without(clouds, log, grid, request, calendar)
+  if findings.planet() is some(planet) and planet.is_seen_thrice() { findings } else { none }
+}
+
+fn is_other_planet(rival: Candidate, top: Candidate, pair: [Event]) -> Bool {
+  // Where the top candidate has a third dip too, both may be multiples of one planet's period.
+  could_be_same = top.is_seen_thrice() and pair.any(dip => events.are_alike(dip.depth, rival.depth))
+  rival.is_seen_thrice() and rival.adds_to(top) and not could_be_same
+}
+
+fn look_without(
+  clouds: [Event],
+  log: Log,
+  grid: Grid,
+  request: Request,
+  calendar: Calendar?,
+) -> Findings {
+  proved require log.times.is_sorted()
+
+  claim result.accounts_for(log)
+
+  rest = events.without(log, clouds)
+  findings = look_into(rest, grid, request, calendar)
+
+  // Whatever isn't named is counted, so nothing goes in silence.
+  lone_dips = (clouds + findings.lone_dips).sorted_by(dip => dip.start)
+  searched_count = rest.size() - findings.left_out(rest)
+  Findings {
+    ..findings,
+    lone_dips,
+    flare_count: columns.count(events.spans_without(log, lone_dips)) - searched_count,
+  }
+}
