@@ -36,6 +36,7 @@
 14. Rules 1 to 10 hold with those options too, within the limits that README.md gives for them.
 15. A log with headings gives exactly the report that it would with a `#` before each of them.
 16. Within README.md's limits, two like clouds don't hide a planet that's plainly seen three times.
+17. Looking for pairs doesn't cost a lone planet its transits, or the hours around them.
 
 ## Other rules
 - Times are from -1e8 to 1e8, fluxes and uncertainties from 1e-30 to 1e30, and magnitudes from -50
@@ -91,6 +92,11 @@
   candidate's transits. If the top candidate has a plain third dip, the two also have to be unlike that
   planet in depth. One of the two stays in if it's on the planet's schedule, or on a fraction of its
   period that adds little else, unless the planet is under 60% as deep. Dips are then named in order of time.
+- That planet isn't plain if it's faint and keeps time with the nights. It's faint if its transits score
+  under 5 each and are shallower than a reading's noise. It keeps time if the number of periods in a day is
+  within 0.05 of a whole one, or the number in 2, 3 or 4 days is within 0.005.
+- Without `--nightly`, it also has to score 4 against just the rest of its transits' own nights, unless
+  most readings are in nights of fewer than 10.
 - Nights are those of the whole log. Leaving readings out never splits one, or makes it short.
 - With an even number of nights, the median variance is halfway between the middle two.
 - A log with only short nights is refused for that, even if it doesn't cover `--min-period` twice.

@@ -172,7 +172,10 @@ These are the limits:
   only once or twice, or three times faintly. Rarely, clouds that are at most a few times as deep as a
   planet join up with its transits, and come ahead of one that's seen three to six times. That's most
   likely if the log is short and the transits are long.
-- Two like clouds that score less than the planet may stay in.
+- Two like clouds that score less than the planet may stay in. They do hide a planet that looks like
+  nights that differ: one whose transits are hardly seen to begin or end, or a faint one that comes at
+  the same hour night after night. Even so, such nights or steep drift can rarely pass for a planet,
+  and a real one's two transits are then named as dips.
 - Several clouds may stay in. Of five, two are usually alike, and they can then come ahead of a planet
   that's seen nine times. So can a few bad readings in a log that's too sparse to show them as spikes.
 - A planet's only transit is named as a dip that doesn't repeat. So is one whose partner is too faint,
@@ -238,6 +241,7 @@ Tested:
 - One cloud or flare, drawn with any shape, strength and length, is reported, and neither passes for a
   planet nor hides one. Faint transits, cut-short ones and a second planet's are kept.
 - Two like clouds of any shape, 5% to 40% deep, don't hide a planet that's seen four times or more.
+  Nights that differ a little don't displace one that's seen twice.
 - With `--nightly` and `--airmass`, none of whose correcting is proved:
   - The fits and weights are those of a plain version, and transits keep their depth and weight, even in
     a night that's nearly all transit.

@@ -101,6 +101,12 @@ pub fn transit_depth(log: Log, calendar: Calendar, trusted: [Span]) -> F64 {
   shared_depth(nights_of(log, calendar, trusted))
 }
 
+// Returns that depth over its standard error, or NaN if no night is just partly trusted.
+pub fn transit_score(log: Log, calendar: Calendar, trusted: [Span]) -> F64 {
+  Evidence { pull, weight, jitter } = shared_evidence(nights_of(log, calendar, trusted))
+  pull / (weight * jitter).sqrt()
+}
+
 // A box that's wider than a transit doesn't have one depth, so the readings outside it are the
 // better guide. But a few of those could put the transit at any depth.
 fn Night.residuals(self, depth: F64) -> Residuals {
@@ -135,11 +141,19 @@ data Evidence { pull: F64, weight: F64, jitter: F64 }
 // Returns the one depth that fits all the transits best, when each night has its own fit too.
 fn shared_depth(nights: [Night]) -> F64 {
   if not nights.any(night => night.is_inside.has(true)) { return 0.0 }
+  evidence = shared_evidence(nights)
+  if evidence.weight == 0.0 { 0.0 } else { evidence.pull / evidence.weight }
+}
+
+// Adds up the nights' evidence, as if each had the median night's jitter.
+fn shared_evidence(nights: [Night]) -> Evidence {
   each_night = parallel.map(nights, night => night.evidence())
   median = ranks.median(each_night.map(night => night.jitter))
-  weight = each_night.sum(night => say_of(night.jitter, median) * night.weight)
-  if weight == 0.0 { return 0.0 }
-  each_night.sum(night => say_of(night.jitter, median) * night.pull) / weight
+  Evidence {
+    pull: each_night.sum(night => say_of(night.jitter, median) * night.pull),
+    weight: each_night.sum(night => say_of(night.jitter, median) * night.weight),
+    jitter: median,
+  }
 }
 
 // Only the part of a dip that the night's fit can't take up says anything of its depth.

@@ -1,6 +1,13 @@
 // Looks for a planet behind a top candidate that may be just two like clouds.
 part of search
 
+// A period keeps time with the nights if the number that fit in 1, 2, 3 or 4 days is this near a
+// whole one. Drift spreads the first the most.
+const clock_margins = [0.05, 0.005, 0.005, 0.005]
+
+// What a planet has to score against just the rest of its transits' own nights.
+const min_edge_score = 4.0
+
 // Any two dips fit some period, and deep ones outscore a planet that's seen far more often. So if
 // the top candidate rests on two, this searches without them for one that's plainly seen.
 fn look_behind_pair(
@@ -26,7 +33,8 @@ fn look_behind_pair(
   pair = events.outlined(in_boxes, events.without(view, usual.lone_dips), window)
   clear = events.without(log, pair)
   rival = try look_into(clear, grid, Request { ..request, top: 1 }, calendar).planet()
-  if not is_other_planet(rival, top, pair) { return none }
+  if not is_other_planet(rival, top, pair) or is_nightly_trend(rival, clear) { return none }
+  if calendar is none and not has_edges(rival, clear, window) { return none }
   clouds = schedule.clouds_among(pair, rival, view, window)
   if clouds.is_empty() { return none }
   findings = look_without(clouds, log, grid, request, calendar)
@@ -37,6 +45,32 @@ fn is_other_planet(rival: Candidate, top: Candidate, pair: [Event]) -> Bool {
   // Where the top candidate has a third dip too, both may be multiples of one planet's period.
   could_be_same = top.is_seen_thrice() and pair.any(dip => events.are_alike(dip.depth, rival.depth))
   rival.is_seen_thrice() and rival.adds_to(top) and not could_be_same
+}
+
+// A star that dims a little at the same hour of every night adds up to a planet, though no one night
+// plainly shows it. That's no reason to throw away two transits.
+fn is_nightly_trend(planet: Candidate, log: Log) -> Bool {
+  // Its transits don't each score enough to be sure of, and are shallower than a reading's noise.
+  square = planet.score.powi(2)
+  if square >= events.sure_score.powi(2) * F64(planet.transits.size) { return false }
+  if square >= F64(log.times.value.count(time => planet.covers(time))) { return false }
+  for i, margin in clock_margins {
+    cycles = F64(i + 1) / planet.period
+    if (cycles - max(cycles.round(), 1.0)).abs() < margin { return true }
+  }
+
+  false
+}
+
+// Nor are whole nights that are a little dim, from drift or a shifting zero point. A transit can be
+// seen to begin or end, unless the log is too sparse for that.
+fn has_edges(planet: Candidate, log: Log, drift_window: Days?) -> Bool {
+  calendar = Calendar.of(log)
+  var dense = calendar.without_short(log)
+  if 2 * dense.size() < log.size() { return true }
+  outside = spans_outside(planet, dense)
+  if drift_window is some(window) { dense = drift.flattened(dense, window, outside) }
+  nightly.transit_score(dense, calendar, outside) >= min_edge_score
 }
 
 fn look_without(

@@ -83,3 +83,37 @@ test "one of the two that's on top of a transit doesn't take the transit with it
   expect report.dips.size == 2 and clouds.all(cloud => report.names(cloud))
   expect report.dips.all(((start, end)) => end - start < 0.035)
 }
+
+// Draws a deep planet, if the month has just two of its transits.
+fn seen_twice(seed: Int) -> Plan? {
+  var rng = random.stream(seed, 9)
+  plan = Plan { ..month(seed), period: 3.0 + 3.0 * rng.float(), depth: 4.0 + 8.0 * rng.float() }
+  dim_nights = Plan { ..plan, noise: 0.0, drift: 0.0 }.observe()
+    .chunks_by(reading => night_of(reading.time))
+    .count(night => night.any(reading => reading.flux < 1.0))
+  if dim_nights == 2 and transits_seen(plan).size == 2 { plan } else { none }
+}
+
+type Trend = zero_points | horizon
+
+// Either of these scores over 7 by itself, with many shallow dips.
+fn Trend.over(self, readings: [Reading]) -> List<Reading> {
+  readings.map(reading => {
+    change = match self {
+      :zero_points => 0.003 * night_of(reading.time).floor_mod(1000.0).powi(2).sin()
+      :horizon => -0.2 * (reading.time.floor_mod(1.0) - 0.67).powi(2)
+    }
+
+    Reading { ..reading, flux: reading.flux * (1.0 + change) }
+  })
+}
+
+test "a planet that's seen twice isn't given up for nights that differ or dim a little" {
+  set_time_limit(120s)
+  plan = seen_twice(each(0..30)) else return
+  report = report_on(each(Trend.all).over(plan.observe()))
+  expect report.has_planet() and report.rows[0].depth > plan.depth / 2.0
+  for times in transits_seen(plan) {
+    expect not report.dips.any(((start, end)) => start <= times[times.size / 2] <= end)
+  }
+}
