@@ -655,6 +655,37 @@ test "two like clouds that outscore a planet are named, and the planet comes fir
   })
 }
 
+const measured_uncertainties: [u8] = embed "../test/logs/measured_uncertainties.txt"
+const mistyped_uncertainty: [u8] = embed "../test/logs/mistyped_uncertainty.txt"
+
+test "uncertainties that are measured from a few frames make no planet" with scenarios {
+  with_tool(() => {
+    expect run_command("search {short_periods}", input: measured_uncertainties).stdout == """
+      288 readings over 11.3 days, 250 periods from 1 to 5 days
+
+      {table_heading}
+         1     2.92402      0.345          0.96     108.7380         3    4.6
+
+      Noise alone often gives scores like these. Look for 7 or more.
+
+      """
+  })
+}
+
+test "one uncertainty that's far too small doesn't hide a planet" with scenarios {
+  with_tool(() => {
+    command = "search --nightly {short_periods.replace("250", "270")}"
+    expect run_command(command, input: mistyped_uncertainty).stdout == """
+      312 readings over 12.3 days, 270 periods from 1 to 5 days
+      Corrected 13 nights for level.
+
+      {table_heading}
+         1     1.45780      1.562          1.91     109.8044         4   13.7
+
+      """
+  })
+}
+
 // Puts a heading before each night's readings, as joining a file for each night does.
 fn with_headings(log: [u8], heading: Str) -> Text {
   lines = log.utf8_lossy().lines().map(line => "{line}\n")

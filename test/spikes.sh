@@ -19,3 +19,12 @@ grep -q '^Left out 20 wild' report || fail "20 wild readings"
   "$PROGRAM" search > report
 expect_no_planet
 ! grep -q '^Left out' report || fail "nothing to be left out"
+
+# Nor is there a planet if each uncertainty is the standard error of five frames.
+"$PROGRAM" sample --depth 0 | awk '!/^#/ {
+  if ($1 - last > 0.1) n = t = f = q = 0
+  last = $1; n++; t += $1; f += $2; q += $2 * $2
+  if (n == 5) { printf "%.6f %.6f %.6f\n", t / 5, f / 5, sqrt((q - f * f / 5) / 20); n = t = f = q = 0 }
+}' | "$PROGRAM" search > report
+expect_no_planet
+! grep -q '^Left out' report || fail "nothing to be left out"
