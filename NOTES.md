@@ -13,8 +13,9 @@
 
 ## Rules that must always hold
 1. A score is what I'd get by adding up the readings inside and outside the box directly, allowing
-   for rounding. Each reading has the weight (flux / uncertainty)². With `--nightly` or `--airmass`,
-   it's the corrected readings that are added up, and each weight is divided by its night's variance.
+   for rounding. Each reading has the weight (flux / uncertainty)², or 1.5 times the median weight of
+   its whole night if that's less. With `--nightly` or `--airmass`, it's the corrected readings that are
+   added up, and each weight is then divided by its night's variance.
 2. A dip that wraps around the end of the fold counts like any other.
 3. If the sample data has a strong, repeated transit, the top candidate is near its period, or a
    simple multiple or fraction of it. A ratio such as 4/3 counts where the log can't rule it out.

@@ -68,7 +68,18 @@ magnitudes, duplicates, the nights that were corrected, and what was left out.
 
 Every sum and score gives a reading the weight **(flux / uncertainty)²**, from its own line of the
 log. For magnitudes that's (1.0857 / uncertainty)², and with no uncertainties every weight is 1.
-`--nightly` and `--airmass` then divide it by its night's variance.
+
+**No reading weighs more than 1.5 times the median weight of its night,** since an uncertainty that's
+measured from a few frames is often far too small. A heavier one is treated throughout as if the log had
+given the uncertainty that makes it weigh just that. The report doesn't mention it, and duplicates are
+still judged as written. A gap of over 4 hours ends a night. The median is of all its readings, before
+any is left out or corrected, and with an even number it's halfway between the middle two. `--nightly`
+and `--airmass` then divide each weight by its night's variance.
+
+**The price is paid by a precise telescope that shares a night with a poorer one.** If the poorer one has
+most of that night's readings, the precise ones count for little more than those do, so a faint planet
+scores less and may be missed. Try the precise readings by themselves too. And with just three frames to
+an uncertainty, noise still reaches 7 in about one log in fifty.
 
 ## The search
 By default it tries 10,000 periods, in equal ratios from half a day to half of the log's length, and
@@ -196,8 +207,8 @@ Proved, for runs that don't stop at one of the checks below:
   sign or a point is never taken for one. Beyond that, telling which lines are headings is only tested.
 - **A period's best box has the score that adding up its readings directly gives,** even if it wraps
   around the fold. The sums can't overflow, and no other box that's tried at that period is better. The
-  readings are first corrected for drift and rounded to whole numbers, which is only tested. So are the
-  formulas for a phase, a score, a depth and a timing.
+  weights are first capped, and the readings corrected for drift and rounded to whole numbers, which is only
+  tested. So are the formulas for a phase, a score, a depth and a timing.
 - **Every reading is accounted for.** The readings that were searched, those counted as wild or in short
   nights, and those within a named dip add up to the whole log. Which are left out is only tested.
 - **The count of duplicates is exact.** It's the number of readings in the whole log whose time,
@@ -240,6 +251,8 @@ Tested:
   Those nights are up to 30 times as noisy as the rest, on a star that drifts or doesn't.
 - One cloud or flare, drawn with any shape, strength and length, is reported, and neither passes for a
   planet nor hides one. Faint transits, cut-short ones and a second planet's are kept.
+- Weights are capped as a plain version caps them. Uncertainties from three to eight frames make no planet
+  in drawn months, and one that's far too small neither makes nor hides one.
 - Two like clouds of any shape, 5% to 40% deep, don't hide a planet that's seen four times or more.
   Nights that differ a little don't displace one that's seen twice.
 - With `--nightly` and `--airmass`, none of whose correcting is proved:

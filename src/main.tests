@@ -536,7 +536,7 @@ test "that dimming makes no planet with --airmass, which implies --nightly" with
       Corrected 11 nights for level and airmass.
 
       {table_heading}
-         1     1.23775      0.378          0.93     105.6184         3    3.5
+         1     1.23775      0.389          0.93     105.6184         3    3.5
 
       Noise alone often gives scores like these. Look for 7 or more.
 

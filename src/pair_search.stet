@@ -47,8 +47,8 @@ fn is_other_planet(rival: Candidate, top: Candidate, pair: [Event]) -> Bool {
   rival.is_seen_thrice() and rival.adds_to(top) and not could_be_same
 }
 
-// A star that dims a little at the same hour of every night adds up to a planet, though no one night
-// plainly shows it. That's no reason to throw away two transits.
+// A star that dims a little at the same hour of every night adds up to a planet, though no one
+// night plainly shows it. That's no reason to throw away two transits.
 fn is_nightly_trend(planet: Candidate, log: Log) -> Bool {
   // Its transits don't each score enough to be sure of, and are shallower than a reading's noise.
   square = planet.score.powi(2)

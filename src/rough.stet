@@ -15,10 +15,6 @@ import ./standouts { Scan, Standout }
 // This is enough for a transit, a few spikes, and a cloud with fading edges.
 const max_standouts = 8
 
-// A spike's weight grows with its flux, and the fit could go right through it. So no reading has
-// over this many times its night's median weight.
-const max_weight_ratio = 25.0
-
 // A dip can tilt a line so that the readings beside it look bright. So a flare has to fit better
 // than any dip, by this many standard deviations.
 const flare_margin = 3.0
@@ -39,16 +35,9 @@ pub data Known { planet: Candidate, depth: F64 }
 // of a night is that night's level, and the rest looks like a flare.
 pub fn corrected(log: Log, calendar: Calendar, known: Known? = none) -> Log {
   if log.size() == 0 { return log }
-  nights = parallel.map(calendar.nights_in(log), night => points_of(log, night))
+  nights = parallel.map(calendar.nights_in(log), night => Points.of(log, night))
   usual = ranks.median(parallel.map(nights, points => points.jitter()))
   nightly.joined(log, parallel.map(nights, points => residuals(points, usual, known)))
-}
-
-fn points_of(log: Log, night: Span) -> Points {
-  var points = Points.of(log, night)
-  most = max_weight_ratio * ranks.median(points.weights)
-  for edit weight in points.weights { weight = min(weight, most) }
-  points
 }
 
 fn residuals(seen: Points, usual: F64, known: Known?) -> Residuals {

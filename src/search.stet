@@ -15,6 +15,7 @@ import ./schedule
 import ./series { Series, Transit }
 import ./slips { Slips }
 import ./trials { Count, Days, Grid, Hours, Periods }
+import ./weights
 
 // A planet that only shows with a wider drift window has to account for these shares of the log's
 // scatter, with that window and then with the usual one. Steep drift and a flare can reach 0.7.
@@ -68,6 +69,7 @@ pub fn run(take log: Log, slips: Slips, request: Request) -> Text {
     max_duration: request.max_duration,
   }
 
+  log = weights.capped(log)
   if calendar is some(nights) { log = nightly.with_step(nights.without_short(log), nights) }
   short_reading_count = reading_count - log.size()
   kept = without_glitches(log, calendar, request.min_duration)
