@@ -686,6 +686,38 @@ test "one uncertainty that's far too small doesn't hide a planet" with scenarios
   })
 }
 
+const deep_planet_in_sparse_nights: [u8] = embed "../test/logs/deep_planet_in_sparse_nights.txt"
+const deep_planet_seen_twice: [u8] = embed "../test/logs/deep_planet_seen_twice.txt"
+
+test "a deep planet in sparse nights isn't called noise" with scenarios {
+  with_tool(() => {
+    command = "search --airmass {short_periods.replace("250", "300")}"
+    expect run_command(command, input: deep_planet_in_sparse_nights).stdout == """
+      336 readings over 13.3 days, 300 periods from 1 to 5 days
+      Corrected 14 nights for level and airmass.
+
+      {table_heading}
+         1     1.24694      7.947          2.10     105.7516         3   18.2
+
+      """
+  })
+}
+
+test "nor is one that's seen just twice" with scenarios {
+  command = "search --airmass --keep-drift --min-period 4.5 --max-period 5.5 --periods 60 "
+    + "--max-duration 3 --top 1"
+  with_tool(() => {
+    expect run_command(command, input: deep_planet_seen_twice).stdout == """
+      480 readings over 11.3 days, 60 periods from 4.5 to 5.5 days
+      Corrected 12 nights for level and airmass.
+
+      {table_heading}
+         1     5.01742      7.870          1.88     108.7182         2   21.6
+
+      """
+  })
+}
+
 // Puts a heading before each night's readings, as joining a file for each night does.
 fn with_headings(log: [u8], heading: Str) -> Text {
   lines = log.utf8_lossy().lines().map(line => "{line}\n")

@@ -46,3 +46,13 @@ for option in --nightly --airmass; do
   expect_planet
   expect_depth
 done
+
+# A deep planet isn't called noise in a sparse log, or lost if it's seen just twice.
+"$PROGRAM" sample --seed 163 --period 7.608 --readings 2000 --duration 2.2 --depth 20 |
+  "$PROGRAM" search --nightly > report
+grep -Eq '^ +1 +38[.]038.* 19[.]4.* 42[.].$' report || fail "a depth of 19.4% and a score of 42"
+
+"$PROGRAM" sample --seed 58 --period 16.615 --depth 10 |
+  awk '!/^#/ { printf "%s %s %.3f\n", $1, $2, 1.05 + 25 * (($1 - 0.5) % 1 - 0.17) ^ 2 }' |
+  "$PROGRAM" search --airmass > report
+grep -Eq '^ +1 +16[.]60661 .* 121[.].$' report || fail "a period of 16.60661 days and a score of 121"
