@@ -154,6 +154,20 @@ test "three deep transits are enough for a second search around the rough correc
   expect report.has_planet() and is_near_multiple(report.rows[0].period, plan.period)
 }
 
+// There's a reading about every 15 minutes. No night is noisy, since a transit on one can be too
+// faint to be the other's partner.
+test "a deep planet is found with its depth in a sparse log, even if it's seen just twice" {
+  set_time_limit(120s)
+  (option, seed) = (each(Option.all), each(0..30))
+  var rng = random.stream(seed, 9)
+  (period, depth) = (2.0 + 3.0 * rng.float(), 5.0 * 4.0.pow(rng.float()))
+  plan = Plan { ..month(seed), period, depth }
+  if transits_seen(plan).count(times => times[times.size - 1] - times[0] > 0.07) < 2 { return }
+  report = option.report(Plan { ..plan, readings: 550 }.observe())
+  expect report.has_planet() and report.dips.is_empty()
+  expect (report.rows[0].depth / depth).is_near(1.0, 0.2)
+}
+
 test "a night that's nearly all transit loses no readings, and leaves the depth as it is" {
   (option, outside_count) = (each(Option.all), each(0, 2, 3, 8))
   is_in_transit_at_dusk = each(true, false)
