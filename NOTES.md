@@ -1,15 +1,7 @@
 # Notes
 
 ## Open questions
-- The ticket tells a heading by its first letter. But a reading whose time is damaged can begin with a
-  letter too, as `NaN 0.998` and `l03.60 1.002` do, and rule 6 says that I'm told of it. So such a line
-  is still refused if it has a value and no name after its first column. The price is that a heading
-  such as `JD,1,2` or `Night 2` still needs its `#`. Is that all right?
-- The three transits that the extra nightly search now needs (the last rule below) have a cost against
-  rule 3. Of 166 drawn seasons with a planet of 2% to 24% that's seen just twice, `--airmass` found 117
-  before and finds 88 now. `--nightly` went from 121 to 120. README.md gives this as a limit. In 17 of the
-  seasons that were lost, the report has no candidate at all. Should the search be made in that case too?
-  It would displace no planet, but a pair of like clouds could then be listed.
+None.
 
 ## Rules that must always hold
 1. A score is what I'd get by adding up the readings inside and outside the box directly, allowing
@@ -118,3 +110,5 @@
 - If the first nightly search scores 7, but its box misses over a tenth of the rough correction's planet,
   the second search is also made around that planet, provided that it's plainly seen in three transits or
   more. The search that scores more is reported.
+- Wherever nothing would otherwise score 7, the second search is made around the rough correction's planet,
+  even one that's seen just twice. It's reported only if it scores 7.

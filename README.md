@@ -119,16 +119,19 @@ If your nights already agree, use neither, since a fit takes up some of any plan
 - Deep transits make their nights look noisy, which can put a wrong period first. So if a rougher
   correction shows another planet, plainly and in three transits or more, the second search is made around
   that one too, and the higher score is reported.
+- They can also leave nothing that scores 7. Then the second search is made around the rougher correction's
+  planet, even one that's seen just twice, and is reported if it scores 7.
 - Wild readings, a lone cloud and a flare are left out first, and play no part in those fits.
 
 These are the limits:
 - A transit that lasts most of a night may be corrected away. The rest of that night may then be counted
   as wild, or the period may be wrong.
-- Faint planets, and those in sparse logs, score less and may be missed. With `--airmass`, so may those
-  whose transits come at dusk or dawn. Then the clearest transit may be named as a dip that doesn't
-  repeat, or rarely another period comes first.
-- A planet that's seen just twice looks like a pair of clouds, and gets no such help. Even a strong one
-  may be missed, or be given a wrong period. With `--airmass`, that happens about half of the time.
+- Faint planets score less and may be missed. With `--airmass`, so may those whose transits come at dusk or
+  dawn. Then the clearest transit may be named as a dip that doesn't repeat, or rarely another period
+  comes first.
+- A planet that's seen just twice looks like a pair of clouds, so two like clouds may be listed where
+  there's no planet. Such a planet may be given a wrong period, or be missed if one of its transits is on
+  a noisy night.
 - Several clouds, or a star that changes within a night, can still pass for a planet.
 - An airmass given without `--airmass` may be read as an uncertainty.
 - A night's level says nothing here, so a dip at one end of a night is just like a flare at the other.
@@ -262,6 +265,8 @@ Tested:
     left out, nor a candidate's period, depth or score.
   - Seasons with shifting zero points, noisy nights and dimming toward the horizon make no planet, and
     hide no strong one. Nor does one cloud or flare of any shape, and coarse rounding makes none.
+  - A planet of 5% to 20% is found with its depth in logs that have a reading every 15 minutes, even if
+    it's seen just twice.
   - A deep planet that's seen three times is found in five seasons where the first search misleads. In one
     log, two like clouds that the first search ranks below a planet stay below it.
   - Spikes and a sudden cloud or flare are reported, and the candidates are as they are without those

@@ -13,6 +13,8 @@ data Outcome { found: List<Candidate> = [], size: Size }
 
 fn Outcome.score(self) -> F64 { @found.first()?.score else 0.0 }
 
+fn Outcome.is_convincing(self) -> Bool { @score() >= candidates.convincing_score }
+
 // Settles what to leave out, and only then corrects the rest and searches it.
 fn investigate_nights(log: Log, calendar: Calendar, grid: Grid, request: Request) -> Findings {
   proved require log.times.is_sorted()
@@ -80,20 +82,26 @@ fn search_again(
   claim any search_nights returned outcome { identical(result, outcome) }
 
   first = search_nights(log, calendar, none, grid, request)
-  top = first.found.first_where(top => top.is_convincing()) else return first
-  second = search_nights(log, calendar, top, grid, request)
+  var usual = first, is_missed = false
+  if first.found.first_where(top => top.is_convincing()) is some(top) {
+    usual = search_nights(log, calendar, top, grid, request)
+    is_missed = rough_planet is some(rival) and is_other_answer(rival, top, log)
+  }
 
-  // In the first search, a deep transit's night counts as very noisy. So a box that misses most of
-  // the transits can come first, and the second search would only confirm it.
-  rival = rough_planet else return second
+  // In the first search, a deep transit's night counts as very noisy. So the planet can pass for
+  // noise. Or a box that misses most of its transits can come first, and the second search would
+  // only confirm that.
+  if rough_planet is none or (usual.is_convincing() and not is_missed) { return usual }
+  other = search_nights(log, calendar, rough_planet, grid, request)
+  is_better = other.score() > usual.score() and (is_missed or other.is_convincing())
+  if is_better { other } else { usual }
+}
 
+fn is_other_answer(rival: Candidate, top: Candidate, log: Log) -> Bool {
   // Two like clouds fit some period too, and with their whole depth they can outscore a planet.
-  if not rival.is_seen_thrice() { return second }
+  if not rival.is_seen_thrice() { return false }
   inside = log.times.value.filter(time => rival.covers(time))
-  missed = inside.count(time => not top.covers(time))
-  if F64(missed) <= min_missed_share * F64(inside.size) { return second }
-  other = search_nights(log, calendar, rival, grid, request)
-  if other.score() > second.score() { other } else { second }
+  F64(inside.count(time => not top.covers(time))) > min_missed_share * F64(inside.size)
 }
 
 fn search_nights(
