@@ -718,6 +718,23 @@ test "nor is one that's seen just twice" with scenarios {
   })
 }
 
+const like_flares: [u8] = embed "../test/logs/like_flares.txt"
+
+test "two like flares are counted as wild readings" with scenarios {
+  with_tool(() => {
+    expect run_command("search {short_periods}", input: like_flares).stdout == """
+      288 readings over 11.3 days, 250 periods from 1 to 5 days
+      Left out 16 wild readings.
+
+      {table_heading}
+         1     1.72106      0.443          1.13     106.7056         3    4.0
+
+      Noise alone often gives scores like these. Look for 7 or more.
+
+      """
+  })
+}
+
 // Puts a heading before each night's readings, as joining a file for each night does.
 fn with_headings(log: [u8], heading: Str) -> Text {
   lines = log.utf8_lossy().lines().map(line => "{line}\n")

@@ -60,3 +60,8 @@ search "" "(NR > 3000 && NR <= 3020) || (NR > 12000 && NR <= 12020) ? 0.9 : 1"
 grep -Eq '^ +1 +3.70041 .* 9 ' report || fail "the planet first, with its 9 transits,"
 [ "$(grep -c '^Left out' report)" = 2 ] && grep -q 'from 2461017.7915 to 2461017.8125' report &&
   grep -q 'from 2461070.7241 to 2461070.7498' report || fail "both clouds to be named"
+
+# Two like flares don't make a planet, or dips of the clear hours around them.
+search "--depth 0" "(start = NR == 5000 || NR == 15000 ? t : start) ? 1 + 0.05 * exp(-12 * (t - start)) : 1"
+expect_no_planet
+! grep -q '^Left out a dip' report || fail "no dip"
