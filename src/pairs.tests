@@ -117,3 +117,39 @@ test "a planet that's seen twice isn't given up for nights that differ or dim a 
     expect not report.dips.any(((start, end)) => start <= times[times.size / 2] <= end)
   }
 }
+
+test "two like flares of any shape are counted, and neither make a planet nor hide one" {
+  set_time_limit(120s)
+  seed = each(100..140)
+  plan = Plan { ..month(seed), period: 1.3, depth: if seed % 4 == 0 { 1.5 } else { 0.0 } }
+  readings = plan.observe()
+  flares = draw_pair(seed, spare_readings(plan), 0.02 * 15.0.pow(random.stream(seed, 9).float()))
+  (report, calm) = (report_on(under(flares, readings)), report_on(readings))
+  expect report.has_planet() == calm.has_planet() and report.dips.is_empty()
+  if calm.has_planet() {
+    expect report.rows[0].period.is_near(calm.rows[0].period, 0.005)
+  }
+
+  brightened = readings.count(reading => flares.any(flare => flare.change_at(reading.time) > 0.03))
+  in_nights = readings.count(reading => {
+    flares.any(flare => night_of(flare.middle) == night_of(reading.time))
+  })
+
+  expect F64(brightened) <= report.wild_count <= F64(in_nights)
+}
+
+test "so they are with --nightly, if they come in the middle of their nights" {
+  set_time_limit(120s)
+  readings = Plan { ..month(each(0..8)), depth: 0.0 }.observe()
+  flares = [readings[500], readings[2500]].map(reading => Weather {
+    shape: :sudden,
+    middle: reading.time.floor() + 0.65,
+    half_length: 0.025,
+    change: 0.02,
+  })
+
+  report = report_on(under(flares, readings), Request { ..usual, is_nightly: true })
+  brightened = readings.count(reading => flares.any(flare => flare.change_at(reading.time) > 0.0))
+  expect not report.has_planet() and report.dips.is_empty()
+  expect report.wild_count.is_near(F64(brightened), 2.0)
+}
