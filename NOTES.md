@@ -28,7 +28,8 @@ None.
 13. What's left out plays no part in the nights' final fits and variances.
 14. Rules 1 to 10 hold with those options too, within the limits that README.md gives for them.
 15. A log with headings gives exactly the report that it would with a `#` before each of them.
-16. Within README.md's limits, two like clouds don't hide a planet that's plainly seen three times.
+16. Within README.md's limits, two like clouds don't hide a planet that's plainly seen three times,
+    and two like flares don't make one.
 17. Looking for pairs doesn't cost a lone planet its transits, or the hours around them.
 
 ## Other rules
@@ -67,7 +68,8 @@ None.
   uncertainty.
 - A cloud or a flare is looked for within one night, which a gap of 4 hours ends, and within about a
   day. It needs 30 other readings to be judged by. A like dip within 6 hours isn't a repeat.
-- A flare that has a like one stays in, apart from its readings that are wild by themselves.
+- Two like flares are left out only if neither has a like one once the other is gone. Otherwise they stay
+  in, apart from their readings that are wild by themselves.
 - If the best box of all scores 7 or more and doesn't repeat, its strongest dip is left out and the
   search starts again, unless one of the 200 best has like dips and scores within 5% of it.
 - If leaving dips out leaves nothing that scores 7, they're put back, provided that the top candidate

@@ -170,7 +170,8 @@ log or longer: each dip then has a search to itself, and the example above takes
 
 ## Clouds and flares
 One cloud or flare is left out, with its fading edges. The report names a cloud by the first and last
-readings that were left out, and counts flares and spikes as wild readings.
+readings that were left out, and counts flares and spikes as wild readings. Two like flares are each left
+out, as one would be.
 
 **Two like dips are taken for transits, and a dip with no like one is taken for a cloud.** Dips are
 alike if the shallower is at least 60% as deep, as measured through the noise, and itself scores about
@@ -192,6 +193,9 @@ These are the limits:
   and a real one's two transits are then named as dips.
 - Several clouds may stay in. Of five, two are usually alike, and they can then come ahead of a planet
   that's seen nine times. So can a few bad readings in a log that's too sparse to show them as spikes.
+- Three or more like flares stay in, apart from readings that are wild by themselves, and so may two that
+  have an unlike third. They can then pass for a planet, or get clear hours named as dips. Rarely, so can
+  two mild ones, or two long ones on nights in a row.
 - A planet's only transit is named as a dip that doesn't repeat. So is one whose partner is too faint,
   is under a cloud, is seen for just a few minutes, or fits none of the periods that are tried.
   Rarely, so is one of many long transits that come on night after night.
@@ -258,6 +262,7 @@ Tested:
   in drawn months, and one that's far too small neither makes nor hides one.
 - Two like clouds of any shape, 5% to 40% deep, don't hide a planet that's seen four times or more.
   Nights that differ a little don't displace one that's seen twice.
+- Two like flares of any shape, 2% to 30% high, are counted, and neither make a planet nor hide one.
 - With `--nightly` and `--airmass`, none of whose correcting is proved:
   - The fits and weights are those of a plain version, and transits keep their depth and weight, even in
     a night that's nearly all transit.

@@ -59,18 +59,39 @@ spec fn is_within(events: [Event], time: F64) -> Bool {
   any event in events { event.has(time) }
 }
 
-// Returns the log's strongest event, unless it's too weak to matter or has a twin.
-pub fn lone(log: Log, drift_window: Days?) -> Event? {
+// Returns the log's strongest event, unless it's too weak to matter or has a twin. No planet makes
+// its star brighter, so if it's a flare that has just one twin, this returns both.
+pub fn lone(log: Log, drift_window: Days?) -> List<Event> {
   // A dip is dimmer than the star, and a flare is brighter.
-  claim if result is some(event) { event.depth > 0.0 }
+  claim every event in result { event.depth > 0.0 }
 
+  (first, has_twin) = strongest(log, drift_window, Kind.all) else return []
+  if not has_twin { return [first.event()] }
+  if first.core.kind is :flare { with_twin(first, log, drift_window) } else { [] }
+}
+
+// Returns a flare and its twin, or nothing if there's a third. Drift and nights that differ make
+// many bright stretches.
+fn with_twin(first: Sighting, log: Log, drift_window: Days?) -> List<Event> {
+  claim every event in result { event.depth > 0.0 }
+
+  (second, false) = strongest(without(log, [first.event()]), drift_window, [:flare]) else return []
+  twin = second.event()
+  flare = first.event().measured_in(without(log, [twin]), drift_window, _ => false) else return []
+  [flare, twin]
+}
+
+// Returns the strongest event of these kinds that matters, and whether it has a twin.
+fn strongest(log: Log, drift_window: Days?, kinds: [Kind]) -> (Sighting, Bool)? {
   if log.size() <= min_other_readings { return none }
 
   // Where a window has only a night or two in it, the running median follows an event, and the good
   // readings look odd instead. A wider window sees through that, but not through steep drift.
   wide_window = drift_window.map(drift.wide_window)
-  ((usual, usual_suspects), (wide, wide_suspects)) =
-    parallel.both_complete(() => look_over(log, drift_window), () => look_over(log, wide_window))
+  ((usual, usual_suspects), (wide, wide_suspects)) = parallel.both_complete(
+    () => look_over(log, drift_window, kinds),
+    () => look_over(log, wide_window, kinds),
+  )
   for suspect in wide_suspects + usual_suspects {
     sighting = inspect(curve_without(suspect, log, drift_window), usual, suspect) else continue
 
@@ -80,7 +101,8 @@ pub fn lone(log: Log, drift_window: Days?) -> Event? {
       continue
     }
 
-    return if sighting.has_twin(wide, _ => false) { none } else { sighting.event() }
+    has_twin = sighting.has_twin(wide, _ => false)
+    return (sighting, has_twin)
   }
 
   none
@@ -122,15 +144,15 @@ fn curve_of(log: Log, drift_window: Days?, masked: [Span] = []) -> Curve {
   Curve.of(drift.flattened(log, window, columns.spans_outside(log.size(), masked)), step)
 }
 
-fn look_over(log: Log, drift_window: Days?) -> (Curve, List<Stretch>) {
+fn look_over(log: Log, drift_window: Days?, kinds: [Kind]) -> (Curve, List<Stretch>) {
   curve = curve_of(log, drift_window)
-  suspects = suspects_in(curve)
+  suspects = suspects_in(curve, kinds)
   (curve, suspects)
 }
 
-// Returns the strongest dip and the strongest flare, with the stronger first.
-fn suspects_in(curve: Curve) -> List<Stretch> {
-  Kind.all
+// Returns the strongest stretch of each kind, with the stronger first.
+fn suspects_in(curve: Curve, kinds: [Kind]) -> List<Stretch> {
+  kinds
     .map(kind => curve.strongest(curve.whole(kind)))
     .filter(core => curve.strength(core) > sure_score * curve.noise_outside(core))
     .sorted_by(core => -curve.strength(core))

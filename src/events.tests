@@ -17,7 +17,9 @@ fn log_with(dips: [(Int, Int, F64)]) -> List<Reading> {
 }
 
 fn lone_times(dips: [(Int, Int, F64)]) -> (F64, F64)? {
-  lone(log_of(log_with(dips)), 3.0).map(event => (event.start, event.end))
+  found = lone(log_of(log_with(dips)), 3.0)
+  expect found.size <= 1
+  found.first().map(event => (event.start, event.end))
 }
 
 test "a dip is lone unless another is at least 60% as deep, even one that dawn cuts short" {
@@ -32,5 +34,5 @@ test "a dip isn't like a much shorter one, or one in the same night" {
 
 test "a quiet log has no event, and nor has one that's too short to tell" {
   expect lone_times([]) is none
-  expect lone(log_of(log_with([(5, 5, 0.02)])[..each(0, 1, 34)]), none) is none
+  expect lone(log_of(log_with([(5, 5, 0.02)])[..each(0, 1, 34)]), none).is_empty()
 }

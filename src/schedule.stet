@@ -19,8 +19,7 @@ pub fn review(planet: Candidate, found: [Event], log: Log, drift_window: Days?) 
     if measure(event, planet, rest, drift_window) is some(again) { kept.push(again) }
   }
 
-  if stray(planet, events.without(star, kept), drift_window) is some(event) { kept.push(event) }
-  kept
+  kept + strays(planet, events.without(star, kept), drift_window)
 }
 
 // Returns those of `dips` that are off the planet's schedule, or are too deep to be just its
@@ -59,18 +58,23 @@ fn measure(event: Event, planet: Candidate, star: Log, drift_window: Days?) -> E
   event.measured_in(star, drift_window, time => planet.is_near_transit(time))
 }
 
-// Returns an event that the planet's transits hid, by being stronger or by passing for its twin.
-fn stray(planet: Candidate, star: Log, drift_window: Days?) -> Event? {
+// Returns what the planet's transits hid, by being stronger or by passing for its twin.
+fn strays(planet: Candidate, star: Log, drift_window: Days?) -> List<Event> {
   between = between_transits(planet, star)
-  event = try measure(try events.lone(between, drift_window), planet, star, drift_window)
-  could_be_transit = event.kind is :dip
+  found = events.lone(between, drift_window)
+  found
+    .filter_map(event => {
+      rest = events.without(star, found.filter(other => other != event))
+      measure(event, planet, rest, drift_window)
+    })
+    .filter(event => not could_be_transit(event, planet, between))
+}
+
+fn could_be_transit(event: Event, planet: Candidate, between: Log) -> Bool {
+  event.kind is :dip
     and events.are_alike(event.depth, planet.depth)
     and 24.0 * (event.end - event.start) < 2.0 * planet.hours
-  if could_be_transit and (not planet.is_seen_thrice() or fits_a_fraction(planet, event, between)) {
-    return none
-  }
-
-  event
+    and (not planet.is_seen_thrice() or fits_a_fraction(planet, event, between))
 }
 
 // Says whether some fraction of the period adds this dip to the transits, and little else.

@@ -161,8 +161,10 @@ fn weigh_up(log: Log, edit weather: List<Event>, grid: Grid, request: Request) -
 
   claim result.accounts_for(log)
 
-  while events.lone(events.without(log, weather), request.drift_window) is some(event) {
-    weather.push(event)
+  loop {
+    found = events.lone(events.without(log, weather), request.drift_window)
+    if found.is_empty() { break }
+    weather.extend(found)
   }
 
   // If there's a planet and drift to remove, this search is only a first look.
