@@ -69,7 +69,9 @@ None.
 - A cloud or a flare is looked for within one night, which a gap of 4 hours ends, and within about a
   day. It needs 30 other readings to be judged by. A like dip within 6 hours isn't a repeat.
 - Two like flares are left out only if neither has a like one once the other is gone. Otherwise they stay
-  in, apart from their readings that are wild by themselves.
+  in, apart from their readings that are wild by themselves. If either reaches dusk or dawn, both also have
+  to be 60% as high against the other nights as against their own, and those have to be two thirds of the
+  log. With `--nightly` or `--airmass`, other nights can't show that.
 - If the best box of all scores 7 or more and doesn't repeat, its strongest dip is left out and the
   search starts again, unless one of the 200 best has like dips and scores within 5% of it.
 - If leaving dips out leaves nothing that scores 7, they're put back, provided that the top candidate

@@ -137,6 +137,9 @@ These are the limits:
 - A night's level says nothing here, so a dip at one end of a night is just like a flare at the other.
   It's taken for a dip if that's up to two thirds of the night. A cloud or a flare that fills most of its
   night may be reported as the other, or be corrected away without a word.
+- So two like flares are only left out if neither reaches dusk or dawn. Otherwise they may stay in, and the
+  rest of their nights may pass for a planet or be named as dips. If your nights agree, search without
+  these options too.
 - In a night of under about 20 readings, a gradual cloud may pass for noise, and just make that night
   count for less. Rarely, such a night's noise passes for a cloud.
 
@@ -196,6 +199,8 @@ These are the limits:
 - Three or more like flares stay in, apart from readings that are wild by themselves, and so may two that
   have an unlike third. They can then pass for a planet, or get clear hours named as dips. Rarely, so can
   two mild ones, or two long ones on nights in a row.
+- A flare at dusk or dawn looks like the hours beside a long transit, so it takes other nights to tell. In
+  a log of just a few nights, two such flares stay in, and rarely two such transits are lost.
 - A planet's only transit is named as a dip that doesn't repeat. So is one whose partner is too faint,
   is under a cloud, is seen for just a few minutes, or fits none of the periods that are tried.
   Rarely, so is one of many long transits that come on night after night.
@@ -263,6 +268,7 @@ Tested:
 - Two like clouds of any shape, 5% to 40% deep, don't hide a planet that's seen four times or more.
   Nights that differ a little don't displace one that's seen twice.
 - Two like flares of any shape, 2% to 30% high, are counted, and neither make a planet nor hide one.
+  The hours around two long transits aren't taken for flares.
 - With `--nightly` and `--airmass`, none of whose correcting is proved:
   - The fits and weights are those of a plain version, and transits keep their depth and weight, even in
     a night that's nearly all transit.

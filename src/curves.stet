@@ -56,7 +56,7 @@ pub simd fn Curve.of(take log: Log, step: Step) -> Curve {
   require log.size() > 0
 
   simd512.enable()
-  Log { times, fluxes, weights, airmasses: _, known_step: _ } = take log
+  Log { times, fluxes, weights, airmasses: _, known_step: _, is_leveled: _ } = take log
   median = rounding.middle(fluxes.value, Votes.of(weights.value), step)
   var dimmings = fluxes.into_owned()
   for edit flux in dimmings { flux = 1.0 - flux / median }
@@ -142,6 +142,12 @@ fn Curve.strongest_in_night(self, night: Stretch) -> Stretch {
   (weights[times.size], dimmings[times.size]) = (total.weight, sign * total.dimming)
   (from, to) = Night { times, weights, dimmings }.strongest()
   Stretch { ..night, from: night.from + from, to: night.from + to }
+}
+
+// Says whether a stretch has next to nothing of its night on one side.
+pub fn Curve.is_at_dusk_or_dawn(self, core: Stretch) -> Bool {
+  night = @nights[@nights.partition_point(night => night.to <= core.from)]
+  min(core.from - night.from, night.to - core.to) < nights.min_side(night.to - night.from)
 }
 
 // Adds the edges where a stretch fades in and out, as far as the ends of its night.

@@ -3,6 +3,7 @@ import parallel
 import ./columns { Log, Span }
 import ./curves { Curve, Kind, Stretch }
 import ./drift
+import ./nights
 import ./trials { Days }
 
 // With fewer readings than this outside an event, the noise is too uncertain to judge it by.
@@ -23,6 +24,10 @@ pub const sure_score = 5.0
 
 // The drift that's left by the wide window can score more.
 const sure_wide_score = 9.0
+
+// If two flares' nights are over this share of the log, the rest are too few to show the star's
+// level.
+const max_own_share = 1.0 / 3.0
 
 // `start` and `end` are the times of its first and last readings.
 pub data Event { kind: Kind, start: F64, end: F64, depth: F64 }
@@ -78,7 +83,36 @@ fn with_twin(first: Sighting, log: Log, drift_window: Days?) -> List<Event> {
   (second, false) = strongest(without(log, [first.event()]), drift_window, [:flare]) else return []
   twin = second.event()
   flare = first.event().measured_in(without(log, [twin]), drift_window, _ => false) else return []
-  [flare, twin]
+  pair: List<Event> = [flare, twin]
+
+  // At dusk or dawn, a flare may just be the part of its night that's outside a long transit.
+  is_at_an_end = first.is_at_dusk_or_dawn() or second.is_at_dusk_or_dawn()
+  if is_at_an_end and not outshine_other_nights(pair, log, drift_window) { [] } else { pair }
+}
+
+fn Sighting.is_at_dusk_or_dawn(self) -> Bool { @curve.is_at_dusk_or_dawn(@core) }
+
+// Says whether these flares are about as high against the other nights as against their own.
+fn outshine_other_nights(flares: [Event], log: Log, drift_window: Days?) -> Bool {
+  own = nights.spans_of(log.times.value).filter(night => {
+    flares.any(flare => log.times[night.from] <= flare.start <= log.times[night.to - 1])
+  })
+
+  if log.is_leveled or F64(columns.count(own)) > max_own_share * F64(log.size()) { return false }
+  flares.all(flare => {
+    others = log.only(columns.spans_where(log.size(), i => {
+      flare.spans(log.times[i]) or not own.any(night => night.from <= i < night.to)
+    }))
+
+    flare.depth_in(others, drift_window.map(drift.wide_window))
+      >= like_share * flare.depth_in(log, drift_window)
+  })
+}
+
+// Returns its mean depth, against the drift of the log's other readings.
+fn Event.depth_in(self, log: Log, drift_window: Days?) -> F64 {
+  span = log.between(@start, @end)
+  curve_of(log, drift_window, [span]).depth(Stretch { from: span.from, to: span.to, kind: @kind })
 }
 
 // Returns the strongest event of these kinds that matters, and whether it has a twin.

@@ -25,6 +25,9 @@ pub fn spans_of(times: [F64]) -> List<Span> {
   found
 }
 
+// It takes this many of a night's `size` readings to show that it goes on beside a stretch.
+pub inline fn min_side(size: Int) -> Int { 2 + size / 32 }
+
 pub inline fn strength(weight: F64, dimming: F64) -> F64 { dimming / weight.sqrt() }
 
 // A strength to reach. Most stretches can be seen to fall short of it without a root or a division.

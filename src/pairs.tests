@@ -153,3 +153,28 @@ test "so they are with --nightly, if they come in the middle of their nights" {
   expect not report.has_planet() and report.dips.is_empty()
   expect report.wild_count.is_near(F64(brightened), 2.0)
 }
+
+// Every night has 100 readings. On the first and last, a transit takes all but `clear_count` of
+// them, at dusk or at dawn.
+fn long_transits(seed: Int, night_count: Int, clear_count: Int, depth: F64) -> List<Reading> {
+  var rng = random.new(seed)
+  List.filled_by(100 * night_count, i => {
+    (night, place) = (i / 100, if seed % 2 == 0 { i % 100 } else { 99 - i % 100 })
+    is_dim = (night == 0 or night == night_count - 1) and place >= clear_count
+    light = if is_dim { 1.0 - depth } else { 1.0 }
+    Reading { time: F64(night) + 0.003 * F64(i % 100), flux: light + 0.005 * rng.normal() }
+  })
+}
+
+test "the hours around two long transits aren't flares, even if the log has little else" {
+  readings = long_transits(each(0..4), 2, each(30, 40), each(0.02, 0.1))
+  report = report_on(readings, Request { ..usual, max_period: 1.5, drift_window: each(none, 3.0) })
+
+  expect report.has_planet() and report.wild_count == 0.0 and report.dips.is_empty()
+}
+
+test "nor are they with --nightly, where a night's level says nothing" {
+  readings = long_transits(each(0..4), 12, each(20, 30), 0.015)
+  report = report_on(readings, Request { ..usual, max_period: 12.0, is_nightly: true })
+  expect report.wild_count == 0.0 and report.dips.is_empty()
+}

@@ -2,7 +2,7 @@
 import ./columns { Span }
 import ./curves { Kind }
 import ./fits { Fit, Points }
-import ./nights { max_length }
+import ./nights { max_length, min_side }
 
 // A stretch's ends are first tried at this many places in a night.
 const coarse_places = 64
@@ -86,6 +86,6 @@ inline fn Scan.can_stand_out(self, from: Size, to: Size, kind: Kind) -> Bool {
     :flare => 3 * (to - from) < size
   }
 
-  has_sides = min(from, size - to) >= 2 + size / 32
+  has_sides = min(from, size - to) >= min_side(size)
   (is_short or has_sides) and @times[to - 1] - @times[from] <= max_length
 }
