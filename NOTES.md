@@ -1,7 +1,14 @@
 # Notes
 
 ## Open questions
-None.
+- Is it right that a planet behind two dips isn't "plainly seen" if it looks like nights that differ? A
+  shifting zero point or dimming toward the horizon can score 7 in many shallow dips. Taking those for a
+  planet lost a real one that's seen twice in 63 of 260 such logs, against rules 7 and 17, and now 2 do. The
+  price is that two clouds still hide a planet whose transits show no edges, or a faint one whose period
+  keeps time with the nights.
+- With `--nightly` or `--airmass`, two like flares stay in if either reaches dusk or dawn, as the sample's
+  two-hour flares often do, and they can then score as a planet. Leaving them out would lose planets whose
+  transits take most of a night (rule 17). Is that the right way round?
 
 ## Rules that must always hold
 1. A score is what I'd get by adding up the readings inside and outside the box directly, allowing
@@ -30,7 +37,7 @@ None.
 15. A log with headings gives exactly the report that it would with a `#` before each of them.
 16. Within README.md's limits, two like clouds don't hide a planet that's plainly seen three times,
     and two like flares don't make one.
-17. Looking for pairs doesn't cost a lone planet its transits, or the hours around them.
+17. Within those limits, looking for pairs doesn't cost a lone planet its transits, or the hours around them.
 
 ## Other rules
 - Times are from -1e8 to 1e8, fluxes and uncertainties from 1e-30 to 1e30, and magnitudes from -50

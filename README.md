@@ -78,8 +78,9 @@ and `--airmass` then divide each weight by its night's variance.
 
 **The price is paid by a precise telescope that shares a night with a poorer one.** If the poorer one has
 most of that night's readings, the precise ones count for little more than those do, so a faint planet
-scores less and may be missed. Try the precise readings by themselves too. And with just three frames to
-an uncertainty, noise still reaches 7 in about one log in fifty.
+scores less and may be missed. Try the precise readings by themselves too.
+
+With just three frames to an uncertainty, noise still reaches 7 in about one log in fifty.
 
 ## The search
 By default it tries 10,000 periods, in equal ratios from half a day to half of the log's length, and
@@ -121,11 +122,11 @@ If your nights already agree, use neither, since a fit takes up some of any plan
   that one too, and the higher score is reported.
 - They can also leave nothing that scores 7. Then the second search is made around the rougher correction's
   planet, even one that's seen just twice, and is reported if it scores 7.
-- Wild readings, a lone cloud and a flare are left out first, and play no part in those fits.
+- Wild readings, clouds and flares are left out first, and play no part in those fits.
 
 These are the limits:
 - A transit that lasts most of a night may be corrected away. The rest of that night may then be counted
-  as wild, or the period may be wrong.
+  as wild, or the period may be wrong. Rarely, two such transits are then named as dips.
 - Faint planets score less and may be missed. With `--airmass`, so may those whose transits come at dusk or
   dawn. Then the clearest transit may be named as a dip that doesn't repeat, or rarely another period
   comes first.
@@ -155,8 +156,8 @@ On four cores with AVX-512:
 
 A cloud, a flare or a planet with only a few transits can take twice as long or more. The search is
 then repeated without the main dips, and with a wider drift window in case a long transit was taken for
-drift. Uncertainties that vary widely can take four times as long. `slow/load.sh` times the two years,
-and a survey of 40 stars.
+drift. Two like clouds that hid a planet, or uncertainties that vary widely, can take four times as long.
+`slow/load.sh` times the two years, and a survey of 40 stars.
 
 The report is the same as if every box were scored at every period, but few are. It lists only a few
 candidates, so a box that scores less than the last of them can't matter, and upper bounds rule out
@@ -190,10 +191,10 @@ These are the limits:
   only once or twice, or three times faintly. Rarely, clouds that are at most a few times as deep as a
   planet join up with its transits, and come ahead of one that's seen three to six times. That's most
   likely if the log is short and the transits are long.
-- Two like clouds that score less than the planet may stay in. They do hide a planet that looks like
-  nights that differ: one whose transits are hardly seen to begin or end, or a faint one that comes at
-  the same hour night after night. Even so, such nights or steep drift can rarely pass for a planet,
-  and a real one's two transits are then named as dips.
+- Two like clouds that score less than the planet may stay in.
+- Two that score more still hide a planet that looks like nights that differ. That's one whose transits
+  are hardly seen to begin or end, or a faint one that keeps coming at the same hour. Even so, such nights
+  or steep drift can rarely pass for a planet, and a real one's two transits are then named as dips.
 - Several clouds may stay in. Of five, two are usually alike, and they can then come ahead of a planet
   that's seen nine times. So can a few bad readings in a log that's too sparse to show them as spikes.
 - Three or more like flares stay in, apart from readings that are wild by themselves, and so may two that
