@@ -1,43 +1,31 @@
 # Notes
 
-## Open questions
-- Is it right that a planet behind two dips isn't "plainly seen" if it looks like nights that differ? A
-  shifting zero point or dimming toward the horizon can score 7 in many shallow dips. Taking those for a
-  planet lost a real one that's seen twice in 63 of 260 such logs, against rules 7 and 17, and now 2 do. The
-  price is that two clouds still hide a planet whose transits show no edges, or a faint one whose period
-  keeps time with the nights.
-- With `--nightly` or `--airmass`, two like flares stay in if either reaches dusk or dawn, as the sample's
-  two-hour flares often do, and they can then score as a planet. Leaving them out would lose planets whose
-  transits take most of a night (rule 17). Is that the right way round?
-
 ## Rules that must always hold
-1. A score is what I'd get by adding up the readings inside and outside the box directly, allowing
-   for rounding. Each reading has the weight (flux / uncertainty)², or 1.5 times the median weight of
-   its whole night if that's less. With `--nightly` or `--airmass`, it's the corrected readings that are
-   added up, and each weight is then divided by its night's variance.
-2. A dip that wraps around the end of the fold counts like any other.
-3. If the sample data has a strong, repeated transit, the top candidate is near its period, or a
-   simple multiple or fraction of it. A ratio such as 4/3 counts where the log can't rule it out.
-4. One cloud or flare, mild or deep, sudden or gradual, neither passes for a planet nor hides one
-   that's plainly seen in three transits or more. This rule and rule 7 allow for the rare misses of
-   README.md's rule for telling a cloud from a transit.
-5. The best candidate comes first, and each one's period is in the range that I asked for.
-6. A line of my log is never misread or skipped in silence. If it's damaged, I'm told which it is.
-7. A planet's own transits aren't thrown away as clouds.
-8. The report tells me of whatever is left out.
-9. The report never suggests a number of periods that would be refused.
-10. The count of duplicates is exact, whatever the order of the lines, and stays quick even if a million
-    readings share one time.
-11. With `--nightly`, adding any constant to one night's magnitudes changes no candidate, allowing for
-    rounding. With `--airmass`, nor does adding any multiple of its airmass.
-12. With those options, a transit that the top candidate's box covers keeps its whole depth, and doesn't
+These hold with `--nightly` and `--airmass` too. Rules 3 and 4 allow for the limits in README.md, and so do
+the others when those options are used.
+
+1. A score is what adding up the readings inside and outside the box directly would give, allowing for
+   rounding, even if the dip wraps around the end of the fold. Each reading has the weight
+   (flux / uncertainty)², or 1.5 times the median weight of its whole night if that's less. With `--nightly`
+   or `--airmass`, it's the corrected readings that are added up, and each weight is then divided by its
+   night's variance.
+2. The best candidate comes first, and each one's period is in the range that was asked for.
+3. If the sample data has a strong, repeated transit, the top candidate is near its period, or a simple
+   multiple or fraction of it. A ratio such as 4/3 counts where the log can't rule it out.
+4. Weather and planets aren't taken for each other. One cloud or flare, mild or deep, sudden or gradual,
+   doesn't pass for a planet, and nor do two like flares. One cloud or flare, or two like clouds, don't
+   hide a planet that's plainly seen in three transits or more. A planet's own transits aren't thrown away
+   as clouds, nor the hours around them as flares.
+5. A line of the log is never misread or skipped in silence. If it's damaged, the error says which it is.
+   A log with headings gives exactly the report that it would with a `#` before each of them.
+6. The report tells of whatever is left out, and that plays no part in the nights' final fits and variances.
+7. The report never suggests a number of periods that would be refused.
+8. The count of duplicates is exact, whatever the order of the lines, and stays quick even if a million
+   readings share one time.
+9. With `--nightly`, adding any constant to one night's magnitudes changes no candidate, allowing for
+   rounding. With `--airmass`, nor does adding any multiple of its airmass.
+10. With those options, a transit that the top candidate's box covers keeps its whole depth, and doesn't
     make its night count as noisy. A night that's almost all transit doesn't give it a wild depth.
-13. What's left out plays no part in the nights' final fits and variances.
-14. Rules 1 to 10 hold with those options too, within the limits that README.md gives for them.
-15. A log with headings gives exactly the report that it would with a `#` before each of them.
-16. Within README.md's limits, two like clouds don't hide a planet that's plainly seen three times,
-    and two like flares don't make one.
-17. Within those limits, looking for pairs doesn't cost a lone planet its transits, or the hours around them.
 
 ## Other rules
 - Times are from -1e8 to 1e8, fluxes and uncertainties from 1e-30 to 1e30, and magnitudes from -50
@@ -75,10 +63,7 @@
   uncertainty.
 - A cloud or a flare is looked for within one night, which a gap of 4 hours ends, and within about a
   day. It needs 30 other readings to be judged by. A like dip within 6 hours isn't a repeat.
-- Two like flares are left out only if neither has a like one once the other is gone. Otherwise they stay
-  in, apart from their readings that are wild by themselves. If either reaches dusk or dawn, both also have
-  to be 60% as high against the other nights as against their own, and those have to be two thirds of the
-  log. With `--nightly` or `--airmass`, other nights can't show that.
+- Two like flares are left out only if neither has a like one once the other is gone.
 - If the best box of all scores 7 or more and doesn't repeat, its strongest dip is left out and the
   search starts again, unless one of the 200 best has like dips and scores within 5% of it.
 - If leaving dips out leaves nothing that scores 7, they're put back, provided that the top candidate
@@ -96,11 +81,12 @@
   candidate's transits. If the top candidate has a plain third dip, the two also have to be unlike that
   planet in depth. One of the two stays in if it's on the planet's schedule, or on a fraction of its
   period that adds little else, unless the planet is under 60% as deep. Dips are then named in order of time.
-- That planet isn't plain if it's faint and keeps time with the nights. It's faint if its transits score
-  under 5 each and are shallower than a reading's noise. It keeps time if the number of periods in a day is
-  within 0.05 of a whole one, or the number in 2, 3 or 4 days is within 0.005.
-- Without `--nightly`, it also has to score 4 against just the rest of its transits' own nights, unless
-  most readings are in nights of fewer than 10.
+- That planet isn't plainly seen if it looks like nights that differ, in either of two ways:
+  - It's faint and keeps time with the nights. It's faint if its transits score under 5 each and are
+    shallower than a reading's noise. It keeps time if the number of periods in a day is within 0.05 of a
+    whole one, or the number in 2, 3 or 4 days is within 0.005.
+  - Without `--nightly` or `--airmass`, it scores under 4 against just the rest of its transits' own nights.
+    That isn't asked if most readings are in nights of fewer than 10.
 - Nights are those of the whole log. Leaving readings out never splits one, or makes it short.
 - With an even number of nights, the median variance is halfway between the middle two.
 - A log with only short nights is refused for that, even if it doesn't cover `--min-period` twice.
@@ -118,8 +104,3 @@
   times their own variance. Otherwise all are fitted, with the depth that suits every night best put
   back, or the night's own if it plainly differs. Plainly dim readings beside a box count as in the
   transit.
-- If the first nightly search scores 7, but its box misses over a tenth of the rough correction's planet,
-  the second search is also made around that planet, provided that it's plainly seen in three transits or
-  more. The search that scores more is reported.
-- Wherever nothing would otherwise score 7, the second search is made around the rough correction's planet,
-  even one that's seen just twice. It's reported only if it scores 7.

@@ -119,7 +119,8 @@ If your nights already agree, use neither, since a fit takes up some of any plan
   have their whole depth, and the report is of a second search.
 - Deep transits make their nights look noisy, which can put a wrong period first. So if a rougher
   correction shows another planet, plainly and in three transits or more, the second search is made around
-  that one too, and the higher score is reported.
+  that one too, and the higher score is reported. It's another planet if the top candidate's box misses over
+  a tenth of its readings.
 - They can also leave nothing that scores 7. Then the second search is made around the rougher correction's
   planet, even one that's seen just twice, and is reported if it scores 7.
 - Wild readings, clouds and flares are left out first, and play no part in those fits.
@@ -200,8 +201,9 @@ These are the limits:
 - Three or more like flares stay in, apart from readings that are wild by themselves, and so may two that
   have an unlike third. They can then pass for a planet, or get clear hours named as dips. Rarely, so can
   two mild ones, or two long ones on nights in a row.
-- A flare at dusk or dawn looks like the hours beside a long transit, so it takes other nights to tell. In
-  a log of just a few nights, two such flares stay in, and rarely two such transits are lost.
+- A flare at dusk or dawn looks like the hours beside a long transit, so it takes other nights to tell. If
+  either of two does reach dusk or dawn, both have to be 60% as high against the other nights as against
+  their own, and those have to be two thirds of the log. So in a log of just a few nights, two such flares stay in, and rarely two such transits are lost.
 - A planet's only transit is named as a dip that doesn't repeat. So is one whose partner is too faint,
   is under a cloud, is seen for just a few minutes, or fits none of the periods that are tried.
   Rarely, so is one of many long transits that come on night after night.
