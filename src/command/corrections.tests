@@ -4,7 +4,7 @@ import ./fixtures {
   deep_planet_in_sparse_nights, deep_planet_seen_twice, nights_with_airmass, planet_and_like_clouds,
   planet_in_uneven_nights, planet_with_airmass, uneven_nights,
 }
-import ./tool { refusal, short_periods, table_heading, two_days, with_tool }
+import ./tool { best_dip_among, refusal, short_periods, table_heading, two_days, with_tool }
 
 // Returns `count` lines, a hundredth of a day apart from `dusk` on.
 fn night_from(dusk: F64, count: Int) -> Text {
@@ -60,7 +60,8 @@ test "nights with their own levels and noise make no planet with --nightly" with
   })
 }
 
-test "that dimming makes no planet with --airmass, which implies --nightly" with scenarios {
+test "dimming toward the horizon makes no planet with --airmass, which implies --nightly"
+    with scenarios {
   command = "search {each("--airmass", "--nightly --airmass")} {short_periods}"
   with_tool(() => {
     expect run_command(command, input: nights_with_airmass).stdout == """
@@ -78,7 +79,8 @@ test "that dimming makes no planet with --airmass, which implies --nightly" with
 
 const uneven_planet = "   1     1.48332      1.825          1.67     107.7178         4   19.4"
 
-test "a planet in such nights is found with its whole depth" with scenarios {
+test "a planet in nights with their own levels and noise is found with its whole depth"
+    with scenarios {
   with_tool(() => {
     expect run_command("search --nightly {short_periods}", input: planet_in_uneven_nights).stdout
       == """
@@ -108,7 +110,7 @@ test "a planet is found with its whole depth when the star dims toward the horiz
 
 test "a deep planet in sparse nights isn't called noise" with scenarios {
   with_tool(() => {
-    command = "search --airmass {short_periods.replace("250", "300")}"
+    command = "search --airmass {best_dip_among(300, 1.0, 5.0)}"
     expect run_command(command, input: deep_planet_in_sparse_nights).stdout == """
       336 readings over 13.3 days, 300 periods from 1 to 5 days
       Corrected 14 nights for level and airmass.
@@ -120,9 +122,8 @@ test "a deep planet in sparse nights isn't called noise" with scenarios {
   })
 }
 
-test "nor is one that's seen just twice" with scenarios {
-  command = "search --airmass --keep-drift --min-period 4.5 --max-period 5.5 --periods 60 "
-    + "--max-duration 3 --top 1"
+test "a deep planet that's seen just twice isn't lost with --airmass" with scenarios {
+  command = "search --airmass {best_dip_among(60, 4.5, 5.5)}"
   with_tool(() => {
     expect run_command(command, input: deep_planet_seen_twice).stdout == """
       480 readings over 11.3 days, 60 periods from 4.5 to 5.5 days

@@ -29,14 +29,6 @@ pub fn even_log(normal: Str, faint: Str) -> Text {
     .join("")
 }
 
-pub const even_report = """
-  128 readings over 7.9 days, 1 period from 2 to 2 days
-
-  rank  period (d)  depth (%)  duration (h)  mid-transit  transits  score
-     1     2.00000     10.000          3.00     104.3438         4   11.3
-
-  """
-
 pub const thin_cloud = [0.97916, 0.98132, 0.98029, 0.97985, 0.97901, 0.97841, 0.98094, 0.97905]
 
 pub const thick_cloud = [0.78333, 0.78506, 0.78423, 0.78388, 0.78321, 0.78273, 0.78475, 0.78324]

@@ -1,11 +1,12 @@
 // Gives the command logs in each form that it reads, and damaged ones.
 import server/scenarios { CommandResult, run_command }
 import ./fixtures {
-  cloud_of, even_log, even_report, planet_in_magnitudes, planet_with_airmass, six_transits,
-  thin_cloud, uneven_nights,
+  cloud_of, even_log, planet_in_magnitudes, planet_with_airmass, six_transits, thin_cloud,
+  uneven_nights,
 }
 import ./tool {
-  best_short_dip, narrow_search, refusal, short_periods, short_report, two_days, with_tool,
+  even_report, narrow_periods, refusal, short_periods, two_days, wide_periods, wide_report,
+  with_tool,
 }
 
 test "a log comes from a file or from standard input" with scenarios {
@@ -61,7 +62,7 @@ fn with_headings(log: [u8], heading: Str) -> Text {
 test "headings change nothing in a report, and their names don't stand in for options"
     with scenarios {
   (command, log) = each(
-    (narrow_search, planet_in_magnitudes),
+    ("search {narrow_periods}", planet_in_magnitudes),
     ("search --nightly {short_periods}", uneven_nights),
     ("search --airmass --magnitudes {short_periods}", planet_with_airmass),
   )
@@ -96,8 +97,8 @@ test "a file's heading may be indented, have a comment, or be its unfinished las
       cloud_of(thin_cloud),
       "time flux",
     ]))
-    expect run_command("{best_short_dip} star.log")
-      == short_report("296 readings over 23.3 days", "117.6600 to 117.7160", planet)
+    expect run_command("search {wide_periods} star.log")
+      == wide_report("296 readings over 23.3 days", "117.6600 to 117.7160", planet)
   })
 }
 

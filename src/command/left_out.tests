@@ -4,7 +4,7 @@ import ./fixtures {
   cloud_after_a_transit, cloud_in_magnitudes, cloud_of, like_flares, planet_behind_like_clouds,
   six_transits, thick_cloud, thin_cloud,
 }
-import ./tool { best_short_dip, short_periods, short_report, table_heading, with_tool }
+import ./tool { best_dip_among, short_periods, table_heading, wide_periods, wide_report, with_tool }
 
 test "a cosmic ray is left out and counted, and changes nothing else" with scenarios {
   with_tool(() => {
@@ -35,32 +35,32 @@ test "a thin or thick cloud is named, and the planet is just as it is without on
   cloud = cloud_of(each(thin_cloud, thick_cloud))
   planet = "   1     1.81788      1.031          2.56     111.1205         6   11.0"
   with_tool(() => {
-    expect run_command(best_short_dip, input: six_transits)
-      == short_report("288 readings over 23.3 days", none, planet)
-    expect run_command(best_short_dip, input: concat([six_transits, cloud]))
-      == short_report("296 readings over 23.3 days", "117.6600 to 117.7160", planet)
+    expect run_command("search {wide_periods}", input: six_transits)
+      == wide_report("288 readings over 23.3 days", none, planet)
+    expect run_command("search {wide_periods}", input: concat([six_transits, cloud]))
+      == wide_report("296 readings over 23.3 days", "117.6600 to 117.7160", planet)
   })
 }
 
 test "a thin cloud doesn't hide a planet in a log of magnitudes" with scenarios {
   planet = "   1     1.32106      0.977          2.48     112.0805         7   11.5"
   with_tool(() => {
-    expect run_command("{best_short_dip} --magnitudes", input: cloud_in_magnitudes)
-      == short_report("296 readings over 23.3 days", "112.6600 to 112.7160", planet)
+    expect run_command("search {wide_periods} --magnitudes", input: cloud_in_magnitudes)
+      == wide_report("296 readings over 23.3 days", "112.6600 to 112.7160", planet)
   })
 }
 
 test "a thin cloud soon after a transit doesn't take the transit with it" with scenarios {
   planet = "   1     1.77903      0.921          2.33     109.1009         6   10.6"
   with_tool(() => {
-    expect run_command(best_short_dip, input: cloud_after_a_transit)
-      == short_report("296 readings over 23.3 days", "116.6600 to 116.7160", planet)
+    expect run_command("search {wide_periods}", input: cloud_after_a_transit)
+      == wide_report("296 readings over 23.3 days", "116.6600 to 116.7160", planet)
   })
 }
 
 test "two like clouds that outscore a planet are named, and the planet comes first" with scenarios {
   with_tool(() => {
-    command = best_short_dip.replace("--periods 1000", "--periods 1200")
+    command = "search {best_dip_among(1200, 1.0, 11.0)}"
     expect run_command(command, input: planet_behind_like_clouds).stdout == """
       480 readings over 19.3 days, 1,200 periods from 1 to 11 days
       Left out a dip that doesn't repeat, from 107.6705 to 107.7245.

@@ -1,8 +1,8 @@
 // Checks the command's options, and its advice on the number of periods.
 import random
 import server/scenarios { CommandResult, run_command }
-import ./fixtures { even_report, six_transits }
-import ./tool { best_short_dip, refusal, two_days, with_tool }
+import ./fixtures { six_transits }
+import ./tool { even_report, refusal, two_days, wide_periods, with_tool }
 
 test "a search that makes no sense is refused" with scenarios {
   with_tool(() => {
@@ -71,7 +71,7 @@ test "too few periods for the log's length are pointed out" with scenarios {
 test "a mistyped time is pointed out, in place of too many periods" with scenarios {
   with_tool(() => {
     log = concat(["2461100.5 1\n", six_transits])
-    expect run_command(best_short_dip, input: log).stdout.lines()[1]
+    expect run_command("search {wide_periods}", input: log).stdout.lines()[1]
       == "Short dips could be missed between these periods. "
         + "Check the log's first and last times, 100.0463 and 2461100.5000."
   })
@@ -108,7 +108,8 @@ test "ten million periods are suggested, but not one more" with scenarios {
 
 test "the last time is named even if its reading is left out" with scenarios {
   with_tool(() => {
-    report = run_command(best_short_dip, input: concat([six_transits, "2461100.5 900\n"])).stdout
+    report =
+      run_command("search {wide_periods}", input: concat([six_transits, "2461100.5 900\n"])).stdout
     expect report.lines()[1].ends_with(" times, 100.0463 and 2461100.5000.")
     expect report.lines()[2] == "Left out 1 wild reading."
   })

@@ -1,7 +1,9 @@
 // Checks the candidates that the command lists.
 import server/scenarios { run_command }
 import ./fixtures { even_log, measured_uncertainties, mistyped_uncertainty, two_transits }
-import ./tool { best_short_dip, short_periods, short_report, table_heading, two_days, with_tool }
+import ./tool {
+  best_dip_among, short_periods, table_heading, two_days, wide_periods, wide_report, with_tool,
+}
 
 test "a flat or noisy log isn't taken for a planet" with scenarios {
   with_tool(() => {
@@ -16,8 +18,8 @@ test "a flat or noisy log isn't taken for a planet" with scenarios {
 test "a planet that's seen in just two transits is listed" with scenarios {
   planet = "   1     3.34461      1.461          2.04     113.2480         2   10.4"
   with_tool(() => {
-    expect run_command(best_short_dip, input: two_transits)
-      == short_report("276 readings over 22.3 days", none, planet)
+    expect run_command("search {wide_periods}", input: two_transits)
+      == wide_report("276 readings over 22.3 days", none, planet)
   })
 }
 
@@ -37,7 +39,7 @@ test "uncertainties that are measured from a few frames make no planet" with sce
 
 test "one uncertainty that's far too small doesn't hide a planet" with scenarios {
   with_tool(() => {
-    command = "search --nightly {short_periods.replace("250", "270")}"
+    command = "search --nightly {best_dip_among(270, 1.0, 5.0)}"
     expect run_command(command, input: mistyped_uncertainty).stdout == """
       312 readings over 12.3 days, 270 periods from 1 to 5 days
       Corrected 13 nights for level.

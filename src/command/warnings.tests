@@ -2,17 +2,17 @@
 import random
 import server/scenarios { CommandResult, run_command }
 import ./fixtures { every_slip, no_planet, planet_in_magnitudes }
-import ./tool { best_short_dip, narrow_search, two_days, with_tool }
+import ./tool { best_dip_among, narrow_periods, table_heading, two_days, wide_periods, with_tool }
 
 const magnitudes_warning = "These look like magnitudes. If they are, pass --magnitudes."
 
 test "magnitudes without --magnitudes are pointed out, and still read as fluxes" with scenarios {
   with_tool(() => {
-    expect run_command(narrow_search, input: planet_in_magnitudes).stdout == """
+    expect run_command("search {narrow_periods}", input: planet_in_magnitudes).stdout == """
       288 readings over 23.3 days, 12 periods from 1.8 to 1.84 days
       {magnitudes_warning}
 
-      rank  period (d)  depth (%)  duration (h)  mid-transit  transits  score
+      {table_heading}
          1     1.82900      0.031          2.91     118.2113         4    3.5
 
       Noise alone often gives scores like these. Look for 7 or more.
@@ -22,7 +22,7 @@ test "magnitudes without --magnitudes are pointed out, and still read as fluxes"
 }
 
 test "it takes more than half of the readings to look like magnitudes" with scenarios {
-  command = "search --keep-drift --min-period 3 --max-period 3 --periods 1 --max-duration 3 --top 1"
+  command = "search {best_dip_among(1, 3.0, 3.0)}"
   heading = "4 readings over 3.0 days, 1 period from 3 to 3 days\n"
   with_tool(() => {
     expect run_command(command, input: "1 20\n2 20\n3 20.5\n4 20.5\n")
@@ -61,21 +61,22 @@ test "any log is warned of just when it's mostly from 2 to 20 and read as fluxes
 
 test "a log that's pasted twice is pointed out, and all of it is still searched" with scenarios {
   with_tool(() => {
-    expect run_command(narrow_search, input: concat([no_planet, no_planet])).stdout == """
-      576 readings over 23.3 days, 12 periods from 1.8 to 1.84 days
-      Found 288 duplicate readings. Lines that were pasted twice inflate scores.
+    expect run_command("search {narrow_periods}", input: concat([no_planet, no_planet])).stdout
+      == """
+        576 readings over 23.3 days, 12 periods from 1.8 to 1.84 days
+        Found 288 duplicate readings. Lines that were pasted twice inflate scores.
 
-      rank  period (d)  depth (%)  duration (h)  mid-transit  transits  score
-         1     1.82900      0.181          2.74     117.3218         6    5.3
+        {table_heading}
+           1     1.82900      0.181          2.74     117.3218         6    5.3
 
-      Noise alone often gives scores like these. Look for 7 or more.
+        Noise alone often gives scores like these. Look for 7 or more.
 
-      """
+        """
   })
 }
 
 test "a duplicate has the same three numbers, however they're written" with scenarios {
-  command = "search --keep-drift --min-period 2 --max-period 2 --periods 1 --max-duration 3 --top 1"
+  command = "search {best_dip_among(1, 2.0, 2.0)}"
   log = "1 1 0.01\n1 1 0.02\n2 1 0.01\n3 1 0.01\n4 1 0.01\n1.00, 1.0, 1e-2 # again\n"
   with_tool(() => {
     expect run_command(command, input: log).stdout == """
@@ -145,14 +146,14 @@ test "in any log, each reading that's equal to an earlier one is a duplicate" (
 
 test "slips come in order, before what's left out" with scenarios {
   with_tool(() => {
-    expect run_command(best_short_dip, input: every_slip).stdout == """
+    expect run_command("search {wide_periods}", input: every_slip).stdout == """
       299 readings over 2461000.5 days, 1,000 periods from 1 to 11 days
       Short dips could be missed between these periods. Check the log's first and last times, 100.0463 and 2461100.5000.
       {magnitudes_warning}
       Found 2 duplicate readings. Lines that were pasted twice inflate scores.
       Left out a dip that doesn't repeat, from 117.6600 to 117.7160.
 
-      rank  period (d)  depth (%)  duration (h)  mid-transit  transits  score
+      {table_heading}
          1     1.81788      1.030          2.56     111.1205         6   11.0
 
       """
