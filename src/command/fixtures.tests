@@ -19,6 +19,8 @@ pub const planet_in_magnitudes: [u8] = embed "../../test/logs/planet_in_magnitud
 pub const planet_in_uneven_nights: [u8] = embed "../../test/logs/planet_in_uneven_nights.txt"
 pub const planet_with_airmass: [u8] = embed "../../test/logs/planet_with_airmass.txt"
 pub const six_transits: [u8] = embed "../../test/logs/six_transits.txt"
+pub const transits_at_dusk: [u8] = embed "../../test/logs/transits_at_dusk.txt"
+pub const two_planets: [u8] = embed "../../test/logs/two_planets.txt"
 pub const two_transits: [u8] = embed "../../test/logs/two_transits.txt"
 pub const uneven_nights: [u8] = embed "../../test/logs/uneven_nights.txt"
 

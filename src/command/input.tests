@@ -28,6 +28,8 @@ test "a log in magnitudes gives the same report as one in flux" with scenarios {
 test "a log that's missing or damaged is reported" with scenarios {
   with_tool(() => {
     expect run_command("search x") == refusal(2, "\"x\": no such file or folder")
+    expect run_command("search missing.log")
+      == refusal(2, "\"missing.log\": no such file or folder")
     expect run_command("search", input: "1 1\n2 -1\n")
       == refusal(1, "line 2: the flux has to be a number from 1e-30 to 1e30")
     expect run_command("search --magnitudes", input: "1 -1\n2 99.999\n")
@@ -39,6 +41,9 @@ test "a comment that ends in a lone CR doesn't swallow the readings after it" wi
   with_tool(() => {
     expect run_command("search", input: "1 1\n2 1\n# from the old computer\r3 1\r4 1\r")
       == refusal(1, "line 3: a line has to end in LF or CR LF, and not in CR alone")
+    log = "100.60 1.001\n# from the old computer\r101.60 0.998\r102.60 1.002\n103.60 1.000\n"
+    expect run_command("search", input: log)
+      == refusal(1, "line 2: a line has to end in LF or CR LF, and not in CR alone")
   })
 }
 
@@ -109,5 +114,14 @@ test "a heading isn't a reading, but counts as a line" with scenarios {
     log = "JD flux\n100.60 1.001\n100.61 0.998\nJD flux\n103.60 -1\n103.61 1.002\n"
     expect run_command("search", input: log)
       == refusal(1, "line 5: the flux has to be a number from 1e-30 to 1e30")
+  })
+}
+
+test "a reading whose time begins with a letter is refused, and not taken for a heading"
+    with scenarios {
+  log = "JD flux\n100.60 1.001\n100.61 0.998\nl03.60 1.002\n103.61 1.000\n"
+  message = "line 4: the time has to be a number of days from -1e8 to 1e8 (begin a heading with #)"
+  with_tool(() => {
+    expect run_command("search", input: log) == refusal(1, message)
   })
 }

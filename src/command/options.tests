@@ -7,8 +7,10 @@ import ./tool { even_report, refusal, two_days, wide_periods, with_tool }
 test "a search that makes no sense is refused" with scenarios {
   with_tool(() => {
     expect run_command("search", input: "# cloudy\n") == refusal(1, "the log has no readings")
-    expect run_command("search", input: "1 1\n1.9 2\n")
-      == refusal(1, "the log doesn't cover --min-period twice")
+    expect run_command(
+      "search",
+      input: each("1 1\n1.9 2\n", "100.60 1.001\n100.90 0.998\n101.59 1.002\n"),
+    ) == refusal(1, "the log doesn't cover --min-period twice")
     expect run_command("search --max-period 0.4")
       == refusal(2, "--min-period is above --max-period (see --help)")
     expect run_command("search --min-duration 9")
