@@ -4,6 +4,7 @@ import ./leaders
 import ./logs { Reading }
 import ./plain
 import ./sample { Plan }
+import ./months { clean_readings }
 
 const small_grid = Grid {
   min_period: 0.5,
@@ -126,7 +127,7 @@ test "with uncertainties, a score is the direct one for weights of (flux / uncer
   // The rounding of each weight shows more, the further apart they are.
   (spread, tolerance) = each((2.0, 1e-6), (10.0, 2e-5), (100.0, 5e-4))
   var rng = random.new(1), log = "", readings = List<Reading>()
-  for exact in Plan { noise: 0.0, drift: 0.0 }.observe() {
+  for exact in clean_readings(Plan {}) {
     uncertainty = 0.2 * spread.pow(rng.float())
     flux = 200.0 * exact.flux + uncertainty * rng.normal()
     log.add("{exact.time} {flux} {uncertainty}\n")

@@ -2,14 +2,10 @@
 // those.
 import random
 import ./logs { Reading }
-import ./rows { log_of }
 import ./sample { Plan }
 import ./search { Request }
-import ./weather { Report, Shape, Weather, month, night_of, report_of, transits_seen, usual }
-
-fn report_on(readings: [Reading], request: Request = usual) -> Report {
-  report_of(log_of(readings), request)
-}
+import ./months { Shape, Weather, clean_readings, month, night_of, transits_seen }
+import ./reports { Report, report_on, usual }
 
 // Draws two events of one shape and about one strength, on different nights of `spare`. They last
 // from half an hour to three hours.
@@ -32,7 +28,7 @@ fn under(pair: [Weather], readings: [Reading]) -> List<Reading> {
 
 // Returns the readings of the nights that have no transit.
 fn spare_readings(plan: Plan) -> List<Reading> {
-  Plan { ..plan, noise: 0.0, drift: 0.0 }.observe()
+  clean_readings(plan)
     .chunks_by(reading => night_of(reading.time))
     .filter(night => night.all(reading => reading.flux == 1.0))
     .join([])
@@ -59,7 +55,7 @@ test "two like clouds of any shape don't hide a planet that's seen in several tr
   }
 
   // Clouds that score less than the planet may stay in. With --nightly, they count for less.
-  star = Plan { ..plan, noise: 0.0, drift: 0.0 }.observe()
+  star = clean_readings(plan)
   cloud_power = clouds.sum(cloud => star.sum(reading => cloud.change_at(reading.time).powi(2)))
   planet_power = star.sum(reading => (1.0 - reading.flux).powi(2))
   if cloud_power > 2.0 * planet_power and not request.is_nightly {
@@ -88,7 +84,7 @@ test "one of the two that's on top of a transit doesn't take the transit with it
 fn seen_twice(seed: Int) -> Plan? {
   var rng = random.stream(seed, 9)
   plan = Plan { ..month(seed), period: 3.0 + 3.0 * rng.float(), depth: 4.0 + 8.0 * rng.float() }
-  dim_nights = Plan { ..plan, noise: 0.0, drift: 0.0 }.observe()
+  dim_nights = clean_readings(plan)
     .chunks_by(reading => night_of(reading.time))
     .count(night => night.any(reading => reading.flux < 1.0))
   if dim_nights == 2 and transits_seen(plan).size == 2 { plan } else { none }

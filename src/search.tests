@@ -2,16 +2,8 @@ import random
 import ./logs { Reading }
 import ./rows { log_of, parse }
 import ./sample { Plan }
-
-const usual = Request {
-  min_period: 0.5,
-  max_period: none,
-  period_count: 1500,
-  min_duration: 1.0,
-  max_duration: 8.0,
-  drift_window: 3.0,
-  top: 5,
-}
+import ./months { clean_readings }
+import ./reports { usual }
 
 const small_grid = Grid {
   min_period: 0.5,
@@ -34,7 +26,7 @@ test "removing the drift doesn't make a transit shallower" {
 // Returns the number of each transit that the log has at least an hour of.
 fn cycles_seen(plan: Plan) -> List<Int> {
   var firsts = Map<Int, F64>(), seen = List<Int>()
-  for reading in Plan { ..plan, noise: 0.0, drift: 0.0 }.observe() {
+  for reading in clean_readings(plan) {
     if reading.flux == 1.0 { continue }
     cycle =
       ((reading.time - plan.first_transit()) / plan.period).round().to_int() else panic("huge")

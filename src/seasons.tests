@@ -6,7 +6,8 @@ import ./logs { Reading }
 import ./rows { log_of }
 import ./sample { Plan }
 import ./search { Request }
-import ./weather { Report, Weather, draw_weather, month, night_of, report_of, transits_seen, usual }
+import ./months { Weather, clean_readings, draw_weather, month, night_of, transits_seen }
+import ./reports { Report, report_of, usual }
 
 const nightly = Request { ..usual, period_count: 3000, is_nightly: true }
 
@@ -140,7 +141,7 @@ test "a strong planet comes first with its depth, and loses no transit, even one
   expect (report.rows[0].depth / plan.depth).is_near(1.0, 0.15)
 
   // Where dusk or dawn leaves just one reading of a transit, or of the rest, that's a spike.
-  stranded = Plan { ..plan, noise: 0.0, drift: 0.0 }.observe()
+  stranded = clean_readings(plan)
     .chunks_by(reading => (reading.flux, night_of(reading.time)))
     .count(run => run.size == 1)
   expect report.dips.is_empty() and report.wild_count <= F64(stranded)
@@ -196,13 +197,13 @@ test "a night that's nearly all transit loses no readings, and leaves the depth 
 test "coarse rounding makes no planet, cloud or flare" {
   set_time_limit(120s)
   (option, seed) = (each(Option.all), each(0..20))
-  plan = Plan { ..month(seed), depth: 0.0, drift: 0.0, noise: 0.0 }
+  plan = Plan { ..month(seed), depth: 0.0 }
 
   // A star that's measured against others hardly dims toward the horizon.
   var rng = random.stream(seed, 7)
   (zero, noise) = (rng.float(), 0.33 * 3.0.pow(rng.float()))
   slope = if option is :airmass { 2.0 * rng.float().powi(3) } else { 0.0 }
-  readings = plan.observe()
+  readings = clean_readings(plan)
   levels = readings.map(reading => zero - slope * airmass_at(reading.time))
   steps = levels.map(level => (level + noise * rng.normal()).round())
   report = option.report(List.filled_by(readings.size, i => Reading {

@@ -1,14 +1,10 @@
 // Searches logs whose uncertainties are wrong.
 import random
 import ./logs { Reading }
-import ./rows { log_of }
 import ./sample { Plan }
 import ./search { Request }
-import ./weather { Report, month, night_of, report_of, usual }
-
-fn report_on(readings: [Reading], is_nightly: Bool) -> Report {
-  report_of(log_of(readings), Request { ..usual, is_nightly })
-}
+import ./months { month, night_of }
+import ./reports { report_on, usual }
 
 // Returns the mean of these frames, with their standard error as its uncertainty.
 fn mean_of(frames: [Reading]) -> Reading {
@@ -27,7 +23,7 @@ test "noise is no planet, however few frames each uncertainty is measured from" 
     for i in 0..night.size / count { readings.push(mean_of(night[i * count..(i + 1) * count])) }
   }
 
-  expect not report_on(readings, is_nightly: seed % 2 == 0).has_planet()
+  expect not report_on(readings, Request { ..usual, is_nightly: seed % 2 == 0 }).has_planet()
 }
 
 test "one uncertainty that's too small, by any amount, neither makes a planet nor hides one" {
@@ -35,10 +31,10 @@ test "one uncertainty that's too small, by any amount, neither makes a planet no
   seed = each(0..24)
   plan = Plan { ..month(seed), readings: 1000, period: 1.3, depth: F64(seed % 2) * 1.5 }
   var rng = random.stream(seed, 8), readings = plan.observe()
-  is_nightly = seed % 4 < 2
-  right = report_on(readings, is_nightly)
+  request = Request { ..usual, is_nightly: seed % 4 < 2 }
+  right = report_on(readings, request)
   readings[rng.below(readings.size)].weight = 1e8.pow(rng.float())
-  report = report_on(readings, is_nightly)
+  report = report_on(readings, request)
   expect report.has_planet() == right.has_planet() and report.dips == right.dips
   if right.has_planet() {
     expect report.rows[0].period.is_near(right.rows[0].period, 0.005)

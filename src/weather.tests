@@ -1,101 +1,12 @@
-// Searches logs that have one cloud or flare in them, and reads the report as its user would.
+// Searches logs that have one cloud or flare in them.
 import random
-import ./rows { log_of, readings_of }
-import ./columns { Log }
 import ./glitches
 import ./logs { Reading }
+import ./rows { log_of, readings_of }
 import ./sample { Plan }
 import ./search { Request }
-import ./slips { Slips }
-
-pub const usual = Request {
-  min_period: 0.5,
-  max_period: none,
-  period_count: 1000,
-  min_duration: 1.0,
-  max_duration: 8.0,
-  drift_window: 3.0,
-  top: 5,
-}
-
-pub data Row { period: F64, depth: F64, transits: F64, score: F64 }
-
-// `dips` has the first and last time of each dip that was left out.
-pub data Report { wild_count: F64 = 0.0, dips: List<(F64, F64)> = [], rows: List<Row> = [] }
-
-fn number(word: Str) -> F64 {
-  word.replace(",", "").trim_suffix(".").to_float() else panic("the report has a number here")
-}
-
-fn report_on(readings: [Reading], request: Request = usual) -> Report {
-  report_of(log_of(readings), request)
-}
-
-pub fn report_of(log: Log, request: Request) -> Report {
-  var report = Report {}
-  printed = search.run(log, Slips {}, request)
-  for line in printed.lines() {
-    match line.words().list() {
-      ["Left", "out", count, "wild", _] => report.wild_count = number(count)
-      ["Left", "out", "a", "dip", _, _, _, "from", start, "to", end] =>
-        report.dips.push((number(start), number(end)))
-      [_, period, depth, _, _, transits, score, ..] if line.starts_with(" ") => report.rows.push(
-        Row {
-          period: number(period),
-          depth: number(depth),
-          transits: number(transits),
-          score: number(score),
-        }
-      )
-      else => {}
-    }
-  }
-
-  report
-}
-
-pub fn Report.has_planet(self) -> Bool { @rows.any(row => row.score >= 7.0) }
-
-pub type Shape = sudden | bell | peaked | fading
-
-// An event's strength at `x` half-lengths from its middle, as a share of its greatest.
-fn Shape.at(self, x: F64) -> F64 {
-  match self {
-    :sudden => if x.abs() < 1.0 { 1.0 } else { 0.0 }
-    :bell => (-x * x).exp()
-    :peaked => max(0.0, 1.0 - x.abs())
-    :fading => if x < 0.0 { 0.0 } else { (-x).exp() }
-  }
-}
-
-// A cloud or a flare. `change` is a fraction of the star's light, and is below 0 for a cloud.
-pub data Weather { shape: Shape, middle: F64, half_length: F64, change: F64 }
-
-pub fn Weather.change_at(self, time: F64) -> F64 {
-  @change * @shape.at((time - @middle) / @half_length)
-}
-
-pub fn Weather.over(self, readings: [Reading]) -> List<Reading> {
-  readings.map(reading => Reading {
-    ..reading,
-    flux: reading.flux * (1.0 + @change_at(reading.time)),
-  })
-}
-
-// Draws an event of any shape on any night, from 0.3% to 60% and from half an hour to a whole
-// night.
-pub fn draw_weather(seed: Int, readings: [Reading], sign: F64) -> Weather {
-  var rng = random.new(seed)
-  Weather {
-    shape: Shape.all[rng.below(Shape.all.size)],
-    middle: readings[rng.below(readings.size)].time,
-    half_length: 0.01 * 20.0.pow(rng.float()),
-    change: sign * 0.003 * 200.0.pow(rng.float()),
-  }
-}
-
-// A sample's nights begin at half past a whole day.
-pub fn night_of(time: F64) -> F64 { (time - 0.25).floor() }
+import ./months { Weather, clean_readings, draw_weather, month, night_of, transits_seen }
+import ./reports { Report, report_on, usual }
 
 // Only the cloud's own night may lose readings. If the cloud is plain to see, one line names it.
 fn expect_cloud_named(report: Report, cloud: Weather, readings: [Reading]) {
@@ -112,8 +23,6 @@ fn expect_cloud_named(report: Report, cloud: Weather, readings: [Reading]) {
   (start, end) = report.dips[0]
   expect dimmed.all(reading => start - 1e-4 < reading.time < end + 1e-4)
 }
-
-pub fn month(seed: Int) -> Plan { Plan { readings: 3000, nights: 30, seed } }
 
 test "a cloud of any shape, depth or length is named, and doesn't pass for a planet" {
   seed = each(0..60)
@@ -142,14 +51,6 @@ test "a flare of any shape, height or length is counted, and doesn't pass for a 
   expect_flare_counted(report, flare, readings)
 }
 
-// Returns the times of the readings in each transit that the log has an hour or so of.
-pub fn transits_seen(plan: Plan) -> List<List<F64>> {
-  Plan { ..plan, noise: 0.0, drift: 0.0 }.observe()
-    .chunks_by(reading => (reading.flux, night_of(reading.time)))
-    .filter(run => run[0].flux < 1.0 and run.size >= 20)
-    .map(run => run.map(reading => reading.time))
-}
-
 test "no cloud or flare hides a planet that's seen in several transits, or takes one of them" {
   set_time_limit(120s)
   seed = each(200..300)
@@ -175,7 +76,7 @@ test "no cloud or flare hides a planet that's seen in several transits, or takes
   }
 
   // On a night with no transit, a sudden cloud is named even if it looks just like one.
-  is_apart = Plan { ..plan, noise: 0.0, drift: 0.0 }.observe()
+  is_apart = clean_readings(plan)
     .all(reading => reading.flux == 1.0 or night_of(reading.time) != night_of(weather.middle))
   if is_apart
       and weather.shape is :sudden
@@ -212,7 +113,7 @@ test "two transits are listed and kept, even if they're faint or one is cut shor
 
 test "no transit of a second planet is left out, even one that's on top of the first's" {
   plan = Plan { ..month(each(1..=12)), period: 1.3, depth: 1.5 }
-  second = Plan { ..plan, period: 0.77, depth: 1.2, noise: 0.0, drift: 0.0 }.observe()
+  second = clean_readings(Plan { ..plan, period: 0.77, depth: 1.2 })
   var readings = plan.observe()
   for i in 0..readings.size { readings[i].flux *= second[i].flux }
   report = report_on(readings)
@@ -380,10 +281,10 @@ test "and a cloud that's once or twice as deep doesn't take that transit's place
 // From a tenth to nine tenths of the nights are up to ten times as noisy, and their weights say so.
 test "a reading is wild by its own uncertainty, however noisy the other nights are" {
   set_time_limit(120s)
-  plan = Plan { ..month(each(0..30)), depth: 0.0, noise: 0.0, drift: 0.0 }
+  plan = Plan { ..month(each(0..30)), depth: 0.0 }
   var rng = random.stream(plan.seed, 8), readings = List<Reading>()
   (hazy_share, haze) = (0.1 + 0.8 * rng.float(), 3.0 + 7.0 * rng.float())
-  nights = plan.observe().chunks_by(reading => night_of(reading.time))
+  nights = clean_readings(plan).chunks_by(reading => night_of(reading.time))
   for night in nights {
     noise = if rng.chance(hazy_share) { 0.002 * haze } else { 0.002 }
     for i, reading in night {
