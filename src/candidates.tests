@@ -88,7 +88,7 @@ test "a star that dims only once gives no convincing candidate" {
   expect search(readings).all(candidate => candidate.score < 7.0)
 }
 
-test "two dips are enough" {
+test "two dips are enough for a candidate" {
   top = search(log_with_events([500, 1100], 0.9))[0]
   expect top.score > 30.0
   expect top.transits.size == 2

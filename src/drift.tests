@@ -156,7 +156,7 @@ test "a steady slope is removed right to the ends of the log" {
   expect flat_readings(readings, 3.0, _ => false).all(reading => reading.flux.is_near(1.0, 1e-12))
 }
 
-test "so is each season's, whatever the star did in the gaps between them" (seed: Int) {
+test "each season's slope is removed, whatever the star did in the gaps between them" (seed: Int) {
   var rng = random.new(seed), readings = List<Reading>(), start = 0.0
   for _ in 0..rng.between(2, 4) {
     (level, slope) = (0.5 + rng.float(), 0.02 * (rng.float() - 0.5))

@@ -33,7 +33,7 @@ test "the candidates and the lone dip are those of a search of every box" (seed:
   expect_plain_candidates(series, generated.grid(edit rng, 300), [1, 2, 5, 40][rng.below(4)])
 }
 
-test "so are a sample's, with a planet that's plain, faint or missing" {
+test "a sample's candidates are those of every box, with a plain or faint planet, or none" {
   set_time_limit(120s)
   plan = Plan { readings: 3000, nights: 20, period: 1.7, depth: each(0.0, 0.2, 2.0), drift: 0.0 }
   series = Series.of(log_of(plan.observe())) else panic("the flux varies")
@@ -69,14 +69,14 @@ fn usual_grid(series: Series, count: Count) -> Grid {
   Grid { min_period: 0.5, max_period, count, min_duration: 1.0, max_duration: 8.0 }
 }
 
-test "so are those of 20,000 readings at 10,000 periods" {
+test "the bounds change no candidate of 20,000 readings at 10,000 periods" {
   set_time_limit(300s)
   plan = Plan { depth: each(0.0, 0.12, 1.0), drift: 0.0 }
   series = Series.of(log_of(plan.observe())) else panic("the flux varies")
   expect_bounds_change_nothing(series, usual_grid(series, 10_000))
 }
 
-test "so are those of a log that spans years" {
+test "the bounds change no candidate of a log that spans years" {
   set_time_limit(300s)
   (period, depth) = each((3.7, 0.0), (41.3, 0.5))
   plan = Plan { nights: 1100, period, depth, drift: 0.0 }

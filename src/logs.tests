@@ -108,7 +108,7 @@ test "a line whose airmass is missing or out of range is refused, and told of th
   panic("it was accepted")
 }
 
-test "so is one whose uncertainty could pass for the airmass that it lacks" {
+test "a line whose uncertainty could pass for the airmass that it lacks is refused" {
   expect parse("1 100 2 1.2\n2 100 2", :flux, has_airmass: true) fails BadLine {
     number: 2,
     problem: :mixed_airmass_columns,

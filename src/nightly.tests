@@ -122,7 +122,7 @@ test "transits keep their depth and their nights' weight, however much of a nigh
   expect_whole_depth(corrected_readings(with_transits(transits), transits), transits, 1e-9)
 }
 
-test "so they do in a box that's wider than they are" {
+test "transits keep their depth and their nights' weight in a box that's wider than they are" {
   transits = [Span { from: 10, to: 20 }, Span { from: 80, to: 84 }]
   boxes = [Span { from: 4, to: 26 }, Span { from: 80, to: 94 }]
   expect_whole_depth(corrected_readings(with_transits(transits), boxes), transits, 1e-9)
@@ -136,7 +136,7 @@ test "one stray reading doesn't set the depth of a night that's otherwise all tr
   expect found[80..119].all(reading => reading.flux.is_near(0.9, 0.005))
 }
 
-test "nor does a slope that the rest of the night can't show" {
+test "a slope that the rest of the night can't show doesn't set a transit's depth" {
   // The fourth night has just ten readings outside its transits, all at about the same airmass.
   transits = [Span { from: 20, to: 30 }, Span { from: 120, to: 140 }, Span { from: 150, to: 160 }]
   var readings = with_transits(transits)

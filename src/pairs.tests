@@ -63,7 +63,7 @@ test "two like clouds of any shape don't hide a planet that's seen in several tr
   }
 }
 
-test "one of the two that's on top of a transit doesn't take the transit with it" {
+test "one of two like clouds that's on top of a transit doesn't take the transit with it" {
   plan = Plan { ..month(each(1..=4)), period: 1.3, depth: 1.5 }
   transits = transits_seen(plan).sorted_by(times => -times.size)
   spare = spare_readings(plan)
@@ -134,7 +134,7 @@ test "two like flares of any shape are counted, and neither make a planet nor hi
   expect F64(brightened) <= report.wild_count <= F64(in_nights)
 }
 
-test "so they are with --nightly, if they come in the middle of their nights" {
+test "two like flares are counted with --nightly, if they come in the middle of their nights" {
   set_time_limit(120s)
   readings = Plan { ..month(each(0..8)), depth: 0.0 }.observe()
   flares = [readings[500], readings[2500]].map(reading => Weather {
@@ -169,7 +169,7 @@ test "the hours around two long transits aren't flares, even if the log has litt
   expect report.has_planet() and report.wild_count == 0.0 and report.dips.is_empty()
 }
 
-test "nor are they with --nightly, where a night's level says nothing" {
+test "the hours around two long transits aren't flares with --nightly, which levels each night" {
   readings = long_transits(each(0..4), 12, each(20, 30), 0.015)
   report = report_on(readings, Request { ..usual, max_period: 12.0, is_nightly: true })
   expect report.wild_count == 0.0 and report.dips.is_empty()

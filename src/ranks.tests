@@ -15,7 +15,9 @@ test "quantiles are the library's, for noise with any ties, steps and outliers" 
   }))
 }
 
-test "so are those of numbers that are all the same, or of any sizes" (exponents: List<i8>) {
+test "quantiles are the library's, for numbers that are all the same or of any sizes" (
+  exponents: List<i8>,
+) {
   expect_plain_quantiles(List.filled(exponents.size + 20, 0.1))
   if not exponents.is_empty() { expect_plain_quantiles(exponents.map(n => 10.0.powi(n))) }
 }

@@ -17,14 +17,14 @@ test "the middle of rounded fluxes is the true level, even between two steps" {
   expect middle_of(fluxes).is_near(level, 0.0003)
 }
 
-test "a dip moves it just as little however deep it is" {
+test "a dip moves the middle of rounded fluxes just as little however deep it is" {
   var fluxes = hundredths(1.003)
   factor = each(0.95, 1e-9)
   for edit flux in fluxes[..200] { flux *= factor }
   expect middle_of(fluxes).is_near(1.003, 0.001)
 }
 
-test "noisy readings hardly move it" {
+test "noisy readings hardly move the middle of rounded fluxes" {
   fluxes = hundredths(1.003) + List.filled(4000, 1.2)
   votes = Votes.of(List.filled(4000, 1e4) + List.filled(4000, 1.0))
   expect middle(fluxes, votes, step_of(fluxes)).is_near(1.003, 0.0003)

@@ -29,7 +29,7 @@ test "no box is above its period's ceiling, or above the floor and outside the p
   expect_no_box_missed(series, Grid { ..generated.grid(edit rng, 1), count: 500 }, edit rng)
 }
 
-test "nor at a period that's longer than the log, or has wider bins than usual" {
+test "the screen misses no box at a period that's longer than the log, or has wide bins" {
   var rng = random.new(each(0..4))
   series = Series.of(log_of(generated.log(edit rng, 500))) else return
   max_period = each(100.0, 2500.0, 1e8)
@@ -37,25 +37,7 @@ test "nor at a period that's longer than the log, or has wider bins than usual" 
   expect_no_box_missed(series, grid, edit rng)
 }
 
-test "noise is ruled out at a long period" {
-  series = Series.of(
-    log_of(sample.Plan { readings: 3000, nights: 30, depth: 0.0, drift: 0.0 }.observe())
-  ) else panic("the flux varies")
-  grid = Grid {
-    min_period: 0.5,
-    max_period: 15.0,
-    count: 500,
-    min_duration: 1.0,
-    max_duration: 8.0,
-  }
-
-  screen = Screen.of(series, grid) else panic("this grid is within the limits")
-  var cycles = Cycles.new(), patches = List<Patch>()
-  screen.find_patches(grid.trial(499), series.power_at(6.0), edit cycles, edit patches)
-  expect patches.is_empty()
-}
-
-test "nor where hundreds of deep transits add up to more than 16 bits can hold" {
+test "the screen misses no box where hundreds of deep transits add up to over 16 bits" {
   plan = sample.Plan {
     readings: 20_000,
     nights: 2000,
@@ -78,4 +60,22 @@ test "nor where hundreds of deep transits add up to more than 16 bits can hold" 
   var cycles = Cycles.new(), rng = random.new(1)
   expect screen.outlook(1.9, edit cycles)?.ceiling == F32.infinity()
   expect_no_box_missed(series, grid, edit rng)
+}
+
+test "noise is ruled out at a long period" {
+  series = Series.of(
+    log_of(sample.Plan { readings: 3000, nights: 30, depth: 0.0, drift: 0.0 }.observe())
+  ) else panic("the flux varies")
+  grid = Grid {
+    min_period: 0.5,
+    max_period: 15.0,
+    count: 500,
+    min_duration: 1.0,
+    max_duration: 8.0,
+  }
+
+  screen = Screen.of(series, grid) else panic("this grid is within the limits")
+  var cycles = Cycles.new(), patches = List<Patch>()
+  screen.find_patches(grid.trial(499), series.power_at(6.0), edit cycles, edit patches)
+  expect patches.is_empty()
 }

@@ -58,7 +58,7 @@ test "a strong, repeated transit comes first, at its period or a simple ratio of
   if cycles_seen(plan).size >= 4 { expect_found(plan) }
 }
 
-test "so does one in a sample of the usual size, searched in the usual way" (seed: Int) {
+test "a strong transit comes first in the usual search of a sample of the usual size" (seed: Int) {
   set_time_limit(300s)
   var rng = random.new(seed)
   plan = Plan {
@@ -181,7 +181,7 @@ test "no log that can be read makes the search panic or print NaN" (
   expect not printed.lower_ascii().contains("nan") and not printed.contains("inf")
 }
 
-test "nor does a longer log, whose transits and one event are of any brightness and weight" {
+test "transits and an event of any brightness and weight don't make the search panic or print NaN" {
   (transit, event, error) = (each(Extreme.all), each(Extreme.all), each(Extreme.all))
   dim_count = each(2, 6)
   log = List.filled_by(200, i => {
@@ -207,7 +207,7 @@ table Air   | number: Str {
   horizon   | "40"
 }
 
-test "nor does one whose nights are corrected, whatever is in them" (
+test "no log whose nights are corrected makes the search panic or print NaN" (
   odd_rows: List<(u8, Extreme, Extreme, Air)>,
   usual_row: (Extreme, Extreme, Air),
   transit: Extreme,

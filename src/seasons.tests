@@ -71,7 +71,7 @@ test "spikes are counted, and the candidates are just as they are without them" 
   expect option.report(readings) == Report { ..without, wild_count: without.wild_count + 8.0 }
 }
 
-test "so are bright readings in a log that's too sparse to show spikes" {
+test "bright readings are counted as wild in a log that's too sparse to show spikes" {
   option = each(Option.all)
   var readings = option.observe(Plan { ..month(1), readings: 240, depth: 0.0 })
   for at in [30, 100, 170] { readings[at].flux *= 1.5 }
@@ -111,7 +111,7 @@ test "no cloud or flare of any shape, strength or length passes for a planet" {
   expect report.dips.all(((start, _)) => night_of(start) == night_of(event.middle))
 }
 
-test "nor does one hide a planet that's seen in several transits" {
+test "no cloud or flare hides a planet that's seen in several transits" {
   set_time_limit(120s)
   (option, seed) = (each(Option.all), each(200..250))
   plan = Plan { ..month(seed), period: 0.7 + 2.0 * random.stream(seed, 9).float(), depth: 2.0 }

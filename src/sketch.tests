@@ -60,7 +60,7 @@ test "a sketch's sums fit in 16 bits, and err in each box's favor" (
   expect_sound(series, sketch, grid.trial(rng.below(grid.count)))
 }
 
-test "so do those of the most runs that it may have, when one box has all of the dim ones" {
+test "a sketch of the most runs is sound, even when one box has all of the dim ones" {
   // Every fourth night is dim, and so is the same part of each four-day fold.
   readings = List.filled_by(8 * max_runs, i => Reading {
     time: F64(i / 8) + F64(i % 8) * 0.002,

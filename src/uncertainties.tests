@@ -1,9 +1,9 @@
-// Searches logs whose uncertainties are wrong.
+// Searches logs whose uncertainties differ from night to night, or are wrong.
 import random
 import ./logs { Reading }
 import ./sample { Plan }
 import ./search { Request }
-import ./months { month, night_of }
+import ./months { clean_readings, month, night_of }
 import ./reports { report_on, usual }
 
 // Returns the mean of these frames, with their standard error as its uncertainty.
@@ -39,4 +39,69 @@ test "one uncertainty that's too small, by any amount, neither makes a planet no
   if right.has_planet() {
     expect report.rows[0].period.is_near(right.rows[0].period, 0.005)
   }
+}
+
+// From a tenth to nine tenths of the nights are up to ten times as noisy, and their weights say so.
+test "a reading is wild by its own uncertainty, however noisy the other nights are" {
+  set_time_limit(120s)
+  plan = Plan { ..month(each(0..30)), depth: 0.0 }
+  var rng = random.stream(plan.seed, 8), readings = List<Reading>()
+  (hazy_share, haze) = (0.1 + 0.8 * rng.float(), 3.0 + 7.0 * rng.float())
+  nights = clean_readings(plan).chunks_by(reading => night_of(reading.time))
+  for night in nights {
+    noise = if rng.chance(hazy_share) { 0.002 * haze } else { 0.002 }
+    for i, reading in night {
+      error = if i == 50 { -15.0 } else { rng.normal() }
+      readings.push(Reading { ..reading, flux: 1.0 + noise * error, weight: noise.powi(-2) })
+    }
+  }
+
+  report = report_on(readings, Request { ..usual, drift_window: each(none, 3.0) })
+  expect report.wild_count == F64(nights.size)
+  expect report.dips.is_empty() and not report.has_planet()
+}
+
+// From a tenth to nine tenths of the nights are from 2 to 30 times as noisy as the plan's, and
+// their weights say so. In every other log, the clear nights have a third as many readings.
+fn with_haze(plan: Plan) -> List<Reading> {
+  var rng = random.stream(plan.seed, 8), readings = List<Reading>()
+  (hazy_share, haze) = (0.1 + 0.8 * rng.float(), 2.0 * 15.0.pow(rng.float()))
+  spacing = if plan.seed % 2 == 0 { 1 } else { 3 }
+  nights = Plan { ..plan, noise: 0.0 }.observe().chunks_by(reading => night_of(reading.time))
+  for night in nights {
+    is_hazy = rng.chance(hazy_share)
+    noise = plan.noise / 100.0 * if is_hazy { haze } else { 1.0 }
+    for i, reading in night {
+      if not is_hazy and i % spacing != 0 { continue }
+      flux = reading.flux * (1.0 + noise * rng.normal())
+      readings.push(Reading { ..reading, flux, weight: noise.powi(-2) })
+    }
+  }
+
+  readings
+}
+
+test "hazy nights make no planet, cloud or flare, whether the star drifts or not" {
+  set_time_limit(120s)
+  plan = Plan {
+    ..month(each(0..30)),
+    readings: 6000,
+    depth: 0.0,
+    noise: 0.2,
+    drift: each(0.0, 1.0),
+  }
+
+  report = report_on(with_haze(plan))
+  expect not report.has_planet()
+  expect report.dips.is_empty() and report.wild_count == 0.0
+}
+
+test "hazy nights don't hide a planet" {
+  set_time_limit(120s)
+  plan = Plan { ..month(each(0..20)), readings: 6000, period: 0.83, depth: 2.0, noise: 0.2 }
+  report = report_on(with_haze(plan), Request { ..usual, period_count: 3000 })
+  expect report.has_planet()
+  multiple = report.rows[0].period / plan.period
+  expect (multiple / multiple.round()).is_near(1.0, 0.005)
+  expect report.dips.is_empty()
 }

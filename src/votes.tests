@@ -17,7 +17,7 @@ test "the median has half of the votes on each side" (seed: Int) {
   expect max(below, above) <= 0.500001 * each.sum()
 }
 
-test "with equal weights, it's the library's median, at the mean time" (seed: Int) {
+test "with equal weights, the median is the library's, at the mean time" (seed: Int) {
   var rng = random.new(seed)
   xs = List.filled_by(rng.between(1, 300), _ => 0.5 + rng.float())
   votes = Votes.of(List.filled(xs.size, 1e60.pow(rng.float() - 0.5)))
