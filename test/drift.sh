@@ -1,12 +1,7 @@
 #!/bin/sh
 # Runs the built program, $PROGRAM, on full-size logs whose drift is hard to measure.
 set -eu
-
-fail() { echo "expected $1 in:"; cat report; exit 1; }
-
-expect_nothing_left_out() { ! grep -q '^Left out' report || fail "nothing to be left out"; }
-
-expect_no_planet() { grep -q '^Noise alone' report || fail "no score of 7 or more"; }
+. "$(dirname "$0")/checks.sh"
 
 # The first night of a second season doesn't pass for a transit or a flare.
 for seed in 38 22; do
@@ -28,8 +23,7 @@ done
 # Transits that fill most of a night, or of several in a row, aren't taken for the drift.
 while read -r period options; do
   "$PROGRAM" sample --period "$period" $options | "$PROGRAM" search > report
-  awk -v period="$period" '$1 == 1 && ($2 / period - 1) ^ 2 < 1e-6 { found = 1 } END { exit !found }' report ||
-    fail "a period of $period"
+  expect_top_period "$period"
   expect_nothing_left_out
 done <<END
 1.033 --duration 3.5 --depth 5 --seed 70

@@ -1,8 +1,7 @@
 #!/bin/sh
 # Runs the built program, $PROGRAM, on full-size seasons whose nights differ.
 set -eu
-
-fail() { echo "expected $1 in:"; cat report; exit 1; }
+. "$(dirname "$0")/checks.sh"
 
 # Searches the sample with the options $2, by the option $1. Each night gets its own zero point, and
 # one in five is four times as noisy. For --airmass, each also dims toward the horizon. The usual
@@ -22,7 +21,7 @@ search() {
 expect_planet() {
   awk '$1 == 1 && $2 > 2.897 && $2 < 2.903 { print $3; found = 1 } END { exit !found }' report >> depths ||
     fail "the planet first"
-  ! grep -q '^Left out' report || fail "nothing to be left out"
+  expect_nothing_left_out
 }
 
 # Checks that the saved depths average 1%. Even without the options, a box that's a little too wide
@@ -36,7 +35,7 @@ expect_depth() {
 for option in --nightly --airmass; do
   for seed in $(seq 20); do
     search $option "--seed $seed --depth 0"
-    grep -q '^Noise alone' report || fail "no score of 7 or more"
+    expect_no_planet
     search $option "--seed $seed --period 2.9"
     expect_planet
   done

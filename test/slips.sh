@@ -1,8 +1,7 @@
 #!/bin/sh
 # Runs the built program, $PROGRAM, on full-size logs that have a slip in them.
 set -eu
-
-expect_line() { grep -qF "$1" report || { echo "expected \"$1\" in:"; cat report; exit 1; }; }
+. "$(dirname "$0")/checks.sh"
 
 # The sample in magnitudes, without --magnitudes.
 "$PROGRAM" sample | awk '!/^#/ { printf "%s %.6f\n", $1, 11 - 2.5 * log($2) / log(10) }' |

@@ -1,10 +1,7 @@
 #!/bin/sh
 # Runs the built program, $PROGRAM, on full-size logs whose wild readings are hard to tell.
 set -eu
-
-fail() { echo "expected $1 in:"; cat report; exit 1; }
-
-expect_no_planet() { grep -q '^Noise alone' report || fail "no score of 7 or more"; }
+. "$(dirname "$0")/checks.sh"
 
 # Twenty bad frames, in magnitudes with two decimals, are wild and don't pass for a planet.
 "$PROGRAM" sample --depth 0 --noise 0.3 |
@@ -18,7 +15,7 @@ grep -q '^Left out 20 wild' report || fail "20 wild readings"
   awk '!/^#/ { k = int($1 - 0.25) % 9 ? 1 : 10; printf "%s %.6f %.3f\n", $1, 1 + k * ($2 - 1), k * 0.005 }' |
   "$PROGRAM" search > report
 expect_no_planet
-! grep -q '^Left out' report || fail "nothing to be left out"
+expect_nothing_left_out
 
 # Nor is there a planet if each uncertainty is the standard error of five frames.
 "$PROGRAM" sample --depth 0 | awk '!/^#/ {
@@ -27,4 +24,4 @@ expect_no_planet
   if (n == 5) { printf "%.6f %.6f %.6f\n", t / 5, f / 5, sqrt((q - f * f / 5) / 20); n = t = f = q = 0 }
 }' | "$PROGRAM" search > report
 expect_no_planet
-! grep -q '^Left out' report || fail "nothing to be left out"
+expect_nothing_left_out

@@ -1,16 +1,13 @@
 #!/bin/sh
 # Runs the built program, $PROGRAM, on full-size logs that have clouds or flares in them.
 set -eu
+. "$(dirname "$0")/checks.sh"
 
 # Searches the sample with the options $1, after multiplying each flux by $2, a formula in its time t.
 search() {
   "$PROGRAM" sample $1 | awk "!/^#/ { t = \$1; printf \"%s %.6f\\n\", t, \$2 * ($2) }" > log
   "$PROGRAM" search log > report
 }
-
-fail() { echo "expected $1 in:"; cat report; exit 1; }
-
-expect_no_planet() { grep -q '^Noise alone' report || fail "no score of 7 or more"; }
 
 # Checks that just one dip was left out, from $1 to $2, give or take $3 days.
 expect_cloud() {
@@ -28,7 +25,7 @@ expect_cloud 2461059.615 2461059.745 0.02
 # A modest flare doesn't pass for a planet, and no other night loses readings.
 search "--depth 0" "1 + 0.03 * ((x = 1 - sqrt((t - 2461061.68) ^ 2) / 0.1) > 0 ? x : 0)"
 expect_no_planet
-! grep -q '^Left out a dip' report || fail "no dip"
+expect_no_dip_left_out
 in_flare=$(awk '$1 > 2461061.58 && $1 < 2461061.78' log | wc -l)
 awk -v most="$in_flare" '/wild readings/ { count = $3 } END { exit !(count > most / 2 && count <= most) }' report ||
   fail "most of the flare's $in_flare readings to be counted as wild"
@@ -64,4 +61,4 @@ grep -Eq '^ +1 +3.70041 .* 9 ' report || fail "the planet first, with its 9 tran
 # Two like flares don't make a planet, or dips of the clear hours around them.
 search "--depth 0" "(start = NR == 5000 || NR == 15000 ? t : start) ? 1 + 0.05 * exp(-12 * (t - start)) : 1"
 expect_no_planet
-! grep -q '^Left out a dip' report || fail "no dip"
+expect_no_dip_left_out
