@@ -31,15 +31,7 @@ fn investigate_nights(log: Log, calendar: Calendar, grid: Grid, request: Request
 
   kept = without_bright(events.without(log, look.weather), calendar, look.known, window)
   outcome = search_again(kept, calendar, look.known?.planet, grid, request)
-
-  // Whatever isn't named is counted, so nothing goes in silence.
-  lone_dips = look.weather.filter(event => event.kind is :dip)
-  Findings {
-    candidates: outcome.found,
-    lone_dips,
-    flare_count: columns.count(events.spans_without(log, lone_dips)) - outcome.size,
-    searched_count: proof_only(outcome.size),
-  }
+  Findings.of(log, look.weather, outcome.found, outcome.size)
 }
 
 fn rough_window(calendar: Calendar, request: Request) -> Days? {

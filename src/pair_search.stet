@@ -30,7 +30,7 @@ fn look_behind_pair(
 
   // The box may miss a cloud's fading edges, or take in clear readings.
   in_boxes = top.strongest_first()[..2].map(dip => as_cloud(dip, top.depth_of(dip), log))
-  pair = events.outlined(in_boxes, events.without(view, usual.lone_dips), window)
+  pair = events.outlined(in_boxes, events.without(view, usual.lone_dips()), window)
   clear = events.without(log, pair)
   rival = try look_into(clear, grid, Request { ..request, top: 1 }, calendar).planet()
   if not is_other_planet(rival, top, pair) or is_nightly_trend(rival, clear) { return none }
@@ -86,13 +86,6 @@ fn look_without(
 
   rest = events.without(log, clouds)
   findings = look_into(rest, grid, request, calendar)
-
-  // Whatever isn't named is counted, so nothing goes in silence.
-  lone_dips = (clouds + findings.lone_dips).sorted_by(dip => dip.start)
-  searched_count = rest.size() - findings.left_out(rest)
-  Findings {
-    ..findings,
-    lone_dips,
-    flare_count: columns.count(events.spans_without(log, lone_dips)) - searched_count,
-  }
+  dips = (clouds + findings.lone_dips()).sorted_by(dip => dip.start)
+  Findings.of(log, dips, findings.candidates, findings.searched_count)
 }

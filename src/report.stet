@@ -1,8 +1,8 @@
 // Words the results of a search.
 import unicode
 import ./candidates { Candidate, convincing_score }
-import ./columns { Log }
 import ./events { Event }
+import ./findings { Findings }
 import ./slips { Slips }
 import ./trials { Grid, Periods }
 
@@ -22,62 +22,6 @@ pub data Nights { corrected_count: Size, short_count: Size, has_airmass: Bool }
 
 fn Survey.span(self) -> F64 { @last_time - @first_time }
 
-pub data Findings {
-  candidates: List<Candidate> = [],
-  lone_dips: List<Event> = [],
-  flare_count: Size = 0,
-  searched_count: ProofOnly<Size>,  // how many readings the candidates were found in
-}
-
-// Each reading was searched, or is counted as a flare, or is within the times of a named dip.
-pub spec fn Findings.accounts_for(self, log: Log) -> Bool {
-  log.size() == @searched_count + @flare_count + events.count_within(@lone_dips, log.times.value)
-}
-
-// Returns how many of the log's readings weren't searched.
-pub fn Findings.left_out(self, log: Log) -> Int {
-  @flare_count + log.size() - columns.count(events.spans_without(log, @lone_dips))
-}
-
-// Says whether these have a planet that scores more than `other`'s, and leave out fewer readings.
-pub fn Findings.beats(self, other: Findings, log: Log) -> Bool {
-  @planet_share(log) > other.planet_share(log) and @left_out(log) < other.left_out(log)
-}
-
-// Says whether these have a better fit to `other`'s planet, and leave out no more readings. They
-// may also leave out just one cloud, which `other` could have taken for a transit.
-pub fn Findings.completes(self, other: Findings, log: Log) -> Bool {
-  is_one_cloud = @flare_count == 0 and @lone_dips.size == 1
-  @has_dips_of(other)
-    and @planet_share(log) > other.planet_share(log)
-    and (@left_out(log) <= other.left_out(log) or is_one_cloud)
-}
-
-// Says whether both have the same period and clouds, and `other` has no flare.
-pub fn Findings.agrees_with(self, other: Findings) -> Bool {
-  @planet()?.period == other.planet()?.period
-    and @lone_dips.size == other.lone_dips.size
-    and other.lone_dips.all(dip => @lone_dips.any(own => own.spans((dip.start + dip.end) / 2.0)))
-    and other.flare_count == 0
-}
-
-// Says whether both have a planet, and this one has most of the other's dips, at a like depth.
-// Those that these findings name as clouds don't count.
-pub fn Findings.has_dips_of(self, other: Findings) -> Bool {
-  planet = @planet() else return false
-  known = other.planet()?.without(@lone_dips) else return false
-  events.are_alike(planet.depth, known.depth) and not known.adds_to(planet)
-}
-
-// Returns how much of the log's scatter the planet accounts for, from 0 to 1.
-pub fn Findings.planet_share(self, log: Log) -> F64 {
-  planet = @planet() else return 0.0
-  planet.score.powi(2) / F64(log.size())
-}
-
-// Returns the top candidate, if it's convincing.
-pub fn Findings.planet(self) -> Candidate? { @candidates.first_where(top => top.is_convincing()) }
-
 pub fn text(survey: Survey, findings: Findings) -> Text {
   // Whatever was found, the heading is followed by the counts of what was left out, and every
   // lone dip.
@@ -85,15 +29,15 @@ pub fn text(survey: Survey, findings: Findings) -> Text {
     == heading(survey).bytes
       + short_line(survey).bytes
       + wild_line(survey.glitch_count + findings.flare_count).bytes
-      + findings.lone_dips.flat_map(dip => dip_line(dip).bytes)
+      + findings.lone_dips().flat_map(dip => dip_line(dip).bytes)
       + results(findings.candidates).bytes
 
   var report =
     heading(survey) + short_line(survey) + wild_line(survey.glitch_count + findings.flare_count)
   spec start = report.bytes
-  for at, dip in findings.lone_dips {
-    invariant report.bytes
-      == start + findings.lone_dips[..at].flat_map(each => dip_line(each).bytes)
+  dips = findings.lone_dips()
+  for at, dip in dips {
+    invariant report.bytes == start + dips[..at].flat_map(each => dip_line(each).bytes)
 
     report.add(dip_line(dip))
   }

@@ -9,7 +9,8 @@ import ./events { Event }
 import ./glitches
 import ./leaders { Wanted }
 import ./nightly
-import ./report { Findings, Nights, Survey }
+import ./findings { Findings }
+import ./report { Nights, Survey }
 import ./rough { Known }
 import ./schedule
 import ./series { Series, Transit }
@@ -120,12 +121,12 @@ fn look_into(log: Log, grid: Grid, request: Request, calendar: Calendar?) -> Fin
   var findings = weigh_up(log, edit weather, grid, request)
   window = request.drift_window else return findings
   is_seldom_seen = findings.planet() is some(top) and top.transits.size <= few_transits
-  if findings.left_out(log) == 0 and not is_seldom_seen { return findings }
+  if findings.searched_count == log.size() and not is_seldom_seen { return findings }
   for wide in [some(drift.wide_window(window)), none] {
     if second_opinion(log, findings, wide, grid, request) is some(better) { findings = better }
 
     // Transits can fill the wider window too, but one cloud is no sign of that.
-    if findings.flare_count == 0 and findings.lone_dips.size <= 1 { break }
+    if findings.flare_count == 0 and findings.lone_dips().size <= 1 { break }
   }
 
   findings
@@ -188,11 +189,11 @@ fn weigh_up(log: Log, edit weather: List<Event>, grid: Grid, request: Request) -
     }
   }
 
-  if findings.planet() is not none or findings.lone_dips.is_empty() { return findings }
+  if findings.planet() is not none or findings.lone_dips().is_empty() { return findings }
 
   // A faint planet's best transit can look lone, since the others only show once they're folded.
   flares = weather.filter(event => event.kind is :flare)
-  faint = best_candidate(events.without(log, flares), findings.lone_dips, grid, request)
+  faint = best_candidate(events.without(log, flares), findings.lone_dips(), grid, request)
     else return findings
   if not faint.is_seen_twice() { return findings }
   weather = schedule.review(faint, flares, log, request.drift_window)
@@ -220,17 +221,11 @@ fn search_without(
       columns.spans_where(calm.size(), i => not known.is_in_transit(calm.times[i]))
     })
 
-    // Whatever isn't named is counted, so nothing goes in silence.
-    lone_dips = weather.filter(event => event.kind is :dip)
-    flare_count = columns.count(events.spans_without(log, lone_dips)) - flat.size()
-    searched_count: ProofOnly<Size> = proof_only(flat.size())
-    series = Series.of(flat) else return Findings { lone_dips, flare_count, searched_count }
+    series = Series.of(flat) else return Findings.of(log, weather, [], flat.size())
     peaks = leaders.peaks(series, grid, wanted)
-    dip = candidates.lone_dip(series, grid, peaks) else return Findings {
-      candidates: candidates.find(series, grid, peaks, request.top),
-      lone_dips,
-      flare_count,
-      searched_count,
+    dip = candidates.lone_dip(series, grid, peaks) else {
+      found = candidates.find(series, grid, peaks, request.top)
+      return Findings.of(log, weather, found, flat.size())
     }
 
     weather.push(as_cloud(dip, series.depth(dip.tally), kept))

@@ -126,7 +126,7 @@ test "a cloud is set aside, and neither hides a planet nor passes for one" {
   depth = each(0.0, 1.0)
   readings = log_with_event(depth, each(0.5, 0.9), each(30, 140))
   findings = investigate(log_of(readings), small_grid, usual)
-  expect findings.lone_dips.any(dip => dip.spans(readings[1515].time))
+  expect findings.lone_dips().any(dip => dip.spans(readings[1515].time))
   expect_only_the_planet(findings, depth)
 }
 
