@@ -118,7 +118,7 @@ fn run_search(options: Search) -> u8 {
 
 fn run_sample(plan: sample.Plan) -> u8 {
   io.with_stdout(add => {
-    add(plan.heading())
+    add(plan.preamble())
     for reading in plan.observe() { add(sample.line(reading)) }
   }) catch e {
     return io.report(2, "transits: {e}")

@@ -23,17 +23,19 @@ pub data Nights { corrected_count: Size, short_count: Size, has_airmass: Bool }
 fn Survey.span(self) -> F64 { @last_time - @first_time }
 
 pub fn text(survey: Survey, findings: Findings) -> Text {
-  // Whatever was found, the heading is followed by the counts of what was left out, and every
+  // Whatever was found, the report has its warnings, the counts of what was left out, and every
   // lone dip.
   claim result.bytes
-    == heading(survey).bytes
+    == first_line(survey).bytes
+      + warnings(survey).bytes
+      + correction_line(survey).bytes
       + short_line(survey).bytes
       + wild_line(survey.glitch_count + findings.flare_count).bytes
       + findings.lone_dips().flat_map(dip => dip_line(dip).bytes)
       + results(findings.candidates).bytes
 
-  var report =
-    heading(survey) + short_line(survey) + wild_line(survey.glitch_count + findings.flare_count)
+  var report = first_line(survey) + warnings(survey) + correction_line(survey)
+  report.add(short_line(survey) + wild_line(survey.glitch_count + findings.flare_count))
   spec start = report.bytes
   dips = findings.lone_dips()
   for at, dip in dips {
@@ -43,6 +45,45 @@ pub fn text(survey: Survey, findings: Findings) -> Text {
   }
 
   report + results(findings.candidates)
+}
+
+fn first_line(survey: Survey) -> Text {
+  grid = survey.grid
+  "{survey.reading_count.with_noun("reading", "readings")} "
+    + "over {survey.span().to_fixed(1)} days, {grid.count.with_noun("period", "periods")} "
+    + "from {grid.min_period.round_to(4)} to {grid.max_period.round_to(4)} days\n"
+}
+
+fn warnings(survey: Survey) -> Text {
+  var lines = ""
+  needed = survey.grid.count_needed(survey.span())
+  if survey.grid.count < needed {
+    lines.add("Short dips could be missed between these periods. {period_advice(needed, survey)}\n")
+  }
+
+  if survey.slips.looks_like_magnitudes {
+    lines.add("These look like magnitudes. If they are, pass --magnitudes.\n")
+  }
+
+  if survey.slips.duplicate_count > 0 {
+    found = survey.slips.duplicate_count.with_noun("duplicate reading", "duplicate readings")
+    lines.add("Found {found}. Lines that were pasted twice inflate scores.\n")
+  }
+
+  lines
+}
+
+// A log that needs more periods than can be asked for most likely has a mistyped time.
+fn period_advice(needed: Int, survey: Survey) -> Text {
+  if Periods.of(needed) is some(count) { return "Try --periods {count}." }
+  "Check the log's first and last times, "
+    + "{survey.first_time.to_fixed(4)} and {survey.last_time.to_fixed(4)}."
+}
+
+fn correction_line(survey: Survey) -> Text {
+  nights = survey.nights else return ""
+  what = if nights.has_airmass { "level and airmass" } else { "level" }
+  "Corrected {nights.corrected_count.with_noun("night", "nights")} for {what}.\n"
 }
 
 fn short_line(survey: Survey) -> Text {
@@ -80,41 +121,6 @@ fn results(found: [Candidate]) -> Text {
   report
 }
 
-fn heading(survey: Survey) -> Text {
-  grid = survey.grid
-  var lines = "{survey.reading_count.with_noun("reading", "readings")} "
-    + "over {survey.span().to_fixed(1)} days, {grid.count.with_noun("period", "periods")} "
-    + "from {grid.min_period.round_to(4)} to {grid.max_period.round_to(4)} days\n"
-
-  needed = grid.count_needed(survey.span())
-  if grid.count < needed {
-    lines.add("Short dips could be missed between these periods. {period_advice(needed, survey)}\n")
-  }
-
-  if survey.slips.looks_like_magnitudes {
-    lines.add("These look like magnitudes. If they are, pass --magnitudes.\n")
-  }
-
-  if survey.slips.duplicate_count > 0 {
-    found = survey.slips.duplicate_count.with_noun("duplicate reading", "duplicate readings")
-    lines.add("Found {found}. Lines that were pasted twice inflate scores.\n")
-  }
-
-  if survey.nights is some(nights) {
-    what = if nights.has_airmass { "level and airmass" } else { "level" }
-    lines.add("Corrected {nights.corrected_count.with_noun("night", "nights")} for {what}.\n")
-  }
-
-  lines
-}
-
-// A log that needs more periods than can be asked for most likely has a mistyped time.
-fn period_advice(needed: Int, survey: Survey) -> Text {
-  if Periods.of(needed) is some(count) { return "Try --periods {count}." }
-  "Check the log's first and last times, "
-    + "{survey.first_time.to_fixed(4)} and {survey.last_time.to_fixed(4)}."
-}
-
 fn candidate_table(found: [Candidate]) -> Text {
   var rows: List<List<Text>> = [
     ["rank", "period (d)", "depth (%)", "duration (h)", "mid-transit", "transits", "score"],
@@ -133,6 +139,6 @@ fn candidate_table(found: [Candidate]) -> Text {
     ])
   }
 
-  // The last column has no heading, and is left-aligned.
+  // The last column has no title, and is left-aligned.
   unicode.format_table(rows, List.filled(rows[0].size, unicode.Align.right))
 }

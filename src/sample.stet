@@ -57,7 +57,7 @@ pub fn Plan.observe(self) -> List<Reading> {
 }
 
 // Returns the comments that begin the log, which say what was planted.
-pub fn Plan.heading(self) -> Text {
+pub fn Plan.preamble(self) -> Text {
   planet = if @depth == 0.0 {
     "no planet"
   } else {

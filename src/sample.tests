@@ -31,6 +31,6 @@ test "the noise is as large as was asked for" {
 }
 
 test "any plan gives a log that can be read" (plan: Plan, readings: u8) {
-  log = plan.heading() + Plan { ..plan, readings }.observe().map(line).join("")
+  log = plan.preamble() + Plan { ..plan, readings }.observe().map(line).join("")
   expect rows.parse(log, :flux).size() == readings
 }

@@ -71,7 +71,7 @@ test "a strong transit comes first in the usual search of a sample of the usual 
   if cycles_seen(plan).size < 4 { return }
 
   // This reads the log that `sample` prints, and the top line of the report on it.
-  log = parse(plan.heading() + plan.observe().map(sample.line).join(""), :flux)
+  log = parse(plan.preamble() + plan.observe().map(sample.line).join(""), :flux)
   printed = run(log, Slips {}, Request { ..usual, period_count: 10_000 })
   expect printed.starts_with("20,000 readings") and not printed.contains("Noise alone")
   top = printed.lines().first_where(line => line.starts_with("   1 ")) else panic("none is listed")
