@@ -4,7 +4,7 @@ import ./glitches
 import ./logs { Reading }
 import ./rows { log_of }
 import ./sample { Plan }
-import ./search { Request }
+import ./request { Request }
 import ./months { Weather, month, night_of, transits_seen }
 import ./reports { report_on, usual }
 
@@ -25,7 +25,7 @@ test "a strong planet's long transits are found, and neither they nor the rest a
   readings = plan.observe()
 
   // With the usual count, the report would ask for more periods.
-  report = report_on(readings, Request { ..usual, period_count: 3000 })
+  report = report_on(readings, Request { ..usual, periods: 3000 })
   expect report.has_planet()
   expect [0.5, 1.0, 2.0].any(ratio => (report.rows[0].period / period / ratio).is_near(1.0, 0.005))
   expect report.dips.is_empty()
@@ -52,9 +52,9 @@ test "a planet's period is as plain with drift as without, even if a transit's n
   set_time_limit(120s)
   plan = slow_planet(each(0..80))
   if transits_seen(plan).size < 4 { return }
-  request = Request { ..usual, period_count: 3000 }
+  request = Request { ..usual, periods: 3000 }
   steady = with_lone_transit(Plan { ..plan, drift: 0.0 })
-  flat = report_on(steady, Request { ..request, drift_window: none })
+  flat = report_on(steady, Request { ..request, keep_drift: true })
   report = report_on(with_lone_transit(plan), request)
   expect (report.rows[0].period / flat.rows[0].period).is_near(1.0, 0.005)
 }
@@ -74,7 +74,7 @@ test "a cloud that's once or twice as deep doesn't replace a transit whose night
     change: -plan.depth / 100.0 * (1.0 + rng.float()),
   }
 
-  report = report_on(cloud.over(readings), Request { ..usual, period_count: 3000 })
+  report = report_on(cloud.over(readings), Request { ..usual, periods: 3000 })
   ratio = report.rows[0].period / plan.period
   expect [0.5, 2.0 / 3.0, 1.0, 1.5, 2.0, 3.0].any(simple => (ratio / simple).is_near(1.0, 0.005))
 }

@@ -4,39 +4,17 @@ import io
 import system
 import ./columns { Log }
 import ./logs
+import ./request { Request }
 import ./sample
 import ./search
 import ./slips { Slips, duplicates_in }
-import ./trials { Count, Days, Hours, Periods }
 
 // Searches a star's brightness log for the repeating dips of a transiting planet.
 type Command =
-  | search(Search)       // list the best candidates in a log
+  | search(Request)      // list the best candidates in a log
   | sample(sample.Plan)  // print a made-up log with a planet in it
 
-data Search {
-  log: cli.FileOrDash?,       // lines of TIME BRIGHTNESS [UNCERTAINTY] (default: standard input)
-  magnitudes: Bool,           // the brightness is a magnitude, and not a flux
-  nightly: Bool,              // correct each night for its level, and count noisy nights for less
-  airmass: Bool,              // do that for airmass too, which is then the last number on each line
-  min_period: Days = 0.5,     // the shortest period to try, in days
-  max_period: Days?,          // the longest (default: half of the time that the log covers)
-  periods: Periods = 10_000,  // how many periods to try
-  min_duration: Hours = 1.0,  // the shortest dip to look for, in hours
-  max_duration: Hours = 8.0,  // the longest
-  drift_window: Days = 3.0,   // remove changes that are slower than this many days
-  keep_drift: Bool,           // don't, because the log is already flat
-  top: Count = 5,             // how many candidates to list
-}
-  where min_period <= (max_period else min_period), "--min-period is above --max-period",
-    min_duration <= max_duration, "--min-duration is above --max-duration"
-
 Command is cli.Cli
-Search is cli.Cli { log as "LOG" }
-
-fn Search.format(self) -> logs.Format {
-  logs.Format { scale: if @magnitudes { :magnitude } else { :flux }, has_airmass: @airmass }
-}
 
 // This reads to the end even after a bad line, as whatever is writing the log expects.
 fn read_log(take input: io.Reader, format: logs.Format) -> logs.Table
@@ -75,11 +53,11 @@ fn read_log(take input: io.Reader, format: logs.Format) -> logs.Table
   parser.finish()
 }
 
-fn run_search(options: Search) -> u8 {
+fn run_search(request: Request) -> u8 {
   // The search is given just what was read, and a damaged log ends in an error.
   claim before search.run(log, found, _) {
     last read_log returned table
-      and log.is_of(table, options.format())
+      and log.is_of(table, request.format())
       and found.duplicate_count == duplicates_in(table.rows())
   }
 
@@ -90,23 +68,12 @@ fn run_search(options: Search) -> u8 {
     last search.run returned printed and io.printed() == printed.bytes
   }
 
-  format = options.format()
-  table = read_log(io.reader_or_stdin(options.log?.path()), format) catch e {
+  format = request.format()
+  table = read_log(io.reader_or_stdin(request.log?.path()), format) catch e {
     return match e {
       io.Error(reason) => io.report(2, "transits: {reason}")
       logs.BadLine(bad) => io.report(1, "transits: line {bad.number}: {bad.problem.message}")
     }
-  }
-
-  request = search.Request {
-    min_period: options.min_period,
-    max_period: options.max_period,
-    period_count: options.periods,
-    min_duration: options.min_duration,
-    max_duration: options.max_duration,
-    drift_window: if options.keep_drift { none } else { options.drift_window },
-    top: options.top,
-    is_nightly: options.nightly or options.airmass,
   }
 
   slips = Slips.of(table, format.scale)

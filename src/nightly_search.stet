@@ -16,39 +16,33 @@ fn Outcome.score(self) -> F64 { @found.first()?.score else 0.0 }
 fn Outcome.is_convincing(self) -> Bool { @score() >= candidates.convincing_score }
 
 // Settles what to leave out, and only then corrects the rest and searches it.
-fn investigate_nights(log: Log, calendar: Calendar, grid: Grid, request: Request) -> Findings {
+fn investigate_nights(log: Log, calendar: Calendar, settings: Settings) -> Findings {
   proved require log.times.is_sorted()
 
   claim result.accounts_for(log)
   claim last search_again returned outcome and result.searched_count == outcome.size
 
-  window = rough_window(calendar, request)
-  rough_request = Request { ..request, drift_window: window, top: 1 }
-  var look = look_roughly(log, calendar, none, grid, rough_request)
+  window = rough_window(calendar, settings)
+  rough_settings = Settings { ..settings, drift_window: window, top: 1 }
+  var look = look_roughly(log, calendar, none, rough_settings)
   if look.known is not none {
-    look = look_roughly(log, calendar, look.known, grid, rough_request)
+    look = look_roughly(log, calendar, look.known, rough_settings)
   }
 
   kept = without_bright(events.without(log, look.weather), calendar, look.known, window)
-  outcome = search_again(kept, calendar, look.known?.planet, grid, request)
+  outcome = search_again(kept, calendar, look.known?.planet, settings)
   Findings.of(log, look.weather, outcome.found, outcome.size)
 }
 
-fn rough_window(calendar: Calendar, request: Request) -> Days? {
-  if calendar.has_long_night { request.drift_window } else { none }
+fn rough_window(calendar: Calendar, settings: Settings) -> Days? {
+  if calendar.has_long_night { settings.drift_window } else { none }
 }
 
-fn look_roughly(
-  log: Log,
-  calendar: Calendar,
-  known: Known?,
-  grid: Grid,
-  request: Request,
-) -> RoughLook {
+fn look_roughly(log: Log, calendar: Calendar, known: Known?, settings: Settings) -> RoughLook {
   proved require log.times.is_sorted()
 
   var weather = List<Event>()
-  findings = weigh_up(rough.corrected(log, calendar, known), edit weather, grid, request)
+  findings = weigh_up(rough.corrected(log, calendar, known), edit weather, settings)
   planet = findings.planet() else return RoughLook { weather, known: none }
   kept = events.without(log, weather)
   depth = nightly.transit_depth(kept, calendar, spans_outside(planet, kept))
@@ -68,15 +62,14 @@ fn search_again(
   log: Log,
   calendar: Calendar,
   rough_planet: Candidate?,
-  grid: Grid,
-  request: Request,
+  settings: Settings,
 ) -> Outcome {
   claim any search_nights returned outcome { identical(result, outcome) }
 
-  first = search_nights(log, calendar, none, grid, request)
+  first = search_nights(log, calendar, none, settings)
   var usual = first, is_missed = false
   if first.found.first_where(top => top.is_convincing()) is some(top) {
-    usual = search_nights(log, calendar, top, grid, request)
+    usual = search_nights(log, calendar, top, settings)
     is_missed = rough_planet is some(rival) and is_other_answer(rival, top, log)
   }
 
@@ -84,7 +77,7 @@ fn search_again(
   // noise. Or a box that misses most of its transits can come first, and the second search would
   // only confirm that.
   if rough_planet is none or (usual.is_convincing() and not is_missed) { return usual }
-  other = search_nights(log, calendar, rough_planet, grid, request)
+  other = search_nights(log, calendar, rough_planet, settings)
   is_better = other.score() > usual.score() and (is_missed or other.is_convincing())
   if is_better { other } else { usual }
 }
@@ -96,23 +89,17 @@ fn is_other_answer(rival: Candidate, top: Candidate, log: Log) -> Bool {
   F64(inside.count(time => not top.covers(time))) > min_missed_share * F64(inside.size)
 }
 
-fn search_nights(
-  log: Log,
-  calendar: Calendar,
-  planet: Candidate?,
-  grid: Grid,
-  request: Request,
-) -> Outcome {
+fn search_nights(log: Log, calendar: Calendar, planet: Candidate?, settings: Settings) -> Outcome {
   claim last Series.of(searched) returned _ and result.size == searched.size()
 
-  flat = flatten_without_flares(log, request.drift_window, calendar, calm => {
+  flat = flatten_without_flares(log, settings.drift_window, calendar, calm => {
     known = planet else return calm.whole()
     spans_outside(known, calm)
   })
 
   series = Series.of(flat) else return Outcome { size: flat.size() }
-  peaks = leaders.peaks(series, grid, :list(request.top))
-  Outcome { found: candidates.find(series, grid, peaks, request.top), size: flat.size() }
+  peaks = leaders.peaks(series, settings.grid, :list(settings.top))
+  Outcome { found: candidates.find(series, settings.grid, peaks, settings.top), size: flat.size() }
 }
 
 fn spans_outside(planet: Candidate, log: Log) -> List<Span> {

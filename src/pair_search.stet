@@ -13,8 +13,7 @@ const min_edge_score = 4.0
 fn look_behind_pair(
   log: Log,
   usual: Findings,
-  grid: Grid,
-  request: Request,
+  settings: Settings,
   calendar: Calendar?,
 ) -> Findings? {
   proved require log.times.is_sorted()
@@ -24,20 +23,20 @@ fn look_behind_pair(
   top = try usual.planet()
   if not top.rests_on_two() { return none }
   (view, window) = match calendar {
-    some(nights) => (rough.corrected(log, nights), rough_window(nights, request))
-    none => (log, request.drift_window)
+    some(nights) => (rough.corrected(log, nights), rough_window(nights, settings))
+    none => (log, settings.drift_window)
   }
 
   // The box may miss a cloud's fading edges, or take in clear readings.
   in_boxes = top.strongest_first()[..2].map(dip => as_cloud(dip, top.depth_of(dip), log))
   pair = events.outlined(in_boxes, events.without(view, usual.lone_dips()), window)
   clear = events.without(log, pair)
-  rival = try look_into(clear, grid, Request { ..request, top: 1 }, calendar).planet()
+  rival = try look_into(clear, Settings { ..settings, top: 1 }, calendar).planet()
   if not is_other_planet(rival, top, pair) or is_nightly_trend(rival, clear) { return none }
   if calendar is none and not has_edges(rival, clear, window) { return none }
   clouds = schedule.clouds_among(pair, rival, view, window)
   if clouds.is_empty() { return none }
-  findings = look_without(clouds, log, grid, request, calendar)
+  findings = look_without(clouds, log, settings, calendar)
   if findings.planet() is some(planet) and planet.is_seen_thrice() { findings } else { none }
 }
 
@@ -73,19 +72,13 @@ fn has_edges(planet: Candidate, log: Log, drift_window: Days?) -> Bool {
   nightly.transit_score(dense, calendar, outside) >= min_edge_score
 }
 
-fn look_without(
-  clouds: [Event],
-  log: Log,
-  grid: Grid,
-  request: Request,
-  calendar: Calendar?,
-) -> Findings {
+fn look_without(clouds: [Event], log: Log, settings: Settings, calendar: Calendar?) -> Findings {
   proved require log.times.is_sorted()
 
   claim result.accounts_for(log)
 
   rest = events.without(log, clouds)
-  findings = look_into(rest, grid, request, calendar)
+  findings = look_into(rest, settings, calendar)
   dips = (clouds + findings.lone_dips()).sorted_by(dip => dip.start)
   Findings.of(log, dips, findings.candidates, findings.searched_count)
 }

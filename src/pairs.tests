@@ -3,7 +3,7 @@
 import random
 import ./logs { Reading }
 import ./sample { Plan }
-import ./search { Request }
+import ./request { Request }
 import ./months { Shape, Weather, clean_readings, month, night_of, transits_seen }
 import ./reports { Report, report_on, usual }
 
@@ -45,7 +45,7 @@ test "two like clouds of any shape don't hide a planet that's seen in several tr
   plan = Plan { ..month(seed), period: 1.1 + 2.0 * rng.float(), depth: 1.0 + rng.float() }
   if transits_seen(plan).size < 4 { return }
   clouds = draw_pair(seed, spare_readings(plan), -0.05 * 8.0.pow(rng.float()))
-  request = Request { ..usual, is_nightly: seed % 4 == 0 }
+  request = Request { ..usual, nightly: seed % 4 == 0 }
   report = report_on(under(clouds, plan.observe()), request)
   expect report.has_planet()
   expect (report.rows[0].period / report_on(plan.observe()).rows[0].period).is_near(1.0, 0.005)
@@ -58,7 +58,7 @@ test "two like clouds of any shape don't hide a planet that's seen in several tr
   star = clean_readings(plan)
   cloud_power = clouds.sum(cloud => star.sum(reading => cloud.change_at(reading.time).powi(2)))
   planet_power = star.sum(reading => (1.0 - reading.flux).powi(2))
-  if cloud_power > 2.0 * planet_power and not request.is_nightly {
+  if cloud_power > 2.0 * planet_power and not request.nightly {
     expect clouds.all(cloud => report.names(cloud))
   }
 }
@@ -144,7 +144,7 @@ test "two like flares are counted with --nightly, if they come in the middle of 
     change: 0.02,
   })
 
-  report = report_on(under(flares, readings), Request { ..usual, is_nightly: true })
+  report = report_on(under(flares, readings), Request { ..usual, nightly: true })
   brightened = readings.count(reading => flares.any(flare => flare.change_at(reading.time) > 0.0))
   expect not report.has_planet() and report.dips.is_empty()
   expect report.wild_count.is_near(F64(brightened), 2.0)
@@ -164,13 +164,13 @@ fn long_transits(seed: Int, night_count: Int, clear_count: Int, depth: F64) -> L
 
 test "the hours around two long transits aren't flares, even if the log has little else" {
   readings = long_transits(each(0..4), 2, each(30, 40), each(0.02, 0.1))
-  report = report_on(readings, Request { ..usual, max_period: 1.5, drift_window: each(none, 3.0) })
+  report = report_on(readings, Request { ..usual, max_period: 1.5, keep_drift: each(true, false) })
 
   expect report.has_planet() and report.wild_count == 0.0 and report.dips.is_empty()
 }
 
 test "the hours around two long transits aren't flares with --nightly, which levels each night" {
   readings = long_transits(each(0..4), 12, each(20, 30), 0.015)
-  report = report_on(readings, Request { ..usual, max_period: 12.0, is_nightly: true })
+  report = report_on(readings, Request { ..usual, max_period: 12.0, nightly: true })
   expect report.wild_count == 0.0 and report.dips.is_empty()
 }

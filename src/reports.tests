@@ -2,18 +2,12 @@
 import ./columns { Log }
 import ./logs { Reading }
 import ./rows { log_of }
-import ./search { Request }
+import ./request { Request }
+import ./search
 import ./slips { Slips }
 
-pub const usual = Request {
-  min_period: 0.5,
-  max_period: none,
-  period_count: 1000,
-  min_duration: 1.0,
-  max_duration: 8.0,
-  drift_window: 3.0,
-  top: 5,
-}
+// Fewer periods than the default keep the tests quick.
+pub const usual = Request { periods: 1000 }
 
 pub data Row { period: F64, depth: F64, transits: F64, score: F64 }
 

@@ -2,24 +2,30 @@ import random
 import ./logs { Reading }
 import ./rows { log_of, parse }
 import ./sample { Plan }
+import ./trials { Grid }
 import ./months { clean_readings }
 import ./reports { usual }
 
-const small_grid = Grid {
-  min_period: 0.5,
-  max_period: 15.0,
-  count: 1500,
-  min_duration: 1.5,
-  max_duration: 5.0,
+const small_search = Settings {
+  grid: Grid {
+    min_period: 0.5,
+    max_period: 15.0,
+    count: 1500,
+    min_duration: 1.5,
+    max_duration: 5.0,
+  },
+  drift_window: 3.0,
+  top: 5,
 }
 
-fn top_candidate(plan: Plan, request: Request = usual) -> Candidate {
-  investigate(log_of(plan.observe()), small_grid, request).candidates[0]
+fn top_candidate(plan: Plan, settings: Settings = small_search) -> Candidate {
+  investigate(log_of(plan.observe()), settings).candidates[0]
 }
 
 test "removing the drift doesn't make a transit shallower" {
   plan = Plan { readings: 4000, nights: 30, period: 1.3, duration: 3.0, seed: each(1..=3) }
-  steady = top_candidate(Plan { ..plan, drift: 0.0 }, Request { ..usual, drift_window: none })
+  steady =
+    top_candidate(Plan { ..plan, drift: 0.0 }, Settings { ..small_search, drift_window: none })
   expect top_candidate(plan).depth.is_near(steady.depth, 0.0003)
 }
 
@@ -72,7 +78,7 @@ test "a strong transit comes first in the usual search of a sample of the usual 
 
   // This reads the log that `sample` prints, and the top line of the report on it.
   log = parse(plan.preamble() + plan.observe().map(sample.line).join(""), :flux)
-  printed = run(log, Slips {}, Request { ..usual, period_count: 10_000 })
+  printed = run(log, Slips {}, Request { ..usual, periods: 10_000 })
   expect printed.starts_with("20,000 readings") and not printed.contains("Noise alone")
   top = printed.lines().first_where(line => line.starts_with("   1 ")) else panic("none is listed")
   expect_fits(top.words().list()[1].to_float() else panic("it has a period"), plan)
@@ -125,7 +131,7 @@ fn log_with_event(depth: F64, factor: F64, count: Int) -> List<Reading> {
 test "a cloud is set aside, and neither hides a planet nor passes for one" {
   depth = each(0.0, 1.0)
   readings = log_with_event(depth, each(0.5, 0.9), each(30, 140))
-  findings = investigate(log_of(readings), small_grid, usual)
+  findings = investigate(log_of(readings), small_search)
   expect findings.lone_dips().any(dip => dip.spans(readings[1515].time))
   expect_only_the_planet(findings, depth)
 }
@@ -133,7 +139,7 @@ test "a cloud is set aside, and neither hides a planet nor passes for one" {
 test "a flare is left out, and neither hides a planet nor makes the rest look like one" {
   depth = each(0.0, 1.0)
   count = each(30, 140)
-  findings = investigate(log_of(log_with_event(depth, each(1.1, 1.5), count)), small_grid, usual)
+  findings = investigate(log_of(log_with_event(depth, each(1.1, 1.5), count)), small_search)
   expect findings.flare_count == count
   expect_only_the_planet(findings, depth)
 }
@@ -162,6 +168,11 @@ table Instant | number: Str {
   latest      | "1e8"
 }
 
+fn Request.with_window(self, drift_window: Days?) -> Request {
+  window = drift_window else return Request { ..self, keep_drift: true }
+  Request { ..self, drift_window: window }
+}
+
 test "no log that can be read makes the search panic or print NaN" (
   rows: List<(Instant, Extreme, Extreme)>,
   max_period: Days?,
@@ -172,10 +183,9 @@ test "no log that can be read makes the search panic or print NaN" (
     ..usual,
     min_period: 0.001,
     max_period,
-    period_count: 5,
+    periods: 5,
     max_duration: 1.0,
-    drift_window,
-  }
+  }.with_window(drift_window)
 
   printed = run(parse(log, :flux), Slips {}, request) catch _ { return }
   expect not printed.lower_ascii().contains("nan") and not printed.contains("inf")
@@ -190,12 +200,7 @@ test "transits and an event of any brightness and weight don't make the search p
     "{F64(i / 10) + F64(i % 10) * 0.03} {columns}"
   })
 
-  request = Request {
-    ..usual,
-    min_period: 2.0,
-    period_count: 3,
-    drift_window: each(none, 0.5, 3.0),
-  }
+  request = Request { ..usual, min_period: 2.0, periods: 3 }.with_window(each(none, 0.5, 3.0))
 
   printed = run(parse(log.join("\n"), :flux), Slips {}, request)
   expect not printed.lower_ascii().contains("nan") and not printed.contains("inf")
@@ -225,7 +230,8 @@ test "no log whose nights are corrected makes the search panic or print NaN" (
     if has_airmass { "{line} {air.number}" } else { line }
   })
 
-  request = Request { ..usual, min_period: 2.0, period_count: 3, drift_window, is_nightly: true }
+  request =
+    Request { ..usual, min_period: 2.0, periods: 3, nightly: true }.with_window(drift_window)
   printed = run(parse(log.join("\n"), :flux, has_airmass), Slips {}, request)
   expect not printed.lower_ascii().contains("nan") and not printed.contains("inf")
 }

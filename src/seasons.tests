@@ -5,11 +5,11 @@ import ./columns { Log }
 import ./logs { Reading }
 import ./rows { log_of }
 import ./sample { Plan }
-import ./search { Request }
+import ./request { Request }
 import ./months { Weather, clean_readings, draw_weather, month, night_of, transits_seen }
 import ./reports { Report, report_of, usual }
 
-const nightly = Request { ..usual, period_count: 3000, is_nightly: true }
+const nightly = Request { ..usual, periods: 3000, nightly: true }
 
 type Option = level | airmass
 
@@ -188,7 +188,7 @@ test "a night that's nearly all transit loses no readings, and leaves the depth 
     }
   }
 
-  request = Request { ..nightly, min_period: 1.0, max_period: 4.0, period_count: 2001 }
+  request = Request { ..nightly, min_period: 1.0, max_period: 4.0, periods: 2001 }
   report = report_of(option.log(readings), request)
   expect report.rows[0].period.is_near(2.0, 0.002) and report.rows[0].transits == 7.0
   expect report.rows[0].depth.is_near(3.0, 0.1) and report.leaves_out_nothing()

@@ -2,7 +2,7 @@
 import random
 import ./logs { Reading }
 import ./sample { Plan }
-import ./search { Request }
+import ./request { Request }
 import ./months { clean_readings, month, night_of }
 import ./reports { report_on, usual }
 
@@ -23,7 +23,7 @@ test "noise is no planet, however few frames each uncertainty is measured from" 
     for i in 0..night.size / count { readings.push(mean_of(night[i * count..(i + 1) * count])) }
   }
 
-  expect not report_on(readings, Request { ..usual, is_nightly: seed % 2 == 0 }).has_planet()
+  expect not report_on(readings, Request { ..usual, nightly: seed % 2 == 0 }).has_planet()
 }
 
 test "one uncertainty that's too small, by any amount, neither makes a planet nor hides one" {
@@ -31,7 +31,7 @@ test "one uncertainty that's too small, by any amount, neither makes a planet no
   seed = each(0..24)
   plan = Plan { ..month(seed), readings: 1000, period: 1.3, depth: F64(seed % 2) * 1.5 }
   var rng = random.stream(seed, 8), readings = plan.observe()
-  request = Request { ..usual, is_nightly: seed % 4 < 2 }
+  request = Request { ..usual, nightly: seed % 4 < 2 }
   right = report_on(readings, request)
   readings[rng.below(readings.size)].weight = 1e8.pow(rng.float())
   report = report_on(readings, request)
@@ -56,7 +56,7 @@ test "a reading is wild by its own uncertainty, however noisy the other nights a
     }
   }
 
-  report = report_on(readings, Request { ..usual, drift_window: each(none, 3.0) })
+  report = report_on(readings, Request { ..usual, keep_drift: each(true, false) })
   expect report.wild_count == F64(nights.size)
   expect report.dips.is_empty() and not report.has_planet()
 }
@@ -99,7 +99,7 @@ test "hazy nights make no planet, cloud or flare, whether the star drifts or not
 test "hazy nights don't hide a planet" {
   set_time_limit(120s)
   plan = Plan { ..month(each(0..20)), readings: 6000, period: 0.83, depth: 2.0, noise: 0.2 }
-  report = report_on(with_haze(plan), Request { ..usual, period_count: 3000 })
+  report = report_on(with_haze(plan), Request { ..usual, periods: 3000 })
   expect report.has_planet()
   multiple = report.rows[0].period / plan.period
   expect (multiple / multiple.round()).is_near(1.0, 0.005)

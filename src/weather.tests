@@ -4,7 +4,7 @@ import ./glitches
 import ./logs { Reading }
 import ./rows { log_of, readings_of }
 import ./sample { Plan }
-import ./search { Request }
+import ./request { Request }
 import ./months { Weather, clean_readings, draw_weather, month, night_of, transits_seen }
 import ./reports { Report, report_on, usual }
 
@@ -104,7 +104,7 @@ test "two transits are listed and kept, even if they're faint or one is cut shor
     ..usual,
     min_period: 8.5,
     max_period: 8.6,
-    period_count: 100,
+    periods: 100,
   })
 
   expect report.dips.is_empty() and report.wild_count == 0.0
