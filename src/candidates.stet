@@ -1,5 +1,6 @@
 // Picks the best candidates from every period's best box, and describes them in real units.
 import ./boxes { Dip }
+import ./columns { Log, Span }
 import ./events { Event, are_alike, like_share, sure_score }
 import ./series { Score, Series, Transit }
 import ./tallies { Tally }
@@ -49,6 +50,27 @@ pub fn Candidate.covers(self, time: F64) -> Bool {
 // This allows half of the duration on each side, since a trial period is never quite the true one.
 pub inline fn Candidate.is_near_transit(self, time: F64) -> Bool {
   remainder(time - @mid_transit + @hours / 24.0, @period) < @hours / 12.0
+}
+
+// How far a transit is taken to reach. That depends on the harm that a stray dim reading can do.
+pub type Reach =
+  // The box by its times, which is quickest. A reading that rounding puts outside it hardly moves a
+  // running median.
+  | box
+  // That and every reading that was folded into it. Just one would pull a night's fit, and make the
+  // night count as noisy.
+  | box_and_edges
+  // Half of the duration more on each side. The ends of transits that the box misses would pass for
+  // clouds.
+  | box_and_margins
+
+// Returns the readings that are outside its transits.
+pub fn Candidate.between_transits(self, log: Log, reach: Reach) -> List<Span> {
+  match reach {
+    :box => columns.spans_where(log.size(), i => not @is_in_transit(log.times[i]))
+    :box_and_edges => columns.spans_where(log.size(), i => not @covers(log.times[i]))
+    :box_and_margins => columns.spans_where(log.size(), i => not @is_near_transit(log.times[i]))
+  }
 }
 
 // Gives what `floor_mod` does, in a third of the time unless `days` is a hair from a multiple.

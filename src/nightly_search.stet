@@ -45,7 +45,7 @@ fn look_roughly(log: Log, calendar: Calendar, known: Known?, settings: Settings)
   findings = weigh_up(rough.corrected(log, calendar, known), edit weather, settings)
   planet = findings.planet() else return RoughLook { weather, known: none }
   kept = events.without(log, weather)
-  depth = nightly.transit_depth(kept, calendar, spans_outside(planet, kept))
+  depth = nightly.transit_depth(kept, calendar, planet.between_transits(kept, :box_and_edges))
   RoughLook { weather, known: Known { planet, depth } }
 }
 
@@ -94,14 +94,10 @@ fn search_nights(log: Log, calendar: Calendar, planet: Candidate?, settings: Set
 
   flat = flatten_without_flares(log, settings.drift_window, calendar, calm => {
     known = planet else return calm.whole()
-    spans_outside(known, calm)
+    known.between_transits(calm, :box_and_edges)
   })
 
   series = Series.of(flat) else return Outcome { size: flat.size() }
   peaks = leaders.peaks(series, settings.grid, :list(settings.top))
   Outcome { found: candidates.find(series, settings.grid, peaks, settings.top), size: flat.size() }
-}
-
-fn spans_outside(planet: Candidate, log: Log) -> List<Span> {
-  columns.spans_where(log.size(), i => not planet.covers(log.times[i]))
 }

@@ -67,7 +67,7 @@ fn has_edges(planet: Candidate, log: Log, drift_window: Days?) -> Bool {
   calendar = Calendar.of(log)
   var dense = calendar.without_short(log)
   if 2 * dense.size() < log.size() { return true }
-  outside = spans_outside(planet, dense)
+  outside = planet.between_transits(dense, :box_and_edges)
   if drift_window is some(window) { dense = drift.flattened(dense, window, outside) }
   nightly.transit_score(dense, calendar, outside) >= min_edge_score
 }

@@ -30,7 +30,7 @@ pub fn clouds_among(
   log: Log,
   drift_window: Days?,
 ) -> List<Event> {
-  between = between_transits(planet, log)
+  between = log.only(planet.between_transits(log, :box_and_margins))
   clouds = dips.filter(dip => {
     is_on_time =
       planet.is_near_transit((dip.start + dip.end) / 2.0) or fits_a_fraction(planet, dip, between)
@@ -49,10 +49,6 @@ fn star_of(planet: Candidate, log: Log) -> Log {
   }))
 }
 
-fn between_transits(planet: Candidate, log: Log) -> Log {
-  log.only(columns.spans_where(log.size(), i => not planet.is_near_transit(log.times[i])))
-}
-
 // The planet's box never quite fits, and the scraps that it leaves would pass for twins.
 fn measure(event: Event, planet: Candidate, star: Log, drift_window: Days?) -> Event? {
   event.measured_in(star, drift_window, time => planet.is_near_transit(time))
@@ -60,7 +56,7 @@ fn measure(event: Event, planet: Candidate, star: Log, drift_window: Days?) -> E
 
 // Returns what the planet's transits hid, by being stronger or by passing for its twin.
 fn strays(planet: Candidate, star: Log, drift_window: Days?) -> List<Event> {
-  between = between_transits(planet, star)
+  between = star.only(planet.between_transits(star, :box_and_margins))
   found = events.lone(between, drift_window)
   found
     .filter_map(event => {

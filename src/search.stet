@@ -193,7 +193,7 @@ fn search_without(
     kept = events.without(log, weather)
     flat = flatten_without_flares(kept, settings.drift_window, none, calm => {
       known = planet else return calm.whole()
-      columns.spans_where(calm.size(), i => not known.is_in_transit(calm.times[i]))
+      known.between_transits(calm, :box)
     })
 
     series = Series.of(flat) else return Findings.of(log, weather, [], flat.size())
