@@ -41,8 +41,8 @@ fn rough_window(calendar: Calendar, settings: Settings) -> Days? {
 fn look_roughly(log: Log, calendar: Calendar, known: Known?, settings: Settings) -> RoughLook {
   proved require log.times.is_sorted()
 
-  var weather = List<Event>()
-  findings = weigh_up(rough.corrected(log, calendar, known), edit weather, settings)
+  findings = weather_search.run(rough.corrected(log, calendar, known), settings)
+  weather = findings.weather
   planet = findings.planet() else return RoughLook { weather, known: none }
   kept = events.without(log, weather)
   depth = nightly.transit_depth(kept, calendar, planet.between_transits(kept, :box_and_edges))
@@ -92,9 +92,15 @@ fn is_other_answer(rival: Candidate, top: Candidate, log: Log) -> Bool {
 fn search_nights(log: Log, calendar: Calendar, planet: Candidate?, settings: Settings) -> Outcome {
   claim last Series.of(searched) returned _ and result.size == searched.size()
 
-  flat = flatten_without_flares(log, settings.drift_window, calendar, calm => {
-    known = planet else return calm.whole()
-    known.between_transits(calm, :box_and_edges)
+  flat = passes.flat_without_flares(log, calm => {
+    trusted = match planet {
+      some(known) => known.between_transits(calm, :box_and_edges)
+      none => calm.whole()
+    }
+
+    corrected = nightly.corrected(calm, calendar, trusted)
+    window = settings.drift_window else return corrected
+    drift.flattened(corrected, window, trusted)
   })
 
   series = Series.of(flat) else return Outcome { size: flat.size() }

@@ -28,7 +28,7 @@ fn look_behind_pair(
   }
 
   // The box may miss a cloud's fading edges, or take in clear readings.
-  in_boxes = top.strongest_first()[..2].map(dip => as_cloud(dip, top.depth_of(dip), log))
+  in_boxes = top.strongest_first()[..2].map(dip => passes.as_cloud(dip, top.depth_of(dip), log))
   pair = events.outlined(in_boxes, events.without(view, usual.lone_dips()), window)
   clear = events.without(log, pair)
   rival = try look_into(clear, Settings { ..settings, top: 1 }, calendar).planet()
