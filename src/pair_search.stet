@@ -23,7 +23,8 @@ fn look_behind_pair(
   top = try usual.planet()
   if not top.rests_on_two() { return none }
   (view, window) = match calendar {
-    some(nights) => (rough.corrected(log, nights), rough_window(nights, settings))
+    some(nights) =>
+      (rough.corrected(log, nights), nightly_search.rough_window(nights, settings.drift_window))
     none => (log, settings.drift_window)
   }
 

@@ -1,5 +1,5 @@
 // A whole search, from the readings to the report.
-part nightly_search, pair_search
+part pair_search
 
 import ./calendar { Calendar }
 import ./columns { Log }
@@ -7,27 +7,18 @@ import ./candidates { Candidate }
 import ./drift
 import ./events { Event }
 import ./glitches
-import ./leaders
+import ./drift_search
+import ./nightly_search
 import ./passes
-import ./weather_search
 import ./nightly
 import ./findings { Findings }
 import ./report { Nights, Survey }
 import ./request { Request, Settings }
-import ./rough { Known }
+import ./rough
 import ./schedule
-import ./series { Series }
 import ./slips { Slips }
 import ./trials { Days, Hours }
 import ./weights
-
-// A planet that only shows with a wider drift window has to account for these shares of the log's
-// scatter, with that window and then with the usual one. Steep drift and a flare can reach 0.7.
-const min_wide_share = 0.3
-const min_final_share = 0.8
-
-// With more transits than this, one that's lost to the drift seldom changes which period is best.
-const few_transits = 6
 
 pub table Refusal | message: LogLine {
   no_readings     | "the log has no readings"
@@ -92,42 +83,11 @@ fn investigate(log: Log, settings: Settings, calendar: Calendar? = none) -> Find
   look_behind_pair(log, findings, settings, calendar) else findings
 }
 
-// The running median follows transits that fill most of its window. Then the readings around them
-// look like flares, and the other transits like clouds or like a planet with a longer period. So
-// in those cases, this asks whether a wider window, or none at all, explains the log better.
 fn look_into(log: Log, settings: Settings, calendar: Calendar?) -> Findings {
   require log.times.is_sorted()
 
   claim result.accounts_for(log)
 
-  if calendar is some(nights) { return investigate_nights(log, nights, settings) }
-  var findings = weather_search.run(log, settings)
-  window = settings.drift_window else return findings
-  is_seldom_seen = findings.planet() is some(top) and top.transits.size <= few_transits
-  if findings.searched_count == log.size() and not is_seldom_seen { return findings }
-  for wide in [some(drift.wide_window(window)), none] {
-    if second_opinion(log, findings, wide, settings) is some(better) { findings = better }
-
-    // Transits can fill the wider window too, but one cloud is no sign of that.
-    if findings.flare_count == 0 and findings.lone_dips().size <= 1 { break }
-  }
-
-  findings
-}
-
-// Finds a planet with the drift window `wide`, and then searches as asked, knowing of it. Drift can
-// pass for a planet there, so it has to be a strong one, or else have the dips of `usual`'s.
-fn second_opinion(log: Log, usual: Findings, wide: Days?, settings: Settings) -> Findings? {
-  proved require log.times.is_sorted()
-
-  claim if result is some(findings) { findings.accounts_for(log) }
-
-  first = weather_search.run(log, Settings { ..settings, drift_window: wide, top: 1 })
-  planet = try first.planet()
-  is_likely = first.planet_share(log) >= min_wide_share or first.has_dips_of(usual)
-  if not is_likely or not planet.is_seen_thrice() or first.agrees_with(usual) { return none }
-  weather = schedule.review(planet, first.weather, log, settings.drift_window)
-  findings = passes.list_candidates(log, weather, planet, :list(settings.top), settings)
-  is_strong = findings.planet_share(log) >= min_final_share and findings.beats(usual, log)
-  if is_strong or findings.completes(usual, log) { findings } else { none }
+  nights = calendar else return drift_search.run(log, settings)
+  nightly_search.run(log, nights, settings)
 }
