@@ -1,44 +1,43 @@
 // Looks for a planet behind a top candidate that may be just two like clouds.
-part of search
+import ./candidates { Candidate }
+import ./columns { Log }
+import ./events { Event }
+import ./findings { Findings }
+import ./methods { Method }
+import ./passes
+import ./request { Settings }
+import ./schedule
 
 // A period keeps time with the nights if the number that fit in 1, 2, 3 or 4 days is this near a
 // whole one. Drift spreads the first the most.
 const clock_margins = [0.05, 0.005, 0.005, 0.005]
 
-// What a planet has to score against just the rest of its transits' own nights.
-const min_edge_score = 4.0
-
 // Any two dips fit some period, and deep ones outscore a planet that's seen far more often. So if
 // the top candidate rests on two, this searches without them for one that's plainly seen.
-fn look_behind_pair(
-  log: Log,
-  usual: Findings,
-  settings: Settings,
-  calendar: Calendar?,
-) -> Findings? {
+// Returns none if the usual findings stand.
+pub fn run(log: Log, usual: Findings, settings: Settings, method: any Method) -> Findings? {
   proved require log.times.is_sorted()
 
   claim if result is some(findings) { findings.accounts_for(log) }
 
   top = try usual.planet()
   if not top.rests_on_two() { return none }
-  (view, window) = match calendar {
-    some(nights) =>
-      (rough.corrected(log, nights), nightly_search.rough_window(nights, settings.drift_window))
-    none => (log, settings.drift_window)
-  }
+  (view, window) = method.cloud_view(log, settings.drift_window)
 
   // The box may miss a cloud's fading edges, or take in clear readings.
   in_boxes = top.strongest_first()[..2].map(dip => passes.as_cloud(dip, top.depth_of(dip), log))
   pair = events.outlined(in_boxes, events.without(view, usual.lone_dips()), window)
   clear = events.without(log, pair)
-  rival = try look_into(clear, Settings { ..settings, top: 1 }, calendar).planet()
+  rival = try method.search(clear, Settings { ..settings, top: 1 }).planet()
   if not is_other_planet(rival, top, pair) or is_nightly_trend(rival, clear) { return none }
-  if calendar is none and not has_edges(rival, clear, window) { return none }
+  if method.could_be_dim_nights(rival, clear, window) { return none }
   clouds = schedule.clouds_among(pair, rival, view, window)
   if clouds.is_empty() { return none }
-  findings = look_without(clouds, log, settings, calendar)
-  if findings.planet() is some(planet) and planet.is_seen_thrice() { findings } else { none }
+  behind = method.search(events.without(log, clouds), settings)
+  planet = try behind.planet()
+  if not planet.is_seen_thrice() { return none }
+  dips = (clouds + behind.lone_dips()).sorted_by(dip => dip.start)
+  Findings.of(log, dips, behind.candidates, behind.searched_count)
 }
 
 fn is_other_planet(rival: Candidate, top: Candidate, pair: [Event]) -> Bool {
@@ -60,26 +59,4 @@ fn is_nightly_trend(planet: Candidate, log: Log) -> Bool {
   }
 
   false
-}
-
-// Nor are whole nights that are a little dim, from drift or a shifting zero point. A transit can be
-// seen to begin or end, unless the log is too sparse for that.
-fn has_edges(planet: Candidate, log: Log, drift_window: Days?) -> Bool {
-  calendar = Calendar.of(log)
-  var dense = calendar.without_short(log)
-  if 2 * dense.size() < log.size() { return true }
-  outside = planet.between_transits(dense, :box_and_edges)
-  if drift_window is some(window) { dense = drift.flattened(dense, window, outside) }
-  nightly.transit_score(dense, calendar, outside) >= min_edge_score
-}
-
-fn look_without(clouds: [Event], log: Log, settings: Settings, calendar: Calendar?) -> Findings {
-  proved require log.times.is_sorted()
-
-  claim result.accounts_for(log)
-
-  rest = events.without(log, clouds)
-  findings = look_into(rest, settings, calendar)
-  dips = (clouds + findings.lone_dips()).sorted_by(dip => dip.start)
-  Findings.of(log, dips, findings.candidates, findings.searched_count)
 }

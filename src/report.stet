@@ -15,10 +15,10 @@ pub data Survey {
   last_time: F64,
   grid: Grid,
   slips: Slips,
-  nights: Nights?,  // none unless they were corrected
+  correction: Correction?,  // none unless the nights were corrected
 }
 
-pub data Nights { corrected_count: Size, short_count: Size, has_airmass: Bool }
+pub data Correction { corrected_count: Size, short_count: Size, has_airmass: Bool }
 
 fn Survey.span(self) -> F64 { @last_time - @first_time }
 
@@ -81,7 +81,7 @@ fn period_advice(needed: Int, survey: Survey) -> Text {
 }
 
 fn correction_line(survey: Survey) -> Text {
-  nights = survey.nights else return ""
+  nights = survey.correction else return ""
   what = if nights.has_airmass { "level and airmass" } else { "level" }
   "Corrected {nights.corrected_count.with_noun("night", "nights")} for {what}.\n"
 }
@@ -90,7 +90,7 @@ fn short_line(survey: Survey) -> Text {
   claim result.is_empty() == (survey.short_reading_count == 0)
 
   if survey.short_reading_count == 0 { return "" }
-  nights = survey.nights else panic("only a nightly search leaves out short nights")
+  nights = survey.correction else panic("only a nightly search leaves out short nights")
   "Left out {nights.short_count.with_noun("short night", "short nights")}, "
     + "with {survey.short_reading_count.with_noun("reading", "readings")}.\n"
 }

@@ -1,23 +1,23 @@
-// A whole search, from the readings to the report.
-part pair_search
-
+// A whole search, from the readings to the report. It goes in this order:
+//
+// 1. The weights are capped, and short nights and wild readings are left out.
+// 2. The `Method` searches the rest, in one of two ways.
+//    - drift_search runs weather_search, and then again with wider drift windows if long transits
+//      may have been taken for drift.
+//    - nightly_search runs weather_search on a rough correction, just to settle what to leave out.
+//      It then corrects the rest properly, and makes its own passes over that.
+// 3. If the top candidate may be just two clouds, pair_search does step 2 again without them.
+// 4. The report is written.
+//
+// weather_search tells clouds and flares from transits, over a few of the passes in passes.stet.
 import ./calendar { Calendar }
 import ./columns { Log }
-import ./candidates { Candidate }
-import ./drift
-import ./events { Event }
-import ./glitches
-import ./drift_search
-import ./nightly_search
-import ./passes
-import ./nightly
 import ./findings { Findings }
-import ./report { Nights, Survey }
+import ./methods { Method, Nightly, Uncorrected }
+import ./pair_search
+import ./report { Survey }
 import ./request { Request, Settings }
-import ./rough
-import ./schedule
 import ./slips { Slips }
-import ./trials { Days, Hours }
 import ./weights
 
 pub table Refusal | message: LogLine {
@@ -31,7 +31,7 @@ pub fn run(take log: Log, slips: Slips, request: Request) -> Text {
   // report is of those.
   claim before report.text(survey, findings) {
     survey.reading_count == (old log).size()
-      and last investigate(kept, _, _) returned _
+      and last find_candidates(kept, _, _) returned _
       and survey.reading_count == survey.short_reading_count + survey.glitch_count + kept.size()
       and findings.accounts_for(kept)
   }
@@ -39,18 +39,24 @@ pub fn run(take log: Log, slips: Slips, request: Request) -> Text {
   claim before report.text(survey, _) { survey.slips == slips }
   claim if succeeds { last report.text returned printed and result == printed }
 
+  if log.size() == 0 { fail Refusal.no_readings }
+  if not request.corrects_nights() { return run_by(Uncorrected {}, log, slips, request) }
+  calendar = Calendar.of(log)
+  if calendar.night_count() == 0 { fail Refusal.short_nights }
+  run_by(Nightly { calendar }, log, slips, request)
+}
+
+inline fn run_by(method: any Method, take log: Log, slips: Slips, request: Request) -> Text {
+  require log.size() > 0
+
   reading_count = log.size()
-  if reading_count == 0 { fail Refusal.no_readings }
-  calendar = if request.corrects_nights() { some(Calendar.of(log)) } else { none }
-  if calendar?.night_count() == 0 { fail Refusal.short_nights }
   (first_time, last_time) = (log.times[0], log.times[reading_count - 1])
   settings = request.settings(last_time - first_time) else fail Refusal.too_short
-  log = weights.capped(log)
-  if calendar is some(nights) { log = nightly.with_step(nights.without_short(log), nights) }
-  short_reading_count = reading_count - log.size()
-  kept = without_glitches(log, calendar, settings.grid.min_duration)
+  usable = method.usable_nights(weights.capped(log))
+  short_reading_count = reading_count - usable.size()
+  kept = method.without_glitches(usable, settings.grid.min_duration)
   glitch_count = reading_count - short_reading_count - kept.size()
-  findings = investigate(kept, settings, calendar)
+  findings = find_candidates(kept, settings, method)
   survey = Survey {
     reading_count,
     short_reading_count,
@@ -59,35 +65,17 @@ pub fn run(take log: Log, slips: Slips, request: Request) -> Text {
     last_time,
     grid: settings.grid,
     slips,
-    nights: calendar.map(nights => Nights {
-      corrected_count: nights.night_count(),
-      short_count: nights.short_count(),
-      has_airmass: kept.airmasses is not none,
-    }),
+    correction: method.correction(kept),
   }
 
   report.text(survey, findings)
 }
 
-fn without_glitches(take log: Log, calendar: Calendar?, min_duration: Hours) -> Log {
-  nights = calendar else return glitches.without_glitches(log, min_duration)
-  log.only(glitches.smooth_spans(rough.corrected(log, nights), min_duration))
-}
-
-fn investigate(log: Log, settings: Settings, calendar: Calendar? = none) -> Findings {
+fn find_candidates(log: Log, settings: Settings, method: any Method) -> Findings {
   require log.times.is_sorted()
 
   claim result.accounts_for(log)
 
-  findings = look_into(log, settings, calendar)
-  look_behind_pair(log, findings, settings, calendar) else findings
-}
-
-fn look_into(log: Log, settings: Settings, calendar: Calendar?) -> Findings {
-  require log.times.is_sorted()
-
-  claim result.accounts_for(log)
-
-  nights = calendar else return drift_search.run(log, settings)
-  nightly_search.run(log, nights, settings)
+  findings = method.search(log, settings)
+  pair_search.run(log, findings, settings, method) else findings
 }

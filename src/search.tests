@@ -1,8 +1,9 @@
 import random
+import ./candidates { Candidate }
 import ./logs { Reading }
 import ./rows { log_of, parse }
 import ./sample { Plan }
-import ./trials { Grid }
+import ./trials { Days, Grid }
 import ./months { clean_readings }
 import ./reports { usual }
 
@@ -18,8 +19,12 @@ const small_search = Settings {
   top: 5,
 }
 
+fn findings_in(readings: [Reading], settings: Settings = small_search) -> Findings {
+  find_candidates(log_of(readings), settings, Uncorrected {})
+}
+
 fn top_candidate(plan: Plan, settings: Settings = small_search) -> Candidate {
-  investigate(log_of(plan.observe()), settings).candidates[0]
+  findings_in(plan.observe(), settings).candidates[0]
 }
 
 test "removing the drift doesn't make a transit shallower" {
@@ -131,7 +136,7 @@ fn log_with_event(depth: F64, factor: F64, count: Int) -> List<Reading> {
 test "a cloud is set aside, and neither hides a planet nor passes for one" {
   depth = each(0.0, 1.0)
   readings = log_with_event(depth, each(0.5, 0.9), each(30, 140))
-  findings = investigate(log_of(readings), small_search)
+  findings = findings_in(readings)
   expect findings.lone_dips().any(dip => dip.spans(readings[1515].time))
   expect_only_the_planet(findings, depth)
 }
@@ -139,7 +144,7 @@ test "a cloud is set aside, and neither hides a planet nor passes for one" {
 test "a flare is left out, and neither hides a planet nor makes the rest look like one" {
   depth = each(0.0, 1.0)
   count = each(30, 140)
-  findings = investigate(log_of(log_with_event(depth, each(1.1, 1.5), count)), small_search)
+  findings = findings_in(log_with_event(depth, each(1.1, 1.5), count))
   expect findings.flare_count == count
   expect_only_the_planet(findings, depth)
 }
