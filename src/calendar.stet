@@ -24,7 +24,7 @@ pub fn Calendar.of(log: Log) -> Calendar {
   }
 }
 
-fn is_short(night: Span) -> Bool { night.to - night.from < min_readings }
+fn is_short(night: Span) -> Bool { night.size() < min_readings }
 
 // Counts the nights that aren't short.
 pub fn Calendar.night_count(self) -> Size { @dusks.size }

@@ -17,6 +17,8 @@ pub data Log {
 // The readings from `from` up to, but not including, `to`.
 pub data Span { from: Size, to: Size }
 
+pub inline fn Span.size(self) -> Int { @to - @from }
+
 pub spec fn Span.has(self, i: Int) -> Bool { @from <= i < @to }
 
 // The log has the table's readings and no others, each with the flux, the weight and any airmass of

@@ -1,7 +1,7 @@
 // Measures stretches of a log in order of time, with no folding.
 import parallel
 import cpu/simd512
-import ./columns { Column, Log }
+import ./columns { Column, Log, Span }
 import ./nights { Mark, Night, max_length }
 import ./rounding { Step }
 import ./votes { Votes }
@@ -12,13 +12,11 @@ const checkpoint_spacing = 16
 // A stretch is widened while the readings beside it score this much, which noise seldom does.
 const min_edge_score = 3.7
 
+// Which way a stretch is measured. A flare's depth is its height.
 pub table Kind | sign: F64 {
   dip          | 1.0
   flare        | -1.0
 }
-
-// The readings from `from` up to, but not including, `to`. A flare's depth is its height.
-pub data Stretch { from: Int, to: Int, kind: Kind = :dip }
 
 // These are weighted sums. A dimming is the fraction of the median flux that's missing.
 data Sums { weight: F64 = 0.0, dimming: F64 = 0.0, squares: F64 = 0.0 }
@@ -48,7 +46,7 @@ pub type Curve {
   weights: Column,
   dimmings: List<F64>,
   checkpoints: List<Sums>,  // item i is for the first i * checkpoint_spacing readings
-  nights: List<Stretch>,
+  nights: List<Span>,
 }
 
 // `log` has no drift, and `step` is how its fluxes were rounded before that was removed.
@@ -70,14 +68,10 @@ pub simd fn Curve.of(take log: Log, step: Step) -> Curve {
     if (i + 1) % checkpoint_spacing == 0 { checkpoints.push(total) }
   }
 
-  Curve { nights: nights_of(times.value), times, weights, dimmings, checkpoints }
+  Curve { nights: nights.spans_of(times.value), times, weights, dimmings, checkpoints }
 }
 
-fn nights_of(times: [F64]) -> List<Stretch> {
-  nights.spans_of(times).map(night => Stretch { from: night.from, to: night.to })
-}
-
-pub fn Curve.whole(self, kind: Kind) -> Stretch { Stretch { from: 0, to: @times.size, kind } }
+pub fn Curve.whole(self) -> Span { Span { from: 0, to: @times.size } }
 
 // Returns the sums for the first `count` readings.
 fn Curve.total(self, count: Size) -> Sums {
@@ -86,85 +80,86 @@ fn Curve.total(self, count: Size) -> Sums {
   total
 }
 
-fn Curve.sums(self, stretch: Stretch) -> Sums {
-  @total(stretch.to).since(@total(stretch.from), stretch.kind)
+fn Curve.sums(self, span: Span, kind: Kind) -> Sums {
+  @total(span.to).since(@total(span.from), kind)
 }
 
-pub fn Curve.length(self, stretch: Stretch) -> F64 { @times[stretch.to - 1] - @times[stretch.from] }
+pub fn Curve.length(self, span: Span) -> F64 { @times[span.to - 1] - @times[span.from] }
 
-pub fn Curve.depth(self, stretch: Stretch) -> F64 { @sums(stretch).dimming / @sums(stretch).weight }
+pub fn Curve.depth(self, span: Span, kind: Kind) -> F64 {
+  @sums(span, kind).dimming / @sums(span, kind).weight
+}
 
 // Divided by the noise, this is a score: the depth over its standard error.
-pub fn Curve.strength(self, stretch: Stretch) -> F64 { @sums(stretch).strength() }
+pub fn Curve.strength(self, span: Span, kind: Kind) -> F64 { @sums(span, kind).strength() }
 
-pub fn Curve.squares_outside(self, stretch: Stretch) -> F64 {
-  @total(stretch.from).squares + @sums(Stretch { from: stretch.to, to: @times.size }).squares
+pub fn Curve.squares_outside(self, span: Span) -> F64 {
+  @total(span.from).squares + (@total(@times.size).squares - @total(span.to).squares)
 }
 
-pub fn Curve.noise_outside(self, stretch: Stretch) -> F64 {
-  (@squares_outside(stretch) / F64(@times.size - (stretch.to - stretch.from))).sqrt()
-}
-
-fn Curve.stronger(self, best: Stretch, other: Stretch) -> Stretch {
-  if @strength(other) > @strength(best) and @length(other) <= max_length { other } else { best }
+pub fn Curve.noise_outside(self, span: Span) -> F64 {
+  (@squares_outside(span) / F64(@times.size - span.size())).sqrt()
 }
 
 // Returns the strongest stretch in `range` that's within one night. One that ran on into the next
 // could join two transits into one dip.
-pub fn Curve.strongest(self, range: Stretch) -> Stretch {
+pub fn Curve.strongest(self, range: Span, kind: Kind) -> Span {
   parts = @nights
-    .map(night => Stretch {
-      ..range,
-      from: max(night.from, range.from),
-      to: min(night.to, range.to),
-    })
+    .map(night => Span { from: max(night.from, range.from), to: min(night.to, range.to) })
     .filter(part => part.from < part.to)
-  var best = Stretch { ..range, to: range.from + 1 }
-  for found in parallel.map(parts, part => @strongest_in_night(part)) {
-    best = @stronger(best, found)
+  var best = Span { ..range, to: range.from + 1 }
+  for found in parallel.map(parts, part => @strongest_in_night(part, kind)) {
+    if @strength(found, kind) > @strength(best, kind) and @length(found) <= max_length {
+      best = found
+    }
   }
 
   best
 }
 
-fn Curve.strongest_in_night(self, night: Stretch) -> Stretch {
+fn Curve.strongest_in_night(self, night: Span, kind: Kind) -> Span {
   times = @times.value[night.from..night.to]
   (each_weight, each_dimming) =
     (@weights.value[night.from..night.to], @dimmings[night.from..night.to])
   var weights = List.filled(times.size + 1, 0.0), dimmings = List.filled(times.size + 1, 0.0)
   var total = @total(night.from)
-  sign = night.kind.sign
+  sign = kind.sign
   for i in 0..times.size {
     (weights[i], dimmings[i]) = (total.weight, sign * total.dimming)
     total.add(each_weight[i], each_dimming[i])
   }
 
   (weights[times.size], dimmings[times.size]) = (total.weight, sign * total.dimming)
-  (from, to) = Night { times, weights, dimmings }.strongest()
-  Stretch { ..night, from: night.from + from, to: night.from + to }
+  found = Night { times, weights, dimmings }.strongest()
+  Span { from: night.from + found.from, to: night.from + found.to }
 }
 
 // Says whether a stretch has next to nothing of its night on one side.
-pub fn Curve.is_at_dusk_or_dawn(self, core: Stretch) -> Bool {
+pub fn Curve.is_at_dusk_or_dawn(self, core: Span) -> Bool {
   night = @nights[@nights.partition_point(night => night.to <= core.from)]
-  min(core.from - night.from, night.to - core.to) < nights.min_side(night.to - night.from)
+  min(core.from - night.from, night.to - core.to) < nights.min_side(night.size())
 }
 
 // Adds the edges where a stretch fades in and out, as far as the ends of its night.
-pub fn Curve.widened(self, core: Stretch) -> Stretch {
+pub fn Curve.widened(self, core: Span, kind: Kind) -> Span {
   dusk = @nights[@nights.partition_point(night => night.to <= core.from)].from
   dawn = @nights[@nights.partition_point(night => night.to < core.to)].to
-  reach = (core.to - core.from) / 2 + 1
+  reach = core.size() / 2 + 1
   var wide = core
   while @length(wide) <= max_length {
     var wider = wide, best = min_edge_score * @noise_outside(wide)
     for size in 1..=reach {
-      before = Stretch { ..wide, from: wide.from - size, to: wide.from }
-      after = Stretch { ..wide, from: wide.to, to: wide.to + size }
-      for edge in [before, after] {
-        if dusk <= edge.from and edge.to <= dawn and @strength(edge) > best {
-          best = @strength(edge)
-          wider = Stretch { ..wide, from: min(wide.from, edge.from), to: max(wide.to, edge.to) }
+      if dusk <= wide.from - size {
+        strength = @strength(Span { from: wide.from - size, to: wide.from }, kind)
+        if strength > best {
+          (best, wider) = (strength, Span { ..wide, from: wide.from - size })
+        }
+      }
+
+      if wide.to + size <= dawn {
+        strength = @strength(Span { from: wide.to, to: wide.to + size }, kind)
+        if strength > best {
+          (best, wider) = (strength, Span { ..wide, to: wide.to + size })
         }
       }
     }
@@ -183,7 +178,7 @@ pub fn Curve.any_stretch(
   kind: Kind,
   length: F64,
   min_strength: F64,
-  is_wanted: fn(Stretch) -> Bool,
+  is_wanted: fn(Span) -> Bool,
 ) -> Bool {
   (times, weights, dimmings) = (@times.value[..], @weights.value[..], @dimmings[..])
   mark = Mark.at(min_strength)
@@ -201,11 +196,11 @@ pub fn Curve.any_stretch(
 
     after = at_to.since(here, kind)
     here.add(weights[i], dimmings[i])
-    if here.since(at_from, kind).reaches(mark) and is_wanted(Stretch { from, to: i + 1, kind }) {
+    if here.since(at_from, kind).reaches(mark) and is_wanted(Span { from, to: i + 1 }) {
       return true
     }
 
-    if after.reaches(mark) and is_wanted(Stretch { from: i, to, kind }) { return true }
+    if after.reaches(mark) and is_wanted(Span { from: i, to }) { return true }
   }
 
   false

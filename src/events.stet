@@ -1,7 +1,7 @@
 // Finds a cloud or a flare: a stretch of the log that stands out, and that no other is like.
 import parallel
 import ./columns { Log, Span }
-import ./curves { Curve, Kind, Stretch }
+import ./curves { Curve, Kind }
 import ./drift
 import ./nights
 import ./trials { Days }
@@ -72,7 +72,7 @@ pub fn lone(log: Log, drift_window: Days?) -> List<Event> {
 
   (first, has_twin) = strongest(log, drift_window, Kind.all) else return []
   if not has_twin { return [first.event()] }
-  if first.core.kind is :flare { with_twin(first, log, drift_window) } else { [] }
+  if first.kind is :flare { with_twin(first, log, drift_window) } else { [] }
 }
 
 // Returns a flare and its twin, or nothing if there's a third. Drift and nights that differ make
@@ -112,7 +112,7 @@ fn outshine_other_nights(flares: [Event], log: Log, drift_window: Days?) -> Bool
 // Returns its mean depth, against the drift of the log's other readings.
 fn Event.depth_in(self, log: Log, drift_window: Days?) -> F64 {
   span = log.between(@start, @end)
-  curve_of(log, drift_window, [span]).depth(Stretch { from: span.from, to: span.to, kind: @kind })
+  curve_of(log, drift_window, [span]).depth(span, @kind)
 }
 
 // Returns the strongest event of these kinds that matters, and whether it has a twin.
@@ -130,8 +130,8 @@ fn strongest(log: Log, drift_window: Days?, kinds: [Kind]) -> (Sighting, Bool)? 
     sighting = inspect(curve_without(suspect, log, drift_window), usual, suspect) else continue
 
     // Where the median followed a long transit, the rest of that night only looks bright.
-    core = sighting.core
-    if core.kind is :flare and wide.depth(core) < like_share * sighting.curve.depth(core) {
+    if sighting.kind is :flare
+        and wide.depth(sighting.core, :flare) < like_share * sighting.depth() {
       continue
     }
 
@@ -154,7 +154,7 @@ pub fn Event.measured_in(
 
   span = log.between(@start, @end)
   if span.from == span.to { return none }
-  suspect = Stretch { from: span.from, to: span.to, kind: @kind }
+  suspect = Anomaly { kind: @kind, span }
   (usual, masked) = parallel.both_complete(
     () => curve_of(log, drift_window),
     () => curve_without(suspect, log, drift_window),
@@ -178,44 +178,55 @@ fn curve_of(log: Log, drift_window: Days?, masked: [Span] = []) -> Curve {
   Curve.of(drift.flattened(log, window, columns.spans_outside(log.size(), masked)), step)
 }
 
-fn look_over(log: Log, drift_window: Days?, kinds: [Kind]) -> (Curve, List<Stretch>) {
+fn look_over(log: Log, drift_window: Days?, kinds: [Kind]) -> (Curve, List<Anomaly>) {
   curve = curve_of(log, drift_window)
   suspects = suspects_in(curve, kinds)
   (curve, suspects)
 }
 
+// Some readings that may be a cloud or a flare.
+data Anomaly { kind: Kind, span: Span }
+
+fn Anomaly.strength_in(self, curve: Curve) -> F64 { curve.strength(@span, @kind) }
+
 // Returns the strongest stretch of each kind, with the stronger first.
-fn suspects_in(curve: Curve, kinds: [Kind]) -> List<Stretch> {
+fn suspects_in(curve: Curve, kinds: [Kind]) -> List<Anomaly> {
   kinds
-    .map(kind => curve.strongest(curve.whole(kind)))
-    .filter(core => curve.strength(core) > sure_score * curve.noise_outside(core))
-    .sorted_by(core => -curve.strength(core))
-    .map(core => curve.widened(core))
+    .map(kind => Anomaly { kind, span: curve.strongest(curve.whole(), kind) })
+    .filter(core => core.strength_in(curve) > sure_score * curve.noise_outside(core.span))
+    .sorted_by(core => -core.strength_in(curve))
+    .map(core => Anomaly { ..core, span: curve.widened(core.span, core.kind) })
 }
 
 // `core` is the box that fits an event best, and `extent` also has its fading edges.
-type Sighting { curve: Curve, core: Stretch, extent: Stretch }
-  claim @curve.depth(@core) > 0.0
+type Sighting { curve: Curve, kind: Kind, core: Span, extent: Span }
+  claim @curve.depth(@core, @kind) > 0.0
 
-fn curve_without(suspect: Stretch, log: Log, drift_window: Days?) -> Curve {
-  curve_of(log, drift_window, [log.between(log.times[suspect.from], log.times[suspect.to - 1])])
+fn Sighting.depth(self) -> F64 { @curve.depth(@core, @kind) }
+
+fn curve_without(suspect: Anomaly, log: Log, drift_window: Days?) -> Curve {
+  curve_of(log, drift_window, [
+    log.between(log.times[suspect.span.from], log.times[suspect.span.to - 1]),
+  ])
 }
 
 // Measures a suspect stretch in `curve`, whose drift is that of the other readings.
-fn inspect(take curve: Curve, usual: Curve, suspect: Stretch) -> Sighting? {
-  core = curve.strongest(suspect)
+fn inspect(take curve: Curve, usual: Curve, suspect: Anomaly) -> Sighting? {
+  kind = suspect.kind
+  core = curve.strongest(suspect.span, kind)
 
   // What's dim against one drift window can be bright against another.
-  if not curve.depth(core) > 0.0 { return none }
-  extent = curve.widened(core)
-  if curve.times.size - (extent.to - extent.from) < min_other_readings { return none }
+  if not curve.depth(core, kind) > 0.0 { return none }
+  extent = curve.widened(core, kind)
+  if curve.times.size - extent.size() < min_other_readings { return none }
 
   // A bend in the drift also stands out once it's masked. So what counts is the scatter that the
   // event causes when it's left in: its own, and what it adds elsewhere by moving the median.
-  harm =
-    usual.strength(core).powi(2) + usual.squares_outside(extent) - curve.squares_outside(extent)
+  harm = usual.strength(core, kind).powi(2)
+    + usual.squares_outside(extent)
+    - curve.squares_outside(extent)
   if harm > (min_score * curve.noise_outside(extent)).powi(2) {
-    Sighting { curve, core, extent }
+    Sighting { curve, kind, core, extent }
   } else {
     none
   }
@@ -223,10 +234,10 @@ fn inspect(take curve: Curve, usual: Curve, suspect: Stretch) -> Sighting? {
 
 fn Sighting.event(self) -> Event {
   Event {
-    kind: @core.kind,
+    kind: @kind,
     start: @curve.times[@extent.from],
     end: @curve.times[@extent.to - 1],
-    depth: @curve.depth(@core),
+    depth: @depth(),
   }
 }
 
@@ -234,7 +245,7 @@ fn Sighting.event(self) -> Event {
 // isn't just noise. One that the running median followed shows only in `wide`.
 fn Sighting.has_twin(self, wide: Curve, is_doubtful: pure fn(F64) -> Bool) -> Bool {
   noise = @curve.noise_outside(@extent)
-  min_strength = min(like_share * @curve.strength(@core), sure_score * noise)
+  min_strength = min(like_share * @curve.strength(@core, @kind), sure_score * noise)
   (is_in_own, is_in_wide) = parallel.both_complete(
     () => @has_twin_in(@curve, min_strength, is_doubtful),
     () => @has_twin_in(wide, sure_wide_score * noise, is_doubtful),
@@ -250,11 +261,11 @@ fn Sighting.has_twin_in(
   is_doubtful: pure fn(F64) -> Bool,
 ) -> Bool {
   event = @event()
-  curve.any_stretch(@core.kind, @curve.length(@core), min_strength, other => {
+  curve.any_stretch(@kind, @curve.length(@core), min_strength, other => {
     (start, end) = (curve.times[other.from], curve.times[other.to - 1])
     gap = max(event.start - end, start - event.end)
     gap > min_twin_gap
-      and are_alike(curve.depth(other), event.depth)
+      and are_alike(curve.depth(other, @kind), event.depth)
       and not [start, (start + end) / 2.0, end].any(is_doubtful)
   })
 }

@@ -31,7 +31,7 @@ pub fn Points.of(log: Log, night: Span) -> Points {
     weights: copy log.weights.value[night.from..night.to],
     airmasses: match log.airmasses {
       some(column) => copy column.value[night.from..night.to]
-      none => List.filled(night.to - night.from, 1.0)
+      none => List.filled(night.size(), 1.0)
     },
     step: (log.known_step else 1.0).ln(),
   }

@@ -43,15 +43,15 @@ inline fn Series.first_past(self, dial: Dial, at: Size, last_phase: u64) -> Size
 
 // Returns the next readings, from `at` on, that pass through the dial's first `count` bins. If
 // there are none, both ends are the number of readings.
-inline fn Series.next_passage(self, dial: Dial, count: Size, at: Size) -> (Size, Size) {
+inline fn Series.next_passage(self, dial: Dial, count: Size, at: Size) -> Span {
   require 1 <= count <= 1 << dial.bin_bits, at <= @timeline.size
 
-  claim at <= result.0 <= result.1 <= @timeline.size
-  claim result.0 < result.1 or result.0 == @timeline.size
-  claim every i in at..result.0 { place_of(dial, @timeline.ticks[i]) >= count }
-  claim every i in result.0..result.1 { place_of(dial, @timeline.ticks[i]) < count }
+  claim at <= result.from <= result.to <= @timeline.size
+  claim result.from < result.to or result.from == @timeline.size
+  claim every i in at..result.from { place_of(dial, @timeline.ticks[i]) >= count }
+  claim every i in result.from..result.to { place_of(dial, @timeline.ticks[i]) < count }
 
-  if count == 1 << dial.bin_bits { return (at, @timeline.size) }
+  if count == 1 << dial.bin_bits { return Span { from: at, to: @timeline.size } }
   last_phase = (u64(count) <<% (64 - dial.bin_bits)) -% 1
   prove every i in 0..@timeline.size {
     (place_of(dial, @timeline.ticks[i]) < count) == (dial.phase(@timeline.ticks[i]) <= last_phase)
@@ -63,11 +63,11 @@ inline fn Series.next_passage(self, dial: Dial, count: Size, at: Size) -> (Size,
   while from < @timeline.size {
     is_inside = dial.phase(@timeline.ticks[from]) <= last_phase
     to = @first_past(dial, from, if is_inside { last_phase } else { u64.max_value() })
-    if is_inside { return (from, to) }
+    if is_inside { return Span { from, to } }
     from = to
   }
 
-  (from, from)
+  Span { from, to: from }
 }
 
 // Sets `bins` to the total of the readings in each of the trial's phase bins, from `start` on. They
@@ -99,7 +99,7 @@ inline fn Series.fold_lap(self, dial: Dial, edit bins: [Tally]) {
   while at < @timeline.size {
     invariant at <= @timeline.size and @has_folded(dial, bins, at)
 
-    (from, to) = @next_passage(dial, bins.size, at)
+    Span { from, to } = @next_passage(dial, bins.size, at)
     prove @has_folded(dial, bins, from) by {
       prove every b in 0..bins.size { @packed_in(dial, b, from) == @packed_in(dial, b, at) } by {
         others_add_nothing(self, dial, b, at, from)

@@ -54,11 +54,10 @@ pub data Night { times: [F64], weights: [F64], dimmings: [F64] }
   where weights.size == times.size + 1, dimmings.size == weights.size
 
 // The strongest stretch so far.
-data Leader { from: Size, to: Size, mark: Mark }
+data Leader { span: Span, mark: Mark }
 
-// Tries sizes and places in coarse steps, and then moves each end to the best reading. Returns the
-// first reading, and the one after the last.
-pub simd fn Night.strongest(self) -> (Size, Size) {
+// Tries sizes and places in coarse steps, and then moves each end to the best reading.
+pub simd fn Night.strongest(self) -> Span {
   require not @times.is_empty()
 
   simd512.enable()
@@ -82,11 +81,11 @@ pub simd fn Night.strongest(self) -> (Size, Size) {
     size += size.ceil_div(2)
   }
 
-  end = best.to
+  end = best.span.to
   for from in 0..end { @challenge(edit best, from, end) }
-  start = best.from
+  start = best.span.from
   for to in start + 1..=count { @challenge(edit best, start, to) }
-  (best.from, best.to)
+  best.span
 }
 
 // Returns how many stretches of this size, from `first` on, are seen to fall short of the mark.
@@ -109,8 +108,7 @@ inline fn Night.places_to_skip(self, first: Size, size: Size, mark: Mark) -> Siz
 
 inline fn Night.leader(self, from: Size, to: Size) -> Leader {
   Leader {
-    from,
-    to,
+    span: Span { from, to },
     mark: Mark.at(strength(@weights[to] - @weights[from], @dimmings[to] - @dimmings[from])),
   }
 }

@@ -3,7 +3,7 @@ part direct_sums, fold_lemmas, folding
 
 import math
 import cpu/simd512
-import ./columns { Log }
+import ./columns { Log, Span }
 import ./boxes { Dip }
 import ./tallies { Tally, packed }
 import ./timeline { Tick, Timeline, lookahead, ticks_per_day }
@@ -160,28 +160,28 @@ pub inline fn Series.tally(self, from: Size, to: Size) -> Tally {
   @totals[to].minus(@totals[from])
 }
 
-// Calls `visit` with the range of readings in each passage through `count` bins from `start` on.
-inline fn Series.each_passage(self, trial: Trial, start: Size, count: Size, visit: fn(Size, Size)) {
+// Calls `visit` with the readings in each passage through `count` bins from `start` on.
+inline fn Series.each_passage(self, trial: Trial, start: Size, count: Size, visit: fn(Span)) {
   dial = Dial.of(trial, start)
   var at: Size = 0
   loop {
-    (from, to) = @next_passage(dial, count, at)
-    if from == to { break }
-    visit(from, to)
-    at = to
+    passage = @next_passage(dial, count, at)
+    if passage.size() == 0 { break }
+    visit(passage)
+    at = passage.to
   }
 }
 
 // Returns the readings in a box, a transit at a time and in order.
 pub simd fn Series.transits(self, trial: Trial, dip: Dip) -> List<Transit> {
   var transits = List<Transit>()
-  @each_passage(trial, dip.start, dip.width, (from, to) => {
-    days = F64(@timeline.ticks[from]) / ticks_per_day
+  @each_passage(trial, dip.start, dip.width, passage => {
+    days = F64(@timeline.ticks[passage.from]) / ticks_per_day
     transits.push(Transit {
       cycle: nearest(days / trial.period - middle_phase(trial, dip)),
-      tally: @tally(from, to),
-      start: @time_of(from),
-      end: @time_of(to - 1),
+      tally: @tally(passage.from, passage.to),
+      start: @time_of(passage.from),
+      end: @time_of(passage.to - 1),
     })
   })
 
@@ -191,8 +191,8 @@ pub simd fn Series.transits(self, trial: Trial, dip: Dip) -> List<Transit> {
 // Returns the time and the tally of each reading in a box.
 pub fn Series.readings_in(self, trial: Trial, dip: Dip) -> List<(F64, Tally)> {
   var inside = List<(F64, Tally)>()
-  @each_passage(trial, dip.start, dip.width, (from, to) => {
-    for i in from..to { inside.push((@time_of(i), @tally(i, i + 1))) }
+  @each_passage(trial, dip.start, dip.width, passage => {
+    for i in passage.from..passage.to { inside.push((@time_of(i), @tally(i, i + 1))) }
   })
 
   inside

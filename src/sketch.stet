@@ -5,6 +5,7 @@
 import parallel
 import cpu/simd
 import cpu/simd512
+import ./columns { Span }
 import ./ranges { Range }
 import ./series { Series }
 import ./tallies { Tally }
@@ -40,9 +41,8 @@ pub const max_bin_count = 2048
 const max_cells_per_reading = 12
 const cells_per_run = 60  // what it costs to begin a run
 
-// The readings `from..to`. Their cells begin at `tick`, and the last of them has the whole run's
-// total.
-data Run { from: Size, to: Size, tick: Int, first_cell: Size, last_cell: Size }
+// Its cells begin at `tick`, and the last of them has the whole run's total.
+data Run { span: Span, tick: Int, first_cell: Size, last_cell: Size }
 
 pub type Sketch {
   runs: List<Run>,
@@ -83,7 +83,7 @@ pub fn Sketch.of(series: Series, grid: Grid, grain: Grain) -> Sketch? {
   }
 
   budget = F64(unit_budget - 3 * runs.size)
-  swing = runs.sum(run => swing_of(series.totals[run.from..run.to + 1]))
+  swing = runs.sum(run => swing_of(series.totals[run.span.from..run.span.to + 1]))
   units = Units { weight: F64(series.total_weight) / budget, dimming: F64(swing + 1) / budget }
   var cells = List.filled(cell_count, Range(0))
 
@@ -121,7 +121,7 @@ fn find_runs(series: Series, scale: Scale) -> List<Run>? {
     var to = from + 1
     while to < end and ticks[to] - ticks[to - 1] <= scale.max_gap { to += 1 }
     last_cell = first_cell + (ticks[to - 1] - tick + scale.margin) / scale.cell + 1
-    runs.push(Run { from, to, tick, first_cell, last_cell })
+    runs.push(Run { span: Span { from, to }, tick, first_cell, last_cell })
     (from, first_cell) = (to, last_cell + 1)
   }
 
@@ -150,8 +150,8 @@ simd fn max_slope_of(totals: [Tally]) -> F64 {
 }
 
 simd fn fill_run(series: Series, run: Run, scale: Scale, units: Units, edit cells: [Range]) {
-  ticks = series.timeline.ticks[run.from..run.to]
-  totals = series.totals[run.from..run.to + 1]
+  ticks = series.timeline.ticks[run.span.from..run.span.to]
+  totals = series.totals[run.span.from..run.span.to + 1]
   (per_weight, per_dimming) = (1.0 / units.weight, 1.0 / units.dimming)
   var first = 0, start = run.tick
   for edit cell in cells {
@@ -174,7 +174,7 @@ simd fn fill_run(series: Series, run: Run, scale: Scale, units: Units, edit cell
   }
 
   // The total has to be one number. Rounding it this way can only make a box look better.
-  all = series.tally(run.from, run.to)
+  all = series.tally(run.span.from, run.span.to)
   (weight, dimming) =
     (whole(F64(all.weight()) * per_weight), -whole(-F64(all.dimming()) * per_dimming))
   cells[cells.size - 1] = ranges.new(weight, weight, dimming, dimming)
