@@ -11,7 +11,6 @@ pub data Log {
   weights: Column,
   airmasses: Column? = none,
   known_step: Step? = none,  // how the fluxes were rounded, if correcting them may hide it
-  is_leveled: Bool = false,  // each night has been brought to the same level
 }
 
 // The readings from `from` up to, but not including, `to`.
@@ -91,7 +90,6 @@ pub fn Log.only(self, spans: [Span]) -> Log {
     weights: pick(@weights, spans),
     airmasses: @airmasses.map(column => pick(column, spans)),
     known_step: @known_step,
-    is_leveled: @is_leveled,
   }
 }
 

@@ -54,7 +54,7 @@ pub simd fn Curve.of(take log: Log, step: Step) -> Curve {
   require log.size() > 0
 
   simd512.enable()
-  Log { times, fluxes, weights, airmasses: _, known_step: _, is_leveled: _ } = take log
+  Log { times, fluxes, weights, airmasses: _, known_step: _ } = take log
   median = rounding.middle(fluxes.value, Votes.of(weights.value), step)
   var dimmings = fluxes.into_owned()
   for edit flux in dimmings { flux = 1.0 - flux / median }

@@ -56,7 +56,7 @@ fn search_with_wide_window(
   planet = try first.planet()
   is_likely = planet_share(first, log) >= min_wide_share or has_dips_of(first, usual)
   if not is_likely or not planet.is_seen_thrice() or agrees_with(first, usual) { return none }
-  weather = schedule.review(planet, first.weather, log, settings.drift_window)
+  weather = schedule.review(planet, first.weather, log, settings)
   findings = passes.list_candidates(log, weather, planet, :list(settings.top), settings)
   is_strong = planet_share(findings, log) >= min_final_share and beats(findings, usual, log)
   if is_strong or completes(findings, usual, log) { findings } else { none }

@@ -191,5 +191,5 @@ pub fn joined(log: Log, nights: [Residuals]) -> Log {
     for weight in night.weights { weights.push(max(say * weight, min_weight)) }
   }
 
-  Log { ..log, fluxes: Frozen.of(fluxes), weights: Frozen.of(weights), is_leveled: true }
+  Log { ..log, fluxes: Frozen.of(fluxes), weights: Frozen.of(weights) }
 }

@@ -37,7 +37,7 @@ pub fn run(log: Log, calendar: Calendar, settings: Settings) -> Findings {
   claim last best_pass returned outcome and result.searched_count == outcome.size
 
   window = rough_window(calendar, settings.drift_window)
-  rough_settings = Settings { ..settings, drift_window: window, top: 1 }
+  rough_settings = Settings { ..settings, drift_window: window, top: 1, levels: :equalized }
   var shown = search_roughly(log, calendar, none, rough_settings)
 
   // A planet's transits spoil the rough correction, so it's made again with their light put back.

@@ -7,6 +7,7 @@ import ./methods { Method }
 import ./passes
 import ./request { Settings }
 import ./schedule
+import ./sightings
 
 // A period keeps time with the nights if the number that fit in 1, 2, 3 or 4 days is this near a
 // whole one. Drift spreads the first the most.
@@ -26,7 +27,7 @@ pub fn run(log: Log, usual: Findings, settings: Settings, method: any Method) ->
 
   // The box may miss a cloud's fading edges, or take in clear readings.
   in_boxes = top.strongest_first()[..2].map(dip => passes.as_cloud(dip, top.depth_of(dip), log))
-  pair = events.outlined(in_boxes, events.without(view, usual.lone_dips()), window)
+  pair = sightings.outlined(in_boxes, events.without(view, usual.lone_dips()), window)
   clear = events.without(log, pair)
   rival = try method.search(clear, Settings { ..settings, top: 1 }).planet()
   if not is_other_planet(rival, top, pair) or is_nightly_trend(rival, clear) { return none }

@@ -2,6 +2,7 @@
 import cli
 import ./logs { Format }
 import ./trials { Count, Days, Grid, Hours, Periods }
+import ./twins { NightLevels }
 
 pub data Request {
   log: cli.FileOrDash? = none,  // lines of TIME BRIGHTNESS [UNCERTAINTY] (default: standard input)
@@ -33,6 +34,7 @@ pub data Settings {
   grid: Grid,
   drift_window: Days?,  // none leaves the drift in
   top: Count,
+  levels: NightLevels = :observed,
 }
 
 // Returns none if a log of `span` days is too short to choose the longest period by.

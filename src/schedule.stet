@@ -2,24 +2,27 @@
 import ./columns { Log }
 import ./candidates { Candidate }
 import ./events { Event }
+import ./request { Settings }
+import ./sightings { Sighting }
 import ./trials { Days }
+import ./twins
 
 // A planet may have been found at up to this many times its true period.
 const max_multiple = 8
 
 // Returns the events to leave out, given those that were found before the planet was known. Each is
 // measured again with the planet's light put back, so that it doesn't take a transit with it.
-pub fn review(planet: Candidate, found: [Event], log: Log, drift_window: Days?) -> List<Event> {
+pub fn review(planet: Candidate, found: [Event], log: Log, settings: Settings) -> List<Event> {
   star = star_of(planet, log)
   var kept = List<Event>()
   for i, event in found {
     var others = copy found[i + 1..]
     others.extend(kept)
     rest = events.without(star, others)
-    if measure(event, planet, rest, drift_window) is some(again) { kept.push(again) }
+    if measure(event, planet, rest, settings.drift_window) is some(again) { kept.push(again) }
   }
 
-  kept + strays(planet, events.without(star, kept), drift_window)
+  kept + strays(planet, events.without(star, kept), settings)
 }
 
 // Returns those of `dips` that are off the planet's schedule, or are too deep to be just its
@@ -37,7 +40,7 @@ pub fn clouds_among(
     not is_on_time or events.like_share * dip.depth > planet.depth
   })
 
-  events.outlined(clouds, star_of(planet, log), drift_window)
+  sightings.outlined(clouds, star_of(planet, log), drift_window)
 }
 
 // Returns the log with the planet's light put back.
@@ -49,19 +52,24 @@ fn star_of(planet: Candidate, log: Log) -> Log {
   }))
 }
 
-// The planet's box never quite fits, and the scraps that it leaves would pass for twins.
+// Returns an event as `star` shows it, or none if it's too weak there or has a twin. The planet's
+// box never quite fits, and the scraps that it leaves don't count as twins.
 fn measure(event: Event, planet: Candidate, star: Log, drift_window: Days?) -> Event? {
-  event.measured_in(star, drift_window, time => planet.is_near_transit(time))
+  claim if result is some(again) { again.depth > 0.0 }
+
+  sighting = try Sighting.of(event, star, drift_window)
+  if sighting.has_twin_outside(time => planet.is_near_transit(time)) { return none }
+  sighting.event()
 }
 
 // Returns what the planet's transits hid, by being stronger or by passing for its twin.
-fn strays(planet: Candidate, star: Log, drift_window: Days?) -> List<Event> {
+fn strays(planet: Candidate, star: Log, settings: Settings) -> List<Event> {
   between = star.only(planet.between_transits(star, :box_and_margins))
-  found = events.lone(between, drift_window)
+  found = twins.next_to_leave_out(between, settings.drift_window, settings.levels)
   found
     .filter_map(event => {
       rest = events.without(star, found.filter(other => other != event))
-      measure(event, planet, rest, drift_window)
+      measure(event, planet, rest, settings.drift_window)
     })
     .filter(event => not could_be_transit(event, planet, between))
 }

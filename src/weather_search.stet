@@ -7,24 +7,25 @@ import ./leaders { Wanted }
 import ./passes
 import ./request { Settings }
 import ./schedule
-import ./trials { Days }
+import ./twins
 
 pub fn run(log: Log, settings: Settings) -> Findings {
   proved require log.times.is_sorted()
 
   claim result.accounts_for(log)
 
-  weather = obvious_weather(log, settings.drift_window)
+  weather = obvious_weather(log, settings)
   first = first_pass(log, weather, settings)
   findings = pass_around_planet(log, first, settings) else first
   pass_around_faint_planet(log, findings, settings) else findings
 }
 
 // Returns the clouds and flares that show before anything is folded.
-fn obvious_weather(log: Log, drift_window: Days?) -> List<Event> {
+fn obvious_weather(log: Log, settings: Settings) -> List<Event> {
   var weather = List<Event>()
   loop {
-    found = events.lone(events.without(log, weather), drift_window)
+    rest = events.without(log, weather)
+    found = twins.next_to_leave_out(rest, settings.drift_window, settings.levels)
     if found.is_empty() { return weather }
     weather.extend(found)
   }
@@ -54,7 +55,7 @@ fn pass_around_planet(log: Log, first: Findings, settings: Settings) -> Findings
 
   top = try first.planet()
   (planet, clouds) = choose_planet(top, events.without(log, first.weather), settings)
-  weather = schedule.review(planet, first.weather + clouds, log, settings.drift_window)
+  weather = schedule.review(planet, first.weather + clouds, log, settings)
   if weather != first.weather {
     return passes.list_candidates(log, weather, planet, :list(settings.top), settings)
   }
@@ -91,6 +92,6 @@ fn pass_around_faint_planet(log: Log, so_far: Findings, settings: Settings) -> F
   flares = so_far.weather.filter(event => event.kind is :flare)
   faint = try passes.find_planet(events.without(log, flares), dips, settings)
   if not faint.is_seen_twice() { return none }
-  weather = schedule.review(faint, flares, log, settings.drift_window)
+  weather = schedule.review(faint, flares, log, settings)
   passes.list_candidates(log, weather, faint, :list(settings.top), settings)
 }

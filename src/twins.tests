@@ -17,7 +17,7 @@ fn log_with(dips: [(Int, Int, F64)]) -> List<Reading> {
 }
 
 fn lone_times(dips: [(Int, Int, F64)]) -> (F64, F64)? {
-  found = lone(log_of(log_with(dips)), 3.0)
+  found = next_to_leave_out(log_of(log_with(dips)), 3.0, :observed)
   expect found.size <= 1
   found.first().map(event => (event.start, event.end))
 }
@@ -34,5 +34,6 @@ test "a dip isn't like a much shorter one, or one in the same night" {
 
 test "a quiet log has no event, and nor has one that's too short to tell" {
   expect lone_times([]) is none
-  expect lone(log_of(log_with([(5, 5, 0.02)])[..each(0, 1, 34)]), none).is_empty()
+  expect next_to_leave_out(log_of(log_with([(5, 5, 0.02)])[..each(0, 1, 34)]), none, :observed)
+    .is_empty()
 }
