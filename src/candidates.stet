@@ -105,7 +105,7 @@ pub fn Candidate.is_seen_twice(self) -> Bool { @score_without_strongest(1) >= mi
 
 // Any two dips fit some period, so it takes a third to show a schedule.
 pub fn Candidate.is_seen_thrice(self) -> Bool {
-  @score_without_strongest(1) >= noise_score and @score_without_strongest(2) >= min_third_score
+  @score_without_strongest(1) >= best_noise_score and @score_without_strongest(2) >= min_third_score
 }
 
 // Says whether its transits, apart from the two strongest, are noise or are far shallower.
@@ -133,7 +133,7 @@ pub fn Candidate.adds_to(self, other: Candidate) -> Bool {
 }
 
 // Pure noise reaches about this somewhere in a search of the usual size.
-const noise_score = 5.5
+const best_noise_score = 5.5
 
 pub const convincing_score = 7.0
 

@@ -1,9 +1,8 @@
 import random
 import ./rows { log_of }
 import ./leaders
-import ./logs { Reading }
 import ./plain
-import ./sample { Plan }
+import ./sample { Plan, Reading }
 import ./months { clean_readings }
 
 const small_grid = Grid {

@@ -1,7 +1,6 @@
 // Searches logs whose brightnesses are coarsely rounded.
 import random
-import ./logs { Reading }
-import ./sample { Plan }
+import ./sample { Plan, Reading }
 import ./months { Weather, month, night_of }
 import ./reports { report_on }
 

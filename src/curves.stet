@@ -2,7 +2,7 @@
 import parallel
 import cpu/simd512
 import ./columns { Column, Log, Span }
-import ./nights { Mark, Night, max_length }
+import ./nights { Mark, NightTotals, max_length }
 import ./rounding { Step }
 import ./votes { Votes }
 
@@ -10,7 +10,7 @@ import ./votes { Votes }
 const checkpoint_spacing = 16
 
 // A stretch is widened while the readings beside it score this much, which noise seldom does.
-const min_edge_score = 3.7
+const min_widening_score = 3.7
 
 // Which way a stretch is measured. A flare's depth is its height.
 pub table Kind | sign: F64 {
@@ -130,7 +130,7 @@ fn Curve.strongest_in_night(self, night: Span, kind: Kind) -> Span {
   }
 
   (weights[times.size], dimmings[times.size]) = (total.weight, sign * total.dimming)
-  found = Night { times, weights, dimmings }.strongest()
+  found = NightTotals { times, weights, dimmings }.strongest()
   Span { from: night.from + found.from, to: night.from + found.to }
 }
 
@@ -147,7 +147,7 @@ pub fn Curve.widened(self, core: Span, kind: Kind) -> Span {
   reach = core.size() / 2 + 1
   var wide = core
   while @length(wide) <= max_length {
-    var wider = wide, best = min_edge_score * @noise_outside(wide)
+    var wider = wide, best = min_widening_score * @noise_outside(wide)
     for size in 1..=reach {
       if dusk <= wide.from - size {
         strength = @strength(Span { from: wide.from - size, to: wide.from }, kind)

@@ -1,7 +1,7 @@
 import random
 import ./generated
-import ./logs { Reading }
 import ./rows { log_of }
+import ./sample { Reading }
 
 // Each digit is a reading that's dimmed by that many percent, and a space is the gap between
 // nights.

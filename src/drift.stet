@@ -18,7 +18,7 @@ const max_gap_days = 6.0
 // A line to a noisy knot would tilt the precise readings on the way. So a knot is dropped if one
 // that's within this many windows rests on readings that have this many times the weight.
 const rival_windows = 2.0
-const max_weight_ratio = 100.0
+const max_rival_weight_ratio = 100.0
 
 // The star's usual flux at one time.
 data Knot { time: F64, flux: F64 }
@@ -185,7 +185,7 @@ fn without_noisy(take medians: List<Median>, window: Days) -> List<Knot> {
   for median in medians {
     while median.knot.time - medians[from].knot.time > reach { from += 1 }
     while to < medians.size and medians[to].knot.time - median.knot.time <= reach { to += 1 }
-    if medians[from..to].all(rival => rival.weight <= max_weight_ratio * median.weight) {
+    if medians[from..to].all(rival => rival.weight <= max_rival_weight_ratio * median.weight) {
       knots.push(median.knot)
     }
   }

@@ -1,8 +1,7 @@
 import random
-import ./logs { Reading }
 import ./rows { log_of, readings_of }
 import ./generated
-import ./sample { Plan }
+import ./sample { Plan, Reading }
 
 fn flat_readings(
   readings: [Reading],
@@ -90,7 +89,7 @@ fn plain_knots(readings: [Reading], window: Days, step: Step) -> List<Knot> {
   medians
     .filter(median => not medians.any(rival => {
       (rival.knot.time - median.knot.time).abs() <= rival_windows * window
-        and rival.weight > max_weight_ratio * median.weight
+        and rival.weight > max_rival_weight_ratio * median.weight
     }))
     .map(median => median.knot)
     .sorted_by(knot => knot.time)

@@ -1,7 +1,7 @@
 // Makes up logs and grids of many kinds, on which to compare the fast code with its plain versions.
 import random
-import ./logs { Reading }
 import ./trials { Grid }
+import ./sample { Reading }
 
 type Cadence = even | scattered | bursts | repeats
 

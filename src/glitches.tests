@@ -1,9 +1,8 @@
 import random
 import sorted
-import ./logs { Reading }
 import ./rows { log_of, readings_of }
 import ./generated
-import ./sample { Plan }
+import ./sample { Plan, Reading }
 
 fn smoothed(readings: [Reading]) -> List<Reading> {
   readings_of(without_glitches(log_of(readings), 1.0))

@@ -22,9 +22,6 @@ const byte_order_mark = "\u{feff}"
 const placeholders: List<Text> = ["nan", "inf", "infinity", "na", "n/a", "null", "none"]
 const signs = ascii_set("+-")
 
-// `weight` is one over the square of the relative uncertainty, or 1 if the log gives none.
-pub data Reading { time: Time, flux: F64, weight: F64 = 1.0 }
-
 // What a log's brightness column holds.
 pub type Scale = flux | magnitude
 

@@ -1,6 +1,7 @@
 import random
 import ./columns { Log }
 import ./rows { parse, readings_of }
+import ./sample { Reading }
 
 fn readings_in(log: [u8], scale: Scale) -> List<Reading> { readings_of(parse(log, scale)) }
 

@@ -1,9 +1,8 @@
 // Searches for transits that are long enough to be taken for drift.
 import random
 import ./glitches
-import ./logs { Reading }
 import ./rows { log_of }
-import ./sample { Plan }
+import ./sample { Plan, Reading }
 import ./request { Request }
 import ./months { Weather, month, night_of, transits_seen }
 import ./reports { report_on, usual }

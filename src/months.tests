@@ -1,7 +1,6 @@
 // Makes up months of observing, and clouds and flares to put in them.
 import random
-import ./logs { Reading }
-import ./sample { Plan }
+import ./sample { Plan, Reading }
 
 pub fn month(seed: Int) -> Plan { Plan { readings: 3000, nights: 30, seed } }
 

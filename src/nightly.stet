@@ -32,12 +32,12 @@ const min_weight = 1e-150
 pub data Residuals { distances: List<F64>, weights: List<F64>, variance: F64 }
 
 // `is_inside` says which of the points are in a transit.
-data Night { points: Points, is_inside: List<Bool> }
+data MarkedNight { points: Points, is_inside: List<Bool> }
 
-fn nights_of(log: Log, calendar: Calendar, trusted: [Span]) -> List<Night> {
+fn nights_of(log: Log, calendar: Calendar, trusted: [Span]) -> List<MarkedNight> {
   var is_inside = List.filled(log.size(), true)
   for span in trusted { is_inside[span.from..span.to].fill(false) }
-  var nights = parallel.map(calendar.nights_in(log), night => Night {
+  var nights = parallel.map(calendar.nights_in(log), night => MarkedNight {
     points: Points.of(log, night),
     is_inside: copy is_inside[night.from..night.to],
   })
@@ -52,7 +52,7 @@ fn nights_of(log: Log, calendar: Calendar, trusted: [Span]) -> List<Night> {
 }
 
 // Returns the points with the planet's light put back.
-fn Night.star(self, planet_depth: F64) -> Points {
+fn MarkedNight.star(self, planet_depth: F64) -> Points {
   depth = @own_depth(planet_depth)
   var star = @points
   for i, is_inside in @is_inside {
@@ -64,7 +64,7 @@ fn Night.star(self, planet_depth: F64) -> Points {
 
 // A trial period is never quite the true one, so a box misses the ends of some transits. Even one
 // deep reading would make its night count as noisy, so this takes in those that are plainly dim.
-fn Night.widen(edit self, depth: F64) {
+fn MarkedNight.widen(edit self, depth: F64) {
   if not @is_inside.has(true) { return }
   star = @star(depth)
   min_square = plain_score.powi(2) * star.jitter()
@@ -109,7 +109,7 @@ pub fn transit_score(log: Log, calendar: Calendar, trusted: [Span]) -> F64 {
 
 // A box that's wider than a transit doesn't have one depth, so the readings outside it are the
 // better guide. But a few of those could put the transit at any depth.
-fn Night.residuals(self, depth: F64) -> Residuals {
+fn MarkedNight.residuals(self, depth: F64) -> Residuals {
   (inside, outside) = (@points.only(i => @is_inside[i]), @points.only(i => not @is_inside[i]))
   has_enough = outside.size() >= min(min_outside, inside.size())
   star = @star(depth)
@@ -125,7 +125,7 @@ fn Night.residuals(self, depth: F64) -> Residuals {
 
 // Returns the planet's depth, unless this night rules it out. A box at a fraction of the true
 // period has nights with no transit, and they mustn't be given one.
-fn Night.own_depth(self, depth: F64) -> F64 {
+fn MarkedNight.own_depth(self, depth: F64) -> F64 {
   if not @is_inside.has(true) or @is_inside.count(is_inside => not is_inside) < min_witnesses {
     return depth
   }
@@ -139,14 +139,14 @@ fn Night.own_depth(self, depth: F64) -> F64 {
 data Evidence { pull: F64, weight: F64, jitter: F64 }
 
 // Returns the one depth that fits all the transits best, when each night has its own fit too.
-fn shared_depth(nights: [Night]) -> F64 {
+fn shared_depth(nights: [MarkedNight]) -> F64 {
   if not nights.any(night => night.is_inside.has(true)) { return 0.0 }
   evidence = shared_evidence(nights)
   if evidence.weight == 0.0 { 0.0 } else { evidence.pull / evidence.weight }
 }
 
 // Adds up the nights' evidence, as if each had the median night's jitter.
-fn shared_evidence(nights: [Night]) -> Evidence {
+fn shared_evidence(nights: [MarkedNight]) -> Evidence {
   each_night = parallel.map(nights, night => night.evidence())
   median = ranks.median(each_night.map(night => night.jitter))
   Evidence {
@@ -157,7 +157,7 @@ fn shared_evidence(nights: [Night]) -> Evidence {
 }
 
 // Only the part of a dip that the night's fit can't take up says anything of its depth.
-fn Night.evidence(self) -> Evidence {
+fn MarkedNight.evidence(self) -> Evidence {
   dip = Points {
     ..@points,
     levels: @is_inside.map(is_inside => if is_inside { -1.0 } else { 0.0 }),

@@ -1,6 +1,6 @@
 import random
-import ./logs { Reading }
 import ./rows { log_of, readings_of }
+import ./sample { Reading }
 
 // The plain version follows the owner's words, in magnitudes.
 fn plain_corrected(nights: [List<Reading>], airmass_at: fn(F64) -> F64) -> List<Reading> {

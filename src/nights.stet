@@ -50,14 +50,14 @@ pub inline fn Mark.is_above(self, weight: F64, dimming: F64) -> Bool {
 
 // Item i of `weights` and `dimmings` is a running total before reading i, and the last is after
 // them all.
-pub data Night { times: [F64], weights: [F64], dimmings: [F64] }
+pub data NightTotals { times: [F64], weights: [F64], dimmings: [F64] }
   where weights.size == times.size + 1, dimmings.size == weights.size
 
 // The strongest stretch so far.
 data Leader { span: Span, mark: Mark }
 
 // Tries sizes and places in coarse steps, and then moves each end to the best reading.
-pub simd fn Night.strongest(self) -> Span {
+pub simd fn NightTotals.strongest(self) -> Span {
   require not @times.is_empty()
 
   simd512.enable()
@@ -89,7 +89,7 @@ pub simd fn Night.strongest(self) -> Span {
 }
 
 // Returns how many stretches of this size, from `first` on, are seen to fall short of the mark.
-inline fn Night.places_to_skip(self, first: Size, size: Size, mark: Mark) -> Size {
+inline fn NightTotals.places_to_skip(self, first: Size, size: Size, mark: Mark) -> Size {
   var from = first
   while from + size + lanes <= @weights.size {
     var hopeful: u8 = 0
@@ -106,14 +106,14 @@ inline fn Night.places_to_skip(self, first: Size, size: Size, mark: Mark) -> Siz
   from - first
 }
 
-inline fn Night.leader(self, from: Size, to: Size) -> Leader {
+inline fn NightTotals.leader(self, from: Size, to: Size) -> Leader {
   Leader {
     span: Span { from, to },
     mark: Mark.at(strength(@weights[to] - @weights[from], @dimmings[to] - @dimmings[from])),
   }
 }
 
-inline fn Night.challenge(self, edit leader: Leader, from: Size, to: Size) {
+inline fn NightTotals.challenge(self, edit leader: Leader, from: Size, to: Size) {
   if leader.mark.is_above(@weights[to] - @weights[from], @dimmings[to] - @dimmings[from]) { return }
   challenger = @leader(from, to)
   if challenger.mark.strength > leader.mark.strength

@@ -1,8 +1,7 @@
 // Searches logs that have two like clouds or flares in them, or two transits that could pass for
 // those.
 import random
-import ./logs { Reading }
-import ./sample { Plan }
+import ./sample { Plan, Reading }
 import ./request { Request }
 import ./months { Shape, Weather, clean_readings, month, night_of, transits_seen }
 import ./reports { Report, report_on, usual }

@@ -1,6 +1,6 @@
 // The plain version of the search. It sums the readings inside and outside each box directly, in
 // F64, with no bins, running totals or whole numbers.
-import ./logs { Reading }
+import ./sample { Reading }
 
 // `start` and `length` are in days, and the box comes round again every `period`.
 pub data Window { start: F64, length: F64, period: F64 }

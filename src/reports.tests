@@ -1,10 +1,10 @@
 // Runs a search, and reads the report as its user would.
 import ./columns { Log }
-import ./logs { Reading }
 import ./rows { log_of }
 import ./request { Request }
 import ./search
 import ./slips { Slips }
+import ./sample { Reading }
 
 // Fewer periods than the default keep the tests quick.
 pub const usual = Request { periods: 1000 }

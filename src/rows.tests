@@ -1,6 +1,7 @@
 // Most tests write a log as a list of readings.
 import ./columns { Log }
-import ./logs { Format, Parser, Reading, Scale }
+import ./logs { Format, Parser, Scale }
+import ./sample { Reading }
 
 pub fn log_of(readings: [Reading]) -> Log {
   Log {

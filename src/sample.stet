@@ -2,7 +2,7 @@
 import cli
 import math { tau }
 import random
-import ./logs { Reading }
+import ./logs { Time }
 
 const first_night = 2_461_000.5  // a Julian date in November 2025
 const clear_night_chance = 0.7
@@ -14,11 +14,11 @@ const rotation_days = 40.0
 pub type Percent = F64 where 0.0 <= it <= 50.0, "has to be from 0 to 50"
 pub type SmallPercent = F64 where 0.0 <= it <= 5.0, "has to be from 0 to 5"
 pub type Positive = F64 where it > 0.0, "has to be above 0"
-pub type Nights = Int where 1 <= it <= 1_000_000
+pub type NightCount = Int where 1 <= it <= 1_000_000
 
 pub data Plan {
   readings: Size = 20_000,    // how many readings to write
-  nights: Nights = 120,       // how long the season is, including cloudy nights
+  nights: NightCount = 120,   // how long the season is, including cloudy nights
   period: Positive = 3.7,     // days between transits
   duration: Positive = 2.5,   // hours that a transit lasts
   depth: Percent = 1.0,       // percent of the light that the planet blocks, or 0 for no planet
@@ -28,6 +28,9 @@ pub data Plan {
 }
 
 pub Plan is cli.Cli
+
+// `weight` is one over the square of the relative uncertainty, and is 1 in a sample.
+pub data Reading { time: Time, flux: F64, weight: F64 = 1.0 }
 
 // Returns the middle of the season's first transit, whether or not anyone was watching.
 pub fn Plan.first_transit(self) -> F64 { first_night + random.stream(@seed, 0).float() * @period }
@@ -74,7 +77,7 @@ pub fn line(reading: Reading) -> Text { "{reading.time.to_fixed(6)} {reading.flu
 data Session { start: F64, length: F64 }
 
 // The first night is always clear, so there's at least one session. Each lasts from 5 to 8 hours.
-fn clear_sessions(nights: Nights, edit rng: random.Rng) -> List<Session> {
+fn clear_sessions(nights: NightCount, edit rng: random.Rng) -> List<Session> {
   var sessions = List<Session>()
   for night in 0..nights {
     if night > 0 and not rng.chance(clear_night_chance) { continue }

@@ -10,8 +10,8 @@ import ./trials { Days, Grid, Trial, cycle_ticks }
 const cells_in_shortest_box = 8
 
 // Beyond these limits a screen costs more than it saves, and the search does without one.
-const min_periods = 200
-const max_duration_ratio = 64.0
+const min_screen_periods = 200
+const max_duration_range = 64.0
 const max_cells_per_period = 256
 const max_cells = 1 << 22
 
@@ -33,7 +33,7 @@ pub type Screen {
 
 pub fn Screen.of(series: Series, grid: Grid) -> Screen? {
   ratio = grid.max_duration / grid.min_duration
-  if grid.count < min_periods or ratio > max_duration_ratio { return none }
+  if grid.count < min_screen_periods or ratio > max_duration_range { return none }
 
   // A box is its duration to within half a bin. The screen leaves out periods that are so long that
   // a bin outlasts the shortest box, or so short that the box is cut to a quarter of the period.

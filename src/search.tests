@@ -1,8 +1,7 @@
 import random
 import ./candidates { Candidate }
-import ./logs { Reading }
 import ./rows { log_of, parse }
-import ./sample { Plan }
+import ./sample { Plan, Reading }
 import ./trials { Days, Grid }
 import ./months { clean_readings }
 import ./reports { usual }

@@ -2,9 +2,8 @@
 import math { tau }
 import random
 import ./columns { Log }
-import ./logs { Reading }
 import ./rows { log_of }
-import ./sample { Plan }
+import ./sample { Plan, Reading }
 import ./request { Request }
 import ./months { Weather, clean_readings, draw_weather, month, night_of, transits_seen }
 import ./reports { Report, report_of, usual }

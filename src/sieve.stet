@@ -4,7 +4,7 @@ import cpu/simd512
 import ./boxes { Patch, Width, rounding_margin }
 import ./ranges { Range }
 import ./series { Series }
-import ./sketch { Sketch, max_bin_count }
+import ./sketch { Sketch, max_sketch_bins }
 
 const lanes = 32
 
@@ -14,10 +14,10 @@ const group_size = 6
 const group_percent = 170
 
 // This is room for a fold, and for its widest box to go on into a second lap.
-const max_width = max_bin_count / 4
-const room = max_bin_count + max_width + lanes
+const max_width = max_sketch_bins / 4
+const room = max_sketch_bins + max_width + lanes
 
-type Edge = Int where 0 <= it < max_bin_count
+type Edge = Int where 0 <= it < max_sketch_bins
 type NarrowWidth = Int where 1 <= it <= max_width
 
 // The sketch's totals at each edge of a fold.
@@ -141,7 +141,7 @@ pub simd fn Sieve.narrow(
   suspects: [Patch],
   edit patches: List<Patch>,
 ) {
-  require totals.size % lanes == 0, totals.size <= max_bin_count, not widths.is_empty()
+  require totals.size % lanes == 0, totals.size <= max_sketch_bins, not widths.is_empty()
 
   simd512.enable()
   @edges.unpack(totals, 0, 0)
@@ -183,7 +183,7 @@ pub fn Sieve.passes_any(edit self, totals: [Range], widths: [Width]) -> Bool {
 
 // Sets `passed` to have an item for each vector of the patch's starts.
 inline fn Sieve.sift(edit self, patch: Patch, widths: [Width], bin_count: Size) {
-  require bin_count.is_power_of_two(), bin_count <= max_bin_count
+  require bin_count.is_power_of_two(), bin_count <= max_sketch_bins
 
   block_count = patch.count.ceil_div(lanes)
   @passed.clear()

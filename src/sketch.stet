@@ -36,8 +36,8 @@ const max_runs = 4000
 const unit_budget = 32_767
 
 // Beyond these limits a sketch costs more than it saves, and the search does without one.
-const min_periods = 32
-pub const max_bin_count = 2048
+const min_sketch_periods = 32
+pub const max_sketch_bins = 2048
 const max_cells_per_reading = 12
 const cells_per_run = 60  // what it costs to begin a run
 
@@ -63,7 +63,7 @@ pub data Units { weight: F64, dimming: F64 }
 data Scale { cell: Int, reach: Int, margin: Int, max_gap: Int, max_run: Int }
 
 pub fn Sketch.of(series: Series, grid: Grid, grain: Grain) -> Sketch? {
-  if grid.count < min_periods { return none }
+  if grid.count < min_sketch_periods { return none }
   min_period = max(grid.min_period, 4.0 * grid.min_duration / 24.0)
   if min_period > grid.max_period { return none }
   shortest = grid.min_duration / 24.0 * ticks_per_day
@@ -184,7 +184,7 @@ simd fn fill_run(series: Series, run: Run, scale: Scale, units: Units, edit cell
 pub fn Sketch.covered(self) -> F64 { F64(@cells.size * @cell_ticks) }
 
 pub fn Sketch.can_fold(self, trial: Trial) -> Bool {
-  trial.period >= @min_period and trial.bin_count() <= max_bin_count
+  trial.period >= @min_period and trial.bin_count() <= max_sketch_bins
 }
 
 // Several folds of a sketch. This is scratch space, which is kept from one batch to the next.
@@ -217,7 +217,7 @@ fn Sketch.pace_of(self, period: Days, bin_count: Size) -> Pace {
 // Folds at several periods together, so that each run is read into the cache just once. They're
 // those of trials that `can_fold`, and that all have these `bin_bits`.
 pub simd fn Sketch.fold(self, periods: [Days], bin_bits: BinBits, edit folds: Folds) {
-  require not periods.is_empty(), 1 << bin_bits <= max_bin_count
+  require not periods.is_empty(), 1 << bin_bits <= max_sketch_bins
 
   simd512.enable()
   simd.enable_gathers()

@@ -2,7 +2,7 @@ import random
 import ./rows { log_of }
 import ./exhaustive
 import ./generated { Campaign }
-import ./logs { Reading }
+import ./sample { Reading }
 
 // Whichever cell of each run a fold picks, its sums fit in 16 bits.
 fn expect_within_budget(sketch: Sketch) {

@@ -28,10 +28,10 @@ const bins_at_once = 4096
 // Folding a bin of the readings takes about as long as this many of the sketch.
 const sketch_speedup = 8
 
-// In noise, a coarse sketch's ranges allow a score of about `noise_score`, and this much more times
-// the square root of the number of transits.
+// In noise, a coarse sketch's ranges allow a score of about `coarse_base_score`, and `coarse_slack`
+// more times the square root of the number of transits.
+const coarse_base_score = 6.0
 const coarse_slack = 1.0
-const noise_score = 6.0
 const min_coarse_score = 9.0
 
 const max_cycles_to_check = 40.0
@@ -166,7 +166,7 @@ fn Spectrum.run_job(self, indexes: [Int], floor: F32) -> List<Peak> {
 // Says whether a coarse sketch is likely to rule out periods like this one.
 fn Spectrum.is_enough(self, coarse: Sketch, trial: Trial, floor: F32) -> Bool {
   transit_count = coarse.covered() / trials.cycle_ticks(trial.period)
-  @series.score(floor) > noise_score + coarse_slack * transit_count.sqrt()
+  @series.score(floor) > coarse_base_score + coarse_slack * transit_count.sqrt()
 }
 
 inline fn each_fold(

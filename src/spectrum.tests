@@ -2,10 +2,10 @@ import random
 import ./rows { log_of }
 import ./exhaustive
 import ./generated { Campaign }
-import ./logs { Reading }
 import ./plain
 import ./sample
 import ./trials { Trial }
+import ./sample { Reading }
 
 // The fold's phase 0 is at the first reading.
 fn plain_score(readings: [Reading], trial: Trial, start: Int, width: Int) -> F64 {

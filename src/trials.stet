@@ -16,7 +16,7 @@ pub type BinBits = Int where min_bin_bits <= it <= max_bin_bits
 pub const bins_in_shortest_box = 4.0
 
 // Each box lasts at most this many times as long as the one before, until it's rounded to bins.
-const max_duration_ratio = 1.1
+const max_duration_step = 1.1
 
 pub data Grid {
   min_period: Days,
@@ -110,7 +110,7 @@ pub fn Grid.trial(self, index: Int) -> Trial {
 
 // Returns the hours that each box lasts, shortest first.
 pub fn Grid.durations(self) -> List<F64> {
-  steps = ((@max_duration / @min_duration).ln() / max_duration_ratio.ln()).ceil().to_int()
+  steps = ((@max_duration / @min_duration).ln() / max_duration_step.ln()).ceil().to_int()
     else panic("both durations are positive and finite")
   List.filled_by(steps + 1, step => geometric(@min_duration, @max_duration, step, steps))
 }

@@ -1,5 +1,5 @@
-import ./logs { Reading }
 import ./rows { log_of }
+import ./sample { Reading }
 
 // Ten nights of 50 readings, whose flux wobbles by 0.1%. Each dip is its first reading, its
 // number of readings and its depth.

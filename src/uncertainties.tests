@@ -1,7 +1,6 @@
 // Searches logs whose uncertainties differ from night to night, or are wrong.
 import random
-import ./logs { Reading }
-import ./sample { Plan }
+import ./sample { Plan, Reading }
 import ./request { Request }
 import ./months { clean_readings, month, night_of }
 import ./reports { report_on, usual }

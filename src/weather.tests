@@ -1,9 +1,8 @@
 // Searches logs that have one cloud or flare in them, or transits that could pass for a cloud.
 import random
 import ./glitches
-import ./logs { Reading }
 import ./rows { log_of, readings_of }
-import ./sample { Plan }
+import ./sample { Plan, Reading }
 import ./request { Request }
 import ./months { Weather, clean_readings, draw_weather, month, night_of, transits_seen }
 import ./reports { Report, report_on, usual }

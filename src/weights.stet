@@ -6,7 +6,7 @@ import ./columns { Log }
 import ./nights
 import ./ranks
 
-const max_weight_ratio = 1.5
+const max_weight_per_median = 1.5
 
 // `log` is the whole log, before anything is left out or corrected.
 pub fn capped(take log: Log) -> Log {
@@ -23,6 +23,6 @@ pub fn capped(take log: Log) -> Log {
 fn cap(edit night: [F64]) {
   // A log with no uncertainties needs no medians.
   if night.all(weight => weight == night[0]) { return }
-  most = max_weight_ratio * ranks.median(night)
+  most = max_weight_per_median * ranks.median(night)
   for edit weight in night { weight = min(weight, most) }
 }

@@ -1,6 +1,6 @@
 import random
-import ./logs { Reading }
 import ./rows { log_of, readings_of }
+import ./sample { Reading }
 
 // The plain version follows the owner's words.
 fn plain_capped(night: [Reading]) -> List<Reading> {
