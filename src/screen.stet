@@ -6,8 +6,18 @@ import ./series { Series }
 import ./stretches { Cells, Lengths, Limits }
 import ./timeline { ticks_per_day }
 import ./trials { Days, Grid, Trial, cycle_ticks }
+import ./whole
 
 const cells_in_shortest_box = 8
+
+// The bands have to cover every box's length, so the shortest is taken to be a little shorter and
+// the longest a little longer, in case of rounding.
+const shortest_slack = 0.9999
+const longest_slack = 1.0001
+
+// The shortest box, less half a bin, would usually be just 7 cells, and its slack would then round
+// it down to 6 and loosen the bounds. So cells are made shorter, by more than that slack.
+const cell_shrink = 0.999
 
 // Beyond these limits a screen costs more than it saves, and the search does without one.
 const min_screen_periods = 200
@@ -42,9 +52,9 @@ pub fn Screen.of(series: Series, grid: Grid) -> Screen? {
   min_period = max(grid.min_period, 4.0 * shortest)
   if min_period > max_period { return none }
   bin = max(shortest / trials.bins_in_shortest_box, max_period / F64(trials.max_bin_count))
-  size = whole(0.999 * shortest / cells_in_shortest_box * ticks_per_day)
+  size = whole.down(cell_shrink * shortest / cells_in_shortest_box * ticks_per_day)
   cell = F64(size) / ticks_per_day
-  lead = whole(1.0001 * (ratio * shortest + bin / 2.0) / cell) + 1
+  lead = whole.down(longest_slack * (ratio * shortest + bin / 2.0) / cell) + 1
   cells = Cells {
     size,
     margin: 2 + size / 128,
@@ -54,7 +64,7 @@ pub fn Screen.of(series: Series, grid: Grid) -> Screen? {
 
   if cells.count > max_cells or cells.count / max_cells_per_period > grid.count { return none }
 
-  kinds = split(whole(0.9999 * (shortest - bin / 2.0) / cell), lead)
+  kinds = split(whole.down(shortest_slack * (shortest - bin / 2.0) / cell), lead)
   found = stretches.survey(series, cells, kinds)
   all = Lengths {
     shortest: kinds[0].shortest,
@@ -71,8 +81,6 @@ pub fn Screen.of(series: Series, grid: Grid) -> Screen? {
   overview = bands.remove(kinds.size)
   Screen { bands, overview, cell_ticks: F64(size), min_period, max_period }
 }
-
-fn whole(x: F64) -> Int { x.to_int() else panic("the grid's ranges keep this finite") }
 
 // Divides lengths in cells at each doubling of the shortest box, unless that leaves a sliver.
 fn split(shortest: Size, longest: Size) -> List<Lengths> {
@@ -151,10 +159,10 @@ pub fn Screen.find_patches(
     count = trial.widths[narrowest..].count(width => F64(width) <= longest)
     if count == 0 { continue }
     band.each_suspect(ticks, floor, edit cycles, (from, to) => {
-      start = whole((from * bins_per_tick).floor())
+      start = whole.down(from * bins_per_tick)
       patches.push(Patch {
         start: start.floor_mod(trial.bin_count()),
-        count: min(whole((to * bins_per_tick).ceil()) + 1 - start, trial.bin_count()),
+        count: min(whole.up(to * bins_per_tick) + 1 - start, trial.bin_count()),
         narrowest,
         widest: narrowest + count - 1,
       })

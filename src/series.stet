@@ -8,6 +8,7 @@ import ./boxes { Dip }
 import ./tallies { Tally, packed }
 import ./timeline { Tick, Timeline, lookahead, ticks_per_day }
 import ./trials { BinBits, Trial, phase_per_tick }
+import ./whole
 
 // The weights are scaled to add up to this, and so are the sizes of the dimmings. That's half of
 // what a tally can hold, and the rest leaves room for each reading to be rounded up by 1.
@@ -78,10 +79,10 @@ pub simd fn Series.of(log: Log) -> Series? {
     weight = (weights[i] * weight_scale).ceil()
     exact_total += weight * (first_flux - fluxes[i] - mean_drop) * dimming_scale
     weight_so_far += weight.to_int() else panic("a weight is finite")
-    totals.push(Tally(i32(weight_so_far), i32(nearest(exact_total))))
+    totals.push(Tally(i32(weight_so_far), i32(whole.nearest(exact_total))))
   }
 
-  totals.push(Tally(i32(nearest(total_weight)), 0))
+  totals.push(Tally(i32(whole.nearest(total_weight)), 0))
   if not check_room(totals) { panic("the budget leaves room for rounding") }
 
   // The noise is the readings' own scatter, so uncertainties only matter relative to each other.
@@ -93,12 +94,15 @@ pub simd fn Series.of(log: Log) -> Series? {
   variance = squares / F64(times.size)
   var ticks = List<Tick>()
   ticks.reserve_exact(times.size + lookahead)
-  for time in times { ticks.push(nearest((time - first_time) * ticks_per_day)) }
+  for time in times {
+    ticks.push(whole.nearest((time - first_time) * ticks_per_day))
+  }
+
   Series {
     timeline: Timeline.of(ticks),
     totals,
     first_time,
-    total_weight: i32(nearest(total_weight)),
+    total_weight: i32(whole.nearest(total_weight)),
     mean_flux: first_flux - mean_drop,
     dimming_scale,
     score_per_root_power: (total_weight / variance).sqrt() / dimming_scale,
@@ -178,7 +182,7 @@ pub simd fn Series.transits(self, trial: Trial, dip: Dip) -> List<Transit> {
   @each_passage(trial, dip.start, dip.width, passage => {
     days = F64(@timeline.ticks[passage.from]) / ticks_per_day
     transits.push(Transit {
-      cycle: nearest(days / trial.period - middle_phase(trial, dip)),
+      cycle: whole.nearest(days / trial.period - middle_phase(trial, dip)),
       tally: @tally(passage.from, passage.to),
       start: @time_of(passage.from),
       end: @time_of(passage.to - 1),
@@ -210,8 +214,4 @@ pub fn Series.mid_transit(self, trial: Trial, dip: Dip, transit: Transit) -> F64
 // This is above 1 for some boxes that wrap.
 fn middle_phase(trial: Trial, dip: Dip) -> F64 {
   (F64(dip.start) + F64(dip.width) / 2.0) / F64(trial.bin_count())
-}
-
-inline fn nearest(x: F64) -> Int {
-  x.round().to_int() else panic("the log's ranges keep this finite")
 }

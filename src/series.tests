@@ -12,7 +12,7 @@ fn Series.plain_transits(self, trial: Trial, dip: Dip) -> List<Transit> {
     }
 
     days = F64(@timeline.ticks[i]) / ticks_per_day
-    cycle = nearest(days / trial.period - middle_phase(trial, dip))
+    cycle = whole.nearest(days / trial.period - middle_phase(trial, dip))
     (time, tally) = (@time_of(i), @tally(i, i + 1))
     if edit transits.last() is some(latest) and latest.cycle == cycle {
       latest.tally = latest.tally.plus(tally)

@@ -28,6 +28,13 @@ data Edges {
   most_dimmings: [i16; room] = [0; room],
 }
 
+// A bar's `weight_scale` has this many bits after the point. In `passes`, the weights go through
+// one more high product than the dimming does, which drops 16 bits, and are shifted up by 3 in all.
+const weight_scale_bits = 13
+
+// That leaves a u16 with room for numbers up to this.
+const max_weight_scale = F64(1 << (16 - weight_scale_bits))
+
 // A box passes if its dimming squared is at least some multiple of the weights inside and outside
 // it. These put that test in 16 bits, where all rounding is in the box's favor.
 type Bar {
@@ -43,13 +50,16 @@ type Bar {
 // The test that `passes` stands in for, with no rounding and no limit on the size of a number.
 spec fn Bar.is_met(self, dimming: Int, inside: Int, outside: Int) -> Bool {
   scaled = dimming * @dimming_scale
-  dimming >= @min_dimming and (scaled * scaled) << 13 >= inside * outside * @weight_scale
+  dimming >= @min_dimming
+    and (scaled * scaled) << weight_scale_bits >= inside * outside * @weight_scale
 }
 
 fn Bar.of(series: Series, sketch: Sketch, floor: F32) -> Bar {
   low = F64(floor * rounding_margin)
   multiple = low * (sketch.units.weight / sketch.units.dimming).powi(2)
-  scale = (8.0 / multiple).sqrt().to_int_clamped(1, i16.max_value() / 2)
+
+  // The dimming is scaled up to keep its precision, as far as the weights' scale can match.
+  scale = (max_weight_scale / multiple).sqrt().to_int_clamped(1, i16.max_value() / 2)
   min_weight = low / (low + sketch.max_slope.powi(2)) * F64(series.total_weight)
   Bar {
     min_dimming: i16(
@@ -57,7 +67,9 @@ fn Bar.of(series: Series, sketch: Sketch, floor: F32) -> Bar {
     ),
     max_dimming: i16(min(u16.max_value() / scale, i16.max_value())),
     dimming_scale: u16(scale),
-    weight_scale: u16((multiple * F64((scale * scale) << 13)).to_int_clamped(0, u16.max_value())),
+    weight_scale: u16(
+      (multiple * F64((scale * scale) << weight_scale_bits)).to_int_clamped(0, u16.max_value())
+    ),
     total_weight: ranges.least_weight(sketch.total),
   }
 }
@@ -107,7 +119,7 @@ proof fn scaled_is_high(bar: Bar, dimming: i16, box_dimming: Int, inside: Int, o
   require bar.is_met(box_dimming, inside, outside)
 
   spec scaled = min(dimming, bar.max_dimming) * bar.dimming_scale
-  claim (scaled * scaled) << 13 >= inside * outside * bar.weight_scale
+  claim (scaled * scaled) << weight_scale_bits >= inside * outside * bar.weight_scale
 
   if dimming <= bar.max_dimming {
     least = box_dimming * bar.dimming_scale

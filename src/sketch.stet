@@ -11,6 +11,7 @@ import ./series { Series }
 import ./tallies { Tally }
 import ./timeline { ticks_per_day }
 import ./trials { BinBits, Days, Grid, Trial, cycle_ticks, phase_per_tick }
+import ./whole
 
 const lanes = 8
 
@@ -20,6 +21,9 @@ pub table Grain | cells_in_shortest_box: F64 | skipped_bits: Size {
   fine          | 32.0                       | 0
   coarse        | 12.0                       | 1
 }
+
+// That next edge is one bin on. The reach to it is made a little longer, in case of rounding.
+const reach_slack = 1.001
 
 // An edge's place in a run is in cells, with this many bits after the point.
 const fraction_bits = 20
@@ -67,13 +71,17 @@ pub fn Sketch.of(series: Series, grid: Grid, grain: Grain) -> Sketch? {
   min_period = max(grid.min_period, 4.0 * grid.min_duration / 24.0)
   if min_period > grid.max_period { return none }
   shortest = grid.min_duration / 24.0 * ticks_per_day
-  cell = whole(shortest / grain.cells_in_shortest_box)
+  cell = whole.down(shortest / grain.cells_in_shortest_box)
   scale = Scale {
     cell,
-    reach: if grain is :coarse { whole(1.001 * shortest / trials.bins_in_shortest_box) } else { 0 },
+    reach: if grain is :coarse {
+      whole.down(reach_slack * shortest / trials.bins_in_shortest_box)
+    } else {
+      0
+    },
     margin: 2 + cell / 512,
-    max_gap: whole(shortest),
-    max_run: min(whole(max_run_share * min_period * ticks_per_day), max_run_cells * cell),
+    max_gap: whole.down(shortest),
+    max_run: min(whole.down(max_run_share * min_period * ticks_per_day), max_run_cells * cell),
   }
 
   runs = try find_runs(series, scale)
@@ -104,10 +112,6 @@ pub fn Sketch.of(series: Series, grid: Grid, grain: Grain) -> Sketch? {
     units,
     max_slope: max_slope_of(series.totals),
   }
-}
-
-inline fn whole(x: F64) -> Int {
-  x.floor().to_int() else panic("the ranges of the grid and the series keep this finite")
 }
 
 // Returns none if there are too many.
@@ -166,17 +170,17 @@ simd fn fill_run(series: Series, run: Run, scale: Scale, units: Units, edit cell
     }
 
     cell = ranges.new(
-      whole(F64(earliest.weight()) * per_weight),
-      -whole(-F64(latest.weight()) * per_weight),
-      whole(F64(least) * per_dimming),
-      -whole(-F64(most) * per_dimming),
+      whole.down(F64(earliest.weight()) * per_weight),
+      whole.up(F64(latest.weight()) * per_weight),
+      whole.down(F64(least) * per_dimming),
+      whole.up(F64(most) * per_dimming),
     )
   }
 
   // The total has to be one number. Rounding it this way can only make a box look better.
   all = series.tally(run.span.from, run.span.to)
   (weight, dimming) =
-    (whole(F64(all.weight()) * per_weight), -whole(-F64(all.dimming()) * per_dimming))
+    (whole.down(F64(all.weight()) * per_weight), whole.up(F64(all.dimming()) * per_dimming))
   cells[cells.size - 1] = ranges.new(weight, weight, dimming, dimming)
 }
 
@@ -208,10 +212,22 @@ data Pace { places: [u32; lanes], phase_per_tick: u64, spacing: u32 }
 
 fn Sketch.pace_of(self, period: Days, bin_count: Size) -> Pace {
   cells = cycle_ticks(period) / F64(bin_count * @cell_ticks)
-  spacing = u32(whole(cells * F64(1 << fraction_bits) + 0.5))
+  spacing = u32(whole.down(cells * F64(1 << fraction_bits) + 0.5))
   var places = [u32(0); lanes]
   for k in 0..lanes { places[k] = u32(k) * spacing }
   Pace { places, phase_per_tick: phase_per_tick(period), spacing }
+}
+
+// Returns the first edge after a run begins, in a fold of `1 << bits` bins, and its place in the
+// run.
+inline fn Pace.first_edge(self, run: Run, bits: Int) -> (Int, u32) {
+  // A phase's top bits are its bin, and the rest are how far through that bin it is, in 2^64ths.
+  phase = u64.wrap(run.tick) *% @phase_per_tick
+  share_gone = phase <<% bits
+
+  // Flipping the bits subtracts from just under 1, since a whole bin wouldn't fit in a u64.
+  share_left = ~share_gone
+  (Int(phase >> (64 - bits)) + 1, u32.wrap(share_left.mul_high(@spacing)))
 }
 
 // Folds at several periods together, so that each run is read into the cache just once. They're
@@ -241,9 +257,8 @@ pub simd fn Sketch.fold(self, periods: [Days], bin_bits: BinBits, edit folds: Fo
     count = folds.edge_counts[r]
     var fold_start: Size = 0
     for pace in paces {
-      phase = u64.wrap(run.tick) *% pace.phase_per_tick
-      first = fold_start + Int(phase >> (64 - bits)) + 1
-      place = u32.wrap((~(phase <<% bits)).mul_high(pace.spacing))
+      (edge, place) = pace.first_edge(run, bits)
+      first = fold_start + edge
       add_run(cells, place, pace, edit all_edges[first..first + count])
       fold_start += stride
     }
@@ -254,7 +269,7 @@ pub simd fn Sketch.fold(self, periods: [Days], bin_bits: BinBits, edit folds: Fo
   edit carries = folds.carries[..bin_count]
   for which, pace in paces {
     for r, run in @runs {
-      first = Int((u64.wrap(run.tick) *% pace.phase_per_tick) >> (64 - bits)) + 1
+      (first, _) = pace.first_edge(run, bits)
       carries[(first + folds.edge_counts[r]) & (bin_count - 1)] +%= @cells[run.last_cell]
     }
 
