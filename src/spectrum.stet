@@ -108,59 +108,89 @@ data Suspect { index: Int, trial: Trial, patches: List<Patch> }
 // Narrows each period down to a few patches of boxes, by the screen and then by the sketch, and
 // folds the readings only for those.
 fn Spectrum.run_job(self, indexes: [Int], floor: F32) -> List<Peak> {
-  var job = Job { floor }
-  var cycles = Cycles.new()
-  var patches = List<Patch>()
-  var suspects = List<Suspect>()
+  var job = Job { floor }, suspects = List<Suspect>()
+  var cycles = Cycles.new(), folds = Folds.new(), patches = List<Patch>()
   for index in indexes {
     trial = @grid.trial_with(index, @durations)
-    if @screen is some(screen) and screen.can_narrow(trial.period, floor) {
-      screen.find_patches(trial, floor, edit cycles, edit patches)
-      if patches.is_empty() { continue }
-    } else {
-      patches.clear()
-      patches.push(trial.every_box())
-    }
-
-    bins = patches.sum(patch => patch.count + trial.widths[patch.widest])
-    if floor > 0.0
-        and bins * sketch_speedup >= trial.bin_count()
-        and @sketch is some(sketch)
-        and sketch.can_fold(trial) {
+    @screen_boxes(trial, floor, edit cycles, edit patches)
+    if patches.is_empty() { continue }
+    if @is_worth_sieving(trial, patches, floor) {
       suspects.push(Suspect { index, trial, patches })
     } else {
       job.measure(@series, index, trial, edit patches)
     }
   }
 
-  var folds = Folds.new()
-  if @coarse_sketch is some(coarse)
-      and suspects.first() is some(first)
-      and @is_enough(coarse, first.trial, floor) {
-    var sieve = Sieve.new(@series, coarse, floor), is_left = List<Bool>()
-    each_fold(
-      coarse,
-      suspects,
-      edit folds,
-      (suspect, totals) => is_left.push(sieve.passes_any(totals, suspect.trial.widths)),
-    )
-    var left = List<Suspect>()
-    for i, suspect in take suspects {
-      if is_left[i] { left.push(suspect) }
-    }
-
-    suspects = left
-  }
-
-  if @sketch is some(sketch) and not suspects.is_empty() {
-    var sieve = Sieve.new(@series, sketch, floor)
-    each_fold(sketch, suspects, edit folds, (suspect, totals) => {
-      sieve.narrow(totals, suspect.trial.widths, suspect.patches, edit patches)
-      job.measure(@series, suspect.index, suspect.trial, edit patches)
-    })
-  }
+  left = @sieve_coarsely(suspects, floor, edit folds)
+  @sieve_finely(left, floor, edit folds, (suspect, edit narrowed) => {
+    job.measure(@series, suspect.index, suspect.trial, edit narrowed)
+  })
 
   job.peaks
+}
+
+// Sets `patches` to the boxes that the screen leaves, or to every box if it's of no use here.
+inline fn Spectrum.screen_boxes(
+  self,
+  trial: Trial,
+  floor: F32,
+  edit cycles: Cycles,
+  edit patches: List<Patch>,
+) {
+  if @screen is some(screen) and screen.can_narrow(trial.period, floor) {
+    screen.find_patches(trial, floor, edit cycles, edit patches)
+  } else {
+    patches.clear()
+    patches.push(trial.every_box())
+  }
+}
+
+// Says whether folding all of the sketch is quicker than folding the readings for these patches.
+inline fn Spectrum.is_worth_sieving(self, trial: Trial, patches: [Patch], floor: F32) -> Bool {
+  bins = patches.sum(patch => patch.count + trial.widths[patch.widest])
+  floor > 0.0
+    and bins * sketch_speedup >= trial.bin_count()
+    and @sketch is some(sketch)
+    and sketch.can_fold(trial)
+}
+
+// Returns the suspects that the coarse sketch leaves, or all of them if it isn't worth trying.
+fn Spectrum.sieve_coarsely(
+  self,
+  take suspects: List<Suspect>,
+  floor: F32,
+  edit folds: Folds,
+) -> List<Suspect> {
+  coarse = @coarse_sketch else return suspects
+  if suspects.is_empty() or not @is_enough(coarse, suspects[0].trial, floor) { return suspects }
+  var sieve = Sieve.new(@series, coarse, floor), is_left = List<Bool>()
+  each_fold(coarse, suspects, edit folds, (suspect, totals) => {
+    is_left.push(sieve.passes_any(totals, suspect.trial.widths))
+  })
+
+  var left = List<Suspect>()
+  for i, suspect in take suspects {
+    if is_left[i] { left.push(suspect) }
+  }
+
+  left
+}
+
+// Calls `visit` with each suspect, and the patches of it that the fine sketch leaves.
+inline fn Spectrum.sieve_finely(
+  self,
+  suspects: [Suspect],
+  floor: F32,
+  edit folds: Folds,
+  visit: fn(Suspect, edit List<Patch>),
+) {
+  if suspects.is_empty() { return }
+  sketch = @sketch else panic("only a period that the sketch can fold is a suspect")
+  var sieve = Sieve.new(@series, sketch, floor), patches = List<Patch>()
+  each_fold(sketch, suspects, edit folds, (suspect, totals) => {
+    sieve.narrow(totals, suspect.trial.widths, suspect.patches, edit patches)
+    visit(suspect, edit patches)
+  })
 }
 
 // Says whether a coarse sketch is likely to rule out periods like this one.
