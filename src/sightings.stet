@@ -21,11 +21,14 @@ const sure_wide_score = 9.0
 
 // An event as one log shows it.
 pub type Sighting {
-  pub readonly kind: Kind,
-  core: Span,       // the box that fits it best
-  extent: Span,     // that and its fading edges
-  curve: Curve,     // this has the drift of the other readings
-  unmasked: Curve,  // this has that of them all, and may show a twin that `curve`'s drift followed
+  kind: Kind,
+  core: Span,    // the box that fits it best
+  extent: Span,  // that and its fading edges
+  curve: Curve,  // the drift here is that of the other readings
+
+  // The drift here is that of them all. `strongest` measures it with the wide window, which shows a
+  // twin that the usual running median followed.
+  unmasked: Curve,
 }
   claim @curve.depth(@core, @kind) > 0.0
 
