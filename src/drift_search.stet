@@ -22,7 +22,7 @@ const min_final_share = 0.8
 const few_transits = 6
 
 pub fn run(log: Log, settings: Settings) -> Findings {
-  require log.times.is_sorted()
+  proved require log.times.is_sorted()
 
   claim result.accounts_for(log)
 

@@ -31,7 +31,7 @@ fn Outcome.is_convincing(self) -> Bool { @score() >= candidates.convincing_score
 
 // Settles what to leave out, and only then corrects the rest and searches it.
 pub fn run(log: Log, calendar: Calendar, settings: Settings) -> Findings {
-  require log.times.is_sorted()
+  proved require log.times.is_sorted()
 
   claim result.accounts_for(log)
   claim last best_pass returned outcome and result.searched_count == outcome.size
