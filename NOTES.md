@@ -1,8 +1,7 @@
 # Notes
 
 ## Rules that must always hold
-These hold with `--nightly` and `--airmass` too. Rules 3 and 4 allow for the limits in README.md, and so do
-the others when those options are used.
+Rules 1 to 8 hold with `--nightly` and `--airmass` too, within the limits that README.md gives for those.
 
 1. A score is what adding up the readings inside and outside the box directly would give, allowing for
    rounding, even if the dip wraps around the end of the fold. Each reading has the weight
@@ -12,10 +11,10 @@ the others when those options are used.
 2. The best candidate comes first, and each one's period is in the range that was asked for.
 3. If the sample data has a strong, repeated transit, the top candidate is near its period, or a simple
    multiple or fraction of it. A ratio such as 4/3 counts where the log can't rule it out.
-4. Weather and planets aren't taken for each other. One cloud or flare, mild or deep, sudden or gradual,
-   doesn't pass for a planet, and nor do two like flares. One cloud or flare, or two like clouds, don't
-   hide a planet that's plainly seen in three transits or more. A planet's own transits aren't thrown away
-   as clouds, nor the hours around them as flares.
+4. Within README.md's limits, weather and planets aren't taken for each other. One cloud or flare, mild or
+   deep, sudden or gradual, doesn't pass for a planet, and nor do two like flares. One cloud or flare, or two
+   like clouds, don't hide a planet that's plainly seen in three transits or more. A planet's own transits
+   aren't thrown away as clouds, nor the hours around them as flares.
 5. A line of the log is never misread or skipped in silence. If it's damaged, the error says which it is.
    A log with headings gives exactly the report that it would with a `#` before each of them.
 6. The report tells of whatever is left out, and that plays no part in the nights' final fits and variances.
@@ -61,8 +60,8 @@ the others when those options are used.
   within half of `--min-duration`, or if it's about that far above the drift. In a coarsely rounded
   log, it also has to be about three steps away. Its standard deviation is in proportion to its
   uncertainty.
-- A cloud or a flare is looked for within one night, which a gap of 4 hours ends, and within about a
-  day. It needs 30 other readings to be judged by. A like dip within 6 hours isn't a repeat.
+- A cloud or a flare is looked for within one night, and within about a day. It needs 30 other readings
+  to be judged by. A like dip within 6 hours isn't a repeat.
 - Two like flares are left out only if neither has a like one once the other is gone.
 - If the best box of all scores 7 or more and doesn't repeat, its strongest dip is left out and the
   search starts again, unless one of the 200 best has like dips and scores within 5% of it.
